@@ -1,0 +1,88 @@
+// A set of worlds, as a bit vector. World number w is bit w % 64 of word w / 64.
+//
+// There's no complement. Every set is cut down from a full one, so the spare bits of the last word
+// stay clear.
+
+pub type WorldSet { words: List<u64> }
+
+// Returns the set of the worlds in 0..count.
+pub fn WorldSet.full(count: Size) -> WorldSet {
+  var words = List.filled(count / 64, u64.max_value())
+  if count % 64 != 0 { words.push((u64(1) << (count % 64)) - 1) }
+  WorldSet { words }
+}
+
+pub inline fn WorldSet.has(self, world: Int) -> Bool {
+  0 <= world < 64 * @words.size and (@words[world / 64] >> (world % 64)) & 1 == 1
+}
+
+pub simd fn WorldSet.count(self) -> Int { @words.sum(word => word.count_ones()) }
+
+pub fn WorldSet.is_empty(self) -> Bool { @words.all(word => word == 0) }
+
+pub fn WorldSet.intersection(self, other: WorldSet) -> WorldSet {
+  @combine(other, (ours, theirs) => ours & theirs)
+}
+
+pub fn WorldSet.union(self, other: WorldSet) -> WorldSet {
+  @combine(other, (ours, theirs) => ours | theirs)
+}
+
+pub fn WorldSet.without(self, other: WorldSet) -> WorldSet {
+  @combine(other, (ours, theirs) => ours & ~theirs)
+}
+
+inline fn WorldSet.combine(self, other: WorldSet, merge: fn(u64, u64) -> u64) -> WorldSet {
+  require other.words.size == @words.size
+
+  WorldSet { words: List.filled_by(@words.size, at => merge(@words[at], other.words[at])) }
+}
+
+// Visits the worlds in rising order. A word with none costs one test for all 64 of its bits.
+pub inline fn WorldSet.each(self, visit: fn(Int)) {
+  for at, word in @words {
+    var rest = word
+    while rest != 0 {
+      visit(64 * at + rest.trailing_zeros())
+      rest &= rest - 1
+    }
+  }
+}
+
+// Returns the lowest-numbered world that passes the test.
+pub inline fn WorldSet.first_where(self, passes: fn(Int) -> Bool) -> Int? {
+  for at, word in @words {
+    var rest = word
+    while rest != 0 {
+      world = 64 * at + rest.trailing_zeros()
+      if passes(world) { return world }
+      rest &= rest - 1
+    }
+  }
+
+  none
+}
+
+pub fn WorldSet.first(self) -> Int? { @first_where(_ => true) }
+
+pub inline fn WorldSet.filter(self, passes: fn(Int) -> Bool) -> WorldSet {
+  var words = List.filled(@words.size, u64(0))
+  for at, word in @words {
+    var rest = word, kept = u64(0)
+    while rest != 0 {
+      bit = rest.trailing_zeros()
+      kept |= u64(passes(64 * at + bit)) << bit  // A branch here would often be mispredicted.
+      rest &= rest - 1
+    }
+
+    words[at] = kept
+  }
+
+  WorldSet { words }
+}
+
+pub fn WorldSet.list(self) -> List<Int> {
+  var worlds = List<Int>()
+  @each(world => worlds.push(world))
+  worlds
+}

@@ -1,0 +1,22 @@
+test "a full set has just the worlds below its count" {
+  count = each(0, 1, 63, 64, 65, 128, 200)
+  set = WorldSet.full(count)
+  expect set.list() == List.filled_by(count, world => world)
+  expect set.count() == count and set.is_empty() == (count == 0)
+  expect not set.has(count) and not set.has(-1)
+}
+
+test "sets agree with plain lists" (left: List<u8>, right: List<u8>) {
+  all = List.filled_by(256, world => world)
+  ours = all.filter(world => left.has(u8(world)))
+  theirs = all.filter(world => right.has(u8(world)))
+  a = WorldSet.full(256).filter(world => ours.has(world))
+  b = WorldSet.full(256).filter(world => theirs.has(world))
+
+  expect a.list() == ours and a.count() == ours.size and a.first() == ours.first()
+  expect all.filter(world => a.has(world)) == ours
+  expect a.first_where(world => b.has(world)) == ours.first_where(world => theirs.has(world))
+  expect a.intersection(b).list() == ours.filter(world => theirs.has(world))
+  expect a.without(b).list() == ours.filter(world => not theirs.has(world))
+  expect a.union(b).list() == all.filter(world => ours.has(world) or theirs.has(world))
+}
