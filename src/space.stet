@@ -1,0 +1,122 @@
+// Gives a code to every way that the hidden values can fall.
+//
+// A code is a mixed-radix number with a digit for each choice, the first being the most
+// significant. The values are never stored, since any of them can be read back from the code.
+
+// A code fits in a u32, with room for the two marks that a sweep uses.
+pub const max_codes = 0xffff_fffe
+
+// The values that a variable can take. A run needs no memory, however long it is.
+pub type Deck = run(low: Int, count: Size) | listed(List<Int>)
+
+pub type SetupError = too_many_worlds | too_few_cards
+
+// The variable's digit is code / stride % radix. `dealt_before` is how many of the variables just
+// before it have taken cards from the same deck, which its digit skips.
+type Variable { deck: Deck, radix: u32, stride: u32 = 1, dealt_before: Size = 0 }
+
+// Says that the variables in first..end can't use a card more often than the deck has it.
+type Stock { first: Size, end: Size, copies: List<Int> }
+
+pub type Space {
+  pub readonly code_count: Size = 1,
+  variables: List<Variable> = [],
+  stocks: List<Stock> = [],
+}
+
+pub fn Space.new() -> Space { Space {} }
+
+// Adds variables that each take any value of the deck, whatever the others take.
+pub fn Space.choose(edit self, count: Size, deck: Deck) {
+  distinct = if deck is :listed(cards) { Deck.listed(Set.of(cards).keys()) } else { deck }
+  for _ in 0..count {
+    radix = @add_digit(distinct.size())
+    @variables.push(Variable { deck: distinct, radix })
+  }
+}
+
+// Adds variables that each take a card out of the deck.
+pub fn Space.deal(edit self, count: Size, deck: Deck) {
+  if count > deck.size() { fail SetupError.too_few_cards }
+
+  // Swapping two equal cards doesn't make another world. So a deck with repeats is chosen from by
+  // value, and `codes_in` leaves out the choices that it can't supply.
+  if deck is :listed(cards) and Set.of(cards).size < cards.size {
+    var copies = Map<Int, Int>()
+    for card in cards { copies.increment(card) }
+    first = @variables.size
+    @choose(count, :listed(copies.keys()))
+    @stocks.push(Stock { first, end: @variables.size, copies: copies.values() })
+    return
+  }
+
+  for dealt_before in 0..count {
+    radix = @add_digit(deck.size() - dealt_before)
+    @variables.push(Variable { deck, radix, dealt_before })
+  }
+}
+
+// Adds a variable for each column. They share one digit, which picks the row.
+pub fn Space.pick(edit self, rows: [List<Int>]) {
+  require rows.size > 0
+
+  distinct = Set.of(rows).keys()
+  radix = @add_digit(distinct.size)
+  for column in 0..rows[0].size {
+    @variables.push(Variable { deck: :listed(distinct.map(row => row[column])), radix })
+  }
+}
+
+// Makes room for a new least significant digit, and returns its radix.
+fn Space.add_digit(edit self, radix: Int) -> u32 {
+  require radix > 0
+
+  if radix > max_codes / @code_count { fail SetupError.too_many_worlds }
+  @code_count *= radix
+  for edit variable in @variables { variable.stride *= u32(radix) }
+  u32(radix)
+}
+
+// Returns the codes in start..end that the decks can supply.
+pub fn Space.codes_in(self, start: Size, end: Size) -> List<u32> {
+  require start <= end <= @code_count
+
+  var codes = List.filled_by(end - start, at => u32(start + at)), hand = List<u32>()
+  for stock in @stocks {
+    codes.retain(code => {
+      hand.clear()
+      for variable in @variables[stock.first..stock.end] { hand.push(variable.digit(code)) }
+      hand.all(card => hand.count(other => other == card) <= stock.copies[card])
+    })
+  }
+
+  codes
+}
+
+// Returns one variable's value under each of the codes.
+pub fn Space.values(self, index: Size, codes: [u32]) -> List<Int> {
+  variable = @variables[index]
+  var values = codes.map(code => Int(variable.digit(code)))
+
+  // A dealt card's digit is its position among the cards that were left. Putting the earlier cards
+  // back, the latest first, turns that into its position in the whole deck.
+  for earlier in reverse @variables[index - variable.dealt_before..index] {
+    for at, code in codes { values[at] += Int(values[at] >= earlier.digit(code)) }
+  }
+
+  match variable.deck {
+    :run(low, _) => for edit value in values { value += low }
+    :listed(cards) => for edit value in values { value = cards[value] }
+  }
+
+  values
+}
+
+inline fn Variable.digit(self, code: u32) -> u32 { code / @stride % @radix }
+
+fn Deck.size(self) -> Size {
+  match self {
+    :run(_, count) => count
+    :listed(cards) => cards.size
+  }
+}
