@@ -38,16 +38,8 @@ inline fn WorldSet.combine(self, other: WorldSet, merge: fn(u64, u64) -> u64) ->
   WorldSet { words: List.filled_by(@words.size, at => merge(@words[at], other.words[at])) }
 }
 
-// Visits the worlds in rising order. A word with none costs one test for all 64 of its bits.
-pub inline fn WorldSet.each(self, visit: fn(Int)) {
-  for at, word in @words {
-    var rest = word
-    while rest != 0 {
-      visit(64 * at + rest.trailing_zeros())
-      rest &= rest - 1
-    }
-  }
-}
+// Visits the worlds in rising order.
+pub inline fn WorldSet.each(self, visit: fn(Int)) { each_bit(@words, visit) }
 
 // Returns the lowest-numbered world that passes the test.
 pub inline fn WorldSet.first_where(self, passes: fn(Int) -> Bool) -> Int? {
@@ -85,4 +77,35 @@ pub fn WorldSet.list(self) -> List<Int> {
   var worlds = List<Int>()
   @each(world => worlds.push(world))
   worlds
+}
+
+// Filters on all cores. `judge` is given the worlds of `word_count` words at a time, and returns 1
+// for each that's to be kept and 0 for each other.
+pub fn WorldSet.filter_batches<E>(
+  self,
+  word_count: Size,
+  judge: pure fn([Int]) -> List<Int> fails E,
+) -> WorldSet {
+  var words = @words
+  words.parallel_chunks(word_count, (start, edit part) => {
+    var worlds = List<Int>()
+    each_bit(part, bit => worlds.push(64 * start + bit))
+    part.fill(0)
+    for at, verdict in judge(worlds) {
+      part[worlds[at] / 64 - start] |= u64(verdict) << (worlds[at] % 64)
+    }
+  })
+
+  WorldSet { words }
+}
+
+// A word with no bits set costs one test for all 64 of them.
+inline fn each_bit(words: [u64], visit: fn(Int)) {
+  for at, word in words {
+    var rest = word
+    while rest != 0 {
+      visit(64 * at + rest.trailing_zeros())
+      rest &= rest - 1
+    }
+  }
 }
