@@ -1,4 +1,5 @@
 // A puzzle as its author wrote it.
+import ./space { Space }
 import ./term { Term }
 
 // Something that the author has to mend. It has no line if it's about the whole puzzle.
@@ -12,3 +13,38 @@ pub table Kind | noun: Str {
 
 // An expression that says nothing about knowledge, so it can be evaluated in one world by itself.
 pub data Formula { term: Term, kind: Kind, text: Text, line: Int }
+
+// Values that are seen, known or asked for together.
+pub data View { parts: List<Formula> = [] }
+
+// Something that's true or false in each world. A character is a position in `Puzzle.characters`.
+pub type Fact =
+  | plain(Formula)
+  | negation(Fact)
+  | both(Fact, Fact)
+  | either(Fact, Fact)
+  | knows(character: Size, Subject)
+
+// What follows "knows", along with the author's words for it, such as "whether x > y".
+pub data Subject { topic: Topic, text: Text }
+pub type Topic = that(Fact) | whether(Fact) | value_of(View)
+
+pub data Character { name: Text, sees: View }
+
+pub data Puzzle {
+  space: Space = Space.new(),
+  hidden: View = View {},  // This has each of the space's variables, under its name.
+  words: List<Text> = [],
+  characters: List<Character> = [],
+  question: View = View {},
+}
+
+pub fn View.text(self) -> Text { @parts.map(part => part.text).join(", ") }
+
+pub fn Puzzle.find_character(self, name: Str) -> Size? {
+  @characters.find_where(character => character.name == name)
+}
+
+pub fn Puzzle.find_variable(self, name: Str) -> read Formula? {
+  @hidden.parts.first_where(variable => variable.text == name)
+}

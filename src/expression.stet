@@ -1,0 +1,322 @@
+// Parses formulas and statements about knowledge, and checks their kinds as it goes.
+//
+// From the loosest to the tightest, the levels are: but, or, and, not and knows, comparisons, sums,
+// products and signs.
+import ./line { Line }
+import ./puzzle { Fact, Formula, Kind, Mistake, Puzzle, Subject, Topic, View }
+import ./term { Binary, Term }
+
+// A symbol comes before any that it starts with.
+const comparisons: List<(Text, Binary)> = [
+  ("=", :equal),
+  ("!=", :unequal),
+  ("<=", :at_most),
+  ("<", :less),
+  (">=", :at_least),
+  (">", :greater),
+]
+
+const sums: List<(Text, Binary)> = [("+", :add), ("-", :subtract)]
+const products: List<(Text, Binary)> = [("*", :multiply), ("/", :divide), ("%", :remainder)]
+
+type Function = abs | prime | min | max | gcd | count
+
+// A piece of an expression, before it's known what kind of thing is needed there.
+type Piece = formula(Formula) | knowledge(Fact, line: Int)
+
+pub data Parser { line: Line, puzzle: read Puzzle, speaker: Size? = none }
+
+pub fn Parser.fact(edit self) -> Fact { @sentence().into_fact() }
+
+pub fn Parser.condition(edit self) -> Formula { @sentence().into_kind(:condition) }
+
+// Reads a list of formulas of any kind.
+pub fn Parser.view(edit self) -> View {
+  var parts: List<Formula> = [@sentence().into_formula()]
+  while @line.eat(",") { parts.push(@sentence().into_formula()) }
+  View { parts }
+}
+
+pub fn Parser.subject(edit self) -> Subject {
+  start = @line.mark()
+  topic: Topic = if @line.eat_name("that") {
+    :that(@disjunction().into_fact())
+  } else if @line.eat_name("whether") {
+    :whether(@disjunction().into_fact())
+  } else {
+    :value_of(@known_values())
+  }
+
+  Subject { topic, text: @line.text_since(start) }
+}
+
+fn Parser.known_values(edit self) -> View {
+  if @line.eat_name("the") {
+    @line.need_name("answer")
+    if @puzzle.question.parts.is_empty() {
+      fail @line.mistake("`the answer` needs an `ask` line above it")
+    }
+
+    return @puzzle.question
+  }
+
+  var parts = List<Formula>()
+  loop {
+    part = @comparison().into_formula()
+    if part.kind is :condition {
+      fail @line.mistake("write `that` or `whether` before `{part.text}`")
+    }
+
+    parts.push(part)
+    if @is_at_but() or not @line.eat(",") { return View { parts } }
+  }
+}
+
+fn Parser.sentence(edit self) -> Piece {
+  start = @line.mark()
+  var left = @disjunction()
+  while @is_at_but() {
+    _ = @line.eat(",")
+    @line.need_name("but")
+    right = @disjunction()
+    left = @join(:both, left, right, start)
+  }
+
+  left
+}
+
+fn Parser.is_at_but(self) -> Bool {
+  var ahead = copy @line
+  _ = ahead.eat(",")
+  ahead.peek_name() == "but"
+}
+
+fn Parser.disjunction(edit self) -> Piece {
+  start = @line.mark()
+  var left = @conjunction()
+  while @line.eat_name("or") {
+    right = @conjunction()
+    left = @join(:either, left, right, start)
+  }
+
+  left
+}
+
+fn Parser.conjunction(edit self) -> Piece {
+  start = @line.mark()
+  var left = @clause()
+  while @line.eat_name("and") {
+    right = @clause()
+    left = @join(:both, left, right, start)
+  }
+
+  left
+}
+
+type Connective = both | either
+
+// Two formulas join into a formula, so that the result can still be given or seen.
+fn Parser.join(
+  self,
+  connective: Connective,
+  take left: Piece,
+  take right: Piece,
+  start: Size,
+) -> Piece {
+  match (connective, left.into_fact(), right.into_fact()) {
+    (:both, :plain(a), :plain(b)) => @piece(:both(a.term, b.term), :condition, start)
+    (:either, :plain(a), :plain(b)) => @piece(:either(a.term, b.term), :condition, start)
+    (:both, a, b) => :knowledge(:both(a, b), @line.number)
+    (:either, a, b) => :knowledge(:either(a, b), @line.number)
+  }
+}
+
+fn Parser.clause(edit self) -> Piece {
+  start = @line.mark()
+  if @line.eat_name("not") {
+    return match @clause().into_fact() {
+      :plain(formula) => @piece(:unary(:is_zero, formula.term), :condition, start)
+      fact => :knowledge(:negation(fact), @line.number)
+    }
+  }
+
+  _ = @line.eat_name("now")
+  if @line.eat_name("I") {
+    return @knowledge(@speaker else fail @line.mistake("only a character can say `I`"))
+  }
+
+  name = @line.peek_name()
+  character = @puzzle.find_character(name) else return @comparison()
+  @line.need_name(name)
+  @knowledge(character)
+}
+
+// Reads what follows a character's name. The words now, still, too and either are only decoration.
+fn Parser.knowledge(edit self, character: Size) -> Piece {
+  _ = @line.eat_name("still") or @line.eat_name("now")
+  is_denied = @line.eat_name("don't") or @line.eat_name("doesn't")
+  if not (@line.eat_name("know") or @line.eat_name("knows")) {
+    fail @line.expected("`know` or `knows`")
+  }
+
+  fact = Fact.knows(character, @subject())
+  _ = @line.eat_name("too") or @line.eat_name("either")
+  :knowledge(if is_denied { :negation(fact) } else { fact }, @line.number)
+}
+
+// Comparisons chain, so a < b < c means a < b and b < c.
+fn Parser.comparison(edit self) -> Piece {
+  start = @line.mark()
+  var left = @sum(), chain: Term? = none
+  while @eat_operator(comparisons) is some(operator) {
+    right = @sum()
+    link = @compare(operator, left.into_formula(), right.into_formula())
+    chain = if chain is some(earlier) { Term.both(earlier, link) } else { link }
+    left = right
+  }
+
+  if chain is some(term) { @piece(term, :condition, start) } else { left }
+}
+
+fn Parser.compare(self, operator: Binary, left: Formula, right: Formula) -> Term {
+  kind: Kind = if operator is not :equal | :unequal {
+    :number
+  } else if right.kind is :word {
+    :word
+  } else {
+    left.kind
+  }
+
+  :binary(operator, @compared_as(kind, left), @compared_as(kind, right))
+}
+
+fn Parser.compared_as(self, kind: Kind, formula: Formula) -> Term {
+  // In a deck such as 9, 10, J, Q, the numerals are words too.
+  if kind is :word and @puzzle.words.find(formula.text) is some(word) { return :constant(word) }
+
+  Piece.formula(formula).into_kind(kind).term
+}
+
+fn Parser.sum(edit self) -> Piece {
+  start = @line.mark()
+  var left = @product()
+  while @eat_operator(sums) is some(operator) {
+    right = @product()
+    left = @calculate(operator, left, right, start)
+  }
+
+  left
+}
+
+fn Parser.product(edit self) -> Piece {
+  start = @line.mark()
+  var left = @operand()
+  while @eat_operator(products) is some(operator) {
+    right = @operand()
+    left = @calculate(operator, left, right, start)
+  }
+
+  left
+}
+
+fn Parser.eat_operator(edit self, operators: [(Text, Binary)]) -> Binary? {
+  for (symbol, operator) in operators {
+    if @line.eat(symbol) { return operator }
+  }
+
+  none
+}
+
+fn Parser.calculate(
+  self,
+  operator: Binary,
+  take left: Piece,
+  take right: Piece,
+  start: Size,
+) -> Piece {
+  @piece(
+    :binary(operator, left.into_kind(:number).term, right.into_kind(:number).term),
+    :number,
+    start,
+  )
+}
+
+fn Parser.operand(edit self) -> Piece {
+  start = @line.mark()
+  if @line.eat_number() is some(number) { return @piece(:constant(number), :number, start) }
+  if @line.eat("-") {
+    negated = @operand().into_kind(:number).term
+    return @piece(:binary(:subtract, :constant(0), negated), :number, start)
+  }
+
+  if @line.eat("(") {
+    inner = @sentence()
+    @line.need(")")
+    return inner
+  }
+
+  name = @line.peek_name()
+  if name.is_empty() { fail @line.expected("a value") }
+  @line.need_name(name)
+  if Function.from_name(name) is some(function) and @line.eat("(") {
+    term = @call(function)
+    @line.need(")")
+    return @piece(term, if function is :prime { :condition } else { :number }, start)
+  }
+
+  if @puzzle.find_variable(name) is some(variable) {
+    return @piece(variable.term, variable.kind, start)
+  }
+
+  word =
+    @puzzle.words.find(name) else fail @line.mistake("`{name}` isn't a value that's defined above")
+  @piece(:constant(word), :word, start)
+}
+
+fn Parser.call(edit self, function: Function) -> Term {
+  match function {
+    :abs => :unary(:absolute, @sentence().into_kind(:number).term)
+    :prime => :unary(:is_prime, @sentence().into_kind(:number).term)
+    :min => @fold_arguments(:least, :number)
+    :max => @fold_arguments(:greatest, :number)
+    :gcd => :unary(:absolute, @fold_arguments(:gcd, :number))  // gcd(-4) is 4.
+    :count => @fold_arguments(:add, :condition)
+  }
+}
+
+fn Parser.fold_arguments(edit self, operator: Binary, kind: Kind) -> Term {
+  var term = @sentence().into_kind(kind).term
+  while @line.eat(",") {
+    term = :binary(operator, term, @sentence().into_kind(kind).term)
+  }
+
+  term
+}
+
+fn Parser.piece(self, take term: Term, kind: Kind, start: Size) -> Piece {
+  :formula(Formula { term, kind, text: @line.text_since(start), line: @line.number })
+}
+
+fn Piece.into_fact(take self) -> Fact {
+  match take self {
+    :knowledge(fact, _) => fact
+    piece => :plain(piece.into_kind(:condition))
+  }
+}
+
+fn Piece.into_formula(take self) -> Formula {
+  match take self {
+    :formula(formula) => formula
+    :knowledge(_, line) => fail Mistake { line, message: "what someone knows can't be used here" }
+  }
+}
+
+fn Piece.into_kind(take self, kind: Kind) -> Formula {
+  formula = @into_formula()
+  if formula.kind != kind {
+    message = "expected {kind.noun}, but `{formula.text}` is {formula.kind.noun}"
+    fail Mistake { line: formula.line, message }
+  }
+
+  formula
+}

@@ -1,0 +1,62 @@
+// Reads the tokens of one line of a puzzle.
+import scan
+import ./puzzle { Mistake }
+
+const digits = ascii_set("0123456789")
+
+pub type Line { input: scan.Scanner, pub readonly number: Int }
+
+pub fn Line.new(text: Str, number: Int) -> Line {
+  Line { input: scan.new(text.cut('#').0), number }
+}
+
+// Returns the name or keyword that comes next, or "" if none does.
+pub fn Line.peek_name(self) -> Text {
+  var ahead = copy @input
+  if ahead.skip_to_token() is some(first) and first.is_digit() { return "" }
+  ahead.eat_chars_while(c => c is 'a'..='z' | 'A'..='Z' | '0'..='9' | '_' | '\'' or Int(c) > 127)
+}
+
+pub fn Line.eat_name(edit self, name: Str) -> Bool { @peek_name() == name and @eat(name) }
+
+// Consumes a piece of punctuation, if it comes next.
+pub fn Line.eat(edit self, symbol: Str) -> Bool { @input.eat_token(symbol) }
+
+pub fn Line.need(edit self, symbol: Str) {
+  if not @eat(symbol) { fail @expected("`{symbol}`") }
+}
+
+pub fn Line.need_name(edit self, name: Str) {
+  if not @eat_name(name) { fail @expected("`{name}`") }
+}
+
+// Consumes a number, with its minus sign, if one comes next.
+pub fn Line.eat_number(edit self) -> Int? {
+  start = @mark()
+  if not (@input.rest.trim_prefix("-").get(0) is some(first) and first.is_digit()) { return none }
+  _ = @input.eat("-")
+  @input.skip_while(digits)
+  text = @text_since(start)
+  number = text.to_int() else fail @mistake("{text} doesn't fit in 64 bits")
+  number
+}
+
+pub fn Line.need_end(edit self) {
+  if @input.skip_to_token() is not none { fail @expected("the end of the line") }
+}
+
+// Returns where the next token starts, for `text_since`.
+pub fn Line.mark(edit self) -> Size {
+  _ = @input.skip_to_token()
+  @input.offset()
+}
+
+pub fn Line.text_since(self, start: Size) -> Text { @input.text_since(start).trim() }
+
+pub fn Line.mistake(self, message: Str) -> Mistake { Mistake { line: @number, message } }
+
+pub fn Line.expected(self, what: Str) -> Mistake {
+  rest = @input.rest.trim()
+  found = if rest.is_empty() { "the line ends" } else { "found `{rest.first_bytes(30)}`" }
+  @mistake("expected {what}, but {found}")
+}
