@@ -24,20 +24,35 @@ type Function = abs | prime | min | max | gcd | count
 // A piece of an expression, before it's known what kind of thing is needed there.
 type Piece = formula(Formula) | knowledge(Fact, line: Int)
 
-pub data Parser { line: Line, puzzle: read Puzzle, speaker: Size? = none }
+type Parser { line: Line, puzzle: read Puzzle, speaker: Size? }
 
-pub fn Parser.fact(edit self) -> Fact { @sentence().into_fact() }
+// `speaker` is who "I" means.
+pub fn fact(edit line: Line, puzzle: Puzzle, speaker: Size?) -> Fact {
+  read_sentence(edit line, puzzle, speaker).into_fact()
+}
 
-pub fn Parser.condition(edit self) -> Formula { @sentence().into_kind(:condition) }
+pub fn condition(edit line: Line, puzzle: Puzzle) -> Formula {
+  read_sentence(edit line, puzzle, none).into_kind(:condition)
+}
 
 // Reads a list of formulas of any kind.
-pub fn Parser.view(edit self) -> View {
-  var parts: List<Formula> = [@sentence().into_formula()]
-  while @line.eat(",") { parts.push(@sentence().into_formula()) }
+pub fn view(edit line: Line, puzzle: Puzzle) -> View {
+  var parts = List<Formula>()
+  while parts.is_empty() or line.eat(",") {
+    parts.push(read_sentence(edit line, puzzle, none).into_formula())
+  }
+
   View { parts }
 }
 
-pub fn Parser.subject(edit self) -> Subject {
+fn read_sentence(edit line: Line, puzzle: Puzzle, speaker: Size?) -> Piece {
+  var parser = Parser { line, puzzle, speaker }
+  piece = parser.sentence()
+  line.advance_to(parser.line.mark())
+  piece
+}
+
+fn Parser.subject(edit self) -> Subject {
   start = @line.mark()
   topic: Topic = if @line.eat_name("that") {
     :that(@disjunction().into_fact())
@@ -255,9 +270,7 @@ fn Parser.operand(edit self) -> Piece {
     return inner
   }
 
-  name = @line.peek_name()
-  if name.is_empty() { fail @line.expected("a value") }
-  @line.need_name(name)
+  name = @line.name("a value")
   if Function.from_name(name) is some(function) and @line.eat("(") {
     term = @call(function)
     @line.need(")")

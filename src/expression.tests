@@ -13,11 +13,10 @@ fn sample() -> Puzzle {
 }
 
 fn parse(text: Str) -> Fact {
-  puzzle = sample()
-  var parser = Parser { line: Line.new(text, 1), puzzle, speaker: 0 }
-  fact = parser.fact()
-  parser.line.need_end()
-  fact
+  var line = Line.new(text, 1)
+  parsed = fact(edit line, sample(), 0)
+  line.need_end()
+  parsed
 }
 
 fn is_true(text: Str) -> Bool {

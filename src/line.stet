@@ -6,15 +6,21 @@ const digits = ascii_set("0123456789")
 
 pub type Line { input: scan.Scanner, pub readonly number: Int }
 
-pub fn Line.new(text: Str, number: Int) -> Line {
-  Line { input: scan.new(text.cut('#').0), number }
-}
+pub fn Line.new(text: Str, number: Int) -> Line { Line { input: scan.new(text), number } }
 
 // Returns the name or keyword that comes next, or "" if none does.
 pub fn Line.peek_name(self) -> Text {
   var ahead = copy @input
   if ahead.skip_to_token() is some(first) and first.is_digit() { return "" }
   ahead.eat_chars_while(c => c is 'a'..='z' | 'A'..='Z' | '0'..='9' | '_' | '\'' or Int(c) > 127)
+}
+
+// Consumes the next name, which has to be there. `what` describes it, in case it isn't.
+pub fn Line.name(edit self, what: Str) -> Text {
+  name = @peek_name()
+  if name.is_empty() { fail @expected(what) }
+  @need(name)
+  name
 }
 
 pub fn Line.eat_name(edit self, name: Str) -> Bool { @peek_name() == name and @eat(name) }
@@ -41,14 +47,23 @@ pub fn Line.eat_number(edit self) -> Int? {
   number
 }
 
-pub fn Line.need_end(edit self) {
-  if @input.skip_to_token() is not none { fail @expected("the end of the line") }
+pub fn Line.eat_rest(edit self) -> Text { @input.eat_until('\n').trim() }
+
+pub fn Line.is_at_end(self) -> Bool { @input.rest.is_blank() }
+
+pub fn Line.need_end(self) {
+  if not @is_at_end() { fail @expected("the end of the line") }
 }
 
 // Returns where the next token starts, for `text_since`.
 pub fn Line.mark(edit self) -> Size {
   _ = @input.skip_to_token()
   @input.offset()
+}
+
+// Catches up with a copy that has read further.
+pub fn Line.advance_to(edit self, mark: Size) {
+  while @input.offset() < mark { _ = @input.next() }
 }
 
 pub fn Line.text_since(self, start: Size) -> Text { @input.text_since(start).trim() }

@@ -31,12 +31,22 @@ pub type Topic = that(Fact) | whether(Fact) | value_of(View)
 
 pub data Character { name: Text, sees: View }
 
+// A statement with no speaker is the narrator's.
+pub data Statement { speaker: Size?, fact: Fact, text: Text }
+
+// Statements that are made at the same time.
+pub data Round { statements: List<Statement> }
+
 pub data Puzzle {
+  title: Text? = none,
+  story: List<Text> = [],
   space: Space = Space.new(),
   hidden: View = View {},  // This has each of the space's variables, under its name.
   words: List<Text> = [],
+  givens: List<Formula> = [],
   characters: List<Character> = [],
   question: View = View {},
+  dialogue: List<Round> = [],
 }
 
 pub fn View.text(self) -> Text { @parts.map(part => part.text).join(", ") }

@@ -1,0 +1,223 @@
+// Reads a puzzle's file, a line at a time. README.md describes the language.
+import ./expression
+import ./line { Line }
+import ./puzzle { Character, Formula, Kind, Mistake, Puzzle, Round, Statement, View }
+import ./space { Deck, SetupError, max_codes }
+
+const reserved: List<Text> = [
+  "I", "and", "or", "not", "but", "that", "whether", "the", "now", "from", "nothing", "narrator",
+  "title", "story", "choose", "deal", "pick", "given", "ask", "meanwhile",
+]
+
+pub fn parse(source: Str) -> Puzzle {
+  var puzzle = Puzzle {}
+  for (number, text) in numbered_lines(source) {
+    var line = Line.new(text, number)
+    read_line(edit puzzle, edit line) catch SetupError(e) { fail line.mistake(describe(e)) }
+  }
+
+  if puzzle.question.parts.is_empty() {
+    fail Mistake { line: none, message: "the puzzle needs an `ask` line" }
+  }
+
+  puzzle
+}
+
+fn describe(error: SetupError) -> Text {
+  match error {
+    :too_many_worlds => "there are more than {max_codes.with_commas()} worlds to number"
+    :too_few_cards => "there aren't enough cards to deal"
+  }
+}
+
+// Leaves out blank lines and comments. Outside the title and the story, a line that ends with a
+// comma is joined to the next.
+fn numbered_lines(source: Str) -> List<(Int, Text)> {
+  var lines = List<(Int, Text)>(), is_continued = false
+  for index, raw in source.trim_prefix("\u{feff}").lines() {
+    for c in raw.chars {
+      if c != '\t' and c.is_unsafe_to_print() {
+        fail Mistake { line: index + 1, message: "this line has a control character" }
+      }
+    }
+
+    is_prose = not is_continued and Line.new(raw, index + 1).peek_name() is "title" | "story"
+    text = (if is_prose { raw } else { raw.cut('#').0 }).trim()
+    if text.is_empty() { continue }
+    if is_continued {
+      lines[lines.size - 1].1.add(" {text}")
+    } else {
+      lines.push((index + 1, text))
+    }
+
+    is_continued = not is_prose and text.ends_with(",")
+  }
+
+  lines
+}
+
+fn read_line(edit puzzle: Puzzle, edit line: Line) {
+  first = line.name("a keyword or a character's name")
+  match first {
+    "title" => {
+      if puzzle.title is not none { fail line.mistake("the puzzle already has a title") }
+      puzzle.title = line.eat_rest()
+    }
+    "story" => puzzle.story.push(line.eat_rest())
+    "ask" => {
+      if not puzzle.question.parts.is_empty() {
+        fail line.mistake("the puzzle already has an `ask` line")
+      }
+
+      puzzle.question = expression.view(edit line, puzzle)
+    }
+    "meanwhile" => {
+      speaker = line.name("a character's name")
+      line.need(":")
+      statement = read_statement(puzzle, edit line, speaker)
+      edit round =
+        puzzle.dialogue.last() else fail line.mistake("`meanwhile` needs a statement above it")
+      round.statements.push(statement)
+    }
+    else => if line.eat(":") {
+      statement = read_statement(puzzle, edit line, first)
+      puzzle.dialogue.push(Round { statements: [statement] })
+    } else {
+      read_setup(edit puzzle, edit line, first)
+    }
+  }
+
+  line.need_end()
+}
+
+fn read_statement(puzzle: Puzzle, edit line: Line, name: Str) -> Statement {
+  speaker = puzzle.find_character(name)
+  if speaker is none and name != "narrator" {
+    fail line.mistake("`{name}` needs a `sees` line above")
+  }
+
+  start = line.mark()
+  fact = expression.fact(edit line, puzzle, speaker)
+  Statement { speaker, fact, text: line.text_since(start) }
+}
+
+// Reads something that everyone knows before anyone speaks.
+fn read_setup(edit puzzle: Puzzle, edit line: Line, first: Str) {
+  match first {
+    "choose" | "deal" => {
+      names = read_names(edit line)
+      (deck, kind) = read_deck(edit puzzle, edit line)
+      if first == "deal" {
+        puzzle.space.deal(names.size, deck)
+      } else {
+        puzzle.space.choose(names.size, deck)
+      }
+
+      for name in names { add_variable(edit puzzle, line, name, kind) }
+    }
+    "pick" => read_pick(edit puzzle, edit line)
+    "given" => {
+      given = expression.condition(edit line, puzzle)
+      puzzle.givens.push(given)
+    }
+    name => {
+      if not line.eat_name("sees") { fail line.expected("`:` or `sees` after `{name}`") }
+      check_is_free(puzzle, line, name)
+      sees = if line.eat_name("nothing") { View {} } else { expression.view(edit line, puzzle) }
+      puzzle.characters.push(Character { name, sees })
+    }
+  }
+
+  if not puzzle.dialogue.is_empty() { fail line.mistake("this has to come before the dialogue") }
+}
+
+// Reads "a, b from".
+fn read_names(edit line: Line) -> List<Text> {
+  var names: List<Text> = [line.name("a name")]
+  while line.eat(",") { names.push(line.name("a name")) }
+  line.need_name("from")
+  names
+}
+
+type Card = number(Int) | word(Text)
+
+fn read_card(edit line: Line) -> Card {
+  if line.eat_number() is some(number) {
+    :number(number)
+  } else {
+    :word(line.name("a number or a word"))
+  }
+}
+
+fn read_deck(edit puzzle: Puzzle, edit line: Line) -> (Deck, Kind) {
+  var cards = List<Card>()
+  loop {
+    card = read_card(edit line)
+    if card is :number(low) and line.eat("..") {
+      high = line.eat_number() else fail line.expected("a number")
+      if high < low { fail line.mistake("{low}..{high} is empty") }
+      if i128(high) - low >= max_codes { fail SetupError.too_many_worlds }
+      if cards.is_empty() and line.is_at_end() { return (:run(low, high - low + 1), :number) }
+      for number in low..=high { cards.push(:number(number)) }
+    } else {
+      cards.push(card)
+    }
+
+    if not line.eat(",") { break }
+  }
+
+  (values, kind) = values_of(edit puzzle, line, cards)
+  (:listed(values), kind)
+}
+
+fn read_pick(edit puzzle: Puzzle, edit line: Line) {
+  names = read_names(edit line)
+  var written = List<List<Card>>()
+  while written.is_empty() or line.eat(",") { written.push(names.map(_ => read_card(edit line))) }
+
+  var rows = written.map(_ => List<Int>())
+  for column, name in names {
+    (values, kind) = values_of(edit puzzle, line, written.map(row => row[column]))
+    for row, value in values { rows[row].push(value) }
+    add_variable(edit puzzle, line, name, kind)
+  }
+
+  puzzle.space.pick(rows)
+}
+
+// If any of the cards is a word, they all count as words.
+fn values_of(edit puzzle: Puzzle, line: Line, cards: [Card]) -> (List<Int>, Kind) {
+  kind: Kind = if cards.any(card => card is :word(_)) { :word } else { :number }
+  values = cards.map(card => match card {
+    :number(number) if kind is :number => number
+    :number(number) => word_number(edit puzzle, line, "{number}")
+    :word(word) => word_number(edit puzzle, line, word)
+  })
+
+  (values, kind)
+}
+
+fn word_number(edit puzzle: Puzzle, line: Line, word: Str) -> Int {
+  if puzzle.words.find(word) is some(number) { return number }
+  check_is_free(puzzle, line, word)
+  puzzle.words.push(word)
+  puzzle.words.size - 1
+}
+
+fn add_variable(edit puzzle: Puzzle, line: Line, name: Str, kind: Kind) {
+  check_is_free(puzzle, line, name)
+  index = puzzle.hidden.parts.size
+  puzzle.hidden.parts.push(Formula { term: :variable(index), kind, text: name, line: line.number })
+}
+
+fn check_is_free(puzzle: Puzzle, line: Line, name: Str) {
+  if reserved.has(name) {
+    fail line.mistake("`{name}` is a keyword, so it can't be a name")
+  }
+
+  if puzzle.find_variable(name) is not none
+      or puzzle.find_character(name) is not none
+      or puzzle.words.has(name) {
+    fail line.mistake("`{name}` is already the name of something else")
+  }
+}

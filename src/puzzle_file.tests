@@ -1,0 +1,62 @@
+import ./worlds { Worlds }
+
+const everything = """
+  title No. #1
+  story Once,
+  story twice.
+  # A comment
+  choose x from -1..1, 5  # Another
+  deal a, b from 9..10, ♥
+  pick month, day from May 1,  # The list goes on.
+    June 2
+  given x != 0
+  Ann sees a, x > 1
+  Íñigo sees nothing
+  ask b
+  Ann: I don't know the answer
+  meanwhile Íñigo: I know that Ann knows whether a = ♥
+  narrator: max(day, 1) = 2
+  """
+
+fn mistake_in(source: Str) -> Text {
+  _ = parse(source) catch e { return "{e.line else 0}: {e.message}" }
+  "none"
+}
+
+test "every kind of line is read" {
+  puzzle = parse(everything)
+  expect puzzle.title == "No. #1" and puzzle.story == ["Once,", "twice."]
+  expect puzzle.hidden.text() == "x, a, b, month, day" and puzzle.question.text() == "b"
+  expect puzzle.words == ["9", "10", "♥", "May", "June"]
+  expect puzzle.characters.map(character => character.sees.text()) == ["a, x > 1", ""]
+  expect puzzle.dialogue.map(round => round.statements.map(said => said.speaker else -1))
+    == [[0, 1], [-1]]
+  expect Worlds.new(puzzle.space, puzzle.givens).count() == 3 * 6 * 2
+}
+
+test "a mistake is reported with its line" {
+  expect mistake_in("") == "0: the puzzle needs an `ask` line"
+  expect mistake_in("\n# a\nchoose x from 2..1") == "3: 2..1 is empty"
+  expect mistake_in("choose x, x from 1") == "1: `x` is already the name of something else"
+  expect mistake_in("choose x from x") == "1: `x` is already the name of something else"
+  expect mistake_in("choose x from I, II") == "1: `I` is a keyword, so it can't be a name"
+  expect mistake_in("deal a, b from 1") == "1: there aren't enough cards to deal"
+  expect mistake_in("pick a, b from 1 2, 3") == "1: expected a number or a word, but the line ends"
+  expect mistake_in("pick a from 1 2") == "1: expected the end of the line, but found `2`"
+  expect mistake_in("chose x") == "1: expected `:` or `sees` after `chose`, but found `x`"
+  expect mistake_in("Ann: 1 = 1") == "1: `Ann` needs a `sees` line above"
+  expect mistake_in("meanwhile narrator: 1 = 1") == "1: `meanwhile` needs a statement above it"
+  expect mistake_in("narrator: 1 = 1\ngiven 1 = 1") == "2: this has to come before the dialogue"
+  expect mistake_in("narrator: I know 1") == "1: only a character can say `I`"
+  expect mistake_in("ask 1\nask 2") == "2: the puzzle already has an `ask` line"
+  expect mistake_in("title \u{1b}[2J") == "1: this line has a control character"
+  expect mistake_in(each("choose x, y from 1..65536", "choose x from -9..9223372036854775807"))
+    == "1: there are more than 4,294,967,294 worlds to number"
+}
+
+test "a damaged file is read or refused, without a panic" (position: u16, new_byte: u8?) {
+  var bytes = copy everything.bytes
+  at = Int(position) % bytes.size
+  if new_byte is some(byte) { bytes[at] = byte } else { bytes.truncate(at) }
+  _ = mistake_in(bytes.utf8_lossy())
+}
