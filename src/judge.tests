@@ -1,0 +1,139 @@
+import random
+import ./puzzle_file
+
+fn survivors_of(source: Str) -> List<List<Int>> {
+  model = Model.new(puzzle_file.parse(source))
+  play(model, model.all_worlds(), model.puzzle.dialogue).list().map(world => {
+    model.puzzle.hidden.parts.map(variable => model.worlds.value_in(world, variable))
+  })
+}
+
+const muddy = "choose a, b from 0..1\ngiven a + b > 0\nAnn sees b\nBob sees a\nask a, b\n"
+
+test "speaking together differs from speaking in turn" {
+  expect survivors_of("{muddy}Ann: I don't know a\nmeanwhile Bob: I don't know b") == [[1, 1]]
+  expect survivors_of("{muddy}Ann: I don't know a\nBob: I don't know b").is_empty()
+}
+
+test "a character has to know a fact to say it, and the narrator doesn't" {
+  expect survivors_of("{muddy}Ann: a = 1") == [[1, 0]]
+  expect survivors_of("{muddy}narrator: a = 1") == [[1, 0], [1, 1]]
+}
+
+test "the first half of a sentence tells nobody anything about the second" {
+  expect survivors_of("{muddy}narrator: a = 1 and Ann doesn't know a") == [[1, 1]]
+}
+
+test "a formula only has to make sense in the worlds that are left" {
+  expect survivors_of("{muddy}narrator: b = 1\nBob: a / b = 1") == [[1, 1]]
+  expect survivors_of("{muddy}Bob: a / b = 1") fails puzzle.Mistake { line: some(6), .. }
+}
+
+// The plain version follows SPEC.md's words, with a list of worlds and no bits, groups or cache.
+const setup = """
+  choose x, y, z from 0..2
+  given x + y + z > 0
+  P0 sees x + y
+  P1 sees y * z, x > 0
+  P2 sees z
+  ask x
+
+  """
+
+data World { x: Int, y: Int, z: Int }
+
+type Claim =
+  | sum_below(Int)
+  | is_false(Claim)
+  | all_of(Claim, Claim)
+  | one_of(Claim, Claim)
+  | knows_that(Int, Claim)
+  | knows_whether(Int, Claim)
+  | knows_y(Int)
+
+fn seen_by(who: Int, w: World) -> (Int, Bool) {
+  match who {
+    0 => (w.x + w.y, false)
+    1 => (w.y * w.z, w.x > 0)
+    else => (w.z, false)
+  }
+}
+
+fn alike(who: Int, real: World, alive: [World]) -> List<World> {
+  alive.filter(other => seen_by(who, other) == seen_by(who, real))
+}
+
+fn Claim.holds(self, w: World, alive: [World]) -> Bool {
+  match self {
+    :sum_below(limit) => w.x + w.y + w.z < limit
+    :is_false(inner) => not inner.holds(w, alive)
+    :all_of(a, b) => a.holds(w, alive) and b.holds(w, alive)
+    :one_of(a, b) => a.holds(w, alive) or b.holds(w, alive)
+    :knows_that(who, inner) => alike(who, w, alive).all(other => inner.holds(other, alive))
+    :knows_whether(who, inner) => {
+      truth = inner.holds(w, alive)
+      alike(who, w, alive).all(other => inner.holds(other, alive) == truth)
+    }
+    :knows_y(who) => alike(who, w, alive).all(other => other.y == w.y)
+  }
+}
+
+fn Claim.source(self) -> Text {
+  match self {
+    :sum_below(limit) => "x + y + z < {limit}"
+    :is_false(inner) => "not ({inner.source()})"
+    :all_of(a, b) => "({a.source()}) and ({b.source()})"
+    :one_of(a, b) => "({a.source()}) or ({b.source()})"
+    :knows_that(who, inner) => "P{who} knows that {inner.source()}"
+    :knows_whether(who, inner) => "P{who} knows whether {inner.source()}"
+    :knows_y(who) => "P{who} knows y"
+  }
+}
+
+fn random_claim(edit rng: random.Rng, depth: Int) -> Claim {
+  who = rng.below(3)
+  if depth == 0 {
+    return if rng.chance(0.5) { :knows_y(who) } else { :sum_below(rng.between(2, 6)) }
+  }
+
+  inner = random_claim(edit rng, depth - 1)
+  match rng.below(6) {
+    0 => :all_of(inner, random_claim(edit rng, depth - 1))
+    1 => :one_of(inner, random_claim(edit rng, depth - 1))
+    2 => :knows_that(who, inner)
+    3 => :knows_whether(who, inner)
+    else => :is_false(inner)
+  }
+}
+
+test "every dialogue leaves the same worlds as in the plain version" (seed: u64) {
+  var rng = random.new(seed), source = copy setup
+  var alive = List
+    .filled_by(27, n => World { x: n / 9, y: n / 3 % 3, z: n % 3 })
+    .filter(w => w.x + w.y + w.z > 0)
+  for _ in 0..6 {
+    var round = "", left = copy alive
+    for turn in 0..rng.between(1, 3) {
+      depth = rng.below(4)
+      said = random_claim(edit rng, depth)
+      who = rng.below(4)
+      (name, heard) = if who == 3 {
+        ("narrator", said)
+      } else {
+        ("P{who}", Claim.knows_that(who, said))
+      }
+
+      round.add("{if turn > 0 { "meanwhile " } else { "" }}{name}: {said.source()}\n")
+      left.retain(w => heard.holds(w, alive))
+    }
+
+    expect survivors_of(source + round).map(row => World { x: row[0], y: row[1], z: row[2] })
+      == left
+
+    // Going on from no worlds would test nothing.
+    if not left.is_empty() {
+      source.add(round)
+      alive = left
+    }
+  }
+}

@@ -1,0 +1,68 @@
+// All that's worked out before anyone speaks: the possible worlds, and how each view groups them.
+import parallel
+import ./groups { Groups }
+import ./puzzle { Fact, Mistake, Puzzle, Topic, View }
+import ./world_set { WorldSet }
+import ./worlds { Worlds }
+
+// A view is looked up by its text, which has one meaning throughout a puzzle.
+pub type Model {
+  pub readonly puzzle: Puzzle,
+  pub readonly worlds: Worlds,
+  groups_by_view: Map<Text, Groups>,
+}
+
+pub fn Model.new(take puzzle: Puzzle) -> Model {
+  worlds = Worlds.new(puzzle.space, puzzle.givens)
+  if worlds.count() == 0 {
+    fail Mistake { line: none, message: "no world meets all the givens" }
+  }
+
+  var groups_by_view = Map<Text, Groups>()
+  grouped = parallel.map(views_in(puzzle), view => (view.text(), group_by(view, worlds)))
+  for (text, groups) in take grouped { groups_by_view[text] = groups }
+  Model { puzzle, worlds, groups_by_view }
+}
+
+pub fn Model.all_worlds(self) -> WorldSet { WorldSet.full(@worlds.count()) }
+
+pub fn Model.groups(self, view: View) -> read Groups {
+  @groups_by_view.get(view.text()) else panic("the view isn't in this puzzle")
+}
+
+pub fn Model.groups_of(self, character: Size) -> read Groups {
+  @groups(@puzzle.characters[character].sees)
+}
+
+// Two worlds are in the same one of these groups if they give the reader the same answer.
+pub fn Model.answers(self) -> read Groups { @groups(@puzzle.question) }
+
+fn group_by(view: View, worlds: Worlds) -> Groups {
+  var groups = Groups.single(worlds.count())
+  for part in view.parts { groups.split(worlds.values(part)) }
+  groups
+}
+
+fn views_in(puzzle: Puzzle) -> List<View> {
+  var views = puzzle.characters.map(character => character.sees) + [puzzle.question]
+  for round in puzzle.dialogue {
+    for statement in round.statements { add_views(edit views, statement.fact) }
+  }
+
+  Map.of(views, view => (view.text(), view)).values()
+}
+
+fn add_views(edit views: List<View>, fact: Fact) {
+  match fact {
+    :plain(_) => {}
+    :negation(inner) => add_views(edit views, inner)
+    :both(left, right) | :either(left, right) => {
+      add_views(edit views, left)
+      add_views(edit views, right)
+    }
+    :knows(_, subject) => match subject.topic {
+      :that(inner) | :whether(inner) => add_views(edit views, inner)
+      :value_of(view) => views.push(view)
+    }
+  }
+}
