@@ -184,10 +184,10 @@ fn Parser.comparison(edit self) -> Piece {
   start = @line.mark()
   var left = @sum(), chain: Term? = none
   while @eat_operator(comparisons) is some(operator) {
-    right = @sum()
-    link = @compare(operator, left.into_formula(), right.into_formula())
+    right = @sum().into_formula()
+    link = @compare(operator, left.into_formula(), right)
     chain = if chain is some(earlier) { Term.both(earlier, link) } else { link }
-    left = right
+    left = :formula(right)
   }
 
   if chain is some(term) { @piece(term, :condition, start) } else { left }

@@ -75,7 +75,7 @@ pub fn Judge.where_true(edit self, fact: Fact, among: WorldSet) -> WorldSet {
 }
 
 fn Judge.where_known(edit self, character: Size, topic: Topic, among: WorldSet) -> WorldSet {
-  key = (character, topic)
+  key = (character, copy topic)
   if @known.get(key) is some(worlds) { return among.intersection(worlds) }
 
   worlds = @sweep(character, topic)

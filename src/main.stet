@@ -1,1 +1,57 @@
-fn main() {}
+// The command line. This is the only module that reads or writes anything.
+import cli
+import io
+import system
+import ./model { Model }
+import ./puzzle { Mistake }
+import ./puzzle_file
+import ./report
+
+const exit_unsolved = 1
+const exit_bad_input = 2
+const exit_lost_output = 3
+
+// Sets and checks puzzles about what people know. A FILE of - is standard input.
+type Command =
+  | check(file: cli.FileOrDash)  // solve a puzzle step by step, and see if it has one answer
+
+Command is cli.Cli
+
+fn main() -> u8 {
+  command = cli.read<Command>("know") catch e { return cli.report(e) }
+  run(command) catch failure {
+    match failure {
+      io.Error(e) => complain(exit_bad_input, "{e}")
+      Mistake { line: some(line), message } => complain(exit_bad_input, "line {line}: {message}")
+      Mistake { line: none, message } => complain(exit_bad_input, message)
+    }
+  }
+}
+
+fn run(command: Command) -> u8 {
+  match command {
+    :check(file) => check(read_source(file))
+  }
+}
+
+fn check(source: Str) -> u8 {
+  solution = report.solve(Model.new(puzzle_file.parse(source)))
+  print(solution.text, if solution.has_one_answer { 0 } else { exit_unsolved })
+}
+
+fn read_source(file: cli.FileOrDash) -> Text {
+  reader = io.reader_or_stdin(file.path())
+  reader.read_all().into_text() else fail Mistake { line: none, message: "the puzzle isn't UTF-8" }
+}
+
+fn print(text: Str, exit_code: u8) -> u8 {
+  io.with_stdout(add => add(text)) catch e {
+    return complain(exit_lost_output, "the output is incomplete: {e}")
+  }
+
+  exit_code
+}
+
+fn complain(exit_code: u8, message: Str) -> u8 {
+  io.report(exit_code, "know: {system.unquoted_line(message)}")
+}

@@ -31,6 +31,10 @@ pub type Topic = that(Fact) | whether(Fact) | value_of(View)
 
 pub data Character { name: Text, sees: View }
 
+// A choose, deal or pick line, as it's told to the reader.
+pub data Draw { method: Method, names: List<Text>, options: Text }
+pub type Method = choose | deal | pick
+
 // A statement with no speaker is the narrator's.
 pub data Statement { speaker: Size?, fact: Fact, text: Text }
 
@@ -40,6 +44,7 @@ pub data Round { statements: List<Statement> }
 pub data Puzzle {
   title: Text? = none,
   story: List<Text> = [],
+  draws: List<Draw> = [],
   space: Space = Space.new(),
   hidden: View = View {},  // This has each of the space's variables, under its name.
   words: List<Text> = [],

@@ -1,7 +1,7 @@
 // Reads a puzzle's file, a line at a time. README.md describes the language.
 import ./expression
 import ./line { Line }
-import ./puzzle { Character, Formula, Kind, Mistake, Puzzle, Round, Statement, View }
+import ./puzzle { Character, Draw, Formula, Kind, Method, Mistake, Puzzle, Round, Statement, View }
 import ./space { Deck, SetupError, max_codes }
 
 const reserved: List<Text> = [
@@ -103,40 +103,42 @@ fn read_statement(puzzle: Puzzle, edit line: Line, name: Str) -> Statement {
 
 // Reads something that everyone knows before anyone speaks.
 fn read_setup(edit puzzle: Puzzle, edit line: Line, first: Str) {
-  match first {
-    "choose" | "deal" => {
-      names = read_names(edit line)
-      (deck, kind) = read_deck(edit puzzle, edit line)
-      if first == "deal" {
-        puzzle.space.deal(names.size, deck)
-      } else {
-        puzzle.space.choose(names.size, deck)
-      }
-
-      for name in names { add_variable(edit puzzle, line, name, kind) }
-    }
-    "pick" => read_pick(edit puzzle, edit line)
-    "given" => {
-      given = expression.condition(edit line, puzzle)
-      puzzle.givens.push(given)
-    }
-    name => {
-      if not line.eat_name("sees") { fail line.expected("`:` or `sees` after `{name}`") }
-      check_is_free(puzzle, line, name)
-      sees = if line.eat_name("nothing") { View {} } else { expression.view(edit line, puzzle) }
-      puzzle.characters.push(Character { name, sees })
-    }
+  if Method.from_name(first) is some(method) {
+    read_draw(edit puzzle, edit line, method)
+  } else if first == "given" {
+    given = expression.condition(edit line, puzzle)
+    puzzle.givens.push(given)
+  } else if line.eat_name("sees") {
+    check_is_free(puzzle, line, first)
+    sees = if line.eat_name("nothing") { View {} } else { expression.view(edit line, puzzle) }
+    puzzle.characters.push(Character { name: first, sees })
+  } else {
+    fail line.expected("`:` or `sees` after `{first}`")
   }
 
   if not puzzle.dialogue.is_empty() { fail line.mistake("this has to come before the dialogue") }
 }
 
-// Reads "a, b from".
-fn read_names(edit line: Line) -> List<Text> {
+fn read_draw(edit puzzle: Puzzle, edit line: Line, method: Method) {
   var names: List<Text> = [line.name("a name")]
   while line.eat(",") { names.push(line.name("a name")) }
   line.need_name("from")
-  names
+
+  start = line.mark()
+  if method is :pick {
+    read_rows(edit puzzle, edit line, names)
+  } else {
+    (deck, kind) = read_deck(edit puzzle, edit line)
+    if method is :deal {
+      puzzle.space.deal(names.size, deck)
+    } else {
+      puzzle.space.choose(names.size, deck)
+    }
+
+    for name in names { add_variable(edit puzzle, line, name, kind) }
+  }
+
+  puzzle.draws.push(Draw { method, names, options: line.text_since(start) })
 }
 
 type Card = number(Int) | word(Text)
@@ -170,8 +172,7 @@ fn read_deck(edit puzzle: Puzzle, edit line: Line) -> (Deck, Kind) {
   (:listed(values), kind)
 }
 
-fn read_pick(edit puzzle: Puzzle, edit line: Line) {
-  names = read_names(edit line)
+fn read_rows(edit puzzle: Puzzle, edit line: Line, names: [Text]) {
   var written = List<List<Card>>()
   while written.is_empty() or line.eat(",") { written.push(names.map(_ => read_card(edit line))) }
 

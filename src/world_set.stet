@@ -39,7 +39,7 @@ inline fn WorldSet.combine(self, other: WorldSet, merge: fn(u64, u64) -> u64) ->
 }
 
 // Visits the worlds in rising order.
-pub inline fn WorldSet.each(self, visit: fn(Int)) { each_bit(@words, visit) }
+pub inline fn WorldSet.each<E>(self, visit: fn(Int) fails E) { each_bit(@words, visit) }
 
 // Returns the lowest-numbered world that passes the test.
 pub inline fn WorldSet.first_where(self, passes: fn(Int) -> Bool) -> Int? {
@@ -100,7 +100,7 @@ pub fn WorldSet.filter_batches<E>(
 }
 
 // A word with no bits set costs one test for all 64 of them.
-inline fn each_bit(words: [u64], visit: fn(Int)) {
+inline fn each_bit<E>(words: [u64], visit: fn(Int) fails E) {
   for at, word in words {
     var rest = word
     while rest != 0 {

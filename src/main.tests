@@ -1,0 +1,71 @@
+// These tests run the real main on a simulated machine.
+import server/scenarios { CommandResult, run_command }
+
+const birthday: [u8] = embed "../puzzles/birthday.know"
+const hats: [u8] = embed "../puzzles/hats.know"
+const muddy: [u8] = embed "../puzzles/muddy.know"
+const sum_and_product: [u8] = embed "../puzzles/sum_and_product.know"
+
+const neighbors = """
+  choose a, b from 1..5
+  given abs(a - b) = 1
+  Ann sees a
+  Bob sees b
+  ask a, b
+
+  """
+
+fn with_tool(scene: fn()) {
+  scenarios.run(main, autostart: false, files: [("neighbors", neighbors)], scene)
+}
+
+fn ends(result: CommandResult, exit_code: Int, ending: Str) -> Bool {
+  result.exit_code == exit_code and result.stdout.ends_with(ending) and result.stderr.is_empty()
+}
+
+fn refusal(message: Str) -> CommandResult {
+  CommandResult { exit_code: 2, stderr: "know: {message}\n" }
+}
+
+test "classic puzzles have their published answers" with scenarios {
+  with_tool(() => {
+    expect ends(run_command("check -", input: birthday), 0, "\nAnswer: month = July, day = 16.\n")
+    expect ends(run_command("check -", input: hats), 0, "\nAnswer: front = red.\n")
+    expect ends(
+      run_command("check -", input: muddy),
+      0,
+      "\nAnswer: a = muddy, b = muddy, c = clean.\n",
+    )
+    expect ends(run_command("check -", input: sum_and_product), 0, "\nAnswer: x = 4, y = 13.\n")
+  })
+}
+
+test "a dialogue that leaves no answer, or several, exits with 1" with scenarios {
+  with_tool(() => {
+    impossible =
+      run_command("check -", input: "{neighbors}Ann: I know b\nAnn: I don't know b\nBob: I know a")
+    expect ends(impossible, 1, "\nThere's no answer, since step 2 can't happen in any world.\n")
+
+    ambiguous = run_command("check -", input: "{neighbors}Ann: I know b")
+    expect ends(ambiguous, 1, "since 2 answers are left.\n  a  b\n  1  2\n  5  4\n")
+    expect ends(
+      run_command("check -", input: "choose x from 1..20\nask x"),
+      1,
+      "  12\n  and 8 more\n",
+    )
+    expect ends(run_command("check neighbors"), 1, "  5  4\n")
+  })
+}
+
+test "bad input exits with 2" with scenarios {
+  with_tool(() => {
+    expect run_command("check x") == refusal("\"x\": no such file or folder")
+    expect run_command("check -", input: [0xff]) == refusal("the puzzle isn't UTF-8")
+    expect run_command("check -", input: "{neighbors}given a = b")
+      == refusal("no world meets all the givens")
+    expect run_command("check -", input: "{neighbors}Ann: I know c")
+      == refusal("line 6: `c` isn't a value that's defined above")
+    expect run_command("check -", input: "{neighbors}Cy sees a * 9223372036854775807")
+      == refusal("line 6: `a * 9223372036854775807` doesn't fit in 64 bits in some world")
+  })
+}

@@ -1,0 +1,115 @@
+// Writes a puzzle for its reader, and then its solution, a round at a time.
+import unicode
+import ./judge { Judge }
+import ./model { Model }
+import ./puzzle { Draw, Puzzle, Round, View }
+import ./wording { and_list, counted, names_of, quote, value_of, values_of }
+import ./world_set { WorldSet }
+
+const max_table_rows = 12
+
+pub data Report { text: Text, has_one_answer: Bool }
+
+pub fn solve(model: Model) -> Report {
+  var text = pose(model.puzzle), survivors = model.all_worlds()
+  text.add("\nSolution\n--------\nThe setup allows {counted(survivors.count(), "world")}.\n")
+  for index, round in model.puzzle.dialogue {
+    var judge = Judge.new(model, survivors)
+    left = judge.after(round)
+    text.add("\n{numbered(index + 1, spoken(model.puzzle, round) + effect(judge, left))}")
+    if left.is_empty() {
+      text.add("\nThere's no answer, since step {index + 1} can't happen in any world.\n")
+      return Report { text, has_one_answer: false }
+    }
+
+    survivors = left
+  }
+
+  text.add("\n{conclusion(model, survivors)}\n")
+  Report { text, has_one_answer: model.answers().is_one_left(survivors) }
+}
+
+fn pose(puzzle: Puzzle) -> Text {
+  var text = ""
+  if puzzle.title is some(title) { text.add("{title}\n{"=".repeat(title.char_count())}\n") }
+  if not puzzle.story.is_empty() { text.add("{puzzle.story.join("\n")}\n\n") }
+  for draw in puzzle.draws { text.add("{describe(draw)}\n") }
+  for given in puzzle.givens { text.add("It's given that {given.text}.\n") }
+  for character in puzzle.characters {
+    text.add("{character.name} sees {names_of(character.sees)}.\n")
+  }
+
+  text.add("All of this is common knowledge, and everyone is truthful and reasons perfectly.\n\n")
+
+  for index, round in puzzle.dialogue { text.add(numbered(index + 1, spoken(puzzle, round))) }
+  if not puzzle.dialogue.is_empty() { text.add("\n") }
+  text.add("Find {names_of(puzzle.question)}.\n")
+  text
+}
+
+fn describe(draw: Draw) -> Text {
+  verb = match (draw.method, draw.names.size) {
+    (_, 1) => "is one of"
+    (:choose, _) => "are each one of"
+    (:deal, _) => "are dealt from"
+    (:pick, _) => "together are one of"
+  }
+
+  "{and_list(draw.names)} {verb} {draw.options}."
+}
+
+fn spoken(puzzle: Puzzle, round: Round) -> List<Text> {
+  quotes = round.statements.map(statement => quote(puzzle, statement))
+  if quotes.size == 1 { return quotes }
+  var lines: List<Text> = ["At the same time:"]
+  lines.append(indented(quotes))
+  lines
+}
+
+// Describes how the judge's survivors came down to those that are left.
+fn effect(judge: Judge, left: WorldSet) -> List<Text> {
+  removed = judge.survivors.without(left).count()
+  if removed == 0 { return ["That rules nothing out."] }
+
+  var lines: List<Text> = [
+    "That rules out {counted(removed, "world")}, and leaves {left.count().with_commas()}.",
+  ]
+  if 0 < left.count() <= max_table_rows {
+    lines.append(table_of(judge.model, judge.model.puzzle.hidden, left))
+  }
+
+  lines
+}
+
+fn conclusion(model: Model, survivors: WorldSet) -> Text {
+  answers = model.answers().one_of_each(survivors)
+  if answers.count() == 1 and answers.first() is some(world) {
+    return "Answer: {values_of(model, model.puzzle.question, world)}."
+  }
+
+  rows = table_of(model, model.puzzle.question, answers).join("\n")
+  "The reader can't tell, since {counted(answers.count(), "answer")} are left.\n{rows}"
+}
+
+fn table_of(model: Model, view: View, worlds: WorldSet) -> List<Text> {
+  var rows: List<List<Text>> = [view.parts.map(part => part.text)]
+  worlds.each(world => {
+    if rows.size <= max_table_rows {
+      rows.push(view.parts.map(part => value_of(model, part, world)))
+    }
+  })
+
+  var lines = unicode.format_table(rows, []).lines().map(line => copy line)
+  if worlds.count() > max_table_rows {
+    lines.push("and {(worlds.count() - max_table_rows).with_commas()} more")
+  }
+
+  indented(lines)
+}
+
+fn indented(lines: [Text]) -> List<Text> { lines.map(line => "  {line}") }
+
+fn numbered(number: Int, lines: [Text]) -> Text {
+  label = "{number}. "
+  "{label}{lines.join("\n{" ".repeat(label.size)}")}\n"
+}

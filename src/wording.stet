@@ -1,0 +1,50 @@
+// Puts worlds, views and statements into the reader's words.
+import ./model { Model }
+import ./puzzle { Formula, Puzzle, Statement, View }
+
+// Returns "a", "a and b" or "a, b and c".
+pub fn and_list(items: [Text]) -> Text {
+  if items.size < 2 { return items.join("") }
+  "{items[..items.size - 1].join(", ")} and {items[items.size - 1]}"
+}
+
+pub fn counted(count: Int, noun: Str) -> Text {
+  "{count.with_commas()} {noun}{if count == 1 { "" } else { "s" }}"
+}
+
+pub fn names_of(view: View) -> Text {
+  if view.parts.is_empty() { return "nothing" }
+  and_list(view.parts.map(part => if part.kind is :condition {
+    "whether {part.text}"
+  } else {
+    part.text
+  }))
+}
+
+pub fn value_of(model: Model, formula: Formula, world: Int) -> Text {
+  value = model.worlds.value_in(world, formula)
+  match formula.kind {
+    :number => "{value}"
+    :word => model.puzzle.words[value]
+    :condition => "{value == 1}"
+  }
+}
+
+// Returns, for example, "x = 4, y = 13".
+pub fn values_of(model: Model, view: View, world: Int) -> Text {
+  if view.parts.is_empty() { return "nothing" }
+  equations = view.parts.map(part => {
+    "{part.text} {if part.kind is :condition { "is" } else { "=" }} {value_of(model, part, world)}"
+  })
+
+  equations.join(", ")
+}
+
+pub fn quote(puzzle: Puzzle, statement: Statement) -> Text {
+  name = statement.speaker.map(speaker => copy puzzle.characters[speaker].name) else "The narrator"
+  (first, _) = statement.text.cut(' ')
+
+  // Any other first word may be a name, whose case matters.
+  if first is "now" | "not" { return "{name}: \"N{statement.text[1..]}.\"" }
+  "{name}: \"{statement.text}.\""
+}
