@@ -1,9 +1,10 @@
 // Writes a puzzle for its reader, and then its solution, a round at a time.
 import unicode
+import ./explanation
 import ./judge { Judge }
 import ./model { Model }
 import ./puzzle { Draw, Puzzle, Round, View }
-import ./wording { and_list, counted, names_of, quote, value_of, values_of }
+import ./wording { and_list, counted, headed, indented, names_of, quote, value_of, values_of }
 import ./world_set { WorldSet }
 
 const max_table_rows = 12
@@ -16,7 +17,9 @@ pub fn solve(model: Model) -> Report {
   for index, round in model.puzzle.dialogue {
     var judge = Judge.new(model, survivors)
     left = judge.after(round)
-    text.add("\n{numbered(index + 1, spoken(model.puzzle, round) + effect(judge, left))}")
+    text.add(
+      "\n{numbered(index + 1, spoken(model.puzzle, round) + effect(edit judge, round, left))}"
+    )
     if left.is_empty() {
       text.add("\nThere's no answer, since step {index + 1} can't happen in any world.\n")
       return Report { text, has_one_answer: false }
@@ -60,21 +63,19 @@ fn describe(draw: Draw) -> Text {
 
 fn spoken(puzzle: Puzzle, round: Round) -> List<Text> {
   quotes = round.statements.map(statement => quote(puzzle, statement))
-  if quotes.size == 1 { return quotes }
-  var lines: List<Text> = ["At the same time:"]
-  lines.append(indented(quotes))
-  lines
+  if quotes.size == 1 { quotes } else { headed("At the same time:", quotes) }
 }
 
-// Describes how the judge's survivors came down to those that are left.
-fn effect(judge: Judge, left: WorldSet) -> List<Text> {
-  removed = judge.survivors.without(left).count()
-  if removed == 0 { return ["That rules nothing out."] }
-
+// Describes how the round brought the judge's survivors down to those that are left.
+fn effect(edit judge: Judge, round: Round, left: WorldSet) -> List<Text> {
+  removed = judge.survivors.without(left)
+  example = removed.first() else return ["That rules nothing out."]
   var lines: List<Text> = [
-    "That rules out {counted(removed, "world")}, and leaves {left.count().with_commas()}.",
+    "That rules out {counted(removed.count(), "world")}, and leaves {left.count().with_commas()}.",
   ]
+  lines.append(explanation.why_ruled_out(edit judge, round, example))
   if 0 < left.count() <= max_table_rows {
+    lines.push("Still possible:")
     lines.append(table_of(judge.model, judge.model.puzzle.hidden, left))
   }
 
@@ -106,8 +107,6 @@ fn table_of(model: Model, view: View, worlds: WorldSet) -> List<Text> {
 
   indented(lines)
 }
-
-fn indented(lines: [Text]) -> List<Text> { lines.map(line => "  {line}") }
 
 fn numbered(number: Int, lines: [Text]) -> Text {
   label = "{number}. "

@@ -48,3 +48,7 @@ pub fn quote(puzzle: Puzzle, statement: Statement) -> Text {
   if first is "now" | "not" { return "{name}: \"N{statement.text[1..]}.\"" }
   "{name}: \"{statement.text}.\""
 }
+
+pub fn indented(lines: [Text]) -> List<Text> { lines.map(line => "  {line}") }
+
+pub fn headed(take heading: Text, lines: [Text]) -> List<Text> { [heading] + indented(lines) }

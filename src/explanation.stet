@@ -1,0 +1,83 @@
+// Explains why a round rules out a world, by following one chain of "what if" down to its end.
+import ./judge { Judge, conveyed_by }
+import ./puzzle { Fact, Round, Subject }
+import ./wording { counted, headed, values_of }
+
+// The world has to be one of the judge's survivors that the round rules out.
+pub fn why_ruled_out(edit judge: Judge, round: Round, world: Int) -> List<Text> {
+  for statement in round.statements {
+    fact = conveyed_by(statement)
+    if not is_true(edit judge, fact, world) {
+      heading = "For example, it can't be that {describe(judge, world)}:"
+      return headed(heading, reasons(edit judge, fact, world))
+    }
+  }
+
+  panic("the world survives this round")
+}
+
+// Says why the fact is true in this world, or why it's false.
+fn reasons(edit judge: Judge, fact: Fact, world: Int) -> List<Text> {
+  match fact {
+    :plain(condition) => ["\"{condition.text}\" would be {is_true(edit judge, fact, world)}."]
+    :negation(inner) => reasons(edit judge, inner, world)
+    :both(left, right) | :either(left, right) => {
+      // One false half settles an `and`, and one true half settles an `or`.
+      settling = fact is :either(_, _)
+      if is_true(edit judge, left, world) == settling { return reasons(edit judge, left, world) }
+      if is_true(edit judge, right, world) == settling { return reasons(edit judge, right, world) }
+      reasons(edit judge, left, world) + reasons(edit judge, right, world)
+    }
+    :knows(character, subject) => reasons_for_knowing(edit judge, character, subject, world)
+  }
+}
+
+fn reasons_for_knowing(
+  edit judge: Judge,
+  character: Size,
+  subject: Subject,
+  world: Int,
+) -> List<Text> {
+  model = judge.model
+  who = model.puzzle.characters[character]
+  groups = model.groups_of(character)
+  alike = judge.survivors.filter(other => groups.look_same(other, world))
+  sight = "{who.name} would see {values_of(model, who.sees, world)}"
+  fits = if alike.count() == 1 {
+    "which fits only that world"
+  } else {
+    "which fits {counted(alike.count(), "world")}"
+  }
+
+  match subject.topic {
+    :value_of(view) => {
+      values = model.groups(view)
+      if alike.first_where(other => not values.look_same(other, world)) is some(rival) {
+        return ["{sight}, and couldn't rule out {describe(judge, rival)}."]
+      }
+
+      ["{sight}, {fits}, and would know that {values_of(model, view, world)}."]
+    }
+    :that(fact) | :whether(fact) => {
+      holds = judge.where_true(fact, alike)
+      truth = holds.has(world)
+      if not truth and subject.topic is :that(_) { return reasons(edit judge, fact, world) }
+      if alike.first_where(other => holds.has(other) != truth) is some(rival) {
+        heading = "{sight}, and couldn't rule out {describe(judge, rival)}, where:"
+        return headed(heading, reasons(edit judge, fact, rival))
+      }
+
+      words = subject.text.trim_prefix("that").trim_prefix("whether").trim()
+      ["{sight}, {fits}, and would know that \"{words}\" is {truth}."]
+    }
+  }
+}
+
+fn is_true(edit judge: Judge, fact: Fact, world: Int) -> Bool {
+  just_this = judge.survivors.filter(other => other == world)
+  judge.where_true(fact, just_this).has(world)
+}
+
+fn describe(judge: Judge, world: Int) -> Text {
+  values_of(judge.model, judge.model.puzzle.hidden, world)
+}
