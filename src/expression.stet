@@ -45,6 +45,14 @@ pub fn view(edit line: Line, puzzle: Puzzle) -> View {
   View { parts }
 }
 
+// Reads anything that can follow "knows".
+pub fn subject(edit line: Line, puzzle: Puzzle) -> Subject {
+  var parser = Parser { line, puzzle, speaker: none }
+  parsed = parser.subject()
+  line.advance_to(parser.line.mark())
+  parsed
+}
+
 fn read_sentence(edit line: Line, puzzle: Puzzle, speaker: Size?) -> Piece {
   var parser = Parser { line, puzzle, speaker }
   piece = parser.sentence()

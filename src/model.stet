@@ -45,6 +45,10 @@ fn group_by(view: View, worlds: Worlds) -> Groups {
 
 fn views_in(puzzle: Puzzle) -> List<View> {
   var views = puzzle.characters.map(character => character.sees) + [puzzle.question]
+  for character in puzzle.characters {
+    for subject in character.wonders { add_topic_views(edit views, subject.topic) }
+  }
+
   for round in puzzle.dialogue {
     for statement in round.statements { add_views(edit views, statement.fact) }
   }
@@ -60,9 +64,13 @@ fn add_views(edit views: List<View>, fact: Fact) {
       add_views(edit views, left)
       add_views(edit views, right)
     }
-    :knows(_, subject) => match subject.topic {
-      :that(inner) | :whether(inner) => add_views(edit views, inner)
-      :value_of(view) => views.push(view)
-    }
+    :knows(_, subject) => add_topic_views(edit views, subject.topic)
+  }
+}
+
+fn add_topic_views(edit views: List<View>, topic: Topic) {
+  match topic {
+    :that(fact) | :whether(fact) => add_views(edit views, fact)
+    :value_of(view) => views.push(view)
   }
 }

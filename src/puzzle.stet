@@ -29,7 +29,8 @@ pub type Fact =
 pub data Subject { topic: Topic, text: Text }
 pub type Topic = that(Fact) | whether(Fact) | value_of(View)
 
-pub data Character { name: Text, sees: View }
+// `wonders` is what a search has the character talk about.
+pub data Character { name: Text, sees: View, wonders: List<Subject> = [] }
 
 // A choose, deal or pick line, as it's told to the reader.
 pub data Draw { method: Method, names: List<Text>, options: Text }

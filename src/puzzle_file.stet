@@ -91,14 +91,14 @@ fn read_line(edit puzzle: Puzzle, edit line: Line) {
 }
 
 fn read_statement(puzzle: Puzzle, edit line: Line, name: Str) -> Statement {
-  speaker = puzzle.find_character(name)
-  if speaker is none and name != "narrator" {
-    fail line.mistake("`{name}` needs a `sees` line above")
-  }
-
+  speaker: Size? = if name == "narrator" { none } else { character_named(puzzle, line, name) }
   start = line.mark()
   fact = expression.fact(edit line, puzzle, speaker)
   Statement { speaker, fact, text: line.text_since(start) }
+}
+
+fn character_named(puzzle: Puzzle, line: Line, name: Str) -> Size {
+  puzzle.find_character(name) else fail line.mistake("`{name}` needs a `sees` line above")
 }
 
 // Reads something that everyone knows before anyone speaks.
@@ -112,8 +112,13 @@ fn read_setup(edit puzzle: Puzzle, edit line: Line, first: Str) {
     check_is_free(puzzle, line, first)
     sees = if line.eat_name("nothing") { View {} } else { expression.view(edit line, puzzle) }
     puzzle.characters.push(Character { name: first, sees })
+  } else if line.eat_name("wonders") {
+    character = character_named(puzzle, line, first)
+    subject = expression.subject(edit line, puzzle)
+    if subject.topic is :that(_) { fail line.mistake("write `whether` in place of `that`") }
+    puzzle.characters[character].wonders.push(subject)
   } else {
-    fail line.expected("`:` or `sees` after `{first}`")
+    fail line.expected("`:`, `sees` or `wonders` after `{first}`")
   }
 
   if not puzzle.dialogue.is_empty() { fail line.mistake("this has to come before the dialogue") }

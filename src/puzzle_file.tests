@@ -12,6 +12,7 @@ const everything = """
   given x != 0
   Ann sees a, x > 1
   Íñigo sees nothing
+  Ann wonders whether b = 10
   ask b
   Ann: I don't know the answer
   meanwhile Íñigo: I know that Ann knows whether a = ♥
@@ -43,11 +44,13 @@ test "a mistake is reported with its line" {
   expect mistake_in("deal a, b from 1") == "1: there aren't enough cards to deal"
   expect mistake_in("pick a, b from 1 2, 3") == "1: expected a number or a word, but the line ends"
   expect mistake_in("pick a from 1 2") == "1: expected the end of the line, but found `2`"
-  expect mistake_in("chose x") == "1: expected `:` or `sees` after `chose`, but found `x`"
+  expect mistake_in("chose x")
+    == "1: expected `:`, `sees` or `wonders` after `chose`, but found `x`"
   expect mistake_in("Ann: 1 = 1") == "1: `Ann` needs a `sees` line above"
   expect mistake_in("meanwhile narrator: 1 = 1") == "1: `meanwhile` needs a statement above it"
   expect mistake_in("narrator: 1 = 1\ngiven 1 = 1") == "2: this has to come before the dialogue"
   expect mistake_in("narrator: I know 1") == "1: only a character can say `I`"
+  expect mistake_in("A sees 1\nA wonders that 1 = 1") == "2: write `whether` in place of `that`"
   expect mistake_in("ask 1\nask 2") == "2: the puzzle already has an `ask` line"
   expect mistake_in("title \u{1b}[2J") == "1: this line has a control character"
   expect mistake_in(each("choose x, y from 1..65536", "choose x from -9..9223372036854775807"))

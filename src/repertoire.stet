@@ -1,0 +1,108 @@
+// Lists the rounds that a search can use, and writes a dialogue of them in the puzzle language.
+import ./puzzle { Fact, Puzzle, Round, Statement, Subject }
+
+// How many times "know" can appear in one statement. Few readers can follow more than three.
+pub type Depth = Int where 1 <= it <= 3
+
+// In a discovery, someone says that they know what they were wondering about.
+pub data Move { round: Round, depth: Int, is_discovery: Bool }
+
+pub fn moves(puzzle: Puzzle, max_depth: Depth) -> List<Move> {
+  var found = List<Move>()
+  for depth in 1..=max_depth {
+    for speaker in 0..puzzle.characters.size {
+      for subject in subjects(puzzle, speaker, depth) {
+        for knows in [false, true] {
+          // Of other minds, people say "I know that" and "I don't know whether".
+          if depth > 1 and knows != (subject.topic is :that(_)) { continue }
+          round = Round { statements: [say(speaker, knows, subject)] }
+          found.push(Move { round, depth, is_discovery: depth == 1 and knows })
+        }
+      }
+    }
+  }
+
+  found + choruses(puzzle)
+}
+
+// Returns what a character might know: at depth 1 what they wonder about, and at any other depth
+// what someone else knows.
+fn subjects(puzzle: Puzzle, character: Size, depth: Int) -> List<Subject> {
+  if depth == 1 {
+    wonders = puzzle.characters[character].wonders
+    if not wonders.is_empty() { return wonders }
+    return [Subject { topic: :value_of(puzzle.question), text: "the answer" }]
+  }
+
+  var found = List<Subject>()
+  for other in 0..puzzle.characters.size {
+    if other == character { continue }
+    name = puzzle.characters[other].name
+    for inner in subjects(puzzle, other, depth - 1) {
+      knows = Fact.knows(other, inner)
+      found.push(Subject { topic: :that(knows), text: "that {name} knows {inner.text}" })
+      found.push(Subject {
+        topic: :that(:negation(knows)),
+        text: "that {name} doesn't know {inner.text}",
+      })
+
+      found.push(Subject { topic: :whether(knows), text: "whether {name} knows {inner.text}" })
+    }
+  }
+
+  found
+}
+
+// Everyone says at once whether they know the first thing that they wonder about. Of the 2^n ways,
+// these are those in which nobody knows, one does, all but one do, or all do.
+fn choruses(puzzle: Puzzle) -> List<Move> {
+  count = puzzle.characters.size
+  if count < 2 { return [] }
+
+  var patterns = Set<List<Bool>>()
+  for most_know in [false, true] {
+    patterns.add(List.filled(count, most_know))
+    for odd_one in 0..count {
+      patterns.add(List.filled_by(count, speaker => most_know != (speaker == odd_one)))
+    }
+  }
+
+  patterns.keys().map(pattern => {
+    statements = List.filled_by(
+      count,
+      speaker => say(speaker, pattern[speaker], subjects(puzzle, speaker, 1)[0]),
+    )
+    Move { round: Round { statements }, depth: 1, is_discovery: pattern.has(true) }
+  })
+}
+
+fn say(speaker: Size, knows: Bool, subject: Subject) -> Statement {
+  fact = Fact.knows(speaker, subject)
+  if knows {
+    return Statement { speaker, fact, text: "I know {subject.text}" }
+  }
+
+  Statement { speaker, fact: :negation(fact), text: "I don't know {subject.text}" }
+}
+
+// "Now" and "still" suggest that the speaker didn't know earlier. So they're only added after the
+// speaker has said so, where they can't give the reader a clue that the solution lacks.
+pub fn script(puzzle: Puzzle, rounds: [Round]) -> Text {
+  var text = "", admitted = Set<(Size, Text)>()
+  for round in rounds {
+    for turn, statement in round.statements {
+      speaker = statement.speaker else panic("a search doesn't use the narrator")
+      var words = copy statement.text
+      if statement.text.strip_prefix("I don't know ") is some(subject) {
+        if not admitted.add((speaker, copy subject)) { words = "I still don't know {subject}" }
+      } else if admitted.has((speaker, copy statement.text.trim_prefix("I know "))) {
+        words = "now {statement.text}"
+      }
+
+      if turn > 0 { text.add("meanwhile ") }
+      text.add("{puzzle.characters[speaker].name}: {words}\n")
+    }
+  }
+
+  text
+}
