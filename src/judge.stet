@@ -16,8 +16,7 @@ pub fn Judge.new(model: Model, survivors: WorldSet) -> Judge {
 }
 
 // Returns the worlds that survive all of the rounds, one after another.
-pub fn play(model: Model, start: WorldSet, rounds: [Round]) -> WorldSet {
-  var survivors = start
+pub fn play(model: Model, take survivors: WorldSet, rounds: [Round]) -> WorldSet {
   for round in rounds {
     var judge = Judge.new(model, survivors)
     survivors = judge.after(round)

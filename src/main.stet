@@ -6,6 +6,9 @@ import ./model { Model }
 import ./puzzle { Mistake }
 import ./puzzle_file
 import ./report
+import ./search { Settings }
+import ./setter { Generated, NoPuzzle }
+import ./wording { counted }
 
 const exit_unsolved = 1
 const exit_bad_input = 2
@@ -14,6 +17,9 @@ const exit_lost_output = 3
 // Sets and checks puzzles about what people know. A FILE of - is standard input.
 type Command =
   | check(file: cli.FileOrDash)  // solve a puzzle step by step, and see if it has one answer
+  // find a dialogue, and print the puzzle and its solution
+  | search(file: cli.FileOrDash, Settings)
+  | draft(file: cli.FileOrDash, Settings)  // find the same dialogue, and print FILE with it added
 
 Command is cli.Cli
 
@@ -24,6 +30,7 @@ fn main() -> u8 {
       io.Error(e) => complain(exit_bad_input, "{e}")
       Mistake { line: some(line), message } => complain(exit_bad_input, "line {line}: {message}")
       Mistake { line: none, message } => complain(exit_bad_input, message)
+      NoPuzzle(reason) => complain(exit_unsolved, describe(reason))
     }
   }
 }
@@ -31,12 +38,29 @@ fn main() -> u8 {
 fn run(command: Command) -> u8 {
   match command {
     :check(file) => check(read_source(file))
+    :search(file, settings) => print(report.solve(generate(file, settings).model).text, 0)
+    :draft(file, settings) => print(generate(file, settings).source, 0)
   }
 }
 
 fn check(source: Str) -> u8 {
   solution = report.solve(Model.new(puzzle_file.parse(source)))
   print(solution.text, if solution.has_one_answer { 0 } else { exit_unsolved })
+}
+
+fn generate(file: cli.FileOrDash, settings: Settings) -> Generated {
+  generated = setter.generate(read_source(file), settings)
+  tried = counted(generated.tried, "dialogue")
+  io.print_error("Tried {tried}, of which {generated.solved.with_commas()} left one answer.")
+  generated
+}
+
+fn describe(reason: NoPuzzle) -> Text {
+  match reason {
+    :already_impossible => "the dialogue so far can't happen in any world"
+    :already_solved => "the puzzle already has one answer, so there's nothing to add"
+    :none_found(tried) => "tried {counted(tried, "dialogue")}, and none left exactly one answer"
+  }
 }
 
 fn read_source(file: cli.FileOrDash) -> Text {

@@ -69,3 +69,20 @@ test "bad input exits with 2" with scenarios {
       == refusal("line 6: `a * 9223372036854775807` doesn't fit in 64 bits in some world")
   })
 }
+
+test "search prints what check prints for the draft" with scenarios {
+  with_tool(() => {
+    setup = "{neighbors}given a < 5\n"
+    searched = run_command("search - --seed 7", input: setup)
+    drafted = run_command("draft - --seed 7", input: setup)
+    expect searched.exit_code == 0 and searched.stderr.starts_with("Tried ")
+    expect run_command("check -", input: drafted.stdout)
+      == CommandResult { stdout: searched.stdout }
+    expect run_command("search neighbors --tries 3") == CommandResult {
+      exit_code: 1,
+      stderr: "know: tried 3 dialogues, and none left exactly one answer\n",
+    }
+
+    expect run_command("search neighbors --depth 4").exit_code == 2
+  })
+}

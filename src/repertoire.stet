@@ -4,8 +4,12 @@ import ./puzzle { Fact, Puzzle, Round, Statement, Subject }
 // How many times "know" can appear in one statement. Few readers can follow more than three.
 pub type Depth = Int where 1 <= it <= 3
 
-// In a discovery, someone says that they know what they were wondering about.
-pub data Move { round: Round, depth: Int, is_discovery: Bool }
+pub data Move { round: Round, depth: Int }
+
+// Returns the statements in which someone says that they know what they were wondering about.
+pub fn Move.discoveries(self) -> List<Statement> {
+  @round.statements.filter(statement => @depth == 1 and statement.fact is :knows(_, _))
+}
 
 pub fn moves(puzzle: Puzzle, max_depth: Depth) -> List<Move> {
   var found = List<Move>()
@@ -16,7 +20,7 @@ pub fn moves(puzzle: Puzzle, max_depth: Depth) -> List<Move> {
           // Of other minds, people say "I know that" and "I don't know whether".
           if depth > 1 and knows != (subject.topic is :that(_)) { continue }
           round = Round { statements: [say(speaker, knows, subject)] }
-          found.push(Move { round, depth, is_discovery: depth == 1 and knows })
+          found.push(Move { round, depth })
         }
       }
     }
@@ -31,7 +35,7 @@ fn subjects(puzzle: Puzzle, character: Size, depth: Int) -> List<Subject> {
   if depth == 1 {
     wonders = puzzle.characters[character].wonders
     if not wonders.is_empty() { return wonders }
-    return [Subject { topic: :value_of(puzzle.question), text: "the answer" }]
+    return [Subject { topic: :value_of(copy puzzle.question), text: "the answer" }]
   }
 
   var found = List<Subject>()
@@ -72,7 +76,7 @@ fn choruses(puzzle: Puzzle) -> List<Move> {
       count,
       speaker => say(speaker, pattern[speaker], subjects(puzzle, speaker, 1)[0]),
     )
-    Move { round: Round { statements }, depth: 1, is_discovery: pattern.has(true) }
+    Move { round: Round { statements }, depth: 1 }
   })
 }
 

@@ -20,6 +20,18 @@ pub simd fn WorldSet.count(self) -> Int { @words.sum(word => word.count_ones()) 
 
 pub fn WorldSet.is_empty(self) -> Bool { @words.all(word => word == 0) }
 
+// Equal sets have the same fingerprint, and different ones almost never do.
+pub fn WorldSet.fingerprint(self) -> u64 {
+  factor = u64(0x9e37_79b9_7f4a_7c15)  // This is 2^64 over the golden ratio.
+  var sum = u64(0)
+  for at, word in @words {
+    salted = word ^ (u64(at) *% factor)
+    sum = sum +% ((salted *% factor) ^ salted.mul_high(factor))
+  }
+
+  sum
+}
+
 pub fn WorldSet.intersection(self, other: WorldSet) -> WorldSet {
   @combine(other, (ours, theirs) => ours & theirs)
 }

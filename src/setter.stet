@@ -1,0 +1,38 @@
+// Turns a setup into a finished puzzle.
+import ./judge { play }
+import ./model { Model }
+import ./puzzle_file
+import ./repertoire
+import ./search { Settings }
+
+// `source` is the author's file with the new rounds added, and `model` was read back from it.
+pub data Generated { source: Text, model: Model, tried: Int, solved: Int }
+
+pub type NoPuzzle = already_impossible | already_solved | none_found(tried: Int)
+
+pub fn generate(setup: Str, settings: Settings) -> Generated {
+  (source, outcome) = draft(setup, settings)
+
+  // The reader only gets the text, so solve that afresh, with nothing kept from the search.
+  model = Model.new(puzzle_file.parse(source))
+  if not has_one_answer(model) {
+    panic("the generated puzzle doesn't have exactly one answer")
+  }
+
+  Generated { source, model, tried: outcome.tried, solved: outcome.solved }
+}
+
+fn draft(setup: Str, settings: Settings) -> (Text, search.Outcome) {
+  model = Model.new(puzzle_file.parse(setup))
+  start = play(model, model.all_worlds(), model.puzzle.dialogue)
+  if start.is_empty() { fail NoPuzzle.already_impossible }
+  if model.answers().is_one_left(start) { fail NoPuzzle.already_solved }
+
+  outcome = search.find(model, start, settings)
+  rounds = outcome.best else fail NoPuzzle.none_found(outcome.tried)
+  ("{setup.trim_end()}\n\n{repertoire.script(model.puzzle, rounds)}", outcome)
+}
+
+fn has_one_answer(model: Model) -> Bool {
+  model.answers().is_one_left(play(model, model.all_worlds(), model.puzzle.dialogue))
+}

@@ -1,0 +1,99 @@
+type Digit = Int where 0 <= it <= 4
+type Cell = (Digit, Digit)
+type Rounds = Int where 1 <= it <= 5
+
+// Ann sees a cell's row and Bob its column, and the answer is their sum, which cells can share.
+fn setup_for(cells: [Cell]) -> Text {
+  rows = cells.map(cell => "{cell.0} {cell.1}").join(", ")
+  "pick row, column from {rows}\nAnn sees row\nBob sees column\nask row + column"
+}
+
+// This reader has only the dialogue's text, and shares no code with the program.
+fn is_true(words: [Str], speaker: Str, real: Cell, alive: [Cell]) -> Bool {
+  plain = words.filter(word => word != "now" and word != "still")
+  who = if plain[0] == "I" { speaker } else { plain[0] }
+  is_denied = plain[1].ends_with("n't")
+  subject = plain[if is_denied { 3 } else { 2 }..]
+  alike = alive.filter(cell => if who == "Ann" { cell.0 == real.0 } else { cell.1 == real.1 })
+  if subject[0] == "the" { return is_denied != (answers_in(alike).size == 1) }
+
+  truths = alike.map(cell => is_true(subject[1..], speaker, cell, alive))
+  is_denied != (not truths.has(false) or (subject[0] == "whether" and not truths.has(true)))
+}
+
+fn answers_in(cells: [Cell]) -> List<Int> { Set.of(cells.map(cell => Int(cell.0 + cell.1))).keys() }
+
+fn answers_after(rounds: [Text], cells: [Cell]) -> List<Int> {
+  var alive = copy cells
+  for round in rounds {
+    alive = alive.filter(cell => round.split(';').all(line => {
+      (speaker, some(speech)) = line.cut(':') else panic("it isn't a statement")
+      is_true(speech.words().list(), speaker, cell, alive)
+    }))
+  }
+
+  answers_in(alive)
+}
+
+test "the reader gets one answer, and needs every round" (
+  mask: u32,
+  seed: u8,
+  most: Rounds,
+  depth: repertoire.Depth,
+) {
+  var cells: List<Cell> = [(0, 0), (0, 1)]
+  for at in 2..25 {
+    if ((mask *% 0x9e37_79b9) >> at) & 1 == 1 { cells.push((at / 5, at % 5)) }
+  }
+
+  generated = generate(setup_for(cells), Settings {
+    tries: 300,
+    rounds: most,
+    depth,
+    seed,
+  }) catch :none_found(_) {
+    return
+  }
+
+  rounds = generated.source.replace("\nmeanwhile ", ";")
+    .lines()
+    .filter(line => line.contains(":"))
+    .map(line => copy line)
+  expect 1 <= rounds.size <= most and generated.tried <= 300
+
+  answers = answers_after(rounds, cells)
+  expect answers.size == 1
+  for at in 0..rounds.size {
+    expect answers_after(rounds[..at] + rounds[at + 1..], cells) != answers
+  }
+}
+
+const digits = "choose x, y from 1..9\ngiven x <= y\nSam sees x + y\nPat sees x * y\nask x, y\n"
+
+test "it rediscovers the well-known puzzle with nine rounds" {
+  source = generate(digits, Settings { rounds: 12, depth: 1 }).source
+  expect source.count("don't know") == 8 and source.ends_with("\nPat: now I know the answer\n")
+}
+
+test "it goes on from the author's own rounds" {
+  opening = "{digits}Pat: I don't know x, y  # The file has no last newline."
+  generated = generate(opening, Settings {})
+  expect generated.source.starts_with(opening) and generated.model.puzzle.dialogue.size > 1
+}
+
+test "the largest settings end when the dialogues run out" {
+  most = Int.max_value()
+  expect generate(digits, Settings { tries: most, rounds: each(most, 3), seed: -most }).solved > 0
+}
+
+test "it says why there's no puzzle" {
+  expect generate("{digits}narrator: x > y", Settings {}) fails :already_impossible
+  expect generate("{digits}narrator: x = 9", Settings {}) fails :already_solved
+  expect generate("choose x from 1..2\nask x", Settings {}) fails :none_found(0)
+
+  // An exhaustive search shows that the shortest dialogue here has three rounds.
+  expect generate(digits, Settings { rounds: each(1, 2) }) fails :none_found(_)
+
+  // Nothing that anyone sees tells x from y, so the answers always come in pairs.
+  expect generate(digits.replace("<=", "!="), Settings {}) fails :none_found(_)
+}
