@@ -61,7 +61,7 @@ pub inline fn Groups.look_same(self, one: Int, other: Int) -> Bool {
 pub fn Groups.knows_that(self, survivors: WorldSet, holds: WorldSet) -> WorldSet {
   var has_doubt = List.filled(@limit, false)
   survivors.without(holds).each(world => has_doubt[@labels[world]] = true)
-  survivors.filter(world => not has_doubt[@labels[world]])
+  survivors.intersection(holds).filter(world => not has_doubt[@labels[world]])
 }
 
 // Returns the survivors in which someone with these groups knows which of the subject's groups the

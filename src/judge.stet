@@ -88,10 +88,9 @@ fn Judge.sweep(edit self, character: Size, topic: Topic) -> WorldSet {
       @model.groups_of(character).knows_that(@survivors, holds)
     }
     :whether(fact) => {
-      holds = @where_true(fact, @survivors)
-      groups = @model.groups_of(character)
-      knows_false = groups.knows_that(@survivors, @survivors.without(holds))
-      groups.knows_that(@survivors, holds).union(knows_false)
+      // A search asks about both halves anyway, so they come from the cache.
+      knows_true = @where_known(character, :that(copy fact), @survivors)
+      knows_true.union(@where_known(character, :that(:negation(copy fact)), @survivors))
     }
     :value_of(view) => @model.groups_of(character).knows_which(@survivors, @model.groups(view))
   }

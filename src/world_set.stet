@@ -72,11 +72,17 @@ pub fn WorldSet.first(self) -> Int? { @first_where(_ => true) }
 pub inline fn WorldSet.filter(self, passes: fn(Int) -> Bool) -> WorldSet {
   var words = List.filled(@words.size, u64(0))
   for at, word in @words {
-    var rest = word, kept = u64(0)
-    while rest != 0 {
-      bit = rest.trailing_zeros()
-      kept |= u64(passes(64 * at + bit)) << bit  // A branch here would often be mispredicted.
-      rest &= rest - 1
+    // Neither loop branches on the test, which would often be mispredicted.
+    var kept = u64(0)
+    if word == u64.max_value() {
+      for bit in 0..64 { kept |= u64(passes(64 * at + bit)) << bit }
+    } else {
+      var rest = word
+      while rest != 0 {
+        bit = rest.trailing_zeros()
+        kept |= u64(passes(64 * at + bit)) << bit
+        rest &= rest - 1
+      }
     }
 
     words[at] = kept
