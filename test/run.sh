@@ -1,0 +1,72 @@
+#!/bin/sh
+# Runs the built program, $PROGRAM, at its real size. It starts in an empty folder.
+set -eu
+
+# Runs the program, saves what it prints in the files out and err, and checks its exit code.
+expect_exit() {
+  expected_code=$1
+  shift
+  code=0
+  "$PROGRAM" "$@" > out 2> err || code=$?
+  if [ "$code" != "$expected_code" ]; then
+    echo "$*: expected exit code $expected_code, but got $code: $(cat err)"
+    exit 1
+  fi
+}
+
+expect_line() {
+  grep -qxF -- "$2" "$1" || { echo "expected '$2' in $1, but got: $(tail "$1")"; exit 1; }
+}
+
+sum_and_product() {
+  cat <<END
+choose x, y from 2..$1
+given x < y and x + y <= $1
+Sam sees x + y
+Pat sees x * y
+ask x, y
+Sam: I know that Pat doesn't know x
+Pat: now I know x
+Sam: now I know x
+END
+}
+
+# It's known that Freudenthal's puzzle gains a second answer when the sum may be 1,685.
+sum_and_product 1684 > puzzle
+expect_exit 0 check puzzle
+expect_line out 'Answer: x = 4, y = 13.'
+sum_and_product 1685 > puzzle
+expect_exit 1 check puzzle
+expect_line out '  4  61'
+
+# If 21 muddy children all stay unsure for 20 rounds, they must all be muddy.
+faces=$(seq -s ', ' -f 'face%g' 21)
+{
+  echo "choose $faces from 0..1"
+  echo "given max($faces) = 1"
+  for child in $(seq 21); do
+    echo "Child$child sees $(seq -f 'face%g' 21 | grep -vx "face$child" | paste -sd, -)"
+  done
+  echo "ask min($faces)"
+  for _ in $(seq 20); do
+    echo "Child1: I don't know face1"
+    for child in $(seq 2 21); do echo "meanwhile Child$child: I don't know face$child"; done
+  done
+} > puzzle
+expect_exit 0 check puzzle
+expect_line out 'The setup allows 2,097,151 worlds.'
+expect_line out '    That rules out 21 worlds, and leaves 1.'
+expect_line out "Answer: min($faces) = 1."
+
+cat > setup <<END
+choose x, y from 2..3000
+given x < y
+Sam sees x + y
+Pat sees x * y
+Dee sees y - x
+ask x, y
+END
+expect_exit 0 draft setup
+mv out puzzle
+expect_exit 0 check puzzle
+expect_line out 'The setup allows 4,495,501 worlds.'
