@@ -6,6 +6,9 @@ import ./line { Line }
 import ./puzzle { Fact, Formula, Kind, Mistake, Puzzle, Subject, Topic, View }
 import ./term { Binary, Term }
 
+// Far deeper input would use up the stack, or the memory for a judge's cache.
+const max_nesting = 128
+
 // A symbol comes before any that it starts with.
 const comparisons: List<(Text, Binary)> = [
   ("=", :equal),
@@ -155,6 +158,8 @@ fn Parser.join(
 }
 
 fn Parser.clause(edit self) -> Piece {
+  max_depth max_nesting
+
   start = @line.mark()
   if @line.eat_name("not") {
     return match @clause().into_fact() {
@@ -265,6 +270,8 @@ fn Parser.calculate(
 }
 
 fn Parser.operand(edit self) -> Piece {
+  max_depth max_nesting
+
   start = @line.mark()
   if @line.eat_number() is some(number) { return @piece(:constant(number), :number, start) }
   if @line.eat("-") {

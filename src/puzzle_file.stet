@@ -13,7 +13,13 @@ pub fn parse(source: Str) -> Puzzle {
   var puzzle = Puzzle {}
   for (number, text) in numbered_lines(source) {
     var line = Line.new(text, number)
-    read_line(edit puzzle, edit line) catch SetupError(e) { fail line.mistake(describe(e)) }
+    read_line(edit puzzle, edit line) catch failure {
+      match failure {
+        Mistake(mistake) => fail mistake
+        SetupError(error) => fail line.mistake(describe(error))
+        TooDeep(_) => fail line.mistake("this is nested too deeply")
+      }
+    }
   }
 
   if puzzle.question.parts.is_empty() {

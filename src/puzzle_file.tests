@@ -57,6 +57,13 @@ test "a mistake is reported with its line" {
     == "1: there are more than 4,294,967,294 worlds to number"
 }
 
+test "very deep nesting is a mistake, and not a crash" {
+  opening = each("(", "-", "not ", "abs(", "I know whether ")
+  expect mistake_in("A sees 1\nA: {opening.repeat(1000)}") == "2: this is nested too deeply"
+  expect mistake_in("A sees 1\nask 1\nA: {"I know that (".repeat(40)}1 = 1{")".repeat(40)}")
+    == "none"
+}
+
 test "a damaged file is read or refused, without a panic" (position: u16, new_byte: u8?) {
   var bytes = copy everything.bytes
   at = Int(position) % bytes.size
