@@ -17,7 +17,18 @@ pub fn Judge.new(model: Model, survivors: WorldSet) -> Judge {
 
 // Returns the worlds that survive all of the rounds, one after another.
 pub fn play(model: Model, take survivors: WorldSet, rounds: [Round]) -> WorldSet {
+  // A world that has been ruled out never comes back.
+  claim if succeeds {
+    every world: Int {
+      if result.has(world) { (old survivors).has(world) }
+    }
+  }
+
   for round in rounds {
+    invariant every world: Int {
+      if survivors.has(world) { (old survivors).has(world) }
+    }
+
     var judge = Judge.new(model, survivors)
     survivors = judge.after(round)
   }
@@ -27,8 +38,20 @@ pub fn play(model: Model, take survivors: WorldSet, rounds: [Round]) -> WorldSet
 
 // Returns the survivors in which every statement of the round could be made.
 pub fn Judge.after(edit self, round: Round) -> WorldSet {
+  claim if succeeds {
+    every world: Int {
+      if result.has(world) { (old @survivors).has(world) }
+    }
+  }
+
   var left = copy @survivors
   for statement in round.statements {
+    // Each statement is judged against the worlds from before the round.
+    invariant identical(@survivors, old @survivors)
+    invariant every world: Int {
+      if left.has(world) { @survivors.has(world) }
+    }
+
     left = left.intersection(@where_true(conveyed_by(statement), @survivors))
   }
 

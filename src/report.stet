@@ -94,11 +94,10 @@ fn conclusion(model: Model, survivors: WorldSet) -> Text {
 
 fn table_of(model: Model, view: View, worlds: WorldSet) -> List<Text> {
   var rows: List<List<Text>> = [view.parts.map(part => part.text)]
-  worlds.each(world => {
-    if rows.size <= max_table_rows {
-      rows.push(view.parts.map(part => value_of(model, part, world)))
-    }
-  })
+  for world in worlds.members() {
+    if rows.size > max_table_rows { break }
+    rows.push(view.parts.map(part => value_of(model, part, world)))
+  }
 
   var lines = unicode.format_table(rows, []).lines().map(line => copy line)
   if worlds.count() > max_table_rows {

@@ -11,6 +11,8 @@ pub data Generated { source: Text, model: Model, tried: Int, solved: Int }
 pub type NoPuzzle = already_impossible | already_solved | none_found(tried: Int)
 
 pub fn generate(setup: Str, settings: Settings) -> Generated {
+  claim if succeeds { has_one_answer(result.model) }
+
   (source, outcome) = draft(setup, settings)
 
   // The reader only gets the text, so solve that afresh, with nothing kept from the search.
