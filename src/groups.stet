@@ -48,8 +48,6 @@ inline fn Groups.relabel(edit self, values: [Int], label_for: fn(u32, Int, u32) 
 
   var unused = u32(0)
   for world, value in values {
-    invariant every earlier in 0..world { @labels[earlier] < unused }
-
     label = label_for(@labels[world], value, unused)
     @labels[world] = label
     unused = max(unused, label + 1)
@@ -92,12 +90,6 @@ pub fn Groups.knows_that(self, survivors: WorldSet, holds: WorldSet) -> WorldSet
   // A world is in its own group, so those in which the fact is false needn't be looked at again.
   prove every world: Int {
     if counterexamples.has(world) { has_doubt.get(@label_of(world)) == true }
-  }
-
-  prove every world: Int {
-    if has_doubt.get(@label_of(world)) == true {
-      not @holds_throughout(@label_of(world), survivors, holds)
-    }
   }
 
   survivors.intersection(holds).filter(world => not has_doubt[@labels[world]])

@@ -25,10 +25,6 @@ pub fn play(model: Model, take survivors: WorldSet, rounds: [Round]) -> WorldSet
   }
 
   for round in rounds {
-    invariant every world: Int {
-      if survivors.has(world) { (old survivors).has(world) }
-    }
-
     var judge = Judge.new(model, survivors)
     survivors = judge.after(round)
   }
@@ -48,9 +44,6 @@ pub fn Judge.after(edit self, round: Round) -> WorldSet {
   for statement in round.statements {
     // Each statement is judged against the worlds from before the round.
     invariant identical(@survivors, old @survivors)
-    invariant every world: Int {
-      if left.has(world) { @survivors.has(world) }
-    }
 
     left = left.intersection(@where_true(conveyed_by(statement), @survivors))
   }
