@@ -15,4 +15,20 @@
 3. Every generated puzzle leaves the reader exactly one answer.
 4. Every world that the author's setup allows is counted once, and no other is.
 5. A world that has been ruled out never comes back.
-6. A mistake in a puzzle is reported with its line, and never turns into a wrong answer.
+6. A mistake in a puzzle is reported, with its line if it has one, and never turns into a wrong answer.
+
+## Other rules
+- Swapping two equal cards doesn't make another world, and an option that `choose` or `pick` repeats
+  counts once.
+- The setup comes before the dialogue, and can't depend on what anyone knows, apart from `wonders`.
+- Arithmetic is in 64 bits. `/` rounds down, and `%` has the sign of the divisor.
+- A formula only has to make sense where it's needed. Earlier givens, earlier rounds and the left side
+  of an `and` or `or` can protect it. But what follows `that` or `whether` is evaluated in every
+  surviving world, and values that are seen, known or asked for in every possible one.
+- An expression nested more than 128 deep is a mistake.
+- A checked dialogue may have a round that rules nothing out. In a generated one, the reader can't
+  reach the answer if any one of the added rounds is dropped.
+- A search prefers long and varied dialogues that end with a discovery. It writes "now" and "still"
+  only after that speaker has said that they don't know.
+- The same file and options always give the same puzzle.
+- A step lists its surviving worlds if there are at most 12.

@@ -86,3 +86,20 @@ test "search prints what check prints for the draft" with scenarios {
     expect run_command("search neighbors --depth 4").exit_code == 2
   })
 }
+
+test "a step has its count, an example and the worlds that are left" with scenarios {
+  with_tool(() => {
+    step = """
+      2. Bernard: "Now I know the answer."
+         That rules out 2 worlds, and leaves 3.
+         For example, it can't be that month = July, day = 14:
+           Bernard would see day = 14, and couldn't rule out month = August, day = 14.
+         Still possible:
+           month   day
+           July    16
+           August  15
+           August  17
+      """
+    expect run_command("check -", input: birthday).stdout.contains("\n\n{step}\n\n")
+  })
+}
