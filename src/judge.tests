@@ -1,5 +1,7 @@
 import random
+import ./plain
 import ./puzzle_file
+import ./samples
 
 fn survivors_of(source: Str) -> List<List<Int>> {
   model = Model.new(puzzle_file.parse(source))
@@ -135,5 +137,38 @@ test "every dialogue leaves the same worlds as in the plain version" (seed: u64)
       source.add(round)
       alive = left
     }
+  }
+}
+
+fn plain_survivors_of(source: Str) -> List<List<Int>>? {
+  parsed = puzzle_file.parse(source)
+  {
+    all = plain.worlds_of(parsed)
+    if all.is_empty() { return none }
+    for view in parsed.views() { _ = all.map(world => plain.seen(view, world)) }
+    plain.play(parsed, all, parsed.dialogue)
+  } catch _ {
+    none
+  }
+}
+
+const puzzles = embed "../puzzles/"
+
+test "real puzzles leave the plain solver's worlds" {
+  for (_, bytes) in puzzles {
+    source = bytes.utf8_lossy()
+    if puzzle_file.parse(source).space.code_count > 10_000 { continue }  // test/large.sh has these.
+    expect survivors_of(source) == plain_survivors_of(source)
+  }
+}
+
+test "generated puzzles leave the plain solver's worlds, or fail as it does" (_run: u64) {
+  var source = samples.any_setup()
+  for _ in 0..5 {
+    longer = source + samples.any_round()
+    trace(longer)
+    found: List<List<Int>>? = survivors_of(longer) catch _ { none }
+    expect found == plain_survivors_of(longer)
+    if found is some(worlds) and not worlds.is_empty() { source = longer }
   }
 }

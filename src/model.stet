@@ -1,7 +1,7 @@
 // All that's worked out before anyone speaks: the possible worlds, and how each view groups them.
 import parallel
 import ./groups { Groups }
-import ./puzzle { Fact, Mistake, Puzzle, Topic, View }
+import ./puzzle { Mistake, Puzzle, View }
 import ./world_set { WorldSet }
 import ./worlds { Worlds }
 
@@ -19,7 +19,7 @@ pub fn Model.new(take puzzle: Puzzle) -> Model {
   }
 
   var groups_by_view = Map<Text, Groups>()
-  grouped = parallel.map(views_in(puzzle), view => (view.text(), group_by(view, worlds)))
+  grouped = parallel.map(puzzle.views(), view => (view.text(), group_by(view, worlds)))
   for (text, groups) in take grouped { groups_by_view[text] = groups }
   Model { puzzle, worlds, groups_by_view }
 }
@@ -41,36 +41,4 @@ fn group_by(view: View, worlds: Worlds) -> Groups {
   var groups = Groups.single(worlds.count())
   for part in view.parts { groups.split(worlds.values(part)) }
   groups
-}
-
-fn views_in(puzzle: Puzzle) -> List<View> {
-  var views = puzzle.characters.map(character => character.sees) + [puzzle.question]
-  for character in puzzle.characters {
-    for subject in character.wonders { add_topic_views(edit views, subject.topic) }
-  }
-
-  for round in puzzle.dialogue {
-    for statement in round.statements { add_views(edit views, statement.fact) }
-  }
-
-  Map.of(views, view => (view.text(), view)).values()
-}
-
-fn add_views(edit views: List<View>, fact: Fact) {
-  match fact {
-    :plain(_) => {}
-    :negation(inner) => add_views(edit views, inner)
-    :both(left, right) | :either(left, right) => {
-      add_views(edit views, left)
-      add_views(edit views, right)
-    }
-    :knows(_, subject) => add_topic_views(edit views, subject.topic)
-  }
-}
-
-fn add_topic_views(edit views: List<View>, topic: Topic) {
-  match topic {
-    :that(fact) | :whether(fact) => add_views(edit views, fact)
-    :value_of(view) => views.push(view)
-  }
 }

@@ -64,3 +64,36 @@ pub fn Puzzle.find_character(self, name: Str) -> Size? {
 pub fn Puzzle.find_variable(self, name: Str) -> read Formula? {
   @hidden.parts.first_where(variable => variable.text == name)
 }
+
+// Returns each view that's seen, known or asked for, once.
+pub fn Puzzle.views(self) -> List<View> {
+  var views = @characters.map(character => character.sees) + [@question]
+  for character in @characters {
+    for subject in character.wonders { add_topic_views(edit views, subject.topic) }
+  }
+
+  for round in @dialogue {
+    for statement in round.statements { add_views(edit views, statement.fact) }
+  }
+
+  Map.of(views, view => (view.text(), view)).values()
+}
+
+fn add_views(edit views: List<View>, fact: Fact) {
+  match fact {
+    :plain(_) => {}
+    :negation(inner) => add_views(edit views, inner)
+    :both(left, right) | :either(left, right) => {
+      add_views(edit views, left)
+      add_views(edit views, right)
+    }
+    :knows(_, subject) => add_topic_views(edit views, subject.topic)
+  }
+}
+
+fn add_topic_views(edit views: List<View>, topic: Topic) {
+  match topic {
+    :that(fact) | :whether(fact) => add_views(edit views, fact)
+    :value_of(view) => views.push(view)
+  }
+}
