@@ -1,3 +1,4 @@
+import ./batch { Batch }
 import ./puzzle { Character }
 
 // It has one world, in which x is 6 and card is the word 10.
@@ -21,7 +22,9 @@ fn parse(text: Str) -> Fact {
 
 fn is_true(text: Str) -> Bool {
   :plain(formula) = parse(text) else panic("it mentions knowledge")
-  formula.term.values(sample().space, [0]) == [1]
+  space = sample().space
+  var batch = Batch.new(space, [0])
+  formula.term.values(edit batch) == [1]
 }
 
 fn shape(fact: Fact) -> Text {

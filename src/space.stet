@@ -15,6 +15,18 @@ pub type SetupError = too_many_worlds | too_few_cards
 // before it have taken cards from the same deck, which its digit skips.
 type Variable { deck: Deck, radix: u32, stride: u32 = 1, dealt_before: Size = 0 }
 
+// Reads code / stride % radix with two multiplications, where dividing would take much longer.
+pub type Digit { reciprocal: u64, pub readonly radix: u64 }
+
+fn Digit.new(stride: u32, radix: u32) -> Digit {
+  // This is 2^64 / (stride * radix), rounded up, in 64 bits.
+  Digit { reciprocal: u64.max_value() / u64(stride * radix) +% 1, radix }
+}
+
+// The first product keeps just the fraction of code / (stride * radix). Both of those are below
+// 2^32, so its error is too small to reach the next code's.
+pub inline fn Digit.of(self, code: u32) -> u64 { (@reciprocal *% u64(code)).mul_high(@radix) }
+
 // Says that the variables in first..end can't use a card more often than the deck has it.
 type Stock { first: Size, end: Size, copies: List<Int> }
 
@@ -25,6 +37,8 @@ pub type Space {
 }
 
 pub fn Space.new() -> Space { Space {} }
+
+pub fn Space.variable_count(self) -> Size { @variables.size }
 
 // Adds variables that each take any value of the deck, whatever the others take.
 pub fn Space.choose(edit self, count: Size, deck: Deck) {
@@ -83,9 +97,10 @@ pub fn Space.codes_in(self, start: Size, end: Size) -> List<u32> {
 
   var codes = List.filled_by(end - start, at => u32(start + at)), hand = List<u32>()
   for stock in @stocks {
+    digits = @variables[stock.first..stock.end].map(variable => variable.digit())
     codes.retain(code => {
       hand.clear()
-      for variable in @variables[stock.first..stock.end] { hand.push(variable.digit(code)) }
+      for digit in digits { hand.push(u32(digit.of(code))) }
       hand.all(card => hand.count(other => other == card) <= stock.copies[card])
     })
   }
@@ -94,14 +109,14 @@ pub fn Space.codes_in(self, start: Size, end: Size) -> List<u32> {
 }
 
 // Returns one variable's value under each of the codes.
-pub fn Space.values(self, index: Size, codes: [u32]) -> List<Int> {
+pub simd fn Space.values(self, index: Size, codes: [u32]) -> List<Int> {
   variable = @variables[index]
-  var values = codes.map(code => Int(variable.digit(code)))
+  var values = variable.digits_of(codes)
 
   // A dealt card's digit is its position among the cards that were left. Putting the earlier cards
   // back, the latest first, turns that into its position in the whole deck.
   for earlier in reverse @variables[index - variable.dealt_before..index] {
-    for at, code in codes { values[at] += Int(values[at] >= earlier.digit(code)) }
+    for at, digit in earlier.digits_of(codes) { values[at] += Int(values[at] >= digit) }
   }
 
   match variable.deck {
@@ -112,7 +127,12 @@ pub fn Space.values(self, index: Size, codes: [u32]) -> List<Int> {
   values
 }
 
-inline fn Variable.digit(self, code: u32) -> u32 { code / @stride % @radix }
+fn Variable.digit(self) -> Digit { Digit.new(@stride, @radix) }
+
+fn Variable.digits_of(self, codes: [u32]) -> List<Int> {
+  digit = @digit()
+  codes.map(code => Int(digit.of(code)))
+}
 
 fn Deck.size(self) -> Size {
   match self {

@@ -64,3 +64,11 @@ test "the last code can be read, and one more is refused" {
   var larger = Space.new()
   expect larger.choose(1, :run(1, max_codes + 1)) fails :too_many_worlds
 }
+
+test "multiplying finds the same digit as dividing" (code: u32, stride: u32, radix: u32) {
+  step = max(stride, 1)
+  base = radix.clamp(1, u32.max_value() / step)
+  for near in [code, code - code % step, max(code - code % step, 1) - 1, u32.max_value()] {
+    expect Digit.new(step, base).of(near) == u64(near / step % base)
+  }
+}

@@ -1,7 +1,7 @@
 // Expressions over the hidden values. They're evaluated for a batch of worlds at a time, so the
 // cost of walking the tree is shared, and each operator is one tight loop.
 import ./arithmetic
-import ./space { Space }
+import ./batch { Batch }
 
 // A condition's value is 1 or 0, and a word's value is its number in the puzzle's list of words.
 pub type Term =
@@ -30,38 +30,37 @@ pub type Binary =
   | greater
   | at_least
 
-// Returns the term's value under each of the codes.
-pub fn Term.values(self, space: Space, codes: [u32]) -> List<Int> {
+// Returns the term's value in each of the batch's worlds.
+pub fn Term.values(self, edit batch: Batch) -> List<Int> {
   match self {
-    :constant(value) => List.filled(codes.size, value)
-    :variable(index) => space.values(index, codes)
-    :unary(operator, operand) => operator.apply(operand.values(space, codes))
+    :constant(value) => List.filled(batch.size(), value)
+    :variable(index) => copy batch.column(index)
+    :unary(operator, operand) => operator.apply(operand.values(edit batch))
     :binary(operator, left, right) => {
-      operator.apply(left.values(space, codes), right.values(space, codes))
+      first = left.values(edit batch)
+      if right is :variable(index) { return operator.apply(first, batch.column(index)) }
+      operator.apply(first, right.values(edit batch))
     }
-    :both(left, right) => right.settle(left.values(space, codes), 1, space, codes)
-    :either(left, right) => right.settle(left.values(space, codes), 0, space, codes)
+    :both(left, right) | :either(left, right) => {
+      first = left.values(edit batch)
+      right.settle(first, Int(self is :both(_, _)), edit batch)
+    }
   }
 }
 
 // Replaces each value that's `undecided` with this term's. The term isn't evaluated anywhere else,
 // so `y != 0 and x / y > 1` never divides by zero.
-fn Term.settle(
-  self,
-  take values: List<Int>,
-  undecided: Int,
-  space: Space,
-  codes: [u32],
-) -> List<Int> {
-  var open = List<Int>()
+fn Term.settle(self, take values: List<Int>, undecided: Int, edit batch: Batch) -> List<Int> {
+  var open = List.filled(values.size, 0), count = 0
   for at, value in values {
-    if value == undecided { open.push(at) }
+    open[count] = at
+    count += Int(value == undecided)
   }
 
-  for at, value in @values(space, open.map(position => codes[position])) {
-    values[open[at]] = value
-  }
-
+  if count == 0 { return values }
+  if count == values.size { return @values(edit batch) }
+  var rest = batch.select(open[..count])
+  for at, value in @values(edit rest) { values[open[at]] = value }
   values
 }
 
@@ -75,7 +74,7 @@ fn Unary.apply(self, take values: List<Int>) -> List<Int> {
   values
 }
 
-fn Binary.apply(self, take left: List<Int>, right: [Int]) -> List<Int> {
+simd fn Binary.apply(self, take left: List<Int>, right: [Int]) -> List<Int> {
   match self {
     :add => merge(edit left, right, arithmetic.add)
     :subtract => merge(edit left, right, arithmetic.subtract)

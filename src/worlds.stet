@@ -1,11 +1,9 @@
 // Numbers the possible worlds from 0, with no gaps, and evaluates formulas in them on all cores.
 import parallel
+import ./batch { Batch, batch_size }
 import ./puzzle { Formula, Mistake }
 import ./space { Space }
 import ./world_set { WorldSet }
-
-// A few lists of this many values fit in a core's nearest cache.
-const batch_size = 1024
 
 pub type Worlds { space: Space, codes: List<u32> }
 
@@ -55,7 +53,8 @@ pub fn Worlds.meeting(self, condition: Formula, among: WorldSet) -> WorldSet {
 }
 
 fn evaluate(formula: Formula, space: Space, codes: [u32]) -> List<Int> {
-  formula.term.values(space, codes) catch e {
+  var batch = Batch.new(space, codes)
+  formula.term.values(edit batch) catch e {
     fail Mistake { line: formula.line, message: "`{formula.text}` {e.message} in some world" }
   }
 }
