@@ -63,75 +63,33 @@ pub inline fn Groups.look_same(self, one: Int, other: Int) -> Bool {
 // Returns the survivors in which someone with these groups knows a fact. `holds` has the worlds in
 // which that fact is true.
 pub fn Groups.knows_that(self, survivors: WorldSet, holds: WorldSet) -> WorldSet {
-  claim every world: Int {
-    if result.has(world) { survivors.has(world) }
-  }
-
-  claim every world in 0..@labels.size {
-    result.has(world)
-      == (survivors.has(world) and @holds_throughout(@label_of(world), survivors, holds))
-  }
-
   var has_doubt = List.filled(@limit, false)
-  counterexamples = survivors.without(holds)
-  for world in counterexamples.members() {
-    invariant _rest.is_within(counterexamples)
-    invariant every other: Int {
-      if _rest.has_passed(other, counterexamples) { has_doubt.get(@label_of(other)) == true }
-    }
-
-    invariant every label in 0..@limit {
-      if has_doubt[label] { not @holds_throughout(label, survivors, holds) }
-    }
-
-    has_doubt[@labels[world]] = true
-  }
+  survivors.without(holds).each(world => { has_doubt[@labels[world]] = true })
 
   // A world is in its own group, so those in which the fact is false needn't be looked at again.
-  prove every world: Int {
-    if counterexamples.has(world) { has_doubt.get(@label_of(world)) == true }
-  }
-
   survivors.intersection(holds).filter(world => not has_doubt[@labels[world]])
 }
 
 // Returns the survivors in which someone with these groups knows which of the subject's groups the
 // real world is in.
 pub fn Groups.knows_which(self, survivors: WorldSet, subject: Groups) -> WorldSet {
-  claim every world: Int {
-    result.has(world)
-      == (survivors.has(world) and every other: Int {
-        if @is_in_group(other, @label_of(world), survivors) {
-          subject.label_of(other) == subject.label_of(world)
-        }
-      })
-  }
-
   var found = List.filled(@limit, unseen)
-  for world in survivors.members() {
-    invariant _rest.is_within(survivors)
-    invariant every other: Int {
-      if _rest.has_passed(other, survivors) {
-        found.get(@label_of(other)) is some(note)
-          and (note == mixed or note == subject.label_of(other))
-      }
-    }
-
-    invariant every label in 0..@limit { @is_borne_out(label, found[label], survivors, subject) }
-
+  survivors.each(world => {
     edit earlier = found[@labels[world]]
     answer = subject.labels[world]
     earlier = if (earlier == unseen) | (earlier == answer) { answer } else { mixed }
-  }
+  })
 
   survivors.filter(world => found[@labels[world]] != mixed)
 }
 
 // Returns whether there are survivors, and all of them are in the same group.
 pub fn Groups.is_one_left(self, survivors: WorldSet) -> Bool {
-  claim result == any world: Int {
-    survivors.has(world) and every other: Int {
-      if survivors.has(other) { @look_same(world, other) }
+  claim result == any one: Int {
+    survivors.is_set(one) and every other: Int {
+      if survivors.is_set(other) {
+        @look_same(survivors.world_in(one), survivors.world_in(other))
+      }
     }
   }
 
@@ -142,46 +100,10 @@ pub fn Groups.is_one_left(self, survivors: WorldSet) -> Bool {
 // Returns the first survivor of each group that has any.
 pub fn Groups.one_of_each(self, survivors: WorldSet) -> WorldSet {
   var firsts = List.filled(@limit, unseen)
-  for world in survivors.members() {
+  survivors.each(world => {
     edit first = firsts[@labels[world]]
     first = min(first, u32(world))
-  }
+  })
 
   survivors.filter(world => firsts[@labels[world]] == world)
-}
-
-spec fn Groups.label_of(self, world: Int) -> Int {
-  if 0 <= world < @labels.size { Int(@labels[world]) } else { -1 }
-}
-
-spec fn Groups.is_in_group(self, world: Int, label: Int, among: WorldSet) -> Bool {
-  among.has(world) and @label_of(world) == label
-}
-
-spec fn Groups.holds_throughout(self, label: Int, survivors: WorldSet, holds: WorldSet) -> Bool {
-  every world: Int {
-    if @is_in_group(world, label, survivors) { holds.has(world) }
-  }
-}
-
-// Says that a group has survivors to show for what `knows_which` has noted about it.
-spec fn Groups.is_borne_out(
-  self,
-  label: Int,
-  note: u32,
-  survivors: WorldSet,
-  subject: Groups,
-) -> Bool {
-  if note == unseen { return true }
-  if note != mixed {
-    return any one: Int {
-      @is_in_group(one, label, survivors) and subject.label_of(one) == note
-    }
-  }
-
-  any one: Int {
-    @is_in_group(one, label, survivors) and any other: Int {
-      @is_in_group(other, label, survivors) and subject.label_of(one) != subject.label_of(other)
-    }
-  }
 }

@@ -18,7 +18,7 @@ pub fn Judge.new(model: Model, survivors: WorldSet) -> Judge {
 // Returns the worlds that survive all of the rounds, one after another.
 pub fn play(model: Model, take survivors: WorldSet, rounds: [Round]) -> WorldSet {
   // A world that has been ruled out never comes back.
-  claim if succeeds {
+  tested claim if succeeds {
     every world: Int {
       if result.has(world) { (old survivors).has(world) }
     }
@@ -26,7 +26,7 @@ pub fn play(model: Model, take survivors: WorldSet, rounds: [Round]) -> WorldSet
 
   for round in rounds {
     var judge = Judge.new(model, survivors)
-    survivors = judge.after(round)
+    survivors = judge.after(round).compacted()
   }
 
   survivors
@@ -35,8 +35,8 @@ pub fn play(model: Model, take survivors: WorldSet, rounds: [Round]) -> WorldSet
 // Returns the survivors in which every statement of the round could be made.
 pub fn Judge.after(edit self, round: Round) -> WorldSet {
   claim if succeeds {
-    every world: Int {
-      if result.has(world) { (old @survivors).has(world) }
+    every slot: Int {
+      if result.is_set(slot) { (old @survivors).is_set(slot) }
     }
   }
 

@@ -25,7 +25,7 @@ pub fn solve(model: Model) -> Report {
       return Report { text, has_one_answer: false }
     }
 
-    survivors = left
+    survivors = left.compacted()
   }
 
   text.add("\n{conclusion(model, survivors)}\n")
@@ -94,9 +94,9 @@ fn conclusion(model: Model, survivors: WorldSet) -> Text {
 
 fn table_of(model: Model, view: View, worlds: WorldSet) -> List<Text> {
   var rows: List<List<Text>> = [view.parts.map(part => part.text)]
-  for world in worlds.members() {
+  for slot in worlds.slots() {
     if rows.size > max_table_rows { break }
-    rows.push(view.parts.map(part => value_of(model, part, world)))
+    rows.push(view.parts.map(part => value_of(model, part, worlds.world_in(slot))))
   }
 
   var lines = unicode.format_table(rows, []).lines().map(line => copy line)

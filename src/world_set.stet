@@ -1,116 +1,144 @@
-// A set of worlds, as a bit vector. World number w is bit w % 64 of word w / 64.
+// A set of worlds, as a bit vector. World number w is bit w % 32 of the word whose place is w / 32.
 //
-// There's no complement. Every set is cut down from a full one, so the spare bits of the last word
-// stay clear.
+// A set lists its words' places, in rising order, so it can leave out the words that have no
+// worlds. The sets that are cut down from it share that list, and only those can be combined.
+// A *slot* is a position in the bits that are stored, and stands for the same world in all of them.
+import parallel
 
-pub type WorldSet { words: List<u64> }
+pub const word_bits = 32
+
+pub type WorldSet { pub readonly places: Frozen<List<u32>>, pub readonly words: List<u32> }
 
 // Returns the set of the worlds in 0..count.
 pub fn WorldSet.full(count: Size) -> WorldSet {
-  claim every world: Int { result.has(world) == (0 <= world < count) }
+  claim every slot: Int { result.is_set(slot) == (0 <= slot < count) }
+  claim every slot in 0..count { result.world_in(slot) == slot }
 
-  var words = List.filled(count / 64, u64.max_value())
-  if count % 64 != 0 { words.push((u64(1) << (count % 64)) - 1) }
-  WorldSet { words }
+  var words = List.filled(count / 32, u32.max_value())
+  if count % 32 != 0 { words.push((u32(1) << (count % 32)) - 1) }
+  WorldSet { places: Frozen.of(List.filled_by(words.size, at => u32(at))), words }
 }
 
-pub inline fn WorldSet.has(self, world: Int) -> Bool {
-  0 <= world < 64 * @words.size and (@words[world / 64] >> (world % 64)) & 1 == 1
+pub inline fn WorldSet.is_set(self, slot: Int) -> Bool {
+  0 <= slot < 32 * @words.size and (@words[slot / 32] >> (slot % 32)) & 1 == 1
+}
+
+pub inline fn WorldSet.world_in(self, slot: Int) -> Int { world_at(@places[slot / 32], slot % 32) }
+
+pub inline fn world_at(place: u32, bit: Int) -> Int { 32 * Int(place) + bit }
+
+pub fn WorldSet.has(self, world: Int) -> Bool {
+  slot = 32 * @places.partition_point(place => place < world / 32) + world % 32
+  @is_set(slot) and @world_in(slot) == world
 }
 
 pub simd fn WorldSet.count(self) -> Int { @words.sum(word => word.count_ones()) }
 
-pub fn WorldSet.is_empty(self) -> Bool { @words.all(word => word == 0) }
+pub simd fn WorldSet.is_empty(self) -> Bool { @words.all(word => word == 0) }
 
 // Equal sets have the same fingerprint, and different ones almost never do.
 pub fn WorldSet.fingerprint(self) -> u64 {
   factor = u64(0x9e37_79b9_7f4a_7c15)  // This is 2^64 over the golden ratio.
   var sum = u64(0)
   for at, word in @words {
-    salted = word ^ (u64(at) *% factor)
-    sum = sum +% ((salted *% factor) ^ salted.mul_high(factor))
+    salted = u64(word) ^ (u64(@places[at]) *% factor)
+    sum = sum +% if word == 0 { 0 } else { (salted *% factor) ^ salted.mul_high(factor) }
   }
 
   sum
 }
 
-pub fn WorldSet.intersection(self, other: WorldSet) -> WorldSet {
-  claim every world: Int { result.has(world) == (@has(world) and other.has(world)) }
+// Returns the same worlds, without the empty words if there are enough of those to matter.
+pub simd fn WorldSet.compacted(take self) -> WorldSet {
+  count = @words.count(word => word != 0)
+  if 4 * count > 3 * @words.size { return self }
+
+  var places = List.filled(count + 1, u32(0)), words = List.filled(count + 1, u32(0)), kept = 0
+  for at, word in @words {
+    (places[kept], words[kept]) = (@places[at], word)
+    kept += Int(word != 0)
+  }
+
+  places.truncate(count)
+  words.truncate(count)
+  WorldSet { places: Frozen.of(places), words }
+}
+
+pub simd fn WorldSet.intersection(self, other: WorldSet) -> WorldSet {
+  claim every slot: Int {
+    result.is_set(slot) == (@is_set(slot) and other.is_set(slot))
+  }
 
   @combine(other, (ours, theirs) => ours & theirs)
 }
 
-pub fn WorldSet.union(self, other: WorldSet) -> WorldSet {
-  claim every world: Int { result.has(world) == (@has(world) or other.has(world)) }
+pub simd fn WorldSet.union(self, other: WorldSet) -> WorldSet {
+  claim every slot: Int { result.is_set(slot) == (@is_set(slot) or other.is_set(slot)) }
 
   @combine(other, (ours, theirs) => ours | theirs)
 }
 
-pub fn WorldSet.without(self, other: WorldSet) -> WorldSet {
-  claim every world: Int { result.has(world) == (@has(world) and not other.has(world)) }
+pub simd fn WorldSet.without(self, other: WorldSet) -> WorldSet {
+  claim every slot: Int {
+    result.is_set(slot) == (@is_set(slot) and not other.is_set(slot))
+  }
 
   @combine(other, (ours, theirs) => ours & ~theirs)
 }
 
-inline fn WorldSet.combine(self, other: WorldSet, merge: fn(u64, u64) -> u64) -> WorldSet {
+inline fn WorldSet.combine(self, other: WorldSet, merge: fn(u32, u32) -> u32) -> WorldSet {
   require other.words.size == @words.size
 
-  WorldSet { words: List.filled_by(@words.size, at => merge(@words[at], other.words[at])) }
+  words = List.filled_by(@words.size, at => merge(@words[at], other.words[at]))
+  WorldSet { places: @places, words }
 }
 
-// The worlds that a loop has yet to visit: the bits of `bits`, which came from word `at`, and all
+// The slots that a loop has yet to visit: the bits of `bits`, which came from word `at`, and all
 // those of later words.
-pub type Members { words: [u64], at: Int, bits: u64 }
+pub type Slots { words: [u32], at: Int, bits: u32 }
 
-// Gives the worlds in rising order. A word with none costs one test for all 64 of its bits.
-pub inline fn WorldSet.members(self) -> Members {
-  claim every world: Int { result.has(world) == @has(world) }
+// Gives the slots that are set, in rising order. A word with none costs one test for all 32 of its
+// bits.
+pub inline fn WorldSet.slots(self) -> Slots {
+  claim every slot: Int { result.is_set(slot) == @is_set(slot) }
 
-  Members { words: @words, at: -1, bits: 0 }
+  Slots { words: @words, at: -1, bits: 0 }
 }
 
-pub spec fn Members.has(self, world: Int) -> Bool {
-  if world.floor_div(64) == @at { return has_bit(@bits, world.floor_mod(64)) }
-  0 <= world < 64 * @words.size and world / 64 > @at and has_bit(@words[world / 64], world % 64)
+pub spec fn Slots.is_set(self, slot: Int) -> Bool {
+  if slot.floor_div(32) == @at { return has_bit(@bits, slot.floor_mod(32)) }
+  0 <= slot < 32 * @words.size and slot / 32 > @at and has_bit(@words[slot / 32], slot % 32)
 }
 
-pub spec fn Members.is_within(self, set: WorldSet) -> Bool {
-  every world: Int {
-    if @has(world) { set.has(world) }
-  }
-}
-
-pub spec fn Members.has_passed(self, world: Int, set: WorldSet) -> Bool {
-  set.has(world) and not @has(world)
-}
-
-pub Members is Iterator {
+pub Slots is Iterator {
   inline fn next(edit self) -> Int? {
-    claim if result is some(world) {
-      (old self).has(world)
+    claim if result is some(slot) {
+      (old self).is_set(slot)
     } else {
-      every world: Int { not (old self).has(world) }
+      every slot: Int { not (old self).is_set(slot) }
     }
 
-    claim every world: Int { @has(world) == ((old self).has(world) and result != world) }
+    claim every slot: Int {
+      @is_set(slot) == ((old self).is_set(slot) and result != slot)
+    }
 
     while @bits == 0 {
-      invariant every world: Int { @has(world) == (old self).has(world) }
+      invariant every slot: Int { @is_set(slot) == (old self).is_set(slot) }
 
       if @at + 1 >= @words.size { return none }
       @at += 1
       @bits = @words[@at]
     }
 
-    64 * @at + take_lowest(edit @bits)
+    32 * @at + take_lowest(edit @bits)
   }
 }
 
 // Clears the lowest bit that's set, and returns its position.
-inline fn take_lowest(edit bits: u64) -> Int {
+inline fn take_lowest(edit bits: u32) -> Int {
   require bits != 0
-  claim 0 <= result < 64 and has_bit(old bits, result) by bits
-  claim every bit in 0..64 {
+  claim 0 <= result < 32 and has_bit(old bits, result) by bits
+  claim every bit in 0..32 {
     has_bit(bits, bit) == (has_bit(old bits, bit) and bit != result)
   } by bits
 
@@ -122,21 +150,21 @@ inline fn take_lowest(edit bits: u64) -> Int {
 // Returns the lowest-numbered world that passes the test.
 pub inline fn WorldSet.first_where(self, passes: pure fn(Int) -> Bool) -> Int? {
   claim if result is some(world) {
-    @has(world) and passes(world)
+    passes(world) and any slot: Int { @is_set(slot) and @world_in(slot) == world }
   } else {
-    every world: Int { not (@has(world) and passes(world)) }
+    every slot: Int { not (@is_set(slot) and passes(@world_in(slot))) }
   }
 
-  for world in @members() {
+  for slot in @slots() {
     invariant every other: Int {
-      if _rest.has(other) { @has(other) }
+      if _rest.is_set(other) { @is_set(other) }
     }
 
     invariant every other: Int {
-      if @has(other) and not _rest.has(other) { not passes(other) }
+      if @is_set(other) and not _rest.is_set(other) { not passes(@world_in(other)) }
     }
 
-    if passes(world) { return world }
+    if passes(@world_in(slot)) { return @world_in(slot) }
   }
 
   none
@@ -144,32 +172,41 @@ pub inline fn WorldSet.first_where(self, passes: pure fn(Int) -> Bool) -> Int? {
 
 pub fn WorldSet.first(self) -> Int? { @first_where(_ => true) }
 
-pub inline fn WorldSet.filter(self, passes: pure fn(Int) -> Bool) -> WorldSet {
-  claim every world: Int { result.has(world) == (@has(world) and passes(world)) }
-
-  var words = List.filled(@words.size, u64(0))
+pub inline fn WorldSet.each(self, visit: fn(Int)) {
   for at, word in @words {
-    invariant every world in 0..64 * at {
-      has_bit(words[world / 64], world % 64) == (@has(world) and passes(world))
-    }
+    var rest = word
+    while rest != 0 { visit(world_at(@places[at], take_lowest(edit rest))) }
+  }
+}
 
-    words[at] = filter_word(word, 64 * at, passes)
+pub inline fn WorldSet.filter(self, passes: pure fn(Int) -> Bool) -> WorldSet {
+  claim every slot: Int {
+    result.is_set(slot) == (@is_set(slot) and passes(@world_in(slot)))
   }
 
-  WorldSet { words }
+  var words = List.filled(@words.size, u32(0))
+  for at, word in @words {
+    invariant every slot in 0..32 * at {
+      has_bit(words[slot / 32], slot % 32) == (@is_set(slot) and passes(@world_in(slot)))
+    }
+
+    words[at] = filter_word(word, world_at(@places[at], 0), passes)
+  }
+
+  WorldSet { places: @places, words }
 }
 
 // The word's lowest bit is world `first`. Neither loop branches on the test, which would often be
 // mispredicted.
-inline fn filter_word(word: u64, first: Int, passes: pure fn(Int) -> Bool) -> u64 {
-  claim every world in first..first + 64 {
+inline fn filter_word(word: u32, first: Int, passes: pure fn(Int) -> Bool) -> u32 {
+  claim every world in first..first + 32 {
     has_bit(result, world - first) == (has_bit(word, world - first) and passes(world))
   }
 
-  var kept = u64(0)
-  if word == u64.max_value() {
-    for bit in 0..64 {
-      invariant every world in first..first + 64 {
+  var kept = u32(0)
+  if word == u32.max_value() {
+    for bit in 0..32 {
+      invariant every world in first..first + 32 {
         has_bit(kept, world - first) == (world < first + bit and passes(world))
       }
 
@@ -181,11 +218,11 @@ inline fn filter_word(word: u64, first: Int, passes: pure fn(Int) -> Bool) -> u6
 
   var rest = word
   while rest != 0 {
-    invariant every bit in 0..64 {
+    invariant every bit in 0..32 {
       if has_bit(rest, bit) { has_bit(word, bit) }
     }
 
-    invariant every world in first..first + 64 {
+    invariant every world in first..first + 32 {
       has_bit(kept, world - first)
         == (has_bit(word, world - first) and not has_bit(rest, world - first) and passes(world))
     }
@@ -197,34 +234,41 @@ inline fn filter_word(word: u64, first: Int, passes: pure fn(Int) -> Bool) -> u6
   kept
 }
 
-inline fn with_bit_if(word: u64, bit: Int, is_set: Bool) -> u64 {
-  require 0 <= bit < 64
-  claim every other in 0..64 {
+inline fn with_bit_if(word: u32, bit: Int, is_set: Bool) -> u32 {
+  require 0 <= bit < 32
+  claim every other in 0..32 {
     has_bit(result, other) == (has_bit(word, other) or (is_set and other == bit))
   } by bits
 
-  word | (u64(is_set) << bit)
+  word | (u32(is_set) << bit)
 }
 
-pub fn WorldSet.list(self) -> List<Int> { @members().list() }
+pub fn WorldSet.list(self) -> List<Int> { @slots().map(slot => @world_in(slot)) }
 
-// Filters on all cores. `judge` is given the worlds of `word_count` words at a time, and returns 1
+// Filters on all cores. `judge` is given the worlds of `word_count` places at a time, and returns 1
 // for each that's to be kept and 0 for each other.
 pub fn WorldSet.filter_batches<E>(
   self,
   word_count: Size,
   judge: pure fn([Int]) -> List<Int> fails E,
 ) -> WorldSet {
-  var words = @words
-  words.parallel_chunks(word_count, (start, edit part) => {
-    var worlds = List<Int>()
-    bits = Members { words: part, at: -1, bits: 0 }
-    for bit in bits { worlds.push(64 * start + bit) }
+  var words = @words, bounds = List<Int>(), end = 0
+  for at, place in @places.value {
+    if place >= end {
+      bounds.push(at)
+      end = (Int(place) + 1).round_up(word_count)
+    }
+  }
+
+  bounds.push(words.size)
+  parallel.parts(edit words, bounds, (number, edit part) => {
+    first = 32 * bounds[number]
+    slots = Slots { words: part, at: -1, bits: 0 }.list()
     part.fill(0)
-    for at, verdict in judge(worlds) {
-      part[worlds[at] / 64 - start] |= u64(verdict) << (worlds[at] % 64)
+    for at, verdict in judge(slots.map(slot => @world_in(first + slot))) {
+      part[slots[at] / 32] |= u32(verdict) << (slots[at] % 32)
     }
   })
 
-  WorldSet { words }
+  WorldSet { places: @places, words }
 }

@@ -20,3 +20,12 @@ test "sets agree with plain lists" (left: List<u8>, right: List<u8>) {
   expect a.without(b).list() == ours.filter(world => not theirs.has(world))
   expect a.union(b).list() == all.filter(world => ours.has(world) or theirs.has(world))
 }
+
+test "leaving out empty words keeps the same worlds" (members: List<u8>) {
+  set = WorldSet.full(5000).filter(world => world % 20 == 0 and members.has(u8(world / 20)))
+  compact = set.compacted()
+  expect compact.list() == set.list() and compact.fingerprint() == set.fingerprint()
+  for world in -40..5040 by 10 { expect compact.has(world) == set.has(world) }
+  expect compact.filter_batches(4, worlds => worlds.map(world => Int(world % 3 == 0))).list()
+    == set.list().filter(world => world % 3 == 0)
+}
