@@ -1,7 +1,9 @@
 // Explains why a round rules out a world, by following one chain of "what if" down to its end.
-import ./judge { Judge, conveyed_by }
+import ./agenda { conveyed_by }
+import ./judge { Judge }
 import ./puzzle { Fact, Round, Subject }
 import ./wording { counted, headed, values_of }
+import ./world_set { WorldSet }
 
 // The world has to be one of the judge's survivors that the round rules out.
 pub fn why_ruled_out(edit judge: Judge, round: Round, world: Int) -> List<Text> {
@@ -41,7 +43,7 @@ fn reasons_for_knowing(
   model = judge.model
   who = model.puzzle.characters[character]
   groups = model.groups_of(character)
-  alike = judge.survivors.filter(other => groups.look_same(other, world))
+  alike = judge.survivors.filter(other => groups.look_same(other, world)).compacted()
   sight = "{who.name} would see {values_of(model, who.sees, world)}"
   fits = if alike.count() == 1 {
     "which fits only that world"
@@ -74,8 +76,7 @@ fn reasons_for_knowing(
 }
 
 fn is_true(edit judge: Judge, fact: Fact, world: Int) -> Bool {
-  just_this = judge.survivors.filter(other => other == world)
-  judge.where_true(fact, just_this).has(world)
+  judge.where_true(fact, WorldSet.single(world)).has(world)
 }
 
 fn describe(judge: Judge, world: Int) -> Text {

@@ -60,19 +60,16 @@ pub inline fn Groups.look_same(self, one: Int, other: Int) -> Bool {
   @labels[one] == @labels[other]
 }
 
-// Returns the survivors in which someone with these groups knows a fact. `holds` has the worlds in
-// which that fact is true.
-pub fn Groups.knows_that(self, survivors: WorldSet, holds: WorldSet) -> WorldSet {
-  var has_doubt = List.filled(@limit, false)
-  survivors.without(holds).each(world => { has_doubt[@labels[world]] = true })
-
-  // A world is in its own group, so those in which the fact is false needn't be looked at again.
-  survivors.intersection(holds).filter(world => not has_doubt[@labels[world]])
+// Returns the survivors whose group has some worlds that are in `holds`, and some that aren't.
+pub fn Groups.doubts_whether(self, survivors: WorldSet, holds: WorldSet) -> WorldSet {
+  var sides = List.filled(@limit, u8(0))
+  holds.each(world => { sides[@labels[world]] = 1 })
+  survivors.without(holds).each(world => { sides[@labels[world]] |= 2 })
+  survivors.filter(world => sides[@labels[world]] == 3)
 }
 
-// Returns the survivors in which someone with these groups knows which of the subject's groups the
-// real world is in.
-pub fn Groups.knows_which(self, survivors: WorldSet, subject: Groups) -> WorldSet {
+// Returns the survivors whose group has worlds from more than one of the subject's groups.
+pub fn Groups.doubts_which(self, survivors: WorldSet, subject: Groups) -> WorldSet {
   var found = List.filled(@limit, unseen)
   survivors.each(world => {
     edit earlier = found[@labels[world]]
@@ -80,7 +77,7 @@ pub fn Groups.knows_which(self, survivors: WorldSet, subject: Groups) -> WorldSe
     earlier = if (earlier == unseen) | (earlier == answer) { answer } else { mixed }
   })
 
-  survivors.filter(world => found[@labels[world]] != mixed)
+  survivors.filter(world => found[@labels[world]] == mixed)
 }
 
 // Returns whether there are survivors, and all of them are in the same group.

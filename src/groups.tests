@@ -25,8 +25,9 @@ test "the sweeps agree with comparing every pair of worlds" (samples: List<Sampl
   survivors = all.filter(world => samples[world].is_alive)
   view = groups_by(samples.map(sample => Int(sample.seen)))
   secret = groups_by(samples.map(sample => Int(sample.secret)))
-  knows_positive = view.knows_that(survivors, all.filter(world => samples[world].secret > 0))
-  knows_secret = view.knows_which(survivors, secret)
+  positive = survivors.filter(world => samples[world].secret > 0)
+  knows_positive = positive.without(view.doubts_whether(survivors, positive))
+  knows_secret = survivors.without(view.doubts_which(survivors, secret))
   for world, real in samples {
     alike = samples.filter(other => other.is_alive and other.seen == real.seen)
     expect knows_positive.has(world) == (real.is_alive and alike.all(other => other.secret > 0))

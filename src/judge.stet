@@ -1,75 +1,87 @@
 // Works out in which worlds a statement could be made, and so which survive it.
+import ./agenda { Agenda, Item, Literal }
 import ./model { Model }
-import ./puzzle { Fact, Round, Statement, Subject, Topic }
+import ./puzzle { Fact, Round }
 import ./world_set { WorldSet }
 
-// Judges any number of statements at one moment. It only borrows the survivors, so no statement can
-// change what the next one is judged against, and nothing in `known` can go stale.
+// Judges any number of statements at one moment. Its survivors never change, so no statement can
+// affect what the next one is judged against, and none of its findings can go stale.
 pub type Judge {
-  pub readonly model: read Model,
-  pub readonly survivors: read WorldSet,
-  known: Map<(Size, Topic), WorldSet>,
+  pub readonly model: Frozen<Model>,
+  pub readonly survivors: Frozen<WorldSet>,
+  pub readonly count: Int,
+  agenda: Frozen<Agenda>,
+  findings: List<Finding> = [],  // These are in the order of the agenda's items.
 }
 
-pub fn Judge.new(model: Model, survivors: WorldSet) -> Judge {
-  Judge { model, survivors, known: Map() }
+// The survivors in which an item is true.
+type Finding = pending | nowhere | everywhere | only(WorldSet)
+
+pub fn Judge.new(model: Frozen<Model>, take survivors: Frozen<WorldSet>) -> Judge {
+  Judge { model, count: survivors.count(), survivors, agenda: Frozen.of(Agenda.new()) }
+}
+
+// Returns the judge of the next moment, when just these of the survivors are left.
+pub fn Judge.next(self, take left: WorldSet) -> Judge {
+  survivors = Frozen.of(left.compacted())
+  Judge { model: @model, count: survivors.count(), survivors, agenda: @agenda }
 }
 
 // Returns the worlds that survive all of the rounds, one after another.
-pub fn play(model: Model, take survivors: WorldSet, rounds: [Round]) -> WorldSet {
+pub fn play(
+  model: Frozen<Model>,
+  survivors: Frozen<WorldSet>,
+  rounds: [Round],
+) -> Frozen<WorldSet> {
   // A world that has been ruled out never comes back.
   tested claim if succeeds {
-    every world: Int {
-      if result.has(world) { (old survivors).has(world) }
-    }
+    every world in result.list() { survivors.has(world) }
   }
 
+  var judge = Judge.new(model, survivors)
   for round in rounds {
-    var judge = Judge.new(model, survivors)
-    survivors = judge.after(round).compacted()
+    left = judge.after(round)
+    judge = judge.next(left)
   }
 
-  survivors
+  judge.survivors
 }
 
 // Returns the survivors in which every statement of the round could be made.
 pub fn Judge.after(edit self, round: Round) -> WorldSet {
+  literals = @prepare(round)
+  @where_all(literals)
+}
+
+// The result serves for this judge, and for all that follow from it.
+pub fn Judge.prepare(edit self, round: Round) -> List<Literal> {
+  @agenda.edit_value(agenda => agenda.add_round(round))
+}
+
+// Returns the survivors that meet all of the literals.
+pub fn Judge.where_all(edit self, literals: [Literal]) -> WorldSet {
   claim if succeeds {
     every slot: Int {
       if result.is_set(slot) { (old @survivors).is_set(slot) }
     }
   }
 
-  var left = copy @survivors
-  for statement in round.statements {
+  for literal in literals {
     // Each statement is judged against the worlds from before the round.
     invariant identical(@survivors, old @survivors)
 
-    left = left.intersection(@where_true(conveyed_by(statement), @survivors))
+    @settle(literal.item)
+  }
+
+  var left = copy @survivors.value
+  for literal in literals {
+    match @findings[literal.item] {
+      :only(worlds) => left.narrow(worlds, literal.is_true)
+      finding => if (finding is :everywhere) != literal.is_true { left.clear() }
+    }
   }
 
   left
-}
-
-// Characters only say what they know, so their listeners learn that they knew it.
-pub fn conveyed_by(statement: Statement) -> Fact {
-  if statement.speaker is some(speaker) and not is_about_own_mind(statement.fact, speaker) {
-    :knows(speaker, Subject { topic: :that(statement.fact), text: "that {statement.text}" })
-  } else {
-    statement.fact
-  }
-}
-
-// Everyone knows what they do and don't know, so such a fact is known wherever it's true.
-fn is_about_own_mind(fact: Fact, speaker: Size) -> Bool {
-  match fact {
-    :plain(_) => false
-    :negation(inner) => is_about_own_mind(inner, speaker)
-    :both(left, right) | :either(left, right) => {
-      is_about_own_mind(left, speaker) and is_about_own_mind(right, speaker)
-    }
-    :knows(character, _) => character == speaker
-  }
 }
 
 // Returns the worlds of `among`, which are all survivors, in which the fact is true.
@@ -82,32 +94,54 @@ pub fn Judge.where_true(edit self, fact: Fact, among: WorldSet) -> WorldSet {
       @where_true(right, first)
     }
     :either(left, right) => {
-      first = @where_true(left, among)
-      first.union(@where_true(right, among.without(first)))
+      open = among.without(@where_true(left, among))
+      among.without(open.without(@where_true(right, open)))
     }
-    :knows(character, subject) => @where_known(character, subject.topic, among)
+    :knows(_, _) => @where_known(fact, among)
   }
 }
 
-fn Judge.where_known(edit self, character: Size, topic: Topic, among: WorldSet) -> WorldSet {
-  key = (character, copy topic)
-  if @known.get(key) is some(worlds) { return among.intersection(worlds) }
+fn Judge.where_known(edit self, fact: Fact, among: WorldSet) -> WorldSet {
+  var known = copy among
+  for literal in @agenda.edit_value(agenda => agenda.add_fact(fact, [])) {
+    @settle(literal.item)
+    match @findings[literal.item] {
+      :only(worlds) => known.narrow(among.shared_with(worlds), literal.is_true)
+      finding => if (finding is :everywhere) != literal.is_true { known.clear() }
+    }
+  }
 
-  worlds = @sweep(character, topic)
-  among.intersection(@known.get_or_insert(key, worlds))
+  known
 }
 
-fn Judge.sweep(edit self, character: Size, topic: Topic) -> WorldSet {
-  match topic {
-    :that(fact) => {
-      holds = @where_true(fact, @survivors)
-      @model.groups_of(character).knows_that(@survivors, holds)
+fn Judge.settle(edit self, item: Size) {
+  @findings.grow_to(@agenda.items.size, :pending)
+  if @findings[item] is not :pending { return }
+
+  agenda = copy @agenda
+  @findings[item] = match take @work_out(agenda.items[item]) {
+    none => :nowhere
+    some(worlds) if worlds.is_empty() => :nowhere
+    some(worlds) if worlds.words == @survivors.words => :everywhere
+    some(worlds) => :only(worlds)
+  }
+}
+
+// Returns the survivors in which the item is true, or none if there plainly aren't any.
+fn Judge.work_out(edit self, item: Item) -> WorldSet? {
+  match item {
+    :condition(formula, guard) => {
+      among = @where_all(guard)
+      @model.worlds.meeting(formula, among)
     }
-    :whether(fact) => {
-      // A search asks about both halves anyway, so they come from the cache.
-      knows_true = @where_known(character, :that(copy fact), @survivors)
-      knows_true.union(@where_known(character, :that(:negation(copy fact)), @survivors))
+    :conjunction(literals) => @where_all(literals)
+    :doubts_whether(character, inner) => {
+      @settle(inner)
+      :only(holds) = @findings[inner] else return none
+      @model.groups_of(character).doubts_whether(@survivors, holds)
     }
-    :value_of(view) => @model.groups_of(character).knows_which(@survivors, @model.groups(view))
+    :doubts_which(character, view) => {
+      @model.groups_of(character).doubts_which(@survivors, @model.groups(view))
+    }
   }
 }

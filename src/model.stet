@@ -12,7 +12,7 @@ pub type Model {
   groups_by_view: Map<Text, Groups>,
 }
 
-pub fn Model.new(take puzzle: Puzzle) -> Model {
+pub fn Model.new(take puzzle: Puzzle) -> Frozen<Model> {
   worlds = Worlds.new(puzzle.space, puzzle.givens)
   if worlds.count() == 0 {
     fail Mistake { line: none, message: "no world meets all the givens" }
@@ -21,10 +21,10 @@ pub fn Model.new(take puzzle: Puzzle) -> Model {
   var groups_by_view = Map<Text, Groups>()
   grouped = parallel.map(puzzle.views(), view => (view.text(), group_by(view, worlds)))
   for (text, groups) in take grouped { groups_by_view[text] = groups }
-  Model { puzzle, worlds, groups_by_view }
+  Frozen.of(Model { puzzle, worlds, groups_by_view })
 }
 
-pub fn Model.all_worlds(self) -> WorldSet { WorldSet.full(@worlds.count()) }
+pub fn Model.all_worlds(self) -> Frozen<WorldSet> { Frozen.of(WorldSet.full(@worlds.count())) }
 
 pub fn Model.groups(self, view: View) -> read Groups {
   @groups_by_view.get(view.text()) else panic("the view isn't in this puzzle")

@@ -11,11 +11,10 @@ const max_table_rows = 12
 
 pub data Report { text: Text, has_one_answer: Bool }
 
-pub fn solve(model: Model) -> Report {
-  var text = pose(model.puzzle), survivors = model.all_worlds()
-  text.add("\nSolution\n--------\nThe setup allows {counted(survivors.count(), "world")}.\n")
+pub fn solve(model: Frozen<Model>) -> Report {
+  var text = pose(model.puzzle), judge = Judge.new(model, model.all_worlds())
+  text.add("\nSolution\n--------\nThe setup allows {counted(judge.count, "world")}.\n")
   for index, round in model.puzzle.dialogue {
-    var judge = Judge.new(model, survivors)
     left = judge.after(round)
     text.add(
       "\n{numbered(index + 1, spoken(model.puzzle, round) + effect(edit judge, round, left))}"
@@ -25,9 +24,10 @@ pub fn solve(model: Model) -> Report {
       return Report { text, has_one_answer: false }
     }
 
-    survivors = left.compacted()
+    judge = judge.next(left)
   }
 
+  survivors = judge.survivors
   text.add("\n{conclusion(model, survivors)}\n")
   Report { text, has_one_answer: model.answers().is_one_left(survivors) }
 }

@@ -6,7 +6,8 @@
 import cli
 import parallel
 import random
-import ./judge { Judge, play }
+import ./agenda { Literal }
+import ./judge { Judge }
 import ./model { Model }
 import ./puzzle { Round, Statement }
 import ./repertoire { Depth, Move }
@@ -35,18 +36,23 @@ pub data Outcome { best: List<Round>?, tried: Int, solved: Int }
 // A dialogue, as positions in the list of moves.
 type Plot = List<Int>
 
-type Search { model: read Model, start: read WorldSet, moves: List<Move> }
-type Node { plot: Plot, survivors: WorldSet }
+// `literals` has what each of the moves says, as `root` prepared it.
+type Search { root: Judge, moves: List<Move>, literals: List<List<Literal>> }
+type Node { plot: Plot, judge: Judge }
 
 // One move after a node of the beam. Its survivors aren't kept, since thousands of bit vectors
 // would take gigabytes, and the few that are needed can be worked out again.
 type Trial { parent: Int, plot: Plot, count: Int, fingerprint: u64, is_solved: Bool }
 
 // Looks for rounds that take the worlds of `start` down to one answer.
-pub fn find(model: Model, start: WorldSet, settings: Settings) -> Outcome {
-  search = Search { model, start, moves: repertoire.moves(model.puzzle, settings.depth) }
+pub fn find(model: Frozen<Model>, start: Frozen<WorldSet>, settings: Settings) -> Outcome {
+  var root = Judge.new(model, start)
+  moves = repertoire.moves(model.puzzle, settings.depth)
+  literals = moves.map(move => root.prepare(move.round))
+  search = Search { root, moves, literals }
+
   var rng = random.new(settings.seed), tried = 0, solved = List<Plot>()
-  var beam: List<Node> = [Node { plot: [], survivors: start }]
+  var beam: List<Node> = [Node { plot: [], judge: search.root }]
   for rounds_left in reverse 0..settings.rounds {
     budget = min(beam.size * search.moves.size, settings.tries - tried)
     trials = search.try_moves(beam, budget)
@@ -69,13 +75,12 @@ pub fn find(model: Model, start: WorldSet, settings: Settings) -> Outcome {
 // but not all. A node's moves share one judge, and so share most of their sweeps.
 fn Search.try_moves(self, beam: [Node], budget: Int) -> List<Trial> {
   by_parent = parallel.filled_by(beam.size, parent => {
-    var judge = Judge.new(@model, beam[parent].survivors), trials = List<Trial>()
-    before = judge.survivors.count()
+    var judge = copy beam[parent].judge, trials = List<Trial>()
     for move in 0..min(@moves.size, budget - parent * @moves.size) {
-      left = judge.after(@moves[move].round)
+      left = judge.where_all(@literals[move])
       count = left.count()
-      if 0 < count < before {
-        is_solved = @model.answers().is_one_left(left)
+      if 0 < count < judge.count {
+        is_solved = @root.model.answers().is_one_left(left)
         plot = beam[parent].plot + [move]
         trials.push(Trial { parent, plot, count, fingerprint: left.fingerprint(), is_solved })
       }
@@ -104,8 +109,16 @@ fn Search.choose(self, take trials: List<Trial>, width: Int, edit rng: random.Rn
 }
 
 fn Search.extend(self, node: Node, take plot: Plot) -> Node {
-  survivors = play(@model, node.survivors, @rounds(plot[node.plot.size..]))
-  Node { plot, survivors }
+  Node { judge: @play(node.judge, plot[node.plot.size..]), plot }
+}
+
+fn Search.play(self, take judge: Judge, plot: [Int]) -> Judge {
+  for move in plot {
+    left = judge.where_all(@literals[move])
+    judge = judge.next(left)
+  }
+
+  judge
 }
 
 fn Search.best_of(self, take solved: List<Plot>) -> List<Round>? {
@@ -116,24 +129,24 @@ fn Search.best_of(self, take solved: List<Plot>) -> List<Round>? {
 
 // Drops rounds until the reader couldn't reach the answer without any one of those that are left.
 fn Search.trim(self, take plot: Plot) -> Plot {
-  real = play(@model, @start, @rounds(plot)).first() else panic("a solved dialogue leaves a world")
-  while @spare_round(@rounds(plot), real) is some(at) { _ = plot.remove(at) }
+  real = @play(@root, plot).survivors.first() else panic("a solved dialogue leaves a world")
+  while @spare_round(plot, real) is some(at) { _ = plot.remove(at) }
   plot
 }
 
 // Finds a round without which the one answer is still that of the real world.
-fn Search.spare_round(self, rounds: [Round], real: Int) -> Int? {
-  answers = @model.answers()
-  var before = copy @start
-  for at in 0..rounds.size {
-    left = play(@model, copy before, rounds[at + 1..])
+fn Search.spare_round(self, plot: [Int], real: Int) -> Int? {
+  answers = @root.model.answers()
+  var before = copy @root
+  for at in 0..plot.size {
+    left = @play(copy before, plot[at + 1..]).survivors
     if left.first() is some(world)
         and answers.look_same(world, real)
         and answers.is_one_left(left) {
       return at
     }
 
-    before = play(@model, before, rounds[at..at + 1])
+    before = @play(before, plot[at..at + 1])
   }
 
   none

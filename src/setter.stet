@@ -6,7 +6,7 @@ import ./repertoire
 import ./search { Settings }
 
 // `source` is the author's file with the new rounds added, and `model` was read back from it.
-pub data Generated { source: Text, model: Model, tried: Int, solved: Int }
+pub data Generated { source: Text, model: Frozen<Model>, tried: Int, solved: Int }
 
 pub type NoPuzzle = already_impossible | already_solved | none_found(tried: Int)
 
@@ -35,6 +35,6 @@ fn draft(setup: Str, settings: Settings) -> (Text, search.Outcome) {
   ("{setup.trim_end()}\n\n{repertoire.script(model.puzzle, rounds)}", outcome)
 }
 
-fn has_one_answer(model: Model) -> Bool {
+fn has_one_answer(model: Frozen<Model>) -> Bool {
   model.answers().is_one_left(play(model, model.all_worlds(), model.puzzle.dialogue))
 }

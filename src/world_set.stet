@@ -7,7 +7,10 @@ import parallel
 
 pub const word_bits = 32
 
-pub type WorldSet { pub readonly places: Frozen<List<u32>>, pub readonly words: List<u32> }
+pub type WorldSet { pub readonly places: Frozen<Places>, pub readonly words: List<u32> }
+  claim @words.size == @places.size
+
+pub type Places = List<u32> where every at in 1..it.size { it[at - 1] < it[at] }
 
 // Returns the set of the worlds in 0..count.
 pub fn WorldSet.full(count: Size) -> WorldSet {
@@ -17,6 +20,10 @@ pub fn WorldSet.full(count: Size) -> WorldSet {
   var words = List.filled(count / 32, u32.max_value())
   if count % 32 != 0 { words.push((u32(1) << (count % 32)) - 1) }
   WorldSet { places: Frozen.of(List.filled_by(words.size, at => u32(at))), words }
+}
+
+pub fn WorldSet.single(world: Int) -> WorldSet {
+  WorldSet { places: Frozen.of([u32(world / 32)]), words: [u32(1) << (world % 32)] }
 }
 
 pub inline fn WorldSet.is_set(self, slot: Int) -> Bool {
@@ -64,33 +71,63 @@ pub simd fn WorldSet.compacted(take self) -> WorldSet {
   WorldSet { places: Frozen.of(places), words }
 }
 
-pub simd fn WorldSet.intersection(self, other: WorldSet) -> WorldSet {
-  claim every slot: Int {
-    result.is_set(slot) == (@is_set(slot) and other.is_set(slot))
-  }
-
-  @combine(other, (ours, theirs) => ours & theirs)
-}
-
-pub simd fn WorldSet.union(self, other: WorldSet) -> WorldSet {
-  claim every slot: Int { result.is_set(slot) == (@is_set(slot) or other.is_set(slot)) }
-
-  @combine(other, (ours, theirs) => ours | theirs)
-}
-
-pub simd fn WorldSet.without(self, other: WorldSet) -> WorldSet {
-  claim every slot: Int {
-    result.is_set(slot) == (@is_set(slot) and not other.is_set(slot))
-  }
-
-  @combine(other, (ours, theirs) => ours & ~theirs)
-}
-
-inline fn WorldSet.combine(self, other: WorldSet, merge: fn(u32, u32) -> u32) -> WorldSet {
+// Keeps just the worlds that are in the other set, or just those that aren't.
+pub simd fn WorldSet.narrow(edit self, other: WorldSet, is_in: Bool) {
   require other.words.size == @words.size
+  claim every slot: Int {
+    @is_set(slot) == ((old self).is_set(slot) and other.is_set(slot) == is_in)
+  }
 
-  words = List.filled_by(@words.size, at => merge(@words[at], other.words[at]))
+  flip = if is_in { 0 } else { u32.max_value() }
+  for at, edit word in @words { word &= other.words[at] ^ flip }
+}
+
+pub fn WorldSet.clear(edit self) {
+  claim every slot: Int { not @is_set(slot) }
+
+  @words.fill(0)
+}
+
+pub fn WorldSet.without(self, other: WorldSet) -> WorldSet {
+  var rest = copy self
+  rest.narrow(other, false)
+  rest
+}
+
+// Returns the worlds that are also in a set that this one was compacted from.
+pub fn WorldSet.shared_with(self, earlier: WorldSet) -> WorldSet {
+  var finder = PlaceFinder.new(earlier)
+  words = List.filled_by(@words.size, at => @words[at] & earlier.words[finder.find(@places[at])])
   WorldSet { places: @places, words }
+}
+
+// Finds where a set keeps the words of some of its places, which are asked for in rising order.
+pub type PlaceFinder { places: [u32], at: Size = 0, skipped: Int = 0 }
+
+pub fn PlaceFinder.new(set: WorldSet) -> PlaceFinder { PlaceFinder { places: set.places.value } }
+
+pub inline fn PlaceFinder.find(edit self, place: u32) -> Size {
+  guess = place - @skipped
+  if guess < @places.size and @places[guess] == place {
+    @at = guess
+  } else {
+    @at = seek(@places, @at, place)
+    @skipped = place - @at
+  }
+
+  @at
+}
+
+// Returns the first position from `start` on whose place is at least this one. It's quick if that's
+// nearby.
+pub fn seek(places: [u32], start: Size, place: Int) -> Size {
+  var low = start, step = 1
+  while low + step < places.size and places[low + step] < place {
+    low += step
+    step *= 2
+  }
+
+  low + places[low..min(low + step, places.size)].partition_point(other => other < place)
 }
 
 // The slots that a loop has yet to visit: the bits of `bits`, which came from word `at`, and all

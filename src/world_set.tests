@@ -16,9 +16,8 @@ test "sets agree with plain lists" (left: List<u8>, right: List<u8>) {
   expect a.list() == ours and a.count() == ours.size and a.first() == ours.first()
   expect all.filter(world => a.has(world)) == ours
   expect a.first_where(world => b.has(world)) == ours.first_where(world => theirs.has(world))
-  expect a.intersection(b).list() == ours.filter(world => theirs.has(world))
+  expect a.compacted().shared_with(b).list() == ours.filter(world => theirs.has(world))
   expect a.without(b).list() == ours.filter(world => not theirs.has(world))
-  expect a.union(b).list() == all.filter(world => ours.has(world) or theirs.has(world))
 }
 
 test "leaving out empty words keeps the same worlds" (members: List<u8>) {

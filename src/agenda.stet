@@ -1,0 +1,88 @@
+// Breaks statements into numbered items, so that a judge works out each one only once.
+//
+// All knowledge comes down to doubt. Someone is in doubt about a fact or a value where it isn't the
+// same throughout their group. They know a fact where it's true and they're in no doubt about it,
+// so one sweep settles "knows that", "knows that not" and "knows whether".
+import ./puzzle { Fact, Formula, Round, Statement, Subject, Topic, View }
+
+// Something that's true or false in each surviving world. It only refers to earlier items.
+pub type Item =
+  | condition(Formula, guard: List<Literal>)  // It's false, and not evaluated, outside the guard.
+  | conjunction(List<Literal>)
+  | doubts_whether(character: Size, item: Size)
+  | doubts_which(character: Size, View)
+
+// Says that an item is true, or that it's false. A list of these means all of them.
+pub data Literal { item: Size, is_true: Bool }
+
+pub type Agenda { pub readonly items: List<Item> = [], numbers: Map<Item, Size> = Map() }
+
+pub fn Agenda.new() -> Agenda { Agenda {} }
+
+// Returns what has to hold for every statement of the round to be made.
+pub fn Agenda.add_round(edit self, round: Round) -> List<Literal> {
+  round.statements.flat_map(statement => @add_fact(conveyed_by(statement), []))
+}
+
+// The result only matches the fact in the worlds that meet `guard`.
+pub fn Agenda.add_fact(edit self, fact: Fact, guard: [Literal]) -> List<Literal> {
+  match fact {
+    :plain(formula) => [@add(:condition(formula, copy guard))]
+    :negation(inner) => [@add_joined(inner, guard).denied()]
+    :both(left, right) => {
+      first = @add_joined(left, guard)
+      [first] + @add_fact(right, guard + [first])
+    }
+    :either(left, right) => {
+      not_first = @add_joined(left, guard).denied()
+      not_second = @add_joined(right, guard + [not_first]).denied()
+      [@add(:conjunction([not_first, not_second])).denied()]
+    }
+    :knows(character, subject) => @add_knowledge(character, subject.topic)
+  }
+}
+
+fn Agenda.add_knowledge(edit self, character: Size, topic: Topic) -> List<Literal> {
+  match topic {
+    :that(fact) | :whether(fact) => {
+      holds = @add_joined(fact, [])
+      is_sure = @add(:doubts_whether(character, holds.item)).denied()
+      if topic is :that(_) { [holds, is_sure] } else { [is_sure] }
+    }
+    :value_of(view) => [@add(:doubts_which(character, view)).denied()]
+  }
+}
+
+fn Agenda.add_joined(edit self, fact: Fact, guard: [Literal]) -> Literal {
+  literals = @add_fact(fact, guard)
+  if literals is [only] { only } else { @add(:conjunction(literals)) }
+}
+
+fn Agenda.add(edit self, take item: Item) -> Literal {
+  number = @numbers.get_or_insert(item, @items.size)
+  if number == @items.size { @items.push(item) }
+  Literal { item: number, is_true: true }
+}
+
+fn Literal.denied(self) -> Literal { Literal { ..self, is_true: not @is_true } }
+
+// Characters only say what they know, so their listeners learn that they knew it.
+pub fn conveyed_by(statement: Statement) -> Fact {
+  if statement.speaker is some(speaker) and not is_about_own_mind(statement.fact, speaker) {
+    :knows(speaker, Subject { topic: :that(statement.fact), text: "that {statement.text}" })
+  } else {
+    statement.fact
+  }
+}
+
+// Everyone knows what they do and don't know, so such a fact is known wherever it's true.
+fn is_about_own_mind(fact: Fact, speaker: Size) -> Bool {
+  match fact {
+    :plain(_) => false
+    :negation(inner) => is_about_own_mind(inner, speaker)
+    :both(left, right) | :either(left, right) => {
+      is_about_own_mind(left, speaker) and is_about_own_mind(right, speaker)
+    }
+    :knows(character, _) => character == speaker
+  }
+}
