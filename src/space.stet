@@ -9,6 +9,11 @@ pub const max_codes = 0xffff_fffe
 // The values that a variable can take. A run needs no memory, however long it is.
 pub type Deck = run(low: Int, count: Size) | listed(List<Int>)
 
+// It includes both ends.
+pub data Range { low: Int, high: Int }
+
+pub fn Range.has(self, value: Int) -> Bool { @low <= value <= @high }
+
 pub type SetupError = too_many_worlds | too_few_cards
 
 // The variable's digit is code / stride % radix. `dealt_before` is how many of the variables just
@@ -39,6 +44,16 @@ pub type Space {
 pub fn Space.new() -> Space { Space {} }
 
 pub fn Space.variable_count(self) -> Size { @variables.size }
+
+pub fn Space.range_of(self, variable: Size) -> Range {
+  match @variables[variable].deck {
+    :run(low, count) => Range { low, high: low + (count - 1) }
+    :listed(cards) => {
+      (some(low), some(high)) = (cards.min(), cards.max()) else panic("a deck has a card")
+      Range { low, high }
+    }
+  }
+}
 
 // Adds variables that each take any value of the deck, whatever the others take.
 pub fn Space.choose(edit self, count: Size, deck: Deck) {

@@ -1,0 +1,97 @@
+// What can be told about a term without evaluating it.
+import ./arithmetic { ArithmeticError }
+import ./space { Range, Space }
+import ./term { Binary, Term }
+
+const truth_values = Range { low: 0, high: 1 }
+
+// Returns a range that has the term's value whichever cards the variables take, even the same one.
+// Returns none if the term might overflow or divide by zero.
+pub fn range_of(term: Term, space: Space) -> Range? {
+  bound(term, space) catch _ { none }
+}
+
+pub fn can_fail(term: Term, space: Space) -> Bool { range_of(term, space) is none }
+
+fn bound(term: Term, space: Space) -> Range {
+  match term {
+    :constant(value) => Range { low: value, high: value }
+    :variable(index) => space.range_of(index)
+    :unary(operator, operand) => {
+      range = bound(operand, space)
+      if operator is :absolute { magnitudes(range) } else { truth_values }
+    }
+    :binary(operator, left, right) => combine(operator, bound(left, space), bound(right, space))
+    :both(left, right) | :either(left, right) => {
+      _ = (bound(left, space), bound(right, space))
+      truth_values
+    }
+  }
+}
+
+fn magnitudes(range: Range) -> Range {
+  (one, other) = (arithmetic.absolute(range.low), arithmetic.absolute(range.high))
+  Range { low: if range.has(0) { 0 } else { min(one, other) }, high: max(one, other) }
+}
+
+fn combine(operator: Binary, a: Range, b: Range) -> Range {
+  if operator is :divide | :remainder and b.has(0) { fail ArithmeticError.division_by_zero }
+  match operator {
+    :add => over_corners(a, b, arithmetic.add)
+    :subtract => over_corners(a, b, arithmetic.subtract)
+    :multiply => over_corners(a, b, arithmetic.multiply)
+    :divide => over_corners(a, b, arithmetic.divide)
+    :remainder => Range { low: min(b.low, -1) + 1, high: max(b.high, 1) - 1 }
+    :least => Range { low: min(a.low, b.low), high: min(a.high, b.high) }
+    :greatest => Range { low: max(a.low, b.low), high: max(a.high, b.high) }
+    :gcd => Range { low: 0, high: max(magnitudes(a).high, magnitudes(b).high) }
+    :equal | :unequal | :less | :at_most | :greater | :at_least => truth_values
+  }
+}
+
+// For an operation that only rises or only falls while either operand is held still.
+fn over_corners<E>(a: Range, b: Range, operation: fn(Int, Int) -> Int fails E) -> Range {
+  corners = [(a.low, b.low), (a.low, b.high), (a.high, b.low), (a.high, b.high)]
+  values = corners.map(((x, y)) => operation(x, y)).sorted()
+  Range { low: values[0], high: values[3] }
+}
+
+// Returns how much the term grows when the variable grows by 1, if that's plainly the same whatever
+// the variable's value is. In x * y + 2 * y, the slope along y is x + 2.
+pub fn slope_of(term: Term, variable: Size) -> Term? {
+  match term {
+    :constant(_) => :constant(0)
+    :variable(index) => :constant(Int(index == variable))
+    :binary(operator, left, right) if operator is :add | :subtract => {
+      folded(operator, try slope_of(left, variable), try slope_of(right, variable))
+    }
+    :binary(:multiply, left, right) => {
+      match (try slope_of(left, variable), try slope_of(right, variable)) {
+        (:constant(0), :constant(0)) => :constant(0)
+        (:constant(0), slope) => folded(:multiply, copy left, copy slope)
+        (slope, :constant(0)) => folded(:multiply, copy right, copy slope)
+        else => none
+      }
+    }
+    :unary(_, operand) => if ignores(operand, variable) { :constant(0) } else { none }
+    :binary(_, left, right) | :both(left, right) | :either(left, right) => {
+      if ignores(left, variable) and ignores(right, variable) { :constant(0) } else { none }
+    }
+  }
+}
+
+pub fn ignores(term: Term, variable: Size) -> Bool { slope_of(term, variable) == Term.constant(0) }
+
+// Joins two terms, and does the arithmetic now if it can.
+pub fn folded(operator: Binary, take left: Term, take right: Term) -> Term {
+  value = match (operator, left, right) {
+    (:add | :subtract, _, :constant(0)) | (:multiply, _, :constant(1)) => return left
+    (:add, :constant(0), _) => return right
+    (:add, :constant(a), :constant(b)) => a.checked_add(b)
+    (:subtract, :constant(a), :constant(b)) => a.checked_sub(b)
+    (:multiply, :constant(a), :constant(b)) => a.checked_mul(b)
+    else => none
+  }
+
+  if value is some(known) { :constant(known) } else { :binary(operator, left, right) }
+}
