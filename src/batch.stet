@@ -11,6 +11,12 @@ pub fn Batch.new(space: Space, take codes: List<u32>) -> Batch {
   Batch { space, codes, columns: List.filled(space.variable_count(), List<Int>()) }
 }
 
+// Gives a variable these values, whatever the codes say.
+pub fn Batch.with_column(take self, variable: Size, take values: List<Int>) -> Batch {
+  @columns[variable] = values
+  self
+}
+
 pub fn Batch.size(self) -> Size { @codes.size }
 
 // Returns a variable's value in each of the worlds.

@@ -1,4 +1,5 @@
 // A puzzle as its author wrote it.
+import ./batch { Batch }
 import ./space { Space }
 import ./term { Term }
 
@@ -53,6 +54,13 @@ pub data Puzzle {
   characters: List<Character> = [],
   question: View = View {},
   dialogue: List<Round> = [],
+}
+
+// Returns the formula's value in each of the batch's worlds.
+pub fn Formula.values(self, take batch: Batch) -> List<Int> {
+  @term.values(edit batch) catch e {
+    fail Mistake { line: @line, message: "`{@text}` {e.message} in some world" }
+  }
 }
 
 pub fn View.text(self) -> Text { @parts.map(part => part.text).join(", ") }

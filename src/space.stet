@@ -45,6 +45,21 @@ pub fn Space.new() -> Space { Space {} }
 
 pub fn Space.variable_count(self) -> Size { @variables.size }
 
+// A last variable whose deck is the `width` numbers from `low`. `radix` of those haven't been
+// dealt.
+pub data Axis { variable: Size, low: Int, width: Size, radix: Size }
+
+// The variables from this one on share the axis's deck.
+pub fn Axis.first_dealt(self) -> Size { @variable - (@width - @radix) }
+
+// Returns none if the last deck is listed, or if some codes can't be supplied.
+pub fn Space.axis(self) -> Axis? {
+  last = try @variables.last()
+  :run(low, width) = last.deck else return none
+  if not @stocks.is_empty() { return none }
+  Axis { variable: @variables.size - 1, low, width, radix: last.radix }
+}
+
 pub fn Space.range_of(self, variable: Size) -> Range {
   match @variables[variable].deck {
     :run(low, count) => Range { low, high: low + (count - 1) }

@@ -48,6 +48,11 @@ pub fn Term.values(self, edit batch: Batch) -> List<Int> {
   }
 }
 
+// For a term that has been shown not to overflow or divide by zero.
+pub fn Term.safe_values(self, edit batch: Batch) -> List<Int> {
+  @values(edit batch) catch _ { panic("a term that has a range can't fail") }
+}
+
 // Replaces each value that's `undecided` with this term's. The term isn't evaluated anywhere else,
 // so `y != 0 and x / y > 1` never divides by zero.
 fn Term.settle(self, take values: List<Int>, undecided: Int, edit batch: Batch) -> List<Int> {

@@ -4,6 +4,7 @@
 // worlds. The sets that are cut down from it share that list, and only those can be combined.
 // A *slot* is a position in the bits that are stored, and stands for the same world in all of them.
 import parallel
+import ./batch { batch_size }
 
 pub const word_bits = 32
 
@@ -11,6 +12,12 @@ pub type WorldSet { pub readonly places: Frozen<Places>, pub readonly words: Lis
   claim @words.size == @places.size
 
 pub type Places = List<u32> where every at in 1..it.size { it[at - 1] < it[at] }
+
+pub fn WorldSet.new(take places: Places, take words: List<u32>) -> WorldSet {
+  require words.size == places.size
+
+  WorldSet { places: Frozen.of(places), words }
+}
 
 // Returns the set of the worlds in 0..count.
 pub fn WorldSet.full(count: Size) -> WorldSet {
@@ -210,9 +217,14 @@ pub inline fn WorldSet.first_where(self, passes: pure fn(Int) -> Bool) -> Int? {
 pub fn WorldSet.first(self) -> Int? { @first_where(_ => true) }
 
 pub inline fn WorldSet.each(self, visit: fn(Int)) {
+  @each_bit((place, bit) => visit(world_at(place, bit)))
+}
+
+// Gives the place of each world's word, and its bit in that word.
+pub inline fn WorldSet.each_bit(self, visit: fn(u32, Int)) {
   for at, word in @words {
     var rest = word
-    while rest != 0 { visit(world_at(@places[at], take_lowest(edit rest))) }
+    while rest != 0 { visit(@places[at], take_lowest(edit rest)) }
   }
 }
 
@@ -282,18 +294,22 @@ inline fn with_bit_if(word: u32, bit: Int, is_set: Bool) -> u32 {
 
 pub fn WorldSet.list(self) -> List<Int> { @slots().map(slot => @world_in(slot)) }
 
-// Filters on all cores. `judge` is given the worlds of `word_count` places at a time, and returns 1
+// A batch is a fixed range of the worlds' numbers, or else of the bits that are stored.
+pub type Batching = numbered | stored
+
+// Filters on all cores. `judge` is given a batch of worlds at a time, and returns 1
 // for each that's to be kept and 0 for each other.
 pub fn WorldSet.filter_batches<E>(
   self,
-  word_count: Size,
+  batching: Batching,
   judge: pure fn([Int]) -> List<Int> fails E,
 ) -> WorldSet {
-  var words = @words, bounds = List<Int>(), end = 0
+  var words = copy @words, bounds = List<Int>(), end = 0
   for at, place in @places.value {
-    if place >= end {
+    position = if batching is :numbered { Int(place) } else { at }
+    if position >= end {
       bounds.push(at)
-      end = (Int(place) + 1).round_up(word_count)
+      end = (position + 1).round_up(batch_size / 32)
     }
   }
 

@@ -1,0 +1,99 @@
+// Finds the worlds that meet the givens, on all cores.
+import parallel
+import ./algebra
+import ./batch { Batch, batch_size }
+import ./grid { Band, Grid }
+import ./linear { Linear, Stretch }
+import ./puzzle { Formula }
+import ./space { Space }
+import ./term { Term }
+import ./world_set { WorldSet, word_bits }
+
+// A core takes a batch of rows at a time, or this many of their words if that's less.
+const max_window_words = 1 << 16
+
+// Returns the codes of the possible worlds, in order.
+pub fn possible(space: Space, givens: [Formula]) -> List<u32> {
+  can_fail = givens.any(given => algebra.can_fail(given.term, space))
+  if not can_fail and Grid.of(space) is some(grid) {
+    Survey.new(space, grid, givens).possible()
+  } else {
+    try_every_code(space, givens)
+  }
+}
+
+// Each given is only tried on the worlds that met those before it.
+fn try_every_code(space: Space, givens: [Formula]) -> List<u32> {
+  parallel.fold(
+    space.code_count.ceil_div(batch_size),
+    64,
+    List<u32>(),
+    (edit found, number) => {
+      start = number * batch_size
+      var candidates = space.codes_in(start, min(start + batch_size, space.code_count))
+      for given in givens {
+        keep_true(edit candidates, given.values(Batch.new(space, copy candidates)))
+      }
+
+      found.extend(candidates)
+    },
+    (edit found, take later) => found.append(later),
+  )
+}
+
+fn keep_true(edit codes: List<u32>, truths: [Int]) {
+  var kept = 0
+  for at, truth in truths {
+    codes[kept] = codes[at]
+    kept += truth
+  }
+
+  codes.truncate(kept)
+}
+
+// Givens that can't fail may be applied in any order. So `rule` has all that can be solved, and the
+// others are only tried on the worlds that follow it.
+type Survey { space: read Space, grid: Grid, rule: Linear, others: List<Formula> }
+
+fn Survey.new(space: Space, grid: Grid, givens: [Formula]) -> Survey {
+  var rule: Linear? = none, others = List<Formula>()
+  for given in givens {
+    for term in conjuncts(given.term) {
+      if Linear.of(term, true, space, grid.axis.variable) is some(solvable) {
+        rule = if take rule is some(earlier) { Linear.both(earlier, solvable) } else { solvable }
+      } else {
+        others.push(Formula { ..given, term })
+      }
+    }
+  }
+
+  Survey { space, grid, rule: rule else Linear.always(), others }
+}
+
+fn conjuncts(term: Term) -> List<Term> {
+  if term is :both(left, right) { conjuncts(left) + conjuncts(right) } else { [term] }
+}
+
+fn Survey.possible(self) -> List<u32> {
+  pieces = parallel.filled_by(@grid.place_count().ceil_div(@window_words()), n => @piece(n))
+  pieces.flatten()
+}
+
+fn Survey.window_words(self) -> Size { min(batch_size << @grid.shift, max_window_words) }
+
+// Returns the possible worlds in one window of the grid.
+fn Survey.piece(self, number: Int) -> List<u32> {
+  first = number * @window_words()
+  end = min(first + @window_words(), @grid.place_count())
+  var band = Band.new(@grid, @space, @grid.row_of(u32(first)), @grid.row_of(u32(end - 1)) + 1)
+  window = Stretch { start: word_bits * first, end: word_bits * end }
+  var (places, words) = linear.to_words(@rule.solve(edit band), window)
+  band.clear_dealt(places, edit words)
+
+  var worlds = WorldSet.new(places, words)
+  for given in @others {
+    worlds = worlds.filter_batches(:stored, members => given.values(@grid.batch(@space, members)))
+  }
+
+  band.codes_of(worlds)
+}

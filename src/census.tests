@@ -1,0 +1,30 @@
+import sim
+import ./puzzle_file
+import ./samples
+
+fn compare_with_every_code(setup: Str) {
+  parsed = puzzle_file.parse("{setup}\nask 1")
+  expected: List<u32>? = try_every_code(parsed.space, parsed.givens) catch _ { none }
+  found: List<u32>? = possible(parsed.space, parsed.givens) catch _ { none }
+  expect found == expected
+}
+
+test "solving the givens finds the same worlds as trying every code" (_run: u64) {
+  var setup = samples.any_draw()
+  for _ in 0..Sim.below(3) { setup.add("\ngiven {samples.any_condition(Sim.below(4))}") }
+  trace(setup)
+  compare_with_every_code(setup)
+}
+
+test "that holds across windows, and at the ends of the range" {
+  compare_with_every_code(
+    each(
+      "choose a, b, c from 1..40\ngiven a = b + c or b = a + c or c = a + b",
+      "deal a, b, c from 1..36\ngiven 3 * c != a + b and gcd(a, c) = 1",
+      "choose x from 1..2200000\ngiven x < 3 or 2097100 < x <= 2097200",
+      "choose x, y from 9223372036854775798..9223372036854775807\ngiven x < y",
+      "choose x from -9223372036854775808..-9223372036854775799\ngiven x < 0 and x != 9",
+      "choose x from 0..9\ngiven x - 9223372036854775807 < 0",
+    )
+  )
+}

@@ -1,0 +1,90 @@
+// Lays the worlds out in rows. Along a row, the last variable counts up and the others stay the
+// same, so a formula such as x + y or x * y changes by equal steps.
+//
+// Every row gets 2^shift words, and has a bit for each card of the last deck, even one that the row
+// has already dealt. So this numbering has gaps, but it's in the same order as the codes.
+import ./batch { Batch }
+import ./space { Axis, Space }
+import ./world_set { WorldSet, word_bits }
+
+pub type Grid { pub readonly axis: Axis, pub readonly row_count: Size, pub readonly shift: Shift }
+
+type Shift = Int where 0 <= it < 32
+
+// Shorter rows have too few worlds to share the work of a row.
+const min_width = 8
+
+pub fn Grid.of(space: Space) -> Grid? {
+  axis = try space.axis()
+  if axis.width < min_width { return none }
+  shift = u64((axis.width - 1) / word_bits).bit_width()
+  Grid { axis, row_count: space.code_count / axis.radix, shift }
+}
+
+pub fn Grid.place_count(self) -> Size { @row_count << @shift }
+
+pub inline fn Grid.row_of(self, place: u32) -> u32 { place >> @shift }
+
+// Returns how far along its row a word starts.
+pub inline fn Grid.offset_of(self, place: u32) -> Int {
+  word_bits * Int(place & ((u32(1) << @shift) - 1))
+}
+
+// Returns the number of the world at the start of a row.
+pub inline fn Grid.start_of(self, row: Int) -> Int { word_bits * (row << @shift) }
+
+// Returns the worlds at the starts of some rows, whether or not they're possible.
+pub fn Grid.row_starts(self, space: Space, rows: [u32]) -> Batch {
+  radix = u32(@axis.radix)
+  Batch.new(space, rows.map(row => row * radix))
+    .with_column(@axis.variable, List.filled(rows.size, @axis.low))
+}
+
+pub fn Grid.batch(self, space: Space, worlds: [Int]) -> Batch {
+  (radix, mask) = (u32(@axis.radix), @start_of(1) - 1)
+  Batch.new(space, worlds.map(world => @row_of(u32(world / word_bits)) * radix))
+    .with_column(@axis.variable, worlds.map(world => @axis.low + (world & mask)))
+}
+
+// Some neighboring rows.
+pub type Band { pub readonly grid: Grid, pub readonly first_row: Int, pub starts: Batch }
+
+pub fn Band.new(grid: Grid, space: Space, first_row: Int, end_row: Int) -> Band {
+  rows = List.filled_by(end_row - first_row, at => u32(first_row + at))
+  Band { grid, first_row, starts: grid.row_starts(space, rows) }
+}
+
+// Clears the bits of the worlds whose last card has already been dealt.
+pub fn Band.clear_dealt(edit self, places: [u32], edit words: [u32]) {
+  (grid, first_row) = (@grid, @first_row)
+  for variable in grid.axis.first_dealt()..grid.axis.variable {
+    cards = @starts.column(variable)
+    for at, place in places {
+      bit = cards[grid.row_of(place) - first_row] - grid.axis.low - grid.offset_of(place)
+      if 0 <= bit < word_bits { words[at] &= ~(u32(1) << bit) }
+    }
+  }
+}
+
+// Returns the codes of some possible worlds in these rows.
+pub fn Band.codes_of(edit self, worlds: WorldSet) -> List<u32> {
+  (grid, first_row) = (@grid, @first_row)
+  var codes = List<u32>()
+  codes.reserve_exact(worlds.count())
+  worlds.each_bit((place, bit) => {
+    codes.push(u32(grid.row_of(place) * grid.axis.radix + grid.offset_of(place) + bit))
+  })
+
+  // A code's last digit skips the cards that have been dealt.
+  for variable in grid.axis.first_dealt()..grid.axis.variable {
+    cards = @starts.column(variable)
+    var at = 0
+    worlds.each_bit((place, bit) => {
+      dealt = cards[grid.row_of(place) - first_row] - grid.axis.low
+      codes[at] -= u32(dealt < grid.offset_of(place) + bit)
+      at += 1
+    })
+  }
+
+  codes
+}
