@@ -95,3 +95,25 @@ pub fn folded(operator: Binary, take left: Term, take right: Term) -> Term {
 
   if value is some(known) { :constant(known) } else { :binary(operator, left, right) }
 }
+
+// Returns true only if the terms' values leave one possible value for each variable. It finds that
+// x * y and x fix y, if x can't be 0, but it doesn't solve equations together.
+pub fn fix_every_variable(terms: [Term], space: Space) -> Bool {
+  var open = List.filled_by(space.variable_count(), variable => variable).filter(variable => {
+    range = space.range_of(variable)
+    range.low < range.high and not terms.has(:variable(variable))
+  })
+
+  while terms.filter_map(term => solved_by(term, open, space)).first() is some(solved) {
+    open.retain(variable => variable != solved)
+  }
+
+  open.is_empty()
+}
+
+// Returns the only open variable that the term depends on, if the term always changes with it.
+fn solved_by(term: Term, open: [Int], space: Space) -> Int? {
+  [only] = open.filter(variable => not ignores(term, variable)) else return none
+  slopes = try range_of(try slope_of(term, only), space)
+  if slopes.has(0) { none } else { only }
+}

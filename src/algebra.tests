@@ -37,3 +37,14 @@ test "every value is in its range, and on its slope" (_run: u64) {
     }
   }
 }
+
+fn fix_both(formulas: Str, draw: Str = "choose x, y from 2..9") -> Bool {
+  (parsed, _) = asking(formulas, draw)
+  fix_every_variable(parsed.question.terms(), parsed.space)
+}
+
+test "some values fix the others" {
+  expect fix_both(each("y, x", "x * y, x", "x - 2 * y, 3 - y"))
+  expect not fix_both(each("x", "x + y", "x, y / 2", "x, y - y"))
+  expect not fix_both("x * y, x", "choose x, y from 0..9")
+}

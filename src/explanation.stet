@@ -42,8 +42,7 @@ fn reasons_for_knowing(
 ) -> List<Text> {
   model = judge.model
   who = model.puzzle.characters[character]
-  groups = model.groups_of(character)
-  alike = judge.survivors.filter(other => groups.look_same(other, world)).compacted()
+  alike = model.groups_of(character).group_of(world, judge.survivors)
   sight = "{who.name} would see {values_of(model, who.sees, world)}"
   fits = if alike.count() == 1 {
     "which fits only that world"
@@ -53,7 +52,7 @@ fn reasons_for_knowing(
 
   match subject.topic {
     :value_of(view) => {
-      values = model.groups(view)
+      values = model.subject(character, view)
       if alike.first_where(other => not values.look_same(other, world)) is some(rival) {
         return ["{sight}, and couldn't rule out {describe(judge, rival)}."]
       }

@@ -141,7 +141,7 @@ fn Judge.work_out(edit self, item: Item) -> WorldSet? {
       @model.groups_of(character).doubts_whether(@survivors, holds)
     }
     :doubts_which(character, view) => {
-      @model.groups_of(character).doubts_which(@survivors, @model.groups(view))
+      @model.groups_of(character).doubts_which(@survivors, @model.subject(character, view))
     }
   }
 }

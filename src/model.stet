@@ -1,6 +1,8 @@
 // All that's worked out before anyone speaks: the possible worlds, and how each view groups them.
 import parallel
+import ./algebra
 import ./groups { Groups }
+import ./labels { Labels }
 import ./puzzle { Mistake, Puzzle, View }
 import ./world_set { WorldSet }
 import ./worlds { Worlds }
@@ -10,23 +12,42 @@ pub type Model {
   pub readonly puzzle: Puzzle,
   pub readonly worlds: Worlds,
   groups_by_view: Map<Text, Groups>,
+  decisive: Set<(Size, Text)>,  // Each view that would tell a character which world is real.
 }
 
 pub fn Model.new(take puzzle: Puzzle) -> Frozen<Model> {
+  var decisive = Set<(Size, Text)>()
+  var needed = Set.of(puzzle.characters.map(who => who.sees.text()) + [puzzle.question.text()])
+  for (character, view) in puzzle.inquiries() {
+    clues = puzzle.characters[character].sees.terms() + view.terms()
+    if algebra.fix_every_variable(clues, puzzle.space) {
+      decisive.add((character, view.text()))
+    } else {
+      needed.add(view.text())
+    }
+  }
+
+  // A view that might fail is always labeled, since that's what finds its mistake.
+  views = puzzle.views()
+  to_label = views.filter(view => {
+    view.terms().any(term => algebra.can_fail(term, puzzle.space))
+      or (needed.has(view.text()) and not algebra.fix_every_variable(view.terms(), puzzle.space))
+  })
+
   worlds = Worlds.new(puzzle.space, puzzle.givens)
   if worlds.count() == 0 {
     fail Mistake { line: none, message: "no world meets all the givens" }
   }
 
-  var groups_by_view = Map<Text, Groups>()
-  grouped = parallel.map(puzzle.views(), view => (view.text(), group_by(view, worlds)))
-  for (text, groups) in take grouped { groups_by_view[text] = groups }
-  Frozen.of(Model { puzzle, worlds, groups_by_view })
+  var groups_by_view = Map.of(needed.keys(), text => (text, Groups.separate))
+  labeled = parallel.map(to_label, view => (view.text(), Labels.of(view, worlds)))
+  for (text, labels) in take labeled { groups_by_view[text] = :labeled(labels) }
+  Frozen.of(Model { puzzle, worlds, groups_by_view, decisive })
 }
 
-pub fn Model.all_worlds(self) -> Frozen<WorldSet> { Frozen.of(WorldSet.full(@worlds.count())) }
+pub fn Model.all_worlds(self) -> Frozen<WorldSet> { @worlds.all }
 
-pub fn Model.groups(self, view: View) -> read Groups {
+fn Model.groups(self, view: View) -> read Groups {
   @groups_by_view.get(view.text()) else panic("the view isn't in this puzzle")
 }
 
@@ -34,11 +55,12 @@ pub fn Model.groups_of(self, character: Size) -> read Groups {
   @groups(@puzzle.characters[character].sees)
 }
 
+const separate = Groups.separate
+
+// Returns groups that match the view's, among any worlds that look the same to the character.
+pub fn Model.subject(self, character: Size, view: View) -> read Groups {
+  if @decisive.has((character, view.text())) { separate } else { @groups(view) }
+}
+
 // Two worlds are in the same one of these groups if they give the reader the same answer.
 pub fn Model.answers(self) -> read Groups { @groups(@puzzle.question) }
-
-fn group_by(view: View, worlds: Worlds) -> Groups {
-  var groups = Groups.single(worlds.count())
-  for part in view.parts { groups.split(worlds.values(part)) }
-  groups
-}

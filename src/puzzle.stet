@@ -65,6 +65,8 @@ pub fn Formula.values(self, take batch: Batch) -> List<Int> {
 
 pub fn View.text(self) -> Text { @parts.map(part => part.text).join(", ") }
 
+pub fn View.terms(self) -> List<Term> { @parts.map(part => part.term) }
+
 pub fn Puzzle.find_character(self, name: Str) -> Size? {
   @characters.find_where(character => character.name == name)
 }
@@ -73,35 +75,53 @@ pub fn Puzzle.find_variable(self, name: Str) -> read Formula? {
   @hidden.parts.first_where(variable => variable.text == name)
 }
 
-// Returns each view that's seen, known or asked for, once.
+// Returns each view that's seen, known or asked for, once. It has the line of its last mention.
 pub fn Puzzle.views(self) -> List<View> {
-  var views = @characters.map(character => character.sees) + [@question]
-  for character in @characters {
-    for subject in character.wonders { add_topic_views(edit views, subject.topic) }
-  }
-
-  for round in @dialogue {
-    for statement in round.statements { add_views(edit views, statement.fact) }
-  }
-
+  known = @mentions().inquiries.map(((_, view)) => view)
+  views = @characters.map(character => character.sees) + [@question] + known
   Map.of(views, view => (view.text(), view)).values()
 }
 
-fn add_views(edit views: List<View>, fact: Fact) {
+// Returns each character and view of which the dialogue, or a search, may ask "do they know it?".
+pub fn Puzzle.inquiries(self) -> List<(Size, View)> {
+  var found = @mentions().inquiries
+  for character, who in @characters {
+    if who.wonders.is_empty() { found.push((character, copy @question)) }
+  }
+
+  Map.of(found, inquiry => ((inquiry.0, inquiry.1.text()), inquiry)).values()
+}
+
+type Mentions { inquiries: List<(Size, View)> = [] }
+
+fn Puzzle.mentions(self) -> Mentions {
+  var found = Mentions {}
+  for character, who in @characters {
+    for subject in who.wonders { found.add_topic(character, subject.topic) }
+  }
+
+  for round in @dialogue {
+    for statement in round.statements { found.add(statement.fact) }
+  }
+
+  found
+}
+
+fn Mentions.add(edit self, fact: Fact) {
   match fact {
     :plain(_) => {}
-    :negation(inner) => add_views(edit views, inner)
+    :negation(inner) => @add(inner)
     :both(left, right) | :either(left, right) => {
-      add_views(edit views, left)
-      add_views(edit views, right)
+      @add(left)
+      @add(right)
     }
-    :knows(_, subject) => add_topic_views(edit views, subject.topic)
+    :knows(character, subject) => @add_topic(character, subject.topic)
   }
 }
 
-fn add_topic_views(edit views: List<View>, topic: Topic) {
+fn Mentions.add_topic(edit self, character: Size, topic: Topic) {
   match topic {
-    :that(fact) | :whether(fact) => add_views(edit views, fact)
-    :value_of(view) => views.push(view)
+    :that(fact) | :whether(fact) => @add(fact)
+    :value_of(view) => @inquiries.push((character, view))
   }
 }

@@ -21,7 +21,7 @@ pub type SetupError = too_many_worlds | too_few_cards
 type Variable { deck: Deck, radix: u32, stride: u32 = 1, dealt_before: Size = 0 }
 
 // Reads code / stride % radix with two multiplications, where dividing would take much longer.
-pub type Digit { reciprocal: u64, pub readonly radix: u64 }
+pub type Digit { reciprocal: u64, pub readonly radix: u32 }
 
 fn Digit.new(stride: u32, radix: u32) -> Digit {
   // This is 2^64 / (stride * radix), rounded up, in 64 bits.
@@ -68,6 +68,25 @@ pub fn Space.range_of(self, variable: Size) -> Range {
       Range { low, high }
     }
   }
+}
+
+// Returns two parts of a code that say what these variables are and nothing more, if there are any.
+pub fn Space.digits_for(self, variables: [Size]) -> (Digit, Digit)? {
+  var runs = List<(u32, u32)>(), previous: Int? = none
+  for index in Set.of(variables).keys().sorted() {
+    Variable { stride, radix, dealt_before, .. } = @variables[index]
+    follows = previous == index - 1
+    is_picked = @variables.count(other => (other.stride, other.radix) == (stride, radix)) > 1
+    if is_picked or (dealt_before > 0 and not follows) { return none }
+
+    earlier = if follows and runs.pop() is some(run) { run.1 } else { 1 }
+    runs.push((stride, earlier * radix))
+    previous = index
+  }
+
+  if runs.size > 2 { return none }
+  runs.grow_to(2, (1, 1))
+  (Digit.new(runs[0].0, runs[0].1), Digit.new(runs[1].0, runs[1].1))
 }
 
 // Adds variables that each take any value of the deck, whatever the others take.

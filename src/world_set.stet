@@ -8,6 +8,9 @@ import ./batch { batch_size }
 
 pub const word_bits = 32
 
+// A core filters this many words at a time.
+const chunk_words = 4096
+
 pub type WorldSet { pub readonly places: Frozen<Places>, pub readonly words: List<u32> }
   claim @words.size == @places.size
 
@@ -216,16 +219,33 @@ pub inline fn WorldSet.first_where(self, passes: pure fn(Int) -> Bool) -> Int? {
 
 pub fn WorldSet.first(self) -> Int? { @first_where(_ => true) }
 
-pub inline fn WorldSet.each(self, visit: fn(Int)) {
-  @each_bit((place, bit) => visit(world_at(place, bit)))
-}
-
 // Gives the place of each world's word, and its bit in that word.
 pub inline fn WorldSet.each_bit(self, visit: fn(u32, Int)) {
-  for at, word in @words {
-    var rest = word
-    while rest != 0 { visit(@places[at], take_lowest(edit rest)) }
-  }
+  for at, place in @places.value { each_bit(@words[at], bit => visit(place, bit)) }
+}
+
+pub inline fn each_bit(word: u32, visit: fn(Int)) {
+  var rest = word
+  while rest != 0 { visit(take_lowest(edit rest)) }
+}
+
+// Returns the worlds whose bits are also set in the masks, of which there's one for each word.
+pub simd fn WorldSet.masked(self, take masks: List<u32>) -> WorldSet {
+  require masks.size == @words.size
+
+  for at, edit mask in masks { mask &= @words[at] }
+  WorldSet { places: @places, words: masks }
+}
+
+// Filters on all cores. `select` is given some places and their words, and sets the bits to keep.
+pub inline fn WorldSet.filter_chunks(self, select: pure fn([u32], [u32], edit [u32])) -> WorldSet {
+  var words = List.filled(@words.size, u32(0))
+  words.parallel_chunks(chunk_words, (start, edit kept) => {
+    end = start + kept.size
+    select(@places[start..end], @words[start..end], edit kept)
+  })
+
+  WorldSet { places: @places, words }
 }
 
 pub inline fn WorldSet.filter(self, passes: pure fn(Int) -> Bool) -> WorldSet {
@@ -247,7 +267,7 @@ pub inline fn WorldSet.filter(self, passes: pure fn(Int) -> Bool) -> WorldSet {
 
 // The word's lowest bit is world `first`. Neither loop branches on the test, which would often be
 // mispredicted.
-inline fn filter_word(word: u32, first: Int, passes: pure fn(Int) -> Bool) -> u32 {
+pub inline fn filter_word(word: u32, first: Int, passes: pure fn(Int) -> Bool) -> u32 {
   claim every world in first..first + 32 {
     has_bit(result, world - first) == (has_bit(word, world - first) and passes(world))
   }

@@ -4,13 +4,19 @@ import ./batch { Batch, batch_size }
 import ./census
 import ./puzzle { Formula }
 import ./space { Space }
+import ./term { Term }
 import ./world_set { Batching, WorldSet }
 
-pub type Worlds { space: Space, codes: List<u32> }
+pub type Worlds {
+  pub readonly space: Space,
+  pub readonly codes: Frozen<List<u32>>,
+  pub readonly all: Frozen<WorldSet>,
+}
 
 // A world is possible if it meets every given.
 pub fn Worlds.new(space: Space, givens: [Formula]) -> Worlds {
-  Worlds { space, codes: census.possible(space, givens) }
+  codes = Frozen.of(census.possible(space, givens))
+  Worlds { space, all: Frozen.of(WorldSet.full(codes.size)), codes }
 }
 
 pub fn Worlds.count(self) -> Size { @codes.size }
@@ -24,6 +30,17 @@ pub fn Worlds.values(self, formula: Formula) -> List<Int> {
   var values = List.filled(@codes.size, 0)
   values.parallel_chunks(batch_size, (start, edit batch) => {
     batch.copy_from(formula.values(Batch.new(@space, copy @codes[start..start + batch.size])))
+  })
+
+  values
+}
+
+// The same, for a term whose range fits in a u32.
+pub fn Worlds.small_values(self, term: Term) -> List<u32> {
+  var values = List.filled(@codes.size, u32(0))
+  values.parallel_chunks(batch_size, (start, edit part) => {
+    var batch = Batch.new(@space, copy @codes[start..start + part.size])
+    for at, value in term.safe_values(edit batch) { part[at] = u32(value) }
   })
 
   values

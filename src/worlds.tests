@@ -1,5 +1,4 @@
 import ./puzzle { Mistake }
-import ./term { Term }
 
 fn formula(term: Term) -> Formula { Formula { term, kind: :number, text: "f", line: 7 } }
 
