@@ -1,6 +1,6 @@
 // What can be told about a term without evaluating it.
 import ./arithmetic { ArithmeticError }
-import ./space { Range, Space }
+import ./space { Range, Space, max_codes }
 import ./term { Binary, Term }
 
 const truth_values = Range { low: 0, high: 1 }
@@ -116,4 +116,21 @@ fn solved_by(term: Term, open: [Int], space: Space) -> Int? {
   [only] = open.filter(variable => not ignores(term, variable)) else return none
   slopes = try range_of(try slope_of(term, only), space)
   if slopes.has(0) { none } else { only }
+}
+
+// A formula for a label, which has each of some terms as one of its digits.
+pub data Numbering { label: Term, limit: Size }
+
+pub fn Numbering.of(terms: [Term], space: Space) -> Numbering? {
+  var label = Term.constant(0), limit = 1
+  for term in terms {
+    range = try range_of(term, space)
+    if (i128(range.high) - range.low + 1) * limit > max_codes { return none }
+    span = range.high - range.low + 1
+    digit = folded(:subtract, copy term, :constant(range.low))
+    label = folded(:add, folded(:multiply, label, :constant(span)), digit)
+    limit *= span
+  }
+
+  Numbering { label, limit }
 }

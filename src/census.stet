@@ -12,13 +12,20 @@ import ./world_set { WorldSet, word_bits }
 // A core takes a batch of rows at a time, or this many of their words if that's less.
 const max_window_words = 1 << 16
 
-// Returns the codes of the possible worlds, in order.
-pub fn possible(space: Space, givens: [Formula]) -> List<u32> {
+// Rows are only quicker and smaller than a list of codes if they're at least this full.
+const min_worlds_per_word = 4
+const min_worlds_per_row = 2
+
+// Some worlds, as their codes in order, or as their numbers in a grid.
+pub type Found = codes(List<u32>) | bits(Grid, WorldSet)
+
+// The result is only `bits` if there are at least `min_for_bits` worlds.
+pub fn possible(space: Space, givens: [Formula], min_for_bits: Int?) -> Found {
   can_fail = givens.any(given => algebra.can_fail(given.term, space))
   if not can_fail and Grid.of(space) is some(grid) {
-    Survey.new(space, grid, givens).possible()
+    Survey.new(space, grid, givens).possible(min_for_bits)
   } else {
-    try_every_code(space, givens)
+    :codes(try_every_code(space, givens))
   }
 }
 
@@ -74,15 +81,47 @@ fn conjuncts(term: Term) -> List<Term> {
   if term is :both(left, right) { conjuncts(left) + conjuncts(right) } else { [term] }
 }
 
-fn Survey.possible(self) -> List<u32> {
-  pieces = parallel.filled_by(@grid.place_count().ceil_div(@window_words()), n => @piece(n))
-  pieces.flatten()
+// The possible worlds in one window of the grid. It has either their codes or their bits.
+type Piece { count: Size, word_count: Size, codes: List<u32> = [], bits: WorldSet? = none }
+
+fn Survey.possible(self, min_for_bits: Int?) -> Found {
+  // Each piece guesses the form of the whole from its own worlds, and is made again if it's wrong.
+  var pieces = parallel.filled_by(@grid.place_count().ceil_div(@window_words()), number => {
+    @piece(number, if min_for_bits is none { false } else { none })
+  })
+
+  count = pieces.sum(piece => piece.count)
+  as_bits = min_for_bits is some(least)
+    and count >= max(least, min_worlds_per_row * @grid.row_count)
+    and count >= min_worlds_per_word * pieces.sum(piece => piece.word_count)
+  pieces.parallel_each((number, edit piece) => {
+    if piece.count > 0 and (piece.bits is not none) != as_bits { piece = @piece(number, as_bits) }
+  })
+
+  if not as_bits { return :codes(joined(pieces.map(piece => piece.codes[..]))) }
+
+  var places = List<[u32]>(), words = List<[u32]>()
+  for piece in pieces {
+    some(bits) = piece.bits else continue
+    places.push(bits.places[..])
+    words.push(bits.words[..])
+  }
+
+  :bits(@grid, WorldSet.new(joined(places), joined(words)))
+}
+
+fn joined(lists: [[u32]]) -> List<u32> {
+  var bounds: List<Int> = [0]
+  for at, list in lists { bounds.push(bounds[at] + list.size) }
+
+  var all = List.filled(bounds[lists.size], u32(0))
+  parallel.parts(edit all, bounds, (at, edit part) => part.copy_from(lists[at]))
+  all
 }
 
 fn Survey.window_words(self) -> Size { min(batch_size << @grid.shift, max_window_words) }
 
-// Returns the possible worlds in one window of the grid.
-fn Survey.piece(self, number: Int) -> List<u32> {
+fn Survey.piece(self, number: Int, as_bits: Bool?) -> Piece {
   first = number * @window_words()
   end = min(first + @window_words(), @grid.place_count())
   var band = Band.new(@grid, @space, @grid.row_of(u32(first)), @grid.row_of(u32(end - 1)) + 1)
@@ -92,8 +131,15 @@ fn Survey.piece(self, number: Int) -> List<u32> {
 
   var worlds = WorldSet.new(places, words)
   for given in @others {
-    worlds = worlds.filter_batches(:stored, members => given.values(@grid.batch(@space, members)))
+    worlds = worlds
+      .filter_batches(:stored, members => given.values(@grid.batch(@space, members)))
+      .compacted()
   }
 
-  band.codes_of(worlds)
+  (count, word_count) = (worlds.count(), worlds.words.size)
+  if as_bits else (count >= min_worlds_per_word * word_count) {
+    Piece { count, word_count, bits: worlds }
+  } else {
+    Piece { count, word_count, codes: band.codes_of(worlds) }
+  }
 }

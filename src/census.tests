@@ -5,8 +5,20 @@ import ./samples
 fn compare_with_every_code(setup: Str) {
   parsed = puzzle_file.parse("{setup}\nask 1")
   expected: List<u32>? = try_every_code(parsed.space, parsed.givens) catch _ { none }
-  found: List<u32>? = possible(parsed.space, parsed.givens) catch _ { none }
-  expect found == expected
+  for min_for_bits in [none, some(0)] {
+    found: Found? = possible(parsed.space, parsed.givens, min_for_bits) catch _ { none }
+    expect found.map(worlds => columns_of(worlds, parsed.space))
+      == expected.map(codes => columns_of(:codes(copy codes), parsed.space))
+  }
+}
+
+fn columns_of(found: Found, space: Space) -> List<List<Int>> {
+  var batch = match found {
+    :codes(codes) => Batch.new(space, copy codes)
+    :bits(grid, worlds) => grid.batch(space, worlds.list())
+  }
+
+  List.filled_by(space.variable_count(), variable => copy batch.column(variable))
 }
 
 test "solving the givens finds the same worlds as trying every code" (_run: u64) {

@@ -46,6 +46,7 @@ pub fn Groups.doubts_which(self, survivors: WorldSet, subject: Groups) -> WorldS
 pub fn Groups.group_of(self, world: Int, survivors: WorldSet) -> WorldSet {
   :labeled(labels) = self else return WorldSet.single(world)
   wanted = labels.label_of(world)
+  if labels.source is :stepped(steps) { return steps.members(wanted, survivors) }
   sweep.select(labels, survivors, label => label == wanted).compacted()
 }
 

@@ -1,8 +1,8 @@
 // Gives each world a label, so that two have the same one just if a view can't tell them apart.
-import ./algebra { folded }
+import ./algebra { Numbering }
 import ./puzzle { View }
-import ./space { Digit, Space }
-import ./term { Term }
+import ./space { Digit }
+import ./steps { Plan, Steps }
 import ./world_set { word_bits, world_at }
 import ./worlds { Worlds }
 
@@ -11,6 +11,7 @@ pub data Labels { source: Source, limit: Size }
 
 pub type Source =
   | listed(List<u32>)
+  | stepped(Steps)
   | digits(codes: Frozen<List<u32>>, high: Digit, low: Digit)  // These need no memory of their own.
 
 // The labels of one word's worlds. A bit that has no world still gets a label below the limit.
@@ -22,9 +23,18 @@ pub const mixed: u32 = 0xffff_fffe
 
 pub fn Labels.of(view: View, worlds: Worlds) -> Labels {
   terms = view.terms()
+  if worlds.layout is :in_rows(grid) {
+    plan =
+      Plan.of(terms, grid, worlds.space) else panic("rows are only used if each view has a plan")
+    return Labels { source: :stepped(plan.carry_out(grid, worlds.space)), limit: plan.limit }
+  }
+
   variables = terms.filter_map(term => if term is :variable(index) { index } else { none })
   if variables.size == terms.size and worlds.space.digits_for(variables) is some((high, low)) {
-    return Labels { source: :digits(worlds.codes, high, low), limit: Size(high.radix * low.radix) }
+    return Labels {
+      source: :digits(worlds.codes(), high, low),
+      limit: Size(high.radix * low.radix),
+    }
   }
 
   // A sweep has a table with room for every label, so few of them should go unused.
@@ -45,33 +55,31 @@ pub inline fn Labels.fill(self, place: u32, edit labels: WordLabels) {
     } else {
       for bit, label in all[first..] { labels[bit] = label }
     }
+    :stepped(steps) => {
+      (row, offset) = (steps.grid.row_of(place), steps.grid.offset_of(place))
+      (step, last) = (steps.step_in(row), u32(steps.grid.axis.width - 1 - offset))
+      lowest = steps.firsts[row] + step * u32(offset)
+      for bit in 0..word_bits { labels[bit] = lowest + step * min(u32(bit), last) }
+    }
     :digits(codes, high, low) => for bit, code in codes[first..].first_items(word_bits) {
-      labels[bit] = u32(high.of(code) * low.radix + low.of(code))
+      labels[bit] = joined(high, low, code)
     }
   }
 }
 
 pub fn Labels.label_of(self, world: Int) -> u32 {
-  var labels: WordLabels = [0; word_bits]
-  @fill(u32(world / word_bits), edit labels)
-  labels[world % word_bits]
+  match @source {
+    :listed(all) => all[world]
+    :stepped(steps) => {
+      row = steps.grid.row_of(u32(world / word_bits))
+      steps.firsts[row] + steps.step_in(row) * u32(world - steps.grid.start_of(row))
+    }
+    :digits(codes, high, low) => joined(high, low, codes[world])
+  }
 }
 
-// A formula for a label, which has each of some terms as one of its digits.
-pub data Numbering { label: Term, limit: Size }
-
-pub fn Numbering.of(terms: [Term], space: Space) -> Numbering? {
-  var label = Term.constant(0), limit = 1
-  for term in terms {
-    range = try algebra.range_of(term, space)
-    if (i128(range.high) - range.low + 1) * limit >= mixed { return none }
-    span = range.high - range.low + 1
-    digit = folded(:subtract, copy term, :constant(range.low))
-    label = folded(:add, folded(:multiply, label, :constant(span)), digit)
-    limit *= span
-  }
-
-  Numbering { label, limit }
+inline fn joined(high: Digit, low: Digit, code: u32) -> u32 {
+  u32(high.of(code) * low.radix + low.of(code))
 }
 
 // Labels that are handed out as they're first needed. That works for any view.

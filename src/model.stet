@@ -1,9 +1,11 @@
 // All that's worked out before anyone speaks: the possible worlds, and how each view groups them.
 import parallel
 import ./algebra
+import ./grid { Grid }
 import ./groups { Groups }
 import ./labels { Labels }
 import ./puzzle { Mistake, Puzzle, View }
+import ./steps { Plan }
 import ./world_set { WorldSet }
 import ./worlds { Worlds }
 
@@ -34,8 +36,8 @@ pub fn Model.new(take puzzle: Puzzle) -> Frozen<Model> {
       or (needed.has(view.text()) and not algebra.fix_every_variable(view.terms(), puzzle.space))
   })
 
-  worlds = Worlds.new(puzzle.space, puzzle.givens)
-  if worlds.count() == 0 {
+  worlds = Worlds.new(puzzle.space, puzzle.givens, min_worlds_for_rows(puzzle, to_label))
+  if worlds.all.is_empty() {
     fail Mistake { line: none, message: "no world meets all the givens" }
   }
 
@@ -43,6 +45,20 @@ pub fn Model.new(take puzzle: Puzzle) -> Frozen<Model> {
   labeled = parallel.map(to_label, view => (view.text(), Labels.of(view, worlds)))
   for (text, labels) in take labeled { groups_by_view[text] = :labeled(labels) }
   Frozen.of(Model { puzzle, worlds, groups_by_view, decisive })
+}
+
+// Returns how many worlds it takes for rows to suit this puzzle, or none if they never would. They
+// need every view to rise by steps, and formulas that can't fail even in impossible worlds.
+fn min_worlds_for_rows(puzzle: Puzzle, views: [View]) -> Int? {
+  grid = try Grid.of(puzzle.space)
+  if puzzle.conditions().any(term => algebra.can_fail(term, puzzle.space)) { return none }
+
+  var most = 0
+  for view in views {
+    most = max(most, (try Plan.of(view.terms(), grid, puzzle.space)).min_worlds)
+  }
+
+  most
 }
 
 pub fn Model.all_worlds(self) -> Frozen<WorldSet> { @worlds.all }

@@ -92,7 +92,10 @@ pub fn Puzzle.inquiries(self) -> List<(Size, View)> {
   Map.of(found, inquiry => ((inquiry.0, inquiry.1.text()), inquiry)).values()
 }
 
-type Mentions { inquiries: List<(Size, View)> = [] }
+// Returns the plain conditions that anyone states or wonders about.
+pub fn Puzzle.conditions(self) -> List<Term> { @mentions().conditions }
+
+type Mentions { inquiries: List<(Size, View)> = [], conditions: List<Term> = [] }
 
 fn Puzzle.mentions(self) -> Mentions {
   var found = Mentions {}
@@ -109,7 +112,7 @@ fn Puzzle.mentions(self) -> Mentions {
 
 fn Mentions.add(edit self, fact: Fact) {
   match fact {
-    :plain(_) => {}
+    :plain(formula) => @conditions.push(formula.term)
     :negation(inner) => @add(inner)
     :both(left, right) | :either(left, right) => {
       @add(left)
