@@ -82,6 +82,22 @@ pub fn slope_of(term: Term, variable: Size) -> Term? {
 
 pub fn ignores(term: Term, variable: Size) -> Bool { slope_of(term, variable) == Term.constant(0) }
 
+// Returns the term with a number in place of the variable.
+pub fn substituted(term: Term, variable: Size, value: Int) -> Term {
+  match term {
+    :variable(index) if index == variable => :constant(value)
+    :constant(_) | :variable(_) => term
+    :unary(operator, operand) => :unary(operator, substituted(operand, variable, value))
+    :binary(operator, left, right) => {
+      :binary(operator, substituted(left, variable, value), substituted(right, variable, value))
+    }
+    :both(left, right) =>
+      :both(substituted(left, variable, value), substituted(right, variable, value))
+    :either(left, right) =>
+      :either(substituted(left, variable, value), substituted(right, variable, value))
+  }
+}
+
 // Joins two terms, and does the arithmetic now if it can.
 pub fn folded(operator: Binary, take left: Term, take right: Term) -> Term {
   value = match (operator, left, right) {

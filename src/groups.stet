@@ -1,5 +1,6 @@
 // The groups of worlds that look the same in a view, and the sweeps that find who is in doubt.
 import ./labels { Labels, WordLabels }
+import ./sliding
 import ./sweep
 import ./world_set { WorldSet, each_bit, word_bits }
 
@@ -19,26 +20,33 @@ pub fn Groups.look_same(self, one: Int, other: Int) -> Bool {
 // Returns the survivors whose group has some that are in `holds`, and some that aren't. `holds` has
 // to be cut down from the survivors.
 pub fn Groups.doubts_whether(self, survivors: WorldSet, holds: WorldSet) -> WorldSet? {
-  match self {
-    :separate => none
-    :labeled(labels) => sweep.doubts_whether(labels, survivors, holds)
+  :labeled(labels) = self else return none
+  match labels.source {
+    :stepped(steps) if steps.pace is not :strided(_) =>
+      sliding.doubts_whether(steps, survivors, holds)
+    else => sweep.doubts_whether(labels, survivors, holds)
   }
 }
 
 // Returns the survivors whose group has more than one.
 pub fn Groups.doubts_world(self, survivors: WorldSet) -> WorldSet? {
-  match self {
-    :separate => none
-    :labeled(labels) => sweep.doubts_world(labels, survivors)
+  :labeled(labels) = self else return none
+  match labels.source {
+    :stepped(steps) if steps.pace is not :strided(_) => sliding.doubts_world(steps, survivors)
+    else => sweep.doubts_world(labels, survivors)
   }
 }
 
-// Returns the survivors whose group has some with different labels in the subject.
+// Returns the survivors whose group has some from different groups of the subject.
 pub fn Groups.doubts_which(self, survivors: WorldSet, subject: Groups) -> WorldSet? {
-  match (self, subject) {
-    (:separate, _) => none
-    (_, :separate) => @doubts_world(survivors)
-    (:labeled(labels), :labeled(answers)) => sweep.doubts_which(labels, survivors, answers)
+  :labeled(labels) = self else return none
+  :labeled(answers) = subject else return @doubts_world(survivors)
+  match (labels.source, answers.source) {
+    (:stepped(steps), :stepped(level))
+        if steps.pace is not :strided(_) and level.pace is :level => {
+      sliding.doubts_which(steps, survivors, level)
+    }
+    else => sweep.doubts_which(labels, survivors, answers)
   }
 }
 

@@ -1,3 +1,8 @@
+import random
+import sim
+import ./model { Model }
+import ./puzzle_file
+
 type Small = Int where 0 <= it <= 2
 data Sample { is_alive: Bool, seen: Small, secret: Small }
 
@@ -40,4 +45,56 @@ test "the sweeps agree with comparing every pair of worlds" (samples: List<Sampl
   secrets_left = Set.of(survivors.list().map(world => Int(samples[world].secret))).size
   expect secret.one_of_each(survivors).count() == secrets_left
   expect secret.is_one_left(survivors) == (secrets_left == 1)
+}
+
+const draws_in_rows: List<Text> = [
+  "choose x, y from 1..4\nchoose z from 1..70",
+  "choose x, y from 2..6\nchoose z from -5..26",
+  "choose x from 1..3\ndeal y, z from 1..12",
+  "choose x from 1..20\nchoose y from 2\nchoose z from 1..64\ngiven x < z",
+]
+
+const stepped_views: List<Text> = [
+  "x", "x * y", "z", "x + z", "y - z", "x, y + z", "z, y + 2 * z", "x * z", "y - x * z",
+  "3 * z + x",
+]
+
+fn some_of(worlds: WorldSet, edit rng: random.Rng) -> WorldSet {
+  share = sim.one_of([0.01, 0.1, 0.5, 0.99, 1.0])
+  chosen = Set.of(worlds.list().filter(_ => rng.chance(share)))
+  worlds.filter(world => chosen.has(world))
+}
+
+fn seen_by(model: Model, character: Size, world: Int) -> List<Int> {
+  model.puzzle.characters[character].sees.parts.map(part => model.worlds.value_in(world, part))
+}
+
+// Returns the survivors that look the same to A as one with another secret.
+fn plain_doubts(model: Model, survivors: WorldSet, secret: fn(Int) -> List<Int>) -> List<Int> {
+  groups = survivors.list().group_by(world => seen_by(model, 0, world)).values()
+  groups.filter(group => Set.of(group.map(world => secret(world))).size > 1).flatten().sorted()
+}
+
+fn listed(doubts: WorldSet?) -> List<Int> { doubts.map(worlds => worlds.list()) else [] }
+
+test "sweeps along rows agree with gathering each group" (seed: u64) {
+  views = "A sees {sim.one_of(stepped_views)}\nB sees {sim.one_of(stepped_views)}"
+  source = "{sim.one_of(draws_in_rows)}\n{views}\nask x, y, z"
+  trace(source)
+  model = Model.new(puzzle_file.parse(source))
+  expect model.worlds.layout is :in_rows(_)
+
+  var rng = random.new(seed)
+  survivors = some_of(model.all_worlds(), edit rng).compacted()
+  holds = some_of(survivors, edit rng)
+  groups = model.groups_of(0)
+  expect listed(groups.doubts_world(survivors)) == plain_doubts(model, survivors, world => [world])
+  expect listed(groups.doubts_whether(survivors, holds))
+    == plain_doubts(model, survivors, world => [Int(holds.has(world))])
+  expect listed(groups.doubts_which(survivors, model.groups_of(1)))
+    == plain_doubts(model, survivors, world => seen_by(model, 1, world))
+
+  real = rng.choice(survivors.list()) else return
+  expect groups.group_of(real, survivors).list()
+    == survivors.list().filter(world => seen_by(model, 0, world) == seen_by(model, 0, real))
 }

@@ -7,7 +7,12 @@ import ./space { Space }
 import ./term { Term }
 import ./world_set { WorldSet, seek, word_bits }
 
-pub type Steps { pub readonly grid: Grid, pub readonly firsts: List<u32>, pub readonly pace: Pace }
+pub type Steps {
+  pub readonly grid: Grid,
+  pub readonly firsts: List<u32>,
+  pub readonly pace: Pace,
+  pub readonly limit: Size,
+}
 
 // The step is 0 for a view such as x, 1 for x + y, and each row's own for x * y. That's never 0.
 pub type Pace = level | unit | strided(List<u32>)
@@ -45,7 +50,8 @@ fn arranged(terms: [Term], grid: Grid, space: Space) -> List<Term>? {
     else return level + rising.map(((term, _)) => term)
   (unit, _) = rising.remove(at)
   others = rising.map(((term, slope)) => if slope is :constant(_) {
-    folded(:subtract, copy term, folded(:multiply, copy unit, copy slope))
+    rest = folded(:subtract, copy term, folded(:multiply, copy unit, copy slope))
+    algebra.substituted(rest, grid.axis.variable, grid.axis.low)  // This narrows its range.
   } else {
     term
   })
@@ -62,7 +68,7 @@ pub fn Plan.carry_out(self, grid: Grid, space: Space) -> Steps {
     else => :strided(at_row_starts(@step, grid, space))
   }
 
-  Steps { grid, firsts: at_row_starts(@label, grid, space), pace }
+  Steps { grid, firsts: at_row_starts(@label, grid, space), pace, limit: @limit }
 }
 
 fn at_row_starts(term: Term, grid: Grid, space: Space) -> List<u32> {
