@@ -1,5 +1,6 @@
 // The groups of worlds that look the same in a view, and the sweeps that find who is in doubt.
 import ./labels { Labels, WordLabels }
+import ./sieve
 import ./sliding
 import ./sweep
 import ./world_set { WorldSet, each_bit, word_bits }
@@ -22,8 +23,8 @@ pub fn Groups.look_same(self, one: Int, other: Int) -> Bool {
 pub fn Groups.doubts_whether(self, survivors: WorldSet, holds: WorldSet) -> WorldSet? {
   :labeled(labels) = self else return none
   match labels.source {
-    :stepped(steps) if steps.pace is not :strided(_) =>
-      sliding.doubts_whether(steps, survivors, holds)
+    :stepped(steps) if steps.pace is :strided(_) => sieve.doubts_whether(steps, survivors, holds)
+    :stepped(steps) => sliding.doubts_whether(steps, survivors, holds)
     else => sweep.doubts_whether(labels, survivors, holds)
   }
 }
@@ -32,7 +33,8 @@ pub fn Groups.doubts_whether(self, survivors: WorldSet, holds: WorldSet) -> Worl
 pub fn Groups.doubts_world(self, survivors: WorldSet) -> WorldSet? {
   :labeled(labels) = self else return none
   match labels.source {
-    :stepped(steps) if steps.pace is not :strided(_) => sliding.doubts_world(steps, survivors)
+    :stepped(steps) if steps.pace is :strided(_) => sieve.doubts_world(steps, survivors)
+    :stepped(steps) => sliding.doubts_world(steps, survivors)
     else => sweep.doubts_world(labels, survivors)
   }
 }

@@ -88,11 +88,18 @@ test "sweeps along rows agree with gathering each group" (seed: u64) {
   survivors = some_of(model.all_worlds(), edit rng).compacted()
   holds = some_of(survivors, edit rng)
   groups = model.groups_of(0)
-  expect listed(groups.doubts_world(survivors)) == plain_doubts(model, survivors, world => [world])
-  expect listed(groups.doubts_whether(survivors, holds))
-    == plain_doubts(model, survivors, world => [Int(holds.has(world))])
+  crowded = plain_doubts(model, survivors, world => [world])
+  divided = plain_doubts(model, survivors, world => [Int(holds.has(world))])
+  expect listed(groups.doubts_world(survivors)) == crowded
+  expect listed(groups.doubts_whether(survivors, holds)) == divided
   expect listed(groups.doubts_which(survivors, model.groups_of(1)))
     == plain_doubts(model, survivors, world => seen_by(model, 1, world))
+
+  if groups is :labeled(Labels { source: :stepped(steps), .. }) and steps.pace is :strided(_) {
+    size = sim.one_of([1, 7, 100])
+    expect sieve.doubts_world(steps, survivors, size).list() == crowded
+    expect sieve.doubts_whether(steps, survivors, holds, size).list() == divided
+  }
 
   real = rng.choice(survivors.list()) else return
   expect groups.group_of(real, survivors).list()

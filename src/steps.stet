@@ -3,6 +3,7 @@
 import ./algebra { Numbering, folded }
 import ./batch { batch_size }
 import ./grid { Grid }
+import ./sieve { segment_size }
 import ./space { Space }
 import ./term { Term }
 import ./world_set { WorldSet, seek, word_bits }
@@ -28,7 +29,10 @@ pub fn Plan.of(terms: [Term], grid: Grid, space: Space) -> Plan? {
   }
 
   if (try algebra.range_of(step, space)).low <= 0 { return none }
-  Plan { label, step, limit, min_worlds: limit / 16 }
+
+  // A sieve clears a note for each label, and looks at every row in each of its segments.
+  visits = grid.row_count * (limit / segment_size)
+  Plan { label, step, limit, min_worlds: max(limit / 16, visits) }
 }
 
 // Returns terms that tell the same worlds apart. Those that change along a row come last, and rise.
