@@ -2,6 +2,7 @@
 import ./agenda { Agenda, Item, Literal }
 import ./model { Model }
 import ./puzzle { Fact, Round }
+import ./tally { Cut, Tally }
 import ./world_set { WorldSet }
 
 // Judges any number of statements at one moment. Its survivors never change, so no statement can
@@ -15,7 +16,7 @@ pub type Judge {
 }
 
 // The survivors in which an item is true.
-type Finding = pending | nowhere | everywhere | only(WorldSet)
+type Finding = pending | nowhere | everywhere | only(Frozen<WorldSet>)
 
 pub fn Judge.new(model: Frozen<Model>, take survivors: Frozen<WorldSet>) -> Judge {
   Judge { model, count: survivors.count(), survivors, agenda: Frozen.of(Agenda.new()) }
@@ -84,6 +85,44 @@ pub fn Judge.where_all(edit self, literals: [Literal]) -> WorldSet {
   left
 }
 
+// Sizes up what each of the prepared rounds would leave, if that's some of the survivors but not
+// all.
+pub fn Judge.tally_each(edit self, rounds: [List<Literal>]) -> List<Tally?> {
+  for literal in rounds.flatten() { @settle(literal.item) }
+
+  // Many rounds turn out to say the same thing.
+  var numbers = Map<List<Literal>, Size>()
+  chosen = rounds.map(literals => {
+    @telling(literals).map(telling => copy numbers.get_or_insert(telling, numbers.size))
+  })
+
+  tallies =
+    tally.of_each(@survivors, numbers.keys().map(literals => literals.map(each => @cut(each))))
+  chosen.map(number => if number is some(at) and 0 < tallies[at].count < @count {
+    tallies[at]
+  } else {
+    none
+  })
+}
+
+// Returns the literals that only some survivors meet, unless there are none, or one is never met.
+fn Judge.telling(self, literals: [Literal]) -> List<Literal>? {
+  var telling = List<Literal>()
+  for literal in literals {
+    match @findings[literal.item] {
+      :only(_) => telling.push(literal)
+      finding => if (finding is :everywhere) != literal.is_true { return none }
+    }
+  }
+
+  if telling.is_empty() { none } else { telling }
+}
+
+fn Judge.cut(self, literal: Literal) -> Cut {
+  :only(worlds) = @findings[literal.item] else panic("the literal isn't telling")
+  Cut { worlds, is_in: literal.is_true }
+}
+
 // Returns the worlds of `among`, which are all survivors, in which the fact is true.
 pub fn Judge.where_true(edit self, fact: Fact, among: WorldSet) -> WorldSet {
   match fact {
@@ -123,7 +162,7 @@ fn Judge.settle(edit self, item: Size) {
     none => :nowhere
     some(worlds) if worlds.is_empty() => :nowhere
     some(worlds) if worlds.words == @survivors.words => :everywhere
-    some(worlds) => :only(worlds)
+    some(worlds) => :only(Frozen.of(worlds))
   }
 }
 

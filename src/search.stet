@@ -11,6 +11,7 @@ import ./judge { Judge }
 import ./model { Model }
 import ./puzzle { Round, Statement }
 import ./repertoire { Depth, Move }
+import ./tally { Fingerprint, Tally }
 import ./world_set { WorldSet }
 
 // Trimming a dialogue replays it once for each of its rounds, so only a few get that far.
@@ -42,7 +43,7 @@ type Node { plot: Plot, judge: Judge }
 
 // One move after a node of the beam. Its survivors aren't kept, since thousands of bit vectors
 // would take gigabytes, and the few that are needed can be worked out again.
-type Trial { parent: Int, plot: Plot, count: Int, fingerprint: u64, is_solved: Bool }
+type Trial { parent: Int, plot: Plot, count: Int, fingerprint: Fingerprint, is_solved: Bool }
 
 // Looks for rounds that take the worlds of `start` down to one answer.
 pub fn find(model: Frozen<Model>, start: Frozen<WorldSet>, settings: Settings) -> Outcome {
@@ -74,16 +75,15 @@ pub fn find(model: Frozen<Model>, start: Frozen<WorldSet>, settings: Settings) -
 // Tries the first `budget` pairs of a node and a move, and returns those that rule out some worlds
 // but not all. A node's moves share one judge, and so share most of their sweeps.
 fn Search.try_moves(self, beam: [Node], budget: Int) -> List<Trial> {
+  answers = @root.model.answers()
   by_parent = parallel.filled_by(beam.size, parent => {
     var judge = copy beam[parent].judge, trials = List<Trial>()
-    for move in 0..min(@moves.size, budget - parent * @moves.size) {
-      left = judge.where_all(@literals[move])
-      count = left.count()
-      if 0 < count < judge.count {
-        is_solved = @root.model.answers().is_one_left(left)
-        plot = beam[parent].plot + [move]
-        trials.push(Trial { parent, plot, count, fingerprint: left.fingerprint(), is_solved })
-      }
+    share = (budget - parent * @moves.size).clamp(0, @moves.size)
+    for move, found in judge.tally_each(@literals[..share]) {
+      some(Tally { count, fingerprint, ends: some((first, last)) }) = found else continue
+      is_solved = answers.look_same(first, last)
+        and (count <= 2 or answers.is_one_left(judge.where_all(@literals[move])))
+      trials.push(Trial { parent, plot: beam[parent].plot + [move], count, fingerprint, is_solved })
     }
 
     trials
@@ -96,7 +96,7 @@ fn Search.try_moves(self, beam: [Node], budget: Int) -> List<Trial> {
 // are random, since the greedy ones often reach a point where nobody has anything left to say.
 fn Search.choose(self, take trials: List<Trial>, width: Int, edit rng: random.Rng) -> List<Trial> {
   // Of the dialogues that leave the same worlds, only the most appealing is worth going on with.
-  var reached = Set<u64>()
+  var reached = Set<Fingerprint>()
   trials.sort_by_int(trial => -@appeal(trial.plot))
   trials.retain(trial => reached.add(trial.fingerprint))
   if trials.size > width {

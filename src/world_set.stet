@@ -53,18 +53,6 @@ pub simd fn WorldSet.count(self) -> Int { @words.sum(word => word.count_ones()) 
 
 pub simd fn WorldSet.is_empty(self) -> Bool { @words.all(word => word == 0) }
 
-// Equal sets have the same fingerprint, and different ones almost never do.
-pub fn WorldSet.fingerprint(self) -> u64 {
-  factor = u64(0x9e37_79b9_7f4a_7c15)  // This is 2^64 over the golden ratio.
-  var sum = u64(0)
-  for at, word in @words {
-    salted = u64(word) ^ (u64(@places[at]) *% factor)
-    sum = sum +% if word == 0 { 0 } else { (salted *% factor) ^ salted.mul_high(factor) }
-  }
-
-  sum
-}
-
 // Returns the same worlds, without the empty words if there are enough of those to matter.
 pub simd fn WorldSet.compacted(take self) -> WorldSet {
   count = @words.count(word => word != 0)

@@ -23,7 +23,7 @@ test "sets agree with plain lists" (left: List<u8>, right: List<u8>) {
 test "leaving out empty words keeps the same worlds" (members: List<u8>) {
   set = WorldSet.full(5000).filter(world => world % 20 == 0 and members.has(u8(world / 20)))
   compact = set.compacted()
-  expect compact.list() == set.list() and compact.fingerprint() == set.fingerprint()
+  expect compact.list() == set.list()
   for world in -40..5040 by 10 { expect compact.has(world) == set.has(world) }
   batching = each(Batching.all)
   expect compact.filter_batches(batching, worlds => worlds.map(world => Int(world % 3 == 0))).list()
