@@ -17,6 +17,10 @@ import ./world_set { WorldSet }
 // Trimming a dialogue replays it once for each of its rounds, so only a few get that far.
 const finalist_count = 16
 
+// Trimming tries this many of a dialogue's rounds together, though it only drops the first spare
+// one.
+const drops_at_once = 6
+
 // The tries that are left are shared among at most this many rounds, or a generous --rounds would
 // make the beam too narrow to find anything.
 const horizon = 8
@@ -37,35 +41,54 @@ pub data Outcome { best: List<Round>?, tried: Int, solved: Int }
 // A dialogue, as positions in the list of moves.
 type Plot = List<Int>
 
-// `literals` has what each of the moves says, as `root` prepared it.
-type Search { root: Judge, moves: List<Move>, literals: List<List<Literal>> }
+// `literals` has what each of the moves says, as `root` prepared it. `discoveries` has a number for
+// each of a move's discoveries, which is the same in any move that makes it.
+type Search {
+  root: Judge,
+  moves: List<Move>,
+  literals: List<List<Literal>>,
+  discoveries: List<List<Int>>,
+}
+
 type Node { plot: Plot, judge: Judge }
 
 // One move after a node of the beam. Its survivors aren't kept, since thousands of bit vectors
 // would take gigabytes, and the few that are needed can be worked out again.
-type Trial { parent: Int, plot: Plot, count: Int, fingerprint: Fingerprint, is_solved: Bool }
+type Trial {
+  parent: Int,
+  plot: Plot,
+  appeal: Int,
+  count: Int,
+  fingerprint: Fingerprint,
+  solution: Int?,  // A world that it leaves, if it leaves one answer.
+}
 
 // Looks for rounds that take the worlds of `start` down to one answer.
 pub fn find(model: Frozen<Model>, start: Frozen<WorldSet>, settings: Settings) -> Outcome {
   var root = Judge.new(model, start)
   moves = repertoire.moves(model.puzzle, settings.depth)
   literals = moves.map(move => root.prepare(move.round))
-  search = Search { root, moves, literals }
+  var numbers = Map<Statement, Int>()
+  discoveries = moves.map(move => {
+    move.discoveries().map(discovery => copy numbers.get_or_insert(discovery, numbers.size))
+  })
 
-  var rng = random.new(settings.seed), tried = 0, solved = List<Plot>()
+  search = Search { root, moves, literals, discoveries }
+
+  var rng = random.new(settings.seed), tried = 0, solved = List<Finalist>()
   var beam: List<Node> = [Node { plot: [], judge: search.root }]
   for rounds_left in reverse 0..settings.rounds {
     budget = min(beam.size * search.moves.size, settings.tries - tried)
     trials = search.try_moves(beam, budget)
     tried += budget
     for trial in trials {
-      if trial.is_solved { solved.push(trial.plot) }
+      if trial.solution is some(real) { solved.push(Finalist { plot: trial.plot, real }) }
     }
 
     if rounds_left == 0 or trials.is_empty() { break }
     width = (settings.tries - tried).ceil_div(min(rounds_left, horizon)).ceil_div(search.moves.size)
-    chosen = search.choose(trials.filter(trial => not trial.is_solved), width, edit rng)
-    beam = parallel.map(chosen, trial => search.extend(beam[trial.parent], trial.plot))
+    chosen = search.choose(trials.filter(trial => trial.solution is none), width, edit rng)
+    beam = search.extend(beam, chosen)
   }
 
   rng.shuffle(edit solved)  // This lets the seed break ties.
@@ -83,7 +106,9 @@ fn Search.try_moves(self, beam: [Node], budget: Int) -> List<Trial> {
       some(Tally { count, fingerprint, ends: some((first, last)) }) = found else continue
       is_solved = answers.look_same(first, last)
         and (count <= 2 or answers.is_one_left(judge.where_all(@literals[move])))
-      trials.push(Trial { parent, plot: beam[parent].plot + [move], count, fingerprint, is_solved })
+      solution = if is_solved { some(first) } else { none }
+      plot = beam[parent].plot + [move]
+      trials.push(Trial { parent, plot, appeal: @appeal(plot), count, fingerprint, solution })
     }
 
     trials
@@ -97,7 +122,7 @@ fn Search.try_moves(self, beam: [Node], budget: Int) -> List<Trial> {
 fn Search.choose(self, take trials: List<Trial>, width: Int, edit rng: random.Rng) -> List<Trial> {
   // Of the dialogues that leave the same worlds, only the most appealing is worth going on with.
   var reached = Set<Fingerprint>()
-  trials.sort_by_int(trial => -@appeal(trial.plot))
+  trials.sort_by_int(trial => -trial.appeal)
   trials.retain(trial => reached.add(trial.fingerprint))
   if trials.size > width {
     trials.sort_by_int(trial => trial.count)
@@ -108,59 +133,130 @@ fn Search.choose(self, take trials: List<Trial>, width: Int, edit rng: random.Rn
   trials
 }
 
-fn Search.extend(self, node: Node, take plot: Plot) -> Node {
-  Node { judge: @play(node.judge, plot[node.plot.size..]), plot }
+// A node, the moves that it's to be extended by, and then their judges in its place.
+type Family { parent: Judge?, moves: List<Int> = [], children: List<Judge> = [] }
+
+// Returns the next beam. Each node of this one is freed as soon as it's no longer needed.
+fn Search.extend(self, take beam: List<Node>, chosen: [Trial]) -> List<Node> {
+  var families = List<Family>()
+  for node in take beam { families.push(Family { parent: node.judge }) }
+  for trial in reverse chosen {
+    families[trial.parent].moves.push(trial.plot[trial.plot.size - 1])
+  }
+
+  for edit family in families {
+    if family.moves.is_empty() { family.parent = none }
+  }
+
+  families.parallel_each((_, edit family) => {
+    if family.parent.take() is some(parent) { family.children = @branch(parent, family.moves) }
+  })
+
+  chosen.map(trial => {
+    judge = families[trial.parent].children.pop() else panic("each move has a child")
+    Node { plot: trial.plot, judge }
+  })
 }
 
-fn Search.play(self, take judge: Judge, plot: [Int]) -> Judge {
-  for move in plot {
+// Returns the judge that would follow each of the moves. They share their sweeps.
+fn Search.branch(self, take judge: Judge, moves: [Int]) -> List<Judge> {
+  moves.map(move => {
+    left = judge.where_all(@literals[move])
+    judge.next(left)
+  })
+}
+
+fn Search.best_of(self, take solved: List<Finalist>) -> List<Round>? {
+  solved.sort_by_int(finalist => -@finished_appeal(finalist.plot))
+  solved.truncate(finalist_count)
+  @trim(solved).max_by(plot => @finished_appeal(plot)).map(plot => @rounds(plot))
+}
+
+// A dialogue that leads to `real`, and has been found to need each of its first `needed` rounds.
+type Finalist { plot: Plot, real: Int, needed: Size = 0 }
+
+// Returns the plot without one round, for each of the next few that are in question.
+fn Finalist.shortenings(self) -> List<Plot> {
+  List.filled_by(min(@plot.size - @needed, drops_at_once), step => {
+    @plot[..@needed + step] + @plot[@needed + step + 1..]
+  })
+}
+
+// Drops rounds from each plot, the earliest first, until the reader couldn't reach the same answer
+// without any one of those that are left. The plots have much in common, so they're played
+// together.
+fn Search.trim(self, take finalists: List<Finalist>) -> List<Plot> {
+  loop {
+    plots = Set.of(finalists.flat_map(finalist => finalist.shortenings())).keys()
+    if plots.is_empty() { return finalists.map(finalist => finalist.plot) }
+
+    endings = Map.of_pairs(@play_out(copy @root, plots, 0))
+    for edit finalist in finalists {
+      for shorter in finalist.shortenings() {
+        if endings[shorter] is some(world)
+            and @root.model.answers().look_same(world, finalist.real) {
+          (finalist.plot, finalist.needed) = (shorter, 0)
+          break
+        }
+
+        finalist.needed += 1
+      }
+    }
+  }
+}
+
+// Some plots that start with the same moves, the judge that those lead to, and then their endings.
+type Fork { judge: Judge?, plots: List<Plot>, endings: List<(Plot, Int?)> = [] }
+
+// Returns each plot with a world that it leaves, if it leaves one answer. The plots all start with
+// the same `played` moves, which led to this judge.
+fn Search.play_out(
+  self,
+  take judge: Judge,
+  take plots: List<Plot>,
+  take played: Size,
+) -> List<(Plot, Int?)> {
+  while plots[0].get(played) is some(move) and plots.all(plot => plot.get(played) == move) {
     left = judge.where_all(@literals[move])
     judge = judge.next(left)
+    played += 1
   }
 
-  judge
-}
-
-fn Search.best_of(self, take solved: List<Plot>) -> List<Round>? {
-  solved.sort_by_int(plot => -@finished_appeal(plot))
-  finalists = parallel.map(solved.first_items(finalist_count), plot => @trim(plot))
-  finalists.max_by(plot => @finished_appeal(plot)).map(plot => @rounds(plot))
-}
-
-// Drops rounds until the reader couldn't reach the answer without any one of those that are left.
-fn Search.trim(self, take plot: Plot) -> Plot {
-  real = @play(@root, plot).survivors.first() else panic("a solved dialogue leaves a world")
-  while @spare_round(plot, real) is some(at) { _ = plot.remove(at) }
-  plot
-}
-
-// Finds a round without which the one answer is still that of the real world.
-fn Search.spare_round(self, plot: [Int], real: Int) -> Int? {
-  answers = @root.model.answers()
-  var before = copy @root
-  for at in 0..plot.size {
-    left = @play(copy before, plot[at + 1..]).survivors
-    if left.first() is some(world)
-        and answers.look_same(world, real)
-        and answers.is_one_left(left) {
-      return at
+  var endings = List<(Plot, Int?)>(), longer = Map<Int, List<Plot>>()
+  for plot in take plots {
+    if plot.size > played and judge.count > 0 {
+      longer.get_or_insert(plot[played], []).push(plot)
+    } else if judge.model.answers().is_one_left(judge.survivors) {
+      endings.push((plot, judge.survivors.first()))
+    } else {
+      endings.push((plot, none))
     }
-
-    before = @play(before, plot[at..at + 1])
   }
 
-  none
+  moves = longer.keys()
+  var forks = List<Fork>()
+  for at, child in take @branch(judge, moves) {
+    forks.push(Fork { judge: child, plots: longer[moves[at]] })
+  }
+
+  forks.parallel_each((_, edit fork) => {
+    if fork.judge.take() is some(child) {
+      fork.endings = @play_out(child, fork.plots.take(), played + 1)
+    }
+  })
+
+  endings + forks.flat_map(fork => fork.endings)
 }
 
 // These two are a matter of taste. In the best puzzles, people take turns at saying that they don't
 // know, in various ways, until suddenly they do. Nobody announces the same discovery twice.
 fn Search.appeal(self, plot: [Int]) -> Int {
-  var points = 3 * plot.size + Set.of(plot).size, announced = Set<Statement>()
+  var points = 3 * plot.size + Set.of(plot).size, announced = Set<Int>()
   for at, index in plot {
     round = @moves[index].round
     if round.statements.size > 1 { points -= 2 }
     if at > 0 and has_same_lone_speaker(@moves[plot[at - 1]].round, round) { points -= 4 }
-    for discovery in @moves[index].discoveries() {
+    for discovery in @discoveries[index] {
       if at < plot.size / 2 { points -= 4 }
       if not announced.add(discovery) { points -= 6 }
     }
@@ -170,7 +266,7 @@ fn Search.appeal(self, plot: [Int]) -> Int {
 }
 
 fn Search.finished_appeal(self, plot: [Int]) -> Int {
-  has_punch_line = plot.last() is some(last) and not @moves[last].discoveries().is_empty()
+  has_punch_line = plot.last() is some(last) and not @discoveries[last].is_empty()
   @appeal(plot) + if has_punch_line { 10 } else { 0 }
 }
 
