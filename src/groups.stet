@@ -1,5 +1,6 @@
 // The groups of worlds that look the same in a view, and the sweeps that find who is in doubt.
 import ./labels { Labels, WordLabels }
+import ./probe
 import ./sieve
 import ./sliding
 import ./sweep
@@ -22,8 +23,19 @@ pub fn Groups.look_same(self, one: Int, other: Int) -> Bool {
 // to be cut down from the survivors.
 pub fn Groups.doubts_whether(self, survivors: WorldSet, holds: WorldSet) -> WorldSet? {
   :labeled(labels) = self else return none
+  if sweep.are_few(labels, survivors) {
+    return sweep.doubts_of_few(labels, survivors, slot => u32(holds.is_set(slot)))
+  }
+
   match labels.source {
-    :stepped(steps) if steps.pace is :strided(_) => sieve.doubts_whether(steps, survivors, holds)
+    :stepped(steps) if steps.pace is :strided(_) => {
+      // Every group that's in doubt has a world on the smaller side.
+      (count, holding) = (survivors.count(), holds.count())
+      most = probe.max_lookups(steps, count)
+      if holding <= most { return probe.doubts_whether(steps, survivors, holds) }
+      if count - holding > most { return sieve.doubts_whether(steps, survivors, holds) }
+      probe.doubts_whether(steps, survivors, survivors.without(holds))
+    }
     :stepped(steps) => sliding.doubts_whether(steps, survivors, holds)
     else => sweep.doubts_whether(labels, survivors, holds)
   }
@@ -32,6 +44,10 @@ pub fn Groups.doubts_whether(self, survivors: WorldSet, holds: WorldSet) -> Worl
 // Returns the survivors whose group has more than one.
 pub fn Groups.doubts_world(self, survivors: WorldSet) -> WorldSet? {
   :labeled(labels) = self else return none
+  if sweep.are_few(labels, survivors) {
+    return sweep.doubts_of_few(labels, survivors, slot => u32(slot))
+  }
+
   match labels.source {
     :stepped(steps) if steps.pace is :strided(_) => sieve.doubts_world(steps, survivors)
     :stepped(steps) => sliding.doubts_world(steps, survivors)
@@ -43,6 +59,14 @@ pub fn Groups.doubts_world(self, survivors: WorldSet) -> WorldSet? {
 pub fn Groups.doubts_which(self, survivors: WorldSet, subject: Groups) -> WorldSet? {
   :labeled(labels) = self else return none
   :labeled(answers) = subject else return @doubts_world(survivors)
+  if sweep.are_few(labels, survivors) {
+    return sweep.doubts_of_few(
+      labels,
+      survivors,
+      slot => answers.label_of(survivors.world_in(slot)),
+    )
+  }
+
   match (labels.source, answers.source) {
     (:stepped(steps), :stepped(level))
         if steps.pace is not :strided(_) and level.pace is :level => {

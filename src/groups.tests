@@ -99,9 +99,23 @@ test "sweeps along rows agree with gathering each group" (seed: u64) {
     size = sim.one_of([1, 7, 100])
     expect sieve.doubts_world(steps, survivors, size).list() == crowded
     expect sieve.doubts_whether(steps, survivors, holds, size).list() == divided
+    expect listed(probe.doubts_whether(steps, survivors, holds)) == divided
+
+    rest = sieve.doubts_world(steps, survivors).without(holds)
+    expect probe.doubts_world(steps, rest, holds.list()).list()
+      == plain_doubts(model, survivors.without(holds), world => [world])
   }
 
   real = rng.choice(survivors.list()) else return
   expect groups.group_of(real, survivors).list()
     == survivors.list().filter(world => seen_by(model, 0, world) == seen_by(model, 0, real))
+}
+
+test "a few survivors with many labels are swept by hashing" {
+  pairs = groups_by([List.filled_by(10_000, world => world / 2)])
+  thirds = groups_by([List.filled_by(10_000, world => world / 3)])
+  survivors = WorldSet.full(10_000).filter(world => [0, 1, 2, 3, 9000].has(world)).compacted()
+  expect listed(pairs.doubts_world(survivors)) == [0, 1, 2, 3]
+  expect listed(pairs.doubts_which(survivors, thirds)) == [2, 3]
+  expect listed(pairs.doubts_whether(survivors, survivors.filter(world => world > 0))) == [0, 1]
 }

@@ -70,10 +70,7 @@ pub inline fn Labels.fill(self, place: u32, edit labels: WordLabels) {
 pub fn Labels.label_of(self, world: Int) -> u32 {
   match @source {
     :listed(all) => all[world]
-    :stepped(steps) => {
-      row = steps.grid.row_of(u32(world / word_bits))
-      steps.firsts[row] + steps.step_in(row) * u32(world - steps.grid.start_of(row))
-    }
+    :stepped(steps) => steps.label_of(world)
     :digits(codes, high, low) => joined(high, low, codes[world])
   }
 }

@@ -13,9 +13,9 @@ pub const segment_size = 1 << 18
 
 // The words start..end of the survivors, which are all that they have in one row. The survivors
 // there have labels in low..=high.
-data Track { row: Size, start: Size, end: Size, first: u32, step: u32, low: u32, high: u32 }
+pub data Track { row: Size, start: Size, end: Size, first: u32, step: u32, low: u32, high: u32 }
 
-fn tracks_of(steps: Steps, survivors: WorldSet) -> List<Track> {
+pub fn tracks_of(steps: Steps, survivors: WorldSet) -> List<Track> {
   (grid, places) = (steps.grid, survivors.places[..])
   var tracks = List<Track>(), start: Size = 0
   while start < places.size {
@@ -145,7 +145,7 @@ fn crossings_of(
 }
 
 // Returns the position of the track's first word from this place on.
-inline fn Track.seek(self, places: [u32], place: Int) -> Size {
+pub inline fn Track.seek(self, places: [u32], place: Int) -> Size {
   if places[@end - 1] - places[@start] == @end - 1 - @start {
     return @start + (place - places[@start])
   }

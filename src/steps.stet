@@ -93,6 +93,11 @@ pub inline fn Steps.step_in(self, row: Int) -> u32 {
   }
 }
 
+pub fn Steps.label_of(self, world: Int) -> u32 {
+  row = @grid.row_of(u32(world / word_bits))
+  @firsts[row] + @step_in(row) * u32(world - @grid.start_of(row))
+}
+
 // Returns the survivors that have this label.
 pub fn Steps.members(self, label: u32, survivors: WorldSet) -> WorldSet {
   var places = List<u32>(), words = List<u32>(), at: Size = 0

@@ -14,6 +14,9 @@ const max_parts = 4
 // Testing every bit of a word is quicker than finding this many that are set.
 const dense_bits = 12
 
+// About this many labels' notes can be cleared in the time that it takes to hash one world's.
+const labels_per_hash = 512
+
 // A note of two bits, which says that its group is mixed when both are set.
 pub const both_sides: u8 = 3
 
@@ -97,6 +100,24 @@ pub fn doubts_which(labels: Labels, survivors: WorldSet, subject: Labels) -> Wor
   }, merge_answers)
 
   select(labels, survivors, label => notes[label] == mixed)
+}
+
+// Whether there are so few survivors that making a table would take longer than hashing their
+// labels.
+pub fn are_few(labels: Labels, survivors: WorldSet) -> Bool {
+  most = labels.limit / labels_per_hash
+  survivors.words.size <= most and survivors.count() <= most
+}
+
+// Returns the survivors whose group has some with different answers. `answer_in` is given a slot.
+pub fn doubts_of_few(labels: Labels, survivors: WorldSet, answer_in: fn(Int) -> u32) -> WorldSet {
+  var notes = Map<u32, u32>()
+  for slot in survivors.slots() {
+    edit note = notes.get_or_insert(labels.label_of(survivors.world_in(slot)), unseen)
+    note = with_answer(note, answer_in(slot))
+  }
+
+  survivors.filter(world => notes[labels.label_of(world)] == mixed)
 }
 
 // For a note that's `unseen`, its group's only answer, or `mixed`.

@@ -86,6 +86,8 @@ pub fn WorldSet.clear(edit self) {
   @words.fill(0)
 }
 
+pub fn WorldSet.unset(edit self, slot: Int) { @words[slot / 32] &= ~(u32(1) << (slot % 32)) }
+
 pub fn WorldSet.without(self, other: WorldSet) -> WorldSet {
   var rest = copy self
   rest.narrow(other, false)
@@ -300,7 +302,16 @@ inline fn with_bit_if(word: u32, bit: Int, is_set: Bool) -> u32 {
   word | (u32(is_set) << bit)
 }
 
-pub fn WorldSet.list(self) -> List<Int> { @slots().map(slot => @world_in(slot)) }
+pub simd fn WorldSet.list(self) -> List<Int> {
+  var worlds = List<Int>(), at: Size = 0
+  while @words[at..].find_where(word => word != 0) is some(skipped) {
+    at += skipped
+    each_bit(@words[at], bit => worlds.push(world_at(@places[at], bit)))
+    at += 1
+  }
+
+  worlds
+}
 
 // A batch is a fixed range of the worlds' numbers, or else of the bits that are stored.
 pub type Batching = numbered | stored
