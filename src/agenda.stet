@@ -64,6 +64,16 @@ fn Agenda.add(edit self, take item: Item) -> Literal {
   Literal { item: number, is_true: true }
 }
 
+// Whether an item that's false in a world stays so, however many others are ruled out.
+pub fn Agenda.is_lasting(self, item: Size) -> Bool {
+  match @items[item] {
+    :condition(_, guard) => guard.is_empty()
+    :conjunction(_) => false
+    :doubts_whether(_, inner) => @items[inner] is :condition(_, [])
+    :doubts_which(_, _) => true
+  }
+}
+
 fn Literal.denied(self) -> Literal { Literal { ..self, is_true: not @is_true } }
 
 // Characters only say what they know, so their listeners learn that they knew it.

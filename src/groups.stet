@@ -5,6 +5,7 @@ import ./sieve
 import ./sliding
 import ./sweep
 import ./world_set { WorldSet, each_bit, word_bits }
+import ./steps { Steps }
 
 pub type Groups =
   | separate  // Every world is in a group of its own.
@@ -15,6 +16,11 @@ pub fn Groups.look_same(self, one: Int, other: Int) -> Bool {
     :separate => one == other
     :labeled(labels) => labels.label_of(one) == labels.label_of(other)
   }
+}
+
+pub fn Groups.strides(self) -> read Steps? {
+  :labeled(Labels { source: :stepped(steps), .. }) = self else return none
+  if steps.pace is :strided(_) { steps } else { none }
 }
 
 // Each of the three sweeps may return none in place of an empty set.

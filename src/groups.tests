@@ -95,7 +95,7 @@ test "sweeps along rows agree with gathering each group" (seed: u64) {
   expect listed(groups.doubts_which(survivors, model.groups_of(1)))
     == plain_doubts(model, survivors, world => seen_by(model, 1, world))
 
-  if groups is :labeled(Labels { source: :stepped(steps), .. }) and steps.pace is :strided(_) {
+  if groups.strides() is some(steps) {
     size = sim.one_of([1, 7, 100])
     expect sieve.doubts_world(steps, survivors, size).list() == crowded
     expect sieve.doubts_whether(steps, survivors, holds, size).list() == divided

@@ -1,22 +1,32 @@
 // Works out in which worlds a statement could be made, and so which survive it.
 import ./agenda { Agenda, Item, Literal }
 import ./model { Model }
+import ./probe
 import ./puzzle { Fact, Round }
+import ./steps { Steps }
 import ./tally { Cut, Tally }
 import ./world_set { WorldSet }
 
 // Judges any number of statements at one moment. Its survivors never change, so no statement can
-// affect what the next one is judged against, and none of its findings can go stale.
+// affect what the next one is judged against.
 pub type Judge {
   pub readonly model: Frozen<Model>,
   pub readonly survivors: Frozen<WorldSet>,
   pub readonly count: Int,
   agenda: Frozen<Agenda>,
-  findings: List<Finding> = [],  // These are in the order of the agenda's items.
+  findings: List<Finding> = [],                 // These are in the order of the agenda's items.
+  truths: Map<Size, Frozen<WorldSet>> = Map(),  // Where plain conditions held when first evaluated.
 }
 
 // The survivors in which an item is true.
-type Finding = pending | nowhere | everywhere | only(Frozen<WorldSet>)
+type Finding =
+  | pending
+  | nowhere
+  | everywhere
+  | only(Frozen<WorldSet>)
+  // Only these survivors were in doubt at an earlier moment. So were the `lost` worlds, which are
+  // listed if they're few.
+  | outdated(within: Frozen<WorldSet>, lost: List<Int>?)
 
 pub fn Judge.new(model: Frozen<Model>, take survivors: Frozen<WorldSet>) -> Judge {
   Judge { model, count: survivors.count(), survivors, agenda: Frozen.of(Agenda.new()) }
@@ -24,8 +34,69 @@ pub fn Judge.new(model: Frozen<Model>, take survivors: Frozen<WorldSet>) -> Judg
 
 // Returns the judge of the next moment, when just these of the survivors are left.
 pub fn Judge.next(self, take left: WorldSet) -> Judge {
+  losses = List.filled_by(@findings.size, item => @doubts_lost(item, left))
   survivors = Frozen.of(left.compacted())
-  Judge { model: @model, count: survivors.count(), survivors, agenda: @agenda }
+  var findings = List<Finding>()
+  for item, lost in take losses { findings.push(@handed_on(item, survivors, lost)) }
+  Judge {
+    model: @model,
+    count: survivors.count(),
+    survivors,
+    agenda: @agenda,
+    findings,
+    truths: copy @truths,
+  }
+}
+
+// Moves on in a dialogue whose statements won't be judged again.
+pub fn Judge.advance(edit self, take left: WorldSet) {
+  @truths.clear()
+  self = @next(left)
+}
+
+// Ruling worlds out never makes anyone less sure of a value. So a doubt that's gone stays gone, and
+// one that's slow to sweep for only has to be looked at again where worlds were lost.
+fn Judge.handed_on(
+  self,
+  item: Size,
+  survivors: Frozen<WorldSet>,
+  take lost: List<Int>?,
+) -> Finding {
+  match @findings[item] {
+    :pending => :pending
+    :nowhere => if @agenda.is_lasting(item) { :nowhere } else { :pending }
+    _ if @strides_for(item) is none => :pending
+    :everywhere => :outdated(survivors, lost)
+    :only(worlds) | :outdated(worlds, _) =>
+      :outdated(Frozen.of(survivors.shared_with(worlds)), lost)
+  }
+}
+
+fn Judge.doubts_lost(self, item: Size, left: WorldSet) -> List<Int>? {
+  (doubted, earlier) = match @findings[item] {
+    :pending | :nowhere | :outdated(_, none) => return none
+    :everywhere => (@survivors, List<Int>())
+    :only(worlds) => (worlds, List<Int>())
+    :outdated(worlds, some(lost)) => (worlds, lost)
+  }
+
+  most = probe.max_lookups(try @strides_for(item), left.count())
+  earlier + try doubted.few_outside(left, most - earlier.size)
+}
+
+// Returns the labels of an item that asks whether a world is alone in its group, if they're
+// strided.
+fn Judge.strides_for(self, item: Size) -> read Steps? {
+  :doubts_which(character, view) = @agenda.items[item] else return none
+  if @model.subject(character, view) is not :separate { return none }
+  @model.groups_of(character).strides()
+}
+
+// Frees the findings that would be quick to work out again.
+pub fn Judge.lighten(edit self) {
+  for item in 0..@findings.size {
+    if @findings[item] is :only(_) and @strides_for(item) is none { @findings[item] = :pending }
+  }
 }
 
 // Returns the worlds that survive all of the rounds, one after another.
@@ -42,7 +113,7 @@ pub fn play(
   var judge = Judge.new(model, survivors)
   for round in rounds {
     left = judge.after(round)
-    judge = judge.next(left)
+    judge.advance(left)
   }
 
   judge.survivors
@@ -155,10 +226,14 @@ fn Judge.where_known(edit self, fact: Fact, among: WorldSet) -> WorldSet {
 
 fn Judge.settle(edit self, item: Size) {
   @findings.grow_to(@agenda.items.size, :pending)
-  if @findings[item] is not :pending { return }
-
   agenda = copy @agenda
-  @findings[item] = match take @work_out(agenda.items[item]) {
+  found = match @findings[item] {
+    :nowhere | :everywhere | :only(_) => return
+    :pending => @work_out(item, agenda.items[item])
+    :outdated(within, lost) => @update(item, within, lost)
+  }
+
+  @findings[item] = match take found {
     none => :nowhere
     some(worlds) if worlds.is_empty() => :nowhere
     some(worlds) if worlds.words == @survivors.words => :everywhere
@@ -167,8 +242,15 @@ fn Judge.settle(edit self, item: Size) {
 }
 
 // Returns the survivors in which the item is true, or none if there plainly aren't any.
-fn Judge.work_out(edit self, item: Item) -> WorldSet? {
+fn Judge.work_out(edit self, number: Size, item: Item) -> WorldSet? {
   match item {
+    :condition(formula, []) => {
+      if not @truths.has(number) {
+        @truths[number] = Frozen.of(@model.worlds.meeting(formula, @survivors))
+      }
+
+      @survivors.shared_with(@truths[number])
+    }
     :condition(formula, guard) => {
       among = @where_all(guard)
       @model.worlds.meeting(formula, among)
@@ -182,5 +264,16 @@ fn Judge.work_out(edit self, item: Item) -> WorldSet? {
     :doubts_which(character, view) => {
       @model.groups_of(character).doubts_which(@survivors, @model.subject(character, view))
     }
+  }
+}
+
+fn Judge.update(self, item: Size, within: WorldSet, lost: List<Int>?) -> WorldSet? {
+  :doubts_which(character, _) = @agenda.items[item] else panic("only such a doubt is handed on")
+  groups = @model.groups_of(character)
+  if within.is_empty() { return none }
+  if lost is some(few) and groups.strides() is some(steps) {
+    probe.doubts_world(steps, within, few)
+  } else {
+    groups.doubts_world(within)
   }
 }

@@ -1,4 +1,5 @@
 import random
+import sim
 import ./plain
 import ./puzzle_file
 import ./samples
@@ -171,4 +172,20 @@ test "generated puzzles leave the plain solver's worlds, or fail as it does" (_r
     expect found == plain_survivors_of(longer)
     if found is some(worlds) and not worlds.is_empty() { source = longer }
   }
+}
+
+test "a doubt about a product is kept up to date through a long dialogue" (_run: u64) {
+  var source = "choose x, y from 2..45\ngiven x < y\nS sees x + y\nP sees x * y\nask x, y\n"
+  for _ in 0..8 {
+    source.add(sim.one_of([
+      "P: I don't know x\n",
+      "S: I don't know whether P knows y\n",
+      "narrator: P doesn't know x or x > 20\n",
+      "narrator: x != {Sim.below(45)} or y < 35\n",
+      "narrator: y % 7 != {Sim.below(7)}\n",
+    ]))
+  }
+
+  trace(source)
+  expect survivors_of(source) == plain_survivors_of(source)
 }

@@ -24,7 +24,7 @@ pub fn solve(model: Frozen<Model>) -> Report {
       return Report { text, has_one_answer: false }
     }
 
-    judge = judge.next(left)
+    judge.advance(left)
   }
 
   survivors = judge.survivors

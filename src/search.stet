@@ -4,7 +4,6 @@
 // leave one answer, and takes some of the others as the next beam. The most appealing of the
 // finished dialogues then lose any round that they don't need, and the best of those wins.
 import cli
-import parallel
 import random
 import ./agenda { Literal }
 import ./judge { Judge }
@@ -50,7 +49,7 @@ type Search {
   discoveries: List<List<Int>>,
 }
 
-type Node { plot: Plot, judge: Judge }
+type Node { plot: Plot, judge: Judge, trials: List<Trial> = [] }
 
 // One move after a node of the beam. Its survivors aren't kept, since thousands of bit vectors
 // would take gigabytes, and the few that are needed can be worked out again.
@@ -73,13 +72,14 @@ pub fn find(model: Frozen<Model>, start: Frozen<WorldSet>, settings: Settings) -
     move.discoveries().map(discovery => copy numbers.get_or_insert(discovery, numbers.size))
   })
 
-  search = Search { root, moves, literals, discoveries }
+  var search = Search { root, moves, literals, discoveries }
 
   var rng = random.new(settings.seed), tried = 0, solved = List<Finalist>()
   var beam: List<Node> = [Node { plot: [], judge: search.root }]
   for rounds_left in reverse 0..settings.rounds {
     budget = min(beam.size * search.moves.size, settings.tries - tried)
-    trials = search.try_moves(beam, budget)
+    trials = search.try_moves(edit beam, budget)
+    if tried == 0 { search.root = beam[0].judge }  // Trimming starts from its findings.
     tried += budget
     for trial in trials {
       if trial.solution is some(real) { solved.push(Finalist { plot: trial.plot, real }) }
@@ -97,24 +97,31 @@ pub fn find(model: Frozen<Model>, start: Frozen<WorldSet>, settings: Settings) -
 
 // Tries the first `budget` pairs of a node and a move, and returns those that rule out some worlds
 // but not all. A node's moves share one judge, and so share most of their sweeps.
-fn Search.try_moves(self, beam: [Node], budget: Int) -> List<Trial> {
-  answers = @root.model.answers()
-  by_parent = parallel.filled_by(beam.size, parent => {
-    var judge = copy beam[parent].judge, trials = List<Trial>()
+fn Search.try_moves(self, edit beam: [Node], budget: Int) -> List<Trial> {
+  beam.parallel_each((parent, edit node) => {
     share = (budget - parent * @moves.size).clamp(0, @moves.size)
-    for move, found in judge.tally_each(@literals[..share]) {
-      some(Tally { count, fingerprint, ends: some((first, last)) }) = found else continue
-      is_solved = answers.look_same(first, last)
-        and (count <= 2 or answers.is_one_left(judge.where_all(@literals[move])))
-      solution = if is_solved { some(first) } else { none }
-      plot = beam[parent].plot + [move]
-      trials.push(Trial { parent, plot, appeal: @appeal(plot), count, fingerprint, solution })
-    }
-
-    trials
+    node.trials = @trials_after(edit node, parent, share)
+    node.judge.lighten()
   })
 
-  by_parent.join([])
+  var trials = List<Trial>()
+  for edit node in beam { trials.append(node.trials.take()) }
+  trials
+}
+
+fn Search.trials_after(self, edit node: Node, parent: Int, move_count: Size) -> List<Trial> {
+  answers = @root.model.answers()
+  var trials = List<Trial>()
+  for move, found in node.judge.tally_each(@literals[..move_count]) {
+    some(Tally { count, fingerprint, ends: some((first, last)) }) = found else continue
+    is_solved = answers.look_same(first, last)
+      and (count <= 2 or answers.is_one_left(node.judge.where_all(@literals[move])))
+    solution = if is_solved { some(first) } else { none }
+    plot = node.plot + [move]
+    trials.push(Trial { parent, appeal: @appeal(plot), plot, count, fingerprint, solution })
+  }
+
+  trials
 }
 
 // Half of the beam is the trials with the fewest worlds, which are nearest to an answer. The rest

@@ -96,6 +96,8 @@ pub fn WorldSet.without(self, other: WorldSet) -> WorldSet {
 
 // Returns the worlds that are also in a set that this one was compacted from.
 pub fn WorldSet.shared_with(self, earlier: WorldSet) -> WorldSet {
+  if earlier.words.size == @words.size { return @masked(earlier.words) }
+
   var finder = PlaceFinder.new(earlier)
   words = List.filled_by(@words.size, at => @words[at] & earlier.words[finder.find(@places[at])])
   WorldSet { places: @places, words }
@@ -308,6 +310,21 @@ pub simd fn WorldSet.list(self) -> List<Int> {
     at += skipped
     each_bit(@words[at], bit => worlds.push(world_at(@places[at], bit)))
     at += 1
+  }
+
+  worlds
+}
+
+// Returns the worlds that aren't in the other set, unless there are more than `most`.
+pub simd fn WorldSet.few_outside(self, other: WorldSet, most: Int) -> List<Int>? {
+  require other.words.size == @words.size
+
+  var worlds = List<Int>()
+  for at, word in @words {
+    outside = word & ~other.words[at]
+    if outside == 0 { continue }
+    each_bit(outside, bit => worlds.push(world_at(@places[at], bit)))
+    if worlds.size > most { return none }
   }
 
   worlds
