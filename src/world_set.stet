@@ -240,6 +240,11 @@ pub inline fn WorldSet.filter_chunks(self, select: pure fn([u32], [u32], edit [u
   WorldSet { places: @places, words }
 }
 
+// `remove` is given some of the words and the position of the first, and clears bits in them.
+pub inline fn WorldSet.remove_chunks(edit self, remove: pure fn(Int, edit [u32])) {
+  @words.parallel_chunks(4 * chunk_words, remove)
+}
+
 pub inline fn WorldSet.filter(self, passes: pure fn(Int) -> Bool) -> WorldSet {
   claim every slot: Int {
     result.is_set(slot) == (@is_set(slot) and passes(@world_in(slot)))
