@@ -20,6 +20,9 @@ const finalist_count = 16
 // one.
 const drops_at_once = 6
 
+// A longer dialogue can be trimmed in too many ways to score them all.
+const max_foreseen_rounds = 7
+
 // The tries that are left are shared among at most this many rounds, or a generous --rounds would
 // make the beam too narrow to find anything.
 const horizon = 8
@@ -91,6 +94,7 @@ pub fn find(model: Frozen<Model>, start: Frozen<WorldSet>, settings: Settings) -
     beam = search.extend(beam, chosen)
   }
 
+  beam.clear()
   rng.shuffle(edit solved)  // This lets the seed break ties.
   Outcome { best: search.best_of(solved), tried, solved: solved.size }
 }
@@ -173,14 +177,41 @@ fn Search.branch(self, take judge: Judge, moves: [Int]) -> List<Judge> {
   })
 }
 
-fn Search.best_of(self, take solved: List<Finalist>) -> List<Round>? {
-  solved.sort_by_int(finalist => -@finished_appeal(finalist.plot))
-  solved.truncate(finalist_count)
-  @trim(solved).max_by(plot => @finished_appeal(plot)).map(plot => @rounds(plot))
+// Returns the finalist that's most appealing once it's trimmed, or the first of those that tie.
+// Those that might still win are trimmed first, so most never have to be.
+fn Search.best_of(self, take finalists: List<Finalist>) -> List<Round>? {
+  finalists.sort_by_int(finalist => -@finished_appeal(finalist.plot))
+  finalists.truncate(finalist_count)
+
+  var at_once = 1
+  loop {
+    prospects = finalists.map(finalist => @prospect(finalist))
+    ranking = prospects.sorted_indexes((a, b) => a > b)
+    leader = finalists[try ranking.first()]
+    if leader.is_trimmed() { return @rounds(leader.plot) }
+
+    @trim(edit finalists, ranking.filter(at => not finalists[at].is_trimmed()).first_items(at_once))
+    at_once = min(3 * at_once, finalist_count)
+  }
+}
+
+// Returns the most appeal that a finalist could have once it's trimmed.
+fn Search.prospect(self, finalist: Finalist) -> Int {
+  if finalist.is_trimmed() { return @finished_appeal(finalist.plot) }
+  if finalist.plot.size > max_foreseen_rounds { return Int.max_value() }
+  @best_appeal([], finalist.plot)
+}
+
+// Returns the most appeal of `kept`, followed by any of the other moves in their order.
+fn Search.best_appeal(self, kept: [Int], others: [Int]) -> Int {
+  [next, ..] = others else return @finished_appeal(kept)
+  max(@best_appeal(kept, others[1..]), @best_appeal(kept + [next], others[1..]))
 }
 
 // A dialogue that leads to `real`, and has been found to need each of its first `needed` rounds.
 type Finalist { plot: Plot, real: Int, needed: Size = 0 }
+
+fn Finalist.is_trimmed(self) -> Bool { @needed == @plot.size }
 
 // Returns the plot without one round, for each of the next few that are in question.
 fn Finalist.shortenings(self) -> List<Plot> {
@@ -189,25 +220,20 @@ fn Finalist.shortenings(self) -> List<Plot> {
   })
 }
 
-// Drops rounds from each plot, the earliest first, until the reader couldn't reach the same answer
-// without any one of those that are left. The plots have much in common, so they're played
-// together.
-fn Search.trim(self, take finalists: List<Finalist>) -> List<Plot> {
-  loop {
-    plots = Set.of(finalists.flat_map(finalist => finalist.shortenings())).keys()
-    if plots.is_empty() { return finalists.map(finalist => finalist.plot) }
-
-    endings = Map.of_pairs(@play_out(copy @root, plots, 0))
-    for edit finalist in finalists {
-      for shorter in finalist.shortenings() {
-        if endings[shorter] is some(world)
-            and @root.model.answers().look_same(world, finalist.real) {
-          (finalist.plot, finalist.needed) = (shorter, 0)
-          break
-        }
-
-        finalist.needed += 1
+// Takes a step in trimming each of the chosen finalists, and drops its first round without which
+// the reader would reach the same answer. They have much in common, so they're played together.
+fn Search.trim(self, edit finalists: [Finalist], chosen: [Int]) {
+  plots = Set.of(chosen.flat_map(at => finalists[at].shortenings())).keys()
+  endings = Map.of_pairs(@play_out(@root, plots, 0))
+  for at in chosen {
+    edit finalist = finalists[at]
+    for shorter in finalist.shortenings() {
+      if endings[shorter] is some(world) and @root.model.answers().look_same(world, finalist.real) {
+        (finalist.plot, finalist.needed) = (shorter, 0)
+        break
       }
+
+      finalist.needed += 1
     }
   }
 }
