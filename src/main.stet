@@ -38,7 +38,7 @@ fn main() -> u8 {
 fn run(command: Command) -> u8 {
   match command {
     :check(file) => check(read_source(file))
-    :search(file, settings) => print(report.solve(generate(file, settings).model).text, 0)
+    :search(file, settings) => print(generate(file, settings).solution.text, 0)
     :draft(file, settings) => print(generate(file, settings).source, 0)
   }
 }

@@ -3,25 +3,29 @@ import ./judge { play }
 import ./model { Model }
 import ./puzzle_file
 import ./repertoire
+import ./report { Report }
 import ./search { Settings }
 
-// `source` is the author's file with the new rounds added, and `model` was read back from it.
-pub data Generated { source: Text, model: Frozen<Model>, tried: Int, solved: Int }
+// `source` is the author's file with the new rounds added, and `model` was read back from it and
+// solved.
+pub data Generated { source: Text, model: Frozen<Model>, solution: Report, tried: Int, solved: Int }
 
 pub type NoPuzzle = already_impossible | already_solved | none_found(tried: Int)
 
 pub fn generate(setup: Str, settings: Settings) -> Generated {
-  claim if succeeds { has_one_answer(result.model) }
+  claim if succeeds { result.solution.has_one_answer }
+  tested claim if succeeds { has_one_answer(result.model) }
 
   (source, outcome) = draft(setup, settings)
 
   // The reader only gets the text, so solve that afresh, with nothing kept from the search.
   model = Model.new(puzzle_file.parse(source))
-  if not has_one_answer(model) {
+  solution = report.solve(model)
+  if not solution.has_one_answer {
     panic("the generated puzzle doesn't have exactly one answer")
   }
 
-  Generated { source, model, tried: outcome.tried, solved: outcome.solved }
+  Generated { source, model, solution, tried: outcome.tried, solved: outcome.solved }
 }
 
 fn draft(setup: Str, settings: Settings) -> (Text, search.Outcome) {
