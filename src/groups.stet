@@ -101,6 +101,9 @@ pub fn Groups.is_one_left(self, survivors: WorldSet) -> Bool {
   }
 
   first = survivors.first() else return false
+
+  // Neighbors often agree, so the last is the likeliest to differ.
+  if survivors.last() is some(last) and not @look_same(last, first) { return false }
   survivors.first_where(world => not @look_same(world, first)) is none
 }
 

@@ -50,6 +50,8 @@ test "the sweeps agree with comparing every pair of worlds" (samples: List<Sampl
 const draws_in_rows: List<Text> = [
   "choose x, y from 1..4\nchoose z from 1..70",
   "choose x, y from 2..6\nchoose z from -5..26",
+  "choose x from 1..3\nchoose y from 2\nchoose z from 1..512\ngiven z > 40 * x - 40",
+  "choose x from 1..2\nchoose y from 1..60\nchoose z from 1..9",
   "choose x from 1..3\ndeal y, z from 1..12",
   "choose x from 1..20\nchoose y from 2\nchoose z from 1..64\ngiven x < z",
 ]

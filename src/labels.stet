@@ -47,7 +47,7 @@ pub fn Labels.of(view: View, worlds: Worlds) -> Labels {
   listing.into_labels()
 }
 
-pub inline fn Labels.fill(self, place: u32, edit labels: WordLabels) {
+pub simd fn Labels.fill(self, place: u32, edit labels: WordLabels) {
   first = world_at(place, 0)
   match @source {
     :listed(all) => if first + word_bits <= all.size {
@@ -61,8 +61,10 @@ pub inline fn Labels.fill(self, place: u32, edit labels: WordLabels) {
       lowest = steps.firsts[row] + step * u32(offset)
       for bit in 0..word_bits { labels[bit] = lowest + step * min(u32(bit), last) }
     }
-    :digits(codes, high, low) => for bit, code in codes[first..].first_items(word_bits) {
-      labels[bit] = joined(high, low, code)
+    :digits(codes, high, low) => if codes.slice(first, first + word_bits) is some(own) {
+      for bit in 0..word_bits { labels[bit] = joined(high, low, own[bit]) }
+    } else {
+      for bit, code in codes[first..] { labels[bit] = joined(high, low, code) }
     }
   }
 }
@@ -76,7 +78,7 @@ pub fn Labels.label_of(self, world: Int) -> u32 {
 }
 
 inline fn joined(high: Digit, low: Digit, code: u32) -> u32 {
-  u32(high.of(code) * low.radix + low.of(code))
+  u32(u64(high.of(code)) * low.radix + low.of(code))
 }
 
 // Labels that are handed out as they're first needed. That works for any view.

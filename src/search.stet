@@ -94,7 +94,6 @@ pub fn find(model: Frozen<Model>, start: Frozen<WorldSet>, settings: Settings) -
     beam = search.extend(beam, chosen)
   }
 
-  beam.clear()
   rng.shuffle(edit solved)  // This lets the seed break ties.
   Outcome { best: search.best_of(solved), tried, solved: solved.size }
 }

@@ -7,7 +7,7 @@ import hint
 import masks
 import parallel
 import ./steps { Steps }
-import ./sweep { both_sides, side_of }
+import ./sweep { both_sides, no_sides, with_side }
 import ./world_set { WorldSet, each_bit, seek, word_bits }
 
 // A segment has this many labels, and a note of one or two bytes for each.
@@ -18,8 +18,8 @@ const wave_size = 64
 
 // A note can name any one of this many rows, or else be one of two marks.
 pub const max_rows = 0xfffe
-const unmet: u16 = 0
-const crowded: u16 = 0xffff
+const unmet: u16 = 0xffff
+const crowded: u16 = 0
 
 // The words start..end of the survivors, which are all that they have in one row. The survivors
 // there have labels in low..=high.
@@ -249,9 +249,11 @@ simd fn Segment.none_sifted(self) -> Sifted {
 
 // Returns the worlds whose group is all in `holds`, or all outside it.
 simd fn Segment.undivided(self, holds: [u32]) -> Sifted {
-  var sides = List.filled(@size, u8(0)), found = @none_sifted()
+  var sides = List.filled(@size, no_sides), found = @none_sifted()
   for crossing in @crossings {
-    @each_world(crossing, (at, bit, label) => { sides[label] |= side_of(holds[at], bit) })
+    @each_world(crossing, (at, bit, label) => {
+      sides[label] = with_side(sides[label], holds[at], bit)
+    })
   }
 
   for crossing in @crossings {
@@ -306,7 +308,7 @@ simd fn Segment.note_owners(self, edit notes: [u16]) {
   for number, crossing in @crossings {
     owner = u16(number + 1)
     @each_world(crossing, (_, _, label) => {
-      notes[label] = owner | (crowded * u16(notes[label] != unmet))
+      notes[label] = if notes[label] == unmet { owner } else { crowded }
     })
   }
 }

@@ -10,64 +10,133 @@ import ./steps { Steps }
 import ./sweep { take_notes, with_answer }
 import ./world_set { WorldSet, each_bit, word_bits }
 
-pub simd fn doubts_whether(steps: Steps, survivors: WorldSet, holds: WorldSet) -> WorldSet? {
+// A long row is swept this many words at a time, side by side.
+const lanes = 8
+
+// Two sets of labels, as windows.
+type Notes { ones: List<u64>, others: List<u64> }
+
+fn Notes.new(steps: Steps) -> Notes {
+  Notes { ones: List.filled(window_count(steps), 0), others: List.filled(window_count(steps), 0) }
+}
+
+type Pair = (u64, u64)
+
+// These have the labels of worlds where a fact holds, and those where it doesn't.
+inline fn add_sides(a: Pair, b: Pair) -> Pair { (a.0 | b.0, a.1 | b.1) }
+
+// These have the labels that have been met at least once, and those met at least twice.
+inline fn add_counts(a: Pair, b: Pair) -> Pair { (a.0 | b.0, a.1 | b.1 | (a.0 & b.0)) }
+
+inline fn Notes.add(
+  edit self,
+  first: Size,
+  count: Size,
+  sum: fn(Pair, Pair) -> Pair,
+  more: fn(Int) -> Pair,
+) {
+  edit ones = @ones[first..first + count]
+  edit others = @others[first..first + count]
+  for at in 0..count {
+    (ones[at], others[at]) = sum((ones[at], others[at]), more(at))
+  }
+}
+
+inline fn Notes.merge(edit self, later: Notes, sum: fn(Pair, Pair) -> Pair) {
+  @add(0, later.ones.size, sum, at => (later.ones[at], later.others[at]))
+}
+
+// Returns a word for each 32 labels. `decide` is given the notes of both windows that have them.
+inline fn Notes.overlaid(self, decide: fn(Pair, Pair) -> u64) -> List<u32> {
+  List.filled_by(@ones.size, at => {
+    before: Pair = if at == 0 { (0, 0) } else { (@ones[at - 1], @others[at - 1]) }
+    u32.wrap(decide((@ones[at], @others[at]), (before.0 >> word_bits, before.1 >> word_bits)))
+  })
+}
+
+pub fn doubts_whether(steps: Steps, survivors: WorldSet, holds: WorldSet) -> WorldSet? {
   sides = take_notes(
     survivors,
     window_count(steps),
-    (u64(0), u64(0)),
-    (edit notes, start, end) => note_sides(edit notes, steps, survivors, holds, start, end),
-    (a, b) => (a.0 | b.0, a.1 | b.1),
+    (start, end) => note_sides(
+      steps,
+      survivors.places[start..end],
+      survivors.words[start..end],
+      holds.words[start..end],
+    ),
+    (edit notes, later) => notes.merge(later, add_sides),
   )
 
-  select(steps, survivors, overlaid(sides, (a, b) => (a.0 | b.0) & (a.1 | b.1)))
+  select(steps, survivors, sides.overlaid((a, b) => (a.0 | b.0) & (a.1 | b.1)))
 }
 
-simd fn note_sides(
-  edit notes: [(u64, u64)],
-  steps: Steps,
-  survivors: WorldSet,
-  holds: WorldSet,
-  start: Size,
-  end: Size,
-) {
-  (words, truths) = (survivors.words[start..end], holds.words[start..end])
-  each_word(steps, survivors.places[start..end], (at, slide) => {
-    edit note = notes[slide.window()]
-    note.0 |= slide.to_labels(truths[at])
-    note.1 |= slide.to_labels(words[at] & ~truths[at])
+simd fn note_sides(steps: Steps, places: [u32], words: [u32], holds: [u32]) -> Notes {
+  require words.size == places.size, holds.size == places.size
+
+  var notes = Notes.new(steps)
+  if has_few_slides(steps, places.size) {
+    for label, both in gather_sides(steps, places, words, holds) {
+      slide = Slide { label, is_level: steps.pace is :level }
+      sides = (slide.to_labels(u32.wrap(both)), slide.to_labels(u32(both >> word_bits)))
+      notes.add(slide.window(), 1, add_sides, _ => sides)
+    }
+
+    return notes
+  }
+
+  each_run(steps, places, (start, count, slide) => {
+    (alive, truths) = (words[start..start + count], holds[start..start + count])
+    notes.add(slide.window(), count, add_sides, at => {
+      (slide.to_labels(truths[at]), slide.to_labels(alive[at] & ~truths[at]))
+    })
   })
+
+  notes
 }
 
-pub simd fn doubts_world(steps: Steps, survivors: WorldSet) -> WorldSet? {
+// Whether each row is one word, and so many start with the same label that they should slide as
+// one.
+fn has_few_slides(steps: Steps, word_count: Size) -> Bool {
+  steps.grid.shift == 0 and 8 * steps.limit <= word_count
+}
+
+// Merges the words that start with each label. The low half has the bits where the fact holds.
+simd fn gather_sides(steps: Steps, places: [u32], words: [u32], holds: [u32]) -> List<u64> {
+  require words.size == places.size, holds.size == places.size
+
+  firsts = steps.firsts[..]
+  var sides = List.filled(steps.limit, u64(0))
+  for at, place in places {
+    sides[firsts[place]] |= u64(holds[at]) | (u64(words[at] & ~holds[at]) << word_bits)
+  }
+
+  sides
+}
+
+pub fn doubts_world(steps: Steps, survivors: WorldSet) -> WorldSet? {
   counts = take_notes(
     survivors,
     window_count(steps),
-    (u64(0), u64(0)),
-    (edit notes, start, end) => note_counts(edit notes, steps, survivors, start, end),
-    add_counts,
+    (start, end) => note_counts(steps, survivors.places[start..end], survivors.words[start..end]),
+    (edit notes, later) => notes.merge(later, add_counts),
   )
 
-  select(steps, survivors, overlaid(counts, (a, b) => add_counts(a, b).1))
+  select(steps, survivors, counts.overlaid((a, b) => add_counts(a, b).1))
 }
 
-// A count has the labels that have been met at least once, and those met at least twice.
-inline fn add_counts(a: (u64, u64), b: (u64, u64)) -> (u64, u64) {
-  (a.0 | b.0, a.1 | b.1 | (a.0 & b.0))
-}
+simd fn note_counts(steps: Steps, places: [u32], words: [u32]) -> Notes {
+  require words.size == places.size
 
-simd fn note_counts(
-  edit notes: [(u64, u64)],
-  steps: Steps,
-  survivors: WorldSet,
-  start: Size,
-  end: Size,
-) {
-  words = survivors.words[start..end]
-  each_word(steps, survivors.places[start..end], (at, slide) => {
-    repeats = if slide.is_level { u32(words[at].count_ones() > 1) } else { 0 }
-    edit note = notes[slide.window()]
-    note = add_counts(note, (slide.to_labels(words[at]), slide.to_labels(repeats)))
+  var notes = Notes.new(steps)
+  each_run(steps, places, (start, count, slide) => {
+    alive = words[start..start + count]
+    notes.add(slide.window(), count, add_counts, at => {
+      repeats = if slide.is_level { u32(alive[at].count_ones() > 1) } else { 0 }
+      (slide.to_labels(alive[at]), slide.to_labels(repeats))
+    })
   })
+
+  notes
 }
 
 // What's already known of a window's labels: some are mixed, and some have `answer` as their note.
@@ -98,18 +167,11 @@ pub simd fn doubts_which(steps: Steps, survivors: WorldSet, subject: Steps) -> W
     settled.agreeing |= open
   })
 
-  select(steps, survivors, overlaid(windows.map(each => (each.mixed, u64(0))), (a, b) => a.0 | b.0))
+  doubted = Notes { ..Notes.new(steps), ones: windows.map(settled => settled.mixed) }
+  select(steps, survivors, doubted.overlaid((a, b) => a.0 | b.0))
 }
 
 fn window_count(steps: Steps) -> Size { steps.limit / word_bits + 2 }
-
-// Returns a word for each 32 labels. `decide` is given the notes of both windows that have them.
-inline fn overlaid(notes: [(u64, u64)], decide: fn((u64, u64), (u64, u64)) -> u64) -> List<u32> {
-  List.filled_by(notes.size, at => {
-    before = if at == 0 { (u64(0), u64(0)) } else { notes[at - 1] }
-    u32.wrap(decide(notes[at], (before.0 >> word_bits, before.1 >> word_bits)))
-  })
-}
 
 // Returns the survivors whose labels are in the bit vector, or none if that's empty.
 fn select(steps: Steps, survivors: WorldSet, chosen: [u32]) -> WorldSet? {
@@ -117,16 +179,34 @@ fn select(steps: Steps, survivors: WorldSet, chosen: [u32]) -> WorldSet? {
 
   windows =
     List.filled_by(chosen.size - 1, at => u64(chosen[at]) | (u64(chosen[at + 1]) << word_bits))
+  if has_few_slides(steps, survivors.words.size) {
+    masks = List.filled_by(steps.limit, label => {
+      Slide { label, is_level: steps.pace is :level }.to_worlds(windows[label / word_bits])
+    })
+
+    return survivors.filter_chunks((places, words, edit kept) => {
+      mask_words(steps.firsts, masks, places, words, edit kept)
+    })
+  }
+
   survivors.filter_chunks((places, words, edit kept) => {
     select_words(steps, windows, places, words, edit kept)
   })
 }
 
+simd fn mask_words(firsts: [u32], masks: [u32], places: [u32], words: [u32], edit kept: [u32]) {
+  require words.size == places.size, kept.size == places.size
+
+  for at, place in places { kept[at] = words[at] & masks[firsts[place]] }
+}
+
 simd fn select_words(steps: Steps, windows: [u64], places: [u32], words: [u32], edit kept: [u32]) {
   require words.size == places.size, kept.size == places.size
 
-  each_word(steps, places, (at, slide) => {
-    kept[at] = words[at] & slide.to_worlds(windows[slide.window()])
+  each_run(steps, places, (start, count, slide) => {
+    (alive, chosen) = (words[start..start + count], windows[slide.window()..slide.window() + count])
+    edit run = kept[start..start + count]
+    for at in 0..count { run[at] = alive[at] & slide.to_worlds(chosen[at]) }
   })
 }
 
@@ -144,6 +224,30 @@ inline fn Slide.to_labels(self, word: u32) -> u64 {
 inline fn Slide.to_worlds(self, window: u64) -> u32 {
   slid = u32.wrap(window >> @shift())
   if @is_level { (slid & 1) * u32.max_value() } else { slid }
+}
+
+// Gives a position, a count of words from there whose windows follow on, and the first one's slide.
+inline fn each_run(steps: Steps, places: [u32], visit: fn(Size, Size, Slide)) {
+  (grid, firsts) = (steps.grid, steps.firsts[..])
+  if steps.pace is :level or (1 << grid.shift) < lanes {
+    each_word(steps, places, (at, slide) => visit(at, 1, slide))
+    return
+  }
+
+  var at: Size = 0
+  while at < places.size {
+    (place, row) = (places[at], grid.row_of(places[at]))
+    slide = Slide { label: firsts[row] + grid.offset_of(place), is_level: false }
+    if places.get(at + lanes - 1) is some(last)
+        and last - place == lanes - 1
+        and grid.row_of(last) == row {
+      visit(at, lanes, slide)
+      at += lanes
+    } else {
+      visit(at, 1, slide)
+      at += 1
+    }
+  }
 }
 
 // Each case has a loop of its own, so that it's only tested once.

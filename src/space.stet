@@ -20,7 +20,7 @@ pub type SetupError = too_many_worlds | too_few_cards
 // before it have taken cards from the same deck, which its digit skips.
 type Variable { deck: Deck, radix: u32, stride: u32 = 1, dealt_before: Size = 0 }
 
-// Reads code / stride % radix with two multiplications, where dividing would take much longer.
+// Reads code / stride % radix by multiplying, where dividing would take much longer.
 pub type Digit { reciprocal: u64, pub readonly radix: u32 }
 
 fn Digit.new(stride: u32, radix: u32) -> Digit {
@@ -30,7 +30,7 @@ fn Digit.new(stride: u32, radix: u32) -> Digit {
 
 // The first product keeps just the fraction of code / (stride * radix). Both of those are below
 // 2^32, so its error is too small to reach the next code's.
-pub inline fn Digit.of(self, code: u32) -> u64 { (@reciprocal *% u64(code)).mul_high(@radix) }
+pub inline fn Digit.of(self, code: u32) -> u32 { u32((@reciprocal *% u64(code)).mul_high(@radix)) }
 
 // Says that the variables in first..end can't use a card more often than the deck has it.
 type Stock { first: Size, end: Size, copies: List<Int> }
@@ -149,7 +149,7 @@ pub fn Space.codes_in(self, start: Size, end: Size) -> List<u32> {
     digits = @variables[stock.first..stock.end].map(variable => variable.digit())
     codes.retain(code => {
       hand.clear()
-      for digit in digits { hand.push(u32(digit.of(code))) }
+      for digit in digits { hand.push(digit.of(code)) }
       hand.all(card => hand.count(other => other == card) <= stock.copies[card])
     })
   }
@@ -159,28 +159,52 @@ pub fn Space.codes_in(self, start: Size, end: Size) -> List<u32> {
 
 // Returns one variable's value under each of the codes.
 pub simd fn Space.values(self, index: Size, codes: [u32]) -> List<Int> {
-  variable = @variables[index]
-  var values = variable.digits_of(codes)
-
-  // A dealt card's digit is its position among the cards that were left. Putting the earlier cards
-  // back, the latest first, turns that into its position in the whole deck.
-  for earlier in reverse @variables[index - variable.dealt_before..index] {
-    for at, digit in earlier.digits_of(codes) { values[at] += Int(values[at] >= digit) }
+  stride = @variables[index].stride
+  [first, .., last] = codes else return @decode(index, codes)
+  if last < first or 8 * Int((last - first) / stride + 1) > codes.size {
+    return @decode(index, codes)
   }
 
-  match variable.deck {
-    :run(low, _) => for edit value in values { value += low }
-    :listed(cards) => for edit value in values { value = cards[value] }
+  // The value only changes at a multiple of the stride, so decode one code from each run.
+  var starts = List<Int>(), low = u32(0)
+  for at, code in codes {
+    if at == 0 or code < low or code - low >= stride {
+      starts.push(at)
+      low = code - code % stride
+    }
+  }
+
+  var values = List<Int>()
+  values.reserve_exact(codes.size)
+  for run, value in @decode(index, starts.map(at => codes[at])) {
+    values.grow_to(starts.get(run + 1) else codes.size, value)
   }
 
   values
 }
 
+simd fn Space.decode(self, index: Size, codes: [u32]) -> List<Int> {
+  variable = @variables[index]
+  var positions = variable.digits_of(codes)
+
+  // A dealt card's digit is its position among the cards that were left. Putting the earlier cards
+  // back, the latest first, turns that into its position in the whole deck.
+  for earlier in reverse @variables[index - variable.dealt_before..index] {
+    digit = earlier.digit()
+    for at, edit position in positions { position += u32(position >= digit.of(codes[at])) }
+  }
+
+  match variable.deck {
+    :run(low, _) => positions.map(position => low + position)
+    :listed(cards) => positions.map(position => cards[position])
+  }
+}
+
 fn Variable.digit(self) -> Digit { Digit.new(@stride, @radix) }
 
-fn Variable.digits_of(self, codes: [u32]) -> List<Int> {
+inline fn Variable.digits_of(self, codes: [u32]) -> List<u32> {
   digit = @digit()
-  codes.map(code => Int(digit.of(code)))
+  codes.map(code => digit.of(code))
 }
 
 fn Deck.size(self) -> Size {

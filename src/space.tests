@@ -69,6 +69,6 @@ test "multiplying finds the same digit as dividing" (code: u32, stride: u32, rad
   step = max(stride, 1)
   base = radix.clamp(1, u32.max_value() / step)
   for near in [code, code - code % step, max(code - code % step, 1) - 1, u32.max_value()] {
-    expect Digit.new(step, base).of(near) == u64(near / step % base)
+    expect Digit.new(step, base).of(near) == near / step % base
   }
 }

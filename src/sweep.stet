@@ -8,7 +8,7 @@ import ./world_set { WorldSet, each_bit, filter_word, word_bits }
 
 // A core's share of the first pass should be worth starting it, and worth a table of its own.
 const min_part_words = 8192
-const notes_per_word = 32
+const notes_per_word = 128
 const max_parts = 4
 
 // Testing every bit of a word is quicker than finding this many that are set.
@@ -17,87 +17,108 @@ const dense_bits = 12
 // About this many labels' notes can be cleared in the time that it takes to hash one world's.
 const labels_per_hash = 512
 
-// A note of two bits, which says that its group is mixed when both are set.
-pub const both_sides: u8 = 3
+// A note with a bit for each side that its group hasn't shown yet, so it's mixed once they're
+// clear. A table that started as zeros would be slower, since a new page is faulted in twice if
+// it's read before it's written.
+pub const no_sides: u8 = 3
+pub const both_sides: u8 = 0
 
-pub inline fn side_of(holds: u32, bit: Int) -> u8 { u8(1 + ((holds >> bit) & 1)) }
+pub inline fn with_side(note: u8, holds: u32, bit: Int) -> u8 {
+  note & u8(1 + ((holds >> bit) & 1))
+}
 
-// For a note that counts its group's worlds: 0, 1 and then `both_sides`.
-pub inline fn one_more(note: u8) -> u8 { 2 * (note & 1) + 1 }
-
-// Returns a table of notes. `note` adds those of a range of the survivors' words, and `merge` joins
-// two notes that were made from different ranges.
-pub inline fn take_notes<T: Plain>(
+// Returns a table of about `size` notes. `note` makes one from a range of the survivors' words, and
+// `merge` adds one that was made from another range.
+pub inline fn take_notes<T: Owned>(
   survivors: WorldSet,
   size: Size,
-  blank: T,
-  note: pure fn(edit [T], Size, Size),
-  merge: pure fn(T, T) -> T,
-) -> List<T> {
+  note: pure fn(Size, Size) -> T,
+  merge: fn(edit T, T),
+) -> T {
   word_count = survivors.words.size
   parts = (word_count / max(min_part_words, size / notes_per_word)).clamp(1, max_parts)
   var tables = parallel.filled_by(parts, part => {
-    var notes = List.filled(size, blank)
-    note(edit notes, word_count * part / parts, word_count * (part + 1) / parts)
-    notes
+    note(word_count * part / parts, word_count * (part + 1) / parts)
   })
 
   var merged = tables.remove(0)
-  for other in tables {
-    for at, edit ours in merged { ours = merge(ours, other[at]) }
-  }
-
+  for other in tables { merge(edit merged, other) }
   merged
 }
 
-pub fn doubts_whether(labels: Labels, survivors: WorldSet, holds: WorldSet) -> WorldSet {
-  notes = take_notes(
+// Returns a note for each label. `note` is given the table, a word's position and its labels.
+inline fn note_labels<T: Plain>(
+  labels: Labels,
+  survivors: WorldSet,
+  blank: T,
+  note: pure fn(edit [T], Size, WordLabels),
+  merge: fn(T, T) -> T,
+) -> List<T> {
+  take_notes(
     survivors,
     labels.limit,
-    u8(0),
-    (edit sides, start, end) => {
-      var own: WordLabels = [0; word_bits]
+    (start, end) => {
+      var notes = List.filled(labels.limit, blank), own: WordLabels = [0; word_bits]
       for at in start..end {
+        if survivors.words[at] == 0 { continue }
         labels.fill(survivors.places[at], edit own)
-        truths = holds.words[at]
-        each_bit(survivors.words[at], bit => { sides[own[bit]] |= side_of(truths, bit) })
+        note(edit notes, at, own)
       }
+
+      notes
     },
-    (a, b) => a | b,
+    (edit notes, later) => {
+      for at, edit ours in notes { ours = merge(ours, later[at]) }
+    },
+  )
+}
+
+pub simd fn doubts_whether(labels: Labels, survivors: WorldSet, holds: WorldSet) -> WorldSet {
+  notes = note_labels(
+    labels,
+    survivors,
+    no_sides,
+    (edit sides, at, own) => {
+      truths = holds.words[at]
+      each_bit(survivors.words[at], bit => {
+        sides[own[bit]] = with_side(sides[own[bit]], truths, bit)
+      })
+    },
+    (a, b) => a & b,
   )
 
   select(labels, survivors, label => notes[label] == both_sides)
 }
 
-pub fn doubts_world(labels: Labels, survivors: WorldSet) -> WorldSet {
-  notes = take_notes(
+// Each world clears another bit of its group's note.
+pub simd fn doubts_world(labels: Labels, survivors: WorldSet) -> WorldSet {
+  notes = note_labels(
+    labels,
     survivors,
-    labels.limit,
-    u8(0),
-    (edit counts, start, end) => {
-      var own: WordLabels = [0; word_bits]
-      for at in start..end {
-        labels.fill(survivors.places[at], edit own)
-        each_bit(survivors.words[at], bit => { counts[own[bit]] = one_more(counts[own[bit]]) })
-      }
+    no_sides,
+    (edit counts, at, own) => {
+      each_bit(survivors.words[at], bit => { counts[own[bit]] >>= 1 })
     },
-    (a, b) => a | b | (2 * (a & b & 1)),
+    (a, b) => if a | b == no_sides { a & b } else { both_sides },
   )
 
   select(labels, survivors, label => notes[label] == both_sides)
 }
 
-pub fn doubts_which(labels: Labels, survivors: WorldSet, subject: Labels) -> WorldSet {
-  notes = take_notes(survivors, labels.limit, unseen, (edit found, start, end) => {
-    var own: WordLabels = [0; word_bits], answers: WordLabels = [0; word_bits]
-    for at in start..end {
-      labels.fill(survivors.places[at], edit own)
+pub simd fn doubts_which(labels: Labels, survivors: WorldSet, subject: Labels) -> WorldSet {
+  notes = note_labels(
+    labels,
+    survivors,
+    unseen,
+    (edit found, at, own) => {
+      var answers: WordLabels = [0; word_bits]
       subject.fill(survivors.places[at], edit answers)
       each_bit(survivors.words[at], bit => {
         found[own[bit]] = with_answer(found[own[bit]], answers[bit])
       })
-    }
-  }, merge_answers)
+    },
+    (a, b) => if b == unseen { a } else { with_answer(a, b) },
+  )
 
   select(labels, survivors, label => notes[label] == mixed)
 }
@@ -125,10 +146,6 @@ pub inline fn with_answer(note: u32, answer: u32) -> u32 {
   if (note == unseen) | (note == answer) { answer } else { mixed }
 }
 
-pub inline fn merge_answers(one: u32, other: u32) -> u32 {
-  if other == unseen { one } else { with_answer(one, other) }
-}
-
 // Returns the survivors whose labels pass the test.
 pub inline fn select(
   labels: Labels,
@@ -138,6 +155,7 @@ pub inline fn select(
   survivors.filter_chunks((places, words, edit kept) => {
     var own: WordLabels = [0; word_bits]
     for at, word in words {
+      if word == 0 { continue }
       labels.fill(places[at], edit own)
       tested_bits = if word.count_ones() < dense_bits { word } else { u32.max_value() }
       kept[at] = word & filter_word(tested_bits, 0, bit => passes(own[bit]))

@@ -95,29 +95,17 @@ pub fn WorldSet.without(self, other: WorldSet) -> WorldSet {
 }
 
 // Returns the worlds that are also in a set that this one was compacted from.
-pub fn WorldSet.shared_with(self, earlier: WorldSet) -> WorldSet {
+pub simd fn WorldSet.shared_with(self, earlier: WorldSet) -> WorldSet {
   if earlier.words.size == @words.size { return @masked(earlier.words) }
 
-  var finder = PlaceFinder.new(earlier)
-  words = List.filled_by(@words.size, at => @words[at] & earlier.words[finder.find(@places[at])])
-  WorldSet { places: @places, words }
-}
-
-// Finds where a set keeps the words of some of its places, which are asked for in rising order.
-pub type PlaceFinder { places: [u32], at: Size = 0, skipped: Int = 0 }
-
-pub fn PlaceFinder.new(set: WorldSet) -> PlaceFinder { PlaceFinder { places: set.places.value } }
-
-pub inline fn PlaceFinder.find(edit self, place: u32) -> Size {
-  guess = place - @skipped
-  if guess < @places.size and @places[guess] == place {
-    @at = guess
-  } else {
-    @at = seek(@places, @at, place)
-    @skipped = place - @at
-  }
-
-  @at
+  // A word's position is its place less the places that were skipped, which seldom changes.
+  (places, words) = (earlier.places[..], earlier.words[..])
+  var at: Size = 0, skipped = 0
+  @masked(@places.map(place => {
+    if places.get(place - skipped) != place { skipped = place - seek(places, at, place) }
+    at = place - skipped
+    words[at]
+  }))
 }
 
 // Returns the first position from `start` on whose place is at least this one. It's quick if that's
@@ -210,6 +198,19 @@ pub inline fn WorldSet.first_where(self, passes: pure fn(Int) -> Bool) -> Int? {
 }
 
 pub fn WorldSet.first(self) -> Int? { @first_where(_ => true) }
+
+pub fn WorldSet.last(self) -> Int? {
+  claim if result is some(world) {
+    any slot: Int { @is_set(slot) and @world_in(slot) == world }
+  }
+
+  at = try @words.find_last_where(word => word != 0)
+  for slot in reverse 32 * at..32 * at + 32 {
+    if @is_set(slot) { return @world_in(slot) }
+  }
+
+  none
+}
 
 // Gives the place of each world's word, and its bit in that word.
 pub inline fn WorldSet.each_bit(self, visit: fn(u32, Int)) {
