@@ -1,11 +1,12 @@
 // The groups of worlds that look the same in a view, and the sweeps that find who is in doubt.
+import ./extent { Extent }
 import ./labels { Labels, WordLabels }
 import ./probe
 import ./sieve
 import ./sliding
+import ./steps { Steps }
 import ./sweep
 import ./world_set { WorldSet, each_bit, word_bits }
-import ./steps { Steps }
 
 pub type Groups =
   | separate  // Every world is in a group of its own.
@@ -20,66 +21,64 @@ pub fn Groups.look_same(self, one: Int, other: Int) -> Bool {
 
 pub fn Groups.strides(self) -> read Steps? {
   :labeled(Labels { source: :stepped(steps), .. }) = self else return none
-  if steps.pace is :strided(_) { steps } else { none }
+  if steps.pace is :strided(_) { steps.value } else { none }
 }
-
-// Each of the three sweeps may return none in place of an empty set.
 
 // Returns the survivors whose group has some that are in `holds`, and some that aren't. `holds` has
 // to be cut down from the survivors.
-pub fn Groups.doubts_whether(self, survivors: WorldSet, holds: WorldSet) -> WorldSet? {
-  :labeled(labels) = self else return none
-  if sweep.are_few(labels, survivors) {
-    return sweep.doubts_of_few(labels, survivors, slot => u32(holds.is_set(slot)))
-  }
-
-  match labels.source {
-    :stepped(steps) if steps.pace is :strided(_) => {
+pub fn Groups.doubts_whether(self, survivors: WorldSet, holds: WorldSet) -> Extent {
+  :labeled(labels) = self else return :nowhere
+  doubted = match labels.source {
+    _ if sweep.are_few(labels, survivors) => {
+      sweep.doubts_of_few(labels, survivors, slot => u32(holds.is_set(slot)))
+    }
+    :stepped(steps) if steps.can_slide() => return sliding.doubts_whether(steps, survivors, holds)
+    :stepped(steps) => {
       // Every group that's in doubt has a world on the smaller side.
       (count, holding) = (survivors.count(), holds.count())
       most = probe.max_lookups(steps, count)
       if holding <= most { return probe.doubts_whether(steps, survivors, holds) }
-      if count - holding > most { return sieve.doubts_whether(steps, survivors, holds) }
-      probe.doubts_whether(steps, survivors, survivors.without(holds))
+      if count - holding <= most {
+        return probe.doubts_whether(steps, survivors, survivors.without(holds))
+      }
+
+      sieve.doubts_whether(steps, survivors, holds)
     }
-    :stepped(steps) => sliding.doubts_whether(steps, survivors, holds)
     else => sweep.doubts_whether(labels, survivors, holds)
   }
+
+  Extent.of(doubted, survivors)
 }
 
 // Returns the survivors whose group has more than one.
-pub fn Groups.doubts_world(self, survivors: WorldSet) -> WorldSet? {
-  :labeled(labels) = self else return none
-  if sweep.are_few(labels, survivors) {
-    return sweep.doubts_of_few(labels, survivors, slot => u32(slot))
-  }
-
-  match labels.source {
-    :stepped(steps) if steps.pace is :strided(_) => sieve.doubts_world(steps, survivors)
-    :stepped(steps) => sliding.doubts_world(steps, survivors)
+pub fn Groups.doubts_world(self, survivors: WorldSet) -> Extent {
+  :labeled(labels) = self else return :nowhere
+  doubted = match labels.source {
+    _ if sweep.are_few(labels, survivors) =>
+      sweep.doubts_of_few(labels, survivors, slot => u32(slot))
+    :stepped(steps) if steps.can_slide() => return sliding.doubts_world(steps, survivors)
+    :stepped(steps) => sieve.doubts_world(steps, survivors)
     else => sweep.doubts_world(labels, survivors)
   }
+
+  Extent.of(doubted, survivors)
 }
 
 // Returns the survivors whose group has some from different groups of the subject.
-pub fn Groups.doubts_which(self, survivors: WorldSet, subject: Groups) -> WorldSet? {
-  :labeled(labels) = self else return none
+pub fn Groups.doubts_which(self, survivors: WorldSet, subject: Groups) -> Extent {
+  :labeled(labels) = self else return :nowhere
   :labeled(answers) = subject else return @doubts_world(survivors)
-  if sweep.are_few(labels, survivors) {
-    return sweep.doubts_of_few(
-      labels,
-      survivors,
-      slot => answers.label_of(survivors.world_in(slot)),
-    )
-  }
-
-  match (labels.source, answers.source) {
-    (:stepped(steps), :stepped(level))
-        if steps.pace is not :strided(_) and level.pace is :level => {
-      sliding.doubts_which(steps, survivors, level)
+  doubted = match (labels.source, answers.source) {
+    _ if sweep.are_few(labels, survivors) => {
+      sweep.doubts_of_few(labels, survivors, slot => answers.label_of(survivors.world_in(slot)))
+    }
+    (:stepped(steps), :stepped(level)) if steps.can_slide() and level.pace is :level => {
+      return sliding.doubts_which(steps, survivors, level)
     }
     else => sweep.doubts_which(labels, survivors, answers)
   }
+
+  Extent.of(doubted, survivors)
 }
 
 // Returns the survivors that look the same as this one.

@@ -30,10 +30,9 @@ test "the sweeps agree with comparing every pair of worlds" (samples: List<Sampl
   view = groups_by([samples.map(sample => Int(sample.seen))])
   secret = groups_by([samples.map(sample => Int(sample.secret))])
   positive = survivors.filter(world => samples[world].secret > 0)
-  nowhere = all.without(all)
-  knows_positive = positive.without(view.doubts_whether(survivors, positive) else nowhere)
-  knows_secret = survivors.without(view.doubts_which(survivors, secret) else nowhere)
-  knows_world = survivors.without(view.doubts_world(survivors) else nowhere)
+  knows_positive = positive.without(worlds_in(view.doubts_whether(survivors, positive), survivors))
+  knows_secret = survivors.without(worlds_in(view.doubts_which(survivors, secret), survivors))
+  knows_world = survivors.without(worlds_in(view.doubts_world(survivors), survivors))
   for world, real in samples {
     alike = samples.filter(other => other.is_alive and other.seen == real.seen)
     expect knows_positive.has(world) == (real.is_alive and alike.all(other => other.secret > 0))
@@ -77,7 +76,12 @@ fn plain_doubts(model: Model, survivors: WorldSet, secret: fn(Int) -> List<Int>)
   groups.filter(group => Set.of(group.map(world => secret(world))).size > 1).flatten().sorted()
 }
 
-fn listed(doubts: WorldSet?) -> List<Int> { doubts.map(worlds => worlds.list()) else [] }
+fn worlds_in(extent: Extent, take survivors: WorldSet) -> WorldSet {
+  extent.narrow(edit survivors, true)
+  survivors
+}
+
+fn listed(survivors: WorldSet, doubts: Extent) -> List<Int> { worlds_in(doubts, survivors).list() }
 
 test "sweeps along rows agree with gathering each group" (seed: u64) {
   views = "A sees {sim.one_of(stepped_views)}\nB sees {sim.one_of(stepped_views)}"
@@ -92,16 +96,16 @@ test "sweeps along rows agree with gathering each group" (seed: u64) {
   groups = model.groups_of(0)
   crowded = plain_doubts(model, survivors, world => [world])
   divided = plain_doubts(model, survivors, world => [Int(holds.has(world))])
-  expect listed(groups.doubts_world(survivors)) == crowded
-  expect listed(groups.doubts_whether(survivors, holds)) == divided
-  expect listed(groups.doubts_which(survivors, model.groups_of(1)))
+  expect listed(survivors, groups.doubts_world(survivors)) == crowded
+  expect listed(survivors, groups.doubts_whether(survivors, holds)) == divided
+  expect listed(survivors, groups.doubts_which(survivors, model.groups_of(1)))
     == plain_doubts(model, survivors, world => seen_by(model, 1, world))
 
   if groups.strides() is some(steps) {
     size = sim.one_of([1, 7, 100])
     expect sieve.doubts_world(steps, survivors, size).list() == crowded
     expect sieve.doubts_whether(steps, survivors, holds, size).list() == divided
-    expect listed(probe.doubts_whether(steps, survivors, holds)) == divided
+    expect listed(survivors, probe.doubts_whether(steps, survivors, holds)) == divided
 
     rest = sieve.doubts_world(steps, survivors).without(holds)
     expect probe.doubts_world(steps, rest, holds.list()).list()
@@ -117,7 +121,8 @@ test "a few survivors with many labels are swept by hashing" {
   pairs = groups_by([List.filled_by(10_000, world => world / 2)])
   thirds = groups_by([List.filled_by(10_000, world => world / 3)])
   survivors = WorldSet.full(10_000).filter(world => [0, 1, 2, 3, 9000].has(world)).compacted()
-  expect listed(pairs.doubts_world(survivors)) == [0, 1, 2, 3]
-  expect listed(pairs.doubts_which(survivors, thirds)) == [2, 3]
-  expect listed(pairs.doubts_whether(survivors, survivors.filter(world => world > 0))) == [0, 1]
+  expect listed(survivors, pairs.doubts_world(survivors)) == [0, 1, 2, 3]
+  expect listed(survivors, pairs.doubts_which(survivors, thirds)) == [2, 3]
+  expect listed(survivors, pairs.doubts_whether(survivors, survivors.filter(world => world > 0)))
+    == [0, 1]
 }

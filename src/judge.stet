@@ -1,5 +1,6 @@
 // Works out in which worlds a statement could be made, and so which survive it.
 import ./agenda { Agenda, Item, Literal }
+import ./extent { Extent, Subset }
 import ./model { Model }
 import ./probe
 import ./puzzle { Fact, Round }
@@ -21,12 +22,20 @@ pub type Judge {
 // The survivors in which an item is true.
 type Finding =
   | pending
-  | nowhere
-  | everywhere
-  | only(Frozen<WorldSet>)
+  | settled(Extent)
+  | expanded(Extent, worlds: Frozen<WorldSet>)  // A sweep has needed a selection's worlds.
   // Only these survivors were in doubt at an earlier moment. So were the `lost` worlds, which are
   // listed if they're few.
   | outdated(within: Frozen<WorldSet>, lost: List<Int>?)
+
+// Returns the form that's quickest to read.
+fn Finding.extent(self) -> Extent {
+  match self {
+    :settled(extent) => extent
+    :expanded(_, worlds) => :only(:stored(worlds))
+    :pending | :outdated(_, _) => panic("the item hasn't been settled")
+  }
+}
 
 pub fn Judge.new(model: Frozen<Model>, take survivors: Frozen<WorldSet>) -> Judge {
   Judge { model, count: survivors.count(), survivors, agenda: Frozen.of(Agenda.new()) }
@@ -34,10 +43,12 @@ pub fn Judge.new(model: Frozen<Model>, take survivors: Frozen<WorldSet>) -> Judg
 
 // Returns the judge of the next moment, when just these of the survivors are left.
 pub fn Judge.next(self, take left: WorldSet) -> Judge {
-  losses = List.filled_by(@findings.size, item => @doubts_lost(item, left))
+  var findings = List.filled_by(@findings.size, item => @handed_on(item, left))
   survivors = Frozen.of(left.compacted())
-  var findings = List<Finding>()
-  for item, lost in take losses { findings.push(@handed_on(item, survivors, lost)) }
+  for edit finding in findings {
+    if edit finding is :outdated(within, _) { within = Frozen.of(survivors.shared_with(within)) }
+  }
+
   Judge {
     model: @model,
     count: survivors.count(),
@@ -56,32 +67,19 @@ pub fn Judge.advance(edit self, take left: WorldSet) {
 
 // Ruling worlds out never makes anyone less sure of a value. So a doubt that's gone stays gone, and
 // one that's slow to sweep for only has to be looked at again where worlds were lost.
-fn Judge.handed_on(
-  self,
-  item: Size,
-  survivors: Frozen<WorldSet>,
-  take lost: List<Int>?,
-) -> Finding {
-  match @findings[item] {
-    :pending => :pending
-    :nowhere => if @agenda.is_lasting(item) { :nowhere } else { :pending }
-    _ if @strides_for(item) is none => :pending
-    :everywhere => :outdated(survivors, lost)
-    :only(worlds) | :outdated(worlds, _) =>
-      :outdated(Frozen.of(survivors.shared_with(worlds)), lost)
-  }
-}
-
-fn Judge.doubts_lost(self, item: Size, left: WorldSet) -> List<Int>? {
-  (doubted, earlier) = match @findings[item] {
-    :pending | :nowhere | :outdated(_, none) => return none
-    :everywhere => (@survivors, List<Int>())
-    :only(worlds) => (worlds, List<Int>())
-    :outdated(worlds, some(lost)) => (worlds, lost)
+fn Judge.handed_on(self, item: Size, left: WorldSet) -> Finding {
+  (doubted, lost) = match @findings[item] {
+    :settled(:nowhere) if @agenda.is_lasting(item) => return :settled(:nowhere)
+    :settled(:everywhere) => (@survivors, some(List<Int>()))
+    :settled(:only(:stored(worlds))) => (worlds, some(List<Int>()))
+    :outdated(worlds, gone) => (worlds, copy gone)
+    else => return :pending
   }
 
-  most = probe.max_lookups(try @strides_for(item), left.count())
-  earlier + try doubted.few_outside(left, most - earlier.size)
+  steps = @strides_for(item) else return :pending
+  earlier = lost else return :outdated(doubted, none)
+  most = probe.max_lookups(steps, left.count()) - earlier.size
+  :outdated(doubted, doubted.few_outside(left, most).map(newly => earlier + newly))
 }
 
 // Returns the labels of an item that asks whether a world is alone in its group, if they're
@@ -92,10 +90,14 @@ fn Judge.strides_for(self, item: Size) -> read Steps? {
   @model.groups_of(character).strides()
 }
 
-// Frees the findings that would be quick to work out again.
+// Frees the findings that are whole sets of worlds, apart from those that can be handed on.
 pub fn Judge.lighten(edit self) {
   for item in 0..@findings.size {
-    if @findings[item] is :only(_) and @strides_for(item) is none { @findings[item] = :pending }
+    @findings[item] = match @findings[item] {
+      :expanded(extent, _) => :settled(extent)
+      :settled(:only(:stored(_))) if @strides_for(item) is none => :pending
+      else => continue
+    }
   }
 }
 
@@ -147,10 +149,7 @@ pub fn Judge.where_all(edit self, literals: [Literal]) -> WorldSet {
 
   var left = copy @survivors.value
   for literal in literals {
-    match @findings[literal.item] {
-      :only(worlds) => left.narrow(worlds, literal.is_true)
-      finding => if (finding is :everywhere) != literal.is_true { left.clear() }
-    }
+    @findings[literal.item].extent().narrow(edit left, literal.is_true)
   }
 
   left
@@ -162,13 +161,12 @@ pub fn Judge.tally_each(edit self, rounds: [List<Literal>]) -> List<Tally?> {
   for literal in rounds.flatten() { @settle(literal.item) }
 
   // Many rounds turn out to say the same thing.
-  var numbers = Map<List<Literal>, Size>()
+  var numbers = Map<List<Cut>, Size>(), sources = Map<Size, (Size, Subset)>()
   chosen = rounds.map(literals => {
-    @telling(literals).map(telling => copy numbers.get_or_insert(telling, numbers.size))
+    @cuts_for(literals, edit sources).map(cuts => copy numbers.get_or_insert(cuts, numbers.size))
   })
 
-  tallies =
-    tally.of_each(@survivors, numbers.keys().map(literals => literals.map(each => @cut(each))))
+  tallies = tally.of_each(@survivors, sources.map((_, source) => source.1), numbers.keys())
   chosen.map(number => if number is some(at) and 0 < tallies[at].count < @count {
     tallies[at]
   } else {
@@ -176,22 +174,25 @@ pub fn Judge.tally_each(edit self, rounds: [List<Literal>]) -> List<Tally?> {
   })
 }
 
-// Returns the literals that only some survivors meet, unless there are none, or one is never met.
-fn Judge.telling(self, literals: [Literal]) -> List<Literal>? {
-  var telling = List<Literal>()
+// Returns a cut for each literal that only some survivors meet, unless there are none, or one is
+// never met. `sources` has the position and the subset of each item that's been cut by.
+fn Judge.cuts_for(
+  self,
+  literals: [Literal],
+  edit sources: Map<Size, (Size, Subset)>,
+) -> List<Cut>? {
+  var cuts = List<Cut>()
   for literal in literals {
-    match @findings[literal.item] {
-      :only(_) => telling.push(literal)
-      finding => if (finding is :everywhere) != literal.is_true { return none }
+    match @findings[literal.item].extent() {
+      :only(subset) => {
+        source = sources.get_or_insert(literal.item, (sources.size, subset)).0
+        cuts.push(Cut { source, is_in: literal.is_true })
+      }
+      extent => if (extent is :everywhere) != literal.is_true { return none }
     }
   }
 
-  if telling.is_empty() { none } else { telling }
-}
-
-fn Judge.cut(self, literal: Literal) -> Cut {
-  :only(worlds) = @findings[literal.item] else panic("the literal isn't telling")
-  Cut { worlds, is_in: literal.is_true }
+  if cuts.is_empty() { none } else { cuts }
 }
 
 // Returns the worlds of `among`, which are all survivors, in which the fact is true.
@@ -215,10 +216,7 @@ fn Judge.where_known(edit self, fact: Fact, among: WorldSet) -> WorldSet {
   var known = copy among
   for literal in @agenda.edit_value(agenda => agenda.add_fact(fact, [])) {
     @settle(literal.item)
-    match @findings[literal.item] {
-      :only(worlds) => known.narrow(among.shared_with(worlds), literal.is_true)
-      finding => if (finding is :everywhere) != literal.is_true { known.clear() }
-    }
+    @findings[literal.item].extent().narrow(edit known, literal.is_true)
   }
 
   known
@@ -227,23 +225,15 @@ fn Judge.where_known(edit self, fact: Fact, among: WorldSet) -> WorldSet {
 fn Judge.settle(edit self, item: Size) {
   @findings.grow_to(@agenda.items.size, :pending)
   agenda = copy @agenda
-  found = match @findings[item] {
-    :nowhere | :everywhere | :only(_) => return
+  @findings[item] = :settled(match @findings[item] {
+    :settled(_) | :expanded(_, _) => return
     :pending => @work_out(item, agenda.items[item])
     :outdated(within, lost) => @update(item, within, lost)
-  }
-
-  @findings[item] = match take found {
-    none => :nowhere
-    some(worlds) if worlds.is_empty() => :nowhere
-    some(worlds) if worlds.words == @survivors.words => :everywhere
-    some(worlds) => :only(Frozen.of(worlds))
-  }
+  })
 }
 
-// Returns the survivors in which the item is true, or none if there plainly aren't any.
-fn Judge.work_out(edit self, number: Size, item: Item) -> WorldSet? {
-  match item {
+fn Judge.work_out(edit self, number: Size, item: Item) -> Extent {
+  worlds = match item {
     :condition(formula, []) => {
       if not @truths.has(number) {
         @truths[number] = Frozen.of(@model.worlds.meeting(formula, @survivors))
@@ -257,23 +247,40 @@ fn Judge.work_out(edit self, number: Size, item: Item) -> WorldSet? {
     }
     :conjunction(literals) => @where_all(literals)
     :doubts_whether(character, inner) => {
-      @settle(inner)
-      :only(holds) = @findings[inner] else return none
-      @model.groups_of(character).doubts_whether(@survivors, holds)
+      holds = @expand(inner) else return :nowhere
+      return @model.groups_of(character).doubts_whether(@survivors, holds)
     }
     :doubts_which(character, view) => {
-      @model.groups_of(character).doubts_which(@survivors, @model.subject(character, view))
+      return @model.groups_of(character).doubts_which(@survivors, @model.subject(character, view))
+    }
+  }
+
+  Extent.of(worlds, @survivors)
+}
+
+// Returns the survivors in which the item is true, unless that's all of them or none.
+fn Judge.expand(edit self, item: Size) -> Frozen<WorldSet>? {
+  @settle(item)
+  extent = @findings[item].extent()
+  match extent {
+    :nowhere | :everywhere => none
+    :only(:stored(worlds)) => worlds
+    :only(:selected(_)) => {
+      worlds = Frozen.of(@where_all([Literal { item, is_true: true }]))
+      @findings[item] = :expanded(extent, worlds)
+      worlds
     }
   }
 }
 
-fn Judge.update(self, item: Size, within: WorldSet, lost: List<Int>?) -> WorldSet? {
+fn Judge.update(self, item: Size, within: WorldSet, lost: List<Int>?) -> Extent {
   :doubts_which(character, _) = @agenda.items[item] else panic("only such a doubt is handed on")
   groups = @model.groups_of(character)
-  if within.is_empty() { return none }
+  if within.is_empty() { return :nowhere }
   if lost is some(few) and groups.strides() is some(steps) {
-    probe.doubts_world(steps, within, few)
-  } else {
-    groups.doubts_world(within)
+    return Extent.of(probe.doubts_world(steps, within, few), @survivors)
   }
+
+  doubted = groups.doubts_world(within)
+  if doubted is :everywhere { Extent.of(within, @survivors) } else { doubted }
 }

@@ -11,7 +11,7 @@ pub data Labels { source: Source, limit: Size }
 
 pub type Source =
   | listed(List<u32>)
-  | stepped(Steps)
+  | stepped(Frozen<Steps>)
   | digits(codes: Frozen<List<u32>>, high: Digit, low: Digit)  // These need no memory of their own.
 
 // The labels of one word's worlds. A bit that has no world still gets a label below the limit.
@@ -26,7 +26,10 @@ pub fn Labels.of(view: View, worlds: Worlds) -> Labels {
   if worlds.layout is :in_rows(grid) {
     plan =
       Plan.of(terms, grid, worlds.space) else panic("rows are only used if each view has a plan")
-    return Labels { source: :stepped(plan.carry_out(grid, worlds.space)), limit: plan.limit }
+    return Labels {
+      source: :stepped(Frozen.of(plan.carry_out(grid, worlds.space))),
+      limit: plan.limit,
+    }
   }
 
   variables = terms.filter_map(term => if term is :variable(index) { index } else { none })

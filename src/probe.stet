@@ -1,5 +1,6 @@
 // Looks up single groups of strided labels, for when only a few can have changed. That's like
 // factoring: a row has a label if its step divides the distance from its lowest one.
+import ./extent { Extent }
 import ./sieve { Track }
 import ./steps { Steps }
 import ./world_set { WorldSet, each_bit, word_bits }
@@ -74,7 +75,7 @@ simd fn Probe.look_up(self, label: u32, edit slots: List<Int>) {
 }
 
 // Returns the survivors whose group has some that are in `few`, and some that aren't.
-pub fn doubts_whether(steps: Steps, survivors: WorldSet, few: WorldSet) -> WorldSet? {
+pub fn doubts_whether(steps: Steps, survivors: WorldSet, few: WorldSet) -> Extent {
   probe = Probe.new(steps, survivors)
   var masks = List<u32>(), slots = List<Int>()
   for label in Set.of(few.list().map(world => steps.label_of(world))) {
@@ -84,7 +85,7 @@ pub fn doubts_whether(steps: Steps, survivors: WorldSet, few: WorldSet) -> World
     for slot in slots { masks[slot / word_bits] |= u32(1) << (slot % word_bits) }
   }
 
-  if masks.is_empty() { none } else { survivors.masked(masks) }
+  if masks.is_empty() { :nowhere } else { Extent.of(survivors.masked(masks), survivors) }
 }
 
 // Returns the worlds that still share their group. All of them did, until the `lost` ones went.

@@ -68,13 +68,13 @@ fn spoken(puzzle: Puzzle, round: Round) -> List<Text> {
 
 // Describes how the round brought the judge's survivors down to those that are left.
 fn effect(edit judge: Judge, round: Round, left: WorldSet) -> List<Text> {
-  removed = judge.survivors.without(left)
-  example = removed.first() else return ["That rules nothing out."]
+  example = judge.survivors.first_outside(left) else return ["That rules nothing out."]
+  count = left.count()
   var lines: List<Text> = [
-    "That rules out {counted(removed.count(), "world")}, and leaves {left.count().with_commas()}.",
+    "That rules out {counted(judge.count - count, "world")}, and leaves {count.with_commas()}.",
   ]
   lines.append(explanation.why_ruled_out(edit judge, round, example))
-  if 0 < left.count() <= max_table_rows {
+  if 0 < count <= max_table_rows {
     lines.push("Still possible:")
     lines.append(table_of(judge.model, judge.model.puzzle.hidden, left))
   }

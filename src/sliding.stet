@@ -5,6 +5,7 @@
 //
 // A set of labels is kept in overlapping *windows*. Window w has the 64 labels from 32 * w, so any
 // word's labels fit in just one.
+import ./extent { Extent }
 import ./labels { mixed, unseen }
 import ./steps { Steps }
 import ./sweep { take_notes, with_answer }
@@ -54,7 +55,7 @@ inline fn Notes.overlaid(self, decide: fn(Pair, Pair) -> u64) -> List<u32> {
   })
 }
 
-pub fn doubts_whether(steps: Steps, survivors: WorldSet, holds: WorldSet) -> WorldSet? {
+pub fn doubts_whether(steps: Frozen<Steps>, survivors: WorldSet, holds: WorldSet) -> Extent {
   sides = take_notes(
     survivors,
     window_count(steps),
@@ -67,7 +68,8 @@ pub fn doubts_whether(steps: Steps, survivors: WorldSet, holds: WorldSet) -> Wor
     (edit notes, later) => notes.merge(later, add_sides),
   )
 
-  select(steps, survivors, sides.overlaid((a, b) => (a.0 | b.0) & (a.1 | b.1)))
+  met = sides.overlaid((a, b) => a.0 | b.0 | a.1 | b.1)
+  select(steps, survivors, sides.overlaid((a, b) => (a.0 | b.0) & (a.1 | b.1)), met)
 }
 
 simd fn note_sides(steps: Steps, places: [u32], words: [u32], holds: [u32]) -> Notes {
@@ -113,7 +115,7 @@ simd fn gather_sides(steps: Steps, places: [u32], words: [u32], holds: [u32]) ->
   sides
 }
 
-pub fn doubts_world(steps: Steps, survivors: WorldSet) -> WorldSet? {
+pub fn doubts_world(steps: Frozen<Steps>, survivors: WorldSet) -> Extent {
   counts = take_notes(
     survivors,
     window_count(steps),
@@ -121,7 +123,8 @@ pub fn doubts_world(steps: Steps, survivors: WorldSet) -> WorldSet? {
     (edit notes, later) => notes.merge(later, add_counts),
   )
 
-  select(steps, survivors, counts.overlaid((a, b) => add_counts(a, b).1))
+  met = counts.overlaid((a, b) => a.0 | b.0)
+  select(steps, survivors, counts.overlaid((a, b) => add_counts(a, b).1), met)
 }
 
 simd fn note_counts(steps: Steps, places: [u32], words: [u32]) -> Notes {
@@ -139,12 +142,13 @@ simd fn note_counts(steps: Steps, places: [u32], words: [u32]) -> Notes {
   notes
 }
 
-// What's already known of a window's labels: some are mixed, and some have `answer` as their note.
-data Settled { mixed: u64 = 0, agreeing: u64 = 0, answer: u32 = unseen }
+// What's already known of a window's labels: which have been met, are mixed, or have `answer` as
+// their note.
+data Settled { met: u64 = 0, mixed: u64 = 0, agreeing: u64 = 0, answer: u32 = unseen }
 
 // The subject has to be level. Most words add nothing to what's settled, so their worlds are
 // skipped.
-pub simd fn doubts_which(steps: Steps, survivors: WorldSet, subject: Steps) -> WorldSet? {
+pub simd fn doubts_which(steps: Frozen<Steps>, survivors: WorldSet, subject: Steps) -> Extent {
   require subject.pace is :level
 
   var notes = List.filled(steps.limit, unseen)
@@ -157,7 +161,7 @@ pub simd fn doubts_which(steps: Steps, survivors: WorldSet, subject: Steps) -> W
     if open == 0 { return }
 
     answer = answers[grid.row_of(places[at])]
-    if settled.answer != answer { settled = Settled { mixed: settled.mixed, answer } }
+    if settled.answer != answer { settled = Settled { ..settled, agreeing: 0, answer } }
     each_bit(u32((open & ~settled.agreeing) >> slide.shift()), bit => {
       edit note = notes[slide.label + bit]
       note = with_answer(note, answer)
@@ -165,49 +169,50 @@ pub simd fn doubts_which(steps: Steps, survivors: WorldSet, subject: Steps) -> W
     })
 
     settled.agreeing |= open
+    settled.met |= open
   })
 
-  doubted = Notes { ..Notes.new(steps), ones: windows.map(settled => settled.mixed) }
-  select(steps, survivors, doubted.overlaid((a, b) => a.0 | b.0))
+  found = Notes { ones: windows.map(each => each.met), others: windows.map(each => each.mixed) }
+  select(steps, survivors, found.overlaid((a, b) => a.1 | b.1), found.overlaid((a, b) => a.0 | b.0))
 }
 
 fn window_count(steps: Steps) -> Size { steps.limit / word_bits + 2 }
 
-// Returns the survivors whose labels are in the bit vector, or none if that's empty.
-fn select(steps: Steps, survivors: WorldSet, chosen: [u32]) -> WorldSet? {
-  if chosen.all(word => word == 0) { return none }
+// The worlds that have one of a set of labels. If it's worth it, `slid` has the mask for a word
+// that starts with each label.
+pub type Selection { steps: Frozen<Steps>, windows: List<u64>, slid: List<u32> }
+
+// Returns the survivors with the chosen labels, out of all those that they've `met`.
+fn select(steps: Frozen<Steps>, survivors: WorldSet, chosen: [u32], met: [u32]) -> Extent {
+  if chosen.all(word => word == 0) { return :nowhere }
+  if chosen == met { return :everywhere }
 
   windows =
     List.filled_by(chosen.size - 1, at => u64(chosen[at]) | (u64(chosen[at + 1]) << word_bits))
-  if has_few_slides(steps, survivors.words.size) {
-    masks = List.filled_by(steps.limit, label => {
-      Slide { label, is_level: steps.pace is :level }.to_worlds(windows[label / word_bits])
-    })
-
-    return survivors.filter_chunks((places, words, edit kept) => {
-      mask_words(steps.firsts, masks, places, words, edit kept)
-    })
-  }
-
-  survivors.filter_chunks((places, words, edit kept) => {
-    select_words(steps, windows, places, words, edit kept)
+  slide_count = if has_few_slides(steps, survivors.words.size) { steps.limit } else { 0 }
+  slid = List.filled_by(slide_count, label => {
+    Slide { label, is_level: steps.pace is :level }.to_worlds(windows[label / word_bits])
   })
+
+  is_small = 2 * windows.size < survivors.words.size
+  selection = Selection { steps, windows, slid }
+  if is_small { return :only(:selected(Frozen.of(selection))) }
+  Extent.of(survivors.masked(selection.masks_at(survivors.places)), survivors)
 }
 
-simd fn mask_words(firsts: [u32], masks: [u32], places: [u32], words: [u32], edit kept: [u32]) {
-  require words.size == places.size, kept.size == places.size
+// Returns the selection's word at each place. It may have bits for worlds that aren't survivors.
+pub simd fn Selection.masks_at(self, places: [u32]) -> List<u32> {
+  (firsts, windows, slid) = (@steps.firsts[..], @windows[..], @slid[..])
+  if not slid.is_empty() { return places.map(place => slid[firsts[place]]) }
 
-  for at, place in places { kept[at] = words[at] & masks[firsts[place]] }
-}
-
-simd fn select_words(steps: Steps, windows: [u64], places: [u32], words: [u32], edit kept: [u32]) {
-  require words.size == places.size, kept.size == places.size
-
-  each_run(steps, places, (start, count, slide) => {
-    (alive, chosen) = (words[start..start + count], windows[slide.window()..slide.window() + count])
-    edit run = kept[start..start + count]
-    for at in 0..count { run[at] = alive[at] & slide.to_worlds(chosen[at]) }
+  var masks = List.filled(places.size, u32(0))
+  each_run(@steps, places, (start, count, slide) => {
+    chosen = windows[slide.window()..slide.window() + count]
+    edit run = masks[start..start + count]
+    for at in 0..count { run[at] = slide.to_worlds(chosen[at]) }
   })
+
+  masks
 }
 
 // Moves between a word's bits and their labels. `label` is that of its lowest bit.

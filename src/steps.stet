@@ -85,6 +85,8 @@ fn at_row_starts(term: Term, grid: Grid, space: Space) -> List<u32> {
   values
 }
 
+pub fn Steps.can_slide(self) -> Bool { @pace is :level | :unit }
+
 pub inline fn Steps.step_in(self, row: Int) -> u32 {
   match @pace {
     :level => 0

@@ -1,6 +1,7 @@
 // Sizes up many subsets of the survivors without making them. It takes a block of words at a time,
 // so each set that they're cut from is only read from memory once.
 import parallel
+import ./extent { Subset }
 import ./world_set { WorldSet, word_bits, world_at }
 
 const block_words = 512
@@ -8,8 +9,8 @@ const block_words = 512
 // A core takes this many blocks at a time.
 const part_blocks = 64
 
-// Keeps the survivors that are in a set, or those that aren't.
-pub data Cut { worlds: Frozen<WorldSet>, is_in: Bool }
+// Keeps the survivors that are in one of the sources, or those that aren't.
+pub data Cut { source: Size, is_in: Bool }
 
 // Equal sets have the same fingerprint, and different ones almost never do. Each half adds up the
 // words, after multiplying them by a pseudorandom key for their place.
@@ -26,7 +27,7 @@ fn Tally.add(edit self, later: Tally) {
 }
 
 // Returns a tally for each list of cuts, of the survivors that all of its cuts keep.
-pub fn of_each(survivors: WorldSet, subsets: [List<Cut>]) -> List<Tally> {
+pub fn of_each(survivors: WorldSet, sources: [Subset], subsets: [List<Cut>]) -> List<Tally> {
   require subsets.all(cuts => not cuts.is_empty())
 
   if subsets.is_empty() { return [] }
@@ -36,23 +37,40 @@ pub fn of_each(survivors: WorldSet, subsets: [List<Cut>]) -> List<Tally> {
     block_count,
     block_count / part_blocks + 1,
     subsets.map(_ => Tally {}),
-    (edit tallies, block) => add_block(edit tallies, survivors, subsets, block * block_words),
+    (edit tallies, block) => add_block(
+      edit tallies,
+      survivors,
+      sources,
+      subsets,
+      block * block_words,
+    ),
     (edit tallies, take later) => {
       for at, edit tally in tallies { tally.add(later[at]) }
     },
   )
 }
 
-simd fn add_block(edit tallies: [Tally], survivors: WorldSet, subsets: [List<Cut>], start: Size) {
+simd fn add_block(
+  edit tallies: [Tally],
+  survivors: WorldSet,
+  sources: [Subset],
+  subsets: [List<Cut>],
+  start: Size,
+) {
   words = survivors.words[start..].first_items(block_words)
   places = survivors.places[start..start + words.size]
   low_keys = places.map(place => scrambled(place +% 0x9e37_79b9))
   high_keys = low_keys.map(key => scrambled(key +% 0x7f4a_7c15))
   whole = tally_of(words, words.sum(word => word.count_ones()), places, low_keys, high_keys)
 
+  masks = sources.map(source => match source {
+    :stored(worlds) => copy worlds.words[start..start + words.size]
+    :selected(groups) => groups.masks_at(places)
+  })
+
   var kept = copy words
   for number, cuts in subsets {
-    count = cut_block(edit kept, words, cuts, start)
+    count = cut_block(edit kept, words, cuts, masks)
     if count == whole.count {
       tallies[number].add(whole)
     } else if count > 0 {
@@ -62,11 +80,11 @@ simd fn add_block(edit tallies: [Tally], survivors: WorldSet, subsets: [List<Cut
 }
 
 // Returns how many worlds are kept.
-simd fn cut_block(edit kept: [u32], words: [u32], cuts: [Cut], start: Size) -> Int {
+simd fn cut_block(edit kept: [u32], words: [u32], cuts: [Cut], masks: [List<u32>]) -> Int {
   require kept.size == words.size, words.size <= block_words
 
   for number, cut in cuts {
-    others = cut.worlds.words[start..start + words.size]
+    others = masks[cut.source][..words.size]
     flip = if cut.is_in { 0 } else { u32.max_value() }
     var any_left = u32(0)
     if number == 0 {

@@ -3,26 +3,29 @@ fn multiples_of(factor: Int) -> WorldSet {
   WorldSet.full(40_000).filter(world => world % factor == 0)
 }
 
-fn cut(factor: Int, is_in: Bool) -> Cut { Cut { worlds: Frozen.of(multiples_of(factor)), is_in } }
+fn tally_of_cuts(survivors: WorldSet, cuts: [(WorldSet, Bool)]) -> Tally {
+  sources = cuts.map(((worlds, _)) => Subset.stored(Frozen.of(worlds)))
+  numbered = List.filled_by(cuts.size, at => Cut { source: at, is_in: cuts[at].1 })
+  of_each(survivors, sources, [numbered])[0]
+}
 
 test "a tally describes the set that its cuts would leave" {
   (kept, dropped) = (each(1, 3, 9001), each(1, 2, 39_999))
   left = multiples_of(kept).without(multiples_of(dropped))
-  found = of_each(multiples_of(1), [[cut(kept, true), cut(dropped, false)]])[0]
+  found =
+    tally_of_cuts(multiples_of(1), [(multiples_of(kept), true), (multiples_of(dropped), false)])
   worlds = left.list()
   expect found.count == worlds.size
   expect found.ends == worlds.last().map(last => (worlds[0], last))
 
   // How the set is stored makes no difference.
-  compact = Frozen.of(left.compacted())
-  expect of_each(compact, [[Cut { worlds: compact, is_in: true }]]) == [found]
+  compact = left.compacted()
+  expect tally_of_cuts(compact, [(compact, true)]) == found
 }
 
 test "sets that differ by a world have different fingerprints" {
   all = WorldSet.full(300)
-  subsets = List.filled_by(300, odd => {
-    List.filled(1, Cut { worlds: Frozen.of(all.filter(world => world == odd)), is_in: false })
-  })
-
-  expect Set.of(of_each(all, subsets).map(found => found.fingerprint)).size == 300
+  tallies =
+    List.filled_by(300, odd => tally_of_cuts(all, [(all.filter(world => world == odd), false)]))
+  expect Set.of(tallies.map(found => found.fingerprint)).size == 300
 }

@@ -70,14 +70,32 @@ pub simd fn WorldSet.compacted(take self) -> WorldSet {
 }
 
 // Keeps just the worlds that are in the other set, or just those that aren't.
-pub simd fn WorldSet.narrow(edit self, other: WorldSet, is_in: Bool) {
+pub fn WorldSet.narrow(edit self, other: WorldSet, is_in: Bool) {
   require other.words.size == @words.size
   claim every slot: Int {
     @is_set(slot) == ((old self).is_set(slot) and other.is_set(slot) == is_in)
   }
 
-  flip = if is_in { 0 } else { u32.max_value() }
-  for at, edit word in @words { word &= other.words[at] ^ flip }
+  narrow_words(edit @words, other.words, is_in)
+}
+
+// The same, on all cores, for a set whose words at some places are worked out by `words_at`.
+pub inline fn WorldSet.narrow_by(edit self, is_in: Bool, words_at: pure fn([u32]) -> List<u32>) {
+  places = copy @places
+  @words.parallel_chunks(chunk_words, (start, edit words) => {
+    narrow_words(edit words, words_at(places[start..start + words.size]), is_in)
+  })
+}
+
+simd fn narrow_words(edit words: [u32], others: [u32], is_in: Bool) {
+  require others.size == words.size
+  claim every at in 0..words.size {
+    words[at] == (old words)[at] & if is_in { others[at] } else { ~others[at] }
+  }
+
+  for at, edit word in words {
+    word &= if is_in { others[at] } else { ~others[at] }
+  }
 }
 
 pub fn WorldSet.clear(edit self) {
@@ -96,7 +114,7 @@ pub fn WorldSet.without(self, other: WorldSet) -> WorldSet {
 
 // Returns the worlds that are also in a set that this one was compacted from.
 pub simd fn WorldSet.shared_with(self, earlier: WorldSet) -> WorldSet {
-  if earlier.words.size == @words.size { return @masked(earlier.words) }
+  if earlier.words.size == @words.size { return @masked(copy earlier.words) }
 
   // A word's position is its place less the places that were skipped, which seldom changes.
   (places, words) = (earlier.places[..], earlier.words[..])
@@ -319,6 +337,17 @@ pub simd fn WorldSet.list(self) -> List<Int> {
   }
 
   worlds
+}
+
+pub fn WorldSet.first_outside(self, other: WorldSet) -> Int? {
+  require other.words.size == @words.size
+
+  for at, word in @words {
+    outside = word & ~other.words[at]
+    if outside != 0 { return world_at(@places[at], outside.trailing_zeros()) }
+  }
+
+  none
 }
 
 // Returns the worlds that aren't in the other set, unless there are more than `most`.
