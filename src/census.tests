@@ -32,6 +32,7 @@ test "that holds across windows, and at the ends of the range" {
   compare_with_every_code(
     each(
       "choose a, b, c from 1..40\ngiven a = b + c or b = a + c or c = a + b",
+      "choose a, b, c from 1..20\ngiven 2 * max(a, b, c) = a + b + c or abs(a - c) = min(b, c)",
       "deal a, b, c from 1..36\ngiven 3 * c != a + b and gcd(a, c) = 1",
       "choose x from 1..2200000\ngiven x < 3 or 2097100 < x <= 2097200",
       "choose x, y from 9223372036854775798..9223372036854775807\ngiven x < y",

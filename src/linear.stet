@@ -20,17 +20,28 @@ pub data Signs { negative: Bool = false, zero: Bool = false, positive: Bool = fa
 pub data Stretch { start: Int, end: Int }
 
 // Returns the rule that a condition is true, or that it's false, if that can be solved.
-pub fn Linear.of(condition: Term, is_true: Bool, space: Space, axis: Size) -> Linear? {
+pub fn Linear.of(
+  condition: Term,
+  is_true: Bool,
+  space: Space,
+  axis: Size,
+  bends: Int = 0,
+) -> Linear? {
   if algebra.ignores(condition, axis) {
+    if algebra.can_fail(condition, space) { return none }
     return :sign(condition, :constant(0), Signs { positive: true }.or_opposite(is_true))
   }
 
   match condition {
-    :unary(:is_zero, inner) => Linear.of(inner, not is_true, space, axis)
+    :unary(:is_zero, inner) => Linear.of(inner, not is_true, space, axis, bends)
     :both(left, right) | :either(left, right) => {
-      one = try Linear.of(left, is_true, space, axis)
-      other = try Linear.of(right, is_true, space, axis)
+      one = try Linear.of(left, is_true, space, axis, bends)
+      other = try Linear.of(right, is_true, space, axis, bends)
       if (condition is :both(_, _)) == is_true { :both(one, other) } else { :either(one, other) }
+    }
+    :binary(_, _, _) if bends < max_bends and Bend.find(condition, axis) is some(bend) => {
+      otherwise = Term.both(:unary(:is_zero, bend.test), bend.if_false)
+      Linear.of(:either(:both(bend.test, bend.if_true), otherwise), is_true, space, axis, bends + 1)
     }
     :binary(operator, left, right) => {
       difference = algebra.folded(:subtract, copy left, copy right)
@@ -45,6 +56,45 @@ pub fn Linear.of(condition: Term, is_true: Bool, space: Space, axis: Size) -> Li
     }
     else => none
   }
+}
+
+// A term with an abs, a min or a max that changes along a row is one of two terms without it.
+data Bend { test: Term, if_true: Term, if_false: Term }
+
+// Each one at least doubles the work of solving.
+const max_bends = 3
+
+// Finds an innermost one.
+fn Bend.find(term: Term, axis: Size) -> Bend? {
+  match term {
+    :unary(:absolute, operand) => {
+      if Bend.find(operand, axis) is some(inner) {
+        return inner.within(case => :unary(:absolute, case))
+      }
+
+      if algebra.ignores(operand, axis) { return none }
+      negated = Term.binary(:subtract, :constant(0), operand)
+      Bend { test: :binary(:less, operand, :constant(0)), if_true: negated, if_false: operand }
+    }
+    :binary(operator, left, right) => {
+      if Bend.find(left, axis) is some(inner) {
+        return inner.within(case => :binary(operator, case, right))
+      }
+
+      if Bend.find(right, axis) is some(inner) {
+        return inner.within(case => :binary(operator, left, case))
+      }
+
+      if operator is not :least | :greatest or algebra.ignores(term, axis) { return none }
+      test = Term.binary(if operator is :least { :less } else { :greater }, left, right)
+      Bend { test, if_true: left, if_false: right }
+    }
+    else => none
+  }
+}
+
+fn Bend.within(self, surround: fn(Term) -> Term) -> Bend {
+  Bend { test: @test, if_true: surround(@if_true), if_false: surround(@if_false) }
 }
 
 pub fn Linear.always() -> Linear { :sign(:constant(0), :constant(0), Signs { zero: true }) }
@@ -78,24 +128,32 @@ pub fn Linear.solve(self, edit band: Band) -> List<Stretch> {
   }
 }
 
-fn Signs.find(self, band: Band, firsts: [Int], slopes: [Int]) -> List<Stretch> {
+simd fn Signs.find(self, band: Band, firsts: [Int], slopes: [Int]) -> List<Stretch> {
   require slopes.size == firsts.size
 
   (width, row_size) = (band.grid.axis.width, band.grid.start_of(1))
   var found = List<Stretch>(), start = band.grid.start_of(band.first_row)
   found.reserve(firsts.size)
+  is_equation = self == Signs { zero: true }
   for row, first in firsts {
     // A falling difference is solved as a rising one, with the signs swapped.
     is_falling = slopes[row] < 0
-    (zero, past) = crossing(if is_falling { -first } else { first }, slopes[row].abs(), width)
-    (before, after) = if is_falling { (@positive, @negative) } else { (@negative, @positive) }
-    if before and zero > 0 { found.push(Stretch { start, end: start + zero }) }
-    if @zero and zero < past {
-      found.push(Stretch { start: start + zero, end: start + past })
-    }
+    (value, step) = if is_falling { (-first, -slopes[row]) } else { (first, slopes[row]) }
+    if is_equation and step == 1 {
+      if -width < value <= 0 {
+        found.push(Stretch { start: start - value, end: start - value + 1 })
+      }
+    } else {
+      (zero, past) = crossing(value, step, width)
+      (before, after) = if is_falling { (@positive, @negative) } else { (@negative, @positive) }
+      if before and zero > 0 { found.push(Stretch { start, end: start + zero }) }
+      if @zero and zero < past {
+        found.push(Stretch { start: start + zero, end: start + past })
+      }
 
-    if after and past < width {
-      found.push(Stretch { start: start + past, end: start + width })
+      if after and past < width {
+        found.push(Stretch { start: start + past, end: start + width })
+      }
     }
 
     start += row_size

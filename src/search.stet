@@ -90,7 +90,7 @@ pub fn find(model: Frozen<Model>, start: Frozen<WorldSet>, settings: Settings) -
 
     if rounds_left == 0 or trials.is_empty() { break }
     width = (settings.tries - tried).ceil_div(min(rounds_left, horizon)).ceil_div(search.moves.size)
-    chosen = search.choose(trials.filter(trial => trial.solution is none), width, edit rng)
+    chosen = search.choose(trials.into_filtered(trial => trial.solution is none), width, edit rng)
     beam = search.extend(beam, chosen)
   }
 

@@ -14,7 +14,7 @@ import ./world_set { WorldSet, each_bit, seek, word_bits }
 pub const segment_size = 1 << 18
 
 // The results of this many segments are held at once.
-const wave_size = 64
+const wave_size = 32
 
 // A note can name any one of this many rows, or else be one of two marks.
 pub const max_rows = 0xfffe
@@ -40,7 +40,15 @@ pub fn tracks_of(steps: Steps, survivors: WorldSet) -> List<Track> {
   var tracks = List<Track>(), start: Size = 0
   while start < places.size {
     row = Size(grid.row_of(places[start]))
-    end = seek(places, start, (row + 1) << grid.shift)
+    next_row = (row + 1) << grid.shift
+
+    // A track is usually about as long as the one before.
+    guess = start + max((tracks.last().map(last => last.end - last.start) else 0) - 2, 0)
+    end = seek(
+      places,
+      if guess < places.size and places[guess] < next_row { guess } else { start },
+      next_row,
+    )
     (first, step) = (steps.firsts[row], steps.step_in(row))
     last = min(grid.offset_of(places[end - 1]) + word_bits, grid.axis.width) - 1
     (low, high) = (first + step * u32(grid.offset_of(places[start])), first + step * u32(last))

@@ -3,6 +3,7 @@
 // A set lists its words' places, in rising order, so it can leave out the words that have no
 // worlds. The sets that are cut down from it share that list, and only those can be combined.
 // A *slot* is a position in the bits that are stored, and stands for the same world in all of them.
+import masks { bitmask_x32 }
 import parallel
 import ./batch { batch_size }
 
@@ -386,13 +387,45 @@ pub fn WorldSet.filter_batches<E>(
 
   bounds.push(words.size)
   parallel.parts(edit words, bounds, (number, edit part) => {
-    first = 32 * bounds[number]
-    slots = Slots { words: part, at: -1, bits: 0 }.list()
-    part.fill(0)
-    for at, verdict in judge(slots.map(slot => @world_in(first + slot))) {
-      part[slots[at] / 32] |= u32(verdict) << (slots[at] % 32)
-    }
+    apply_verdicts(edit part, judge(worlds_of(@places[bounds[number]..], part)))
   })
 
   WorldSet { places: @places, words }
+}
+
+simd fn worlds_of(places: [u32], words: [u32]) -> List<Int> {
+  var worlds = List.filled(words.sum(word => word.count_ones()), 0), count = 0
+  for at, word in words {
+    first = world_at(places[at], 0)
+    if word == u32.max_value() {
+      for bit, edit world in worlds[count..count + 32] { world = first + bit }
+      count += 32
+    } else {
+      each_bit(word, bit => {
+        worlds[count] = first + bit
+        count += 1
+      })
+    }
+  }
+
+  worlds
+}
+
+simd fn apply_verdicts(edit words: [u32], verdicts: [Int]) {
+  var count = 0
+  for edit word in words {
+    var kept = u32(0)
+    if word == u32.max_value() {
+      own = verdicts[count..count + 32]
+      kept = bitmask_x32(bit => own[bit] == 1)
+      count += 32
+    } else {
+      each_bit(word, bit => {
+        kept |= u32(verdicts[count] == 1) << bit
+        count += 1
+      })
+    }
+
+    word = kept
+  }
 }
