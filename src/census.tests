@@ -37,6 +37,8 @@ test "that holds across windows, and at the ends of the range" {
       "choose x from 1..2200000\ngiven x < 3 or 2097100 < x <= 2097200",
       "choose x, y from 9223372036854775798..9223372036854775807\ngiven x < y",
       "choose x from -9223372036854775808..-9223372036854775799\ngiven x < 0 and x != 9",
+      "choose x from 1..1048600\ngiven x < 500 or x = 1048590",
+      "choose x from 1..2200000\ngiven x < 9 or x = 1100000 or x = 1200000 or x = 1300000",
       "choose x from 0..9\ngiven x - 9223372036854775807 < 0",
     )
   )

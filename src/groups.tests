@@ -56,8 +56,17 @@ const draws_in_rows: List<Text> = [
 ]
 
 const stepped_views: List<Text> = [
-  "x", "x * y", "z", "x + z", "y - z", "x, y + z", "z, y + 2 * z", "x * z", "y - x * z",
+  "x",
+  "x * y",
+  "z",
+  "x + z",
+  "y - z",
+  "x, y + z",
+  "z, y + 2 * z",
+  "x * z",
+  "y - x * z",
   "3 * z + x",
+  "z, z + count(x > 2 and y > 2 or prime(y))",
 ]
 
 fn some_of(worlds: WorldSet, edit rng: random.Rng) -> WorldSet {
@@ -125,4 +134,19 @@ test "a few survivors with many labels are swept by hashing" {
   expect listed(survivors, pairs.doubts_which(survivors, thirds)) == [2, 3]
   expect listed(survivors, pairs.doubts_whether(survivors, survivors.filter(world => world > 0)))
     == [0, 1]
+}
+
+test "the sieve steps over the words that a row has lost" {
+  model =
+    Model.new(puzzle_file.parse("choose x from 1..6\nchoose z from 1..600\nA sees x * z\nask x, z"))
+  survivors = model.all_worlds()
+    .filter(world => world / 32 % 5 < 2 and world % 1024 < 600 - world / 12)
+    .compacted()
+  odd = survivors.filter(world => world % 2 == 1)
+  steps = model.groups_of(0).strides() else panic("a product is strided")
+  size = each(50, sieve.segment_size)
+  expect sieve.doubts_world(steps, survivors, size).list()
+    == plain_doubts(model, survivors, world => [world])
+  expect sieve.doubts_whether(steps, survivors, odd, size).list()
+    == plain_doubts(model, survivors, world => [world % 2])
 }

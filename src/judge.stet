@@ -82,8 +82,7 @@ fn Judge.handed_on(self, item: Size, left: WorldSet) -> Finding {
   :outdated(doubted, doubted.few_outside(left, most).map(newly => earlier + newly))
 }
 
-// Returns the labels of an item that asks whether a world is alone in its group, if they're
-// strided.
+// If the item asks whether a world is alone in a group of strided labels, returns those.
 fn Judge.strides_for(self, item: Size) -> read Steps? {
   :doubts_which(character, view) = @agenda.items[item] else return none
   if @model.subject(character, view) is not :separate { return none }

@@ -106,6 +106,19 @@ test "real setups get the plain search's dialogue" {
   compare_searches(each(foreheads, two_numbers).utf8_lossy(), Settings { tries: 600 })
 }
 
+// An earlier fingerprint confused some of these sets, whose bits repeat, and so lost dialogues.
+test "sets with regular patterns are told apart" {
+  setup = """
+    choose x from 1..16
+    pick y, z from 1 2, 3 1, 3 4, 7 2
+    A sees y, z - x
+    B sees y + z, y
+    C sees y * z + y
+    ask x, y, z
+    """
+  compare_searches(setup, Settings { rounds: 12, depth: 3, seed: 2 })
+}
+
 test "generated setups get the plain search's dialogue" (seed: u8, depth: Depth) {
   set_time_limit(120s)
   source = samples.any_setup()

@@ -3,9 +3,9 @@
 // A table for all of those labels would be far larger than a cache, and each world would visit a
 // distant part of it. So, like a segmented sieve for primes, this takes the labels a segment at a
 // time, and sweeps just the stretch of each row that falls in that segment.
-import hint
 import masks
 import parallel
+import ./grid { Grid }
 import ./steps { Steps }
 import ./sweep { both_sides, no_sides, with_side }
 import ./world_set { WorldSet, each_bit, seek, word_bits }
@@ -17,9 +17,14 @@ pub const segment_size = 1 << 18
 const wave_size = 32
 
 // A note can name any one of this many rows, or else be one of two marks.
-pub const max_rows = 0xfffe
+const max_rows = 0xfffe
 const unmet: u16 = 0xffff
 const crowded: u16 = 0
+
+// Whether the grid's rows fit in a note, and its bits in an Owner's 32.
+pub fn can_sweep(grid: Grid) -> Bool {
+  grid.row_count <= max_rows and word_bits * grid.place_count() <= u32.max_value()
+}
 
 // The words start..end of the survivors, which are all that they have in one row. The survivors
 // there have labels in low..=high.
@@ -72,8 +77,8 @@ data Crossing {
   last_mask: u32,
   origin: Origin,
   place: u32,
-  span: u32,
-  offset: u32,
+  span: u32,    // How many places it covers.
+  offset: u32,  // Where its words start in a Sifted.
   step: u32,
 }
 
@@ -311,8 +316,6 @@ inline fn Owner.new(crossing: Crossing) -> Owner {
 inline fn Owner.bit_of(self, label: u64) -> u32 { u32((label *% @reciprocal +% @bias) >> 32) }
 
 simd fn Segment.note_owners(self, edit notes: [u16]) {
-  hint.no_inline()
-
   for number, crossing in @crossings {
     owner = u16(number + 1)
     @each_world(crossing, (_, _, label) => {

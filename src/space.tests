@@ -72,3 +72,15 @@ test "multiplying finds the same digit as dividing" (code: u32, stride: u32, rad
     expect Digit.new(step, base).of(near) == near / step % base
   }
 }
+
+test "a view is only read from the codes if it's whole digits, in at most two runs" {
+  var space = Space.new()
+  space.choose(3, :run(0, 10))
+  space.deal(2, :run(0, 5))
+  space.pick([[1, 1], [1, 2]])
+  expect space.digits_for([4, 0, 3, 1]).map(((high, low)) => (high.radix, low.radix)) == (100, 20)
+  expect space.digits_for([0, 2, 4]) is none and space.digits_for([5]) is none
+
+  space.choose(1, :run(0, 3))
+  expect space.digits_for([0, 2, 7]) is none
+}

@@ -3,7 +3,7 @@
 import ./algebra { Numbering, folded }
 import ./batch { batch_size }
 import ./grid { Grid }
-import ./sieve { max_rows, segment_size }
+import ./sieve { segment_size }
 import ./space { Space }
 import ./term { Term }
 import ./world_set { WorldSet, seek, word_bits }
@@ -28,7 +28,7 @@ pub fn Plan.of(terms: [Term], grid: Grid, space: Space) -> Plan? {
     return Plan { label, step, limit, min_worlds: limit / 2 }
   }
 
-  if (try algebra.range_of(step, space)).low <= 0 or grid.row_count > max_rows { return none }
+  if (try algebra.range_of(step, space)).low <= 0 or not sieve.can_sweep(grid) { return none }
 
   // A sieve clears a note for each label, and looks at every row in each of its segments.
   visits = grid.row_count * (limit / segment_size)

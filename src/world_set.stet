@@ -369,8 +369,8 @@ pub simd fn WorldSet.few_outside(self, other: WorldSet, most: Int) -> List<Int>?
 // A batch is a fixed range of the worlds' numbers, or else of the bits that are stored.
 pub type Batching = numbered | stored
 
-// Filters on all cores. `judge` is given a batch of worlds at a time, and returns 1
-// for each that's to be kept and 0 for each other.
+// Filters on all cores. `judge` is given a batch of worlds at a time, and returns 1 for each that's
+// to be kept and 0 for each other.
 pub fn WorldSet.filter_batches<E>(
   self,
   batching: Batching,

@@ -1,5 +1,5 @@
 #!/bin/sh
-# Runs the built program, $PROGRAM, on four large puzzles. Each checksum is that of all that the
+# Runs the built program, $PROGRAM, on five large puzzles. Each checksum is that of all that the
 # program printed before it was tuned.
 set -eu
 
@@ -56,4 +56,15 @@ Ann: I don't know a
 Bob: I don't know b
 Cy: I don't know c
 Ann: I know that a = 50
+END
+
+# This one can't be laid out in rows, so it takes the sweeps that go a world at a time.
+expect_output search 0 'Tried 5,000 dialogues, of which 44 left one answer.' '2375627505 2295' <<END
+choose x, y from 2..1500
+given x < y
+Sam sees x + y
+Pat sees x * y
+Dee sees gcd(x, y)
+Dee wonders whether x % 3 = 0
+ask x + 2 * y
 END
