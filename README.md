@@ -66,31 +66,52 @@ Define a name before you use it. A line that ends with a comma goes on to the ne
 ## How it works
 
 Each way that the values can fall has a mixed-radix code (src/space.stet). Those that meet the givens
-are numbered (src/worlds.stet), and the survivors are a bit vector (src/world_set.stet). Each
-character's view labels the worlds by group, and one "knows" is two passes over the survivors
-(src/groups.stet). src/judge.stet nests those sweeps, and src/search.stet is a beam search, which can
-miss a dialogue that exists.
+are found (src/census.stet) and numbered (src/worlds.stet), and the survivors are a bit vector
+(src/world_set.stet). Each character's view labels the worlds by group (src/labels.stet), and one
+"knows" is a sweep of those groups (src/groups.stet). src/judge.stet nests the sweeps, and
+src/search.stet is a beam search, which can miss a dialogue that exists.
 
-On four cores, with three characters, 4.5 million worlds take 0.2 seconds to check and 3.5 to search.
-Checking 200 million takes 9 seconds. Allow about 50 bytes of memory for each world, and more with
-more characters. There can be up to 4,294,967,294 codes before the givens are applied.
+Most of the speed comes from *rows*, in which only the last variable changes (src/grid.stet).
+
+| Along a row | For example | What happens |
+|-|-|-|
+| A given compares values that change by equal steps | `a = b + c` | It's solved for the whole row (src/linear.stet). |
+| A view is level, or changes by 1 | `x`, `x + y` | It's swept a word of worlds at a time (src/sliding.stet). |
+| A view takes longer strides | `x * y` | It's swept like a sieve (src/sieve.stet), or just the groups that can have changed are looked up (src/probe.stet). |
+
+Rows need the last draw to be from one range of at least 8 numbers, no dealt deck with repeated cards,
+and no formula that might overflow or divide by zero. Without those, or if the rows are nearly empty,
+or a view is something like `gcd(x, y)`, the sweeps go a world at a time (src/sweep.stet). The answers
+are the same either way.
+
+These are the times on four cores. test/large.sh has the puzzles.
+
+| Run | Worlds | Time | Memory |
+|-|-|-|-|
+| Search on a sum, a product and a difference | 4.5 million | 75 ms | 35 MB |
+| Search on five cards | 7.9 million | 50 ms | 38 MB |
+| Check Sum and Product | 49 million | 40 ms | 38 MB |
+| Check three foreheads | 1.5 million of a billion | 15 ms | 21 MB |
+
+Without rows, allow about ten times as long, and up to 70 bytes for each world, or more with more
+characters. There can be up to 4,294,967,294 codes before the givens are applied.
 
 ## What's proved, and what isn't
 
 **Proved,** for calls that return:
-- A sweep says that a character knows a fact, or a value, in exactly those surviving worlds where it
-  holds, or is the same, for every survivor in their group. Sorting the worlds into groups,
-  evaluating formulas and nesting the sweeps are only tested.
 - Judging one statement of a round doesn't change the worlds that the next is judged against. That
   the round then leaves just the worlds that fit all its statements is only tested.
-- A round never brings back a world that was ruled out.
+- A round sets no bit that was clear among its survivors. That no world comes back when the bit
+  vector is compacted between rounds is only tested.
 - The test for one answer passes just when some world survives, and all that do are in one of the
-  answer's groups.
+  answer's groups. Sorting the worlds into those groups is only tested.
 
 **Checked on every run:** a generated puzzle is read back from its text and solved afresh. If it
 didn't have exactly one answer, the program would panic and print no puzzle. Overflow and division by
 zero in a formula are reported as mistakes.
 
-**Tested:** random nested and simultaneous dialogues against a plain version, generated puzzles
-against a separate reader, deals against a plain dealer, classic puzzles against their published
-answers, the parser, the explanations, and the built program on millions of worlds.
+**Tested:** that a character knows a fact just when it holds throughout their group. Each kind of
+sweep is compared with gathering the groups, and generated puzzles with a plain solver and a plain
+search. Also solved givens against trying every code, generated puzzles against a separate reader,
+deals against a plain dealer, classic puzzles against their published answers, the parser, the
+explanations, and the built program on millions of worlds.

@@ -15,7 +15,7 @@ pub fn Extent.of(take worlds: WorldSet, survivors: WorldSet) -> Extent {
 
 // Keeps just those of some survivors that are in the extent, or just those that aren't.
 pub fn Extent.narrow(self, edit worlds: WorldSet, is_in: Bool) {
-  tested claim every slot in 0..32 * worlds.words.size {
+  claim every slot in 0..32 * worlds.words.size {
     if worlds.is_set(slot) { (old worlds).is_set(slot) }
   }
 
