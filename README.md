@@ -79,10 +79,18 @@ Most of the speed comes from *rows*, in which only the last variable changes (sr
 | A view is level, or changes by 1 | `x`, `x + y` | It's swept a word of worlds at a time (src/sliding.stet). |
 | A view takes longer strides | `x * y` | It's swept like a sieve (src/sieve.stet), or just the groups that can have changed are looked up (src/probe.stet). |
 
-Rows need the last draw to be from one range of at least 8 numbers, no dealt deck with repeated cards,
-and no formula that might overflow or divide by zero. Without those, or if the rows are nearly empty,
-or a view is something like `gcd(x, y)`, the sweeps go a world at a time (src/sweep.stet). The answers
-are the same either way.
+Rows need all of these:
+- The last draw is from one range of at least 8 numbers, and no dealt deck has repeated cards.
+- No formula might overflow or divide by zero.
+- Every view changes by equal steps, which `gcd(x, y)` doesn't, and has fewer than 2^32 values in its
+  range. A stride can't be 0 in any row, as it is for `x * y` if x can be 0.
+- The rows aren't nearly empty, and a level or unit view has at most 2 values in its range for each
+  world.
+- If a view takes strides, there are at most 65,534 rows, and fewer than 2^32 bits once each row is
+  padded to a power of two. Below 17 million worlds, it also has at most 16 values in its range for
+  each world, or as few as 4 if there are tens of thousands of rows.
+
+Otherwise the sweeps go a world at a time (src/sweep.stet). The answers are the same either way.
 
 These are the times on four cores. test/large.sh has the puzzles.
 
@@ -91,10 +99,13 @@ These are the times on four cores. test/large.sh has the puzzles.
 | Search on a sum, a product and a difference | 4.5 million | 75 ms | 35 MB |
 | Search on five cards | 7.9 million | 50 ms | 38 MB |
 | Check Sum and Product | 49 million | 40 ms | 38 MB |
+| The same, up to 65535 | 1.1 billion | 1.6 s | 600 MB |
 | Check three foreheads | 1.5 million of a billion | 15 ms | 21 MB |
 
 Without rows, allow about ten times as long, and up to 70 bytes for each world, or more with more
-characters. There can be up to 4,294,967,294 codes before the givens are applied.
+characters. So Sum and Product from 2..65536, which has one row too many, would need tens of
+gigabytes. Even in rows, it takes 4 bytes for each value in a strided view's range to ask whether its
+character knows a value that wouldn't tell them the whole world. There can be up to 4,294,967,294 codes before the givens are applied.
 
 ## What's proved, and what isn't
 

@@ -21,6 +21,10 @@ pub type Pace = level | unit | strided(List<u32>)
 // How to make a view's Steps. They're only worth having if there are at least `min_worlds`.
 pub type Plan { label: Term, step: Term, pub readonly limit: Size, pub readonly min_worlds: Int }
 
+// This many worlds are sieved however thinly they're spread, since hashing their labels would take
+// about a gigabyte.
+const max_hashed_worlds = 1 << 24
+
 pub fn Plan.of(terms: [Term], grid: Grid, space: Space) -> Plan? {
   Numbering { label, limit } = try Numbering.of(try arranged(terms, grid, space), space)
   step = try algebra.slope_of(label, grid.axis.variable)
@@ -32,7 +36,7 @@ pub fn Plan.of(terms: [Term], grid: Grid, space: Space) -> Plan? {
 
   // A sieve clears a note for each label, and looks at every row in each of its segments.
   visits = grid.row_count * (limit / segment_size)
-  Plan { label, step, limit, min_worlds: max(limit / 16, visits) }
+  Plan { label, step, limit, min_worlds: min(max(limit / 16, visits), max_hashed_worlds) }
 }
 
 // Returns terms that tell the same worlds apart. Those that change along a row come last, and rise.

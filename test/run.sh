@@ -39,6 +39,12 @@ sum_and_product 1685 > puzzle
 expect_exit 1 check puzzle
 expect_line out '  4  61'
 
+# This is the largest that fits in rows. It once missed them, and ran out of memory.
+sum_and_product 65535 > puzzle
+expect_exit 1 check puzzle
+expect_line out 'The setup allows 1,073,610,756 worlds.'
+expect_line out '  4   13'
+
 # If 21 muddy children all stay unsure for 20 rounds, they must all be muddy.
 faces=$(seq -s ', ' -f 'face%g' 21)
 {
