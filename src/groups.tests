@@ -150,3 +150,48 @@ test "the sieve steps over the words that a row has lost" {
   expect sieve.doubts_whether(steps, survivors, odd, size).list()
     == plain_doubts(model, survivors, world => [world % 2])
 }
+
+// Each has enough words for a sweep to be split into parts. Their rows are long, a few words, and
+// one word, and the last two have no rows.
+const large_draws: List<Text> = [
+  "choose x from 1..150\nchoose y from 1..8\nchoose z from 1..1000",
+  "choose x from 1..130\nchoose y from 1..70\nchoose z from 1..70",
+  "choose x, y from 1..190\nchoose z from 1..30",
+  "choose x from 1..400\nchoose y from 1..200\nchoose z from 1..7",
+  "choose x from 1..300\nchoose y from 1..900\nchoose z from 5, 1, 2",
+]
+
+// Returns a few hundred of the worlds, with every word kept. So a group's members are few, and
+// often in different parts. Some are in the words where a half, a third or a quarter ends.
+fn scattered(all: WorldSet, edit rng: random.Rng) -> WorldSet {
+  size = all.words.size
+  var masks = List.filled(size, u32(0))
+  for _ in 0..sim.one_of([30, 300, 1500]) { masks[rng.below(size)] |= u32(1) << rng.below(32) }
+  for twelfth in 0..=12 {
+    for at in max(size * twelfth / 12 - 1, 0)..min(size * twelfth / 12 + 1, size) {
+      masks[at] |= u32(rng.below(64))
+    }
+  }
+
+  all.masked(masks)
+}
+
+test "a sweep that's split into parts agrees with gathering each group" (seed: u64) {
+  set_time_limit(120s)
+  views = "A sees {sim.one_of(stepped_views)}\nB sees {sim.one_of(stepped_views)}"
+  source = "{sim.one_of(large_draws)}\n{views}\nask x, y, z"
+  trace(source)
+  model = Model.new(puzzle_file.parse(source))
+
+  var rng = random.new(seed)
+  survivors = scattered(model.all_worlds(), edit rng)
+  holds = survivors.masked(survivors.words.map(_ => u32(rng.below(1 << 32))))
+  groups = model.groups_of(0)
+  expect groups is :labeled(labels) and sweep.part_count(survivors, labels.limit) > 1
+  expect listed(survivors, groups.doubts_world(survivors))
+    == plain_doubts(model, survivors, world => [world])
+  expect listed(survivors, groups.doubts_whether(survivors, holds))
+    == plain_doubts(model, survivors, world => [Int(holds.has(world))])
+  expect listed(survivors, groups.doubts_which(survivors, model.groups_of(1)))
+    == plain_doubts(model, survivors, world => seen_by(model, 1, world))
+}

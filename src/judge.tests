@@ -2,6 +2,7 @@ import random
 import sim
 import ./plain
 import ./puzzle_file
+import ./repertoire
 import ./samples
 
 fn survivors_of(source: Str) -> List<List<Int>> {
@@ -188,4 +189,29 @@ test "a doubt about a product is kept up to date through a long dialogue" (_run:
 
   trace(source)
   expect survivors_of(source) == plain_survivors_of(source)
+}
+
+test "over a million worlds, a round's tally describes the worlds that it leaves" (_run: u64) {
+  set_time_limit(120s)
+  views = ["x", "y", "x + y", "y - x", "x % 7, y"]
+  source = """
+    choose x, y from 1..1500
+    given x < y + {Sim.below(200)}
+    A sees {sim.one_of(views)}
+    B sees {sim.one_of(views)}
+    A wonders whether x > {Sim.below(1500)}
+    ask x, y
+    """
+  trace(source)
+  model = Model.new(puzzle_file.parse(source))
+  var judge = Judge.new(model, model.all_worlds())
+  rounds = repertoire.moves(model.puzzle, 2).map(move => judge.prepare(move.round))
+  for at, found in judge.tally_each(rounds) {
+    left = judge.where_all(rounds[at])
+    if found is some(Tally { count, ends: some((first, last)), .. }) {
+      expect count == left.count() and left.first() == first and left.last() == last
+    } else {
+      expect left.is_empty() or left.count() == judge.count
+    }
+  }
 }

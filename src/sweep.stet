@@ -27,6 +27,11 @@ pub inline fn with_side(note: u8, holds: u32, bit: Int) -> u8 {
   note & u8(1 + ((holds >> bit) & 1))
 }
 
+// Returns how many cores should each make a table of `size` notes.
+pub fn part_count(survivors: WorldSet, size: Size) -> Int {
+  (survivors.words.size / max(min_part_words, size / notes_per_word)).clamp(1, max_parts)
+}
+
 // Returns a table of about `size` notes. `note` makes one from a range of the survivors' words, and
 // `merge` adds one that was made from another range.
 pub inline fn take_notes<T: Owned>(
@@ -36,7 +41,7 @@ pub inline fn take_notes<T: Owned>(
   merge: fn(edit T, T),
 ) -> T {
   word_count = survivors.words.size
-  parts = (word_count / max(min_part_words, size / notes_per_word)).clamp(1, max_parts)
+  parts = part_count(survivors, size)
   var tables = parallel.filled_by(parts, part => {
     note(word_count * part / parts, word_count * (part + 1) / parts)
   })

@@ -1,3 +1,6 @@
+import random
+import sim
+
 // It has several blocks.
 fn multiples_of(factor: Int) -> WorldSet {
   WorldSet.full(40_000).filter(world => world % factor == 0)
@@ -28,4 +31,22 @@ test "sets that differ by a world have different fingerprints" {
   tallies =
     List.filled_by(300, odd => tally_of_cuts(all, [(all.filter(world => world == odd), false)]))
   expect Set.of(tallies.map(found => found.fingerprint)).size == 300
+}
+
+test "a tally that's split into parts describes the same set as one that isn't" (seed: u64) {
+  var rng = random.new(seed)
+  size = part_blocks * block_words * sim.one_of([1, 2, 3]) + rng.below(2000)
+  var masks = List.filled(size, u32(0))
+  for _ in 0..sim.one_of([1, 3, 400]) { masks[rng.below(size)] = u32(rng.below(1 << 32)) }
+  survivors = WorldSet.full(word_bits * size).masked(masks)
+  kept = survivors.filter(world => world % 3 != 0)
+  dropped = survivors.filter(world => world % 1000 < 300)
+
+  found = tally_of_cuts(survivors, [(kept, true), (dropped, false)])
+  worlds = survivors.list().filter(world => world % 3 != 0 and world % 1000 >= 300)
+  expect found.count == worlds.size
+  expect found.ends == worlds.last().map(last => (worlds[0], last))
+
+  compact = kept.without(dropped).compacted()
+  expect tally_of_cuts(compact, [(compact, true)]) == found
 }
