@@ -7,6 +7,8 @@ import masks { bitmask_x32 }
 import parallel
 import ./batch { batch_size }
 
+part proofs/world_set
+
 pub const word_bits = 32
 
 // A core filters this many words at a time.
@@ -14,11 +16,47 @@ const chunk_words = 4096
 
 pub type WorldSet { pub readonly places: Frozen<Places>, pub readonly words: List<u32> }
   claim @words.size == @places.size
+  claim is_rising(@places)
 
 pub type Places = List<u32> where every at in 1..it.size { it[at - 1] < it[at] }
 
+pub spec fn is_rising(places: [u32]) -> Bool {
+  every later in 0..places.size {
+    every at in 0..later { places[at] < places[later] }
+  }
+}
+
+// Whether the word at this place has the world's bit set.
+pub spec fn is_in_word(world: Int, place: u32, word: u32) -> Bool {
+  0 <= world - 32 * place < 32 and has_bit(word, world - 32 * place)
+}
+
+// This is what a set means. `has` gives the same answer by a binary search.
+pub spec fn WorldSet.contains(self, world: Int) -> Bool {
+  any at in 0..@words.size { is_in_word(world, @places[at], @words[at]) }
+}
+
+// Whether each slot stands for the same world in both sets.
+pub spec fn WorldSet.lines_up_with(self, other: WorldSet) -> Bool { @places == other.places }
+
+// Whether the other set stores every word that this one does, as it would if this was compacted.
+pub spec fn WorldSet.is_stored_within(self, other: WorldSet) -> Bool {
+  every at in 0..@places.size { other.places.has(@places[at]) }
+}
+
+pub spec fn WorldSet.is_subset_of(self, other: WorldSet) -> Bool {
+  every world: Int {
+    if @contains(world) { other.contains(world) }
+  }
+}
+
+pub spec fn WorldSet.is_cut_from(self, other: WorldSet) -> Bool {
+  @lines_up_with(other) and @is_subset_of(other)
+}
+
 pub fn WorldSet.new(take places: Places, take words: List<u32>) -> WorldSet {
   require words.size == places.size
+  claim result.places.value == places and result.words == words
 
   WorldSet { places: Frozen.of(places), words }
 }
@@ -27,6 +65,7 @@ pub fn WorldSet.new(take places: Places, take words: List<u32>) -> WorldSet {
 pub fn WorldSet.full(count: Size) -> WorldSet {
   claim every slot: Int { result.is_set(slot) == (0 <= slot < count) }
   claim every slot in 0..count { result.world_in(slot) == slot }
+  claim every world: Int { result.contains(world) == (0 <= world < count) }
 
   var words = List.filled(count / 32, u32.max_value())
   if count % 32 != 0 { words.push((u32(1) << (count % 32)) - 1) }
@@ -34,6 +73,8 @@ pub fn WorldSet.full(count: Size) -> WorldSet {
 }
 
 pub fn WorldSet.single(world: Int) -> WorldSet {
+  claim every other: Int { result.contains(other) == (other == world) }
+
   WorldSet { places: Frozen.of([u32(world / 32)]), words: [u32(1) << (world % 32)] }
 }
 
@@ -46,35 +87,57 @@ pub inline fn WorldSet.world_in(self, slot: Int) -> Int { world_at(@places[slot 
 pub inline fn world_at(place: u32, bit: Int) -> Int { 32 * Int(place) + bit }
 
 pub fn WorldSet.has(self, world: Int) -> Bool {
+  claim result == @contains(world)
+
   slot = 32 * @places.partition_point(place => place < world / 32) + world % 32
   @is_set(slot) and @world_in(slot) == world
 }
 
 pub simd fn WorldSet.count(self) -> Int { @words.sum(word => word.count_ones()) }
 
-pub simd fn WorldSet.is_empty(self) -> Bool { @words.all(word => word == 0) }
+pub simd fn WorldSet.is_empty(self) -> Bool {
+  claim result == every world: Int { not @contains(world) }
+
+  proof words_have_worlds(self)
+  @words.all(word => word == 0)
+}
 
 // Returns the same worlds, without the empty words if there are enough of those to matter.
 pub simd fn WorldSet.compacted(take self) -> WorldSet {
+  claim every world: Int { result.contains(world) == @contains(world) }
+  claim result.is_stored_within(self)
+
   count = @words.count(word => word != 0)
   if 4 * count > 3 * @words.size { return self }
 
   var places = List.filled(count + 1, u32(0)), words = List.filled(count + 1, u32(0)), kept = 0
   for at, word in @words {
+    invariant kept == @words[..at].count(each => each != 0) and kept <= count
+    invariant is_packing(places[..kept], words[..kept], self, at)
+
+    spec (places_before, words_before) = (places[..kept], words[..kept])
     (places[kept], words[kept]) = (@places[at], word)
     kept += Int(word != 0)
+    proof packing_grows(places_before, words_before, places[..kept], words[..kept], self, at)
   }
 
   places.truncate(count)
   words.truncate(count)
+  prove is_packing(places, words, self, @words.size)
   WorldSet { places: Frozen.of(places), words }
 }
 
 // Keeps just the worlds that are in the other set, or just those that aren't.
 pub fn WorldSet.narrow(edit self, other: WorldSet, is_in: Bool) {
   require other.words.size == @words.size
+  proved require @lines_up_with(other)
   claim every slot: Int {
     @is_set(slot) == ((old self).is_set(slot) and other.is_set(slot) == is_in)
+  }
+
+  claim @lines_up_with(old self)
+  claim every world: Int {
+    @contains(world) == ((old self).contains(world) and other.contains(world) == is_in)
   }
 
   narrow_words(edit @words, other.words, is_in)
@@ -101,13 +164,27 @@ simd fn narrow_words(edit words: [u32], others: [u32], is_in: Bool) {
 
 pub fn WorldSet.clear(edit self) {
   claim every slot: Int { not @is_set(slot) }
+  claim @lines_up_with(old self) and every world: Int { not @contains(world) }
 
   @words.fill(0)
 }
 
-pub fn WorldSet.unset(edit self, slot: Int) { @words[slot / 32] &= ~(u32(1) << (slot % 32)) }
+pub fn WorldSet.unset(edit self, slot: Int) {
+  claim @lines_up_with(old self)
+  claim every other: Int {
+    @is_set(other) == ((old self).is_set(other) and other != slot)
+  }
+
+  @words[slot / 32] &= ~(u32(1) << (slot % 32))
+}
 
 pub fn WorldSet.without(self, other: WorldSet) -> WorldSet {
+  proved require @lines_up_with(other)
+  claim result.lines_up_with(self)
+  claim every world: Int {
+    result.contains(world) == (@contains(world) and not other.contains(world))
+  }
+
   var rest = copy self
   rest.narrow(other, false)
   rest
@@ -115,23 +192,61 @@ pub fn WorldSet.without(self, other: WorldSet) -> WorldSet {
 
 // Returns the worlds that are also in a set that this one was compacted from.
 pub simd fn WorldSet.shared_with(self, earlier: WorldSet) -> WorldSet {
-  if earlier.words.size == @words.size { return @masked(copy earlier.words) }
+  proved require @is_stored_within(earlier)
+  claim result.lines_up_with(self)
+  claim every world: Int {
+    result.contains(world) == (@contains(world) and earlier.contains(world))
+  }
+
+  if earlier.words.size == @words.size {
+    proof same_size_lines_up(self, earlier)
+    return @masked(copy earlier.words)
+  }
+
+  @masked(earlier.words_at(@places))
+}
+
+// Returns the word at each of the places.
+inline fn WorldSet.words_at(self, wanted: [u32]) -> List<u32> {
+  proved require is_rising(wanted) and every at in 0..wanted.size { @places.has(wanted[at]) }
+  claim result.size == wanted.size
+  claim every number in 0..wanted.size {
+    every at in 0..@words.size {
+      if @places[at] == wanted[number] { result[number] == @words[at] }
+    }
+  }
 
   // A word's position is its place less the places that were skipped, which seldom changes.
-  (places, words) = (earlier.places[..], earlier.words[..])
-  var at: Size = 0, skipped = 0
-  @masked(@places.map(place => {
+  (places, words) = (@places[..], @words[..])
+  var found = List.filled(wanted.size, u32(0)), at: Size = 0, skipped = 0
+  for number, place in wanted {
+    invariant if number == 0 { at == 0 } else { places.get(at) == wanted[number - 1] }
+    invariant every done in 0..number {
+      every own in 0..words.size {
+        if places[own] == wanted[done] { found[done] == words[own] }
+      }
+    }
+
     if places.get(place - skipped) != place { skipped = place - seek(places, at, place) }
     at = place - skipped
-    words[at]
-  }))
+    found[number] = words[at]
+    prove places[at] == place
+  }
+
+  found
 }
 
 // Returns the first position from `start` on whose place is at least this one. It's quick if that's
 // nearby.
 pub fn seek(places: [u32], start: Size, place: Int) -> Size {
+  proved require is_rising(places)
+  claim start <= result <= places.size
+  claim every at in start..places.size { (at < result) == (places[at] < place) }
+
   var low = start, step = 1
   while low + step < places.size and places[low + step] < place {
+    invariant step >= 1 and (low == start or (start < low < places.size and places[low] < place))
+
     low += step
     step *= 2
   }
@@ -184,6 +299,7 @@ pub Slots is Iterator {
 inline fn take_lowest(edit bits: u32) -> Int {
   require bits != 0
   claim 0 <= result < 32 and has_bit(old bits, result) by bits
+  claim every bit in 0..32 { bit >= result or not has_bit(old bits, bit) } by bits
   claim every bit in 0..32 {
     has_bit(bits, bit) == (has_bit(old bits, bit) and bit != result)
   } by bits
@@ -241,9 +357,38 @@ pub inline fn each_bit(word: u32, visit: fn(Int)) {
   while rest != 0 { visit(take_lowest(edit rest)) }
 }
 
+// The bits of a word that a loop has yet to visit, which are those that are set from `passed` on.
+pub type Bits { rest: u32, pub readonly word: ProofOnly<u32>, pub readonly passed: ProofOnly<Int> }
+  claim 0 <= @passed <= 32
+  claim every bit in 0..32 {
+    has_bit(@rest, bit) == (has_bit(@word, bit) and bit >= @passed)
+  }
+
+// Gives the bits that are set, in rising order.
+pub inline fn bits_of(word: u32) -> Bits {
+  Bits { rest: word, word: proof_only(word), passed: proof_only(0) }
+}
+
+pub Bits is Iterator {
+  inline fn next(edit self) -> Int? {
+    claim @word == old @word
+    claim every bit in old @passed..(result else 32) { not has_bit(@word, bit) }
+    claim if result is some(bit) {
+      old @passed <= bit < 32 and has_bit(@word, bit) and @passed == bit + 1
+    }
+
+    if @rest == 0 { return none }
+    bit = take_lowest(edit @rest)
+    @passed = proof_only(bit + 1)
+    bit
+  }
+}
+
 // Returns the worlds whose bits are also set in the masks, of which there's one for each word.
 pub simd fn WorldSet.masked(self, take masks: List<u32>) -> WorldSet {
   require masks.size == @words.size
+  claim result.lines_up_with(self)
+  claim every at in 0..@words.size { result.words[at] == masks[at] & @words[at] }
 
   for at, edit mask in masks { mask &= @words[at] }
   WorldSet { places: @places, words: masks }
@@ -330,18 +475,50 @@ inline fn with_bit_if(word: u32, bit: Int, is_set: Bool) -> u32 {
 }
 
 pub simd fn WorldSet.list(self) -> List<Int> {
+  claim every world: Int { result.has(world) == @contains(world) }
+
   var worlds = List<Int>(), at: Size = 0
   while @words[at..].find_where(word => word != 0) is some(skipped) {
+    invariant at <= @words.size
+    invariant every world: Int {
+      worlds.has(world) == any done in 0..at { is_in_word(world, @places[done], @words[done]) }
+    }
+
+    prove every empty in at..at + skipped { @words[empty] == 0 }
     at += skipped
-    each_bit(@words[at], bit => worlds.push(world_at(@places[at], bit)))
+    push_worlds(edit worlds, @places[at], @words[at])
     at += 1
   }
 
+  prove every empty in at..@words.size { @words[empty] == 0 }
   worlds
+}
+
+inline fn push_worlds(edit worlds: List<Int>, place: u32, word: u32) {
+  claim every world: Int {
+    worlds.has(world) == ((old worlds).has(world) or is_in_word(world, place, word))
+  }
+
+  for bit in bits_of(word) {
+    invariant _rest.word == word
+    invariant every world: Int {
+      worlds.has(world)
+        == ((old worlds).has(world)
+          or (is_in_word(world, place, word) and world < 32 * place + _rest.passed))
+    }
+
+    worlds.push(world_at(place, bit))
+  }
 }
 
 pub fn WorldSet.first_outside(self, other: WorldSet) -> Int? {
   require other.words.size == @words.size
+  proved require @lines_up_with(other)
+  claim if result is some(world) {
+    @contains(world) and not other.contains(world)
+  } else {
+    @is_subset_of(other)
+  }
 
   for at, word in @words {
     outside = word & ~other.words[at]
@@ -354,12 +531,24 @@ pub fn WorldSet.first_outside(self, other: WorldSet) -> Int? {
 // Returns the worlds that aren't in the other set, unless there are more than `most`.
 pub simd fn WorldSet.few_outside(self, other: WorldSet, most: Int) -> List<Int>? {
   require other.words.size == @words.size
+  proved require @lines_up_with(other)
+  claim if result is some(found) {
+    every world: Int {
+      found.has(world) == (@contains(world) and not other.contains(world))
+    }
+  }
 
   var worlds = List<Int>()
   for at, word in @words {
+    invariant every world: Int {
+      worlds.has(world) == any done in 0..at {
+        is_in_word(world, @places[done], @words[done] & ~other.words[done])
+      }
+    }
+
     outside = word & ~other.words[at]
     if outside == 0 { continue }
-    each_bit(outside, bit => worlds.push(world_at(@places[at], bit)))
+    push_worlds(edit worlds, @places[at], outside)
     if worlds.size > most { return none }
   }
 

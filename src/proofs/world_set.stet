@@ -1,0 +1,66 @@
+// Lemmas about how a set's worlds are stored.
+part of world_set
+
+// A slot is set just if the set has its world, and every world that it has is in a slot.
+pub proof fn slots_are_worlds(set: WorldSet) {
+  claim every slot in 0..32 * set.words.size {
+    set.is_set(slot) == set.contains(set.world_in(slot))
+  }
+
+  claim every world: Int {
+    if set.contains(world) {
+      any slot: Int { set.is_set(slot) and set.world_in(slot) == world }
+    }
+  }
+}
+
+pub proof fn same_size_lines_up(set: WorldSet, earlier: WorldSet) {
+  require set.is_stored_within(earlier), set.words.size == earlier.words.size
+  claim set.lines_up_with(earlier)
+
+  size = set.places.size
+  prove every at in 0..size { set.places[at] >= earlier.places[at] }
+  prove every back in 0..size {
+    set.places[size - 1 - back] <= earlier.places[size - 1 - back]
+  }
+
+  prove every at in 0..size { set.places[at] == earlier.places[at] }
+}
+
+proof fn words_have_worlds(set: WorldSet) {
+  claim every at in 0..set.words.size {
+    set.words[at] == 0 or set.contains(32 * set.places[at] + set.words[at].trailing_zeros())
+  }
+}
+
+// Whether these are just the words that aren't empty among the set's first `count`.
+spec fn is_packing(places: [u32], words: [u32], set: WorldSet, count: Int) -> Bool {
+  opaque
+  places.size == words.size
+    and count <= set.words.size
+    and is_rising(places)
+    and (every at in 0..words.size {
+      any from in 0..count {
+        places[at] == set.places[from] and words[at] == set.words[from]
+      }
+    })
+    and every from in 0..count {
+      set.words[from] == 0 or any at in 0..words.size {
+        places[at] == set.places[from] and words[at] == set.words[from]
+      }
+    }
+}
+
+proof fn packing_grows(
+  places: [u32],
+  words: [u32],
+  new_places: [u32],
+  new_words: [u32],
+  set: WorldSet,
+  at: Int,
+) {
+  require 0 <= at < set.words.size, is_packing(places, words, set, at)
+  require new_places == if set.words[at] == 0 { places } else { places + [set.places[at]] }
+  require new_words == if set.words[at] == 0 { words } else { words + [set.words[at]] }
+  claim is_packing(new_places, new_words, set, at + 1)
+}
