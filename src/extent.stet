@@ -7,6 +7,20 @@ pub type Extent = nowhere | everywhere | only(Subset)
 // A selection just says which groups it has, which takes far less memory than their worlds.
 pub type Subset = stored(Frozen<WorldSet>) | selected(Frozen<Selection>)
 
+// This only means anything for a survivor.
+pub spec fn Extent.contains(self, world: Int) -> Bool {
+  match self {
+    :nowhere => false
+    :everywhere => true
+    :only(:stored(worlds)) => worlds.contains(world)
+    :only(:selected(_)) => false
+  }
+}
+
+pub spec fn Extent.suits(self, survivors: WorldSet) -> Bool {
+  if self is :only(:stored(worlds)) { worlds.is_cut_from(survivors) } else { true }
+}
+
 // `worlds` has to be cut down from the survivors.
 pub fn Extent.of(take worlds: WorldSet, survivors: WorldSet) -> Extent {
   if worlds.is_empty() { return :nowhere }

@@ -23,15 +23,59 @@ pub fn Grid.of(space: Space) -> Grid? {
 
 pub fn Grid.place_count(self) -> Size { @row_count << @shift }
 
-pub inline fn Grid.row_of(self, place: u32) -> u32 { place >> @shift }
+// The place of a row's first word.
+pub spec fn Grid.first_place(self, row: Int) -> Int {
+  opaque
+  row * (1 << @shift)
+}
+
+pub spec fn Grid.row_at(self, place: Int) -> Int {
+  opaque
+
+  claim if place >= 0 {
+    result >= 0 and 0 <= @first_place(result) <= place < @first_place(result + 1)
+  }
+
+  place / (1 << @shift)
+}
+
+// How far along its row a world is.
+pub spec fn Grid.column_of(self, world: Int) -> Int {
+  world - 32 * @first_place(@row_at(world / 32))
+}
+
+// Whether none of the worlds is in the padding at the end of a row.
+pub spec fn Grid.has_room_for(self, worlds: WorldSet) -> Bool {
+  every world: Int {
+    if worlds.contains(world) { @column_of(world) < @axis.width }
+  }
+}
+
+pub proof fn rows_are_in_order(grid: Grid, place: Int, row: Int) {
+  require place >= 0
+  claim (grid.row_at(place) < row) == (place < grid.first_place(row))
+  claim (grid.row_at(place) <= row) == (place < grid.first_place(row + 1))
+}
+
+pub inline fn Grid.row_of(self, place: u32) -> u32 {
+  claim result == @row_at(place)
+
+  place >> @shift
+}
 
 // Returns how far along its row a word starts.
 pub inline fn Grid.offset_of(self, place: u32) -> Int {
+  claim result == 32 * (place - @first_place(@row_at(place)))
+
   word_bits * Int(place & ((u32(1) << @shift) - 1))
 }
 
 // Returns the number of the world at the start of a row.
-pub inline fn Grid.start_of(self, row: Int) -> Int { word_bits * (row << @shift) }
+pub inline fn Grid.start_of(self, row: Int) -> Int {
+  claim result == 32 * @first_place(row)
+
+  word_bits * (row << @shift)
+}
 
 // Returns the worlds at the starts of some rows, whether or not they're possible.
 pub fn Grid.row_starts(self, space: Space, rows: [u32]) -> Batch {

@@ -30,7 +30,12 @@ pub fn Groups.doubts_whether(self, survivors: WorldSet, holds: WorldSet) -> Exte
   :labeled(labels) = self else return :nowhere
   doubted = match labels.source {
     _ if sweep.are_few(labels, survivors) => {
-      sweep.doubts_of_few(labels, survivors, slot => u32(holds.is_set(slot)))
+      sweep.doubts_of_few(
+        labels,
+        survivors,
+        proof_only(:fact(holds)),
+        slot => u32(holds.is_set(slot)),
+      )
     }
     :stepped(steps) if steps.can_slide() => return sliding.doubts_whether(steps, survivors, holds)
     :stepped(steps) => {
@@ -55,7 +60,7 @@ pub fn Groups.doubts_world(self, survivors: WorldSet) -> Extent {
   :labeled(labels) = self else return :nowhere
   doubted = match labels.source {
     _ if sweep.are_few(labels, survivors) =>
-      sweep.doubts_of_few(labels, survivors, slot => u32(slot))
+      sweep.doubts_of_few(labels, survivors, proof_only(:whole_world), slot => u32(slot))
     :stepped(steps) if steps.can_slide() => return sliding.doubts_world(steps, survivors)
     :stepped(steps) => sieve.doubts_world(steps, survivors)
     else => sweep.doubts_world(labels, survivors)
@@ -70,7 +75,12 @@ pub fn Groups.doubts_which(self, survivors: WorldSet, subject: Groups) -> Extent
   :labeled(answers) = subject else return @doubts_world(survivors)
   doubted = match (labels.source, answers.source) {
     _ if sweep.are_few(labels, survivors) => {
-      sweep.doubts_of_few(labels, survivors, slot => answers.label_of(survivors.world_in(slot)))
+      sweep.doubts_of_few(
+        labels,
+        survivors,
+        proof_only(:labels(answers)),
+        slot => answers.label_of(survivors.world_in(slot)),
+      )
     }
     (:stepped(steps), :stepped(level)) if steps.can_slide() and level.pace is :level => {
       return sliding.doubts_which(steps, survivors, level)

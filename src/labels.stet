@@ -3,7 +3,7 @@ import ./algebra { Numbering }
 import ./puzzle { View }
 import ./space { Digit }
 import ./steps { Plan, Steps }
-import ./world_set { word_bits, world_at }
+import ./world_set { WorldSet, word_bits, world_at }
 import ./worlds { Worlds }
 
 // Every label is below `limit`.
@@ -50,7 +50,39 @@ pub fn Labels.of(view: View, worlds: Worlds) -> Labels {
   listing.into_labels()
 }
 
+// This is `label_of`, with a value even where that would panic.
+pub spec fn Labels.label(self, world: Int) -> Int {
+  opaque
+  match @source {
+    :listed(all) => if 0 <= world < all.size { Int(all[world]) } else { -1 }
+    :stepped(steps) => steps.label(world)
+    :digits(codes, high, low) => if 0 <= world < codes.size {
+      joined_label(high, low, codes[world])
+    } else {
+      -1
+    }
+  }
+}
+
+pub spec fn Labels.covers(self, world: Int) -> Bool {
+  match @source {
+    :listed(all) => world < all.size
+    :stepped(steps) => steps.grid.column_of(world) < steps.grid.axis.width
+    :digits(codes, _, _) => world < codes.size
+  }
+}
+
+pub spec fn Labels.suits(self, worlds: WorldSet) -> Bool {
+  every world: Int {
+    if worlds.contains(world) { @covers(world) }
+  }
+}
+
 pub simd fn Labels.fill(self, place: u32, edit labels: WordLabels) {
+  claim every bit in 0..32 {
+    if @covers(32 * place + bit) { labels[bit] == @label(32 * place + bit) }
+  }
+
   first = world_at(place, 0)
   match @source {
     :listed(all) => if first + word_bits <= all.size {
@@ -73,6 +105,8 @@ pub simd fn Labels.fill(self, place: u32, edit labels: WordLabels) {
 }
 
 pub fn Labels.label_of(self, world: Int) -> u32 {
+  claim result == @label(world)
+
   match @source {
     :listed(all) => all[world]
     :stepped(steps) => steps.label_of(world)
@@ -80,7 +114,14 @@ pub fn Labels.label_of(self, world: Int) -> u32 {
   }
 }
 
+spec fn joined_label(high: Digit, low: Digit, code: u32) -> Int {
+  opaque
+  high.value_in(code) * low.radix + low.value_in(code)
+}
+
 inline fn joined(high: Digit, low: Digit, code: u32) -> u32 {
+  claim result == joined_label(high, low, code)
+
   u32(u64(high.of(code)) * low.radix + low.of(code))
 }
 

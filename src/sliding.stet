@@ -7,6 +7,7 @@
 // word's labels fit in just one.
 import ./extent { Extent }
 import ./labels { mixed, unseen }
+import ./question { Question }
 import ./steps { Steps }
 import ./sweep { take_notes, with_answer }
 import ./world_set { WorldSet, each_bit, word_bits }
@@ -66,6 +67,8 @@ pub fn doubts_whether(steps: Frozen<Steps>, survivors: WorldSet, holds: WorldSet
       holds.words[start..end],
     ),
     (edit notes, later) => notes.merge(later, add_sides),
+    proof_only(Question { survivors, seen: :steps(steps), asked: :fact(holds) }),
+    is_anything,
   )
 
   met = sides.overlaid((a, b) => a.0 | b.0 | a.1 | b.1)
@@ -121,6 +124,8 @@ pub fn doubts_world(steps: Frozen<Steps>, survivors: WorldSet) -> Extent {
     window_count(steps),
     (start, end) => note_counts(steps, survivors.places[start..end], survivors.words[start..end]),
     (edit notes, later) => notes.merge(later, add_counts),
+    proof_only(Question { survivors, seen: :steps(steps), asked: :whole_world }),
+    is_anything,
   )
 
   met = counts.overlaid((a, b) => a.0 | b.0)
@@ -272,4 +277,14 @@ inline fn each_word(steps: Steps, places: [u32], visit: fn(Int, Slide)) {
       })
     }
   }
+}
+
+// Nothing is claimed of these notes yet.
+fn is_anything(
+  _question: ProofOnly<Question>,
+  _notes: Notes,
+  _start: Int,
+  _end: Int,
+) -> ProofOnly<Bool> {
+  proof_only(true)
 }

@@ -30,7 +30,16 @@ fn Digit.new(stride: u32, radix: u32) -> Digit {
 
 // The first product keeps just the fraction of code / (stride * radix). Both of those are below
 // 2^32, so its error is too small to reach the next code's.
-pub inline fn Digit.of(self, code: u32) -> u32 { u32((@reciprocal *% u64(code)).mul_high(@radix)) }
+pub inline fn Digit.of(self, code: u32) -> u32 {
+  claim result == @value_in(code)
+
+  u32((@reciprocal *% u64(code)).mul_high(@radix))
+}
+
+pub spec fn Digit.value_in(self, code: u32) -> Int {
+  opaque
+  @reciprocal * code % (1 << 64) * @radix / (1 << 64)
+}
 
 // Says that the variables in first..end can't use a card more often than the deck has it.
 type Stock { first: Size, end: Size, copies: List<Int> }

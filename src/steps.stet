@@ -91,7 +91,27 @@ fn at_row_starts(term: Term, grid: Grid, space: Space) -> List<u32> {
 
 pub fn Steps.can_slide(self) -> Bool { @pace is :level | :unit }
 
+pub spec fn Steps.first(self, row: Int) -> Int {
+  if 0 <= row < @firsts.size { Int(@firsts[row]) } else { 0 }
+}
+
+pub spec fn Steps.step(self, row: Int) -> Int {
+  match @pace {
+    :level => 0
+    :unit => 1
+    :strided(strides) => if 0 <= row < strides.size { Int(strides[row]) } else { 0 }
+  }
+}
+
+pub spec fn Steps.label(self, world: Int) -> Int {
+  opaque
+  row = @grid.row_at(world / 32)
+  @first(row) + @step(row) * @grid.column_of(world)
+}
+
 pub inline fn Steps.step_in(self, row: Int) -> u32 {
+  claim result == @step(row)
+
   match @pace {
     :level => 0
     :unit => 1
@@ -100,6 +120,8 @@ pub inline fn Steps.step_in(self, row: Int) -> u32 {
 }
 
 pub fn Steps.label_of(self, world: Int) -> u32 {
+  claim result == @label(world)
+
   row = @grid.row_of(u32(world / word_bits))
   @firsts[row] + @step_in(row) * u32(world - @grid.start_of(row))
 }

@@ -12,7 +12,7 @@ part proofs/world_set
 pub const word_bits = 32
 
 // A core filters this many words at a time.
-const chunk_words = 4096
+pub const chunk_words = 4096
 
 pub type WorldSet { pub readonly places: Frozen<Places>, pub readonly words: List<u32> }
   claim @words.size == @places.size
@@ -34,6 +34,15 @@ pub spec fn is_in_word(world: Int, place: u32, word: u32) -> Bool {
 // This is what a set means. `has` gives the same answer by a binary search.
 pub spec fn WorldSet.contains(self, world: Int) -> Bool {
   any at in 0..@words.size { is_in_word(world, @places[at], @words[at]) }
+}
+
+// These two are `is_set` and `world_in`, for any number.
+pub spec fn WorldSet.has_slot(self, slot: Int) -> Bool {
+  0 <= slot < 32 * @words.size and has_bit(@words[slot / 32], slot % 32)
+}
+
+pub spec fn WorldSet.world_of(self, slot: Int) -> Int {
+  if 0 <= slot < 32 * @words.size { 32 * @places[slot / 32] + slot % 32 } else { -1 }
 }
 
 // Whether each slot stands for the same world in both sets.
@@ -357,29 +366,46 @@ pub inline fn each_bit(word: u32, visit: fn(Int)) {
   while rest != 0 { visit(take_lowest(edit rest)) }
 }
 
-// The bits of a word that a loop has yet to visit, which are those that are set from `passed` on.
-pub type Bits { rest: u32, pub readonly word: ProofOnly<u32>, pub readonly passed: ProofOnly<Int> }
-  claim 0 <= @passed <= 32
+// The bits of a word that a loop has yet to visit. They start at `upcoming`, which is 32 at the
+// end.
+pub type Bits {
+  rest: u32,
+  pub readonly word: ProofOnly<u32>,
+  pub readonly upcoming: ProofOnly<Int>,
+}
+  claim @upcoming == 32 or (0 <= @upcoming < 32 and has_bit(@word, @upcoming))
   claim every bit in 0..32 {
-    has_bit(@rest, bit) == (has_bit(@word, bit) and bit >= @passed)
+    has_bit(@rest, bit) == (has_bit(@word, bit) and bit >= @upcoming)
   }
+
+// The first bit that's set from this one on, or else 32.
+pub spec fn next_bit(word: u32, from: Int) -> Int {
+  opaque
+
+  decreases 32 - from
+  claim min(from, 32) <= result <= 32 and (result == 32 or has_bit(word, result))
+  claim every bit in from..result { not has_bit(word, bit) }
+
+  if from >= 32 { 32 } else if has_bit(word, from) { from } else { next_bit(word, from + 1) }
+}
 
 // Gives the bits that are set, in rising order.
 pub inline fn bits_of(word: u32) -> Bits {
-  Bits { rest: word, word: proof_only(word), passed: proof_only(0) }
+  Bits { rest: word, word: proof_only(word), upcoming: proof_only(next_bit(word, 0)) }
 }
 
 pub Bits is Iterator {
   inline fn next(edit self) -> Int? {
     claim @word == old @word
-    claim every bit in old @passed..(result else 32) { not has_bit(@word, bit) }
     claim if result is some(bit) {
-      old @passed <= bit < 32 and has_bit(@word, bit) and @passed == bit + 1
+      bit == old @upcoming and bit < 32 and @upcoming == next_bit(@word, bit + 1)
+    } else {
+      old @upcoming == 32 and @upcoming == 32
     }
 
     if @rest == 0 { return none }
     bit = take_lowest(edit @rest)
-    @passed = proof_only(bit + 1)
+    @upcoming = proof_only(next_bit(@word, bit + 1))
     bit
   }
 }
@@ -405,6 +431,13 @@ pub inline fn WorldSet.filter_chunks(self, select: pure fn([u32], [u32], edit [u
   WorldSet { places: @places, words }
 }
 
+// Returns the set that has these words in place of this one's.
+pub fn WorldSet.with_words(self, take words: List<u32>) -> WorldSet {
+  require words.size == @words.size
+
+  WorldSet { places: @places, words }
+}
+
 // `remove` is given some of the words and the position of the first, and clears bits in them.
 pub inline fn WorldSet.remove_chunks(edit self, remove: pure fn(Int, edit [u32])) {
   @words.parallel_chunks(4 * chunk_words, remove)
@@ -414,6 +447,8 @@ pub inline fn WorldSet.filter(self, passes: pure fn(Int) -> Bool) -> WorldSet {
   claim every slot: Int {
     result.is_set(slot) == (@is_set(slot) and passes(@world_in(slot)))
   }
+
+  claim result.lines_up_with(self)
 
   var words = List.filled(@words.size, u32(0))
   for at, word in @words {
@@ -504,7 +539,7 @@ inline fn push_worlds(edit worlds: List<Int>, place: u32, word: u32) {
     invariant every world: Int {
       worlds.has(world)
         == ((old worlds).has(world)
-          or (is_in_word(world, place, word) and world < 32 * place + _rest.passed))
+          or (is_in_word(world, place, word) and world < 32 * place + _rest.upcoming))
     }
 
     worlds.push(world_at(place, bit))

@@ -3,13 +3,18 @@ part of world_set
 
 // A slot is set just if the set has its world, and every world that it has is in a slot.
 pub proof fn slots_are_worlds(set: WorldSet) {
-  claim every slot in 0..32 * set.words.size {
-    set.is_set(slot) == set.contains(set.world_in(slot))
-  }
-
+  claim every slot: Int { set.has_slot(slot) == set.contains(set.world_of(slot)) }
   claim every world: Int {
     if set.contains(world) {
-      any slot: Int { set.is_set(slot) and set.world_in(slot) == world }
+      any slot: Int { set.has_slot(slot) and set.world_of(slot) == world }
+    }
+  }
+}
+
+pub proof fn slots_differ(set: WorldSet) {
+  claim every one in 0..32 * set.words.size {
+    every other in 0..32 * set.words.size {
+      (set.world_of(one) == set.world_of(other)) == (one == other)
     }
   }
 }
