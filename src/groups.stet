@@ -2,6 +2,7 @@
 import ./extent { Extent }
 import ./labels { Labels, WordLabels }
 import ./probe
+import ./question { Aspect, Question }
 import ./sieve
 import ./sliding
 import ./steps { Steps }
@@ -12,7 +13,14 @@ pub type Groups =
   | separate  // Every world is in a group of its own.
   | labeled(Labels)
 
+// Two worlds are in the same group if they're alike in this.
+pub spec fn Groups.aspect(self) -> Aspect {
+  if self is :labeled(labels) { :labels(labels) } else { :whole_world }
+}
+
 pub fn Groups.look_same(self, one: Int, other: Int) -> Bool {
+  claim result == (@aspect().of(one) == @aspect().of(other))
+
   match self {
     :separate => one == other
     :labeled(labels) => labels.label_of(one) == labels.label_of(other)
@@ -24,9 +32,12 @@ pub fn Groups.strides(self) -> read Steps? {
   if steps.pace is :strided(_) { steps.value } else { none }
 }
 
-// Returns the survivors whose group has some that are in `holds`, and some that aren't. `holds` has
-// to be cut down from the survivors.
+// Returns the survivors whose group has some that are in `holds`, and some that aren't.
 pub fn Groups.doubts_whether(self, survivors: WorldSet, holds: WorldSet) -> Extent {
+  spec question = Question { survivors, seen: @aspect(), asked: :fact(holds) }
+  proved require question.is_well_posed()
+  claim question.is_settled_by(result)
+
   :labeled(labels) = self else return :nowhere
   doubted = match labels.source {
     _ if sweep.are_few(labels, survivors) => {
@@ -57,6 +68,11 @@ pub fn Groups.doubts_whether(self, survivors: WorldSet, holds: WorldSet) -> Exte
 
 // Returns the survivors whose group has more than one.
 pub fn Groups.doubts_world(self, survivors: WorldSet) -> Extent {
+  spec question = Question { survivors, seen: @aspect(), asked: :whole_world }
+  proved require question.is_well_posed()
+  claim question.is_settled_by(result)
+  claim if result is :only(:selected(_)) { @strides() is none }
+
   :labeled(labels) = self else return :nowhere
   doubted = match labels.source {
     _ if sweep.are_few(labels, survivors) =>
@@ -71,6 +87,10 @@ pub fn Groups.doubts_world(self, survivors: WorldSet) -> Extent {
 
 // Returns the survivors whose group has some from different groups of the subject.
 pub fn Groups.doubts_which(self, survivors: WorldSet, subject: Groups) -> Extent {
+  spec question = Question { survivors, seen: @aspect(), asked: subject.aspect() }
+  proved require question.is_well_posed()
+  claim question.is_settled_by(result)
+
   :labeled(labels) = self else return :nowhere
   :labeled(answers) = subject else return @doubts_world(survivors)
   doubted = match (labels.source, answers.source) {

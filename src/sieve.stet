@@ -130,7 +130,7 @@ inline fn sift(
       })
     })
 
-    doubted.remove_chunks((start, edit words) => {
+    doubted.remove_chunks(4 * world_set.chunk_words, (start, edit words) => {
       for sure in wave { sure.remove_from(edit words, start) }
     })
   }

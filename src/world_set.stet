@@ -152,15 +152,7 @@ pub fn WorldSet.narrow(edit self, other: WorldSet, is_in: Bool) {
   narrow_words(edit @words, other.words, is_in)
 }
 
-// The same, on all cores, for a set whose words at some places are worked out by `words_at`.
-pub inline fn WorldSet.narrow_by(edit self, is_in: Bool, words_at: pure fn([u32]) -> List<u32>) {
-  places = copy @places
-  @words.parallel_chunks(chunk_words, (start, edit words) => {
-    narrow_words(edit words, words_at(places[start..start + words.size]), is_in)
-  })
-}
-
-simd fn narrow_words(edit words: [u32], others: [u32], is_in: Bool) {
+pub simd fn narrow_words(edit words: [u32], others: [u32], is_in: Bool) {
   require others.size == words.size
   claim every at in 0..words.size {
     words[at] == (old words)[at] & if is_in { others[at] } else { ~others[at] }
@@ -438,9 +430,9 @@ pub fn WorldSet.with_words(self, take words: List<u32>) -> WorldSet {
   WorldSet { places: @places, words }
 }
 
-// `remove` is given some of the words and the position of the first, and clears bits in them.
-pub inline fn WorldSet.remove_chunks(edit self, remove: pure fn(Int, edit [u32])) {
-  @words.parallel_chunks(4 * chunk_words, remove)
+// `remove` is given the position of a chunk of `size` words, and clears bits in them, on all cores.
+pub inline fn WorldSet.remove_chunks(edit self, size: Size, remove: pure fn(Int, edit [u32])) {
+  @words.parallel_chunks(size, remove)
 }
 
 pub inline fn WorldSet.filter(self, passes: pure fn(Int) -> Bool) -> WorldSet {

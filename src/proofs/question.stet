@@ -23,6 +23,7 @@ pub spec fn Question.summary(self, label: Int, from: Int, to: Int) -> Summary {
 
   decreases to - from
   claim if @asked is :whole_world and result is :agreed(slot) { from <= slot < to }
+  claim if @asked is :fact(_) and result is :agreed(truth) { 0 <= truth <= 1 }
 
   if to <= from { return :unmet }
   earlier = @summary(label, from, to - 1)

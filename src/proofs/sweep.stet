@@ -37,7 +37,7 @@ spec fn has_counts(question: Question, notes: [u8], from: Int, to: Int) -> Bool 
   }
 }
 
-spec fn has_answers(question: Question, notes: [u32], from: Int, to: Int) -> Bool {
+pub spec fn has_answers(question: Question, notes: [u32], from: Int, to: Int) -> Bool {
   every label: Int {
     is_answer_note(notes.get(label) else unseen, question.summary(label, from, to))
   }

@@ -69,3 +69,19 @@ proof fn packing_grows(
   require new_words == if set.words[at] == 0 { words } else { words + [set.words[at]] }
   claim is_packing(new_places, new_words, set, at + 1)
 }
+
+pub proof fn bits_are_worlds(set: WorldSet, at: Int) {
+  require 0 <= at < set.words.size
+  claim every bit in 0..32 {
+    has_bit(set.words[at], bit) == set.contains(32 * set.places[at] + bit)
+  }
+}
+
+// Places are at least as far apart as their positions.
+pub proof fn places_spread(places: [u32], at: Int, later: Int) {
+  require is_rising(places), 0 <= at <= later < places.size
+  decreases later - at
+  claim places[later] - places[at] >= later - at
+
+  if at < later { places_spread(places, at, later - 1) }
+}
