@@ -1,8 +1,8 @@
 // Looks up single groups of strided labels, for when only a few can have changed. That's like
 // factoring: a row has a label if its step divides the distance from its lowest one.
 import ./extent { Extent }
-import ./sieve { Track }
 import ./steps { Steps }
+import ./track { Track, tracks_of }
 import ./world_set { WorldSet, each_bit, word_bits }
 
 const lanes = 32
@@ -29,7 +29,7 @@ data Block {
 pub fn max_lookups(steps: Steps, count: Int) -> Int { count / (steps.grid.row_count / 16 + 32) }
 
 pub fn Probe.new(steps: Steps, survivors: WorldSet) -> Probe {
-  tracks = sieve.tracks_of(steps, survivors)
+  tracks = tracks_of(steps, survivors)
   var blocks = List.filled(tracks.size.ceil_div(lanes), Block {})
   for number, track in tracks {
     edit block = blocks[number / lanes]

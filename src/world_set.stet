@@ -492,7 +492,7 @@ pub inline fn filter_word(word: u32, first: Int, passes: pure fn(Int) -> Bool) -
   kept
 }
 
-inline fn with_bit_if(word: u32, bit: Int, is_set: Bool) -> u32 {
+pub inline fn with_bit_if(word: u32, bit: Int, is_set: Bool) -> u32 {
   require 0 <= bit < 32
   claim every other in 0..32 {
     has_bit(result, other) == (has_bit(word, other) or (is_set and other == bit))

@@ -59,6 +59,14 @@ pub proof fn summaries_join(question: Question, from: Int, middle: Int, to: Int)
   if middle < to { summaries_join(question, from, middle, to - 1) }
 }
 
+pub proof fn strangers_add_nothing(question: Question, label: Int, from: Int, to: Int) {
+  require from <= to, every slot in from..to { not question.has_member(label, slot) }
+  decreases to - from
+  claim question.summary(label, 0, to) == question.summary(label, 0, from)
+
+  if from < to { strangers_add_nothing(question, label, from, to - 1) }
+}
+
 // Nothing is learned from the clear bits low..high of a word.
 pub proof fn clear_bits_add_nothing(question: Question, from: Int, at: Int, low: Int, high: Int) {
   require 0 <= at < question.survivors.words.size, 0 <= low <= high <= 32

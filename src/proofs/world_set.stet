@@ -85,3 +85,8 @@ pub proof fn places_spread(places: [u32], at: Int, later: Int) {
 
   if at < later { places_spread(places, at, later - 1) }
 }
+
+pub proof fn one_bit(bit: Int) {
+  require 0 <= bit < 32
+  claim every other in 0..32 { has_bit(u32(1) <<% bit, other) == (other == bit) } by bits
+}
