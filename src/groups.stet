@@ -2,12 +2,12 @@
 import ./extent { Extent }
 import ./labels { Labels, WordLabels }
 import ./probe
-import ./question { Aspect, Question }
+import ./question { Aspect, Question, steps_see_the_same }
 import ./sieve
 import ./sliding
 import ./steps { Steps }
 import ./sweep
-import ./world_set { WorldSet, each_bit, word_bits }
+import ./world_set { WorldSet, bits_of, each_bit, is_in_word, word_bits, world_at }
 
 pub type Groups =
   | separate  // Every world is in a group of its own.
@@ -39,6 +39,7 @@ pub fn Groups.doubts_whether(self, survivors: WorldSet, holds: WorldSet) -> Exte
   claim question.is_settled_by(result)
 
   :labeled(labels) = self else return :nowhere
+  proof if labels.source is :stepped(steps) { steps_see_the_same(question, labels, steps.value) }
   doubted = match labels.source {
     _ if sweep.are_few(labels, survivors) => {
       sweep.doubts_of_few(
@@ -74,6 +75,7 @@ pub fn Groups.doubts_world(self, survivors: WorldSet) -> Extent {
   claim if result is :only(:selected(_)) { @strides() is none }
 
   :labeled(labels) = self else return :nowhere
+  proof if labels.source is :stepped(steps) { steps_see_the_same(question, labels, steps.value) }
   doubted = match labels.source {
     _ if sweep.are_few(labels, survivors) =>
       sweep.doubts_of_few(labels, survivors, proof_only(:whole_world), slot => u32(slot))
@@ -113,27 +115,52 @@ pub fn Groups.doubts_which(self, survivors: WorldSet, subject: Groups) -> Extent
 
 // Returns the survivors that look the same as this one.
 pub fn Groups.group_of(self, world: Int, survivors: WorldSet) -> WorldSet {
+  proved require survivors.contains(world) and @aspect().suits(survivors)
+  claim result.is_stored_within(survivors)
+
   :labeled(labels) = self else return WorldSet.single(world)
   wanted = labels.label_of(world)
   if labels.source is :stepped(steps) { return steps.members(wanted, survivors) }
   sweep.select(labels, survivors, label => label == wanted).compacted()
 }
 
-// Returns whether there are survivors, and all of them are in the same group.
-pub fn Groups.is_one_left(self, survivors: WorldSet) -> Bool {
-  claim result == any one: Int {
-    survivors.is_set(one) and every other: Int {
-      if survivors.is_set(other) {
-        @look_same(survivors.world_in(one), survivors.world_in(other))
-      }
+// Whether there are survivors, and all of them are in the same group.
+pub spec fn Groups.has_one_left(self, survivors: WorldSet) -> Bool {
+  any one: Int {
+    survivors.contains(one) and every other: Int {
+      if survivors.contains(other) { @aspect().of(other) == @aspect().of(one) }
     }
   }
+}
+
+pub fn Groups.is_one_left(self, survivors: WorldSet) -> Bool {
+  claim result == @has_one_left(survivors)
 
   first = survivors.first() else return false
 
   // Neighbors often agree, so the last is the likeliest to differ.
   if survivors.last() is some(last) and not @look_same(last, first) { return false }
-  survivors.first_where(world => not @look_same(world, first)) is none
+  for at, word in survivors.words {
+    invariant every done in 0..at {
+      @is_word_like(first, survivors.places[done], survivors.words[done], 32)
+    }
+
+    for bit in bits_of(word) {
+      invariant _rest.word == word
+        and @is_word_like(first, survivors.places[at], word, _rest.upcoming)
+
+      if not @look_same(world_at(survivors.places[at], bit), first) { return false }
+    }
+  }
+
+  true
+}
+
+// Whether the worlds in a word's first `count` bits are all in this one's group.
+spec fn Groups.is_word_like(self, one: Int, place: u32, word: u32, count: Int) -> Bool {
+  every world in 32 * place..32 * place + count {
+    if is_in_word(world, place, word) { @aspect().of(world) == @aspect().of(one) }
+  }
 }
 
 // Returns the first survivor of each group that has any.

@@ -128,8 +128,12 @@ pub fn Steps.label_of(self, world: Int) -> u32 {
 
 // Returns the survivors that have this label.
 pub fn Steps.members(self, label: u32, survivors: WorldSet) -> WorldSet {
+  claim result.is_stored_within(survivors)
+
   var places = List<u32>(), words = List<u32>(), at: Size = 0
   for row, first in @firsts {
+    invariant every place in places { survivors.places.has(place) }
+
     (step, distance) = (Int(@step_in(row)), Int(label) - first)
     if not (0 <= distance <= step * (@grid.axis.width - 1)) { continue }
     if step > 0 and distance % step != 0 { continue }
@@ -139,6 +143,8 @@ pub fn Steps.members(self, label: u32, survivors: WorldSet) -> WorldSet {
     mask = if step == 0 { u32.max_value() } else { u32(1) << (start % word_bits) }
     at = seek(survivors.places, at, start / word_bits)
     while at < survivors.places.size and word_bits * Int(survivors.places[at]) < end {
+      invariant every place in places { survivors.places.has(place) }
+
       places.push(survivors.places[at])
       words.push(survivors.words[at] & mask)
       at += 1

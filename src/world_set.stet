@@ -313,32 +313,43 @@ inline fn take_lowest(edit bits: u32) -> Int {
 // Returns the lowest-numbered world that passes the test.
 pub inline fn WorldSet.first_where(self, passes: pure fn(Int) -> Bool) -> Int? {
   claim if result is some(world) {
-    passes(world) and any slot: Int { @is_set(slot) and @world_in(slot) == world }
+    @contains(world) and passes(world)
   } else {
-    every slot: Int { not (@is_set(slot) and passes(@world_in(slot))) }
+    every world: Int { not (@contains(world) and passes(world)) }
   }
 
-  for slot in @slots() {
-    invariant every other: Int {
-      if _rest.is_set(other) { @is_set(other) }
+  for at, word in @words {
+    invariant every done in 0..at {
+      every world: Int {
+        not (is_in_word(world, @places[done], @words[done]) and passes(world))
+      }
     }
 
-    invariant every other: Int {
-      if @is_set(other) and not _rest.is_set(other) { not passes(@world_in(other)) }
-    }
+    for bit in bits_of(word) {
+      invariant _rest.word == word
+      invariant every world in 32 * @places[at]..32 * @places[at] + _rest.upcoming {
+        not (is_in_word(world, @places[at], word) and passes(world))
+      }
 
-    if passes(@world_in(slot)) { return @world_in(slot) }
+      if passes(world_at(@places[at], bit)) { return world_at(@places[at], bit) }
+    }
   }
 
   none
 }
 
-pub fn WorldSet.first(self) -> Int? { @first_where(_ => true) }
+pub fn WorldSet.first(self) -> Int? {
+  claim if result is some(world) {
+    @contains(world)
+  } else {
+    every world: Int { not @contains(world) }
+  }
+
+  @first_where(_ => true)
+}
 
 pub fn WorldSet.last(self) -> Int? {
-  claim if result is some(world) {
-    any slot: Int { @is_set(slot) and @world_in(slot) == world }
-  }
+  claim if result is some(world) { @contains(world) }
 
   at = try @words.find_last_where(word => word != 0)
   for slot in reverse 32 * at..32 * at + 32 {

@@ -107,3 +107,31 @@ proof fn verdict_of_world(question: Question, world: Int) {
   world_set.slots_differ(question.survivors)
   summary_means(question, question.seen.of(world), 0, 32 * question.survivors.words.size)
 }
+
+// A set that's right for every slot is right for every world.
+pub proof fn open_in_slots(question: Question, doubted: WorldSet) {
+  spec survivors = question.survivors
+
+  require doubted.lines_up_with(survivors)
+  require every slot: Int {
+    doubted.has_slot(slot)
+      == (survivors.has_slot(slot) and question.is_open_in(survivors.world_of(slot)))
+  }
+
+  claim question.is_open_just_in(doubted)
+
+  world_set.slots_are_worlds(survivors)
+  world_set.slots_are_worlds(doubted)
+}
+
+// Labels that come from steps see what those do.
+pub proof fn steps_see_the_same(question: Question, labels: Labels, steps: Steps) {
+  require identical(question.seen, :labels(labels)),
+    labels.source is :stepped(own) and identical(own.value, steps)
+
+  spec stepped = Question { ..question, seen: :steps(steps) }
+  claim stepped.is_well_posed() == question.is_well_posed()
+  claim every world: Int { stepped.is_open_in(world) == question.is_open_in(world) }
+
+  prove every world: Int { stepped.seen.of(world) == question.seen.of(world) }
+}
