@@ -31,9 +31,16 @@ pub inline fn absolute(a: Int) -> Int {
   if a < 0 { subtract(0, a) } else { a }
 }
 
-pub fn gcd(a: Int, b: Int) -> Int {
-  Int.of(magnitude(a).gcd(magnitude(b))) else fail ArithmeticError.overflow
+pub fn gcd(a: Int, b: Int) -> Int { known_gcd(a, b) else fail ArithmeticError.overflow }
+
+// These two let a claim use the answers, without a proof that the calls return.
+pub fn known_gcd(a: Int, b: Int) -> Int? {
+  claim if result is some(divisor) { 0 <= divisor <= max(max(a, -a), max(b, -b)) }
+
+  Int.of(magnitude(a).gcd(magnitude(b)))
 }
+
+pub fn known_primality(number: Int) -> Bool? { is_prime(number) }
 
 fn magnitude(a: Int) -> u64 { u64(max(i128(a), -i128(a))) }
 

@@ -18,7 +18,10 @@ fn columns_of(found: Found, space: Space) -> List<List<Int>> {
     :bits(grid, worlds) => grid.batch(space, worlds.list())
   }
 
-  List.filled_by(space.variable_count(), variable => copy batch.column(variable))
+  List.filled_by(
+    space.variable_count(),
+    variable => Term.variable(variable).safe_values(edit batch),
+  )
 }
 
 test "solving the givens finds the same worlds as trying every code" (_run: u64) {

@@ -102,6 +102,7 @@ pub fn Band.new(grid: Grid, space: Space, first_row: Int, end_row: Int) -> Band 
 pub fn Band.clear_dealt(edit self, places: [u32], edit words: [u32]) {
   (grid, first_row) = (@grid, @first_row)
   for variable in grid.axis.first_dealt()..grid.axis.variable {
+    @starts.load(variable)
     cards = @starts.column(variable)
     for at, place in places {
       bit = cards[grid.row_of(place) - first_row] - grid.axis.low - grid.offset_of(place)
@@ -121,6 +122,7 @@ pub fn Band.codes_of(edit self, worlds: WorldSet) -> List<u32> {
 
   // A code's last digit skips the cards that have been dealt.
   for variable in grid.axis.first_dealt()..grid.axis.variable {
+    @starts.load(variable)
     cards = @starts.column(variable)
     var at = 0
     worlds.each_bit((place, bit) => {

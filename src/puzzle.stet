@@ -58,6 +58,8 @@ pub data Puzzle {
 
 // Returns the formula's value in each of the batch's worlds.
 pub fn Formula.values(self, take batch: Batch) -> List<Int> {
+  claim if succeeds { @term.has_values(result, batch) }
+
   @term.values(edit batch) catch e {
     fail Mistake { line: @line, message: "`{@text}` {e.message} in some world" }
   }

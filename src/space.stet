@@ -3,6 +3,8 @@
 // A code is a mixed-radix number with a digit for each choice, the first being the most
 // significant. The values are never stored, since any of them can be read back from the code.
 
+part proofs/space
+
 // A code fits in a u32, with room for the two marks that a sweep uses.
 pub const max_codes = 0xffff_fffe
 
@@ -18,12 +20,20 @@ pub type SetupError = too_many_worlds | too_few_cards
 
 // The variable's digit is code / stride % radix. `dealt_before` is how many of the variables just
 // before it have taken cards from the same deck, which its digit skips.
-type Variable { deck: Deck, radix: u32, stride: u32 = 1, dealt_before: Size = 0 }
+type Variable {
+  deck: Deck,
+  radix: u32 where it > 0,
+  stride: u32 where it > 0 = 1,
+  dealt_before: Size = 0,
+}
 
 // Reads code / stride % radix by multiplying, where dividing would take much longer.
 pub type Digit { reciprocal: u64, pub readonly radix: u32 }
 
 fn Digit.new(stride: u32, radix: u32) -> Digit {
+  require stride > 0, radix > 0
+  claim result.reads(stride, radix) by { reciprocal_reads(result, stride, radix) }
+
   // This is 2^64 / (stride * radix), rounded up, in 64 bits.
   Digit { reciprocal: u64.max_value() / u64(stride * radix) +% 1, radix }
 }
@@ -41,6 +51,18 @@ pub spec fn Digit.value_in(self, code: u32) -> Int {
   @reciprocal * code % (1 << 64) * @radix / (1 << 64)
 }
 
+pub spec fn Digit.reads(self, stride: Int, radix: Int) -> Bool {
+  @radix == radix and every code: u32 { @value_in(code) == digit_of(code, stride, radix) }
+}
+
+spec fn digit_of(code: Int, stride: Int, radix: Int) -> Int {
+  opaque
+
+  claim result >= 0 and (radix <= 0 or result < radix)
+
+  if code >= 0 and stride > 0 and radix > 0 { code / stride % radix } else { 0 }
+}
+
 // Says that the variables in first..end can't use a card more often than the deck has it.
 type Stock { first: Size, end: Size, copies: List<Int> }
 
@@ -48,6 +70,78 @@ pub type Space {
   pub readonly code_count: Size = 1,
   variables: List<Variable> = [],
   stocks: List<Stock> = [],
+}
+  claim 1 <= @code_count <= max_codes
+  claim every index in 0..@variables.size { is_dealt_right(@variables, index) }
+
+// A value for each variable.
+pub spec data Hand { values: List<Int> }
+
+pub spec fn Hand.value(self, variable: Int) -> Int {
+  if 0 <= variable < @values.size { @values[variable] } else { 0 }
+}
+
+pub spec fn Hand.with_value(self, variable: Int, value: Int) -> Hand {
+  if 0 <= variable < @values.size {
+    Hand { values: @values.with_item_at(variable, value) }
+  } else {
+    self
+  }
+}
+
+pub spec fn Hand.differs_only_in(self, other: Hand, variable: Int) -> Bool {
+  opaque
+  @values.size == other.values.size and every index in 0..@values.size {
+    index == variable or @values[index] == other.values[index]
+  }
+}
+
+// This is what a code means.
+pub spec fn Space.hand(self, code: Int) -> Hand {
+  opaque
+
+  claim result.values.size == @variables.size
+    and every index in 0..@variables.size { result.values[index] == @value(index, code) }
+
+  Hand { values: range_list(0, @variables.size).map(index => @value(index, code)) }
+}
+
+pub spec fn Space.value(self, index: Int, code: Int) -> Int {
+  opaque
+  if 0 <= index < @variables.size { @variables[index].deck.card(@position(index, code)) } else { 0 }
+}
+
+// Where a variable's card is in its deck.
+spec fn Space.position(self, index: Int, code: Int) -> Int {
+  @put_back(@digit(index, code), @first_dealt(index), index, code)
+}
+
+spec fn Space.digit(self, index: Int, code: Int) -> Int {
+  if 0 <= index < @variables.size {
+    digit_of(code, @variables[index].stride, @variables[index].radix)
+  } else {
+    0
+  }
+}
+
+spec fn Space.first_dealt(self, index: Int) -> Int {
+  if 0 <= index < @variables.size { index - @variables[index].dealt_before } else { index }
+}
+
+// Turns a position among the cards that the variables first..end have left into one in the deck.
+spec fn Space.put_back(self, position: Int, first: Int, end: Int, code: Int) -> Int {
+  decreases end - first
+  claim position <= result <= position + max(end - first, 0)
+
+  if end <= first { return position }
+  @put_back(position + Int(position >= @digit(end - 1, code)), first, end - 1, code)
+}
+
+spec fn Deck.card(self, position: Int) -> Int {
+  match self {
+    :run(low, _) => low + position
+    :listed(cards) => if 0 <= position < cards.size { cards[position] } else { 0 }
+  }
 }
 
 pub fn Space.new() -> Space { Space {} }
@@ -69,7 +163,25 @@ pub fn Space.axis(self) -> Axis? {
   Axis { variable: @variables.size - 1, low, width, radix: last.radix }
 }
 
+pub spec fn Space.is_card(self, variable: Int, value: Int) -> Bool {
+  0 <= variable < @variables.size and match @variables[variable].deck {
+    :run(low, count) => low <= value < low + count
+    :listed(cards) => cards.has(value)
+  }
+}
+
+// Whether each value is a card of its variable's deck, even if two have taken the same one.
+pub spec fn Space.has_cards(self, hand: Hand) -> Bool {
+  opaque
+  hand.values.size == @variables.size
+    and every variable in 0..@variables.size { @is_card(variable, hand.values[variable]) }
+}
+
 pub fn Space.range_of(self, variable: Size) -> Range {
+  claim every hand: Hand {
+    if @has_cards(hand) { result.low <= hand.value(variable) <= result.high }
+  }
+
   match @variables[variable].deck {
     :run(low, count) => Range { low, high: low + (count - 1) }
     :listed(cards) => {
@@ -123,6 +235,12 @@ pub fn Space.deal(edit self, count: Size, deck: Deck) {
   }
 
   for dealt_before in 0..count {
+    invariant dealt_before == 0
+      or (@variables.last() is some(last)
+        and last.stride == 1
+        and last.dealt_before == dealt_before - 1
+        and last.deck == deck)
+
     radix = @add_digit(deck.size() - dealt_before)
     @variables.push(Variable { deck, radix, dealt_before })
   }
@@ -142,6 +260,13 @@ pub fn Space.pick(edit self, rows: [List<Int>]) {
 // Makes room for a new least significant digit, and returns its radix.
 fn Space.add_digit(edit self, radix: Int) -> u32 {
   require radix > 0
+  claim if succeeds {
+    result == radix
+      and @variables.size == old @variables.size
+      and every index in 0..@variables.size {
+        @variables[index].is_scaled((old @variables)[index], radix)
+      }
+  }
 
   if radix > max_codes / @code_count { fail SetupError.too_many_worlds }
   @code_count *= radix
@@ -168,6 +293,9 @@ pub fn Space.codes_in(self, start: Size, end: Size) -> List<u32> {
 
 // Returns one variable's value under each of the codes.
 pub simd fn Space.values(self, index: Size, codes: [u32]) -> List<Int> {
+  claim result.size == codes.size
+    and every at in 0..codes.size { result[at] == @value(index, codes[at]) }
+
   stride = @variables[index].stride
   [first, .., last] = codes else return @decode(index, codes)
   if last < first or 8 * Int((last - first) / stride + 1) > codes.size {
@@ -175,38 +303,80 @@ pub simd fn Space.values(self, index: Size, codes: [u32]) -> List<Int> {
   }
 
   // The value only changes at a multiple of the stride, so decode one code from each run.
+  starts = run_starts(codes, stride)
+  var values = List<Int>()
+  values.reserve_exact(codes.size)
+  for run, value in @decode(index, starts.map(at => codes[at])) {
+    invariant values.size == run_start(starts, run, codes.size)
+    invariant every at in 0..values.size {
+      at < codes.size and values[at] == @value(index, codes[at])
+    }
+
+    end = starts.get(run + 1) else codes.size
+    prove every at in starts[run]..end {
+      at < codes.size and value == @value(index, codes[at])
+    } by {
+      same_run_same_value(self, index, codes[at], codes[starts[run]])
+    }
+
+    values.grow_to(end, value)
+  }
+
+  values
+}
+
+// Returns the position of each code that starts another multiple of the stride.
+inline fn run_starts(codes: [u32], stride: u32) -> List<Int> {
+  require stride > 0
+  claim are_runs(result, codes, stride, codes.size)
+
   var starts = List<Int>(), low = u32(0)
   for at, code in codes {
+    invariant are_runs(starts, codes, stride, at)
+    invariant at == 0 or low == stride * run_of(codes[at - 1], stride)
+
+    proof runs_are_multiples(code, stride, if at == 0 { 0 } else { run_of(codes[at - 1], stride) })
     if at == 0 or code < low or code - low >= stride {
       starts.push(at)
       low = code - code % stride
     }
   }
 
-  var values = List<Int>()
-  values.reserve_exact(codes.size)
-  for run, value in @decode(index, starts.map(at => codes[at])) {
-    values.grow_to(starts.get(run + 1) else codes.size, value)
-  }
-
-  values
+  starts
 }
 
 simd fn Space.decode(self, index: Size, codes: [u32]) -> List<Int> {
+  claim result.size == codes.size
+    and every at in 0..codes.size { result[at] == @value(index, codes[at]) }
+
   variable = @variables[index]
   var positions = variable.digits_of(codes)
 
   // A dealt card's digit is its position among the cards that were left. Putting the earlier cards
   // back, the latest first, turns that into its position in the whole deck.
-  for earlier in reverse @variables[index - variable.dealt_before..index] {
-    digit = earlier.digit()
-    for at, edit position in positions { position += u32(position >= digit.of(codes[at])) }
+  first = index - variable.dealt_before
+  for earlier in reverse first..index {
+    invariant positions.size == codes.size
+    invariant every at in 0..codes.size {
+      @put_back(positions[at], first, earlier, codes[at]) == @position(index, codes[at])
+    }
+
+    skip_card(edit positions, @variables[earlier].digit(), codes)
   }
 
   match variable.deck {
     :run(low, _) => positions.map(position => low + position)
     :listed(cards) => positions.map(position => cards[position])
   }
+}
+
+inline fn skip_card(edit positions: [u32], digit: Digit, codes: [u32]) {
+  require positions.size == codes.size
+  claim every at in 0..codes.size {
+    positions[at] == (old positions)[at] + Int((old positions)[at] >= digit.value_in(codes[at]))
+  }
+
+  for at, edit position in positions { position += u32(position >= digit.of(codes[at])) }
 }
 
 fn Variable.digit(self) -> Digit { Digit.new(@stride, @radix) }

@@ -2,6 +2,7 @@
 // cost of walking the tree is shared, and each operator is one tight loop.
 import ./arithmetic
 import ./batch { Batch }
+import ./space { Hand }
 
 // A condition's value is 1 or 0, and a word's value is its number in the puzzle's list of words.
 pub type Term =
@@ -30,16 +31,74 @@ pub type Binary =
   | greater
   | at_least
 
+// This is what a term means. Its arithmetic is exact.
+pub spec fn Term.value(self, hand: Hand) -> Int {
+  match self {
+    :constant(value) => value
+    :variable(index) => hand.value(index)
+    :unary(operator, operand) => operator.of(operand.value(hand))
+    :binary(operator, left, right) => operator.of(left.value(hand), right.value(hand))
+    :both(left, right) => if left.value(hand) == 1 { right.value(hand) } else { left.value(hand) }
+    :either(left, right) => if left.value(hand) == 0 { right.value(hand) } else { left.value(hand) }
+  }
+}
+
+pub spec fn Unary.of(self, a: Int) -> Int {
+  match self {
+    :absolute => max(a, -a)
+    :is_prime => Int(fits(a) and arithmetic.known_primality(a) == true)
+    :is_zero => Int(a == 0)
+  }
+}
+
+pub spec fn Binary.of(self, a: Int, b: Int) -> Int {
+  opaque
+  match self {
+    :add => a + b
+    :subtract => a - b
+    :multiply => a * b
+    :divide => floor_quotient(a, b)
+    :remainder => a - b * floor_quotient(a, b)
+    :least => min(a, b)
+    :greatest => max(a, b)
+    :gcd => if fits(a) and fits(b) { arithmetic.known_gcd(a, b) else 0 } else { 0 }
+    :equal => Int(a == b)
+    :unequal => Int(a != b)
+    :less => Int(a < b)
+    :at_most => Int(a <= b)
+    :greater => Int(a > b)
+    :at_least => Int(a >= b)
+  }
+}
+
+pub spec fn floor_quotient(a: Int, b: Int) -> Int {
+  if b == 0 { 0 } else { a / b - Int(a % b != 0 and (a < 0) != (b < 0)) }
+}
+
+spec fn fits(a: Int) -> Bool { Int.min_value() <= a <= Int.max_value() }
+
+pub spec fn Term.has_values(self, values: [Int], batch: Batch) -> Bool {
+  values.size == batch.size()
+    and every at in 0..values.size { values[at] == @value(batch.hand(at)) }
+}
+
 // Returns the term's value in each of the batch's worlds.
 pub fn Term.values(self, edit batch: Batch) -> List<Int> {
+  claim batch.has_worlds_of(old batch)
+  claim if succeeds { @has_values(result, old batch) }
+
   match self {
     :constant(value) => List.filled(batch.size(), value)
-    :variable(index) => copy batch.column(index)
+    :variable(index) => {
+      batch.load(index)
+      copy batch.column(index)
+    }
     :unary(operator, operand) => operator.apply(operand.values(edit batch))
     :binary(operator, left, right) => {
       first = left.values(edit batch)
-      if right is :variable(index) { return operator.apply(first, batch.column(index)) }
-      operator.apply(first, right.values(edit batch))
+      :variable(index) = right else return operator.apply(first, right.values(edit batch))
+      batch.load(index)
+      operator.apply(first, batch.column(index))
     }
     :both(left, right) | :either(left, right) => {
       first = left.values(edit batch)
@@ -50,29 +109,66 @@ pub fn Term.values(self, edit batch: Batch) -> List<Int> {
 
 // For a term that has been shown not to overflow or divide by zero.
 pub fn Term.safe_values(self, edit batch: Batch) -> List<Int> {
+  claim batch.has_worlds_of(old batch) and @has_values(result, old batch)
+
   @values(edit batch) catch _ { panic("a term that has a range can't fail") }
 }
 
 // Replaces each value that's `undecided` with this term's. The term isn't evaluated anywhere else,
 // so `y != 0 and x / y > 1` never divides by zero.
 fn Term.settle(self, take values: List<Int>, undecided: Int, edit batch: Batch) -> List<Int> {
-  var open = List.filled(values.size, 0), count = 0
-  for at, value in values {
-    open[count] = at
-    count += Int(value == undecided)
+  require values.size == batch.size()
+  claim batch.has_worlds_of(old batch)
+  claim if succeeds {
+    result.size == values.size and every at in 0..values.size {
+      result[at] == if values[at] == undecided { @value((old batch).hand(at)) } else { values[at] }
+    }
   }
 
-  if count == 0 { return values }
-  if count == values.size { return @values(edit batch) }
-  var rest = batch.select(open[..count])
-  for at, value in @values(edit rest) { values[open[at]] = value }
+  if values.all(value => value == undecided) { return @values(edit batch) }
+  open = positions_of(undecided, values)
+  if open.is_empty() { return values }
+
+  var rest = batch.select(open)
+  for number, value in @values(edit rest) {
+    invariant values.size == batch.size() and every at in 0..values.size {
+      values[at] == if open[..number].has(at) { @value(batch.hand(at)) } else { (old values)[at] }
+    }
+
+    values[open[number]] = value
+  }
+
   values
 }
 
+inline fn positions_of(wanted: Int, values: [Int]) -> List<Int> {
+  claim every at: Int { result.has(at) == (values.get(at) == wanted) }
+
+  var found = List.filled(values.size, 0), count = 0
+  for at, value in values {
+    invariant 0 <= count <= at and found.size == values.size
+    invariant every done: Int {
+      found[..count].has(done) == (done < at and values.get(done) == wanted)
+    }
+
+    spec before = found[..count]
+    found[count] = at
+    count += Int(value == wanted)
+    prove found[..count] == if value == wanted { before + [at] } else { before }
+  }
+
+  found.truncate(count)
+  found
+}
+
 fn Unary.apply(self, take values: List<Int>) -> List<Int> {
+  claim if succeeds {
+    result.size == values.size and every at in 0..values.size { result[at] == @of(values[at]) }
+  }
+
   match self {
     :absolute => for edit value in values { value = arithmetic.absolute(value) }
-    :is_prime => for edit value in values { value = Int(arithmetic.is_prime(value)) }
+    :is_prime => for edit value in values { value = Int(arithmetic.known_primality(value) == true) }
     :is_zero => for edit value in values { value = Int(value == 0) }
   }
 
@@ -80,6 +176,11 @@ fn Unary.apply(self, take values: List<Int>) -> List<Int> {
 }
 
 simd fn Binary.apply(self, take left: List<Int>, right: [Int]) -> List<Int> {
+  require left.size == right.size
+  claim if succeeds {
+    result.size == left.size and every at in 0..left.size { result[at] == @of(left[at], right[at]) }
+  }
+
   match self {
     :add => merge(edit left, right, arithmetic.add)
     :subtract => merge(edit left, right, arithmetic.subtract)
