@@ -8,6 +8,7 @@ import ./puzzle { Formula }
 import ./space { Space }
 import ./term { Term }
 import ./world_set { WorldSet, word_bits }
+import ./worlds { Layout }
 
 // A core takes a batch of rows at a time, or this many of their words if that's less.
 const max_window_words = 1 << 16
@@ -131,9 +132,7 @@ fn Survey.piece(self, number: Int, as_bits: Bool?) -> Piece {
 
   var worlds = WorldSet.new(places, words)
   for given in @others {
-    worlds = worlds
-      .filter_batches(:stored, members => given.values(@grid.batch(@space, members)))
-      .compacted()
+    worlds = Layout.in_rows(@grid).try_each(@space, given, worlds, :stored).compacted()
   }
 
   (count, word_count) = (worlds.count(), worlds.words.size)

@@ -4,7 +4,7 @@
 // Every row gets 2^shift words, and has a bit for each card of the last deck, even one that the row
 // has already dealt. So this numbering has gaps, but it's in the same order as the codes.
 import ./batch { Batch }
-import ./space { Axis, Space }
+import ./space { Axis, Hand, Space }
 import ./world_set { WorldSet, word_bits }
 
 pub type Grid { pub readonly axis: Axis, pub readonly row_count: Size, pub readonly shift: Shift }
@@ -77,17 +77,45 @@ pub inline fn Grid.start_of(self, row: Int) -> Int {
   word_bits * (row << @shift)
 }
 
+// The values that are some way along a row.
+pub spec fn Grid.hand_at(self, space: Space, row: Int, column: Int) -> Hand {
+  space.hand(row * @axis.radix).with_value(@axis.variable, @axis.low + column)
+}
+
+pub spec fn Grid.hand(self, space: Space, world: Int) -> Hand {
+  @hand_at(space, @row_at(world / 32), @column_of(world))
+}
+
+pub proof fn only_the_axis_changes(grid: Grid, space: Space, row: Int, column: Int) {
+  claim grid.hand_at(space, row, 0)
+    .differs_only_in(grid.hand_at(space, row, column), grid.axis.variable)
+}
+
 // Returns the worlds at the starts of some rows, whether or not they're possible.
 pub fn Grid.row_starts(self, space: Space, rows: [u32]) -> Batch {
+  claim result.size() == rows.size
+    and every at in 0..rows.size { result.hand(at) == @hand_at(space, rows[at], 0) }
+
   radix = u32(@axis.radix)
   Batch.new(space, rows.map(row => row * radix))
     .with_column(@axis.variable, List.filled(rows.size, @axis.low))
 }
 
 pub fn Grid.batch(self, space: Space, worlds: [Int]) -> Batch {
-  (radix, mask) = (u32(@axis.radix), @start_of(1) - 1)
+  claim result.size() == worlds.size
+  claim every at in 0..worlds.size {
+    if worlds[at] >= 0 { result.hand(at) == @hand(space, worlds[at]) }
+  }
+
+  radix = u32(@axis.radix)
   Batch.new(space, worlds.map(world => @row_of(u32(world / word_bits)) * radix))
-    .with_column(@axis.variable, worlds.map(world => @axis.low + (world & mask)))
+    .with_column(@axis.variable, worlds.map(world => @axis.low + @column(world)))
+}
+
+inline fn Grid.column(self, world: Int) -> Int {
+  claim if world >= 0 { result == @column_of(world) } by { cases @shift }
+
+  world & ((word_bits << @shift) - 1)
 }
 
 // Some neighboring rows.

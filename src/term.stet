@@ -175,7 +175,7 @@ fn Unary.apply(self, take values: List<Int>) -> List<Int> {
   values
 }
 
-simd fn Binary.apply(self, take left: List<Int>, right: [Int]) -> List<Int> {
+pub simd fn Binary.apply(self, take left: List<Int>, right: [Int]) -> List<Int> {
   require left.size == right.size
   claim if succeeds {
     result.size == left.size and every at in 0..left.size { result[at] == @of(left[at], right[at]) }

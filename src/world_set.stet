@@ -4,7 +4,6 @@
 // worlds. The sets that are cut down from it share that list, and only those can be combined.
 // A *slot* is a position in the bits that are stored, and stands for the same world in all of them.
 import masks { bitmask_x32 }
-import parallel
 import ./batch { batch_size }
 
 part proofs/world_set
@@ -423,17 +422,6 @@ pub simd fn WorldSet.masked(self, take masks: List<u32>) -> WorldSet {
   WorldSet { places: @places, words: masks }
 }
 
-// Filters on all cores. `select` is given some places and their words, and sets the bits to keep.
-pub inline fn WorldSet.filter_chunks(self, select: pure fn([u32], [u32], edit [u32])) -> WorldSet {
-  var words = List.filled(@words.size, u32(0))
-  words.parallel_chunks(chunk_words, (start, edit kept) => {
-    end = start + kept.size
-    select(@places[start..end], @words[start..end], edit kept)
-  })
-
-  WorldSet { places: @places, words }
-}
-
 // Returns the set that has these words in place of this one's.
 pub fn WorldSet.with_words(self, take words: List<u32>) -> WorldSet {
   require words.size == @words.size
@@ -596,63 +584,87 @@ pub simd fn WorldSet.few_outside(self, other: WorldSet, most: Int) -> List<Int>?
 // A batch is a fixed range of the worlds' numbers, or else of the bits that are stored.
 pub type Batching = numbered | stored
 
-// Filters on all cores. `judge` is given a batch of worlds at a time, and returns 1 for each that's
-// to be kept and 0 for each other.
-pub fn WorldSet.filter_batches<E>(
-  self,
-  batching: Batching,
-  judge: pure fn([Int]) -> List<Int> fails E,
-) -> WorldSet {
-  var words = copy @words, bounds = List<Int>(), end = 0
+// Returns the position at which each batch starts, and then where the last one ends.
+pub fn WorldSet.batch_bounds(self, batching: Batching) -> List<Size> {
+  claim result.size >= 2 and result[0] == 0 and result[result.size - 1] == @words.size
+
+  var bounds: List<Size> = [0], end = 0
   for at, place in @places.value {
+    invariant bounds.size >= 1 and bounds[0] == 0
+
     position = if batching is :numbered { Int(place) } else { at }
     if position >= end {
-      bounds.push(at)
+      if at > 0 { bounds.push(at) }
       end = (position + 1).round_up(batch_size / 32)
     }
   }
 
-  bounds.push(words.size)
-  parallel.parts(edit words, bounds, (number, edit part) => {
-    apply_verdicts(edit part, judge(worlds_of(@places[bounds[number]..], part)))
-  })
-
-  WorldSet { places: @places, words }
+  bounds.push(@words.size)
+  bounds
 }
 
-simd fn worlds_of(places: [u32], words: [u32]) -> List<Int> {
-  var worlds = List.filled(words.sum(word => word.count_ones()), 0), count = 0
-  for at, word in words {
-    first = world_at(places[at], 0)
+// Returns the worlds of the words start..end, in order.
+pub simd fn WorldSet.worlds_between(self, start: Size, end: Size) -> List<Int> {
+  require start <= end <= @words.size
+  claim @are_listed(result, 32 * start, 32 * end)
+
+  var worlds = List.filled(@words[start..end].sum(word => word.count_ones()), 0), count = 0
+  for at in start..end {
+    invariant count == @rank(32 * start, 32 * at) and @are_listed(worlds, 32 * start, 32 * at)
+
+    (word, first) = (@words[at], world_at(@places[at], 0))
+    proof ranks_in_word(self, 32 * start, at)
     if word == u32.max_value() {
       for bit, edit world in worlds[count..count + 32] { world = first + bit }
       count += 32
-    } else {
-      each_bit(word, bit => {
-        worlds[count] = first + bit
-        count += 1
-      })
+      continue
+    }
+
+    for bit in bits_of(word) {
+      invariant _rest.word == word and count == @rank(32 * start, 32 * at + _rest.upcoming)
+      invariant @are_listed(worlds, 32 * start, 32 * at + _rest.upcoming)
+
+      worlds[count] = first + bit
+      count += 1
     }
   }
 
   worlds
 }
 
-simd fn apply_verdicts(edit words: [u32], verdicts: [Int]) {
-  var count = 0
-  for edit word in words {
+// Returns the words start..end with just the worlds whose verdict is 1.
+pub simd fn WorldSet.words_after(self, start: Size, end: Size, verdicts: [Int]) -> List<u32> {
+  require start <= end <= @words.size
+  claim result.size == end - start
+  claim every at in start..end { @is_judged(result[at - start], verdicts, 32 * start, at, 32) }
+
+  var words = List.filled(end - start, u32(0)), count = 0
+  for at in start..end {
+    invariant count == @rank(32 * start, 32 * at)
+    invariant every done in start..at {
+      @is_judged(words[done - start], verdicts, 32 * start, done, 32)
+    }
+
+    word = @words[at]
     var kept = u32(0)
+    proof ranks_in_word(self, 32 * start, at)
     if word == u32.max_value() {
       own = verdicts[count..count + 32]
       kept = bitmask_x32(bit => own[bit] == 1)
       count += 32
     } else {
-      each_bit(word, bit => {
-        kept |= u32(verdicts[count] == 1) << bit
+      for bit in bits_of(word) {
+        invariant _rest.word == word and count == @rank(32 * start, 32 * at + _rest.upcoming)
+        invariant @is_judged(kept, verdicts, 32 * start, at, _rest.upcoming)
+
+        kept = with_bit_if(kept, bit, verdicts[count] == 1)
         count += 1
-      })
+      }
     }
 
-    word = kept
+    prove @is_judged(kept, verdicts, 32 * start, at, 32)
+    words[at - start] = kept
   }
+
+  words
 }

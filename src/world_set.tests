@@ -25,7 +25,4 @@ test "leaving out empty words keeps the same worlds" (members: List<u8>) {
   compact = set.compacted()
   expect compact.list() == set.list()
   for world in -40..5040 by 10 { expect compact.has(world) == set.has(world) }
-  batching = each(Batching.all)
-  expect compact.filter_batches(batching, worlds => worlds.map(world => Int(world % 3 == 0))).list()
-    == set.list().filter(world => world % 3 == 0)
 }

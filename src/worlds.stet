@@ -1,13 +1,14 @@
 // Numbers the possible worlds in the order of their codes, and evaluates formulas in them on all
 // cores.
+import parallel
 import ./algebra
 import ./batch { Batch, batch_size }
 import ./census
-import ./grid { Grid }
+import ./grid { Grid, only_the_axis_changes }
 import ./puzzle { Formula }
-import ./space { Space }
+import ./space { Hand, Space }
 import ./term { Term }
-import ./world_set { Batching, WorldSet }
+import ./world_set { Batching, WorldSet, chunk_words }
 
 pub type Worlds {
   pub readonly space: Space,
@@ -17,6 +18,17 @@ pub type Worlds {
 
 // Packed worlds are numbered from 0 with no gaps, and each has its code in the list.
 pub type Layout = packed(codes: Frozen<List<u32>>) | in_rows(Grid)
+
+// The values in a world.
+pub spec fn Layout.hand(self, space: Space, world: Int) -> Hand {
+  opaque
+  match self {
+    :packed(codes) => space.hand(if 0 <= world < codes.size { Int(codes[world]) } else { 0 })
+    :in_rows(grid) => grid.hand(space, world)
+  }
+}
+
+pub spec fn Worlds.hand(self, world: Int) -> Hand { @layout.hand(@space, world) }
 
 // A world is possible if it meets every given. The worlds may only be laid out in rows if there are
 // at least `min_for_rows` of them, and never if that's none.
@@ -32,7 +44,9 @@ pub fn Worlds.new(space: Space, givens: [Formula], min_for_rows: Int? = none) ->
 pub fn Worlds.count(self) -> Size { @all.count() }
 
 pub fn Worlds.value_in(self, world: Int, formula: Formula) -> Int {
-  formula.values(@batch([world]))[0]
+  claim if succeeds and world >= 0 { result == formula.term.value(@hand(world)) }
+
+  formula.values(@layout.batch(@space, [world]))[0]
 }
 
 pub fn Worlds.codes(self) -> Frozen<List<u32>> {
@@ -65,24 +79,168 @@ pub fn Worlds.small_values(self, term: Term) -> List<u32> {
 
 // Returns the worlds of `among` that meet the condition. It can't fail in any other.
 pub fn Worlds.meeting(self, condition: Formula, among: WorldSet) -> WorldSet {
+  claim if succeeds {
+    result.lines_up_with(among) and every world: Int {
+      result.contains(world) == (among.contains(world) and condition.term.value(@hand(world)) == 1)
+    }
+  }
+
   if @layout is :in_rows(grid) and algebra.ignores(condition.term, grid.axis.variable) {
-    return among.filter_chunks((places, words, edit kept) => {
-      var batch = grid.row_starts(@space, places.map(place => grid.row_of(place)))
-      for at, truth in condition.term.safe_values(edit batch) {
-        kept[at] = if truth == 1 { words[at] } else { 0 }
-      }
-    })
+    var words = List.filled(among.words.size, u32(0))
+    words.parallel_chunks(
+      chunk_words,
+      (start, edit kept) => keep_rows(grid, @space, condition.term, among, start, edit kept),
+    )
+    prove every at in 0..words.size {
+      is_kept_by_row(words[at], grid, @space, condition.term, among, at)
+    }
+
+    prove every world: Int {
+      condition.term.value(@hand(world))
+        == condition.term.value(grid.hand_at(@space, grid.row_at(world / 32), 0))
+    } by {
+      only_the_axis_changes(grid, @space, grid.row_at(world / 32), grid.column_of(world))
+    }
+
+    return among.with_words(words)
   }
 
   // The batches decide which of two mistakes is found first, so keep them apart from how the set is
   // stored.
   batching: Batching = if algebra.can_fail(condition.term, @space) { :numbered } else { :stored }
-  among.filter_batches(batching, members => condition.values(@batch(members)))
+  @layout.try_each(@space, condition, among, batching)
 }
 
-fn Worlds.batch(self, members: [Int]) -> Batch {
-  match @layout {
-    :packed(codes) => Batch.new(@space, members.map(world => codes[world]))
-    :in_rows(grid) => grid.batch(@space, members)
+// Keeps each word from position `start` on whose row starts with a world that meets the condition.
+fn keep_rows(
+  grid: Grid,
+  space: Space,
+  condition: Term,
+  among: WorldSet,
+  start: Size,
+  edit kept: [u32],
+) {
+  claim every at in start..start + kept.size {
+    is_kept_by_row(kept[at - start], grid, space, condition, among, at)
+  }
+
+  (places, words) = (among.places[start..start + kept.size], among.words[start..start + kept.size])
+  var batch = grid.row_starts(space, places.map(place => grid.row_of(place)))
+  for at, truth in condition.safe_values(edit batch) {
+    kept[at] = if truth == 1 { words[at] } else { 0 }
+  }
+}
+
+spec fn is_kept_by_row(
+  kept: u32,
+  grid: Grid,
+  space: Space,
+  condition: Term,
+  among: WorldSet,
+  at: Int,
+) -> Bool {
+  opaque
+  0 <= at < among.words.size
+    and kept
+      == if condition.value(grid.hand_at(space, grid.row_at(among.places[at]), 0)) == 1 {
+        among.words[at]
+      } else {
+        0
+      }
+}
+
+// Returns the worlds of `among` that meet the condition, by evaluating it in each.
+pub fn Layout.try_each(
+  self,
+  space: Space,
+  condition: Formula,
+  among: WorldSet,
+  batching: Batching,
+) -> WorldSet {
+  claim if succeeds {
+    result.lines_up_with(among) and every world: Int {
+      result.contains(world)
+        == (among.contains(world) and condition.term.value(@hand(space, world)) == 1)
+    }
+  }
+
+  bounds = among.batch_bounds(batching)
+  batches = parallel.filled_by(bounds.size - 1, number => {
+    @try_batch(space, condition, among, bounds[number], bounds[number + 1])
+  })
+
+  var words = List<u32>()
+  words.reserve_exact(among.words.size)
+  for number, batch in batches {
+    invariant words.size == bounds[number]
+    invariant every at in 0..words.size { @is_kept(words[at], space, condition.term, among, at) }
+
+    words.extend(batch)
+  }
+
+  among.with_words(words)
+}
+
+fn Layout.try_batch(
+  self,
+  space: Space,
+  condition: Formula,
+  among: WorldSet,
+  start: Size,
+  end: Size,
+) -> List<u32> {
+  claim if succeeds {
+    result.size == end - start and every at in start..end {
+      @is_kept(result[at - start], space, condition.term, among, at)
+    }
+  }
+
+  kept =
+    among.words_after(start, end, condition.values(@batch(space, among.worlds_between(start, end))))
+  prove every slot in 32 * start..32 * end {
+    has_bit(kept[slot / 32 - start], slot % 32)
+      == (among.has_slot(slot) and condition.term.value(@hand(space, among.world_of(slot))) == 1)
+  }
+
+  prove every at in start..end {
+    every bit in 0..32 {
+      has_bit(kept[at - start], bit)
+        == (has_bit(among.words[at], bit)
+          and condition.term.value(@hand(space, 32 * among.places[at] + bit)) == 1)
+    }
+  } by {
+    prove among.has_slot(32 * at + bit) == has_bit(among.words[at], bit)
+      and among.world_of(32 * at + bit) == 32 * among.places[at] + bit
+  }
+
+  kept
+}
+
+// Whether `kept` has just those of a word's worlds that meet the condition.
+spec fn Layout.is_kept(
+  self,
+  kept: u32,
+  space: Space,
+  condition: Term,
+  among: WorldSet,
+  at: Int,
+) -> Bool {
+  opaque
+  0 <= at < among.words.size and every bit in 0..32 {
+    has_bit(kept, bit)
+      == (has_bit(among.words[at], bit)
+        and condition.value(@hand(space, 32 * among.places[at] + bit)) == 1)
+  }
+}
+
+fn Layout.batch(self, space: Space, members: [Int]) -> Batch {
+  claim result.size() == members.size
+  claim every at in 0..members.size {
+    if members[at] >= 0 { result.hand(at) == @hand(space, members[at]) }
+  }
+
+  match self {
+    :packed(codes) => Batch.new(space, members.map(world => codes[world]))
+    :in_rows(grid) => grid.batch(space, members)
   }
 }

@@ -38,3 +38,11 @@ test "dividing by zero is a mistake, unless an earlier condition rules it out" {
   expect Worlds.new(square(), [formula(:either(is_zero, second_divides_first()))]).count()
     == count + 60
 }
+
+test "a condition is tried in each world of a set that has left out words" (members: List<u8>) {
+  worlds = Worlds.new(square(), [])
+  among = worlds.all.filter(world => world % 15 == 0 and members.has(u8(world / 15))).compacted()
+  is_even = formula(:unary(:is_zero, :binary(:remainder, :variable(1), :constant(2))))
+  expect worlds.layout.try_each(square(), is_even, among, each(Batching.all)).list()
+    == among.list().filter(world => world % 2 == 0)
+}

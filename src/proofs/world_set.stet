@@ -90,3 +90,75 @@ pub proof fn one_bit(bit: Int) {
   require 0 <= bit < 32
   claim every other in 0..32 { has_bit(u32(1) <<% bit, other) == (other == bit) } by bits
 }
+
+// How many of the slots from..to are set.
+pub spec fn WorldSet.rank(self, from: Int, to: Int) -> Int {
+  opaque
+
+  decreases to - from
+  claim result >= 0
+
+  if to <= from { 0 } else { @rank(from, to - 1) + Int(@has_slot(to - 1)) }
+}
+
+// Whether the list has the world of each of the slots from..to, in order.
+pub spec fn WorldSet.are_listed(self, worlds: [Int], from: Int, to: Int) -> Bool {
+  every slot in from..to {
+    if @has_slot(slot) {
+      @rank(from, slot) < min(@rank(from, to), worlds.size)
+        and worlds[@rank(from, slot)] == @world_of(slot)
+    }
+  }
+}
+
+// Whether `kept` has just those of a word's first `count` bits whose worlds have a verdict of 1.
+pub spec fn WorldSet.is_judged(
+  self,
+  kept: u32,
+  verdicts: [Int],
+  from: Int,
+  at: Int,
+  count: Int,
+) -> Bool {
+  every slot in 32 * at..32 * at + 32 {
+    has_bit(kept, slot - 32 * at)
+      == (slot < 32 * at + count
+        and @has_slot(slot)
+        and @rank(from, slot) < verdicts.size
+        and verdicts[@rank(from, slot)] == 1)
+  }
+}
+
+// Over slots that are all alike, the rank rises by 1 for each or not at all.
+proof fn ranks_follow(set: WorldSet, from: Int, low: Int, high: Int, is_set: Bool) {
+  require from <= low <= high, every slot in low..high { set.has_slot(slot) == is_set }
+  decreases high - low
+  claim set.rank(from, high) == set.rank(from, low) + if is_set { high - low } else { 0 }
+
+  if low < high { ranks_follow(set, from, low, high - 1, is_set) }
+}
+
+proof fn ranks_in_word(set: WorldSet, from: Int, at: Int) {
+  require 0 <= at < set.words.size, from <= 32 * at
+
+  spec word = set.words[at]
+  claim set.rank(from, 32 * at + next_bit(word, 0)) == set.rank(from, 32 * at) by {
+    ranks_follow(set, from, 32 * at, 32 * at + next_bit(word, 0), false)
+  }
+
+  claim every bit in 0..32 {
+    if has_bit(word, bit) {
+      set.rank(from, 32 * at + next_bit(word, bit + 1)) == set.rank(from, 32 * at + bit) + 1
+    }
+  } by {
+    ranks_follow(set, from, 32 * at + bit + 1, 32 * at + next_bit(word, bit + 1), false)
+  }
+
+  claim every slot in 32 * at..=32 * at + 32 {
+    if word == u32.max_value() {
+      set.rank(from, slot) == set.rank(from, 32 * at) + (slot - 32 * at)
+    }
+  } by {
+    ranks_follow(set, from, 32 * at, slot, true)
+  }
+}
