@@ -4,24 +4,41 @@
 // Every row gets 2^shift words, and has a bit for each card of the last deck, even one that the row
 // has already dealt. So this numbering has gaps, but it's in the same order as the codes.
 import ./batch { Batch }
-import ./space { Axis, Hand, Space }
+import ./space {
+  Axis, Hand, Space, axis_is_last, columns_rise, digits_are_columns, division_is_unique,
+  hand_in_row,
+}
 import ./world_set { WorldSet, word_bits }
 
+part proofs/grid
+
 pub type Grid { pub readonly axis: Axis, pub readonly row_count: Size, pub readonly shift: Shift }
+  claim 0 < @axis.radix and @axis.width <= 32 * (1 << @shift)
 
 type Shift = Int where 0 <= it < 32
 
 // Shorter rows have too few worlds to share the work of a row.
 const min_width = 8
 
+pub spec fn Grid.is_for(self, space: Space) -> Bool {
+  space.has_axis(@axis) and @row_count * @axis.radix == space.code_count
+}
+
 pub fn Grid.of(space: Space) -> Grid? {
+  claim if result is some(grid) { grid.is_for(space) }
+
   axis = try space.axis()
+  proof axis_is_last(space, axis)
   if axis.width < min_width { return none }
   shift = u64((axis.width - 1) / word_bits).bit_width()
   Grid { axis, row_count: space.code_count / axis.radix, shift }
 }
 
-pub fn Grid.place_count(self) -> Size { @row_count << @shift }
+pub fn Grid.place_count(self) -> Size {
+  claim result == @first_place(@row_count)
+
+  @row_count << @shift
+}
 
 // The place of a row's first word.
 pub spec fn Grid.first_place(self, row: Int) -> Int {
@@ -49,12 +66,6 @@ pub spec fn Grid.has_room_for(self, worlds: WorldSet) -> Bool {
   every world: Int {
     if worlds.contains(world) { @column_of(world) < @axis.width }
   }
-}
-
-pub proof fn rows_are_in_order(grid: Grid, place: Int, row: Int) {
-  require place >= 0
-  claim (grid.row_at(place) < row) == (place < grid.first_place(row))
-  claim (grid.row_at(place) <= row) == (place < grid.first_place(row + 1))
 }
 
 pub inline fn Grid.row_of(self, place: u32) -> u32 {
@@ -86,9 +97,13 @@ pub spec fn Grid.hand(self, space: Space, world: Int) -> Hand {
   @hand_at(space, @row_at(world / 32), @column_of(world))
 }
 
-pub proof fn only_the_axis_changes(grid: Grid, space: Space, row: Int, column: Int) {
-  claim grid.hand_at(space, row, 0)
-    .differs_only_in(grid.hand_at(space, row, column), grid.axis.variable)
+// Whether a number stands for a way that the values can fall, and isn't one of the gaps.
+pub spec fn Grid.is_world(self, space: Space, world: Int) -> Bool {
+  row = @row_at(world / 32)
+  world >= 0
+    and row < @row_count
+    and @column_of(world) < @axis.width
+    and not space.is_dealt(@axis, row, @column_of(world), @axis.variable)
 }
 
 // Returns the worlds at the starts of some rows, whether or not they're possible.

@@ -2,6 +2,7 @@
 //
 // A code is a mixed-radix number with a digit for each choice, the first being the most
 // significant. The values are never stored, since any of them can be read back from the code.
+import ./world_set { is_rising }
 
 part proofs/space
 
@@ -19,12 +20,14 @@ pub fn Range.has(self, value: Int) -> Bool { @low <= value <= @high }
 pub type SetupError = too_many_worlds | too_few_cards
 
 // The variable's digit is code / stride % radix. `dealt_before` is how many of the variables just
-// before it have taken cards from the same deck, which its digit skips.
+// before it have taken cards from the same deck, which its digit skips. One that `is_picked`
+// shares its digit with others.
 type Variable {
   deck: Deck,
   radix: u32 where it > 0,
-  stride: u32 where it > 0 = 1,
-  dealt_before: Size = 0,
+  stride: u32 where it > 0,
+  dealt_before: Size,
+  is_picked: Bool,
 }
 
 // Reads code / stride % radix by multiplying, where dividing would take much longer.
@@ -73,6 +76,8 @@ pub type Space {
 }
   claim 1 <= @code_count <= max_codes
   claim every index in 0..@variables.size { is_dealt_right(@variables, index) }
+  claim every index in 0..=@variables.size { has_stride(@variables, index, @code_count) }
+  claim every index in 0..@variables.size { shows_digit(@variables, index) }
 
 // A value for each variable.
 pub spec data Hand { values: List<Int> }
@@ -155,8 +160,19 @@ pub data Axis { variable: Size, low: Int, width: Size, radix: Size }
 // The variables from this one on share the axis's deck.
 pub fn Axis.first_dealt(self) -> Size { @variable - (@width - @radix) }
 
+pub spec fn Space.has_axis(self, axis: Axis) -> Bool {
+  @stocks.size == 0
+    and axis.variable == @variables.size - 1
+    and @variables[axis.variable].radix == axis.radix
+    and @variables[axis.variable].deck is :run(low, width)
+    and low == axis.low
+    and width == axis.width
+}
+
 // Returns none if the last deck is listed, or if some codes can't be supplied.
 pub fn Space.axis(self) -> Axis? {
+  claim if result is some(axis) { @has_axis(axis) }
+
   last = try @variables.last()
   :run(low, width) = last.deck else return none
   if not @stocks.is_empty() { return none }
@@ -213,10 +229,7 @@ pub fn Space.digits_for(self, variables: [Size]) -> (Digit, Digit)? {
 // Adds variables that each take any value of the deck, whatever the others take.
 pub fn Space.choose(edit self, count: Size, deck: Deck) {
   distinct = if deck is :listed(cards) { Deck.listed(Set.of(cards).keys()) } else { deck }
-  for _ in 0..count {
-    radix = @add_digit(distinct.size())
-    @variables.push(Variable { deck: distinct, radix })
-  }
+  for _ in 0..count { @add_digit([copy distinct], 0) }
 }
 
 // Adds variables that each take a card out of the deck.
@@ -237,58 +250,130 @@ pub fn Space.deal(edit self, count: Size, deck: Deck) {
   for dealt_before in 0..count {
     invariant dealt_before == 0
       or (@variables.last() is some(last)
-        and last.stride == 1
+        and not last.is_picked
         and last.dealt_before == dealt_before - 1
         and last.deck == deck)
 
-    radix = @add_digit(deck.size() - dealt_before)
-    @variables.push(Variable { deck, radix, dealt_before })
+    @add_digit([copy deck], dealt_before)
   }
 }
 
 // Adds a variable for each column. They share one digit, which picks the row.
 pub fn Space.pick(edit self, rows: [List<Int>]) {
-  require rows.size > 0
+  require rows.size > 0, rows[0].size > 0, rows.all(row => row.size == rows[0].size)
 
   distinct = Set.of(rows).keys()
-  radix = @add_digit(distinct.size)
-  for column in 0..rows[0].size {
-    @variables.push(Variable { deck: :listed(distinct.map(row => row[column])), radix })
+  decks = List.filled_by(rows[0].size, column => Deck.listed(distinct.map(row => row[column])))
+  prove every later in 0..distinct.size {
+    every position in 0..later {
+      any column in 0..decks.size { decks[column].card(position) != decks[column].card(later) }
+    }
+  } by {
+    prove distinct[position] != distinct[later]
+      and distinct[position].size == decks.size
+      and distinct[later].size == decks.size
+    prove every column in 0..decks.size {
+      decks[column].card(position) == distinct[position][column]
+        and decks[column].card(later) == distinct[later][column]
+    }
+  }
+
+  @add_digit(decks, 0)
+}
+
+// Adds a least significant digit, and a variable for each deck that it picks a card from.
+fn Space.add_digit(edit self, decks: [Deck], dealt_before: Size) {
+  proved require can_follow(@variables, decks, dealt_before)
+  claim if succeeds and decks.size == 1 {
+    @variables.last() is some(last)
+      and not last.is_picked
+      and last.dealt_before == dealt_before
+      and last.deck == decks[0]
+  }
+
+  radix = decks[0].size() - dealt_before
+  if radix > max_codes / @code_count { fail SetupError.too_many_worlds }
+
+  is_picked = decks.size > 1
+  added =
+    decks.map(deck => Variable { deck, radix: u32(radix), stride: 1, dealt_before, is_picked })
+  spec before = self
+  for edit variable in @variables { variable.stride *= u32(radix) }
+  @variables.append(added)
+  proof digit_keeps_order(@variables, before, decks, dealt_before)
+  @code_count *= radix
+}
+
+// Whether no deck has to give more copies of a card than it has.
+pub spec fn Space.can_supply(self, code: Int) -> Bool {
+  every stock in @stocks {
+    stock.has_enough(range_list(stock.first, stock.end).map(index => @digit(index, code)))
   }
 }
 
-// Makes room for a new least significant digit, and returns its radix.
-fn Space.add_digit(edit self, radix: Int) -> u32 {
-  require radix > 0
-  claim if succeeds {
-    result == radix
-      and @variables.size == old @variables.size
-      and every index in 0..@variables.size {
-        @variables[index].is_scaled((old @variables)[index], radix)
-      }
+spec fn Stock.has_enough(self, cards: [Int]) -> Bool {
+  every card in cards {
+    0 <= card < @copies.size and cards.count(other => other == card) <= @copies[card]
   }
-
-  if radix > max_codes / @code_count { fail SetupError.too_many_worlds }
-  @code_count *= radix
-  for edit variable in @variables { variable.stride *= u32(radix) }
-  u32(radix)
 }
 
 // Returns the codes in start..end that the decks can supply.
 pub fn Space.codes_in(self, start: Size, end: Size) -> List<u32> {
   require start <= end <= @code_count
+  claim is_rising(result) and every code: u32 {
+    result.has(code) == (start <= code < end and @can_supply(code))
+  }
 
-  var codes = List.filled_by(end - start, at => u32(start + at)), hand = List<u32>()
-  for stock in @stocks {
-    digits = @variables[stock.first..stock.end].map(variable => variable.digit())
-    codes.retain(code => {
-      hand.clear()
-      for digit in digits { hand.push(digit.of(code)) }
-      hand.all(card => hand.count(other => other == card) <= stock.copies[card])
-    })
+  all = List.filled_by(end - start, at => u32(start + at))
+  prove every code in start..end { all[code - start] == code }
+  if @stocks.is_empty() { return all }
+
+  digits = @variables.map(variable => variable.digit())
+  var codes = List<u32>(), cards = List<Int>()
+  for at, code in all {
+    invariant is_rising(codes)
+    invariant every other: u32 {
+      codes.has(other) == (start <= other < start + at and @can_supply(other))
+    }
+
+    if @is_in_stock(code, digits, edit cards) { codes.push(code) }
   }
 
   codes
+}
+
+// `cards` is scratch space.
+inline fn Space.is_in_stock(self, code: u32, digits: [Digit], edit cards: List<Int>) -> Bool {
+  proved require digits.size == @variables.size
+  proved require every index in 0..digits.size {
+    digits[index].reads(@variables[index].stride, @variables[index].radix)
+  }
+
+  claim result == @can_supply(code)
+
+  for stock in @stocks {
+    cards.clear()
+    for index in stock.first..stock.end {
+      invariant cards == range_list(stock.first, index).map(each => @digit(each, code))
+
+      cards.push(digits[index].of(code))
+    }
+
+    prove cards == range_list(stock.first, stock.end).map(index => @digit(index, code))
+    if not stock.can_deal(cards) { return false }
+  }
+
+  true
+}
+
+inline fn Stock.can_deal(self, cards: [Int]) -> Bool {
+  claim result == @has_enough(cards)
+
+  for card in cards {
+    if cards.count(other => other == card) > @copies[card] { return false }
+  }
+
+  true
 }
 
 // Returns one variable's value under each of the codes.

@@ -79,6 +79,8 @@ spec fn is_dealt_right(variables: [Variable], index: Int) -> Bool {
     and if own.dealt_before > 0 {
       earlier = variables[index - 1]
       earlier.dealt_before == own.dealt_before - 1
+        and not earlier.is_picked
+        and not own.is_picked
         and earlier.deck == own.deck
         and earlier.stride == own.stride * own.radix
     } else {
@@ -87,7 +89,8 @@ spec fn is_dealt_right(variables: [Variable], index: Int) -> Bool {
 }
 
 spec fn Variable.is_scaled(self, before: Variable, factor: Int) -> Bool {
-  @deck == before.deck
+  @is_picked == before.is_picked
+    and @deck == before.deck
     and @radix == before.radix
     and @dealt_before == before.dealt_before
     and @stride == before.stride * factor
@@ -153,4 +156,431 @@ proof fn same_run_same_value(space: Space, index: Int, one: Int, other: Int) {
   prove space.digit(index, one) == space.digit(index, other)
 
   same_run_same_cards(space, index, space.digit(index, one), one, other)
+}
+
+// The stride of the digit before this one. Before the first, it's the number of codes.
+spec fn stride_before(variables: [Variable], index: Int, code_count: Int) -> Int {
+  if 0 < index <= variables.size { Int(variables[index - 1].stride) } else { code_count }
+}
+
+// Whether a variable's digit is the one before it, or fills that one's stride. The last stride
+// is 1.
+spec fn has_stride(variables: [Variable], index: Int, code_count: Int) -> Bool {
+  opaque
+  if not (0 <= index < variables.size) { return stride_before(variables, index, code_count) == 1 }
+  own = variables[index]
+  stride_before(variables, index, code_count) == own.stride * own.radix
+    or (own.is_picked and index > 0 and variables[index - 1].stride == own.stride)
+}
+
+spec fn Variable.tells_apart(self, own: Variable, one: Int, other: Int) -> Bool {
+  @is_picked
+    and @stride == own.stride
+    and @radix == own.radix
+    and @deck.card(one) != @deck.card(other)
+}
+
+// Whether any two positions give different cards, to the variable or to one that's picked with it.
+spec fn shows_digit(variables: [Variable], index: Int) -> Bool {
+  opaque
+  if not (0 <= index < variables.size) { return false }
+  own = variables[index]
+  (own.deck is :listed(_) or not own.is_picked) and every later in 0..own.deck.size() {
+    every position in 0..later {
+      if own.is_picked {
+        any fellow in 0..variables.size { variables[fellow].tells_apart(own, position, later) }
+      } else {
+        own.deck.card(position) != own.deck.card(later)
+      }
+    }
+  }
+}
+
+// Whether some decks of one size have no row twice, and have been dealt from as often as is said.
+spec fn can_follow(variables: [Variable], decks: [Deck], dealt_before: Int) -> Bool {
+  decks.size > 0
+    and (every deck in decks {
+      deck.size() == decks[0].size() and (decks.size == 1 or deck is :listed(_))
+    })
+    and (dealt_before == 0
+      or (decks.size == 1
+        and variables.last() is some(last)
+        and not last.is_picked
+        and last.dealt_before == dealt_before - 1
+        and last.deck == decks[0]))
+    and every later in 0..decks[0].size() {
+      every position in 0..later {
+        any column in 0..decks.size { decks[column].card(position) != decks[column].card(later) }
+      }
+    }
+}
+
+spec fn has_added_digit(
+  variables: [Variable],
+  earlier: [Variable],
+  decks: [Deck],
+  dealt_before: Int,
+) -> Bool {
+  if not can_follow(earlier, decks, dealt_before) or variables.size != earlier.size + decks.size {
+    return false
+  }
+
+  radix = decks[0].size() - dealt_before
+  (every index in 0..earlier.size { variables[index].is_scaled(earlier[index], radix) })
+    and every index in earlier.size..variables.size {
+      own = variables[index]
+      own.deck == decks[index - earlier.size]
+        and own.radix == radix
+        and own.stride == 1
+        and own.dealt_before == dealt_before
+        and own.is_picked == (decks.size > 1)
+    }
+}
+
+proof fn digit_keeps_order(variables: [Variable], before: Space, decks: [Deck], dealt_before: Int) {
+  require has_added_digit(variables, before.variables, decks, dealt_before)
+  claim decks.size > 0 and every index in 0..=variables.size {
+    has_stride(variables, index, before.code_count * (decks[0].size() - dealt_before))
+  }
+
+  claim every index in 0..variables.size { is_dealt_right(variables, index) }
+  claim every index in 0..variables.size { shows_digit(variables, index) }
+
+  count = before.variables.size
+  prove every index in 0..=variables.size {
+    has_stride(variables, index, before.code_count * (decks[0].size() - dealt_before))
+  } by {
+    prove has_stride(before.variables, min(index, count), before.code_count)
+  }
+
+  prove every index in 0..count { shows_digit(variables, index) } by {
+    prove shows_digit(before.variables, index)
+  }
+
+  prove every column in 0..decks.size { variables[count + column].deck == decks[column] }
+}
+
+pub proof fn hand_has_cards(space: Space, code: Int) {
+  claim space.has_cards(space.hand(code))
+
+  prove every index in 0..space.variables.size {
+    space.is_card(index, space.value(index, code))
+  } by {
+    prove is_dealt_right(space.variables, index)
+    prove 0 <= space.position(index, code) < space.variables[index].deck.size()
+  }
+}
+
+// With the same cards taken out, positions keep their order when those are put back.
+proof fn putting_back_keeps_order(
+  space: Space,
+  position: Int,
+  rival: Int,
+  first: Int,
+  end: Int,
+  one: Int,
+  other: Int,
+) {
+  require every index in first..end { space.digit(index, one) == space.digit(index, other) }
+  decreases end - first
+  claim (space.put_back(position, first, end, one) < space.put_back(rival, first, end, other))
+    == (position < rival)
+  claim (space.put_back(position, first, end, one) == space.put_back(rival, first, end, other))
+    == (position == rival)
+
+  if first < end {
+    digit = space.digit(end - 1, one)
+    putting_back_keeps_order(
+      space,
+      position + Int(position >= digit),
+      rival + Int(rival >= digit),
+      first,
+      end - 1,
+      one,
+      other,
+    )
+  }
+}
+
+proof fn value_shows_digit(space: Space, index: Int, one: Int, other: Int) {
+  require 0 <= index < space.variables.size, not space.variables[index].is_picked
+  require every earlier in space.first_dealt(index)..index {
+    space.digit(earlier, one) == space.digit(earlier, other)
+  }
+
+  claim (space.value(index, one) == space.value(index, other))
+    == (space.digit(index, one) == space.digit(index, other))
+
+  prove is_dealt_right(space.variables, index) and shows_digit(space.variables, index)
+
+  putting_back_keeps_order(
+    space,
+    space.digit(index, one),
+    space.digit(index, other),
+    space.first_dealt(index),
+    index,
+    one,
+    other,
+  )
+}
+
+proof fn hand_shows_digits(space: Space, count: Int, one: Int, other: Int) {
+  require 0 <= count <= space.variables.size, space.hand(one) == space.hand(other)
+  decreases count
+  claim every index in 0..count { space.digit(index, one) == space.digit(index, other) }
+
+  prove every index in 0..space.variables.size {
+    space.value(index, one) == space.value(index, other)
+  } by {
+    prove space.hand(one).values[index] == space.hand(other).values[index]
+  }
+
+  if count > 0 {
+    hand_shows_digits(space, count - 1, one, other)
+    own = space.variables[count - 1]
+    (a, b) = (space.digit(count - 1, one), space.digit(count - 1, other))
+    if own.is_picked {
+      prove every fellow in 0..space.variables.size {
+        not space.variables[fellow].tells_apart(own, min(a, b), max(a, b))
+      } by {
+        prove is_dealt_right(space.variables, fellow)
+          and space.value(fellow, one) == space.value(fellow, other)
+      }
+
+      prove shows_digit(space.variables, count - 1) and is_dealt_right(space.variables, count - 1)
+    } else {
+      value_shows_digit(space, count - 1, one, other)
+    }
+  }
+}
+
+// Different codes give different values.
+pub proof fn hand_shows_code(space: Space, one: Int, other: Int) {
+  require 0 <= one < space.code_count,
+    0 <= other < space.code_count,
+    space.hand(one) == space.hand(other)
+  claim one == other
+
+  hand_shows_digits(space, space.variables.size, one, other)
+  digits_show_run(space, space.variables.size, one, other)
+  prove has_stride(space.variables, space.variables.size, space.code_count)
+}
+
+proof fn runs_split(stride: Int, radix: Int, one: Int, other: Int) {
+  require stride > 0, radix > 0, one >= 0, other >= 0
+  claim (run_of(one, stride) == run_of(other, stride))
+    == (run_of(one, stride * radix) == run_of(other, stride * radix)
+      and digit_of(one, stride, radix) == digit_of(other, stride, radix))
+
+  digit_by_remainder(one, stride, radix)
+  digit_by_remainder(other, stride, radix)
+}
+
+proof fn digits_show_run(space: Space, count: Int, one: Int, other: Int) {
+  require 0 <= one < space.code_count,
+    0 <= other < space.code_count,
+    0 <= count <= space.variables.size
+  require every index in 0..count { space.digit(index, one) == space.digit(index, other) }
+  decreases count
+
+  spec stride = stride_before(space.variables, count, space.code_count)
+  claim run_of(one, stride) == run_of(other, stride)
+
+  if count > 0 {
+    digits_show_run(space, count - 1, one, other)
+    prove has_stride(space.variables, count - 1, space.code_count)
+      and space.digit(count - 1, one) == space.digit(count - 1, other)
+    runs_split(stride, space.variables[count - 1].radix, one, other)
+  }
+}
+
+// Along a row, every digit but the last stays the same.
+proof fn row_keeps_digits(space: Space, axis: Axis, index: Int, one: Int, other: Int) {
+  require space.has_axis(axis),
+    0 <= index < axis.variable,
+    one >= 0,
+    other >= 0,
+    one / axis.radix == other / axis.radix
+  decreases axis.variable - index
+  claim run_of(one, space.variables[index].stride) == run_of(other, space.variables[index].stride)
+
+  next = space.variables[index + 1]
+  prove has_stride(space.variables, index + 1, space.code_count)
+    and shows_digit(space.variables, index + 1)
+  if index + 1 < axis.variable {
+    row_keeps_digits(space, axis, index + 1, one, other)
+    runs_split(next.stride, next.radix, one, other)
+  } else {
+    prove has_stride(space.variables, index + 2, space.code_count)
+    prove next.stride == 1 and not next.is_picked
+  }
+}
+
+proof fn strides_divide_count(space: Space, index: Int) {
+  require 0 <= index <= space.variables.size
+  decreases index
+  claim space.code_count % stride_before(space.variables, index, space.code_count) == 0
+
+  if index > 0 {
+    own = space.variables[index - 1]
+    strides_divide_count(space, index - 1)
+    prove has_stride(space.variables, index - 1, space.code_count)
+    digit_by_remainder(space.code_count, own.stride, own.radix)
+  }
+}
+
+pub proof fn axis_is_last(space: Space, axis: Axis) {
+  require space.has_axis(axis)
+  claim 0 < axis.radix <= axis.width
+    and axis.width - axis.radix <= axis.variable
+    and axis.variable == space.variable_count() - 1
+  claim space.code_count % axis.radix == 0
+
+  prove is_dealt_right(space.variables, axis.variable)
+    and shows_digit(space.variables, axis.variable)
+  prove has_stride(space.variables, axis.variable, space.code_count)
+    and has_stride(space.variables, axis.variable + 1, space.code_count)
+  prove stride_before(space.variables, axis.variable, space.code_count) == axis.radix
+
+  strides_divide_count(space, axis.variable)
+}
+
+// Where the card of a variable that shares the axis's deck is, in a row.
+pub spec fn Space.dealt_column(self, axis: Axis, variable: Int, row: Int) -> Int {
+  @value(variable, row * axis.radix) - axis.low
+}
+
+pub spec fn Axis.first_sharing(self) -> Int { @variable - (@width - @radix) }
+
+// Whether one of the variables before `end` has taken the card in this column.
+pub spec fn Space.is_dealt(self, axis: Axis, row: Int, column: Int, end: Int) -> Bool {
+  decreases end - axis.first_sharing()
+
+  end > axis.first_sharing()
+    and (@dealt_column(axis, end - 1, row) == column or @is_dealt(axis, row, column, end - 1))
+}
+
+// How many of the cards before this column those variables have left.
+pub spec fn Space.left_before(self, axis: Axis, row: Int, column: Int, end: Int) -> Int {
+  decreases end - axis.first_sharing()
+
+  if end <= axis.first_sharing() { return column }
+  @left_before(axis, row, column, end - 1) - Int(@dealt_column(axis, end - 1, row) < column)
+}
+
+proof fn shares_axis_deck(space: Space, axis: Axis, index: Int) {
+  require space.has_axis(axis), axis.first_sharing() <= index <= axis.variable
+  decreases axis.variable - index
+  claim index >= 0
+    and space.first_dealt(index) == axis.first_sharing()
+    and space.variables[index].deck == space.variables[axis.variable].deck
+
+  if index < axis.variable { shares_axis_deck(space, axis, index + 1) }
+  prove is_dealt_right(space.variables, min(index + 1, axis.variable))
+}
+
+// Counting the cards that are left undoes putting the others back.
+proof fn counting_undoes_putting_back(
+  space: Space,
+  axis: Axis,
+  row: Int,
+  column: Int,
+  position: Int,
+  end: Int,
+) {
+  spec (first, code) = (axis.first_sharing(), row * axis.radix)
+
+  require space.has_axis(axis), first <= end <= axis.variable
+  decreases end - first
+
+  claim (space.put_back(position, first, end, code) == column)
+    == (not space.is_dealt(axis, row, column, end)
+      and space.left_before(axis, row, column, end) == position)
+  claim (0 <= space.put_back(position, first, end, code) < axis.width)
+    == (0 <= position < axis.width - (end - first))
+
+  if first < end {
+    (digit, left) = (space.digit(end - 1, code), space.left_before(axis, row, column, end - 1))
+    shares_axis_deck(space, axis, end - 1)
+    prove is_dealt_right(space.variables, end - 1)
+    prove 0 <= digit < axis.width - (end - 1 - first)
+    prove space.dealt_column(axis, end - 1, row) == space.put_back(digit, first, end - 1, code)
+    counting_undoes_putting_back(
+      space,
+      axis,
+      row,
+      column,
+      position + Int(position >= digit),
+      end - 1,
+    )
+    counting_undoes_putting_back(space, axis, row, column, left, end - 1)
+    putting_back_keeps_order(space, digit, left, first, end - 1, code, code)
+  }
+}
+
+// The column that a row's last digit stands for.
+pub spec fn Space.column_for(self, axis: Axis, row: Int, digit: Int) -> Int {
+  opaque
+  @put_back(digit, axis.first_sharing(), axis.variable, row * axis.radix)
+}
+
+// A row's digits stand for just the columns that haven't been dealt.
+pub proof fn digits_are_columns(space: Space, axis: Axis, row: Int, digit: Int, column: Int) {
+  require space.has_axis(axis)
+  claim (space.column_for(axis, row, digit) == column)
+    == (not space.is_dealt(axis, row, column, axis.variable)
+      and space.left_before(axis, row, column, axis.variable) == digit)
+  claim (0 <= space.column_for(axis, row, digit) < axis.width) == (0 <= digit < axis.radix)
+
+  axis_is_last(space, axis)
+  counting_undoes_putting_back(space, axis, row, column, digit, axis.variable)
+}
+
+pub proof fn columns_rise(space: Space, axis: Axis, row: Int, digit: Int, later: Int) {
+  require digit < later
+  claim space.column_for(axis, row, digit) < space.column_for(axis, row, later)
+
+  putting_back_keeps_order(
+    space,
+    digit,
+    later,
+    axis.first_sharing(),
+    axis.variable,
+    row * axis.radix,
+    row * axis.radix,
+  )
+}
+
+pub proof fn hand_in_row(space: Space, axis: Axis, row: Int, digit: Int) {
+  require space.has_axis(axis), row >= 0, 0 <= digit < axis.radix
+
+  spec start = row * axis.radix
+  claim space.hand(start + digit)
+    == space.hand(start).with_value(axis.variable, axis.low + space.column_for(axis, row, digit))
+
+  axis_is_last(space, axis)
+  division_is_unique(start, axis.radix, row, 0)
+  division_is_unique(start + digit, axis.radix, row, digit)
+  prove every index in 0..axis.variable {
+    space.value(index, start + digit) == space.value(index, start)
+      and space.digit(index, start + digit) == space.digit(index, start)
+  } by {
+    row_keeps_digits(space, axis, index, start + digit, start)
+    same_run_same_value(space, index, start + digit, start)
+  }
+
+  prove has_stride(space.variables, axis.variable + 1, space.code_count)
+  prove space.variables[axis.variable].stride == 1
+  prove space.digit(axis.variable, start + digit) == digit
+  shares_axis_deck(space, axis, axis.variable)
+  putting_back_keeps_order(
+    space,
+    digit,
+    digit,
+    axis.first_sharing(),
+    axis.variable,
+    start + digit,
+    start,
+  )
+  prove space.value(axis.variable, start + digit) == axis.low + space.column_for(axis, row, digit)
 }
