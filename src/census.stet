@@ -1,14 +1,21 @@
 // Finds the worlds that meet the givens, on all cores.
 import parallel
 import ./algebra
+import ./band { Band }
 import ./batch { Batch, batch_size }
-import ./grid { Band, Grid }
-import ./linear { Linear, Stretch }
+import ./grid { Grid, code_has_world, rows_are_in_order, world_has_code, worlds_rise_with_codes }
+import ./linear { Linear, is_in_rows }
 import ./puzzle { Formula }
-import ./space { Space }
+import ./space { Hand, Space, hand_has_cards }
+import ./stretch { Stretch }
 import ./term { Term }
-import ./world_set { WorldSet, word_bits }
+import ./world_set { WorldSet, is_in_word, is_rising, word_bits }
 import ./worlds { Layout }
+
+part proofs/census
+
+// Codes are tried in at most this many parts.
+const max_parts = 64
 
 // A core takes a batch of rows at a time, or this many of their words if that's less.
 const max_window_words = 1 << 16
@@ -20,8 +27,35 @@ const min_worlds_per_row = 2
 // Some worlds, as their codes in order, or as their numbers in a grid.
 pub type Found = codes(List<u32>) | bits(Grid, WorldSet)
 
+pub spec fn meets_all(givens: [Formula], hand: Hand) -> Bool {
+  every given in givens { given.term.value(hand) == 1 }
+}
+
+// Whether the author's setup allows the values that a code stands for.
+pub spec fn is_allowed(code: Int, space: Space, givens: [Formula]) -> Bool {
+  0 <= code < space.code_count and space.can_supply(code) and meets_all(givens, space.hand(code))
+}
+
+// The same, for a number in a grid.
+pub spec fn is_possible(world: Int, grid: Grid, space: Space, givens: [Formula]) -> Bool {
+  opaque
+  grid.is_world(space, world) and meets_all(givens, grid.hand(space, world))
+}
+
+pub spec fn Found.is_right(self, space: Space, givens: [Formula]) -> Bool {
+  match self {
+    :codes(codes) => is_rising(codes)
+      and every code: u32 { codes.has(code) == is_allowed(code, space, givens) }
+    :bits(grid, all) => grid.is_for(space) and every world: Int {
+      all.contains(world) == is_possible(world, grid, space, givens)
+    }
+  }
+}
+
 // The result is only `bits` if there are at least `min_for_bits` worlds.
 pub fn possible(space: Space, givens: [Formula], min_for_bits: Int?) -> Found {
+  claim if succeeds { result.is_right(space, givens) }
+
   can_fail = givens.any(given => algebra.can_fail(given.term, space))
   if not can_fail and Grid.of(space) is some(grid) {
     Survey.new(space, grid, givens).possible(min_for_bits)
@@ -30,115 +64,364 @@ pub fn possible(space: Space, givens: [Formula], min_for_bits: Int?) -> Found {
   }
 }
 
-// Each given is only tried on the worlds that met those before it.
 fn try_every_code(space: Space, givens: [Formula]) -> List<u32> {
-  parallel.fold(
-    space.code_count.ceil_div(batch_size),
-    64,
-    List<u32>(),
-    (edit found, number) => {
-      start = number * batch_size
-      var candidates = space.codes_in(start, min(start + batch_size, space.code_count))
-      for given in givens {
-        keep_true(edit candidates, given.values(Batch.new(space, copy candidates)))
-      }
-
-      found.extend(candidates)
-    },
-    (edit found, take later) => found.append(later),
-  )
-}
-
-fn keep_true(edit codes: List<u32>, truths: [Int]) {
-  var kept = 0
-  for at, truth in truths {
-    codes[kept] = codes[at]
-    kept += truth
+  claim if succeeds {
+    are_allowed_codes(result, 0, space.code_count, space, givens)
   }
 
-  codes.truncate(kept)
+  size = space.code_count.ceil_div(max_parts).round_up(batch_size)
+  bounds = bounds_of(space.code_count, size)
+  parts = parallel.filled_by(
+    bounds.size - 1,
+    part => try_codes(bounds[part], bounds[part + 1], space, givens),
+  )
+  prove every part in 0..parts.size {
+    are_allowed_codes(parts[part], bounds[part], bounds[part + 1], space, givens)
+  }
+
+  spec all_parts = parts
+  var found = List<u32>()
+  for number, part in take parts {
+    invariant are_allowed_codes(found, 0, bounds[number], space, givens)
+
+    proof allowed_codes_join(
+      found,
+      all_parts[number],
+      0,
+      bounds[number],
+      bounds[number + 1],
+      space,
+      givens,
+    )
+    found.append(part)
+  }
+
+  found
+}
+
+// Splits 0..count into parts of this size. Returns where each starts, and then where the last ends.
+fn bounds_of(count: Size, size: Size) -> List<Size> {
+  require size > 0
+  claim result.size > 0 and result[0] == 0 and result[result.size - 1] == count
+  claim every at in 1..result.size { result[at - 1] < result[at] <= count }
+
+  var bounds: List<Size> = [0], last: Size = 0
+  while last < count {
+    invariant bounds.size > 0
+      and bounds[0] == 0
+      and bounds[bounds.size - 1] == last
+      and last <= count
+    invariant every at in 1..bounds.size { bounds[at - 1] < bounds[at] <= count }
+
+    last = min(last + size, count)
+    bounds.push(last)
+  }
+
+  bounds
+}
+
+fn try_codes(first: Size, end: Size, space: Space, givens: [Formula]) -> List<u32> {
+  require first <= end
+  claim if succeeds { are_allowed_codes(result, first, end, space, givens) }
+
+  var found = List<u32>(), start = first
+  while start < end {
+    invariant first <= start <= end and are_allowed_codes(found, first, start, space, givens)
+
+    next = min(start + batch_size, end)
+    batch = try_batch(start, next, space, givens)
+    proof allowed_codes_join(found, batch, first, start, next, space, givens)
+    found.extend(batch)
+    start = next
+  }
+
+  found
+}
+
+// Each given is only tried on the worlds that met those before it.
+fn try_batch(start: Size, end: Size, space: Space, givens: [Formula]) -> List<u32> {
+  claim if succeeds { are_allowed_codes(result, start, end, space, givens) }
+
+  var candidates = space.codes_in(start, end)
+  for done, given in givens {
+    invariant is_rising(candidates)
+    invariant every code: u32 {
+      candidates.has(code)
+        == (start <= code < end
+          and space.can_supply(code)
+          and meets_all(givens[..done], space.hand(code)))
+    }
+
+    candidates = meeting(given, candidates, space)
+  }
+
+  candidates
+}
+
+fn meeting(given: Formula, codes: [u32], space: Space) -> List<u32> {
+  proved require is_rising(codes)
+  claim if succeeds {
+    is_rising(result) and every code: u32 {
+      result.has(code) == (codes.has(code) and given.term.value(space.hand(code)) == 1)
+    }
+  }
+
+  truths = given.values(Batch.new(space, copy codes))
+  var kept = List.filled(codes.size, u32(0)), count = 0
+  for at, truth in truths {
+    invariant 0 <= count <= at and kept.size == codes.size and is_rising(kept[..count])
+    invariant every code: u32 {
+      kept[..count].has(code) == (codes[..at].has(code) and given.term.value(space.hand(code)) == 1)
+    }
+
+    spec before = kept[..count]
+    prove every code in before { code < codes[at] } by { prove before.has(code) }
+    kept[count] = codes[at]
+    count += Int(truth == 1)
+    prove kept[..count] == if truth == 1 { before + [codes[at]] } else { before }
+  }
+
+  kept.truncate(count)
+  kept
 }
 
 // Givens that can't fail may be applied in any order. So `rule` has all that can be solved, and the
 // others are only tried on the worlds that follow it.
-type Survey { space: read Space, grid: Grid, rule: Linear, others: List<Formula> }
-
-fn Survey.new(space: Space, grid: Grid, givens: [Formula]) -> Survey {
-  var rule: Linear? = none, others = List<Formula>()
-  for given in givens {
-    for term in conjuncts(given.term) {
-      if Linear.of(term, true, space, grid.axis.variable) is some(solvable) {
-        rule = if take rule is some(earlier) { Linear.both(earlier, solvable) } else { solvable }
-      } else {
-        others.push(Formula { ..given, term })
-      }
+type Survey {
+  space: read Space,
+  givens: [Formula],
+  grid: Grid,
+  rule: Linear,
+  others: List<Formula>,
+}
+  claim @grid.is_for(@space) and @rule.has_slopes_along(@grid.axis.variable)
+  claim every hand: Hand {
+    if @space.has_cards(hand) {
+      meets_all(@givens, hand) == (@rule.holds(hand) and meets_all(@others, hand))
     }
   }
 
-  Survey { space, grid, rule: rule else Linear.always(), others }
+fn Survey.new(space: Space, grid: Grid, givens: [Formula]) -> Survey {
+  proved require grid.is_for(space)
+  claim identical(result.space, space) and identical(result.givens, givens)
+
+  conditions = split_at_and(givens)
+  var rule: Linear? = none, others = List<Formula>()
+  for done, condition in conditions {
+    invariant if rule is some(solved) { solved.has_slopes_along(grid.axis.variable) }
+    invariant every hand: Hand {
+      if space.has_cards(hand) {
+        meets_all(conditions[..done], hand) == (follows(rule, hand) and meets_all(others, hand))
+      }
+    }
+
+    if Linear.of(condition.term, true, space, grid.axis.variable) is some(solvable) {
+      rule = if take rule is some(earlier) { Linear.both(earlier, solvable) } else { solvable }
+    } else {
+      others.push(condition)
+    }
+  }
+
+  Survey { space, givens, grid, rule: rule else Linear.always(), others }
 }
 
-fn conjuncts(term: Term) -> List<Term> {
-  if term is :both(left, right) { conjuncts(left) + conjuncts(right) } else { [term] }
+fn split_at_and(givens: [Formula]) -> List<Formula> {
+  claim every hand: Hand { meets_all(result, hand) == meets_all(givens, hand) }
+
+  var conditions = List<Formula>()
+  for done, given in givens {
+    invariant every hand: Hand {
+      meets_all(conditions, hand) == meets_all(givens[..done], hand)
+    }
+
+    add_conjuncts(edit conditions, given, given.term)
+  }
+
+  conditions
 }
 
-// The possible worlds in one window of the grid. It has either their codes or their bits.
-type Piece { count: Size, word_count: Size, codes: List<u32> = [], bits: WorldSet? = none }
+fn add_conjuncts(edit conditions: List<Formula>, given: Formula, term: Term) {
+  claim every hand: Hand {
+    meets_all(conditions, hand) == (meets_all(old conditions, hand) and term.value(hand) == 1)
+  }
+
+  if term is :both(left, right) {
+    add_conjuncts(edit conditions, given, left)
+    add_conjuncts(edit conditions, given, right)
+  } else {
+    conditions.push(Formula { ..given, term })
+  }
+}
+
+// The possible worlds in one window of the grid. It has either their codes or their bits, unless
+// there are none.
+type Piece {
+  has_bits: Bool?,
+  count: Size,
+  word_count: Size,
+  codes: List<u32> = [],
+  bits: WorldSet = WorldSet.full(0),
+}
 
 fn Survey.possible(self, min_for_bits: Int?) -> Found {
+  claim if succeeds { result.is_right(@space, @givens) }
+
   // Each piece guesses the form of the whole from its own worlds, and is made again if it's wrong.
-  var pieces = parallel.filled_by(@grid.place_count().ceil_div(@window_words()), number => {
-    @piece(number, if min_for_bits is none { false } else { none })
+  bounds = bounds_of(@grid.place_count(), min(batch_size << @grid.shift, max_window_words))
+  guesses = parallel.filled_by(bounds.size - 1, at => {
+    @piece(bounds[at], bounds[at + 1], if min_for_bits is none { false } else { none })
   })
 
+  prove every at in 0..guesses.size { @is_piece(guesses[at], bounds[at], bounds[at + 1]) }
+  as_bits = @suits_bits(guesses, min_for_bits)
+  remade = @remake_each(guesses, bounds, as_bits)
+  pieces = with_replacements(guesses, remade)
+  prove @are_pieces(pieces, bounds, as_bits)
+  if as_bits { @joined_bits(pieces, bounds) } else { @joined_codes(pieces, bounds) }
+}
+
+fn Survey.suits_bits(self, pieces: [Piece], min_for_bits: Int?) -> Bool {
   count = pieces.sum(piece => piece.count)
-  as_bits = min_for_bits is some(least)
+  min_for_bits is some(least)
     and count >= max(least, min_worlds_per_row * @grid.row_count)
     and count >= min_worlds_per_word * pieces.sum(piece => piece.word_count)
-  pieces.parallel_each((number, edit piece) => {
-    if piece.count > 0 and (piece.bits is not none) != as_bits { piece = @piece(number, as_bits) }
-  })
+}
 
-  if not as_bits { return :codes(joined(pieces.map(piece => piece.codes[..]))) }
+fn Survey.remake_each(self, pieces: [Piece], bounds: [Size], as_bits: Bool) -> List<Piece?> {
+  require bounds.size == pieces.size + 1
+  claim if succeeds {
+    result.size == pieces.size and every at in 0..pieces.size {
+      @is_remade(result[at], pieces[at], bounds[at], bounds[at + 1], as_bits)
+    }
+  }
 
-  var places = List<[u32]>(), words = List<[u32]>()
-  for piece in pieces {
-    some(bits) = piece.bits else continue
-    places.push(bits.places[..])
-    words.push(bits.words[..])
+  parallel.filled_by(pieces.size, at => @remade(pieces[at], bounds[at], bounds[at + 1], as_bits))
+}
+
+// Returns the piece in the other form, if it has the wrong one.
+fn Survey.remade(self, piece: Piece, first: Size, end: Size, as_bits: Bool) -> Piece? {
+  claim if succeeds { @is_remade(result, piece, first, end, as_bits) }
+
+  if piece.has_bits == (not as_bits) { @piece(first, end, as_bits) } else { none }
+}
+
+fn with_replacements(take pieces: List<Piece>, take others: List<Piece?>) -> List<Piece> {
+  require others.size == pieces.size
+  claim result.size == pieces.size
+    and every at in 0..pieces.size { identical(result[at], others[at] else pieces[at]) }
+
+  for at, other in take others {
+    invariant pieces.size == old pieces.size
+    invariant every each in 0..pieces.size {
+      identical(
+        pieces[each],
+        if each < at { (old others)[each] else (old pieces)[each] } else { (old pieces)[each] },
+      )
+    }
+
+    if take other is some(piece) { pieces[at] = piece }
+  }
+
+  pieces
+}
+
+fn Survey.joined_codes(self, pieces: [Piece], _bounds: [Size]) -> Found {
+  proved require @are_pieces(pieces, _bounds, false)
+  claim result.is_right(@space, @givens)
+
+  lists = pieces.map(piece => piece.codes[..])
+  proof {
+    codes_join(self, lists, _bounds, lists.size)
+    grid_has_all_codes(self, concatenated(lists, lists.size))
+  }
+
+  :codes(joined(lists))
+}
+
+fn Survey.joined_bits(self, pieces: [Piece], _bounds: [Size]) -> Found {
+  proved require @are_pieces(pieces, _bounds, true)
+  claim result.is_right(@space, @givens)
+
+  (places, words) =
+    (pieces.map(piece => piece.bits.places[..]), pieces.map(piece => piece.bits.words[..]))
+  proof bits_join(self, pieces, places, words, _bounds, pieces.size)
+  prove every world: Int {
+    @is_in_window(world, 0, _bounds[pieces.size]) == is_possible(world, @grid, @space, @givens)
+  } by {
+    if world >= 0 { rows_are_in_order(@grid, world / 32, @grid.row_count) }
   }
 
   :bits(@grid, WorldSet.new(joined(places), joined(words)))
 }
 
 fn joined(lists: [[u32]]) -> List<u32> {
+  claim result == concatenated(lists, lists.size)
+
   var bounds: List<Int> = [0]
-  for at, list in lists { bounds.push(bounds[at] + list.size) }
+  for at, list in lists {
+    invariant bounds.size == at + 1
+      and every done in 0..=at { bounds[done] == concatenated(lists, done).size }
+
+    bounds.push(bounds[at] + list.size)
+  }
 
   var all = List.filled(bounds[lists.size], u32(0))
-  parallel.parts(edit all, bounds, (at, edit part) => part.copy_from(lists[at]))
+  parallel.parts(edit all, bounds, (at, edit part) => {
+    invariant concatenated(lists, at).is_prefix_of(all)
+
+    part.copy_from(lists[at])
+  })
+
   all
 }
 
-fn Survey.window_words(self) -> Size { min(batch_size << @grid.shift, max_window_words) }
+// Finds the possible worlds in the words whose places are first..end.
+fn Survey.piece(self, first: Size, end: Size, as_bits: Bool?) -> Piece {
+  require first < end
+  claim if succeeds { @is_piece(result, first, end) }
+  claim if succeeds and as_bits is some(wanted) { result.has_bits != (not wanted) }
 
-fn Survey.piece(self, number: Int, as_bits: Bool?) -> Piece {
-  first = number * @window_words()
-  end = min(first + @window_words(), @grid.place_count())
-  var band = Band.new(@grid, @space, @grid.row_of(u32(first)), @grid.row_of(u32(end - 1)) + 1)
-  window = Stretch { start: word_bits * first, end: word_bits * end }
-  var (places, words) = linear.to_words(@rule.solve(edit band), window)
-  band.clear_dealt(places, edit words)
+  var band = Band.new(@grid, @space, @grid.row_of(u32(first)), Int(@grid.row_of(u32(end - 1))) + 1)
+  worlds = @window(edit band, first, end)
+  (count, word_count) = (worlds.count(), worlds.words.size)
+  if worlds.is_empty() {
+    proof worlds_give_codes(self, [], [], first, end)
+    return Piece { has_bits: none, count, word_count }
+  }
 
-  var worlds = WorldSet.new(places, words)
-  for given in @others {
+  if as_bits else (count >= min_worlds_per_word * word_count) {
+    return Piece { has_bits: true, count, word_count, bits: worlds }
+  }
+
+  members = worlds.list()
+  codes = band.codes_of(members)
+  proof worlds_give_codes(self, members, codes, first, end)
+  Piece { has_bits: false, count, word_count, codes }
+}
+
+fn Survey.window(self, edit band: Band, first: Size, end: Size) -> WorldSet {
+  require first < end <= @grid.place_count()
+  proved require identical(band.grid, @grid) and identical(band.space, @space)
+  proved require band.first_row == @grid.row_at(first) and band.end_row == @grid.row_at(end - 1) + 1
+  claim band.has_rows_of(old band)
+  claim if succeeds {
+    every world: Int { result.contains(world) == @is_in_window(world, first, end) }
+  }
+
+  solved = stretch.to_set(@rule.solve(edit band), Stretch {
+    start: word_bits * first,
+    end: word_bits * end,
+  })
+
+  var worlds = band.undealt(solved)
+  proof window_is_in_band(self, first, end)
+  for done, given in @others {
+    invariant every world: Int {
+      worlds.contains(world) == (32 * first <= world < 32 * end and @passes(world, done))
+    }
+
     worlds = Layout.in_rows(@grid).try_each(@space, given, worlds, :stored).compacted()
   }
 
-  (count, word_count) = (worlds.count(), worlds.words.size)
-  if as_bits else (count >= min_worlds_per_word * word_count) {
-    Piece { count, word_count, bits: worlds }
-  } else {
-    Piece { count, word_count, codes: band.codes_of(worlds) }
-  }
+  worlds
 }

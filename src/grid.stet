@@ -14,6 +14,7 @@ part proofs/grid
 
 pub type Grid { pub readonly axis: Axis, pub readonly row_count: Size, pub readonly shift: Shift }
   claim 0 < @axis.radix and @axis.width <= 32 * (1 << @shift)
+  claim @row_count * (1 << @shift) <= 1 << 32
 
 type Shift = Int where 0 <= it < 32
 
@@ -31,7 +32,9 @@ pub fn Grid.of(space: Space) -> Grid? {
   proof axis_is_last(space, axis)
   if axis.width < min_width { return none }
   shift = u64((axis.width - 1) / word_bits).bit_width()
-  Grid { axis, row_count: space.code_count / axis.radix, shift }
+  row_count = space.code_count / axis.radix
+  if row_count << shift > u32.max_value() { return none }  // A place has 32 bits.
+  Grid { axis, row_count, shift }
 }
 
 pub fn Grid.place_count(self) -> Size {
@@ -127,53 +130,8 @@ pub fn Grid.batch(self, space: Space, worlds: [Int]) -> Batch {
     .with_column(@axis.variable, worlds.map(world => @axis.low + @column(world)))
 }
 
-inline fn Grid.column(self, world: Int) -> Int {
+pub inline fn Grid.column(self, world: Int) -> Int {
   claim if world >= 0 { result == @column_of(world) } by { cases @shift }
 
   world & ((word_bits << @shift) - 1)
-}
-
-// Some neighboring rows.
-pub type Band { pub readonly grid: Grid, pub readonly first_row: Int, pub starts: Batch }
-
-pub fn Band.new(grid: Grid, space: Space, first_row: Int, end_row: Int) -> Band {
-  rows = List.filled_by(end_row - first_row, at => u32(first_row + at))
-  Band { grid, first_row, starts: grid.row_starts(space, rows) }
-}
-
-// Clears the bits of the worlds whose last card has already been dealt.
-pub fn Band.clear_dealt(edit self, places: [u32], edit words: [u32]) {
-  (grid, first_row) = (@grid, @first_row)
-  for variable in grid.axis.first_dealt()..grid.axis.variable {
-    @starts.load(variable)
-    cards = @starts.column(variable)
-    for at, place in places {
-      bit = cards[grid.row_of(place) - first_row] - grid.axis.low - grid.offset_of(place)
-      if 0 <= bit < word_bits { words[at] &= ~(u32(1) << bit) }
-    }
-  }
-}
-
-// Returns the codes of some possible worlds in these rows.
-pub fn Band.codes_of(edit self, worlds: WorldSet) -> List<u32> {
-  (grid, first_row) = (@grid, @first_row)
-  var codes = List<u32>()
-  codes.reserve_exact(worlds.count())
-  worlds.each_bit((place, bit) => {
-    codes.push(u32(grid.row_of(place) * grid.axis.radix + grid.offset_of(place) + bit))
-  })
-
-  // A code's last digit skips the cards that have been dealt.
-  for variable in grid.axis.first_dealt()..grid.axis.variable {
-    @starts.load(variable)
-    cards = @starts.column(variable)
-    var at = 0
-    worlds.each_bit((place, bit) => {
-      dealt = cards[grid.row_of(place) - first_row] - grid.axis.low
-      codes[at] -= u32(dealt < grid.offset_of(place) + bit)
-      at += 1
-    })
-  }
-
-  codes
 }

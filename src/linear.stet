@@ -2,11 +2,12 @@
 //
 // That works if the two sides of each comparison change by equal steps along a row. Their
 // difference then crosses zero at most once, and one division says where.
-import ./algebra
-import ./grid { Band }
-import ./space { Space }
+import ./algebra { is_slope_of }
+import ./band { Band }
+import ./grid { Grid, only_the_axis_changes, row_is_wide_enough, rows_are_in_order }
+import ./space { Hand, Space }
+import ./stretch { Stretch, add_stretch, are_in_order, intersection, is_covered, no_end, union }
 import ./term { Binary, Term }
-import ./world_set { word_bits }
 
 pub type Linear =
   | sign(difference: Term, slope: Term, Signs)
@@ -16,8 +17,25 @@ pub type Linear =
 // The signs that a difference may have.
 pub data Signs { negative: Bool = false, zero: Bool = false, positive: Bool = false }
 
-// The worlds in start..end. In a list, they're in order, and none is empty or overlaps another.
-pub data Stretch { start: Int, end: Int }
+spec fn Signs.allow(self, value: Int) -> Bool {
+  if value < 0 { @negative } else if value == 0 { @zero } else { @positive }
+}
+
+pub spec fn Linear.holds(self, hand: Hand) -> Bool {
+  match self {
+    :sign(difference, _, signs) => signs.allow(difference.value(hand))
+    :both(left, right) => left.holds(hand) and right.holds(hand)
+    :either(left, right) => left.holds(hand) or right.holds(hand)
+  }
+}
+
+pub spec fn Linear.has_slopes_along(self, axis: Int) -> Bool {
+  match self {
+    :sign(difference, slope, _) => is_slope_of(slope, difference, axis)
+    :both(left, right) | :either(left, right) =>
+      left.has_slopes_along(axis) and right.has_slopes_along(axis)
+  }
+}
 
 // Returns the rule that a condition is true, or that it's false, if that can be solved.
 pub fn Linear.of(
@@ -27,8 +45,16 @@ pub fn Linear.of(
   axis: Size,
   bends: Int = 0,
 ) -> Linear? {
+  claim if result is some(rule) { rule.has_slopes_along(axis) }
+  claim if result is some(rule) {
+    every hand: Hand {
+      if space.has_cards(hand) { condition.value(hand) == Int(rule.holds(hand) == is_true) }
+    }
+  }
+
   if algebra.ignores(condition, axis) {
-    if algebra.can_fail(condition, space) { return none }
+    range = try algebra.range_of(condition, space)
+    if range.low < 0 or range.high > 1 { return none }
     return :sign(condition, :constant(0), Signs { positive: true }.or_opposite(is_true))
   }
 
@@ -61,11 +87,23 @@ pub fn Linear.of(
 // A term with an abs, a min or a max that changes along a row is one of two terms without it.
 data Bend { test: Term, if_true: Term, if_false: Term }
 
+spec fn Bend.gives(self, value: Int, hand: Hand) -> Bool {
+  if @test.value(hand) == 1 {
+    @if_true.value(hand) == value
+  } else {
+    @test.value(hand) == 0 and @if_false.value(hand) == value
+  }
+}
+
 // Each one at least doubles the work of solving.
 const max_bends = 3
 
 // Finds an innermost one.
 fn Bend.find(term: Term, axis: Size) -> Bend? {
+  claim if result is some(bend) {
+    every hand: Hand { bend.gives(term.value(hand), hand) }
+  }
+
   match term {
     :unary(:absolute, operand) => {
       if Bend.find(operand, axis) is some(inner) {
@@ -97,7 +135,12 @@ fn Bend.within(self, surround: fn(Term) -> Term) -> Bend {
   Bend { test: @test, if_true: surround(@if_true), if_false: surround(@if_false) }
 }
 
-pub fn Linear.always() -> Linear { :sign(:constant(0), :constant(0), Signs { zero: true }) }
+pub fn Linear.always() -> Linear {
+  claim (every hand: Hand { result.holds(hand) })
+    and every axis: Int { result.has_slopes_along(axis) }
+
+  :sign(:constant(0), :constant(0), Signs { zero: true })
+}
 
 fn signs_for(comparison: Binary) -> Signs? {
   match comparison {
@@ -115,113 +158,153 @@ fn Signs.or_opposite(self, is_kept: Bool) -> Signs {
   Signs { negative: @negative == is_kept, zero: @zero == is_kept, positive: @positive == is_kept }
 }
 
+// Whether the world is in one of the rows first..end, and not in its padding.
+pub spec fn is_in_rows(world: Int, grid: Grid, first: Int, end: Int) -> Bool {
+  world >= 0 and first <= grid.row_at(world / 32) < end and grid.column_of(world) < grid.axis.width
+}
+
 // Returns the worlds of the band that follow the rule.
 pub fn Linear.solve(self, edit band: Band) -> List<Stretch> {
+  proved require @has_slopes_along(band.grid.axis.variable) and band.grid.is_for(band.space)
+  claim band.has_rows_of(old band) and are_in_order(result, no_end)
+  claim every world: Int {
+    is_covered(world, result)
+      == (is_in_rows(world, band.grid, band.first_row, band.end_row)
+        and @holds(band.grid.hand(band.space, world)))
+  }
+
   match self {
     :sign(difference, slope, signs) => {
-      firsts = difference.safe_values(edit band.starts)
-      slopes = slope.safe_values(edit band.starts)
-      signs.find(band, firsts, slopes)
+      (firsts, slopes) = (band.firsts(difference), band.firsts(slope))
+      proof values_along_rows(band.grid, band.space, difference, slope)
+      signs.find(band.grid, band.first_row, firsts, slopes)
     }
     :both(left, right) => intersection(left.solve(edit band), right.solve(edit band))
     :either(left, right) => union(left.solve(edit band), right.solve(edit band))
   }
 }
 
-simd fn Signs.find(self, band: Band, firsts: [Int], slopes: [Int]) -> List<Stretch> {
+pub proof fn values_along_rows(grid: Grid, space: Space, term: Term, slope: Term) {
+  require grid.is_for(space), is_slope_of(slope, term, grid.axis.variable)
+  claim every world: Int {
+    start = grid.hand_at(space, grid.row_at(world / 32), 0)
+    term.value(grid.hand(space, world))
+      == term.value(start) + slope.value(start) * grid.column_of(world)
+  } by {
+    only_the_axis_changes(grid, space, grid.row_at(world / 32), grid.column_of(world))
+    prove grid.hand(space, world).value(grid.axis.variable)
+        - grid.hand_at(space, grid.row_at(world / 32), 0).value(grid.axis.variable)
+      == grid.column_of(world)
+  }
+}
+
+// Whether the world is in one of `count` rows, and its difference has one of the signs.
+spec fn Signs.are_met(
+  self,
+  world: Int,
+  grid: Grid,
+  first_row: Int,
+  firsts: [Int],
+  slopes: [Int],
+  count: Int,
+) -> Bool {
+  at = grid.row_at(world / 32) - first_row
+  is_in_rows(world, grid, first_row, first_row + count)
+    and at < min(firsts.size, slopes.size)
+    and @allow(firsts[at] + slopes[at] * grid.column_of(world))
+}
+
+simd fn Signs.find(
+  self,
+  grid: Grid,
+  first_row: Size,
+  firsts: [Int],
+  slopes: [Int],
+) -> List<Stretch> {
   require slopes.size == firsts.size
+  claim are_in_order(result, no_end)
+  claim every world: Int {
+    is_covered(world, result) == @are_met(world, grid, first_row, firsts, slopes, firsts.size)
+  }
 
-  (width, row_size) = (band.grid.axis.width, band.grid.start_of(1))
-  var found = List<Stretch>(), start = band.grid.start_of(band.first_row)
+  var found = List<Stretch>()
   found.reserve(firsts.size)
-  is_equation = self == Signs { zero: true }
-  for row, first in firsts {
-    // A falling difference is solved as a rising one, with the signs swapped.
-    is_falling = slopes[row] < 0
-    (value, step) = if is_falling { (-first, -slopes[row]) } else { (first, slopes[row]) }
-    if is_equation and step == 1 {
-      if -width < value <= 0 {
-        found.push(Stretch { start: start - value, end: start - value + 1 })
-      }
-    } else {
-      (zero, past) = crossing(value, step, width)
-      (before, after) = if is_falling { (@positive, @negative) } else { (@negative, @positive) }
-      if before and zero > 0 { found.push(Stretch { start, end: start + zero }) }
-      if @zero and zero < past {
-        found.push(Stretch { start: start + zero, end: start + past })
-      }
-
-      if after and past < width {
-        found.push(Stretch { start: start + past, end: start + width })
-      }
+  for at, first in firsts {
+    invariant are_in_order(found, 32 * grid.first_place(first_row + at))
+    invariant every world: Int {
+      is_covered(world, found) == @are_met(world, grid, first_row, firsts, slopes, at)
     }
 
-    start += row_size
+    start = grid.start_of(first_row + at)
+    proof row_is_wide_enough(grid, first_row + at)
+    prove every world: Int {
+      is_in_rows(world, grid, first_row + at, first_row + at + 1)
+        == (start <= world < start + grid.axis.width)
+    } by {
+      if world >= 0 { rows_are_in_order(grid, world / 32, first_row + at) }
+    }
+
+    @add_row(edit found, start, grid.axis.width, first, slopes[at])
   }
 
   found
 }
 
+inline fn Signs.add_row(
+  self,
+  edit found: List<Stretch>,
+  start: Int,
+  width: Size,
+  first: Int,
+  slope: Int,
+) {
+  proved require start >= 0 and are_in_order(found, start)
+  claim are_in_order(found, start + width)
+  claim every world: Int {
+    is_covered(world, found)
+      == (is_covered(world, old found)
+        or (start <= world < start + width and @allow(first + slope * (world - start))))
+  }
+
+  // A falling difference is solved as a rising one, with the signs swapped.
+  is_falling = slope < 0
+  (value, step) = if is_falling { (-first, -slope) } else { (first, slope) }
+  if step == 1 and self == Signs { zero: true } {
+    if -width < value <= 0 { add_stretch(edit found, start - value, start - value + 1) }
+    return
+  }
+
+  (zero, past) = crossing(value, step, width)
+  (before, after) = if is_falling { (@positive, @negative) } else { (@negative, @positive) }
+  prove every world in start..start + width {
+    @allow(first + slope * (world - start))
+      == if world < start + zero { before } else if world < start + past { @zero } else { after }
+  } by {
+    prove has_crossed(value, step, world - start, zero, past)
+  }
+
+  if before { add_stretch(edit found, start, start + zero) }
+  if @zero { add_stretch(edit found, start + zero, start + past) }
+  if after { add_stretch(edit found, start + past, start + width) }
+}
+
+spec fn has_crossed(value: Int, step: Int, column: Int, zero: Int, past: Int) -> Bool {
+  opaque
+  (value + step * column < 0) == (column < zero) and (value + step * column <= 0) == (column < past)
+}
+
 // Returns how many steps, up to `width`, take a value to at least zero, and how many take it past.
-inline fn crossing(value: Int, step: Int, width: Int) -> (Int, Int) {
+inline fn crossing(value: Int, step: Int, width: Size) -> (Int, Int) {
+  proved require step >= 0
+  claim 0 <= result.0 <= result.1 <= width
+  claim every column in 0..width { has_crossed(value, step, column, result.0, result.1) }
+
   if value > 0 { return (0, 0) }
   if step == 0 {
     return (if value == 0 { 0 } else { width }, width)
   }
 
   steps = if step == 1 { -value } else { -value / step }
+  prove steps * step <= -value < (steps + 1) * step
   if steps >= width { (width, width) } else { (steps + Int(steps * step < -value), steps + 1) }
-}
-
-fn intersection(ours: [Stretch], theirs: [Stretch]) -> List<Stretch> {
-  var found = List<Stretch>(), i = 0, j = 0
-  while i < ours.size and j < theirs.size {
-    (start, end) = (max(ours[i].start, theirs[j].start), min(ours[i].end, theirs[j].end))
-    if start < end { found.push(Stretch { start, end }) }
-    if ours[i].end == end { i += 1 } else { j += 1 }
-  }
-
-  found
-}
-
-fn union(ours: [Stretch], theirs: [Stretch]) -> List<Stretch> {
-  var found = List<Stretch>(), i = 0, j = 0, covered = 0
-  found.reserve(ours.size + theirs.size)
-  while i < ours.size or j < theirs.size {
-    is_ours = j == theirs.size or (i < ours.size and ours[i].start <= theirs[j].start)
-    next = if is_ours { ours[i] } else { theirs[j] }
-    if is_ours { i += 1 } else { j += 1 }
-    if next.end > covered {
-      found.push(Stretch { start: max(next.start, covered), end: next.end })
-      covered = next.end
-    }
-  }
-
-  found
-}
-
-// Returns the places and words of a bit vector with the stretches' worlds that are in `window`.
-pub fn to_words(stretches: [Stretch], window: Stretch) -> (List<u32>, List<u32>) {
-  var places = List<u32>(), words = List<u32>(), last = -1
-  places.reserve(stretches.size)
-  words.reserve(stretches.size)
-  for stretch in stretches {
-    var start = Size(max(stretch.start, window.start))
-    end = min(stretch.end, window.end)
-    while start < end {
-      (place, bit) = (start / word_bits, start % word_bits)
-      count = min(end - start, word_bits - bit)
-      bits = u32(((u64(1) << count) - 1) << bit)
-      if place == last {
-        words[words.size - 1] |= bits
-      } else {
-        places.push(u32(place))
-        words.push(bits)
-      }
-
-      (last, start) = (place, word_bits * (place + 1))
-    }
-  }
-
-  (places, words)
 }

@@ -10,7 +10,9 @@ import ./question { Question, Summary, open_where_divided, strangers_add_nothing
 import ./steps { Steps }
 import ./sweep { both_sides, no_sides, with_side }
 import ./track { Track, are_tracks, label_in, labels_along, tracks_of, words_before }
-import ./world_set { WorldSet, bits_of, next_bit, places_spread, with_bit_if, word_bits }
+import ./world_set {
+  WorldSet, bits_between, bits_of, next_bit, places_spread, with_bit_if, word_bits,
+}
 
 part proofs/sieve
 
@@ -72,13 +74,6 @@ inline fn Crossing.mask(self, at: Int) -> u32 {
     if at == @start() { @first % word_bits } else { 0 },
     if at == @end() - 1 { @last % word_bits } else { 31 },
   )
-}
-
-inline fn bits_between(low: Int, high: Int) -> u32 {
-  require 0 <= low < 32, 0 <= high < 32
-  claim every bit in 0..32 { has_bit(result, bit) == (low <= bit <= high) } by bits
-
-  (u32.max_value() <<% low) & (u32.max_value() >> (31 - high))
 }
 
 // Whether each of its slots has a survivor, with no word left out.

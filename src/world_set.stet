@@ -358,11 +358,6 @@ pub fn WorldSet.last(self) -> Int? {
   none
 }
 
-// Gives the place of each world's word, and its bit in that word.
-pub inline fn WorldSet.each_bit(self, visit: fn(u32, Int)) {
-  for at, place in @places.value { each_bit(@words[at], bit => visit(place, bit)) }
-}
-
 pub inline fn each_bit(word: u32, visit: fn(Int)) {
   var rest = word
   while rest != 0 { visit(take_lowest(edit rest)) }
@@ -491,6 +486,14 @@ pub inline fn filter_word(word: u32, first: Int, passes: pure fn(Int) -> Bool) -
   kept
 }
 
+// Returns a word with the bits low..=high.
+pub inline fn bits_between(low: Int, high: Int) -> u32 {
+  require 0 <= low < 32, 0 <= high < 32
+  claim every bit in 0..32 { has_bit(result, bit) == (low <= bit <= high) } by bits
+
+  (u32.max_value() <<% low) & (u32.max_value() >> (31 - high))
+}
+
 pub inline fn with_bit_if(word: u32, bit: Int, is_set: Bool) -> u32 {
   require 0 <= bit < 32
   claim every other in 0..32 {
@@ -502,10 +505,11 @@ pub inline fn with_bit_if(word: u32, bit: Int, is_set: Bool) -> u32 {
 
 pub simd fn WorldSet.list(self) -> List<Int> {
   claim every world: Int { result.has(world) == @contains(world) }
+  claim rise_below(result, 1 << 37)
 
   var worlds = List<Int>(), at: Size = 0
   while @words[at..].find_where(word => word != 0) is some(skipped) {
-    invariant at <= @words.size
+    invariant at <= @words.size and rise_below(worlds, @world_of(32 * at - 1) + 1)
     invariant every world: Int {
       worlds.has(world) == any done in 0..at { is_in_word(world, @places[done], @words[done]) }
     }
@@ -520,7 +524,15 @@ pub simd fn WorldSet.list(self) -> List<Int> {
   worlds
 }
 
+// Whether they're in rising order, within 0..end.
+pub spec fn rise_below(worlds: [Int], end: Int) -> Bool {
+  every later in 0..worlds.size {
+    0 <= worlds[later] < end and every at in 0..later { worlds[at] < worlds[later] }
+  }
+}
+
 inline fn push_worlds(edit worlds: List<Int>, place: u32, word: u32) {
+  claim if rise_below(old worlds, 32 * place) { rise_below(worlds, 32 * place + 32) }
   claim every world: Int {
     worlds.has(world) == ((old worlds).has(world) or is_in_word(world, place, word))
   }
@@ -531,6 +543,10 @@ inline fn push_worlds(edit worlds: List<Int>, place: u32, word: u32) {
       worlds.has(world)
         == ((old worlds).has(world)
           or (is_in_word(world, place, word) and world < 32 * place + _rest.upcoming))
+    }
+
+    invariant if rise_below(old worlds, 32 * place) {
+      rise_below(worlds, 32 * place + _rest.upcoming)
     }
 
     worlds.push(world_at(place, bit))

@@ -3,21 +3,42 @@
 import parallel
 import ./algebra
 import ./batch { Batch, batch_size }
-import ./census
-import ./grid { Grid, only_the_axis_changes }
+import ./census { is_allowed }
+import ./grid { Grid, code_has_world, world_has_code, only_the_axis_changes }
 import ./puzzle { Formula }
-import ./space { Hand, Space }
+import ./space { Hand, Space, hand_has_cards, hand_shows_code }
 import ./term { Term }
-import ./world_set { Batching, WorldSet, chunk_words }
+import ./world_set { Batching, WorldSet, chunk_words, is_rising }
 
 pub type Worlds {
   pub readonly space: Space,
   pub readonly layout: Layout,
   pub readonly all: Frozen<WorldSet>,
 }
+  claim @layout.numbers(@all, @space)
 
 // Packed worlds are numbered from 0 with no gaps, and each has its code in the list.
 pub type Layout = packed(codes: Frozen<List<u32>>) | in_rows(Grid)
+
+// Whether each of the worlds stands for a code of its own.
+pub spec fn Layout.numbers(self, all: WorldSet, space: Space) -> Bool {
+  opaque
+  match self {
+    :packed(codes) => is_rising(codes)
+      and (every code in codes { code < space.code_count })
+      and every world: Int { all.contains(world) == (0 <= world < codes.size) }
+    :in_rows(grid) => grid.is_for(space) and every world: Int {
+      if all.contains(world) { grid.is_world(space, world) }
+    }
+  }
+}
+
+pub spec fn Worlds.code(self, world: Int) -> Int {
+  match @layout {
+    :packed(codes) => if 0 <= world < codes.size { Int(codes[world]) } else { 0 }
+    :in_rows(grid) => grid.code_for(@space, world)
+  }
+}
 
 // The values in a world.
 pub spec fn Layout.hand(self, space: Space, world: Int) -> Hand {
@@ -30,14 +51,90 @@ pub spec fn Layout.hand(self, space: Space, world: Int) -> Hand {
 
 pub spec fn Worlds.hand(self, world: Int) -> Hand { @layout.hand(@space, world) }
 
+pub proof fn world_is_its_code(worlds: Worlds, world: Int) {
+  require worlds.all.contains(world)
+  claim 0 <= worlds.code(world) < worlds.space.code_count
+    and worlds.hand(world) == worlds.space.hand(worlds.code(world))
+  claim worlds.space.has_cards(worlds.hand(world))
+
+  if worlds.layout is :in_rows(grid) { world_has_code(grid, worlds.space, world) }
+  hand_has_cards(worlds.space, worlds.code(world))
+}
+
+// No way that the values can fall is counted twice.
+pub proof fn worlds_differ(worlds: Worlds, one: Int, other: Int) {
+  require worlds.all.contains(one), worlds.all.contains(other), one != other
+  claim worlds.hand(one) != worlds.hand(other)
+
+  world_is_its_code(worlds, one)
+  world_is_its_code(worlds, other)
+  if worlds.layout is :in_rows(grid) {
+    world_has_code(grid, worlds.space, one)
+    world_has_code(grid, worlds.space, other)
+  }
+
+  if worlds.hand(one) == worlds.hand(other) {
+    hand_shows_code(worlds.space, worlds.code(one), worlds.code(other))
+  }
+}
+
+// Whether there's a world for each code that the setup allows, and no other.
+pub spec fn Worlds.are_those_allowed_by(self, givens: [Formula]) -> Bool {
+  opaque
+  (every world: Int {
+    if @all.contains(world) { is_allowed(@code(world), @space, givens) }
+  })
+    and every code: u32 {
+      if is_allowed(code, @space, givens) {
+        any world: Int { @all.contains(world) and @code(world) == code }
+      }
+    }
+}
+
 // A world is possible if it meets every given. The worlds may only be laid out in rows if there are
 // at least `min_for_rows` of them, and never if that's none.
 pub fn Worlds.new(space: Space, givens: [Formula], min_for_rows: Int? = none) -> Worlds {
+  claim if succeeds {
+    identical(result.space, space) and result.are_those_allowed_by(givens)
+  }
+
   match take census.possible(space, givens, min_for_rows) {
-    :bits(grid, all) => Worlds { space, layout: :in_rows(grid), all: Frozen.of(all) }
+    :bits(grid, all) => {
+      worlds = Worlds { space, layout: :in_rows(grid), all: Frozen.of(all) }
+      proof rows_are_allowed(worlds, grid, givens)
+      worlds
+    }
     :codes(codes) => {
+      prove every code in codes { is_allowed(code, space, givens) } by { prove codes.has(code) }
       Worlds { space, all: Frozen.of(WorldSet.full(codes.size)), layout: :packed(Frozen.of(codes)) }
     }
+  }
+}
+
+proof fn rows_are_allowed(worlds: Worlds, grid: Grid, givens: [Formula]) {
+  spec space = worlds.space
+
+  require identical(worlds.layout, :in_rows(grid)), grid.is_for(space)
+  require every world: Int {
+    worlds.all.contains(world) == census.is_possible(world, grid, space, givens)
+  }
+
+  claim worlds.are_those_allowed_by(givens)
+
+  prove every world: Int {
+    if worlds.all.contains(world) { is_allowed(worlds.code(world), space, givens) }
+  } by {
+    world_has_code(grid, space, world)
+  }
+
+  prove every code: u32 {
+    if is_allowed(code, space, givens) {
+      worlds.all.contains(grid.world_for(space, code))
+        and worlds.code(grid.world_for(space, code)) == code
+    }
+  } by {
+    code_has_world(grid, space, code)
+    prove grid.world_for(space, code) <= Int.max_value()
   }
 }
 

@@ -32,6 +32,7 @@ pub proof fn code_has_world(grid: Grid, space: Space, code: Int) {
   require grid.is_for(space), 0 <= code < space.code_count
 
   spec world = grid.world_for(space, code)
+  claim world < 1 << 37
   claim grid.is_world(space, world)
     and grid.hand(space, world) == space.hand(code)
     and grid.code_for(space, world) == code
@@ -43,6 +44,7 @@ pub proof fn code_has_world(grid: Grid, space: Space, code: Int) {
   row_is_wide_enough(grid, row)
   prove world == 32 * grid.first_place(row) + column
   rows_are_in_order(grid, world / 32, row)
+  rows_are_in_order(grid, world / 32, grid.row_count)
   prove grid.row_at(world / 32) == row and grid.column_of(world) == column
   hand_in_row(space, grid.axis, row, digit)
 }
