@@ -115,7 +115,7 @@ pub simd fn doubts_whether(labels: Labels, survivors: WorldSet, holds: WorldSet)
   )
 
   proof open_where_divided(question)
-  select(labels, survivors, label => notes.get(label) == both_sides)
+  select(labels, survivors, label => notes[label] == both_sides)
 }
 
 simd fn note_sides(
@@ -171,7 +171,7 @@ pub simd fn doubts_world(labels: Labels, survivors: WorldSet) -> WorldSet {
   )
 
   proof open_where_divided(question)
-  select(labels, survivors, label => notes.get(label) == both_sides)
+  select(labels, survivors, label => notes[label] == both_sides)
 }
 
 // Each world clears another bit of its group's note.
@@ -221,7 +221,7 @@ pub simd fn doubts_which(labels: Labels, survivors: WorldSet, subject: Labels) -
   )
 
   proof open_where_divided(question)
-  select(labels, survivors, label => notes.get(label) == mixed)
+  select(labels, survivors, label => notes[label] == mixed)
 }
 
 simd fn note_answers(
