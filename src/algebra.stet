@@ -1,6 +1,6 @@
 // What can be told about a term without evaluating it.
 import ./arithmetic { ArithmeticError }
-import ./space { Hand, Range, Space, max_codes }
+import ./space { Hand, Range, Space, digits_are_unique, max_codes }
 import ./term { Binary, Term, floor_quotient }
 
 part proofs/algebra

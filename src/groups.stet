@@ -7,7 +7,9 @@ import ./sieve
 import ./sliding
 import ./steps { Steps }
 import ./sweep
+import ./term { Term }
 import ./world_set { WorldSet, bits_of, each_bit, is_in_word, word_bits, world_at }
+import ./worlds { Worlds }
 
 pub type Groups =
   | separate  // Every world is in a group of its own.
@@ -16,6 +18,17 @@ pub type Groups =
 // Two worlds are in the same group if they're alike in this.
 pub spec fn Groups.aspect(self) -> Aspect {
   if self is :labeled(labels) { :labels(labels) } else { :whole_world }
+}
+
+// Whether two worlds share a group just if they give these terms the same values.
+pub spec fn Groups.are_for(self, terms: [Term], worlds: Worlds) -> Bool {
+  @aspect().suits(worlds.all.value) and every one: Int {
+    every other: Int {
+      if worlds.all.contains(one) and worlds.all.contains(other) {
+        (@aspect().of(one) == @aspect().of(other)) == worlds.look_same(terms, one, other)
+      }
+    }
+  }
 }
 
 pub fn Groups.look_same(self, one: Int, other: Int) -> Bool {

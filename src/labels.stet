@@ -1,10 +1,12 @@
 // Gives each world a label, so that two have the same one just if a view can't tell them apart.
 import ./algebra { Numbering }
+import ./grid { Grid }
 import ./puzzle { View }
-import ./space { Digit }
+import ./space { Digit, Space, digits_are_unique }
 import ./steps { Plan, Steps }
+import ./term { Term }
 import ./world_set { WorldSet, word_bits, world_at }
-import ./worlds { Worlds }
+import ./worlds { Worlds, world_is_its_code }
 
 // Every label is below `limit`.
 pub data Labels { source: Source, limit: Size }
@@ -21,32 +23,135 @@ pub type WordLabels = [u32; word_bits]
 pub const unseen: u32 = 0xffff_ffff
 pub const mixed: u32 = 0xffff_fffe
 
-pub fn Labels.of(view: View, worlds: Worlds) -> Labels {
-  terms = view.terms()
-  if worlds.layout is :in_rows(grid) {
-    plan =
-      Plan.of(terms, grid, worlds.space) else panic("rows are only used if each view has a plan")
-    return Labels {
-      source: :stepped(Frozen.of(plan.carry_out(grid, worlds.space))),
-      limit: plan.limit,
+// Whether two worlds have the same label just if they give these terms the same values.
+pub spec fn Labels.are_for(self, terms: [Term], worlds: Worlds) -> Bool {
+  opaque
+  @suits(worlds.all.value) and every one: Int {
+    every other: Int {
+      if worlds.all.contains(one) and worlds.all.contains(other) {
+        (@label(one) == @label(other)) == worlds.look_same(terms, one, other)
+      }
     }
   }
+}
 
-  variables = terms.filter_map(term => if term is :variable(index) { index } else { none })
-  if variables.size == terms.size and worlds.space.digits_for(variables) is some((high, low)) {
-    return Labels {
-      source: :digits(worlds.codes(), high, low),
-      limit: Size(high.radix * low.radix),
-    }
-  }
+pub fn Labels.of(view: View, worlds: Worlds) -> Labels {
+  claim if succeeds { result.are_for(view.shown(), worlds) }
+
+  terms = view.terms()
+  if worlds.layout is :in_rows(grid) { return Labels.by_steps(terms, grid, worlds) }
+  if Labels.by_digits(terms, worlds) is some(labels) { return labels }
 
   // A sweep has a table with room for every label, so few of them should go unused.
   if Numbering.of(terms, worlds.space) is some(numbering) and numbering.limit <= worlds.count() {
-    return Labels { source: :listed(worlds.small_values(numbering.label)), limit: numbering.limit }
+    labels = Labels {
+      source: :listed(worlds.small_values(numbering.label)),
+      limit: numbering.limit,
+    }
+
+    proof formula_gives_labels(labels, numbering.label, terms, worlds)
+    return labels
   }
 
-  var listing = Listing.new(worlds.count())
-  for part in view.parts { listing.split(worlds.values(part)) }
+  Labels.by_listing(view, worlds)
+}
+
+proof fn formula_gives_labels(labels: Labels, label: Term, terms: [Term], worlds: Worlds) {
+  require algebra.is_label_for(label, terms, worlds.space)
+  require every world: Int {
+    if worlds.all.contains(world) {
+      labels.covers(world) and labels.label(world) == label.value(worlds.hand(world))
+    }
+  }
+
+  claim labels.are_for(terms, worlds)
+
+  prove every world: Int {
+    if worlds.all.contains(world) { worlds.space.has_cards(worlds.hand(world)) }
+  } by {
+    world_is_its_code(worlds, world)
+  }
+}
+
+fn Labels.by_steps(terms: [Term], grid: Grid, worlds: Worlds) -> Labels {
+  proved require identical(worlds.layout, :in_rows(grid))
+  claim result.are_for(terms, worlds)
+
+  plan = Plan.of(terms, grid, worlds.space) else panic("rows are only used if each view has a plan")
+  labels = Labels {
+    source: :stepped(Frozen.of(plan.carry_out(grid, worlds.space))),
+    limit: plan.limit,
+  }
+
+  proof formula_gives_labels(labels, plan.label, terms, worlds)
+  labels
+}
+
+fn Labels.by_digits(terms: [Term], worlds: Worlds) -> Labels? {
+  claim if result is some(labels) { labels.are_for(terms, worlds) }
+
+  var variables = List<Size>()
+  for done, term in terms {
+    invariant variables.size == done
+      and every at in 0..done { terms[at] == :variable(variables[at]) }
+
+    :variable(index) = term else return none
+    variables.push(index)
+  }
+
+  (high, low) = try worlds.space.digits_for(variables)
+  codes = worlds.codes()
+  prove every one in 0..codes.size {
+    every other in 0..codes.size {
+      (joined_label(high, low, codes[one]) == joined_label(high, low, codes[other]))
+        == worlds.look_same(terms, one, other)
+    }
+  } by {
+    (a, b) = (codes[one], codes[other])
+    digits_are_unique(
+      low.radix,
+      high.value_in(a),
+      low.value_in(a),
+      high.value_in(b),
+      low.value_in(b),
+    )
+    variables_look_same(terms, variables, worlds.space, a, b)
+    prove worlds.hand(one) == worlds.space.hand(a) and worlds.hand(other) == worlds.space.hand(b)
+  }
+
+  Labels { source: :digits(codes, high, low), limit: Size(high.radix * low.radix) }
+}
+
+proof fn variables_look_same(terms: [Term], variables: [Size], space: Space, one: Int, other: Int) {
+  require variables.size == terms.size,
+    every at in 0..terms.size { terms[at] == :variable(variables[at]) }
+  claim space.agree_on(variables, one, other)
+    == algebra.look_same(terms, space.hand(one), space.hand(other))
+
+  prove every at in 0..terms.size {
+    terms[at].value(space.hand(one)) == space.value(variables[at], one)
+      and terms[at].value(space.hand(other)) == space.value(variables[at], other)
+  }
+}
+
+fn Labels.by_listing(view: View, worlds: Worlds) -> Labels {
+  claim if succeeds { result.are_for(view.shown(), worlds) }
+
+  count = worlds.codes().size
+  var listing = Listing.new(count)
+  for done, part in view.parts {
+    invariant listing.labels.size == count and every one in 0..count {
+      every other in 0..count {
+        (listing.labels[one] == listing.labels[other]) == every at in 0..done {
+          view.parts[at].term.value(worlds.hand(one))
+            == view.parts[at].term.value(worlds.hand(other))
+        }
+      }
+    }
+
+    listing.split(worlds.values(part))
+  }
+
   listing.into_labels()
 }
 
@@ -140,6 +245,12 @@ pub fn Listing.into_labels(take self) -> Labels {
 // Splits the groups, so that two worlds stay together only if they have the same value.
 pub fn Listing.split(edit self, values: [Int]) {
   require values.size == @labels.size
+  claim @labels.size == values.size and every one in 0..values.size {
+    every other in 0..values.size {
+      (@labels[one] == @labels[other])
+        == ((old @labels)[one] == (old @labels)[other] and values[one] == values[other])
+    }
+  }
 
   low = values.min() else return
   high = values.max() else return
@@ -148,28 +259,88 @@ pub fn Listing.split(edit self, values: [Int]) {
   // takes less memory too.
   if (i128(high) - low + 1) * @limit <= 8 * values.size {
     span = high - low + 1
-    var slots = List.filled(span * @limit, unseen)
-    @relabel(values, (label, value, unused) => {
-      edit slot = slots[label * span + (value - low)]
-      if slot == unseen { slot = unused }
-      slot
-    })
+    prove every one in 0..values.size {
+      every other in 0..values.size {
+        (slot_for(@labels[one], values[one], low, span)
+            == slot_for(@labels[other], values[other], low, span))
+          == (@labels[one] == @labels[other] and values[one] == values[other])
+      }
+    } by {
+      digits_are_unique(span, @labels[one], values[one] - low, @labels[other], values[other] - low)
+    }
+
+    @limit = relabel_by_table(edit @labels, values, low, span, span * @limit)
   } else {
-    var slots = Map<(u32, Int), u32>()
-    @relabel(values, (label, value, unused) => slots.get_or_insert((label, value), unused))
+    @limit = relabel_by_hash(edit @labels, values)
   }
 }
 
-// `label_for` is given a world's old label and value, and the label to use if that pair is new.
-inline fn Listing.relabel(edit self, values: [Int], label_for: fn(u32, Int, u32) -> u32) {
-  require values.size == @labels.size
+spec fn slot_for(label: Int, value: Int, low: Int, span: Int) -> Int {
+  opaque
+  label * span + (value - low)
+}
 
-  var unused = u32(0)
-  for world, value in values {
-    label = label_for(@labels[world], value, unused)
-    @labels[world] = label
-    unused = max(unused, label + 1)
+// These two give each pair of an old label and a value a new label, and return how many there are.
+fn relabel_by_table(edit labels: [u32], values: [Int], low: Int, span: Int, size: Int) -> Size {
+  require values.size == labels.size
+  claim every one in 0..values.size {
+    every other in 0..values.size {
+      (labels[one] == labels[other])
+        == (slot_for((old labels)[one], values[one], low, span)
+          == slot_for((old labels)[other], values[other], low, span))
+    }
   }
 
-  @limit = unused
+  var slots = List.filled(size, unseen), unused = u32(0)
+  spec var owners = List<Int>()
+  for world, value in values {
+    invariant owners.size == unused
+      and every slot in 0..slots.size { slots[slot] == unseen or owners.get(slots[slot]) == slot }
+    invariant every later in world..labels.size { labels[later] == (old labels)[later] }
+    invariant every done in 0..world {
+      labels[done] < unused
+        and slots.get(slot_for((old labels)[done], values[done], low, span)) == labels[done]
+    }
+
+    at = labels[world] * span + (value - low)
+    prove at == slot_for((old labels)[world], value, low, span)
+    if slots[at] == unseen {
+      slots[at] = unused
+      unused += 1
+      spec owners = owners + [at]
+    }
+
+    labels[world] = slots[at]
+  }
+
+  unused
+}
+
+fn relabel_by_hash(edit labels: [u32], values: [Int]) -> Size {
+  require values.size == labels.size
+  claim every one in 0..values.size {
+    every other in 0..values.size {
+      (labels[one] == labels[other])
+        == ((old labels)[one] == (old labels)[other] and values[one] == values[other])
+    }
+  }
+
+  var slots = Map<(u32, Int), u32>()
+  spec var owners = List<(u32, Int)>()
+  for world, value in values {
+    invariant owners.size == slots.size and every pair: (u32, Int) {
+      if slots.get(pair) is some(label) { owners.get(label) == pair }
+    }
+
+    invariant every later in world..labels.size { labels[later] == (old labels)[later] }
+    invariant every done in 0..world {
+      slots.get(((old labels)[done], values[done])) == labels[done]
+    }
+
+    key = (labels[world], value)
+    spec owners = if slots.has(key) { owners } else { owners + [key] }
+    labels[world] = slots.get_or_insert(key, u32(slots.size))
+  }
+
+  slots.size
 }

@@ -1,50 +1,131 @@
 // All that's worked out before anyone speaks: the possible worlds, and how each view groups them.
 import parallel
-import ./algebra
+import ./algebra { tell_hands_apart }
 import ./grid { Grid }
 import ./groups { Groups }
 import ./labels { Labels }
 import ./puzzle { Mistake, Puzzle, View }
+import ./space { Space }
 import ./steps { Plan }
+import ./term { Term }
 import ./world_set { WorldSet }
-import ./worlds { Worlds }
+import ./worlds { Worlds, world_is_its_code, worlds_differ }
 
-// A view is looked up by its text, which has one meaning throughout a puzzle.
+// A view is looked up by its terms.
 pub type Model {
   pub readonly puzzle: Puzzle,
   pub readonly worlds: Worlds,
-  groups_by_view: Map<Text, Groups>,
-  decisive: Set<(Size, Text)>,  // Each view that would tell a character which world is real.
+  groups_by_view: Map<List<Term>, Groups>,
+  decisive: Set<List<Term>>,  // A character's view and another, if they say which world is real.
+}
+  claim identical(@worlds.space, @puzzle.space) and @worlds.are_those_allowed_by(@puzzle.givens)
+  claim every terms, groups in @groups_by_view { are_groups_for(groups, terms, @worlds) }
+  claim every clues in @decisive { are_decisive(clues, @worlds.space) }
+
+spec fn are_groups_for(groups: Groups, terms: [Term], worlds: Worlds) -> Bool {
+  opaque
+  groups.are_for(terms, worlds)
+}
+
+spec fn are_decisive(clues: [Term], space: Space) -> Bool {
+  opaque
+  tell_hands_apart(clues, space)
 }
 
 pub fn Model.new(take puzzle: Puzzle) -> Frozen<Model> {
-  var decisive = Set<(Size, Text)>()
+  claim if succeeds { identical(result.puzzle, puzzle) }
+
+  var decisive = Set<List<Term>>()
   var needed = Set.of(puzzle.characters.map(who => who.sees.text()) + [puzzle.question.text()])
   for (character, view) in puzzle.inquiries() {
+    invariant every known in decisive { are_decisive(known, puzzle.space) }
+
     clues = puzzle.characters[character].sees.terms() + view.terms()
     if algebra.fix_every_variable(clues, puzzle.space) {
-      decisive.add((character, view.text()))
+      decisive.add(clues)
     } else {
       needed.add(view.text())
     }
   }
 
-  // A view that might fail is always labeled, since that's what finds its mistake.
-  views = puzzle.views()
-  to_label = views.filter(view => {
-    view.terms().any(term => algebra.can_fail(term, puzzle.space))
-      or (needed.has(view.text()) and not algebra.fix_every_variable(view.terms(), puzzle.space))
-  })
-
+  views = puzzle.views().filter(view => needed.has(view.text()) or can_fail(view, puzzle.space))
+  to_label = views.filter(view => needs_labels(view, puzzle.space))
   worlds = Worlds.new(puzzle.space, puzzle.givens, min_worlds_for_rows(puzzle, to_label))
   if worlds.all.is_empty() {
     fail Mistake { line: none, message: "no world meets all the givens" }
   }
 
-  var groups_by_view = Map.of(needed.keys(), text => (text, Groups.separate))
-  labeled = parallel.map(to_label, view => (view.text(), Labels.of(view, worlds)))
-  for (text, labels) in take labeled { groups_by_view[text] = :labeled(labels) }
+  groups_by_view = groups_by_terms(views, worlds)
   Frozen.of(Model { puzzle, worlds, groups_by_view, decisive })
+}
+
+fn can_fail(view: View, space: Space) -> Bool {
+  view.parts.any(part => algebra.can_fail(part.term, space))
+}
+
+// A view that might fail is always labeled, since that's what finds its mistake.
+fn needs_labels(view: View, space: Space) -> Bool {
+  claim result or are_decisive(view.shown(), space)
+
+  can_fail(view, space) or not algebra.fix_every_variable(view.terms(), space)
+}
+
+fn groups_by_terms(views: [View], worlds: Worlds) -> Map<List<Term>, Groups> {
+  claim if succeeds {
+    every terms, groups in result { are_groups_for(groups, terms, worlds) }
+  }
+
+  found = parallel.filled_by(views.size, at => try_to_group(views[at], worlds))
+  prove every at in 0..views.size { found[at].is_for(views[at], worlds) }
+  var by_view = Map<List<Term>, Groups>()
+  for at, attempt in take found {
+    invariant every terms, groups in by_view { are_groups_for(groups, terms, worlds) }
+
+    match take attempt {
+      :grouped(own) => by_view[views[at].terms()] = own
+      :failed(mistake) => fail mistake
+    }
+  }
+
+  by_view
+}
+
+// A proof can only follow the parallel passes if they don't fail.
+type Attempt = grouped(Groups) | failed(Mistake)
+
+spec fn Attempt.is_for(self, view: View, worlds: Worlds) -> Bool {
+  opaque
+  if self is :grouped(groups) { are_groups_for(groups, view.shown(), worlds) } else { true }
+}
+
+fn try_to_group(view: View, worlds: Worlds) -> Attempt {
+  claim result.is_for(view, worlds)
+
+  groups = group(view, worlds) catch mistake { return :failed(mistake) }
+  :grouped(groups)
+}
+
+fn group(view: View, worlds: Worlds) -> Groups {
+  claim if succeeds { are_groups_for(result, view.shown(), worlds) }
+
+  if needs_labels(view, worlds.space) { return :labeled(Labels.of(view, worlds)) }
+  proof clues_separate_worlds(view.shown(), worlds)
+  :separate
+}
+
+proof fn clues_separate_worlds(clues: [Term], worlds: Worlds) {
+  require are_decisive(clues, worlds.space)
+  claim every one: Int {
+    every other: Int {
+      if worlds.all.contains(one) and worlds.all.contains(other) {
+        worlds.look_same(clues, one, other) == (one == other)
+      }
+    }
+  } by {
+    world_is_its_code(worlds, one)
+    world_is_its_code(worlds, other)
+    if one != other { worlds_differ(worlds, one, other) }
+  }
 }
 
 // Returns how many worlds it takes for rows to suit this puzzle, or none if they never would. They
@@ -64,10 +145,25 @@ fn min_worlds_for_rows(puzzle: Puzzle, views: [View]) -> Int? {
 pub fn Model.all_worlds(self) -> Frozen<WorldSet> { @worlds.all }
 
 fn Model.groups(self, view: View) -> read Groups {
-  @groups_by_view.get(view.text()) else panic("the view isn't in this puzzle")
+  claim result.are_for(view.shown(), @worlds)
+
+  @groups_by_view.get(view.terms()) else panic("the view isn't in this puzzle")
+}
+
+// What a character sees.
+pub spec fn Model.sight(self, character: Int) -> [Term] {
+  opaque
+  if 0 <= character < @puzzle.characters.size {
+    @puzzle.characters[character].sees.shown()
+  } else {
+    []
+  }
 }
 
 pub fn Model.groups_of(self, character: Size) -> read Groups {
+  // Two worlds share a group just if they look the same to the character.
+  claim result.are_for(@sight(character), @worlds)
+
   @groups(@puzzle.characters[character].sees)
 }
 
@@ -75,8 +171,38 @@ const separate = Groups.separate
 
 // Returns groups that match the view's, among any worlds that look the same to the character.
 pub fn Model.subject(self, character: Size, view: View) -> read Groups {
-  if @decisive.has((character, view.text())) { separate } else { @groups(view) }
+  claim @is_subject(result, character, view)
+
+  clues = @puzzle.characters[character].sees.terms() + view.terms()
+  if not @decisive.has(clues) { return @groups(view) }
+  proof clues_separate_worlds(clues, @worlds)
+  prove every one: Int {
+    every other: Int {
+      @worlds.look_same(clues, one, other)
+        == (@worlds.look_same(@sight(character), one, other)
+          and @worlds.look_same(view.shown(), one, other))
+    }
+  }
+
+  separate
+}
+
+pub spec fn Model.is_subject(self, groups: Groups, character: Int, view: View) -> Bool {
+  groups.aspect().suits(@worlds.all.value) and every one: Int {
+    every other: Int {
+      if @worlds.all.contains(one)
+          and @worlds.all.contains(other)
+          and @worlds.look_same(@sight(character), one, other) {
+        (groups.aspect().of(one) == groups.aspect().of(other))
+          == @worlds.look_same(view.shown(), one, other)
+      }
+    }
+  }
 }
 
 // Two worlds are in the same one of these groups if they give the reader the same answer.
-pub fn Model.answers(self) -> read Groups { @groups(@puzzle.question) }
+pub fn Model.answers(self) -> read Groups {
+  claim result.are_for(@puzzle.question.shown(), @worlds)
+
+  @groups(@puzzle.question)
+}

@@ -67,7 +67,14 @@ pub fn Formula.values(self, take batch: Batch) -> List<Int> {
 
 pub fn View.text(self) -> Text { @parts.map(part => part.text).join(", ") }
 
-pub fn View.terms(self) -> List<Term> { @parts.map(part => part.term) }
+pub fn View.terms(self) -> List<Term> {
+  claim result == @shown()
+
+  @parts.map(part => part.term)
+}
+
+// The same, for claims.
+pub spec fn View.shown(self) -> [Term] { @parts.map(part => part.term) }
 
 pub fn Puzzle.find_character(self, name: Str) -> Size? {
   @characters.find_where(character => character.name == name)

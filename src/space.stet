@@ -51,6 +51,9 @@ pub inline fn Digit.of(self, code: u32) -> u32 {
 
 pub spec fn Digit.value_in(self, code: u32) -> Int {
   opaque
+
+  claim 0 <= result and (@radix == 0 or result < @radix)
+
   @reciprocal * code % (1 << 64) * @radix / (1 << 64)
 }
 
@@ -209,21 +212,67 @@ pub fn Space.range_of(self, variable: Size) -> Range {
 
 // Returns two parts of a code that say what these variables are and nothing more, if there are any.
 pub fn Space.digits_for(self, variables: [Size]) -> (Digit, Digit)? {
-  var runs = List<(u32, u32)>(), previous: Int? = none
-  for index in Set.of(variables).keys().sorted() {
-    Variable { stride, radix, dealt_before, .. } = @variables[index]
-    follows = previous == index - 1
-    is_picked = @variables.count(other => (other.stride, other.radix) == (stride, radix)) > 1
-    if is_picked or (dealt_before > 0 and not follows) { return none }
-
-    earlier = if follows and runs.pop() is some(run) { run.1 } else { 1 }
-    runs.push((stride, earlier * radix))
-    previous = index
+  claim if result is some((high, low)) {
+    low.radix > 0 and every one: u32 {
+      every other: u32 {
+        (high.value_in(one) == high.value_in(other) and low.value_in(one) == low.value_in(other))
+          == @agree_on(variables, one, other)
+      }
+    }
   }
 
-  if runs.size > 2 { return none }
-  runs.grow_to(2, (1, 1))
-  (Digit.new(runs[0].0, runs[0].1), Digit.new(runs[1].0, runs[1].1))
+  var fields = List<Field>()
+  for index, variable in @variables {
+    invariant @can_be_read_alone(variables, index) and @are_fields_for(fields, variables, index)
+    invariant if index > 0 and variables.has(index - 1) {
+      fields.last() is some(last) and last.stride == @variables[index - 1].stride
+    }
+
+    if not variables.has(index) { continue }
+    follows = index > 0 and variables.has(index - 1)
+    if variable.is_picked or (variable.dealt_before > 0 and not follows) { return none }
+
+    prove has_stride(@variables, index, @code_count)
+    add_field(edit fields, Field { stride: variable.stride, radix: variable.radix }, follows)
+  }
+
+  if fields.size > 2 { return none }
+  (high, low) = (fields.get(0) else Field {}, fields.get(1) else Field {})
+  proof fields_show_values(self, fields, variables, high, low)
+  (Digit.new(high.stride, high.radix), Digit.new(low.stride, low.radix))
+}
+
+pub spec fn Space.agree_on(self, variables: [Size], one: Int, other: Int) -> Bool {
+  opaque
+  every index in 0..@variables.size {
+    if variables.has(index) { @value(index, one) == @value(index, other) }
+  }
+}
+
+// Some neighboring digits of a code, taken as one.
+data Field { stride: u32 where it > 0 = 1, radix: u32 where it > 0 = 1 }
+
+// If the field `follows` the last one, it's merged with that.
+fn add_field(edit fields: List<Field>, field: Field, follows: Bool) {
+  proved require if follows {
+    fields.last() is some(last) and last.stride == field.stride * field.radix
+  }
+
+  claim fields.last() is some(last) and last.stride == field.stride
+  claim every one: u32 {
+    every other: u32 {
+      fields_agree(fields, one, other)
+        == (fields_agree(old fields, one, other) and field.agrees(one, other))
+    }
+  }
+
+  if follows and fields.pop() is some(earlier) {
+    merged = Field { stride: field.stride, radix: earlier.radix * field.radix }
+    proof fields_merge(merged, earlier, field)
+    fields.push(merged)
+  } else {
+    fields.push(field)
+  }
 }
 
 // Adds variables that each take any value of the deck, whatever the others take.

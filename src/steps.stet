@@ -1,10 +1,11 @@
 // Labels that rise by equal steps along each row of a grid, so that only the first has to be
 // stored.
-import ./algebra { Numbering, folded }
+import ./algebra { Numbering, folded, is_label_for, is_slope_of, look_same }
 import ./batch { batch_size }
 import ./grid { Grid }
+import ./linear { values_along_rows }
 import ./sieve { segment_size }
-import ./space { Space }
+import ./space { Hand, Space }
 import ./term { Term }
 import ./world_set { WorldSet, seek, word_bits }
 
@@ -19,13 +20,25 @@ pub type Steps {
 pub type Pace = level | unit | strided(List<u32>)
 
 // How to make a view's Steps. They're only worth having if there are at least `min_worlds`.
-pub type Plan { label: Term, step: Term, pub readonly limit: Size, pub readonly min_worlds: Int }
+pub type Plan {
+  pub readonly label: Term,
+  step: Term,
+  pub readonly limit: Size,
+  pub readonly min_worlds: Int,
+}
 
 // This many worlds are sieved however thinly they're spread, since hashing their labels would take
 // about a gigabyte.
 const max_hashed_worlds = 1 << 24
 
+pub spec fn Plan.is_for(self, terms: [Term], grid: Grid, space: Space) -> Bool {
+  is_label_for(@label, terms, space) and is_slope_of(@step, @label, grid.axis.variable)
+}
+
 pub fn Plan.of(terms: [Term], grid: Grid, space: Space) -> Plan? {
+  proved require grid.is_for(space)
+  claim if result is some(plan) { plan.is_for(terms, grid, space) }
+
   Numbering { label, limit } = try Numbering.of(try arranged(terms, grid, space), space)
   step = try algebra.slope_of(label, grid.axis.variable)
   if step is :constant(0) | :constant(1) {
@@ -41,35 +54,116 @@ pub fn Plan.of(terms: [Term], grid: Grid, space: Space) -> Plan? {
 
 // Returns terms that tell the same worlds apart. Those that change along a row come last, and rise.
 fn arranged(terms: [Term], grid: Grid, space: Space) -> List<Term>? {
-  var level = List<Term>(), rising = List<(Term, Term)>()
-  for term in terms {
+  proved require grid.is_for(space)
+  claim if result is some(others) { show_the_same(others, terms, space) }
+
+  var level = List<Term>(), rising = List<Term>()
+  for done, term in terms {
+    invariant every one: Hand {
+      every other: Hand {
+        look_same(terms[..done], one, other)
+          == (look_same(level, one, other) and look_same(rising, one, other))
+      }
+    }
+
     slope = try algebra.slope_of(term, grid.axis.variable)
     if slope is :constant(0) {
       level.push(term)
     } else if (try algebra.range_of(slope, space)).high < 0 {
-      rising.push((negated(term), negated(slope)))
+      rising.push(folded(:subtract, :constant(0), term))
     } else {
-      rising.push((term, slope))
+      rising.push(term)
     }
   }
 
-  // One that rises by 1 can cancel others' steps. Seeing y and x + y is the same as seeing y and x.
-  at = rising.find_where(((_, slope)) => slope is :constant(1))
-    else return level + rising.map(((term, _)) => term)
-  (unit, _) = rising.remove(at)
-  others = rising.map(((term, slope)) => if slope is :constant(_) {
-    rest = folded(:subtract, copy term, folded(:multiply, copy unit, copy slope))
-    algebra.substituted(rest, grid.axis.variable, grid.axis.low)  // This narrows its range.
-  } else {
-    term
-  })
-
-  level + others + [unit]
+  level + with_steps_canceled(rising, grid, space)
 }
 
-fn negated(term: Term) -> Term { folded(:subtract, :constant(0), term) }
+spec fn show_the_same(terms: [Term], others: [Term], space: Space) -> Bool {
+  every one: Hand {
+    every other: Hand {
+      if space.has_cards(one) and space.has_cards(other) {
+        look_same(terms, one, other) == look_same(others, one, other)
+      }
+    }
+  }
+}
+
+// One that rises by 1 can cancel others' steps. Seeing y and x + y is the same as seeing x and y.
+fn with_steps_canceled(rising: [Term], grid: Grid, space: Space) -> List<Term> {
+  proved require grid.is_for(space)
+  claim show_the_same(result, rising, space)
+
+  unit_at = find_unit(rising, grid.axis.variable) else return rising
+  unit = rising[unit_at]
+  var others = List<Term>()
+  for at, term in rising {
+    invariant every one: Hand {
+      every other: Hand {
+        if space.has_cards(one)
+            and space.has_cards(other)
+            and unit.value(one) == unit.value(other) {
+          look_same(others, one, other) == look_same(rising[..at], one, other)
+        }
+      }
+    }
+
+    if at != unit_at { others.push(canceled(term, unit, grid, space)) }
+  }
+
+  others + [unit]
+}
+
+fn find_unit(terms: [Term], axis: Size) -> Size? {
+  claim if result is some(at) {
+    at < terms.size and is_slope_of(:constant(1), terms[at], axis)
+  }
+
+  for at, term in terms {
+    if algebra.slope_of(term, axis) is some(:constant(1)) { return at }
+  }
+
+  none
+}
+
+fn canceled(term: Term, unit: Term, grid: Grid, _space: Space) -> Term {
+  proved require grid.is_for(_space) and is_slope_of(:constant(1), unit, grid.axis.variable)
+  claim every one: Hand {
+    every other: Hand {
+      if _space.has_cards(one)
+          and _space.has_cards(other)
+          and unit.value(one) == unit.value(other) {
+        (result.value(one) == result.value(other)) == (term.value(one) == term.value(other))
+      }
+    }
+  }
+
+  axis = grid.axis
+  some(:constant(slope)) = algebra.slope_of(term, axis.variable) else return term
+  rest = folded(:subtract, copy term, folded(:multiply, copy unit, :constant(slope)))
+  level = algebra.substituted(rest, axis.variable, axis.low)  // This narrows its range.
+  prove every hand: Hand {
+    if _space.has_cards(hand) {
+      level.value(hand) == term.value(hand) - unit.value(hand) * slope
+    }
+  } by {
+    moved = hand.with_value(axis.variable, axis.low)
+    prove hand.differs_only_in(moved, axis.variable) and axis.variable < hand.values.size
+    prove term.value(moved) - term.value(hand) == slope * (unit.value(moved) - unit.value(hand))
+    prove rest.value(moved) == term.value(moved) - unit.value(moved) * slope
+  }
+
+  level
+}
 
 pub fn Plan.carry_out(self, grid: Grid, space: Space) -> Steps {
+  proved require grid.is_for(space) and is_slope_of(@step, @label, grid.axis.variable)
+  claim identical(result.grid, grid)
+  claim every world: Int {
+    if grid.is_world(space, world) { result.label(world) == @label.value(grid.hand(space, world)) }
+  }
+
+  proof values_along_rows(grid, space, @label, @step)
   pace: Pace = match @step {
     :constant(0) => :level
     :constant(1) => :unit
@@ -80,13 +174,24 @@ pub fn Plan.carry_out(self, grid: Grid, space: Space) -> Steps {
 }
 
 fn at_row_starts(term: Term, grid: Grid, space: Space) -> List<u32> {
-  var values = List.filled(grid.row_count, u32(0))
-  values.parallel_chunks(batch_size, (start, edit part) => {
-    var batch = grid.row_starts(space, List.filled_by(part.size, at => u32(start + at)))
-    for at, value in term.safe_values(edit batch) { part[at] = u32(value) }
-  })
+  claim result.size == grid.row_count
+    and every row in 0..result.size { result[row] == term.value(grid.hand_at(space, row, 0)) }
 
+  var values = List.filled(grid.row_count, u32(0))
+  values.parallel_chunks(
+    batch_size,
+    (start, edit part) => fill_rows(edit part, start, term, grid, space),
+  )
   values
+}
+
+fn fill_rows(edit values: [u32], start: Size, term: Term, grid: Grid, space: Space) {
+  claim every row in start..start + values.size {
+    values[row - start] == term.value(grid.hand_at(space, row, 0))
+  }
+
+  var batch = grid.row_starts(space, List.filled_by(values.size, at => u32(start + at)))
+  for at, value in term.safe_values(edit batch) { values[at] = u32(value) }
 }
 
 pub fn Steps.can_slide(self) -> Bool { @pace is :level | :unit }

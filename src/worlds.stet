@@ -33,6 +33,12 @@ pub spec fn Layout.numbers(self, all: WorldSet, space: Space) -> Bool {
   }
 }
 
+// Whether someone who sees these terms can't tell the worlds apart.
+pub spec fn Worlds.look_same(self, terms: [Term], one: Int, other: Int) -> Bool {
+  opaque
+  algebra.look_same(terms, @hand(one), @hand(other))
+}
+
 pub spec fn Worlds.code(self, world: Int) -> Int {
   match @layout {
     :packed(codes) => if 0 <= world < codes.size { Int(codes[world]) } else { 0 }
@@ -153,25 +159,66 @@ pub fn Worlds.codes(self) -> Frozen<List<u32>> {
 
 // Returns the formula's value in every packed world.
 pub fn Worlds.values(self, formula: Formula) -> List<Int> {
-  codes = @codes()
-  var values = List.filled(codes.size, 0)
-  values.parallel_chunks(batch_size, (start, edit part) => {
-    part.copy_from(formula.values(Batch.new(@space, copy codes[start..start + part.size])))
-  })
+  claim if succeeds { @has_values(result, formula.term) }
 
+  // A mistake is looked for first, since a proof can only follow a parallel pass that doesn't fail.
+  var values = List.filled(@codes().size, 0)
+  if algebra.can_fail(formula.term, @space) {
+    _ = parallel.filled_by(values.size.ceil_div(batch_size), number => {
+      start = number * batch_size
+      formula.values(@packed_batch(start, min(batch_size, values.size - start))).size
+    })
+  }
+
+  values.parallel_chunks(
+    batch_size,
+    (start, edit part) => @fill_values(edit part, start, formula.term),
+  )
   values
+}
+
+pub spec fn Worlds.has_values(self, values: [Int], term: Term) -> Bool {
+  @layout is :packed(codes)
+    and values.size == codes.size
+    and every world in 0..values.size { @is_value(values[world], term, world) }
+}
+
+pub spec fn Worlds.is_value(self, value: Int, term: Term, world: Int) -> Bool {
+  opaque
+  value == term.value(@hand(world))
+}
+
+fn Worlds.fill_values(self, edit values: [Int], start: Size, term: Term) {
+  claim every world in start..start + values.size { @is_value(values[world - start], term, world) }
+
+  var batch = @packed_batch(start, values.size)
+  values.copy_from(term.safe_values(edit batch))
 }
 
 // The same, for a term whose range fits in a u32.
 pub fn Worlds.small_values(self, term: Term) -> List<u32> {
-  codes = @codes()
-  var values = List.filled(codes.size, u32(0))
-  values.parallel_chunks(batch_size, (start, edit part) => {
-    var batch = Batch.new(@space, copy codes[start..start + part.size])
-    for at, value in term.safe_values(edit batch) { part[at] = u32(value) }
-  })
+  claim @has_values(result, term)
 
+  var values = List.filled(@codes().size, u32(0))
+  values.parallel_chunks(
+    batch_size,
+    (start, edit part) => @fill_small_values(edit part, start, term),
+  )
   values
+}
+
+fn Worlds.fill_small_values(self, edit values: [u32], start: Size, term: Term) {
+  claim every world in start..start + values.size { @is_value(values[world - start], term, world) }
+
+  var batch = @packed_batch(start, values.size)
+  for at, value in term.safe_values(edit batch) { values[at] = u32(value) }
+}
+
+fn Worlds.packed_batch(self, start: Size, count: Size) -> Batch {
+  claim result.size() == count and every at in 0..count { result.hand(at) == @hand(start + at) }
+
+  :packed(codes) = @layout else panic("only packed worlds have a list of codes")
+  Batch.new(@space, copy codes[start..start + count])
 }
 
 // Returns the worlds of `among` that meet the condition. It can't fail in any other.

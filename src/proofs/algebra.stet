@@ -200,12 +200,6 @@ proof fn slope_fixes(
   }
 }
 
-pub proof fn digits_are_unique(radix: Int, high: Int, low: Int, other_high: Int, other_low: Int) {
-  require 0 <= low < radix, 0 <= other_low < radix
-  claim (high * radix + low == other_high * radix + other_low)
-    == (high == other_high and low == other_low)
-}
-
 proof fn digit_is_added(
   label: Term,
   before: Term,

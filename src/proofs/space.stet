@@ -584,3 +584,124 @@ pub proof fn hand_in_row(space: Space, axis: Axis, row: Int, digit: Int) {
   )
   prove space.value(axis.variable, start + digit) == axis.low + space.column_for(axis, row, digit)
 }
+
+spec fn Field.agrees(self, one: Int, other: Int) -> Bool {
+  digit_of(one, @stride, @radix) == digit_of(other, @stride, @radix)
+}
+
+spec fn fields_agree(fields: [Field], one: Int, other: Int) -> Bool {
+  opaque
+  every field in fields { field.agrees(one, other) }
+}
+
+proof fn merged_digit(code: Int, stride: Int, radix: Int, high_radix: Int) {
+  require code >= 0, stride > 0, radix > 0, high_radix > 0
+  claim digit_of(code, stride, high_radix * radix)
+    == digit_of(code, stride * radix, high_radix) * radix + digit_of(code, stride, radix)
+
+  digit_by_remainder(code, stride, radix)
+  digit_by_remainder(code / stride, radix, high_radix)
+}
+
+proof fn fields_merge(merged: Field, high: Field, low: Field) {
+  require high.stride == low.stride * low.radix,
+    merged.stride == low.stride,
+    merged.radix == high.radix * low.radix
+  claim every one: u32 {
+    every other: u32 {
+      merged.agrees(one, other) == (high.agrees(one, other) and low.agrees(one, other))
+    }
+  } by {
+    merged_digit(one, low.stride, low.radix, high.radix)
+    merged_digit(other, low.stride, low.radix, high.radix)
+    digits_are_unique(
+      low.radix,
+      digit_of(one, high.stride, high.radix),
+      digit_of(one, low.stride, low.radix),
+      digit_of(other, high.stride, high.radix),
+      digit_of(other, low.stride, low.radix),
+    )
+  }
+}
+
+pub proof fn digits_are_unique(radix: Int, high: Int, low: Int, other_high: Int, other_low: Int) {
+  require 0 <= low < radix, 0 <= other_low < radix
+  claim (high * radix + low == other_high * radix + other_low)
+    == (high == other_high and low == other_low)
+}
+
+// Whether those of the variables that are below `count` have digits of their own, and include any
+// that were dealt before them.
+spec fn Space.can_be_read_alone(self, variables: [Size], count: Int) -> Bool {
+  every index in 0..min(count, @variables.size) {
+    if variables.has(index) {
+      not @variables[index].is_picked
+        and (@variables[index].dealt_before == 0 or (index > 0 and variables.has(index - 1)))
+    }
+  }
+}
+
+spec fn Space.digits_agree(self, variables: [Size], count: Int, one: Int, other: Int) -> Bool {
+  every index in 0..min(count, @variables.size) {
+    if variables.has(index) { @digit(index, one) == @digit(index, other) }
+  }
+}
+
+spec fn Space.are_fields_for(self, fields: [Field], variables: [Size], count: Int) -> Bool {
+  every one: u32 {
+    every other: u32 {
+      fields_agree(fields, one, other) == @digits_agree(variables, count, one, other)
+    }
+  }
+}
+
+proof fn earlier_cards_are_seen(space: Space, variables: [Size], index: Int) {
+  require 0 <= index < space.variables.size,
+    variables.has(index),
+    space.can_be_read_alone(variables, space.variables.size)
+  decreases index
+  claim every earlier in space.first_dealt(index)..index { earlier >= 0 and variables.has(earlier) }
+
+  prove is_dealt_right(space.variables, index)
+
+  if space.variables[index].dealt_before > 0 { earlier_cards_are_seen(space, variables, index - 1) }
+}
+
+proof fn digits_show_values(space: Space, variables: [Size], count: Int, one: Int, other: Int) {
+  require 0 <= count <= space.variables.size,
+    space.can_be_read_alone(variables, space.variables.size)
+  decreases count
+  claim space.digits_agree(variables, count, one, other) == every index in 0..count {
+    if variables.has(index) { space.value(index, one) == space.value(index, other) }
+  }
+
+  if count > 0 {
+    digits_show_values(space, variables, count - 1, one, other)
+    if variables.has(count - 1) and space.digits_agree(variables, count - 1, one, other) {
+      earlier_cards_are_seen(space, variables, count - 1)
+      value_shows_digit(space, count - 1, one, other)
+    }
+  }
+}
+
+proof fn fields_show_values(
+  space: Space,
+  fields: [Field],
+  variables: [Size],
+  high: Field,
+  low: Field,
+) {
+  require space.can_be_read_alone(variables, space.variables.size),
+    space.are_fields_for(fields, variables, space.variables.size)
+  require fields.size <= 2,
+    high == (fields.get(0) else Field {}),
+    low == (fields.get(1) else Field {})
+  claim every one: u32 {
+    every other: u32 {
+      (high.agrees(one, other) and low.agrees(one, other)) == space.agree_on(variables, one, other)
+    }
+  } by {
+    prove fields_agree(fields, one, other) == (high.agrees(one, other) and low.agrees(one, other))
+    digits_show_values(space, variables, space.variables.size, one, other)
+  }
+}
