@@ -3,7 +3,11 @@
 // All knowledge comes down to doubt. Someone is in doubt about a fact or a value where it isn't the
 // same throughout their group. They know a fact where it's true and they're in no doubt about it,
 // so one sweep settles "knows that", "knows that not" and "knows whether".
-import ./puzzle { Fact, Formula, Round, Statement, Subject, Topic, View }
+import ./puzzle { Fact, Formula, Round, Statement, Subject, View }
+import ./scene { Scene }
+import ./world_set { WorldSet }
+
+part proofs/agenda
 
 // Something that's true or false in each surviving world. It only refers to earlier items.
 pub type Item =
@@ -16,16 +20,56 @@ pub type Item =
 pub data Literal { item: Size, is_true: Bool }
 
 pub type Agenda { pub readonly items: List<Item> = [], numbers: Map<Item, Size> = Map() }
+  claim every item, number in @numbers { number < @items.size and @items[number] == item }
+  claim every number in 0..@items.size { @items[number].refers_below(number) }
+  claim every method { begins_with(@items, old @items) }
 
 pub fn Agenda.new() -> Agenda { Agenda {} }
 
 // Returns what has to hold for every statement of the round to be made.
 pub fn Agenda.add_round(edit self, round: Round) -> List<Literal> {
-  round.statements.flat_map(statement => @add_fact(conveyed_by(statement), []))
+  claim every reading: Reading {
+    every world: Int {
+      if reading.covers(self, world) {
+        reading.meets_all(result, world)
+          == every statement in round.statements { reading.scene.can_be_said(statement, world) }
+      }
+    }
+  }
+
+  var literals = List<Literal>()
+  for done, statement in round.statements {
+    invariant begins_with(@items, old @items)
+    invariant every reading: Reading {
+      every world: Int {
+        if reading.covers(self, world) {
+          reading.meets_all(literals, world)
+            == every at in 0..done { reading.scene.can_be_said(round.statements[at], world) }
+        }
+      }
+    }
+
+    literals.append(@add_fact(conveyed_by(statement), []))
+  }
+
+  literals
 }
 
-// The result only matches the fact in the worlds that meet `guard`.
+// Whether the literals are all met just where the fact is true, in the survivors that meet `guard`.
+pub spec fn Agenda.expresses(self, literals: [Literal], fact: Fact, guard: [Literal]) -> Bool {
+  are_below(literals, @items.size) and every reading: Reading {
+    every world: Int {
+      if reading.covers(self, world) and reading.meets_all(guard, world) {
+        reading.meets_all(literals, world) == reading.scene.is_true(fact, world)
+      }
+    }
+  }
+}
+
 pub fn Agenda.add_fact(edit self, fact: Fact, guard: [Literal]) -> List<Literal> {
+  proved require are_below(guard, @items.size)
+  claim @expresses(result, fact, guard)
+
   match fact {
     :plain(formula) => [@add(:condition(formula, copy guard))]
     :negation(inner) => [@add_joined(inner, guard).denied()]
@@ -38,27 +82,41 @@ pub fn Agenda.add_fact(edit self, fact: Fact, guard: [Literal]) -> List<Literal>
       not_second = @add_joined(right, guard + [not_first]).denied()
       [@add(:conjunction([not_first, not_second])).denied()]
     }
-    :knows(character, subject) => @add_knowledge(character, subject.topic)
+    :knows(character, subject) => @add_knowledge(character, subject)
   }
 }
 
-fn Agenda.add_knowledge(edit self, character: Size, topic: Topic) -> List<Literal> {
-  match topic {
+fn Agenda.add_knowledge(edit self, character: Size, subject: Subject) -> List<Literal> {
+  claim @expresses(result, :knows(character, subject), [])
+
+  prove every scene: Scene {
+    every world: Int {
+      scene.is_rival(world, world, character) == scene.survivors.contains(world)
+    }
+  }
+
+  match subject.topic {
     :that(fact) | :whether(fact) => {
       holds = @add_joined(fact, [])
       is_sure = @add(:doubts_whether(character, holds.item)).denied()
-      if topic is :that(_) { [holds, is_sure] } else { [is_sure] }
+      if subject.topic is :that(_) { [holds, is_sure] } else { [is_sure] }
     }
     :value_of(view) => [@add(:doubts_which(character, view)).denied()]
   }
 }
 
 fn Agenda.add_joined(edit self, fact: Fact, guard: [Literal]) -> Literal {
+  proved require are_below(guard, @items.size)
+  claim @expresses([result], fact, guard)
+
   literals = @add_fact(fact, guard)
   if literals is [only] { only } else { @add(:conjunction(literals)) }
 }
 
 fn Agenda.add(edit self, take item: Item) -> Literal {
+  proved require item.refers_below(@items.size)
+  claim result.is_true and result.item < @items.size and @items[result.item] == item
+
   number = @numbers.get_or_insert(item, @items.size)
   if number == @items.size { @items.push(item) }
   Literal { item: number, is_true: true }
@@ -78,6 +136,16 @@ fn Literal.denied(self) -> Literal { Literal { ..self, is_true: not @is_true } }
 
 // Characters only say what they know, so their listeners learn that they knew it.
 pub fn conveyed_by(statement: Statement) -> Fact {
+  claim every scene: Scene {
+    every world: Int {
+      if scene.survivors.contains(world) {
+        scene.is_true(result, world) == scene.can_be_said(statement, world)
+      }
+    }
+  } by {
+    is_own_rival(scene, statement.speaker else 0, world)
+  }
+
   if statement.speaker is some(speaker) and not is_about_own_mind(statement.fact, speaker) {
     :knows(speaker, Subject { topic: :that(statement.fact), text: "that {statement.text}" })
   } else {
@@ -87,6 +155,9 @@ pub fn conveyed_by(statement: Statement) -> Fact {
 
 // Everyone knows what they do and don't know, so such a fact is known wherever it's true.
 fn is_about_own_mind(fact: Fact, speaker: Size) -> Bool {
+  claim if result { is_evident(fact, speaker) }
+
+  proof if fact is :knows(who, _) { knowing_is_evident(fact, who) }
   match fact {
     :plain(_) => false
     :negation(inner) => is_about_own_mind(inner, speaker)
