@@ -5,8 +5,11 @@ import ./puzzle { Fact, Round, Subject }
 import ./wording { counted, headed, values_of }
 import ./world_set { WorldSet }
 
-// The world has to be one of the judge's survivors that the round rules out.
+// The round has to rule the world out.
 pub fn why_ruled_out(edit judge: Judge, round: Round, world: Int) -> List<Text> {
+  proved require judge.survivors.contains(world)
+  claim judge.is_at_moment_of(old judge)
+
   for statement in round.statements {
     fact = conveyed_by(statement)
     if not is_true(edit judge, fact, world) {
@@ -20,6 +23,9 @@ pub fn why_ruled_out(edit judge: Judge, round: Round, world: Int) -> List<Text> 
 
 // Says why the fact is true in this world, or why it's false.
 fn reasons(edit judge: Judge, fact: Fact, world: Int) -> List<Text> {
+  proved require judge.survivors.contains(world)
+  claim judge.is_at_moment_of(old judge)
+
   match fact {
     :plain(condition) => ["\"{condition.text}\" would be {is_true(edit judge, fact, world)}."]
     :negation(inner) => reasons(edit judge, inner, world)
@@ -40,6 +46,9 @@ fn reasons_for_knowing(
   subject: Subject,
   world: Int,
 ) -> List<Text> {
+  proved require judge.survivors.contains(world)
+  claim judge.is_at_moment_of(old judge)
+
   model = judge.model
   who = model.puzzle.characters[character]
   alike = model.groups_of(character).group_of(world, judge.survivors)
@@ -75,6 +84,10 @@ fn reasons_for_knowing(
 }
 
 fn is_true(edit judge: Judge, fact: Fact, world: Int) -> Bool {
+  proved require judge.survivors.contains(world)
+  claim judge.is_at_moment_of(old judge)
+  claim if succeeds { result == judge.scene().is_true(fact, world) }
+
   judge.where_true(fact, WorldSet.single(world)).has(world)
 }
 

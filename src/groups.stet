@@ -85,7 +85,6 @@ pub fn Groups.doubts_world(self, survivors: WorldSet) -> Extent {
   spec question = Question { survivors, seen: @aspect(), asked: :whole_world }
   proved require question.is_well_posed()
   claim question.is_settled_by(result)
-  claim if result is :only(:selected(_)) { @strides() is none }
 
   :labeled(labels) = self else return :nowhere
   proof if labels.source is :stepped(steps) { steps_see_the_same(question, labels, steps.value) }
@@ -98,6 +97,34 @@ pub fn Groups.doubts_world(self, survivors: WorldSet) -> Extent {
   }
 
   Extent.of(doubted, survivors)
+}
+
+// The same, for strided groups in which each survivor had company until the `lost` worlds went. If
+// those are listed, only their groups are looked at.
+pub fn Groups.still_doubts_world(self, survivors: WorldSet, lost: List<Int>?) -> WorldSet {
+  spec question = Question { survivors, seen: @aspect(), asked: :whole_world }
+  proved require question.is_well_posed()
+  proved require if lost is some(few) {
+    every world: Int {
+      if survivors.contains(world) {
+        question.is_open_in(world)
+          or any other in few { @aspect().of(other) == @aspect().of(world) }
+      }
+    }
+  }
+
+  claim question.is_open_just_in(result)
+
+  :labeled(labels) = self else panic("strided groups have labels")
+  :stepped(steps) = labels.source else panic("strided labels have steps")
+  proof steps_see_the_same(question, labels, steps.value)
+  prove every world: Int { @aspect().of(world) == steps.label(world) }
+  if lost is some(few) { return probe.doubts_world(steps, survivors, few) }
+  if sweep.are_few(labels, survivors) {
+    return sweep.doubts_of_few(labels, survivors, proof_only(:whole_world), slot => u32(slot))
+  }
+
+  sieve.doubts_world(steps, survivors)
 }
 
 // Returns the survivors whose group has some from different groups of the subject.
@@ -129,7 +156,7 @@ pub fn Groups.doubts_which(self, survivors: WorldSet, subject: Groups) -> Extent
 // Returns the survivors that look the same as this one.
 pub fn Groups.group_of(self, world: Int, survivors: WorldSet) -> WorldSet {
   proved require survivors.contains(world) and @aspect().suits(survivors)
-  claim result.is_stored_within(survivors)
+  claim result.is_stored_within(survivors) and result.is_subset_of(survivors)
 
   :labeled(labels) = self else return WorldSet.single(world)
   wanted = labels.label_of(world)

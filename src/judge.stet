@@ -1,12 +1,19 @@
 // Works out in which worlds a statement could be made, and so which survive it.
-import ./agenda { Agenda, Item, Literal }
+import ./agenda {
+  Agenda, Item, Literal, Reading, begins_with, lasting_stays_false, more_items_change_nothing,
+}
 import ./extent { Extent, Subset }
+import ./groups { Groups }
 import ./model { Model }
 import ./probe
-import ./puzzle { Fact, Round }
+import ./puzzle { Fact, Formula, Round, View }
+import ./question { Question }
+import ./scene { Scene }
 import ./steps { Steps }
 import ./tally { Cut, Tally }
 import ./world_set { WorldSet }
+
+part proofs/judge
 
 // Judges any number of statements at one moment. Its survivors never change, so no statement can
 // affect what the next one is judged against.
@@ -17,6 +24,18 @@ pub type Judge {
   agenda: Frozen<Agenda>,
   findings: List<Finding> = [],                 // These are in the order of the agenda's items.
   truths: Map<Size, Frozen<WorldSet>> = Map(),  // Where plain conditions held when first evaluated.
+}
+  claim @survivors.is_subset_of(@model.worlds.all.value)
+  // Nothing that it remembers is stale.
+  claim are_right(@findings, @reading())
+  claim every item, worlds in @truths { is_truth_of(worlds.value, item, @reading()) }
+
+pub spec fn Judge.scene(self) -> Scene {
+  Scene { model: @model.value, survivors: @survivors.value }
+}
+
+pub spec fn Judge.is_at_moment_of(self, other: Judge) -> Bool {
+  identical(@model, other.model) and identical(@survivors, other.survivors)
 }
 
 // The survivors in which an item is true.
@@ -30,6 +49,12 @@ type Finding =
 
 // Returns the form that's quickest to read.
 fn Finding.extent(self) -> Extent {
+  claim every reading: Reading {
+    every item: Int {
+      if @is_right(item, reading) { is_extent_of(result, item, reading) }
+    }
+  }
+
   match self {
     :settled(extent) => extent
     :expanded(_, worlds) => :only(:stored(worlds))
@@ -38,15 +63,24 @@ fn Finding.extent(self) -> Extent {
 }
 
 pub fn Judge.new(model: Frozen<Model>, take survivors: Frozen<WorldSet>) -> Judge {
+  proved require survivors.is_subset_of(model.worlds.all.value)
+  claim identical(result.model, model) and identical(result.survivors, survivors)
+
   Judge { model, count: survivors.count(), survivors, agenda: Frozen.of(Agenda.new()) }
 }
 
 // Returns the judge of the next moment, when just these of the survivors are left.
 pub fn Judge.next(self, take left: WorldSet) -> Judge {
-  var findings = List.filled_by(@findings.size, item => @handed_on(item, left))
-  survivors = Frozen.of(left.compacted())
-  for edit finding in findings {
-    if edit finding is :outdated(within, _) { within = Frozen.of(survivors.shared_with(within)) }
+  proved require left.is_cut_from(@survivors.value)
+  claim identical(result.model, @model) and result.survivors.is_compacted_from(left)
+
+  whole = Frozen.of(left)
+  survivors = if whole.compact_copy() is some(compact) { Frozen.of(compact) } else { copy whole }
+  findings = List.filled_by(@findings.size, item => @handed_on(item, whole, survivors))
+  prove every item, worlds in @truths {
+    is_truth_of(worlds.value, item, @reading_of(survivors.value))
+  } by {
+    truth_lasts(worlds.value, item, @reading(), survivors.value)
   }
 
   Judge {
@@ -61,15 +95,26 @@ pub fn Judge.next(self, take left: WorldSet) -> Judge {
 
 // Moves on in a dialogue whose statements won't be judged again.
 pub fn Judge.advance(edit self, take left: WorldSet) {
+  proved require left.is_cut_from(@survivors.value)
+  claim identical(@model, old @model) and @survivors.is_compacted_from(left)
+
   @truths.clear()
   self = @next(left)
 }
 
 // Ruling worlds out never makes anyone less sure of a value. So a doubt that's gone stays gone, and
 // one that's slow to sweep for only has to be looked at again where worlds were lost.
-fn Judge.handed_on(self, item: Size, left: WorldSet) -> Finding {
-  (doubted, lost) = match @findings[item] {
-    :settled(:nowhere) if @agenda.is_lasting(item) => return :settled(:nowhere)
+fn Judge.handed_on(self, item: Size, left: WorldSet, compact: WorldSet) -> Finding {
+  proved require left.is_cut_from(@survivors.value) and compact.is_compacted_from(left)
+  claim result.is_right(item, @reading_of(compact))
+
+  finding = @findings[item]
+  prove finding.is_right(item, @reading())
+  (doubted, lost) = match finding {
+    :settled(:nowhere) if @agenda.is_lasting(item) => {
+      proof lasting_stays_false(@agenda.value, item, @scene(), compact)
+      return :settled(:nowhere)
+    }
     :settled(:everywhere) => (@survivors, some(List<Int>()))
     :settled(:only(:stored(worlds))) => (worlds, some(List<Int>()))
     :outdated(worlds, gone) => (worlds, copy gone)
@@ -77,13 +122,46 @@ fn Judge.handed_on(self, item: Size, left: WorldSet) -> Finding {
   }
 
   steps = @strides_for(item) else return :pending
-  earlier = lost else return :outdated(doubted, none)
-  most = probe.max_lookups(steps, left.count()) - earlier.size
-  :outdated(doubted, doubted.few_outside(left, most).map(newly => earlier + newly))
+  proof if finding is :settled(_) { settled_has_lost_nothing(doubted.value, item, @reading()) }
+  @outdated(item, doubted, lost, left, compact, probe.max_lookups(steps, compact.count()))
+}
+
+// Cuts a doubt down to the worlds that are left. It lists those that it has lost, up to `most`.
+fn Judge.outdated(
+  self,
+  _item: Size,
+  doubted: WorldSet,
+  lost: List<Int>?,
+  left: WorldSet,
+  compact: WorldSet,
+  most: Int,
+) -> Finding {
+  proved require left.is_cut_from(@survivors.value) and compact.is_compacted_from(left)
+  proved require is_outdated_doubt(doubted, lost, _item, @reading())
+  claim result.is_right(_item, @reading_of(compact))
+
+  spec who = if @agenda.items[_item] is :doubts_which(character, _) { character } else { 0 }
+  prove has_all_doubts(doubted, @scene(), who)
+  within = Frozen.of(compact.shared_with(doubted))
+  prove has_all_doubts(within.value, @reading_of(compact).scene, who)
+  earlier = lost else return :outdated(within, none)
+  newly = doubted.few_outside(left, most - earlier.size) else return :outdated(within, none)
+  proof losses_are_explained(
+    earlier + newly,
+    within.value,
+    compact,
+    earlier,
+    doubted,
+    @scene(),
+    who,
+  )
+  :outdated(within, earlier + newly)
 }
 
 // If the item asks whether a world is alone in a group of strided labels, returns those.
 fn Judge.strides_for(self, item: Size) -> read Steps? {
+  claim if result is not none { asks_for_world(item, @reading()) }
+
   :doubts_which(character, view) = @agenda.items[item] else return none
   if @model.subject(character, view) is not :separate { return none }
   @model.groups_of(character).strides()
@@ -106,13 +184,18 @@ pub fn play(
   survivors: Frozen<WorldSet>,
   rounds: [Round],
 ) -> Frozen<WorldSet> {
+  spec start = Scene { model: model.value, survivors: survivors.value }
+  proved require survivors.is_subset_of(model.worlds.all.value)
+  claim if succeeds { start.leads_to(result.value, rounds, rounds.size) }
+
   // A world that has been ruled out never comes back.
-  tested claim if succeeds {
-    every world in result.list() { survivors.has(world) }
-  }
+  claim if succeeds { result.is_subset_of(survivors.value) }
 
   var judge = Judge.new(model, survivors)
-  for round in rounds {
+  for played, round in rounds {
+    invariant identical(judge.model, model) and judge.survivors.is_subset_of(survivors.value)
+    invariant start.leads_to(judge.survivors.value, rounds, played)
+
     left = judge.after(round)
     judge.advance(left)
   }
@@ -122,33 +205,91 @@ pub fn play(
 
 // Returns the survivors in which every statement of the round could be made.
 pub fn Judge.after(edit self, round: Round) -> WorldSet {
+  claim @is_at_moment_of(old self)
+  claim if succeeds {
+    @scene().leaves(round, result) and result.is_cut_from(@survivors.value)
+  }
+
   literals = @prepare(round)
   @where_all(literals)
 }
 
 // The result serves for this judge, and for all that follow from it.
 pub fn Judge.prepare(edit self, round: Round) -> List<Literal> {
-  @agenda.edit_value(agenda => agenda.add_round(round))
+  claim @is_at_moment_of(old self)
+  claim every world: Int {
+    if @survivors.contains(world) {
+      @reading().meets_all(result, world)
+        == every statement in round.statements { @scene().can_be_said(statement, world) }
+    }
+  }
+
+  literals = @agenda.edit_value(agenda => agenda.add_round(round))
+  proof findings_outlast_agenda(old self, @agenda.items)
+  literals
+}
+
+fn Judge.prepare_fact(edit self, fact: Fact) -> List<Literal> {
+  claim @is_at_moment_of(old self)
+  claim every world: Int {
+    if @survivors.contains(world) {
+      @reading().meets_all(result, world) == @scene().is_true(fact, world)
+    }
+  }
+
+  literals = @agenda.edit_value(agenda => agenda.add_fact(fact, []))
+  proof findings_outlast_agenda(old self, @agenda.items)
+  literals
 }
 
 // Returns the survivors that meet all of the literals.
 pub fn Judge.where_all(edit self, literals: [Literal]) -> WorldSet {
+  claim @has_agenda_of(old self)
   claim if succeeds {
-    every slot: Int {
-      if result.is_set(slot) { (old @survivors).is_set(slot) }
+    result.lines_up_with(@survivors.value) and every world: Int {
+      result.contains(world)
+        == (@survivors.contains(world) and @reading().meets_all(literals, world))
     }
   }
 
+  @settle_all(literals)
+  @narrowed(@survivors.value, literals)
+}
+
+fn Judge.settle_all(edit self, literals: [Literal]) {
+  claim @has_agenda_of(old self)
+
   for literal in literals {
     // Each statement is judged against the worlds from before the round.
-    invariant identical(@survivors, old @survivors)
+    invariant @has_agenda_of(old self)
 
     @settle(literal.item)
   }
+}
 
-  var left = copy @survivors.value
-  for literal in literals {
-    @findings[literal.item].extent().narrow(edit left, literal.is_true)
+// Returns those of some survivors that meet all of the literals, which have been settled.
+fn Judge.narrowed(self, among: WorldSet, literals: [Literal]) -> WorldSet {
+  proved require among.is_stored_within(@survivors.value)
+  claim result.is_cut_from(among)
+  claim every world: Int {
+    if @survivors.contains(world) {
+      result.contains(world) == (among.contains(world) and @reading().meets_all(literals, world))
+    }
+  }
+
+  var left = copy among
+  for done, literal in literals {
+    invariant left.is_cut_from(among)
+    invariant every world: Int {
+      if @survivors.contains(world) {
+        left.contains(world)
+          == (among.contains(world) and @reading().meets_all(literals[..done], world))
+      }
+    }
+
+    extent = @findings[literal.item].extent()
+    prove is_extent_of(extent, literal.item, @reading())
+    extent.narrow(edit left, literal.is_true)
   }
 
   left
@@ -196,6 +337,16 @@ fn Judge.cuts_for(
 
 // Returns the worlds of `among`, which are all survivors, in which the fact is true.
 pub fn Judge.where_true(edit self, fact: Fact, among: WorldSet) -> WorldSet {
+  proved require among.is_stored_within(@survivors.value)
+  claim @is_at_moment_of(old self)
+  claim if succeeds {
+    result.lines_up_with(among) and every world: Int {
+      if @survivors.contains(world) {
+        result.contains(world) == (among.contains(world) and @scene().is_true(fact, world))
+      }
+    }
+  }
+
   match fact {
     :plain(condition) => @model.worlds.meeting(condition, among)
     :negation(inner) => among.without(@where_true(inner, among))
@@ -207,39 +358,36 @@ pub fn Judge.where_true(edit self, fact: Fact, among: WorldSet) -> WorldSet {
       open = among.without(@where_true(left, among))
       among.without(open.without(@where_true(right, open)))
     }
-    :knows(_, _) => @where_known(fact, among)
+    :knows(_, _) => {
+      literals = @prepare_fact(fact)
+      @settle_all(literals)
+      @narrowed(among, literals)
+    }
   }
-}
-
-fn Judge.where_known(edit self, fact: Fact, among: WorldSet) -> WorldSet {
-  var known = copy among
-  for literal in @agenda.edit_value(agenda => agenda.add_fact(fact, [])) {
-    @settle(literal.item)
-    @findings[literal.item].extent().narrow(edit known, literal.is_true)
-  }
-
-  known
 }
 
 fn Judge.settle(edit self, item: Size) {
+  claim @has_agenda_of(old self)
+
   @findings.grow_to(@agenda.items.size, :pending)
   agenda = copy @agenda
-  @findings[item] = :settled(match @findings[item] {
+  extent = match @findings[item] {
     :settled(_) | :expanded(_, _) => return
     :pending => @work_out(item, agenda.items[item])
     :outdated(within, lost) => @update(item, within, lost)
-  })
+  }
+
+  prove Finding.settled(extent).is_right(item, @reading())
+  @findings[item] = :settled(extent)
 }
 
 fn Judge.work_out(edit self, number: Size, item: Item) -> Extent {
-  worlds = match item {
-    :condition(formula, []) => {
-      if not @truths.has(number) {
-        @truths[number] = Frozen.of(@model.worlds.meeting(formula, @survivors))
-      }
+  proved require @agenda.items.get(number) == item
+  claim @has_agenda_of(old self)
+  claim if succeeds { is_extent_of(result, number, @reading()) }
 
-      @survivors.shared_with(@truths[number])
-    }
+  worlds = match item {
+    :condition(formula, []) => @where_plainly_true(number, formula)
     :condition(formula, guard) => {
       among = @where_all(guard)
       @model.worlds.meeting(formula, among)
@@ -247,25 +395,69 @@ fn Judge.work_out(edit self, number: Size, item: Item) -> Extent {
     :conjunction(literals) => @where_all(literals)
     :doubts_whether(character, inner) => {
       holds = @expand(inner) else return :nowhere
-      return @model.groups_of(character).doubts_whether(@survivors, holds)
+      return @doubts_whether(number, character, holds)
     }
-    :doubts_which(character, view) => {
-      return @model.groups_of(character).doubts_which(@survivors, @model.subject(character, view))
-    }
+    :doubts_which(character, view) => return @doubts_which(number, character, view)
   }
 
+  prove is_set_of(worlds, number, @reading())
   Extent.of(worlds, @survivors)
+}
+
+fn Judge.where_plainly_true(edit self, number: Size, formula: Formula) -> WorldSet {
+  proved require @agenda.items.get(number) is some(:condition(own, [])) and own == formula
+  claim @has_agenda_of(old self)
+  claim if succeeds { is_set_of(result, number, @reading()) }
+
+  if not @truths.has(number) {
+    @truths[number] = Frozen.of(@model.worlds.meeting(formula, @survivors))
+  }
+
+  prove is_truth_of(@truths[number].value, number, @reading())
+  @survivors.shared_with(@truths[number])
+}
+
+fn Judge.doubts_whether(self, _item: Size, character: Size, holds: WorldSet) -> Extent {
+  proved require @agenda.items.get(_item) is some(:doubts_whether(who, inner))
+    and who == character
+    and is_set_of(holds, inner, @reading())
+  claim is_extent_of(result, _item, @reading())
+
+  groups = @model.groups_of(character)
+  proof groups_are_rivals(@scene(), groups, character)
+  groups.doubts_whether(@survivors, holds)
+}
+
+fn Judge.doubts_which(self, _item: Size, character: Size, view: View) -> Extent {
+  proved require @agenda.items.get(_item) == Item.doubts_which(character, view)
+  claim is_extent_of(result, _item, @reading())
+
+  groups = @model.groups_of(character)
+  proof groups_are_rivals(@scene(), groups, character)
+  groups.doubts_which(@survivors, @model.subject(character, view))
 }
 
 // Returns the survivors in which the item is true, unless that's all of them or none.
 fn Judge.expand(edit self, item: Size) -> Frozen<WorldSet>? {
+  claim @has_agenda_of(old self)
+  claim if succeeds {
+    if result is some(worlds) {
+      is_set_of(worlds.value, item, @reading())
+    } else {
+      is_extent_of(:nowhere, item, @reading()) or is_extent_of(:everywhere, item, @reading())
+    }
+  }
+
   @settle(item)
   extent = @findings[item].extent()
+  prove is_extent_of(extent, item, @reading())
   match extent {
     :nowhere | :everywhere => none
     :only(:stored(worlds)) => worlds
     :only(:selected(_)) => {
-      worlds = Frozen.of(@where_all([Literal { item, is_true: true }]))
+      worlds = Frozen.of(@narrowed(@survivors.value, [Literal { item, is_true: true }]))
+      prove is_set_of(worlds.value, item, @reading())
+      prove Finding.expanded(extent, worlds).is_right(item, @reading())
       @findings[item] = :expanded(extent, worlds)
       worlds
     }
@@ -273,13 +465,18 @@ fn Judge.expand(edit self, item: Size) -> Frozen<WorldSet>? {
 }
 
 fn Judge.update(self, item: Size, within: WorldSet, lost: List<Int>?) -> Extent {
-  :doubts_which(character, _) = @agenda.items[item] else panic("only such a doubt is handed on")
+  proved require is_outdated_doubt(within, lost, item, @reading())
+  claim is_extent_of(result, item, @reading())
+
+  :doubts_which(character, _view) = @agenda.items[item] else panic("only such a doubt is handed on")
   groups = @model.groups_of(character)
-  if within.is_empty() { return :nowhere }
-  if lost is some(few) and groups.strides() is some(steps) {
-    return Extent.of(probe.doubts_world(steps, within, few), @survivors)
+  proof {
+    doubt_is_a_rival(@reading(), item, character, _view)
+    rivals_are_within(within, @scene(), groups, character)
   }
 
-  doubted = groups.doubts_world(within)
-  if doubted is :everywhere { Extent.of(within, @survivors) } else { doubted }
+  if within.is_empty() { return :nowhere }
+  doubted = groups.still_doubts_world(within, lost)
+  prove is_set_of(doubted, item, @reading())
+  Extent.of(doubted, @survivors)
 }

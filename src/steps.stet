@@ -233,11 +233,11 @@ pub fn Steps.label_of(self, world: Int) -> u32 {
 
 // Returns the survivors that have this label.
 pub fn Steps.members(self, label: u32, survivors: WorldSet) -> WorldSet {
-  claim result.is_stored_within(survivors)
+  claim result.is_stored_within(survivors) and result.is_subset_of(survivors)
 
   var places = List<u32>(), words = List<u32>(), at: Size = 0
   for row, first in @firsts {
-    invariant every place in places { survivors.places.has(place) }
+    invariant are_cut_from(places, words, survivors)
 
     (step, distance) = (Int(@step_in(row)), Int(label) - first)
     if not (0 <= distance <= step * (@grid.axis.width - 1)) { continue }
@@ -248,7 +248,7 @@ pub fn Steps.members(self, label: u32, survivors: WorldSet) -> WorldSet {
     mask = if step == 0 { u32.max_value() } else { u32(1) << (start % word_bits) }
     at = seek(survivors.places, at, start / word_bits)
     while at < survivors.places.size and word_bits * Int(survivors.places[at]) < end {
-      invariant every place in places { survivors.places.has(place) }
+      invariant are_cut_from(places, words, survivors)
 
       places.push(survivors.places[at])
       words.push(survivors.words[at] & mask)
@@ -257,4 +257,14 @@ pub fn Steps.members(self, label: u32, survivors: WorldSet) -> WorldSet {
   }
 
   WorldSet.new(places, words)
+}
+
+spec fn are_cut_from(places: [u32], words: [u32], survivors: WorldSet) -> Bool {
+  places.size == words.size and every own in 0..places.size {
+    any at in 0..survivors.words.size {
+      places[own] == survivors.places[at] and every bit in 0..32 {
+        if has_bit(words[own], bit) { has_bit(survivors.words[at], bit) }
+      }
+    }
+  }
 }

@@ -110,13 +110,22 @@ pub simd fn WorldSet.is_empty(self) -> Bool {
   @words.all(word => word == 0)
 }
 
-// Returns the same worlds, without the empty words if there are enough of those to matter.
-pub simd fn WorldSet.compacted(take self) -> WorldSet {
-  claim every world: Int { result.contains(world) == @contains(world) }
-  claim result.is_stored_within(self)
+pub fn WorldSet.compacted(take self) -> WorldSet {
+  claim result.is_compacted_from(self)
+
+  @compact_copy() else self
+}
+
+pub spec fn WorldSet.is_compacted_from(self, other: WorldSet) -> Bool {
+  @is_stored_within(other) and every world: Int { @contains(world) == other.contains(world) }
+}
+
+// Returns the same worlds without the empty words, if there are enough of those to matter.
+pub simd fn WorldSet.compact_copy(self) -> WorldSet? {
+  claim if result is some(compact) { compact.is_compacted_from(self) }
 
   count = @words.count(word => word != 0)
-  if 4 * count > 3 * @words.size { return self }
+  if 4 * count > 3 * @words.size { return none }
 
   var places = List.filled(count + 1, u32(0)), words = List.filled(count + 1, u32(0)), kept = 0
   for at, word in @words {
