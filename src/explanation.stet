@@ -5,9 +5,12 @@ import ./puzzle { Fact, Round, Subject }
 import ./wording { counted, headed, values_of }
 import ./world_set { WorldSet }
 
-// The round has to rule the world out.
 pub fn why_ruled_out(edit judge: Judge, round: Round, world: Int) -> List<Text> {
   proved require judge.survivors.contains(world)
+  proved require any statement in round.statements {
+    not judge.scene().can_be_said(statement, world)
+  }
+
   claim judge.is_at_moment_of(old judge)
 
   for statement in round.statements {

@@ -2,6 +2,7 @@ import random
 import sim
 import ./model { Model }
 import ./puzzle_file
+import ./samples { filtered }
 
 type Small = Int where 0 <= it <= 2
 data Sample { is_alive: Bool, seen: Small, secret: Small }
@@ -26,10 +27,10 @@ test "worlds stay together just if all their values match" (rows: List<(Small, S
 
 test "the sweeps agree with comparing every pair of worlds" (samples: List<Sample>) {
   all = WorldSet.full(samples.size)
-  survivors = all.filter(world => samples[world].is_alive)
+  survivors = filtered(all, world => samples[world].is_alive)
   view = groups_by([samples.map(sample => Int(sample.seen))])
   secret = groups_by([samples.map(sample => Int(sample.secret))])
-  positive = survivors.filter(world => samples[world].secret > 0)
+  positive = filtered(survivors, world => samples[world].secret > 0)
   knows_positive = positive.without(worlds_in(view.doubts_whether(survivors, positive), survivors))
   knows_secret = survivors.without(worlds_in(view.doubts_which(survivors, secret), survivors))
   knows_world = survivors.without(worlds_in(view.doubts_world(survivors), survivors))
@@ -72,7 +73,7 @@ const stepped_views: List<Text> = [
 fn some_of(worlds: WorldSet, edit rng: random.Rng) -> WorldSet {
   share = sim.one_of([0.01, 0.1, 0.5, 0.99, 1.0])
   chosen = Set.of(worlds.list().filter(_ => rng.chance(share)))
-  worlds.filter(world => chosen.has(world))
+  filtered(worlds, world => chosen.has(world))
 }
 
 fn seen_by(model: Model, character: Size, world: Int) -> List<Int> {
@@ -129,20 +130,21 @@ test "sweeps along rows agree with gathering each group" (seed: u64) {
 test "a few survivors with many labels are swept by hashing" {
   pairs = groups_by([List.filled_by(10_000, world => world / 2)])
   thirds = groups_by([List.filled_by(10_000, world => world / 3)])
-  survivors = WorldSet.full(10_000).filter(world => [0, 1, 2, 3, 9000].has(world)).compacted()
+  survivors = filtered(WorldSet.full(10_000), world => [0, 1, 2, 3, 9000].has(world)).compacted()
   expect listed(survivors, pairs.doubts_world(survivors)) == [0, 1, 2, 3]
   expect listed(survivors, pairs.doubts_which(survivors, thirds)) == [2, 3]
-  expect listed(survivors, pairs.doubts_whether(survivors, survivors.filter(world => world > 0)))
+  expect listed(survivors, pairs.doubts_whether(survivors, filtered(survivors, world => world > 0)))
     == [0, 1]
 }
 
 test "the sieve steps over the words that a row has lost" {
   model =
     Model.new(puzzle_file.parse("choose x from 1..6\nchoose z from 1..600\nA sees x * z\nask x, z"))
-  survivors = model.all_worlds()
-    .filter(world => world / 32 % 5 < 2 and world % 1024 < 600 - world / 12)
-    .compacted()
-  odd = survivors.filter(world => world % 2 == 1)
+  survivors = filtered(
+    model.all_worlds(),
+    world => world / 32 % 5 < 2 and world % 1024 < 600 - world / 12,
+  ).compacted()
+  odd = filtered(survivors, world => world % 2 == 1)
   steps = model.groups_of(0).strides() else panic("a product is strided")
   size = each(50, sieve.segment_size)
   expect sieve.doubts_world(steps, survivors, size).list()

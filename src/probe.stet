@@ -235,16 +235,13 @@ pub fn doubts_world(steps: Steps, take worlds: WorldSet, lost: [Int]) -> WorldSe
     worlds.unset(slot)
   }
 
-  proof {
-    world_set.slots_are_worlds(before)
-    world_set.slots_are_worlds(worlds)
-  }
-
+  proof alone_are_dropped(worlds, before, lost, steps)
   worlds
 }
 
 // Whether the world has the same label as one of the first `count` others.
 pub spec fn has_label_of(world: Int, others: [Int], count: Int, steps: Steps) -> Bool {
+  opaque
   any at in 0..min(count, others.size) { steps.label(others[at]) == steps.label(world) }
 }
 

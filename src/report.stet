@@ -4,6 +4,7 @@ import ./explanation
 import ./judge { Judge }
 import ./model { Model }
 import ./puzzle { Draw, Puzzle, Round, View }
+import ./scene { Scene, is_ending, nothing_leads_to_nothing }
 import ./wording { and_list, counted, headed, indented, names_of, quote, value_of, values_of }
 import ./world_set { WorldSet }
 
@@ -12,24 +13,50 @@ const max_table_rows = 12
 pub data Report { text: Text, has_one_answer: Bool }
 
 pub fn solve(model: Frozen<Model>) -> Report {
+  // The flag says whether playing the whole dialogue leaves exactly one answer.
+  claim if succeeds {
+    any end: WorldSet {
+      is_ending(end, model.value)
+        and result.has_one_answer == Scene { model: model.value, survivors: end }.has_one_answer()
+    }
+  }
+
   var text = pose(model.puzzle), judge = Judge.new(model, model.all_worlds())
+  spec (start, rounds) = (judge.scene(), model.puzzle.dialogue)
   text.add("\nSolution\n--------\nThe setup allows {counted(judge.count, "world")}.\n")
   for index, round in model.puzzle.dialogue {
-    left = judge.after(round)
-    text.add(
-      "\n{numbered(index + 1, spoken(model.puzzle, round) + effect(edit judge, round, left))}"
-    )
-    if left.is_empty() {
+    invariant identical(judge.model, model) and start.leads_to(judge.survivors.value, rounds, index)
+
+    text.add("\n{numbered(index + 1, spoken(model.puzzle, round) + take_step(edit judge, round))}")
+    prove start.leads_to(judge.survivors.value, rounds, index + 1)
+    if judge.survivors.is_empty() {
+      proof nothing_leads_to_nothing(start, judge.survivors.value, rounds, index + 1, rounds.size)
       text.add("\nThere's no answer, since step {index + 1} can't happen in any world.\n")
       return Report { text, has_one_answer: false }
     }
-
-    judge.advance(left)
   }
 
   survivors = judge.survivors
   text.add("\n{conclusion(model, survivors)}\n")
-  Report { text, has_one_answer: model.answers().is_one_left(survivors) }
+  Report { text, has_one_answer: has_one_answer(model, survivors) }
+}
+
+fn has_one_answer(model: Model, survivors: WorldSet) -> Bool {
+  proved require survivors.is_subset_of(model.worlds.all.value)
+  claim result == Scene { model, survivors }.has_one_answer()
+
+  model.answers().is_one_left(survivors)
+}
+
+// Plays a round, and describes its effect.
+fn take_step(edit judge: Judge, round: Round) -> List<Text> {
+  claim identical(judge.model, old judge.model)
+  claim if succeeds { (old judge).scene().leaves(round, judge.survivors.value) }
+
+  left = judge.after(round)
+  lines = effect(edit judge, round, left)
+  judge.advance(left)
+  lines
 }
 
 fn pose(puzzle: Puzzle) -> Text {
@@ -68,6 +95,9 @@ fn spoken(puzzle: Puzzle, round: Round) -> List<Text> {
 
 // Describes how the round brought the judge's survivors down to those that are left.
 fn effect(edit judge: Judge, round: Round, left: WorldSet) -> List<Text> {
+  proved require left.lines_up_with(judge.survivors.value) and judge.scene().leaves(round, left)
+  claim judge.is_at_moment_of(old judge)
+
   example = judge.survivors.first_outside(left) else return ["That rules nothing out."]
   count = left.count()
   var lines: List<Text> = [

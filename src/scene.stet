@@ -3,6 +3,8 @@ import ./model { Model }
 import ./puzzle { Fact, Round, Statement, View }
 import ./world_set { WorldSet }
 
+part proofs/scene
+
 // A puzzle at one moment of its dialogue.
 pub spec data Scene { model: Model, survivors: WorldSet }
 
@@ -96,4 +98,18 @@ pub proof fn what_is_said_is_true(scene: Scene, statement: Statement, world: Int
   claim scene.is_true(statement.fact, world)
 
   prove scene.is_rival(world, world, statement.speaker else 0)
+}
+
+// A dialogue has only one ending.
+pub proof fn endings_agree(model: Model, end: WorldSet, other: WorldSet) {
+  require is_ending(end, model), is_ending(other, model)
+  claim every world: Int { end.contains(world) == other.contains(world) }
+
+  rounds_agree(
+    Scene { model, survivors: model.worlds.all.value },
+    end,
+    other,
+    model.puzzle.dialogue,
+    model.puzzle.dialogue.size,
+  )
 }

@@ -67,6 +67,8 @@ type Trial {
 
 // Looks for rounds that take the worlds of `start` down to one answer.
 pub fn find(model: Frozen<Model>, start: Frozen<WorldSet>, settings: Settings) -> Outcome {
+  proved require start.is_subset_of(model.worlds.all.value)
+
   var root = Judge.new(model, start)
   moves = repertoire.moves(model.puzzle, settings.depth)
   literals = moves.map(move => root.prepare(move.round))

@@ -4,7 +4,9 @@ import ./model { Model }
 import ./puzzle_file
 import ./repertoire
 import ./report { Report }
+import ./scene { Scene, is_ending }
 import ./search { Settings }
+import ./world_set { WorldSet }
 
 // `source` is the author's file with the new rounds added, and `model` was read back from it and
 // solved.
@@ -14,7 +16,18 @@ pub type NoPuzzle = already_impossible | already_solved | none_found(tried: Int)
 
 pub fn generate(setup: Str, settings: Settings) -> Generated {
   claim if succeeds { result.solution.has_one_answer }
-  tested claim if succeeds { has_one_answer(result.model) }
+
+  // Playing the dialogue that the text has leaves exactly one answer.
+  claim if succeeds {
+    identical(result.model.puzzle, puzzle_file.parse(result.source))
+  }
+
+  claim if succeeds {
+    any end: WorldSet {
+      is_ending(end, result.model.value)
+        and Scene { model: result.model.value, survivors: end }.has_one_answer()
+    }
+  }
 
   (source, outcome) = draft(setup, settings)
 
@@ -37,8 +50,4 @@ fn draft(setup: Str, settings: Settings) -> (Text, search.Outcome) {
   outcome = search.find(model, start, settings)
   rounds = outcome.best else fail NoPuzzle.none_found(outcome.tried)
   ("{setup.trim_end()}\n\n{repertoire.script(model.puzzle, rounds)}", outcome)
-}
-
-fn has_one_answer(model: Frozen<Model>) -> Bool {
-  model.answers().is_one_left(play(model, model.all_worlds(), model.puzzle.dialogue))
 }

@@ -43,6 +43,14 @@ inline fn joined_sides(note: u8, later: u8) -> u8 {
   note & later
 }
 
+inline fn joined_counts(note: u8, later: u8) -> u8 {
+  if note == no_sides { later } else if later == no_sides { note } else { both_sides }
+}
+
+inline fn joined_answers(note: u32, later: u32) -> u32 {
+  if later == unseen { note } else { with_note(note, later) }
+}
+
 // Returns how many cores should each make a table of `size` notes.
 pub fn part_count(survivors: WorldSet, size: Size) -> Int {
   (survivors.words.size / max(min_part_words, size / notes_per_word)).clamp(1, max_parts)
@@ -161,11 +169,7 @@ pub simd fn doubts_world(labels: Labels, survivors: WorldSet) -> WorldSet {
     survivors,
     labels.limit,
     (start, end) => note_counts(labels, survivors, start, end),
-    (edit counts, later) => merge_each(edit counts, later, (a, b) => if a | b == no_sides {
-      a & b
-    } else {
-      both_sides
-    }),
+    (edit counts, later) => merge_each(edit counts, later, joined_counts),
     proof_only(question),
     are_counts_right,
   )
@@ -211,11 +215,7 @@ pub simd fn doubts_which(labels: Labels, survivors: WorldSet, subject: Labels) -
     survivors,
     labels.limit,
     (start, end) => note_answers(labels, survivors, subject, start, end),
-    (edit found, later) => merge_each(edit found, later, (a, b) => if b == unseen {
-      a
-    } else {
-      with_note(a, b)
-    }),
+    (edit found, later) => merge_each(edit found, later, joined_answers),
     proof_only(question),
     are_answers_right,
   )

@@ -1,9 +1,10 @@
 import random
 import sim
+import ./samples { filtered }
 
 // It has several blocks.
 fn multiples_of(factor: Int) -> WorldSet {
-  WorldSet.full(40_000).filter(world => world % factor == 0)
+  filtered(WorldSet.full(40_000), world => world % factor == 0)
 }
 
 fn tally_of_cuts(survivors: WorldSet, cuts: [(WorldSet, Bool)]) -> Tally {
@@ -29,7 +30,7 @@ test "a tally describes the set that its cuts would leave" {
 test "sets that differ by a world have different fingerprints" {
   all = WorldSet.full(300)
   tallies =
-    List.filled_by(300, odd => tally_of_cuts(all, [(all.filter(world => world == odd), false)]))
+    List.filled_by(300, odd => tally_of_cuts(all, [(filtered(all, world => world == odd), false)]))
   expect Set.of(tallies.map(found => found.fingerprint)).size == 300
 }
 
@@ -39,8 +40,8 @@ test "a tally that's split into parts describes the same set as one that isn't" 
   var masks = List.filled(size, u32(0))
   for _ in 0..sim.one_of([1, 3, 400]) { masks[rng.below(size)] = u32(rng.below(1 << 32)) }
   survivors = WorldSet.full(word_bits * size).masked(masks)
-  kept = survivors.filter(world => world % 3 != 0)
-  dropped = survivors.filter(world => world % 1000 < 300)
+  kept = filtered(survivors, world => world % 3 != 0)
+  dropped = filtered(survivors, world => world % 1000 < 300)
 
   found = tally_of_cuts(survivors, [(kept, true), (dropped, false)])
   worlds = survivors.list().filter(world => world % 3 != 0 and world % 1000 >= 300)

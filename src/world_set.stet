@@ -438,25 +438,6 @@ pub inline fn WorldSet.remove_chunks(edit self, size: Size, remove: pure fn(Int,
   @words.parallel_chunks(size, remove)
 }
 
-pub inline fn WorldSet.filter(self, passes: pure fn(Int) -> Bool) -> WorldSet {
-  claim every slot: Int {
-    result.is_set(slot) == (@is_set(slot) and passes(@world_in(slot)))
-  }
-
-  claim result.lines_up_with(self)
-
-  var words = List.filled(@words.size, u32(0))
-  for at, word in @words {
-    invariant every slot in 0..32 * at {
-      has_bit(words[slot / 32], slot % 32) == (@is_set(slot) and passes(@world_in(slot)))
-    }
-
-    words[at] = filter_word(word, world_at(@places[at], 0), passes)
-  }
-
-  WorldSet { places: @places, words }
-}
-
 // The word's lowest bit is world `first`. Neither loop branches on the test, which would often be
 // mispredicted.
 pub inline fn filter_word(word: u32, first: Int, passes: pure fn(Int) -> Bool) -> u32 {

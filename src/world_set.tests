@@ -1,3 +1,5 @@
+import ./samples { filtered }
+
 test "a full set has just the worlds below its count" {
   count = each(0, 1, 63, 64, 65, 128, 200)
   set = WorldSet.full(count)
@@ -10,8 +12,8 @@ test "sets agree with plain lists" (left: List<u8>, right: List<u8>) {
   all = List.filled_by(256, world => world)
   ours = all.filter(world => left.has(u8(world)))
   theirs = all.filter(world => right.has(u8(world)))
-  a = WorldSet.full(256).filter(world => ours.has(world))
-  b = WorldSet.full(256).filter(world => theirs.has(world))
+  a = filtered(WorldSet.full(256), world => ours.has(world))
+  b = filtered(WorldSet.full(256), world => theirs.has(world))
 
   expect a.list() == ours and a.count() == ours.size and a.first() == ours.first()
   expect all.filter(world => a.has(world)) == ours
@@ -21,7 +23,7 @@ test "sets agree with plain lists" (left: List<u8>, right: List<u8>) {
 }
 
 test "leaving out empty words keeps the same worlds" (members: List<u8>) {
-  set = WorldSet.full(5000).filter(world => world % 20 == 0 and members.has(u8(world / 20)))
+  set = filtered(WorldSet.full(5000), world => world % 20 == 0 and members.has(u8(world / 20)))
   compact = set.compacted()
   expect compact.list() == set.list()
   for world in -40..5040 by 10 { expect compact.has(world) == set.has(world) }

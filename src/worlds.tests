@@ -1,4 +1,5 @@
 import ./puzzle { Mistake }
+import ./samples { filtered }
 
 fn formula(term: Term) -> Formula { Formula { term, kind: :number, text: "f", line: 7 } }
 
@@ -20,9 +21,9 @@ test "the possible worlds are numbered in order, across batches" {
   expect worlds.values(formula(:variable(1))) == expected.map(pair => pair.1)
   expect worlds.value_in(0, formula(:variable(1))) == 1
 
-  among = WorldSet.full(worlds.count()).filter(world => expected[world].1 != 0)
+  among = filtered(WorldSet.full(worlds.count()), world => expected[world].1 != 0)
   expect worlds.meeting(formula(second_divides_first()), among)
-    == among.filter(world => expected[world].0 % expected[world].1 == 0)
+    == filtered(among, world => expected[world].0 % expected[world].1 == 0)
 }
 
 test "dividing by zero is a mistake, unless an earlier condition rules it out" {
@@ -41,7 +42,7 @@ test "dividing by zero is a mistake, unless an earlier condition rules it out" {
 
 test "a condition is tried in each world of a set that has left out words" (members: List<u8>) {
   worlds = Worlds.new(square(), [])
-  among = worlds.all.filter(world => world % 15 == 0 and members.has(u8(world / 15))).compacted()
+  among = filtered(worlds.all, world => world % 15 == 0 and members.has(u8(world / 15))).compacted()
   is_even = formula(:unary(:is_zero, :binary(:remainder, :variable(1), :constant(2))))
   expect worlds.layout.try_each(square(), is_even, among, each(Batching.all)).list()
     == among.list().filter(world => world % 2 == 0)

@@ -237,3 +237,27 @@ proof fn alone_if_only(probe: Probe, slots: [Int], label: Int) {
     slots[0] < slots[1] and probe.has_member(label, slots[0]) and probe.has_member(label, slots[1])
   }
 }
+
+proof fn alone_are_dropped(rest: WorldSet, survivors: WorldSet, lost: [Int], steps: Steps) {
+  spec question = Question { survivors, seen: :steps(steps), asked: :whole_world }
+
+  require rest.lines_up_with(survivors)
+  require every slot: Int {
+    rest.has_slot(slot)
+      == (survivors.has_slot(slot) and not is_left_alone(slot, steps, survivors, lost, lost.size))
+  }
+
+  claim every world: Int {
+    rest.contains(world)
+      == (survivors.contains(world)
+        and (question.is_open_in(world) or not has_label_of(world, lost, lost.size, steps)))
+  } by {
+    slot = survivors.slot_of(world)
+    world_set.world_has_slot(survivors, world)
+    world_set.world_has_slot(rest, world)
+    prove rest.slot_of(world) == slot
+    prove if survivors.contains(world) {
+      is_alone(slot, steps, survivors) != question.is_open_in(world)
+    }
+  }
+}

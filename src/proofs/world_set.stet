@@ -11,6 +11,20 @@ pub proof fn slots_are_worlds(set: WorldSet) {
   }
 }
 
+// Where a world's bit is stored, or else -1.
+pub spec fn WorldSet.slot_of(self, world: Int) -> Int {
+  if world >= 0 and @places.find_where(place => place == world / 32) is some(at) {
+    32 * at + world % 32
+  } else {
+    -1
+  }
+}
+
+pub proof fn world_has_slot(set: WorldSet, world: Int) {
+  claim set.contains(world) == set.has_slot(set.slot_of(world))
+  claim if set.contains(world) { set.world_of(set.slot_of(world)) == world }
+}
+
 pub proof fn slots_differ(set: WorldSet) {
   claim every one in 0..32 * set.words.size {
     every other in 0..32 * set.words.size {
