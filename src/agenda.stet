@@ -38,19 +38,7 @@ pub fn Agenda.add_round(edit self, round: Round) -> List<Literal> {
   }
 
   var literals = List<Literal>()
-  for done, statement in round.statements {
-    invariant begins_with(@items, old @items)
-    invariant every reading: Reading {
-      every world: Int {
-        if reading.covers(self, world) {
-          reading.meets_all(literals, world)
-            == every at in 0..done { reading.scene.can_be_said(round.statements[at], world) }
-        }
-      }
-    }
-
-    literals.append(@add_fact(conveyed_by(statement), []))
-  }
+  for statement in round.statements { literals.append(@add_fact(conveyed_by(statement), [])) }
 
   literals
 }
@@ -142,8 +130,6 @@ pub fn conveyed_by(statement: Statement) -> Fact {
         scene.is_true(result, world) == scene.can_be_said(statement, world)
       }
     }
-  } by {
-    is_own_rival(scene, statement.speaker else 0, world)
   }
 
   if statement.speaker is some(speaker) and not is_about_own_mind(statement.fact, speaker) {

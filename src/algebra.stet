@@ -1,6 +1,6 @@
 // What can be told about a term without evaluating it.
 import ./arithmetic { ArithmeticError }
-import ./space { Hand, Range, Space, digits_are_unique, max_codes }
+import ./space { Hand, Range, Space, max_codes }
 import ./term { Binary, Term, floor_quotient }
 
 part proofs/algebra
@@ -272,8 +272,6 @@ pub fn Numbering.of(terms: [Term], space: Space) -> Numbering? {
 
   var label = Term.constant(0), limit = 1
   for done, term in terms {
-    invariant is_label_for(label, terms[..done], space)
-
     range = try range_of(term, space)
     if (i128(range.high) - range.low + 1) * limit > max_codes { return none }
     span = range.high - range.low + 1

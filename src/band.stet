@@ -56,7 +56,6 @@ pub fn Band.undealt(edit self, take worlds: WorldSet) -> WorldSet {
 
   var words = copy worlds.words
   for variable in grid.axis.first_dealt()..grid.axis.variable {
-    invariant @has_rows_of(old self) and words.size == worlds.words.size
     invariant every at in 0..words.size {
       is_undealt(words[at], worlds.words[at], worlds.places[at], grid, @space, variable)
     }
@@ -140,14 +139,8 @@ pub fn Band.codes_of(edit self, worlds: [Int]) -> List<u32> {
     world => u32(Int(grid.row_of(u32(world / word_bits))) * grid.axis.radix + grid.column(world))
   )
   for variable in grid.axis.first_dealt()..grid.axis.variable {
-    invariant @has_rows_of(old self) and codes.size == worlds.size
-    invariant every at in 0..worlds.size {
-      codes[at] == code_so_far(worlds[at], grid, @space, variable)
-    }
-
     cards = @firsts(:variable(variable))
     for at, world in worlds {
-      invariant codes.size == worlds.size
       invariant every other in 0..worlds.size {
         codes[other] == code_so_far(worlds[other], grid, @space, variable + Int(other < at))
       }

@@ -4,12 +4,12 @@ import ./algebra
 import ./band { Band }
 import ./batch { Batch, batch_size }
 import ./grid { Grid, code_has_world, rows_are_in_order, world_has_code, worlds_rise_with_codes }
-import ./linear { Linear, is_in_rows }
+import ./linear { Linear }
 import ./puzzle { Formula }
 import ./space { Hand, Space, hand_has_cards }
 import ./stretch { Stretch }
 import ./term { Term }
-import ./world_set { WorldSet, is_in_word, is_rising, word_bits }
+import ./world_set { WorldSet, is_rising, word_bits }
 import ./worlds { Layout }
 
 part proofs/census
@@ -82,8 +82,6 @@ fn try_every_code(space: Space, givens: [Formula]) -> List<u32> {
   spec all_parts = parts
   var found = List<u32>()
   for number, part in take parts {
-    invariant are_allowed_codes(found, 0, bounds[number], space, givens)
-
     proof allowed_codes_join(
       found,
       all_parts[number],
@@ -130,7 +128,6 @@ fn try_codes(first: Size, end: Size, space: Space, givens: [Formula]) -> List<u3
 
     next = min(start + batch_size, end)
     batch = try_batch(start, next, space, givens)
-    proof allowed_codes_join(found, batch, first, start, next, space, givens)
     found.extend(batch)
     start = next
   }
@@ -143,17 +140,7 @@ fn try_batch(start: Size, end: Size, space: Space, givens: [Formula]) -> List<u3
   claim if succeeds { are_allowed_codes(result, start, end, space, givens) }
 
   var candidates = space.codes_in(start, end)
-  for done, given in givens {
-    invariant is_rising(candidates)
-    invariant every code: u32 {
-      candidates.has(code)
-        == (start <= code < end
-          and space.can_supply(code)
-          and meets_all(givens[..done], space.hand(code)))
-    }
-
-    candidates = meeting(given, candidates, space)
-  }
+  for given in givens { candidates = meeting(given, candidates, space) }
 
   candidates
 }
@@ -169,7 +156,6 @@ fn meeting(given: Formula, codes: [u32], space: Space) -> List<u32> {
   truths = given.values(Batch.new(space, copy codes))
   var kept = List.filled(codes.size, u32(0)), count = 0
   for at, truth in truths {
-    invariant 0 <= count <= at and kept.size == codes.size and is_rising(kept[..count])
     invariant every code: u32 {
       kept[..count].has(code) == (codes[..at].has(code) and given.term.value(space.hand(code)) == 1)
     }
@@ -178,7 +164,6 @@ fn meeting(given: Formula, codes: [u32], space: Space) -> List<u32> {
     prove every code in before { code < codes[at] } by { prove before.has(code) }
     kept[count] = codes[at]
     count += Int(truth == 1)
-    prove kept[..count] == if truth == 1 { before + [codes[at]] } else { before }
   }
 
   kept.truncate(count)
@@ -208,7 +193,6 @@ fn Survey.new(space: Space, grid: Grid, givens: [Formula]) -> Survey {
   conditions = split_at_and(givens)
   var rule: Linear? = none, others = List<Formula>()
   for done, condition in conditions {
-    invariant if rule is some(solved) { solved.has_slopes_along(grid.axis.variable) }
     invariant every hand: Hand {
       if space.has_cards(hand) {
         meets_all(conditions[..done], hand) == (follows(rule, hand) and meets_all(others, hand))
@@ -229,13 +213,7 @@ fn split_at_and(givens: [Formula]) -> List<Formula> {
   claim every hand: Hand { meets_all(result, hand) == meets_all(givens, hand) }
 
   var conditions = List<Formula>()
-  for done, given in givens {
-    invariant every hand: Hand {
-      meets_all(conditions, hand) == meets_all(givens[..done], hand)
-    }
-
-    add_conjuncts(edit conditions, given, given.term)
-  }
+  for given in givens { add_conjuncts(edit conditions, given, given.term) }
 
   conditions
 }
@@ -311,14 +289,6 @@ fn with_replacements(take pieces: List<Piece>, take others: List<Piece?>) -> Lis
     and every at in 0..pieces.size { identical(result[at], others[at] else pieces[at]) }
 
   for at, other in take others {
-    invariant pieces.size == old pieces.size
-    invariant every each in 0..pieces.size {
-      identical(
-        pieces[each],
-        if each < at { (old others)[each] else (old pieces)[each] } else { (old pieces)[each] },
-      )
-    }
-
     if take other is some(piece) { pieces[at] = piece }
   }
 
@@ -384,10 +354,7 @@ fn Survey.piece(self, first: Size, end: Size, as_bits: Bool?) -> Piece {
   var band = Band.new(@grid, @space, @grid.row_of(u32(first)), Int(@grid.row_of(u32(end - 1))) + 1)
   worlds = @window(edit band, first, end)
   (count, word_count) = (worlds.count(), worlds.words.size)
-  if worlds.is_empty() {
-    proof worlds_give_codes(self, [], [], first, end)
-    return Piece { has_bits: none, count, word_count }
-  }
+  if worlds.is_empty() { return Piece { has_bits: none, count, word_count } }
 
   if as_bits else (count >= min_worlds_per_word * word_count) {
     return Piece { has_bits: true, count, word_count, bits: worlds }

@@ -4,10 +4,7 @@
 // Every row gets 2^shift words, and has a bit for each card of the last deck, even one that the row
 // has already dealt. So this numbering has gaps, but it's in the same order as the codes.
 import ./batch { Batch }
-import ./space {
-  Axis, Hand, Space, axis_is_last, columns_rise, digits_are_columns, division_is_unique,
-  hand_in_row,
-}
+import ./space { Axis, Hand, Space, axis_is_last, columns_rise, digits_are_columns, hand_in_row }
 import ./world_set { WorldSet, word_bits }
 
 part proofs/grid
@@ -131,7 +128,7 @@ pub fn Grid.batch(self, space: Space, worlds: [Int]) -> Batch {
 }
 
 pub inline fn Grid.column(self, world: Int) -> Int {
-  claim if world >= 0 { result == @column_of(world) } by { cases @shift }
+  claim if world >= 0 { result == @column_of(world) }
 
   world & ((word_bits << @shift) - 1)
 }

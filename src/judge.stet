@@ -279,7 +279,6 @@ fn Judge.narrowed(self, among: WorldSet, literals: [Literal]) -> WorldSet {
 
   var left = copy among
   for done, literal in literals {
-    invariant left.is_cut_from(among)
     invariant every world: Int {
       if @survivors.contains(world) {
         left.contains(world)
@@ -288,7 +287,6 @@ fn Judge.narrowed(self, among: WorldSet, literals: [Literal]) -> WorldSet {
     }
 
     extent = @findings[literal.item].extent()
-    prove is_extent_of(extent, literal.item, @reading())
     extent.narrow(edit left, literal.is_true)
   }
 
@@ -377,7 +375,6 @@ fn Judge.settle(edit self, item: Size) {
     :outdated(within, lost) => @update(item, within, lost)
   }
 
-  prove Finding.settled(extent).is_right(item, @reading())
   @findings[item] = :settled(extent)
 }
 
@@ -400,7 +397,6 @@ fn Judge.work_out(edit self, number: Size, item: Item) -> Extent {
     :doubts_which(character, view) => return @doubts_which(number, character, view)
   }
 
-  prove is_set_of(worlds, number, @reading())
   Extent.of(worlds, @survivors)
 }
 
@@ -413,7 +409,6 @@ fn Judge.where_plainly_true(edit self, number: Size, formula: Formula) -> WorldS
     @truths[number] = Frozen.of(@model.worlds.meeting(formula, @survivors))
   }
 
-  prove is_truth_of(@truths[number].value, number, @reading())
   @survivors.shared_with(@truths[number])
 }
 
@@ -424,6 +419,8 @@ fn Judge.doubts_whether(self, _item: Size, character: Size, holds: WorldSet) -> 
   claim is_extent_of(result, _item, @reading())
 
   groups = @model.groups_of(character)
+
+  // A sweep speaks of groups, and an item of what the character sees.
   proof groups_are_rivals(@scene(), groups, character)
   groups.doubts_whether(@survivors, holds)
 }
@@ -433,6 +430,8 @@ fn Judge.doubts_which(self, _item: Size, character: Size, view: View) -> Extent 
   claim is_extent_of(result, _item, @reading())
 
   groups = @model.groups_of(character)
+
+  // A sweep speaks of groups, and an item of what the character sees.
   proof groups_are_rivals(@scene(), groups, character)
   groups.doubts_which(@survivors, @model.subject(character, view))
 }

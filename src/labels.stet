@@ -127,11 +127,6 @@ proof fn variables_look_same(terms: [Term], variables: [Size], space: Space, one
     every at in 0..terms.size { terms[at] == :variable(variables[at]) }
   claim space.agree_on(variables, one, other)
     == algebra.look_same(terms, space.hand(one), space.hand(other))
-
-  prove every at in 0..terms.size {
-    terms[at].value(space.hand(one)) == space.value(variables[at], one)
-      and terms[at].value(space.hand(other)) == space.value(variables[at], other)
-  }
 }
 
 fn Labels.by_listing(view: View, worlds: Worlds) -> Labels {
@@ -259,15 +254,6 @@ pub fn Listing.split(edit self, values: [Int]) {
   // takes less memory too.
   if (i128(high) - low + 1) * @limit <= 8 * values.size {
     span = high - low + 1
-    prove every one in 0..values.size {
-      every other in 0..values.size {
-        (slot_for(@labels[one], values[one], low, span)
-            == slot_for(@labels[other], values[other], low, span))
-          == (@labels[one] == @labels[other] and values[one] == values[other])
-      }
-    } by {
-      digits_are_unique(span, @labels[one], values[one] - low, @labels[other], values[other] - low)
-    }
 
     @limit = relabel_by_table(edit @labels, values, low, span, span * @limit)
   } else {
@@ -296,14 +282,12 @@ fn relabel_by_table(edit labels: [u32], values: [Int], low: Int, span: Int, size
   for world, value in values {
     invariant owners.size == unused
       and every slot in 0..slots.size { slots[slot] == unseen or owners.get(slots[slot]) == slot }
-    invariant every later in world..labels.size { labels[later] == (old labels)[later] }
     invariant every done in 0..world {
       labels[done] < unused
         and slots.get(slot_for((old labels)[done], values[done], low, span)) == labels[done]
     }
 
     at = labels[world] * span + (value - low)
-    prove at == slot_for((old labels)[world], value, low, span)
     if slots[at] == unseen {
       slots[at] = unused
       unused += 1
@@ -332,7 +316,6 @@ fn relabel_by_hash(edit labels: [u32], values: [Int]) -> Size {
       if slots.get(pair) is some(label) { owners.get(label) == pair }
     }
 
-    invariant every later in world..labels.size { labels[later] == (old labels)[later] }
     invariant every done in 0..world {
       slots.get(((old labels)[done], values[done])) == labels[done]
     }

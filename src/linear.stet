@@ -4,7 +4,7 @@
 // difference then crosses zero at most once, and one division says where.
 import ./algebra { is_slope_of }
 import ./band { Band }
-import ./grid { Grid, only_the_axis_changes, row_is_wide_enough, rows_are_in_order }
+import ./grid { Grid, row_is_wide_enough, rows_are_in_order }
 import ./space { Hand, Space }
 import ./stretch { Stretch, add_stretch, are_in_order, intersection, is_covered, no_end, union }
 import ./term { Binary, Term }
@@ -190,11 +190,6 @@ pub proof fn values_along_rows(grid: Grid, space: Space, term: Term, slope: Term
     start = grid.hand_at(space, grid.row_at(world / 32), 0)
     term.value(grid.hand(space, world))
       == term.value(start) + slope.value(start) * grid.column_of(world)
-  } by {
-    only_the_axis_changes(grid, space, grid.row_at(world / 32), grid.column_of(world))
-    prove grid.hand(space, world).value(grid.axis.variable)
-        - grid.hand_at(space, grid.row_at(world / 32), 0).value(grid.axis.variable)
-      == grid.column_of(world)
   }
 }
 
@@ -230,11 +225,6 @@ simd fn Signs.find(
   var found = List<Stretch>()
   found.reserve(firsts.size)
   for at, first in firsts {
-    invariant are_in_order(found, 32 * grid.first_place(first_row + at))
-    invariant every world: Int {
-      is_covered(world, found) == @are_met(world, grid, first_row, firsts, slopes, at)
-    }
-
     start = grid.start_of(first_row + at)
     proof row_is_wide_enough(grid, first_row + at)
     prove every world: Int {
@@ -305,6 +295,5 @@ inline fn crossing(value: Int, step: Int, width: Size) -> (Int, Int) {
   }
 
   steps = if step == 1 { -value } else { -value / step }
-  prove steps * step <= -value < (steps + 1) * step
   if steps >= width { (width, width) } else { (steps + Int(steps * step < -value), steps + 1) }
 }

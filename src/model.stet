@@ -76,11 +76,8 @@ fn groups_by_terms(views: [View], worlds: Worlds) -> Map<List<Term>, Groups> {
   }
 
   found = parallel.filled_by(views.size, at => try_to_group(views[at], worlds))
-  prove every at in 0..views.size { found[at].is_for(views[at], worlds) }
   var by_view = Map<List<Term>, Groups>()
   for at, attempt in take found {
-    invariant every terms, groups in by_view { are_groups_for(groups, terms, worlds) }
-
     match take attempt {
       :grouped(own) => by_view[views[at].terms()] = own
       :failed(mistake) => fail mistake
@@ -176,13 +173,6 @@ pub fn Model.subject(self, character: Size, view: View) -> read Groups {
   clues = @puzzle.characters[character].sees.terms() + view.terms()
   if not @decisive.has(clues) { return @groups(view) }
   proof clues_separate_worlds(clues, @worlds)
-  prove every one: Int {
-    every other: Int {
-      @worlds.look_same(clues, one, other)
-        == (@worlds.look_same(@sight(character), one, other)
-          and @worlds.look_same(view.shown(), one, other))
-    }
-  }
 
   separate
 }

@@ -43,11 +43,7 @@ pub fn Probe.new(steps: Steps, survivors: WorldSet) -> Probe {
 
   tracks = tracks_of(steps, survivors)
   var blocks = List.filled(tracks.size.ceil_div(lanes), Block {})
-  for number, track in tracks {
-    invariant every done in 0..number { blocks[done / 32].has_track(done % 32, tracks[done]) }
-
-    blocks[number / lanes].put(number % lanes, track)
-  }
+  for number, track in tracks { blocks[number / lanes].put(number % lanes, track) }
 
   Probe { steps, survivors, tracks, blocks }
 }
@@ -92,7 +88,6 @@ inline fn Block.hits(self, label: u32) -> u32 {
     }
 
     is_hit = is_multiple(label -% @low[lane], @twos[lane], @inverse[lane], @count[lane])
-    proof set_bit_if32(hits, lane, is_hit)
     hits |= if is_hit { u32(1) <<% lane } else { 0 }
   }
 
@@ -114,7 +109,6 @@ simd fn Probe.look_up(self, label: u32, edit slots: List<Int>) {
     invariant @has_found(slots, label, 32 * number)
 
     hits = block.hits(label)
-    proof skips_misses(self, slots, label, number, hits, 0)
     for lane in bits_of(hits) {
       invariant _rest.word == hits and @has_found(slots, label, 32 * number + _rest.upcoming)
 
@@ -202,11 +196,7 @@ fn add_to_masks(edit masks: List<u32>, size: Size, slots: [Int]) {
   }
 
   masks.grow_to(size, 0)
-  for done, slot in slots {
-    invariant every other: Int {
-      is_masked(other, masks) == (is_masked(other, old masks) or slots[..done].has(other))
-    }
-
+  for slot in slots {
     masks[slot / word_bits] = with_bit_if(masks[slot / word_bits], slot % word_bits, true)
   }
 }
@@ -227,7 +217,6 @@ pub fn doubts_world(steps: Steps, take worlds: WorldSet, lost: [Int]) -> WorldSe
   spec before = worlds
   alone = slots_left_alone(steps, worlds, lost)
   for done, slot in alone {
-    invariant worlds.lines_up_with(before)
     invariant every other: Int {
       worlds.has_slot(other) == (before.has_slot(other) and not alone[..done].has(other))
     }

@@ -28,7 +28,6 @@ pub fn solve(model: Frozen<Model>) -> Report {
     invariant identical(judge.model, model) and start.leads_to(judge.survivors.value, rounds, index)
 
     text.add("\n{numbered(index + 1, spoken(model.puzzle, round) + take_step(edit judge, round))}")
-    prove start.leads_to(judge.survivors.value, rounds, index + 1)
     if judge.survivors.is_empty() {
       proof nothing_leads_to_nothing(start, judge.survivors.value, rounds, index + 1, rounds.size)
       text.add("\nThere's no answer, since step {index + 1} can't happen in any world.\n")

@@ -96,8 +96,6 @@ pub proof fn order_is_ignored(scene: Scene, round: Round, shuffled: Round, left:
 pub proof fn what_is_said_is_true(scene: Scene, statement: Statement, world: Int) {
   require scene.survivors.contains(world), scene.can_be_said(statement, world)
   claim scene.is_true(statement.fact, world)
-
-  prove scene.is_rival(world, world, statement.speaker else 0)
 }
 
 // A dialogue has only one ending.

@@ -56,11 +56,6 @@ inline fn Crossing.distance_to(self, at: Int, survivors: WorldSet) -> u32 {
   proved require @is_placed_in(survivors) and @has_word(at)
   claim result == survivors.places[at] - @place and result < @span
 
-  proof {
-    places_spread(survivors.places, @first / 32, at)
-    places_spread(survivors.places, at, @last / 32)
-  }
-
   if @span == @end() - @start() { u32(at - @start()) } else { survivors.places[at] - @place }
 }
 
@@ -85,8 +80,6 @@ inline fn Crossing.is_solid(self, survivors: WorldSet) -> Bool {
 
   if @span != @end() - @start() { return false }
   for at in @start()..@end() {
-    invariant every slot in @first..@last + 1 { slot >= 32 * at or survivors.has_slot(slot) }
-
     if ~survivors.words[at] & @mask(at) != 0 { return false }
   }
 
@@ -195,7 +188,6 @@ fn wave_bounds(low: Int, end: Int, size: Size) -> List<Int> {
       and bounds[0] == low
       and bounds[bounds.size - 1] == last
       and low <= last <= end
-    invariant every at in 1..bounds.size { low <= bounds[at - 1] < bounds[at] }
 
     last = min(last + size, end)
     bounds.push(last)
@@ -248,13 +240,7 @@ fn remove_from_chunk(edit words: [u32], start: Size, wave: [Sifted]) {
     has_lost_wave(words[at - start], (old words)[at - start], at, wave, wave.size)
   }
 
-  for number, sure in wave {
-    invariant every at in start..start + words.size {
-      has_lost_wave(words[at - start], (old words)[at - start], at, wave, number)
-    }
-
-    sure.remove_from(edit words, start)
-  }
+  for sure in wave { sure.remove_from(edit words, start) }
 }
 
 simd fn Sifted.remove_from(self, edit words: [u32], start: Size) {
@@ -264,9 +250,6 @@ simd fn Sifted.remove_from(self, edit words: [u32], start: Size) {
 
   first = @positions.partition_point(at => at < start)
   end = @positions.partition_point(at => at < start + words.size)
-  prove every number in 0..@positions.size {
-    (first <= number < end) == (start <= @positions[number] < start + words.size)
-  }
 
   (positions, sure) = (@positions[..end], @words[..end])
   for number in first..end {
@@ -297,7 +280,6 @@ simd fn crossings_of(
     invariant are_crossings(crossings, steps, survivors, low, high + 1, words_before(tracks, at))
 
     found = Crossing.of(track, steps, survivors, low, high, offset)
-    proof crossings_grow(crossings, found, track, steps, survivors, low, high + 1)
     some(crossing) = found else continue
     crossings.push(crossing)
     offset += crossing.span
@@ -370,7 +352,6 @@ inline fn slots_between(track: Track, survivors: WorldSet, from: Size, to: Size)
   (places, first, last) = (survivors.places[..], from / word_bits, to / word_bits)
   (start, end) = (track.seek(places, first), track.seek(places, last + 1))
   if start == end { return none }
-  prove start < end
   survivors.words.prefetch(start)
   survivors.words.prefetch(end - 1)
   (first_place, last_place) = if track.has_gaps {
@@ -378,10 +359,6 @@ inline fn slots_between(track: Track, survivors: WorldSet, from: Size, to: Size)
   } else {
     (u32(first), u32(last))
   }
-
-  prove first_place == places[start]
-    and last_place == places[end - 1]
-    and first <= first_place <= last_place <= last
 
   Slots {
     first: u32(word_bits * start + if first_place == first { from % word_bits } else { 0 }),
@@ -439,7 +416,6 @@ inline fn Segment.note_worlds<T: Plain>(
   if crossing.is_solid(@survivors) {
     var label = crossing.origin + first % word_bits * step
     for slot in first..end {
-      invariant label == crossing.origin + (slot - 32 * (first / 32)) * step
       invariant every other in 0..notes.size {
         describes(notes[other], question.summary(@low + other, 0, slot))
       }
@@ -464,7 +440,6 @@ inline fn Segment.note_worlds<T: Plain>(
     (word, origin) = (crossing.word(at, @survivors), @origin_of(crossing, at))
     proof skips_bits(crossing, question, at, word, 0)
     for bit in bits_of(word) {
-      invariant _rest.word == word
       invariant every other in 0..notes.size {
         describes(
           notes[other],
@@ -502,10 +477,7 @@ simd fn Segment.positions(self) -> List<u32> {
   for number, crossing in @crossings {
     invariant positions.size == size + 8 and @has_positions(positions, number)
 
-    spec before = positions
-    proof crossing_in_order(self, number)
     crossing.fill_positions(edit positions, @survivors)
-    proof positions_grow(self, positions, before, number)
   }
 
   positions.truncate(size)
@@ -525,20 +497,11 @@ inline fn Crossing.fill_positions(self, edit positions: [u32], survivors: WorldS
     // extra.
     while next < offset + @span {
       invariant offset <= next and (next == offset or next <= positions.size)
-      invariant every index in 0..min(offset, positions.size) {
-        positions[index] == (old positions)[index]
-      }
 
       invariant every index in offset..next { positions[index] == start + (index - offset) }
 
       count_up(edit positions[next..next + 8], start + u32(next - offset))
       next += 8
-    }
-
-    prove every index in offset..offset + @span {
-      @is_position(positions[index], index, survivors)
-    } by {
-      position_without_gaps(self, index, survivors)
     }
 
     return
@@ -549,10 +512,6 @@ inline fn Crossing.fill_positions(self, edit positions: [u32], survivors: WorldS
       next == offset
     } else {
       offset < next <= positions.size and next == offset + survivors.places[at - 1] - @place + 1
-    }
-
-    invariant every index in 0..min(offset, positions.size) {
-      positions[index] == (old positions)[index]
     }
 
     invariant every index in offset..next { @is_position(positions[index], index, survivors) }
@@ -584,8 +543,6 @@ simd fn Segment.undivided(self, holds: WorldSet) -> Sifted {
 
     proof sure_skip_to(self, positions, words, question, number)
     for at in crossing.start()..crossing.end() {
-      invariant words.size == positions.size and @has_sure_before(positions, words, question, at)
-
       index = Int(crossing.offset) + crossing.distance_to(at, @survivors)
       sure = @undivided_in_word(crossing, at, sides, proof_only(question))
       proof word_is_sifted(self, positions, words, question, number, at, sure)
@@ -642,7 +599,6 @@ inline fn Segment.undivided_in_word(
   proof word_is_in_segment(self, crossing, question, at, word)
   var sure = u32(0)
   for bit in bits_of(word) {
-    invariant _rest.word == word
     invariant every other in 0..32 {
       has_bit(sure, other)
         == (other < _rest.upcoming and is_sure(question, 32 * at + other, @low, @low + @size))
@@ -650,8 +606,6 @@ inline fn Segment.undivided_in_word(
 
     label = origin + bit * crossing.step
     is_undivided = sides[label] != both_sides
-    prove label == @label(32 * at + bit)
-    prove is_undivided == is_sure(question, 32 * at + bit, @low, @low + @size)
     sure = with_bit_if(sure, bit, is_undivided)
   }
 
@@ -701,8 +655,6 @@ inline fn Segment.sift_block(
     }
 
     at = masks.first_set_bit(once)
-    prove at >= done and is_owned(notes[first + at])
-    proof skips_labels(self, notes, owners, _positions, words, first + done, first + at)
     proof owner_is_sifted(self, notes, owners, _positions, words, first + at)
     once = masks.clear_first_set_bit(once)
     bit = owners[Int(block[at]) - 1].bit_of(u32.wrap(first + at))

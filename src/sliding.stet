@@ -6,7 +6,7 @@
 // A set of labels is kept in overlapping *windows*. Window w has the 64 labels from 32 * w, so any
 // word's labels fit in just one.
 import ./extent { Extent }
-import ./grid { rows_are_in_order }
+import ./grid
 import ./labels { mixed, unseen }
 import ./question { Question, open_where_divided, summaries_join, summary_means }
 import ./steps { Steps }
@@ -79,8 +79,6 @@ inline fn Notes.merge(edit self, later: Notes, kind: Kind) {
 inline fn Notes.overlaid(self, kind: Kind, at: Size) -> (u32, u32) {
   claim every label in 32 * at..32 * at + 32 {
     (has_bit(result.0, label % 32), has_bit(result.1, label % 32)) == @marks(kind, label)
-  } by {
-    halves_are_summed(kind, @pair(at), @pair(at - 1), label % 32)
   }
 
   own: Pair = (@ones.get(at) else 0, @others.get(at) else 0)
@@ -144,7 +142,6 @@ inline fn note_runs(
   var notes = Notes.new(steps)
   spec var done = start
   each_run(steps, survivors.places, start, end, (at, count, slide) => {
-    invariant start <= done <= end
     invariant if holds.is_cut_from(survivors) { notes.are_for(question, kind, start, done) }
 
     prove at == done and slide.starts_run(steps, survivors.places, at, count)
@@ -183,8 +180,6 @@ simd fn gather_sides(
     (steps.firsts[..], survivors.places[..end], survivors.words[..end], holds.words[..end])
   var sides = List.filled(steps.limit, u64(0))
   for at in start..end {
-    invariant if holds.is_cut_from(survivors) { is_gathered(sides, steps, question, start, at) }
-
     spec before = sides
     sides[firsts[places[at]]] |= side_by_side(truths[at], words[at] & ~truths[at])
     proof if holds.is_cut_from(survivors) {
@@ -206,10 +201,6 @@ inline fn slide_gathered(steps: Steps, gathered: [u64]) -> Notes {
 
   var notes = Notes.new(steps)
   for first, both in gathered {
-    invariant every label: Int {
-      notes.marks(:sides, label) == gathered_marks(gathered, steps, first, label)
-    }
-
     notes.add_sides(Slide { label: first, is_level: steps.pace is :level }, halves(both))
   }
 
@@ -228,8 +219,6 @@ inline fn Notes.add_sides(edit self, slide: Slide, sides: (u32, u32)) {
       (old self).pair(slide.label / 32),
       (slide.to_labels(sides.0), slide.to_labels(sides.1)),
     )
-    sliding_shows_labels(slide, sides.0, label)
-    sliding_shows_labels(slide, sides.1, label)
   }
 
   at = slide.window()
@@ -285,10 +274,6 @@ simd fn note_answers(steps: Steps, survivors: WorldSet, subject: Steps) -> Notes
   grid = subject.grid
   spec var done = 0
   each_word(steps, places, 0, places.size, (at, slide) => {
-    invariant 0 <= done <= places.size and are_settled(windows, notes)
-    invariant sweep.has_answers(question, notes, 0, 32 * done)
-
-    prove at == done and slide.starts_run(steps, survivors.places, at, 1)
     spec before = notes
     answer = answers[grid.row_of(places[at])]
     add_answer(edit windows, edit notes, slide, words[at], answer)
@@ -331,7 +316,6 @@ inline fn Settled.add(edit self, edit notes: [u32], slide: Slide, open: u64, ans
   bits = u32.wrap((open & ~@agreeing) >> slide.shift())
   var now_mixed = @mixed
   for bit in bits_of(bits) {
-    invariant _rest.word == bits
     invariant has_noted_bits(
       now_mixed,
       notes,
@@ -401,7 +385,6 @@ inline fn window_of(chosen: [u32], at: Int) -> u64 {
   claim is_window(result, chosen, at)
 
   (low, high) = (chosen[at], chosen[at + 1])
-  proof halves_are_side_by_side(low, high)
   side_by_side(low, high)
 }
 
@@ -461,9 +444,6 @@ pub fn Selection.narrow(self, edit worlds: WorldSet, is_in: Bool) {
     world_set.chunk_words,
     (start, edit words) => @narrow_words(places, start, edit words, is_in),
   )
-  prove every at in 0..places.size {
-    @has_narrowed(worlds.words[at], (old worlds).words[at], places[at], is_in)
-  }
 }
 
 fn Selection.narrow_words(self, places: [u32], start: Int, edit words: [u32], is_in: Bool) {
@@ -476,14 +456,6 @@ fn Selection.narrow_words(self, places: [u32], start: Int, edit words: [u32], is
 
   masks = @masks_at(places[start..start + words.size])
   world_set.narrow_words(edit words, masks, is_in)
-  proof if is_rising(places) {
-    prove is_rising(places[start..start + words.size])
-    prove every at in start..start + words.size {
-      @has_narrowed(words[at - start], (old words)[at - start], places[at], is_in)
-    } by {
-      mask_narrows(self, (old words)[at - start], masks[at - start], places[at], is_in)
-    }
-  }
 }
 
 // Returns the selection's word at each place. It may have bits for worlds that aren't survivors.
@@ -499,7 +471,6 @@ pub simd fn Selection.masks_at(self, places: [u32]) -> List<u32> {
   var masks = List.filled(places.size, u32(0))
   spec var done = 0
   each_run(@steps, places, 0, places.size, (start, count, slide) => {
-    invariant 0 <= done <= places.size and masks.size == places.size
     invariant if is_rising(places) {
       every at in 0..done { @is_word_at(masks[at], places[at]) }
     }

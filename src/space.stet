@@ -232,7 +232,6 @@ pub fn Space.digits_for(self, variables: [Size]) -> (Digit, Digit)? {
     follows = index > 0 and variables.has(index - 1)
     if variable.is_picked or (variable.dealt_before > 0 and not follows) { return none }
 
-    prove has_stride(@variables, index, @code_count)
     add_field(edit fields, Field { stride: variable.stride, radix: variable.radix }, follows)
   }
 
@@ -296,15 +295,7 @@ pub fn Space.deal(edit self, count: Size, deck: Deck) {
     return
   }
 
-  for dealt_before in 0..count {
-    invariant dealt_before == 0
-      or (@variables.last() is some(last)
-        and not last.is_picked
-        and last.dealt_before == dealt_before - 1
-        and last.deck == deck)
-
-    @add_digit([copy deck], dealt_before)
-  }
+  for dealt_before in 0..count { @add_digit([copy deck], dealt_before) }
 }
 
 // Adds a variable for each column. They share one digit, which picks the row.
@@ -380,7 +371,6 @@ pub fn Space.codes_in(self, start: Size, end: Size) -> List<u32> {
   digits = @variables.map(variable => variable.digit())
   var codes = List<u32>(), cards = List<Int>()
   for at, code in all {
-    invariant is_rising(codes)
     invariant every other: u32 {
       codes.has(other) == (start <= other < start + at and @can_supply(other))
     }
@@ -408,7 +398,6 @@ inline fn Space.is_in_stock(self, code: u32, digits: [Digit], edit cards: List<I
       cards.push(digits[index].of(code))
     }
 
-    prove cards == range_list(stock.first, stock.end).map(index => @digit(index, code))
     if not stock.can_deal(cards) { return false }
   }
 
@@ -442,9 +431,6 @@ pub simd fn Space.values(self, index: Size, codes: [u32]) -> List<Int> {
   values.reserve_exact(codes.size)
   for run, value in @decode(index, starts.map(at => codes[at])) {
     invariant values.size == run_start(starts, run, codes.size)
-    invariant every at in 0..values.size {
-      at < codes.size and values[at] == @value(index, codes[at])
-    }
 
     end = starts.get(run + 1) else codes.size
     prove every at in starts[run]..end {
@@ -466,10 +452,8 @@ inline fn run_starts(codes: [u32], stride: u32) -> List<Int> {
 
   var starts = List<Int>(), low = u32(0)
   for at, code in codes {
-    invariant are_runs(starts, codes, stride, at)
     invariant at == 0 or low == stride * run_of(codes[at - 1], stride)
 
-    proof runs_are_multiples(code, stride, if at == 0 { 0 } else { run_of(codes[at - 1], stride) })
     if at == 0 or code < low or code - low >= stride {
       starts.push(at)
       low = code - code % stride
@@ -490,7 +474,6 @@ simd fn Space.decode(self, index: Size, codes: [u32]) -> List<Int> {
   // back, the latest first, turns that into its position in the whole deck.
   first = index - variable.dealt_before
   for earlier in reverse first..index {
-    invariant positions.size == codes.size
     invariant every at in 0..codes.size {
       @put_back(positions[at], first, earlier, codes[at]) == @position(index, codes[at])
     }

@@ -150,7 +150,6 @@ fn canceled(term: Term, unit: Term, grid: Grid, _space: Space) -> Term {
     moved = hand.with_value(axis.variable, axis.low)
     prove hand.differs_only_in(moved, axis.variable) and axis.variable < hand.values.size
     prove term.value(moved) - term.value(hand) == slope * (unit.value(moved) - unit.value(hand))
-    prove rest.value(moved) == term.value(moved) - unit.value(moved) * slope
   }
 
   level
@@ -248,8 +247,6 @@ pub fn Steps.members(self, label: u32, survivors: WorldSet) -> WorldSet {
     mask = if step == 0 { u32.max_value() } else { u32(1) << (start % word_bits) }
     at = seek(survivors.places, at, start / word_bits)
     while at < survivors.places.size and word_bits * Int(survivors.places[at]) < end {
-      invariant are_cut_from(places, words, survivors)
-
       places.push(survivors.places[at])
       words.push(survivors.words[at] & mask)
       at += 1

@@ -59,10 +59,6 @@ pub fn intersection(ours: [Stretch], theirs: [Stretch]) -> List<Stretch> {
     }
 
     (start, end) = (max(ours[i].start, theirs[j].start), min(ours[i].end, theirs[j].end))
-    prove every world in done..end {
-      is_covered(world, ours) == (world >= ours[i].start)
-        and is_covered(world, theirs) == (world >= theirs[j].start)
-    }
 
     if start < end { add_stretch(edit found, start, end) }
     if ours[i].end == end { i += 1 } else { j += 1 }
@@ -83,7 +79,6 @@ pub fn union(ours: [Stretch], theirs: [Stretch]) -> List<Stretch> {
   spec var last_start = 0
   found.reserve(ours.size + theirs.size)
   while i < ours.size or j < theirs.size {
-    invariant 0 <= i <= ours.size and 0 <= j <= theirs.size and are_in_order(found, covered)
     invariant (i == ours.size or last_start <= ours[i].start)
       and (j == theirs.size or last_start <= theirs[j].start)
     invariant every world in last_start..covered { is_covered(world, found) }
@@ -113,13 +108,7 @@ pub fn to_set(stretches: [Stretch], window: Stretch) -> WorldSet {
   var places = List<u32>(), words = List<u32>()
   places.reserve(stretches.size)
   words.reserve(stretches.size)
-  for done, stretch in stretches {
-    invariant places.size == words.size
-    invariant every world: Int {
-      is_in_words(world, places, words)
-        == (is_in_first(done, stretches, world) and window.contains(world))
-    }
-
+  for stretch in stretches {
     add_worlds(
       edit places,
       edit words,
@@ -155,9 +144,6 @@ inline fn add_worlds(edit places: List<u32>, edit words: List<u32>, first: Size,
     place = u32(start / word_bits)
     next = word_bits * (Int(place) + 1)
     bits = world_set.bits_between(start % word_bits, (min(end, next) - 1) % word_bits)
-    prove every world: Int {
-      is_in_word(world, place, bits) == (start <= world < min(next, end))
-    }
 
     add_word(edit places, edit words, place, bits)
     start = next

@@ -76,9 +76,6 @@ pub inline fn take_notes<T: Owned>(
 
   bounds = split(survivors.words.size, part_count(survivors, size))
   var tables = parallel.filled_by(bounds.size - 1, part => note(bounds[part], bounds[part + 1]))
-  prove every part in 0..tables.size {
-    is_right(question, tables[part], bounds[part], bounds[part + 1])
-  }
 
   var merged = tables.remove(0)
   for done, other in tables {
@@ -96,7 +93,7 @@ pub inline fn take_notes<T: Owned>(
 fn split(count: Size, parts: Int) -> List<Size> {
   require 1 <= parts <= max_parts
   claim result.size == parts + 1 and result[0] == 0 and result[parts] == count
-  claim every part in 0..parts { result[part] <= result[part + 1] <= count } by { cases parts }
+  claim every part in 0..parts { result[part] <= result[part + 1] <= count }
 
   List.filled_by(parts + 1, part => Size(count * part / parts))
 }
@@ -146,7 +143,6 @@ simd fn note_sides(
     if word == 0 { continue }
     labels.fill(survivors.places[at], edit own)
     for bit in bits_of(word) {
-      invariant _rest.word == word
       invariant if question.is_well_posed() {
         has_sides(question, sides, 32 * start, 32 * at + _rest.upcoming)
       }
@@ -193,7 +189,6 @@ simd fn note_counts(labels: Labels, survivors: WorldSet, start: Size, end: Size)
     if word == 0 { continue }
     labels.fill(survivors.places[at], edit own)
     for bit in bits_of(word) {
-      invariant _rest.word == word
       invariant if question.is_well_posed() {
         has_counts(question, counts, 32 * start, 32 * at + _rest.upcoming)
       }
@@ -246,7 +241,6 @@ simd fn note_answers(
     labels.fill(survivors.places[at], edit own)
     subject.fill(survivors.places[at], edit answers)
     for bit in bits_of(word) {
-      invariant _rest.word == word
       invariant if question.is_well_posed() {
         has_answers(question, found, 32 * start, 32 * at + _rest.upcoming)
       }
@@ -285,9 +279,7 @@ pub fn doubts_of_few(
   for at, word in survivors.words {
     invariant has_hashed(question, notes, 32 * at)
 
-    proof starts_word(question, 0, at)
     for bit in bits_of(word) {
-      invariant _rest.word == word
       invariant has_hashed(question, notes, 32 * at + _rest.upcoming)
 
       proof visits_bit(question, 0, at, bit)

@@ -146,15 +146,8 @@ inline fn positions_of(wanted: Int, values: [Int]) -> List<Int> {
 
   var found = List.filled(values.size, 0), count = 0
   for at, value in values {
-    invariant 0 <= count <= at and found.size == values.size
-    invariant every done: Int {
-      found[..count].has(done) == (done < at and values.get(done) == wanted)
-    }
-
-    spec before = found[..count]
     found[count] = at
     count += Int(value == wanted)
-    prove found[..count] == if value == wanted { before + [at] } else { before }
   }
 
   found.truncate(count)

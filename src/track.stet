@@ -1,5 +1,5 @@
 // Splits the survivors by row, for labels that take strides along each one.
-import ./grid { rows_are_in_order }
+import ./grid
 import ./steps { Steps }
 import ./world_set { WorldSet, places_spread, seek, word_bits }
 
@@ -61,8 +61,6 @@ pub fn tracks_of(steps: Steps, survivors: WorldSet) -> List<Track> {
 
   var tracks = List<Track>(), start: Size = 0, usual_size: Size = 0
   while start < survivors.words.size {
-    invariant start <= survivors.words.size and are_tracks(tracks, steps, survivors, start)
-
     // A track is usually about as long as the one before.
     track = Track.starting_at(start, start + max(usual_size - 2, 0), steps, survivors)
     tracks.push(track)
@@ -87,9 +85,7 @@ inline fn Track.starting_at(start: Size, guess: Size, steps: Steps, survivors: W
     if guess < places.size and places[guess] < next_row { guess } else { start },
     next_row,
   )
-  prove every at in start..end { grid.row_at(places[at]) == row } by {
-    rows_are_in_order(grid, places[at], row)
-  }
+  prove every at in start..end { grid.row_at(places[at]) == row }
 
   (first, step) = (steps.firsts[row], steps.step_in(row))
   last = min(grid.offset_of(places[end - 1]) + word_bits, grid.axis.width) - 1
@@ -111,7 +107,6 @@ pub inline fn Track.seek(self, places: [u32], place: Int) -> Size {
 
   prove every at in @start..@end { @has_gaps or places[at] == @place + (at - @start) } by {
     places_spread(places, @start, at)
-    places_spread(places, at, @end - 1)
   }
 
   if not @has_gaps { return @start + (place - @place) }
@@ -131,5 +126,4 @@ pub proof fn labels_along(track: Track, steps: Steps, survivors: WorldSet, slot:
   }
 
   prove steps.grid.row_at(survivors.world_of(slot) / 32) == track.row
-  prove if survivors.has_slot(slot) { survivors.contains(survivors.world_of(slot)) }
 }

@@ -132,10 +132,8 @@ pub simd fn WorldSet.compact_copy(self) -> WorldSet? {
     invariant kept == @words[..at].count(each => each != 0) and kept <= count
     invariant is_packing(places[..kept], words[..kept], self, at)
 
-    spec (places_before, words_before) = (places[..kept], words[..kept])
     (places[kept], words[kept]) = (@places[at], word)
     kept += Int(word != 0)
-    proof packing_grows(places_before, words_before, places[..kept], words[..kept], self, at)
   }
 
   places.truncate(count)
@@ -230,16 +228,10 @@ inline fn WorldSet.words_at(self, wanted: [u32]) -> List<u32> {
   var found = List.filled(wanted.size, u32(0)), at: Size = 0, skipped = 0
   for number, place in wanted {
     invariant if number == 0 { at == 0 } else { places.get(at) == wanted[number - 1] }
-    invariant every done in 0..number {
-      every own in 0..words.size {
-        if places[own] == wanted[done] { found[done] == words[own] }
-      }
-    }
 
     if places.get(place - skipped) != place { skipped = place - seek(places, at, place) }
     at = place - skipped
     found[number] = words[at]
-    prove places[at] == place
   }
 
   found
@@ -327,14 +319,7 @@ pub inline fn WorldSet.first_where(self, passes: pure fn(Int) -> Bool) -> Int? {
   }
 
   for at, word in @words {
-    invariant every done in 0..at {
-      every world: Int {
-        not (is_in_word(world, @places[done], @words[done]) and passes(world))
-      }
-    }
-
     for bit in bits_of(word) {
-      invariant _rest.word == word
       invariant every world in 32 * @places[at]..32 * @places[at] + _rest.upcoming {
         not (is_in_word(world, @places[at], word) and passes(world))
       }
@@ -504,13 +489,11 @@ pub simd fn WorldSet.list(self) -> List<Int> {
       worlds.has(world) == any done in 0..at { is_in_word(world, @places[done], @words[done]) }
     }
 
-    prove every empty in at..at + skipped { @words[empty] == 0 }
     at += skipped
     push_worlds(edit worlds, @places[at], @words[at])
     at += 1
   }
 
-  prove every empty in at..@words.size { @words[empty] == 0 }
   worlds
 }
 
@@ -528,7 +511,6 @@ inline fn push_worlds(edit worlds: List<Int>, place: u32, word: u32) {
   }
 
   for bit in bits_of(word) {
-    invariant _rest.word == word
     invariant every world: Int {
       worlds.has(world)
         == ((old worlds).has(world)
@@ -572,12 +554,6 @@ pub simd fn WorldSet.few_outside(self, other: WorldSet, most: Int) -> List<Int>?
 
   var worlds = List<Int>()
   for at, word in @words {
-    invariant every world: Int {
-      worlds.has(world) == any done in 0..at {
-        is_in_word(world, @places[done], @words[done] & ~other.words[done])
-      }
-    }
-
     outside = word & ~other.words[at]
     if outside == 0 { continue }
     push_worlds(edit worlds, @places[at], outside)
@@ -647,9 +623,6 @@ pub simd fn WorldSet.words_after(self, start: Size, end: Size, verdicts: [Int]) 
   var words = List.filled(end - start, u32(0)), count = 0
   for at in start..end {
     invariant count == @rank(32 * start, 32 * at)
-    invariant every done in start..at {
-      @is_judged(words[done - start], verdicts, 32 * start, done, 32)
-    }
 
     word = @words[at]
     var kept = u32(0)
@@ -668,7 +641,6 @@ pub simd fn WorldSet.words_after(self, start: Size, end: Size, verdicts: [Int]) 
       }
     }
 
-    prove @is_judged(kept, verdicts, 32 * start, at, 32)
     words[at - start] = kept
   }
 

@@ -4,9 +4,9 @@ import parallel
 import ./algebra
 import ./batch { Batch, batch_size }
 import ./census { is_allowed }
-import ./grid { Grid, code_has_world, world_has_code, only_the_axis_changes }
+import ./grid { Grid, code_has_world, world_has_code }
 import ./puzzle { Formula }
-import ./space { Hand, Space, hand_has_cards, hand_shows_code }
+import ./space { Hand, Space, hand_shows_code }
 import ./term { Term }
 import ./world_set { Batching, WorldSet, chunk_words, is_rising }
 
@@ -64,7 +64,6 @@ pub proof fn world_is_its_code(worlds: Worlds, world: Int) {
   claim worlds.space.has_cards(worlds.hand(world))
 
   if worlds.layout is :in_rows(grid) { world_has_code(grid, worlds.space, world) }
-  hand_has_cards(worlds.space, worlds.code(world))
 }
 
 // No way that the values can fall is counted twice.
@@ -72,12 +71,7 @@ pub proof fn worlds_differ(worlds: Worlds, one: Int, other: Int) {
   require worlds.all.contains(one), worlds.all.contains(other), one != other
   claim worlds.hand(one) != worlds.hand(other)
 
-  world_is_its_code(worlds, one)
-  world_is_its_code(worlds, other)
-  if worlds.layout is :in_rows(grid) {
-    world_has_code(grid, worlds.space, one)
-    world_has_code(grid, worlds.space, other)
-  }
+  if worlds.layout is :in_rows(grid) { world_has_code(grid, worlds.space, one) }
 
   if worlds.hand(one) == worlds.hand(other) {
     hand_shows_code(worlds.space, worlds.code(one), worlds.code(other))
@@ -111,7 +105,6 @@ pub fn Worlds.new(space: Space, givens: [Formula], min_for_rows: Int? = none) ->
       worlds
     }
     :codes(codes) => {
-      prove every code in codes { is_allowed(code, space, givens) } by { prove codes.has(code) }
       Worlds { space, all: Frozen.of(WorldSet.full(codes.size)), layout: :packed(Frozen.of(codes)) }
     }
   }
@@ -140,7 +133,6 @@ proof fn rows_are_allowed(worlds: Worlds, grid: Grid, givens: [Formula]) {
     }
   } by {
     code_has_world(grid, space, code)
-    prove grid.world_for(space, code) <= Int.max_value()
   }
 }
 
@@ -242,8 +234,6 @@ pub fn Worlds.meeting(self, condition: Formula, among: WorldSet) -> WorldSet {
     prove every world: Int {
       condition.term.value(@hand(world))
         == condition.term.value(grid.hand_at(@space, grid.row_at(world / 32), 0))
-    } by {
-      only_the_axis_changes(grid, @space, grid.row_at(world / 32), grid.column_of(world))
     }
 
     return among.with_words(words)
@@ -341,21 +331,6 @@ fn Layout.try_batch(
 
   kept =
     among.words_after(start, end, condition.values(@batch(space, among.worlds_between(start, end))))
-  prove every slot in 32 * start..32 * end {
-    has_bit(kept[slot / 32 - start], slot % 32)
-      == (among.has_slot(slot) and condition.term.value(@hand(space, among.world_of(slot))) == 1)
-  }
-
-  prove every at in start..end {
-    every bit in 0..32 {
-      has_bit(kept[at - start], bit)
-        == (has_bit(among.words[at], bit)
-          and condition.term.value(@hand(space, 32 * among.places[at] + bit)) == 1)
-    }
-  } by {
-    prove among.has_slot(32 * at + bit) == has_bit(among.words[at], bit)
-      and among.world_of(32 * at + bit) == 32 * among.places[at] + bit
-  }
 
   kept
 }

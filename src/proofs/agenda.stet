@@ -81,10 +81,6 @@ pub proof fn lasting_stays_false(agenda: Agenda, item: Size, scene: Scene, left:
   claim every world: Int {
     before.is_true(item, world) or not after.is_true(item, world)
   }
-
-  if agenda.items[item] is :doubts_whether(_, inner) {
-    prove every world: Int { before.is_true(inner, world) == after.is_true(inner, world) }
-  }
 }
 
 proof fn rivals_share_rivals(scene: Scene, who: Int, world: Int, rival: Int) {

@@ -16,26 +16,11 @@ proof fn quotient_rounds_down(a: Int, b: Int) {
 proof fn quotient_reaches(a: Int, b: Int, least: Int) {
   require b != 0
   claim (Binary.divide.of(a, b) >= least) == if b > 0 { a >= b * least } else { a <= b * least }
-
-  quotient_rounds_down(a, b)
 }
 
 proof fn product_is_between(factor: Int, low: Int, x: Int, high: Int) {
   require low <= x <= high
-  claim is_between(x * factor, low * factor, high * factor) by { cases factor >= 0 }
-}
-
-proof fn between_dividends(low: Int, x: Int, high: Int, y: Int) {
-  require low <= x <= high, y != 0
-  claim is_between(Binary.divide.of(x, y), Binary.divide.of(low, y), Binary.divide.of(high, y))
-
-  own = Binary.divide.of(x, y)
-  quotient_reaches(x, y, own)
-  quotient_reaches(low, y, own)
-  quotient_reaches(high, y, own)
-  quotient_reaches(x, y, own + 1)
-  quotient_reaches(low, y, own + 1)
-  quotient_reaches(high, y, own + 1)
+  claim is_between(x * factor, low * factor, high * factor)
 }
 
 proof fn between_divisors(x: Int, low: Int, y: Int, high: Int) {
@@ -45,12 +30,7 @@ proof fn between_divisors(x: Int, low: Int, y: Int, high: Int) {
   own = Binary.divide.of(x, y)
   quotient_reaches(x, y, own)
   quotient_reaches(x, low, own)
-  quotient_reaches(x, high, own)
-  quotient_reaches(x, y, own + 1)
-  quotient_reaches(x, low, own + 1)
   quotient_reaches(x, high, own + 1)
-  product_is_between(own, low, y, high)
-  product_is_between(own + 1, low, y, high)
 }
 
 spec fn is_bounded(operator: Binary, x: Int, y: Int, a: Range, b: Range) -> Bool {
@@ -72,14 +52,9 @@ proof fn value_is_bounded(operator: Binary, x: Int, y: Int, a: Range, b: Range) 
   claim is_bounded(operator, x, y, a, b)
 
   if operator is :remainder { quotient_rounds_down(x, y) }
-  if operator is :multiply {
-    product_is_between(y, a.low, x, a.high)
-    product_is_between(a.low, b.low, y, b.high)
-    product_is_between(a.high, b.low, y, b.high)
-  }
+  if operator is :multiply { product_is_between(a.low, b.low, y, b.high) }
 
   if operator is :divide {
-    between_dividends(a.low, x, a.high, y)
     between_divisors(a.low, b.low, y, b.high)
     between_divisors(a.high, b.low, y, b.high)
   }
@@ -141,12 +116,7 @@ proof fn blending_is_ignored(term: Term, one: Hand, other: Hand, kept: Int, coun
   decreases count
   claim term.value(blended(one, other, kept, count)) == term.value(one)
 
-  if count > 0 {
-    blending_is_ignored(term, one, other, kept, count - 1)
-    (before, after) = (blended(one, other, kept, count - 1), blended(one, other, kept, count))
-    prove before.differs_only_in(after, count - 1)
-    prove if one.value(count - 1) == other.value(count - 1) { before == after }
-  }
+  if count > 0 { blending_is_ignored(term, one, other, kept, count - 1) }
 }
 
 proof fn slope_tells_apart(
@@ -167,13 +137,7 @@ proof fn slope_tells_apart(
     are_confused(terms, one, other, space)
   claim one.value(only) == other.value(only)
 
-  prove one.values.size == is_open.size
-    and other.values.size == is_open.size
-    and term.value(one) == term.value(other)
-
   blending_is_ignored(term, one, other, only, is_open.size)
-  prove other.differs_only_in(blended(one, other, only, is_open.size), only)
-  prove slope.value(other) * (one.value(only) - other.value(only)) == 0
 }
 
 proof fn slope_fixes(
@@ -218,20 +182,4 @@ proof fn digit_is_added(
   }
 
   claim is_label_for(label, terms[..done + 1], space)
-
-  prove every one: Hand {
-    every other: Hand {
-      if space.has_cards(one) and space.has_cards(other) {
-        (label.value(one) == label.value(other)) == look_same(terms[..done + 1], one, other)
-      }
-    }
-  } by {
-    digits_are_unique(
-      span,
-      before.value(one),
-      terms[done].value(one) - range.low,
-      before.value(other),
-      terms[done].value(other) - range.low,
-    )
-  }
 }

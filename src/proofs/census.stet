@@ -27,9 +27,6 @@ proof fn allowed_codes_join(
     are_allowed_codes(codes, start, middle, space, givens),
     are_allowed_codes(later, middle, end, space, givens)
   claim are_allowed_codes(codes + later, start, end, space, givens)
-
-  prove every code in codes { code < middle } by { prove codes.has(code) }
-  prove every code in later { code >= middle } by { prove later.has(code) }
 }
 
 spec fn follows(rule: Linear?, hand: Hand) -> Bool {
@@ -57,10 +54,6 @@ proof fn window_is_in_band(survey: Survey, first: Int, end: Int) {
   claim every place in first..end {
     grid.row_at(first) <= grid.row_at(place) <= grid.row_at(end - 1)
       and grid.row_at(place) < grid.row_count
-  } by {
-    rows_are_in_order(grid, place, grid.row_at(first))
-    rows_are_in_order(grid, place, grid.row_at(end - 1))
-    rows_are_in_order(grid, place, grid.row_count)
   }
 
   claim every world: Int {
@@ -68,7 +61,6 @@ proof fn window_is_in_band(survey: Survey, first: Int, end: Int) {
       == is_possible(world, grid, survey.space, survey.givens)
   } by {
     if grid.is_world(survey.space, world) {
-      world_has_code(grid, survey.space, world)
       hand_has_cards(survey.space, grid.code_for(survey.space, world))
     }
   }
@@ -97,7 +89,6 @@ proof fn worlds_give_codes(survey: Survey, worlds: [Int], codes: [u32], first: I
       and grid.world_for(space, codes[at]) == worlds[at]
       and survey.is_in_window(worlds[at], first, end)
   } by {
-    prove worlds.has(worlds[at])
     world_has_code(grid, space, worlds[at])
   }
 
@@ -113,7 +104,6 @@ proof fn worlds_give_codes(survey: Survey, worlds: [Int], codes: [u32], first: I
     }
   } by {
     code_has_world(grid, space, code)
-    prove worlds.has(grid.world_for(space, code))
   }
 }
 
@@ -165,7 +155,6 @@ proof fn windows_join(survey: Survey, codes: [u32], later: [u32], middle: Int, e
   prove every code in codes {
     every other in later { code < other }
   } by {
-    prove codes.has(code) and later.has(other)
     if other < code {
       worlds_rise_with_codes(survey.grid, survey.space, other, code)
     }
@@ -233,26 +222,5 @@ proof fn bits_join(
       == survey.is_in_window(world, 0, bounds[count])
   }
 
-  if count > 0 {
-    bits_join(survey, pieces, places, words, bounds, count - 1)
-    words_join(
-      concatenated(places, count - 1),
-      concatenated(words, count - 1),
-      pieces[count - 1].bits,
-    )
-    prove survey.is_piece(pieces[count - 1], bounds[count - 1], bounds[count])
-  }
-}
-
-proof fn words_join(places: [u32], words: [u32], later: WorldSet) {
-  require places.size == words.size
-  claim every world: Int {
-    stretch.is_in_words(world, places + later.places.value, words + later.words)
-      == (stretch.is_in_words(world, places, words) or later.contains(world))
-  }
-
-  prove every at in 0..later.words.size {
-    (places + later.places.value)[places.size + at] == later.places[at]
-      and (words + later.words)[places.size + at] == later.words[at]
-  }
+  if count > 0 { bits_join(survey, pieces, places, words, bounds, count - 1) }
 }

@@ -7,11 +7,6 @@ pub proof fn rows_are_in_order(grid: Grid, place: Int, row: Int) {
   claim (grid.row_at(place) <= row) == (place < grid.first_place(row + 1))
 }
 
-pub proof fn only_the_axis_changes(grid: Grid, space: Space, row: Int, column: Int) {
-  claim grid.hand_at(space, row, 0)
-    .differs_only_in(grid.hand_at(space, row, column), grid.axis.variable)
-}
-
 pub proof fn row_is_wide_enough(grid: Grid, row: Int) {
   claim 32 * grid.first_place(row) + grid.axis.width <= 32 * grid.first_place(row + 1)
   claim row < 0 or grid.first_place(row) >= 0
@@ -43,9 +38,6 @@ pub proof fn code_has_world(grid: Grid, space: Space, code: Int) {
   digits_are_columns(space, grid.axis, row, digit, column)
   row_is_wide_enough(grid, row)
   prove world == 32 * grid.first_place(row) + column
-  rows_are_in_order(grid, world / 32, row)
-  rows_are_in_order(grid, world / 32, grid.row_count)
-  prove grid.row_at(world / 32) == row and grid.column_of(world) == column
   hand_in_row(space, grid.axis, row, digit)
 }
 
@@ -60,8 +52,6 @@ pub proof fn world_has_code(grid: Grid, space: Space, world: Int) {
   (row, column) = (grid.row_at(world / 32), grid.column_of(world))
   digit = space.left_before(grid.axis, row, column, grid.axis.variable)
   digits_are_columns(space, grid.axis, row, digit, column)
-  division_is_unique(code, grid.axis.radix, row, digit)
-  prove (row + 1) * grid.axis.radix <= space.code_count
   hand_in_row(space, grid.axis, row, digit)
 }
 
@@ -72,11 +62,5 @@ pub proof fn worlds_rise_with_codes(grid: Grid, space: Space, code: Int, later: 
   (axis, row, later_row) = (grid.axis, code / grid.axis.radix, later / grid.axis.radix)
   if row == later_row {
     columns_rise(space, axis, row, code % axis.radix, later % axis.radix)
-  } else {
-    prove row < later_row
-    prove grid.first_place(row + 1) <= grid.first_place(later_row)
-    row_is_wide_enough(grid, row)
-    digits_are_columns(space, axis, row, code % axis.radix, 0)
-    digits_are_columns(space, axis, later_row, later % axis.radix, 0)
   }
 }

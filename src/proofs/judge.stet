@@ -110,26 +110,6 @@ proof fn findings_outlast_agenda(judge: Judge, items: [Item]) {
   claim every item, worlds in judge.truths { is_truth_of(worlds.value, item, reading) }
 
   more_items_change_nothing(judge.scene(), judge.agenda.items, items, judge.agenda.items.size)
-  prove every item in 0..judge.findings.size { judge.findings[item].is_right(item, reading) } by {
-    finding_outlasts_agenda(judge.findings[item], item, judge.scene(), judge.agenda.items, items)
-  }
-}
-
-proof fn finding_outlasts_agenda(
-  finding: Finding,
-  item: Int,
-  scene: Scene,
-  items: [Item],
-  more: [Item],
-) {
-  spec (before, after) = (Reading { scene, items }, Reading { scene, items: more })
-
-  require 0 <= item < items.size <= more.size,
-    more[item] == items[item],
-    finding.is_right(item, before)
-  require every world: Int { after.is_true(item, world) == before.is_true(item, world) }
-
-  claim finding.is_right(item, after)
 }
 
 // A survivor's group is its rivals.
@@ -207,8 +187,6 @@ proof fn rivals_are_doubted(within: WorldSet, scene: Scene, who: Int) {
     every other: Int {
       if within.contains(world) and scene.is_rival(other, world, who) { within.contains(other) }
     }
-  } by {
-    prove scene.is_rival(world, other, who)
   }
 }
 
@@ -223,9 +201,6 @@ proof fn rivals_are_within(within: WorldSet, scene: Scene, groups: Groups, who: 
   claim every world: Int {
     if within.contains(world) { question.is_open_in(world) == has_rival(scene, who, world) }
   }
-
-  groups_are_rivals(scene, groups, who)
-  rivals_are_doubted(within, scene, who)
 }
 
 proof fn truth_lasts(worlds: WorldSet, item: Int, reading: Reading, left: WorldSet) {

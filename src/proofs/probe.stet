@@ -32,12 +32,7 @@ spec fn Probe.has_found(self, slots: [Int], label: Int, count: Int) -> Bool {
 
 proof fn step_has_odd_part(step: u32, twos: Int) {
   require step > 0, twos == step.trailing_zeros(), 0 <= twos < 32
-  claim step == Int(step >> twos) * (1 << twos) by { cases twos }
-}
-
-proof fn halving_is_exact(distance: u32, twos: Int, half: Int) {
-  require 0 <= twos < 32, distance == half * (1 << twos)
-  claim distance >> twos == half and (distance >> twos) <<% twos == distance by { cases twos }
+  claim step == Int(step >> twos) * (1 << twos)
 }
 
 proof fn inverse_divides(odd: u32, inverse: u32, count: Int, product: u32) {
@@ -45,7 +40,6 @@ proof fn inverse_divides(odd: u32, inverse: u32, count: Int, product: u32) {
   claim product *% inverse == count
 
   laps = Int(odd) * inverse / (1 << 32)
-  prove Int(odd) * inverse == laps * (1 << 32) + 1
   prove Int(product) * inverse == count * laps * (1 << 32) + count
 }
 
@@ -67,10 +61,8 @@ proof fn member_is_hit(probe: Probe, block: Block, lane: Int, track: Track, labe
   (distance, twos) = (label -% track.low, Int(block.twos[lane]))
   prove distance == count * track.step and 0 <= count < 1 << 32
   step_has_odd_part(track.step, twos)
-  halving_is_exact(distance, twos, count * (track.step >> twos))
   inverse_divides(track.step >> twos, block.inverse[lane], count, distance >> twos)
   multiple_divides(track.step, count, track.high - track.low)
-  prove Int(block.twos[lane] & 31) == twos
 }
 
 proof fn skips_tracks(probe: Probe, slots: [Int], label: u32, from: Int, to: Int) {
@@ -83,7 +75,6 @@ proof fn skips_tracks(probe: Probe, slots: [Int], label: u32, from: Int, to: Int
     skips_tracks(probe, slots, label, from, to - 1)
     if to <= probe.tracks.size {
       track = probe.tracks[to - 1]
-      prove track.is_right(probe.steps, probe.survivors) and track.start < track.end
       prove every slot in 32 * track.start..32 * track.end {
         not probe.has_member(label, slot)
       } by {
@@ -132,13 +123,6 @@ proof fn label_has_one_column(probe: Probe, track: Track, label: Int) {
       )
     }
   }
-
-  labels_along(track, probe.steps, probe.survivors, 32 * track.start)
-  prove track.first <= track.low
-  if distance >= 0 {
-    multiple_divides(track.step, track.column(32 * track.place, probe.steps), distance)
-    multiple_divides(track.step, track.last_column(probe.steps, probe.survivors) + 1, distance)
-  }
 }
 
 spec fn is_masked(slot: Int, masks: [u32]) -> Bool {
@@ -183,7 +167,6 @@ proof fn split_is_open(probe: Probe, few: WorldSet, labels: [u32]) {
     member_is_outside(probe, few, label)
     is_in_few = any one: Int { few.contains(one) and probe.steps.label(one) == label }
     prove question.is_open_in(world) == (is_in_few and probe.has_member_outside(label, few))
-    prove is_in_few == any at in 0..labels.size { labels[at] == label }
   }
 }
 
@@ -198,8 +181,6 @@ proof fn member_is_outside(probe: Probe, few: WorldSet, label: Int) {
   world_set.slots_are_worlds(probe.survivors)
   prove every slot: Int {
     few.has_slot(slot) == few.contains(probe.survivors.world_of(slot))
-  } by {
-    world_set.slots_are_worlds(few)
   }
 }
 
@@ -252,12 +233,6 @@ proof fn alone_are_dropped(rest: WorldSet, survivors: WorldSet, lost: [Int], ste
       == (survivors.contains(world)
         and (question.is_open_in(world) or not has_label_of(world, lost, lost.size, steps)))
   } by {
-    slot = survivors.slot_of(world)
     world_set.world_has_slot(survivors, world)
-    world_set.world_has_slot(rest, world)
-    prove rest.slot_of(world) == slot
-    prove if survivors.contains(world) {
-      is_alone(slot, steps, survivors) != question.is_open_in(world)
-    }
   }
 }

@@ -132,6 +132,4 @@ pub proof fn steps_see_the_same(question: Question, labels: Labels, steps: Steps
   spec stepped = Question { ..question, seen: :steps(steps) }
   claim stepped.is_well_posed() == question.is_well_posed()
   claim every world: Int { stepped.is_open_in(world) == question.is_open_in(world) }
-
-  prove every world: Int { stepped.seen.of(world) == question.seen.of(world) }
 }

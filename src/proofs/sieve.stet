@@ -199,32 +199,6 @@ spec fn are_crossings(
     }
 }
 
-proof fn crossings_grow(
-  crossings: [Crossing],
-  found: Crossing?,
-  track: Track,
-  steps: Steps,
-  survivors: WorldSet,
-  low: Int,
-  end: Int,
-) {
-  require track.start < track.end, are_crossings(crossings, steps, survivors, low, end, track.start)
-  require is_crossing_of(
-    found,
-    track,
-    steps,
-    survivors,
-    low,
-    end,
-    offset_of(crossings, crossings.size),
-  )
-  claim if found is some(crossing) {
-    are_crossings(crossings + [crossing], steps, survivors, low, end, track.end)
-  } else {
-    are_crossings(crossings, steps, survivors, low, end, track.end)
-  }
-}
-
 proof fn track_misses(
   track: Track,
   steps: Steps,
@@ -287,15 +261,12 @@ proof fn columns_in_segment(
   claim are_columns(from, to, track, steps, survivors, low, high + 1)
   claim from >= track.column(32 * track.place, steps) and to <= track.last_column(steps, survivors)
 
-  quotients_compare(track.step, track.column(32 * track.place, steps) - 1, least)
-  quotients_compare(track.step, track.last_column(steps, survivors) + 1, most)
   prove every slot in 32 * track.start..32 * track.end {
     is_in_segment(slot, steps, survivors, low, high + 1)
       == (survivors.has_slot(slot) and from <= track.column(survivors.world_of(slot), steps) <= to)
   } by {
     labels_along(track, steps, survivors, slot)
     quotients_compare(track.step, track.column(survivors.world_of(slot), steps), least)
-    quotients_compare(track.step, track.column(survivors.world_of(slot), steps), most)
   }
 }
 
@@ -321,7 +292,6 @@ proof fn crossing_is_right(
 
   claim is_crossing_of(crossing, track, steps, survivors, low, end, crossing.offset)
 
-  labels_along(track, steps, survivors, 32 * (crossing.first / 32))
   prove every slot in 32 * track.start..32 * track.end {
     crossing.is_right_for(slot, steps, survivors, low, end)
   } by {
@@ -413,7 +383,6 @@ proof fn label_in_solid(segment: Segment, crossing: Crossing, slot: Int, own: In
 
   places_spread(segment.survivors.places, crossing.first / 32, slot / 32)
   places_spread(segment.survivors.places, slot / 32, crossing.last / 32)
-  label_in_crossing(segment, crossing, slot)
 }
 
 // Nothing is learned before the word's next bit.
@@ -427,8 +396,6 @@ proof fn skips_bits(crossing: Crossing, question: Question, at: Int, word: u32, 
     (crossing.clamped(32 * at + bit), crossing.clamped(32 * at + next_bit(word, bit)))
   claim every label: Int {
     question.summary(label, 0, to) == question.summary(label, 0, from)
-  } by {
-    strangers_add_nothing(question, label, from, to)
   }
 }
 
@@ -441,20 +408,9 @@ proof fn skips_to_crossing(segment: Segment, question: Question, number: Int) {
     question.summary(label, 0, to) == question.summary(label, 0, from)
   }
 
-  crossing_in_order(segment, number)
   prove every label in segment.low..segment.low + segment.size {
     question.summary(label, 0, to) == question.summary(label, 0, from)
   } by {
-    prove every slot in from..to { not question.has_member(label, slot) } by {
-      prove not is_in_segment(
-        slot,
-        segment.steps,
-        segment.survivors,
-        segment.low,
-        segment.low + segment.size,
-      )
-    }
-
     strangers_add_nothing(question, label, from, to)
   }
 }
@@ -472,18 +428,6 @@ spec fn Crossing.is_position(self, at: Int, index: Int, survivors: WorldSet) -> 
     and at < survivors.places.size
     and place <= survivors.places[at]
     and (at == @first / 32 or survivors.places[at - 1] < place)
-}
-
-proof fn position_without_gaps(crossing: Crossing, index: Int, survivors: WorldSet) {
-  require crossing.is_placed_in(survivors),
-    crossing.span == crossing.last / 32 + 1 - crossing.first / 32
-  require crossing.offset <= index < crossing.offset + crossing.span
-
-  spec at = crossing.first / 32 + (index - crossing.offset)
-  claim crossing.is_position(at, index, survivors)
-
-  places_spread(survivors.places, crossing.first / 32, at)
-  places_spread(survivors.places, at, crossing.last / 32)
 }
 
 // Whether each of the crossing's words has its position, among the first `size`.
@@ -504,33 +448,6 @@ spec fn Segment.has_positions(self, positions: [u32], count: Int) -> Bool {
     }
 }
 
-proof fn positions_grow(segment: Segment, positions: [u32], before: [u32], number: Int) {
-  require 0 <= number < segment.crossings.size, segment.has_positions(before, number)
-
-  spec crossing = segment.crossings[number]
-  spec (offset, end) = (crossing.offset, crossing.offset + crossing.span)
-
-  require end <= positions.size,
-    positions.size == before.size,
-    every index in 0..offset { positions[index] == before[index] }
-  require every index in offset..end {
-    crossing.is_position(positions[index], index, segment.survivors)
-  }
-
-  claim segment.has_positions(positions, number + 1)
-
-  crossing_in_order(segment, number)
-  prove every later in offset..end {
-    every index in offset..later { positions[index] <= positions[later] }
-  }
-
-  prove never_falls(positions, end)
-  prove crossing.has_positions(positions, end, segment.survivors)
-  prove every earlier in 0..number {
-    segment.crossings[earlier].has_positions(positions, end, segment.survivors)
-  }
-}
-
 fn describes_sides(note: u8, summary: ProofOnly<Summary>) -> ProofOnly<Bool> {
   proof_only(sweep.is_sides_note(note, summary))
 }
@@ -546,8 +463,6 @@ proof fn sides_are_updated(question: Question, holds: WorldSet) {
   claim every slot in 0..32 * holds.words.size {
     question.answer_in(slot) == (holds.words[slot / 32] >> (slot % 32)) & 1
   }
-
-  world_set.slots_are_worlds(holds)
 }
 
 // Whether the words have just the sure survivors that come before the word at `at`.
@@ -578,28 +493,6 @@ proof fn sure_skip_to(
   claim number == segment.crossings.size or segment.has_crossing(segment.crossings[number])
 
   crossing_in_order(segment, number)
-  prove every slot in slots_before(segment.crossings, number)..segment.first_slot(number) {
-    not is_sure(question, slot, segment.low, segment.low + segment.size)
-  } by {
-    prove not is_in_segment(
-      slot,
-      segment.steps,
-      segment.survivors,
-      segment.low,
-      segment.low + segment.size,
-    )
-  }
-}
-
-proof fn bits_are_sifted(positions: [u32], words: [u32], index: Int, bits: u32) {
-  require 0 <= index < words.size, positions.size == words.size
-
-  spec more = words.with_item_at(index, words[index] | bits)
-  claim every slot: Int {
-    is_sifted(slot, positions, more, words.size)
-      == (is_sifted(slot, positions, words, words.size)
-        or world_set.is_in_word(slot, positions[index], bits))
-  }
 }
 
 proof fn word_is_sifted(
@@ -632,9 +525,6 @@ proof fn word_is_sifted(
       question,
       at + 1,
     )
-
-  prove 0 <= index < words.size and positions[index] == at
-  bits_are_sifted(positions, words, index, sure)
 }
 
 proof fn word_is_in_segment(
@@ -749,10 +639,6 @@ proof fn reciprocal_divides(step: Int, count: Int, reciprocal: Int) {
     count * step < 1 << 32,
     reciprocal == 0xffff_ffff / step + 1
   claim count * (1 << 32) <= count * step * reciprocal < (count + 1) * (1 << 32) and count < 1 << 32
-
-  excess = step * reciprocal - (1 << 32)
-  prove 0 <= excess < step
-  prove 0 <= count * excess <= count * step
 }
 
 proof fn owner_finds_bit(owner: Owner, crossing: Crossing, label: u32, count: Int) {
@@ -760,11 +646,7 @@ proof fn owner_finds_bit(owner: Owner, crossing: Crossing, label: u32, count: In
   require label - crossing.origin < 1 << 32, 32 * crossing.offset + count < 1 << 32
   claim owner.bit_of(label) == 32 * crossing.offset + count
 
-  distance = label -% owner.origin
-  prove distance == count * crossing.step
   reciprocal_divides(crossing.step, count, owner.reciprocal)
-  prove count * (1 << 32) <= distance * owner.reciprocal < (count + 1) * (1 << 32)
-  prove (u64(distance) *% owner.reciprocal) >> 32 == count
 }
 
 // A label that has an owner has one survivor, whose bit the owner finds.
@@ -789,7 +671,6 @@ proof fn owner_has_slot(
         == (slot == 32 * positions[bit / 32] + bit % 32)
     }
 
-  prove label < segment.size
   prove is_owner_note(
     notes[..segment.size][label],
     question.verdict(segment.low + label),
@@ -803,7 +684,6 @@ proof fn owner_has_slot(
     }
 
     prove segment.survivors.has_slot(only) and segment.label(only) == label
-    crossing_in_order(segment, notes[label] - 1)
     label_in_crossing(segment, crossing, only)
     index = crossing.offset + segment.survivors.places[only / 32] - crossing.place
     prove crossing.offset <= index < positions.size and positions[index] == only / 32
@@ -839,6 +719,4 @@ proof fn owner_is_sifted(
     )
 
   owner_has_slot(segment, notes, owners, positions, label)
-  world_set.one_bit(bit % 32)
-  bits_are_sifted(positions, words, bit / 32, u32(1) <<% (bit % 32))
 }

@@ -10,14 +10,6 @@ spec fn first_label(steps: Steps, place: u32) -> Int {
     + if steps.pace is :level { 0 } else { 32 * (place - steps.grid.first_place(row)) }
 }
 
-proof fn labels_in_word(steps: Steps, place: u32) {
-  require steps.pace is :level | :unit
-  claim every world in 32 * place..32 * place + 32 {
-    steps.label(world)
-      == first_label(steps, place) + if steps.pace is :level { 0 } else { world - 32 * place }
-  }
-}
-
 spec fn Slide.starts_run(self, steps: Steps, places: [u32], at: Int, count: Int) -> Bool {
   @is_level == (steps.pace is :level)
     and 0 <= at < at + count <= places.size
@@ -35,10 +27,6 @@ proof fn neighbors_follow_on(steps: Steps, places: [u32], at: Int) {
 
   claim every next in at..at + lanes {
     first_label(steps, places[next]) == first_label(steps, first) + 32 * (next - at)
-  } by {
-    world_set.places_spread(places, at, next)
-    world_set.places_spread(places, next, at + lanes - 1)
-    rows_are_in_order(steps.grid, places[next], steps.grid.row_at(first))
   }
 }
 
@@ -57,24 +45,6 @@ spec fn Slide.shows(self, word: u32, label: Int) -> Bool {
 
 proof fn sliding_shows_labels(slide: Slide, word: u32, label: Int) {
   claim has_bit(slide.to_labels(word), label - 32 * (slide.label / 32)) == slide.shows(word, label)
-
-  bit = label - 32 * (slide.label / 32)
-  if 0 <= bit < 64 {
-    shifts_left(if slide.is_level { u32(word != 0) } else { word }, slide.label % 32, bit)
-  }
-}
-
-proof fn shifts_left(word: u32, shift: Int, bit: Int) {
-  require 0 <= shift < 32, 0 <= bit < 64
-  claim has_bit(u64(word) <<% shift, bit)
-    == (0 <= bit - shift < 32 and has_bit(word, bit - shift)) by bits
-}
-
-proof fn shifts_right(window: u64, shift: Int) {
-  require 0 <= shift < 32
-  claim every bit in 0..32 {
-    has_bit(u32.wrap(window >> shift), bit) == has_bit(window, shift + bit)
-  } by bits
 }
 
 // Whether a label is in each of the two sets of some notes.
@@ -90,14 +60,6 @@ proof fn adding_sums_bits(kind: Kind, a: Pair, b: Pair) {
   claim every bit in 0..64 {
     marks_in(kind.add(a, b), bit) == kind.sum(marks_in(a, bit), marks_in(b, bit))
   }
-}
-
-proof fn halves_are_summed(kind: Kind, own: Pair, before: Pair, bit: Int) {
-  require 0 <= bit < 32
-
-  spec both = kind.add(own, (before.0 >> 32, before.1 >> 32))
-  claim (has_bit(u32.wrap(both.0), bit), has_bit(u32.wrap(both.1), bit))
-    == kind.sum(marks_in(own, bit), marks_in(before, bit + 32))
 }
 
 spec fn Notes.pair(self, window: Int) -> Pair {
@@ -193,8 +155,6 @@ proof fn members_in_word(question: Question, steps: Steps, at: Int, label: Int) 
         and label
           == first_label(steps, place) + if steps.pace is :level { 0 } else { slot - 32 * at })
   }
-
-  labels_in_word(steps, place)
 }
 
 // Some of a word's worlds show a label just if one of them is a member of its group.
@@ -212,10 +172,6 @@ proof fn shown_by_member(question: Question, steps: Steps, at: Int, label: Int, 
   }
 
   members_in_word(question, steps, at, label)
-  bit = if steps.pace is :level { part.trailing_zeros() } else { label - first }
-  prove if is_shown(first, steps.pace is :level, part, label) {
-    0 <= bit < 32 and has_bit(part, bit) and question.has_member(label, 32 * at + bit)
-  }
 }
 
 proof fn sides_of_word(steps: Steps, survivors: WorldSet, holds: WorldSet, at: Int, label: Int) {
@@ -228,7 +184,6 @@ proof fn sides_of_word(steps: Steps, survivors: WorldSet, holds: WorldSet, at: I
     == (is_shown(first, is_level, truths, label), is_shown(first, is_level, others, label))
 
   world_set.bits_are_worlds(holds, at)
-  world_set.bits_are_worlds(survivors, at)
   shown_by_member(question, steps, at, label, truths)
   shown_by_member(question, steps, at, label, others)
   prove every slot in 32 * at..32 * at + 32 {
@@ -293,16 +248,9 @@ proof fn lane_is_due(
 
   if kind is :sides {
     sides_of_word(steps, survivors, holds, at, label)
-    sliding_shows_labels(slide, truths, label - 32 * lane)
-    sliding_shows_labels(slide, word & ~truths, label - 32 * lane)
   } else {
     counts_of_word(steps, survivors, at, label)
     sliding_shows_labels(slide, word, label - 32 * lane)
-    sliding_shows_labels(
-      slide,
-      if slide.is_level { word & (word -% 1) } else { 0 },
-      label - 32 * lane,
-    )
   }
 }
 
@@ -708,16 +656,6 @@ proof fn step_settles_label(
   claim if has_bit(was.mixed, bit) or (note == mixed and earlier != mixed) {
     has_bit(now.mixed, bit)
   }
-
-  open = slide.to_labels(word) & ~was.mixed
-  agreeing = if was.answer == answer { was.agreeing } else { u64(0) }
-  sliding_shows_labels(slide, word, label)
-  prove has_bit(open, bit) == (slide.shows(word, label) and not has_bit(was.mixed, bit))
-  shifts_right(open & ~agreeing, slide.label % 32)
-  prove if 0 <= label - slide.label < 32 {
-    has_bit(was.fresh(slide, open, answer), label - slide.label)
-      == (has_bit(open, bit) and not has_bit(agreeing, bit))
-  }
 }
 
 proof fn window_is_settled(
@@ -767,7 +705,6 @@ proof fn answer_of_word(steps: Steps, survivors: WorldSet, subject: Steps, at: I
     }
 
   shown_by_member(question, steps, at, label, word)
-  labels_in_word(subject, place)
   prove every slot in 32 * at..32 * at + 32 {
     question.answer_in(slot) == first_label(subject, place)
   }
@@ -801,7 +738,6 @@ proof fn answer_is_noted(
     is_answer_note(note_of(notes, label), question.summary(label, 0, 32 * at + 32))
   } by {
     answer_of_word(steps, survivors, subject, at, label)
-    prove is_answer_note(note_of(before, label), question.summary(label, 0, 32 * at))
   }
 }
 
@@ -852,8 +788,6 @@ proof fn labels_settle(
     }
   } by {
     open_where_divided(question)
-    prove 0 <= steps.label(world) < 1 << 40
-    prove notes.is_read_as(kind, doubted, met, steps.label(world))
   }
 }
 
@@ -870,18 +804,10 @@ spec fn is_mask(mask: u32, chosen: [u32], first: Int, is_level: Bool) -> Bool {
   }
 }
 
-proof fn halves_are_side_by_side(low: u32, high: u32) {
-  claim every bit in 0..64 {
-    has_bit(side_by_side(low, high), bit)
-      == if bit < 32 { has_bit(low, bit) } else { has_bit(high, bit - 32) }
-  } by bits
-}
-
 proof fn window_gives_mask(slide: Slide, lane: Int, window: u64, chosen: [u32]) {
   require is_window(window, chosen, slide.label / 32 + lane)
   claim is_mask(slide.to_worlds(window), chosen, slide.label + 32 * lane, slide.is_level)
 
-  shifts_right(window, slide.label % 32)
   prove every bit in 0..32 {
     has_bit(slide.to_worlds(window), bit)
       == has_bit(window, slide.label % 32 + if slide.is_level { 0 } else { bit })
@@ -898,11 +824,4 @@ spec fn Selection.has_narrowed(self, word: u32, before: u32, place: u32, is_in: 
     is_in_word(world, place, word)
       == (is_in_word(world, place, before) and @contains(world) == is_in)
   }
-}
-
-proof fn mask_narrows(selection: Selection, word: u32, mask: u32, place: u32, is_in: Bool) {
-  require selection.is_word_at(mask, place)
-  claim selection.has_narrowed(word & if is_in { mask } else { ~mask }, word, place, is_in)
-
-  labels_in_word(selection.steps.value, place)
 }

@@ -5,11 +5,6 @@ proof fn digit_by_remainder(code: Int, stride: Int, radix: Int) {
   require code >= 0, stride > 0, radix > 0
   claim code / stride / radix == code / (stride * radix)
   claim code % (stride * radix) == code / stride % radix * stride + code % stride
-
-  rest = code / stride % radix * stride + code % stride
-  prove 0 <= rest < stride * radix
-  prove code == code / stride / radix * (stride * radix) + rest
-  division_is_unique(code, stride * radix, code / stride / radix, rest)
 }
 
 pub proof fn division_is_unique(number: Int, divisor: Int, quotient: Int, rest: Int) {
@@ -27,10 +22,7 @@ proof fn keeps_fraction(reciprocal: Int, size: Int, code: Int) {
   excess = reciprocal * size - (1 << 64)
   fraction = reciprocal * code - code / size * (1 << 64)
   prove 0 <= excess < size and 0 <= code * excess < 1 << 64
-  prove fraction * size == code % size * (1 << 64) + code * excess
   prove 0 <= fraction * size < (1 << 64) * size
-  prove 0 <= fraction < 1 << 64
-  prove reciprocal * code % (1 << 64) == fraction
 }
 
 proof fn fraction_gives_digit(fraction: Int, stride: Int, radix: Int, digit: Int, rest: Int) {
@@ -43,7 +35,6 @@ proof fn fraction_gives_digit(fraction: Int, stride: Int, radix: Int, digit: Int
   prove (digit * (1 << 64)) * stride
     <= (fraction * radix) * stride
     < ((digit + 1) * (1 << 64)) * stride
-  prove digit * (1 << 64) <= fraction * radix < (digit + 1) * (1 << 64)
 }
 
 proof fn reciprocal_reads(digit: Digit, stride: Int, radix: Int) {
@@ -57,9 +48,7 @@ proof fn reciprocal_reads(digit: Digit, stride: Int, radix: Int) {
 
   prove every code: u32 { digit.value_in(code) == digit_of(code, stride, radix) } by {
     prove reciprocal == digit.reciprocal or (reciprocal == 1 << 64 and digit.reciprocal == 0)
-    prove digit.reciprocal * code % (1 << 64) == reciprocal * code % (1 << 64)
     keeps_fraction(reciprocal, stride * radix, code)
-    digit_by_remainder(code, stride, radix)
     fraction_gives_digit(
       reciprocal * code % (1 << 64),
       stride,
@@ -101,12 +90,6 @@ spec fn run_of(code: Int, stride: Int) -> Int {
   if stride > 0 { code / stride } else { 0 }
 }
 
-proof fn runs_are_multiples(code: Int, stride: Int, run: Int) {
-  require code >= 0, stride > 0
-  claim code - code % stride == stride * run_of(code, stride)
-  claim (run_of(code, stride) == run) == (0 <= code - stride * run < stride)
-}
-
 spec fn run_start(starts: [Int], run: Int, count: Int) -> Int {
   if 0 <= run < starts.size { starts[run] } else { count }
 }
@@ -133,10 +116,7 @@ proof fn same_run_same_cards(space: Space, index: Int, position: Int, one: Int, 
     == space.put_back(position, space.first_dealt(index), index, other)
 
   if own.dealt_before > 0 {
-    prove is_dealt_right(space.variables, index)
     digit_by_remainder(one, own.stride, own.radix)
-    digit_by_remainder(other, own.stride, own.radix)
-    prove space.digit(index - 1, one) == space.digit(index - 1, other)
     same_run_same_cards(
       space,
       index - 1,
@@ -152,8 +132,6 @@ proof fn same_run_same_value(space: Space, index: Int, one: Int, other: Int) {
   require run_of(one, space.variables[index].stride) == run_of(other, space.variables[index].stride)
   claim space.value(index, one) == space.value(index, other)
     and space.digit(index, one) == space.digit(index, other)
-
-  prove space.digit(index, one) == space.digit(index, other)
 
   same_run_same_cards(space, index, space.digit(index, one), one, other)
 }
@@ -247,29 +225,13 @@ proof fn digit_keeps_order(variables: [Variable], before: Space, decks: [Deck], 
   claim every index in 0..variables.size { shows_digit(variables, index) }
 
   count = before.variables.size
-  prove every index in 0..=variables.size {
-    has_stride(variables, index, before.code_count * (decks[0].size() - dealt_before))
-  } by {
-    prove has_stride(before.variables, min(index, count), before.code_count)
-  }
 
   prove every index in 0..count { shows_digit(variables, index) } by {
     prove shows_digit(before.variables, index)
   }
-
-  prove every column in 0..decks.size { variables[count + column].deck == decks[column] }
 }
 
-pub proof fn hand_has_cards(space: Space, code: Int) {
-  claim space.has_cards(space.hand(code))
-
-  prove every index in 0..space.variables.size {
-    space.is_card(index, space.value(index, code))
-  } by {
-    prove is_dealt_right(space.variables, index)
-    prove 0 <= space.position(index, code) < space.variables[index].deck.size()
-  }
-}
+pub proof fn hand_has_cards(space: Space, code: Int) { claim space.has_cards(space.hand(code)) }
 
 // With the same cards taken out, positions keep their order when those are put back.
 proof fn putting_back_keeps_order(
@@ -311,8 +273,6 @@ proof fn value_shows_digit(space: Space, index: Int, one: Int, other: Int) {
   claim (space.value(index, one) == space.value(index, other))
     == (space.digit(index, one) == space.digit(index, other))
 
-  prove is_dealt_right(space.variables, index) and shows_digit(space.variables, index)
-
   putting_back_keeps_order(
     space,
     space.digit(index, one),
@@ -329,12 +289,6 @@ proof fn hand_shows_digits(space: Space, count: Int, one: Int, other: Int) {
   decreases count
   claim every index in 0..count { space.digit(index, one) == space.digit(index, other) }
 
-  prove every index in 0..space.variables.size {
-    space.value(index, one) == space.value(index, other)
-  } by {
-    prove space.hand(one).values[index] == space.hand(other).values[index]
-  }
-
   if count > 0 {
     hand_shows_digits(space, count - 1, one, other)
     own = space.variables[count - 1]
@@ -342,12 +296,7 @@ proof fn hand_shows_digits(space: Space, count: Int, one: Int, other: Int) {
     if own.is_picked {
       prove every fellow in 0..space.variables.size {
         not space.variables[fellow].tells_apart(own, min(a, b), max(a, b))
-      } by {
-        prove is_dealt_right(space.variables, fellow)
-          and space.value(fellow, one) == space.value(fellow, other)
       }
-
-      prove shows_digit(space.variables, count - 1) and is_dealt_right(space.variables, count - 1)
     } else {
       value_shows_digit(space, count - 1, one, other)
     }
@@ -363,7 +312,6 @@ pub proof fn hand_shows_code(space: Space, one: Int, other: Int) {
 
   hand_shows_digits(space, space.variables.size, one, other)
   digits_show_run(space, space.variables.size, one, other)
-  prove has_stride(space.variables, space.variables.size, space.code_count)
 }
 
 proof fn runs_split(stride: Int, radix: Int, one: Int, other: Int) {
@@ -412,7 +360,6 @@ proof fn row_keeps_digits(space: Space, axis: Axis, index: Int, one: Int, other:
     runs_split(next.stride, next.radix, one, other)
   } else {
     prove has_stride(space.variables, index + 2, space.code_count)
-    prove next.stride == 1 and not next.is_picked
   }
 }
 
@@ -421,12 +368,7 @@ proof fn strides_divide_count(space: Space, index: Int) {
   decreases index
   claim space.code_count % stride_before(space.variables, index, space.code_count) == 0
 
-  if index > 0 {
-    own = space.variables[index - 1]
-    strides_divide_count(space, index - 1)
-    prove has_stride(space.variables, index - 1, space.code_count)
-    digit_by_remainder(space.code_count, own.stride, own.radix)
-  }
+  if index > 0 { strides_divide_count(space, index - 1) }
 }
 
 pub proof fn axis_is_last(space: Space, axis: Axis) {
@@ -435,12 +377,6 @@ pub proof fn axis_is_last(space: Space, axis: Axis) {
     and axis.width - axis.radix <= axis.variable
     and axis.variable == space.variable_count() - 1
   claim space.code_count % axis.radix == 0
-
-  prove is_dealt_right(space.variables, axis.variable)
-    and shows_digit(space.variables, axis.variable)
-  prove has_stride(space.variables, axis.variable, space.code_count)
-    and has_stride(space.variables, axis.variable + 1, space.code_count)
-  prove stride_before(space.variables, axis.variable, space.code_count) == axis.radix
 
   strides_divide_count(space, axis.variable)
 }
@@ -476,7 +412,6 @@ proof fn shares_axis_deck(space: Space, axis: Axis, index: Int) {
     and space.variables[index].deck == space.variables[axis.variable].deck
 
   if index < axis.variable { shares_axis_deck(space, axis, index + 1) }
-  prove is_dealt_right(space.variables, min(index + 1, axis.variable))
 }
 
 // Counting the cards that are left undoes putting the others back.
@@ -502,9 +437,6 @@ proof fn counting_undoes_putting_back(
   if first < end {
     (digit, left) = (space.digit(end - 1, code), space.left_before(axis, row, column, end - 1))
     shares_axis_deck(space, axis, end - 1)
-    prove is_dealt_right(space.variables, end - 1)
-    prove 0 <= digit < axis.width - (end - 1 - first)
-    prove space.dealt_column(axis, end - 1, row) == space.put_back(digit, first, end - 1, code)
     counting_undoes_putting_back(
       space,
       axis,
@@ -532,7 +464,6 @@ pub proof fn digits_are_columns(space: Space, axis: Axis, row: Int, digit: Int, 
       and space.left_before(axis, row, column, axis.variable) == digit)
   claim (0 <= space.column_for(axis, row, digit) < axis.width) == (0 <= digit < axis.radix)
 
-  axis_is_last(space, axis)
   counting_undoes_putting_back(space, axis, row, column, digit, axis.variable)
 }
 
@@ -558,9 +489,7 @@ pub proof fn hand_in_row(space: Space, axis: Axis, row: Int, digit: Int) {
   claim space.hand(start + digit)
     == space.hand(start).with_value(axis.variable, axis.low + space.column_for(axis, row, digit))
 
-  axis_is_last(space, axis)
   division_is_unique(start, axis.radix, row, 0)
-  division_is_unique(start + digit, axis.radix, row, digit)
   prove every index in 0..axis.variable {
     space.value(index, start + digit) == space.value(index, start)
       and space.digit(index, start + digit) == space.digit(index, start)
@@ -570,9 +499,6 @@ pub proof fn hand_in_row(space: Space, axis: Axis, row: Int, digit: Int) {
   }
 
   prove has_stride(space.variables, axis.variable + 1, space.code_count)
-  prove space.variables[axis.variable].stride == 1
-  prove space.digit(axis.variable, start + digit) == digit
-  shares_axis_deck(space, axis, axis.variable)
   putting_back_keeps_order(
     space,
     digit,
@@ -582,7 +508,6 @@ pub proof fn hand_in_row(space: Space, axis: Axis, row: Int, digit: Int) {
     start + digit,
     start,
   )
-  prove space.value(axis.variable, start + digit) == axis.low + space.column_for(axis, row, digit)
 }
 
 spec fn Field.agrees(self, one: Int, other: Int) -> Bool {
@@ -600,7 +525,6 @@ proof fn merged_digit(code: Int, stride: Int, radix: Int, high_radix: Int) {
     == digit_of(code, stride * radix, high_radix) * radix + digit_of(code, stride, radix)
 
   digit_by_remainder(code, stride, radix)
-  digit_by_remainder(code / stride, radix, high_radix)
 }
 
 proof fn fields_merge(merged: Field, high: Field, low: Field) {
@@ -614,13 +538,6 @@ proof fn fields_merge(merged: Field, high: Field, low: Field) {
   } by {
     merged_digit(one, low.stride, low.radix, high.radix)
     merged_digit(other, low.stride, low.radix, high.radix)
-    digits_are_unique(
-      low.radix,
-      digit_of(one, high.stride, high.radix),
-      digit_of(one, low.stride, low.radix),
-      digit_of(other, high.stride, high.radix),
-      digit_of(other, low.stride, low.radix),
-    )
   }
 }
 
@@ -662,8 +579,6 @@ proof fn earlier_cards_are_seen(space: Space, variables: [Size], index: Int) {
   decreases index
   claim every earlier in space.first_dealt(index)..index { earlier >= 0 and variables.has(earlier) }
 
-  prove is_dealt_right(space.variables, index)
-
   if space.variables[index].dealt_before > 0 { earlier_cards_are_seen(space, variables, index - 1) }
 }
 
@@ -701,7 +616,6 @@ proof fn fields_show_values(
       (high.agrees(one, other) and low.agrees(one, other)) == space.agree_on(variables, one, other)
     }
   } by {
-    prove fields_agree(fields, one, other) == (high.agrees(one, other) and low.agrees(one, other))
     digits_show_values(space, variables, space.variables.size, one, other)
   }
 }

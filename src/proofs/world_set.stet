@@ -42,8 +42,6 @@ pub proof fn same_size_lines_up(set: WorldSet, earlier: WorldSet) {
   prove every back in 0..size {
     set.places[size - 1 - back] <= earlier.places[size - 1 - back]
   }
-
-  prove every at in 0..size { set.places[at] == earlier.places[at] }
 }
 
 proof fn words_have_worlds(set: WorldSet) {
@@ -70,20 +68,6 @@ spec fn is_packing(places: [u32], words: [u32], set: WorldSet, count: Int) -> Bo
     }
 }
 
-proof fn packing_grows(
-  places: [u32],
-  words: [u32],
-  new_places: [u32],
-  new_words: [u32],
-  set: WorldSet,
-  at: Int,
-) {
-  require 0 <= at < set.words.size, is_packing(places, words, set, at)
-  require new_places == if set.words[at] == 0 { places } else { places + [set.places[at]] }
-  require new_words == if set.words[at] == 0 { words } else { words + [set.words[at]] }
-  claim is_packing(new_places, new_words, set, at + 1)
-}
-
 pub proof fn bits_are_worlds(set: WorldSet, at: Int) {
   require 0 <= at < set.words.size
   claim every bit in 0..32 {
@@ -98,11 +82,6 @@ pub proof fn places_spread(places: [u32], at: Int, later: Int) {
   claim places[later] - places[at] >= later - at
 
   if at < later { places_spread(places, at, later - 1) }
-}
-
-pub proof fn one_bit(bit: Int) {
-  require 0 <= bit < 32
-  claim every other in 0..32 { has_bit(u32(1) <<% bit, other) == (other == bit) } by bits
 }
 
 // How many of the slots from..to are set.
@@ -156,9 +135,7 @@ proof fn ranks_in_word(set: WorldSet, from: Int, at: Int) {
   require 0 <= at < set.words.size, from <= 32 * at
 
   spec word = set.words[at]
-  claim set.rank(from, 32 * at + next_bit(word, 0)) == set.rank(from, 32 * at) by {
-    ranks_follow(set, from, 32 * at, 32 * at + next_bit(word, 0), false)
-  }
+  claim set.rank(from, 32 * at + next_bit(word, 0)) == set.rank(from, 32 * at)
 
   claim every bit in 0..32 {
     if has_bit(word, bit) {
@@ -172,7 +149,5 @@ proof fn ranks_in_word(set: WorldSet, from: Int, at: Int) {
     if word == u32.max_value() {
       set.rank(from, slot) == set.rank(from, 32 * at) + (slot - 32 * at)
     }
-  } by {
-    ranks_follow(set, from, 32 * at, slot, true)
   }
 }
