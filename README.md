@@ -84,22 +84,22 @@ Rows need all of these:
 - No formula might overflow or divide by zero.
 - Every view changes by equal steps, which `gcd(x, y)` doesn't, and has fewer than 2^32 values in its
   range. A stride can't be 0 in any row, as it is for `x * y` if x can be 0.
-- The rows aren't nearly empty, and a level or unit view has at most 2 values in its range for each
-  world.
+- The rows aren't nearly empty, and a view that's level or changes by 1 has at most 2 values in its
+  range for each world.
 - If a view takes strides, there are at most 65,534 rows, and fewer than 2^32 bits once each row is
   padded to a power of two. Below 17 million worlds, it also has at most 16 values in its range for
   each world, or as few as 4 if there are tens of thousands of rows.
 
 Otherwise the sweeps go a world at a time (src/sweep.stet). The answers are the same either way.
 
-These are the times on four cores. test/large.sh has the puzzles.
+These are the times on four cores. The scripts in test/ have the puzzles.
 
 | Run | Worlds | Time | Memory |
 |-|-|-|-|
 | Search on a sum, a product and a difference | 4.5 million | 75 ms | 35 MB |
 | Search on five cards | 7.9 million | 50 ms | 38 MB |
 | Check Sum and Product | 49 million | 40 ms | 38 MB |
-| The same, up to 65535 | 1.1 billion | 1.6 s | 600 MB |
+| The same, up to 65535 | 1.1 billion | 1.7 s | 600 MB |
 | Check three foreheads | 1.5 million of a billion | 15 ms | 21 MB |
 
 Without rows, allow about ten times as long, and up to 70 bytes for each world, or more with more
@@ -109,20 +109,43 @@ character knows a value that wouldn't tell them the whole world. There can be up
 
 ## What's proved, and what isn't
 
-**Proved,** for calls that return:
-- Judging one statement of a round doesn't change the worlds that the next is judged against. That
-  the round then leaves just the worlds that fit all its statements is only tested.
-- A round sets no bit that was clear among its survivors. That no world comes back when the bit
-  vector is compacted between rounds is only tested.
-- The test for one answer passes just when some world survives, and all that do are in one of the
-  answer's groups. Sorting the worlds into those groups is only tested.
+src/scene.stet says what a dialogue means, and src/question.stet what a sweep has to find. The claims
+are on the code that the program runs, and the longer lemmas are in src/proofs/. The rules are
+numbered as in NOTES.md.
 
-**Checked on every run:** a generated puzzle is read back from its text and solved afresh. If it
-didn't have exactly one answer, the program would panic and print no puzzle. Overflow and division by
-zero in a formula are reported as mistakes.
+**Proved,** of a puzzle once it has been parsed, whenever the program gets as far as an answer:
+- **Knowledge (1).** A character knows a fact, or a value, in exactly those survivors where it holds,
+  or is the same, in every survivor that looks the same to them. That's so at any depth of nesting,
+  for every kind of sweep, however it's split among cores, and for a finding that's handed on from an
+  earlier round.
+- **Groups (1).** Two worlds share a group just if all that the character sees has the same values in
+  both.
+- **Rounds (2).** A round leaves exactly the survivors in which all of its statements could be made.
+  Each is judged against the same earlier worlds, so their order makes no difference. No world is left
+  in which one of them was false.
+- **One answer (3).** A puzzle is reported to have one answer just if its whole dialogue leaves some
+  world, and all that it leaves agree on what's asked.
+- **Worlds (4).** There's one world for each code that the decks can supply and that meets the givens,
+  whether those are solved or tried. There's no other world, and no two have the same values.
+- **No return (5).** A world that has been ruled out never comes back. Compacting a set keeps the same
+  worlds, an intersection or a difference has just the worlds that it should, and the sets that those
+  combine have the same world in each slot.
 
-**Tested:** that a character knows a fact just when it holds throughout their group. Each kind of
-sweep is compared with gathering the groups, and generated puzzles with a plain solver and a plain
-search. Also solved givens against trying every code, generated puzzles against a separate reader,
-deals against a plain dealer, classic puzzles against their published answers, the parser, the
-explanations, and the built program on millions of worlds.
+**Checked on every run:** a generated puzzle is read back from its text and solved afresh. It's proved
+that one is only returned if that text's dialogue leaves exactly one answer. If the search proposed
+any other, the program would panic and print no puzzle.
+
+**Only tested,** which is where the proofs stop:
+- That the parser reads a file as its author meant it.
+- That the codes are just the ways in which the draws can fall. Deals are compared with a plain dealer.
+- `prime` and `gcd`, whose answers the proofs take as given.
+- That a mistake is reported (6), such as a division by zero, and that a sound puzzle isn't refused.
+  Nor is it proved that the program never panics, or that it finishes.
+- The search and its tallies, which are compared with a plain search and with the sets themselves.
+- All that's printed, including the counts and the answer, and the exit code. On generated puzzles, a
+  plain solver confirms each step's counts, that its example is ruled out by that round, and that each
+  rival had survived and looks the same.
+
+Tests also compare the proved parts with plain versions, including sweeps that are large enough to be
+split, and classic puzzles with their published answers. Scripts run the built program on up to a
+billion worlds.
