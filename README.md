@@ -128,8 +128,8 @@ numbered as in NOTES.md.
 - **Worlds (4).** There's one world for each code that the decks can supply and that meets the givens,
   whether those are solved or tried. There's no other world, and no two have the same values.
 - **No return (5).** A world that has been ruled out never comes back. Compacting a set keeps the same
-  worlds, an intersection or a difference has just the worlds that it should, and the sets that those
-  combine have the same world in each slot.
+  worlds. An intersection or a difference has just the worlds that it should, and only goes word by
+  word if each slot is the same world in both sets.
 
 **Checked on every run:** a generated puzzle is read back from its text and solved afresh. It's proved
 that one is only returned if that text's dialogue leaves exactly one answer. If the search proposed
