@@ -70,3 +70,12 @@ test "a damaged file is read or refused, without a panic" (position: u16, new_by
   if new_byte is some(byte) { bytes[at] = byte } else { bytes.truncate(at) }
   _ = mistake_in(bytes.utf8_lossy())
 }
+
+fn world_count(source: Str) -> Int {
+  puzzle = parse(source)
+  Worlds.new(puzzle.space, puzzle.givens).count()
+}
+
+test "a no-break space doesn't make another card" {
+  expect world_count("deal a, b, c from red, red, red, white,\u{a0}white\nask a") == 7
+}
