@@ -20,6 +20,8 @@
 ## Other rules
 - Swapping two equal cards doesn't make another world, and an option that `choose` or `pick` repeats
   counts once.
+- Any kind of space is a plain space. Two names that differ only in invisible characters, or in how an
+  accent is encoded, are a mistake.
 - The setup comes before the dialogue, and can't depend on what anyone knows, apart from `wonders`.
 - Arithmetic is in 64 bits. `/` rounds down, and `%` has the sign of the divisor.
 - A formula only has to make sense where it's needed. Earlier givens, earlier rounds and the left side

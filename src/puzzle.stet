@@ -50,6 +50,7 @@ pub data Puzzle {
   space: Space = Space.new(),
   hidden: View = View {},  // This has each of the space's variables, under its name.
   words: List<Text> = [],
+  names_by_look: Map<Text, Text> = Map(),  // This has each variable, word and character.
   givens: List<Formula> = [],
   characters: List<Character> = [],
   question: View = View {},

@@ -1,4 +1,5 @@
 // Reads a puzzle's file, a line at a time. README.md describes the language.
+import unicode
 import ./expression
 import ./line { Line }
 import ./puzzle { Character, Draw, Formula, Kind, Method, Mistake, Puzzle, Round, Statement, View }
@@ -36,8 +37,8 @@ fn describe(error: SetupError) -> Text {
   }
 }
 
-// Leaves out blank lines and comments. Outside the title and the story, a line that ends with a
-// comma is joined to the next.
+// Leaves out blank lines and comments, and makes every kind of space a plain one. Outside the title
+// and the story, a line that ends with a comma is joined to the next.
 fn numbered_lines(source: Str) -> List<(Int, Text)> {
   var lines = List<(Int, Text)>(), is_continued = false
   for index, raw in source.trim_prefix("\u{feff}").lines() {
@@ -47,8 +48,9 @@ fn numbered_lines(source: Str) -> List<(Int, Text)> {
       }
     }
 
-    is_prose = not is_continued and Line.new(raw, index + 1).peek_name() is "title" | "story"
-    text = (if is_prose { raw } else { raw.cut('#').0 }).trim()
+    spaced = unicode.split_where(raw, c => c.is_space()).join(" ")
+    is_prose = not is_continued and Line.new(spaced, index + 1).peek_name() is "title" | "story"
+    text = (if is_prose { spaced[..] } else { spaced.cut('#').0 }).trim()
     if text.is_empty() { continue }
     if is_continued {
       lines[lines.size - 1].1.add(" {text}")
@@ -115,7 +117,7 @@ fn read_setup(edit puzzle: Puzzle, edit line: Line, first: Str) {
     given = expression.condition(edit line, puzzle)
     puzzle.givens.push(given)
   } else if line.eat_name("sees") {
-    check_is_free(puzzle, line, first)
+    add_name(edit puzzle, line, first)
     sees = if line.eat_name("nothing") { View {} } else { expression.view(edit line, puzzle) }
     puzzle.characters.push(Character { name: first, sees })
   } else if line.eat_name("wonders") {
@@ -211,25 +213,33 @@ fn values_of(edit puzzle: Puzzle, line: Line, cards: [Card]) -> (List<Int>, Kind
 
 fn word_number(edit puzzle: Puzzle, line: Line, word: Str) -> Int {
   if puzzle.words.find(word) is some(number) { return number }
-  check_is_free(puzzle, line, word)
+  add_name(edit puzzle, line, word)
   puzzle.words.push(word)
   puzzle.words.size - 1
 }
 
 fn add_variable(edit puzzle: Puzzle, line: Line, name: Str, kind: Kind) {
-  check_is_free(puzzle, line, name)
+  add_name(edit puzzle, line, name)
   index = puzzle.hidden.parts.size
   puzzle.hidden.parts.push(Formula { term: :variable(index), kind, text: name, line: line.number })
 }
 
-fn check_is_free(puzzle: Puzzle, line: Line, name: Str) {
-  if reserved.has(name) {
+fn add_name(edit puzzle: Puzzle, line: Line, name: Str) {
+  look = look_of(name)
+  if look.is_empty() { fail line.mistake("this line has an invisible character") }
+  if reserved.has(look) {
     fail line.mistake("`{name}` is a keyword, so it can't be a name")
   }
 
-  if puzzle.find_variable(name) is not none
-      or puzzle.find_character(name) is not none
-      or puzzle.words.has(name) {
+  earlier = puzzle.names_by_look.put(look, name) else return
+  if earlier == name {
     fail line.mistake("`{name}` is already the name of something else")
   }
+
+  fail line.mistake("`{name}` looks like an earlier name, but differs in a way that can't be seen")
+}
+
+// Leaves out invisible characters, and spells each accent in one way.
+fn look_of(name: Str) -> Text {
+  unicode.nfc(unicode.split_where(name, unicode.is_default_ignorable).join(""))
 }
