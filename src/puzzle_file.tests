@@ -105,3 +105,8 @@ test "a file that looks the same has the same worlds, or is refused" {
     expect count == 12
   }
 }
+
+test "1..1,000 isn't read as the cards 1 and 0" {
+  expect mistake_in("choose x from 1..1,000\nask x")
+    == "1: write `1,000` as `1000` if it's one number, or else as `1, 000`"
+}
