@@ -110,3 +110,26 @@ test "1..1,000 isn't read as the cards 1 and 0" {
   expect mistake_in("choose x from 1..1,000\nask x")
     == "1: write `1,000` as `1000` if it's one number, or else as `1, 000`"
 }
+
+type Thousands = Int where 1000 <= it <= 1_001_000
+
+test "a number with commas is refused wherever it is" (number: Thousands) {
+  place = each(
+    "choose y from 1..N",
+    "choose y from -N..999",
+    "deal y from N, 5",
+    "pick y from 5, N",
+    "given x < max(x,N)",
+    "B sees x % N",
+    "A: I know x / N",
+  )
+  line = place.replace("N", number.with_commas())
+  expect mistake_in("choose x from 1..9\nA sees x\nask x\n{line}")
+    .starts_with("4: write `{number.with_commas()}` as `{number}` ")
+}
+
+test "a list that can't be one number needs no spaces" {
+  list = each("1,2,3", "10,20", "1,2,50,100,200", "1000,200", "500,1000", "000,001,010")
+  expect world_count("story For $1,000.\nchoose x from {list}  # Not 1,000\nask x")
+    == list.count(",") + 1
+}
