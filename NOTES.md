@@ -6,6 +6,8 @@
   fact that's merely true is given to the narrator.
 - Is "one answer" one world? Here it's one value of whatever the puzzle asks for, so several worlds
   may survive if they agree on that.
+- Is `100,200` one number or two? Here anything that reads as a number with thousands separators is a
+  mistake, so the author has to write `100200` or `100, 200`. It could be taken as one number instead.
 
 ## Rules that must always hold
 1. A character knows a fact exactly when it holds in every surviving world that looks the same to

@@ -52,6 +52,7 @@ fn numbered_lines(source: Str) -> List<(Int, Text)> {
     is_prose = not is_continued and Line.new(spaced, index + 1).peek_name() is "title" | "story"
     text = (if is_prose { spaced[..] } else { spaced.cut('#').0 }).trim()
     if text.is_empty() { continue }
+    if not is_prose { check_commas(text, index + 1) }
     if is_continued {
       lines[lines.size - 1].1.add(" {text}")
     } else {
@@ -62,6 +63,20 @@ fn numbered_lines(source: Str) -> List<(Int, Text)> {
   }
 
   lines
+}
+
+// A comma separates values, so 2,500 would be read as 2 and 500, whichever the author meant.
+fn check_commas(text: Str, line: Int) {
+  for run in unicode.split_where(text, c => c is not '0'..='9' | ',') {
+    number = run.trim_chars(",")
+    if number.has(',')
+        and number.replace(",", "").to_int() is some(one)
+        and one.with_commas() == number {
+      list = number.replace(",", ", ")
+      message = "write `{number}` as `{one}` if it's one number, or else as `{list}`"
+      fail Mistake { line, message }
+    }
+  }
 }
 
 fn read_line(edit puzzle: Puzzle, edit line: Line) {
