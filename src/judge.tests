@@ -215,3 +215,9 @@ test "over a million worlds, a round's tally describes the worlds that it leaves
     }
   }
 }
+
+test "a view that overflows is a mistake, even beside the variable that it multiplies" {
+  expect survivors_of(
+    "choose y from 0..9\nAnn sees y, y * 4611686018427387904\nask y"
+  ) fails puzzle.Mistake { line: some(2), .. }
+}
