@@ -221,3 +221,16 @@ test "a view that overflows is a mistake, even beside the variable that it multi
     "choose y from 0..9\nAnn sees y, y * 4611686018427387904\nask y"
   ) fails puzzle.Mistake { line: some(2), .. }
 }
+
+test "a value that fails in only some worlds is a mistake, whatever it's listed with" (_run: u64) {
+  (draw, other) = (samples.any_draw(), samples.any_number(0))
+  for risky in ["z * 1152921504606846976", "9223372036854775800 + z", "x / (z - 2)"] {
+    for place in ["B sees V\nask x", "ask V", "A wonders V\nask x", "ask x\nA: I know V"] {
+      view = sim.one_of(["{risky}, {other}", "{other}, {risky}"])
+      source = "{draw}\nA sees x\n{place.replace("V", view)}"
+      trace(source)
+      found: List<List<Int>>? = survivors_of(source) catch _ { none }
+      expect found == plain_survivors_of(source)
+    }
+  }
+}
