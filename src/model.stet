@@ -130,6 +130,7 @@ proof fn clues_separate_worlds(clues: [Term], worlds: Worlds) {
 fn min_worlds_for_rows(puzzle: Puzzle, views: [View]) -> Int? {
   grid = try Grid.of(puzzle.space)
   if puzzle.conditions().any(term => algebra.can_fail(term, puzzle.space)) { return none }
+  if views.any(view => can_fail(view, puzzle.space)) { return none }
 
   var most = 0
   for view in views {
