@@ -133,3 +133,8 @@ test "a list that can't be one number needs no spaces" {
   expect world_count("story For $1,000.\nchoose x from {list}  # Not 1,000\nask x")
     == list.count(",") + 1
 }
+
+// The test's limit on steps stops a reader that compares each word with all of the others.
+test "a deck with as many words as a dictionary is read quickly" {
+  expect world_count("choose card from 1..200000, joker\ngiven card != 200000\nask card") == 200_000
+}
