@@ -220,7 +220,7 @@ fn Parser.compare(self, operator: Binary, left: Formula, right: Formula) -> Term
 
 fn Parser.compared_as(self, kind: Kind, formula: Formula) -> Term {
   // In a deck such as 9, 10, J, Q, the numerals are words too.
-  if kind is :word and @puzzle.words.find(formula.text) is some(word) { return :constant(word) }
+  if kind is :word and @puzzle.words.position(formula.text) is some(word) { return :constant(word) }
 
   Piece.formula(formula).into_kind(kind).term
 }
@@ -296,8 +296,8 @@ fn Parser.operand(edit self) -> Piece {
     return @piece(variable.term, variable.kind, start)
   }
 
-  word =
-    @puzzle.words.find(name) else fail @line.mistake("`{name}` isn't a value that's defined above")
+  word = @puzzle.words.position(name)
+    else fail @line.mistake("`{name}` isn't a value that's defined above")
   @piece(:constant(word), :word, start)
 }
 

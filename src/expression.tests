@@ -3,7 +3,7 @@ import ./puzzle { Character }
 
 // It has one world, in which x is 6 and card is the word 10.
 fn sample() -> Puzzle {
-  var puzzle = Puzzle { words: ["J", "10"] }
+  var puzzle = Puzzle { words: Set.of(["J", "10"]) }
   puzzle.space.pick([[6, 1]])
   puzzle.hidden.parts = [
     Formula { term: :variable(0), kind: :number, text: "x", line: 1 },

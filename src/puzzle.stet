@@ -49,7 +49,7 @@ pub data Puzzle {
   draws: List<Draw> = [],
   space: Space = Space.new(),
   hidden: View = View {},  // This has each of the space's variables, under its name.
-  words: List<Text> = [],
+  words: Set<Text> = Set(),
   names_by_look: Map<Text, Text> = Map(),  // This has each variable, word and character.
   givens: List<Formula> = [],
   characters: List<Character> = [],

@@ -227,9 +227,9 @@ fn values_of(edit puzzle: Puzzle, line: Line, cards: [Card]) -> (List<Int>, Kind
 }
 
 fn word_number(edit puzzle: Puzzle, line: Line, word: Str) -> Int {
-  if puzzle.words.find(word) is some(number) { return number }
+  if puzzle.words.position(word) is some(number) { return number }
   add_name(edit puzzle, line, word)
-  puzzle.words.push(word)
+  puzzle.words.add(word)
   puzzle.words.size - 1
 }
 

@@ -28,7 +28,7 @@ test "every kind of line is read" {
   puzzle = parse(everything)
   expect puzzle.title == "No. #1" and puzzle.story == ["Once,", "twice."]
   expect puzzle.hidden.text() == "x, a, b, month, day" and puzzle.question.text() == "b"
-  expect puzzle.words == ["9", "10", "♥", "May", "June"]
+  expect puzzle.words.keys() == ["9", "10", "♥", "May", "June"]
   expect puzzle.characters.map(character => character.sees.text()) == ["a, x > 1", ""]
   expect puzzle.dialogue.map(round => round.statements.map(said => said.speaker else -1))
     == [[0, 1], [-1]]

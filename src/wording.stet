@@ -25,7 +25,7 @@ pub fn value_of(model: Model, formula: Formula, world: Int) -> Text {
   value = model.worlds.value_in(world, formula)
   match formula.kind {
     :number => "{value}"
-    :word => model.puzzle.words[value]
+    :word => model.puzzle.words.key_at(value)
     :condition => "{value == 1}"
   }
 }
