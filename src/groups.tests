@@ -197,3 +197,14 @@ test "a sweep that's split into parts agrees with gathering each group" (seed: u
   expect listed(survivors, groups.doubts_which(survivors, model.groups_of(1)))
     == plain_doubts(model, survivors, world => seen_by(model, 1, world))
 }
+
+// A sweep's table has this many notes.
+fn Groups.label_limit(self) -> Int {
+  if self is :labeled(labels) { labels.limit } else { 0 }
+}
+
+test "a view of plain variables has no label for each pair that the givens rule out" {
+  source = "choose a, b from 1..300\nchoose c from 0..1\ngiven abs(a - b) = 1\nA sees a, b\nask c"
+  model = Model.new(puzzle_file.parse(source))
+  expect model.groups_of(0).label_limit() <= 8 * model.worlds.count()
+}
