@@ -38,6 +38,9 @@ pub spec fn Labels.are_for(self, terms: [Term], worlds: Worlds) -> Bool {
 pub fn Labels.of(view: View, worlds: Worlds) -> Labels {
   claim if succeeds { result.are_for(view.shown(), worlds) }
 
+  // Without rows, a sweep's table grows with the worlds, however many the givens have ruled out.
+  claim if succeeds and worlds.layout is :packed(codes) { result.limit <= max(8 * codes.size, 1) }
+
   terms = view.terms()
   if worlds.layout is :in_rows(grid) { return Labels.by_steps(terms, grid, worlds) }
   if Labels.by_digits(terms, worlds) is some(labels) { return labels }
@@ -131,6 +134,7 @@ proof fn variables_look_same(terms: [Term], variables: [Size], space: Space, one
 
 fn Labels.by_listing(view: View, worlds: Worlds) -> Labels {
   claim if succeeds { result.are_for(view.shown(), worlds) }
+  claim if succeeds and worlds.layout is :packed(codes) { result.limit <= max(codes.size, 1) }
 
   count = worlds.codes().size
   var listing = Listing.new(count)
@@ -227,6 +231,7 @@ inline fn joined(high: Digit, low: Digit, code: u32) -> u32 {
 
 // Labels that are handed out as they're first needed. That works for any view.
 pub type Listing { labels: List<u32>, limit: Size }
+  claim @limit <= max(@labels.size, 1)
 
 // Returns one group with every world in it, as for someone who sees nothing.
 pub fn Listing.new(world_count: Size) -> Listing {
@@ -269,6 +274,7 @@ spec fn slot_for(label: Int, value: Int, low: Int, span: Int) -> Int {
 // These two give each pair of an old label and a value a new label, and return how many there are.
 fn relabel_by_table(edit labels: [u32], values: [Int], low: Int, span: Int, size: Int) -> Size {
   require values.size == labels.size
+  claim result <= values.size
   claim every one in 0..values.size {
     every other in 0..values.size {
       (labels[one] == labels[other])
@@ -302,6 +308,7 @@ fn relabel_by_table(edit labels: [u32], values: [Int], low: Int, span: Int, size
 
 fn relabel_by_hash(edit labels: [u32], values: [Int]) -> Size {
   require values.size == labels.size
+  claim result <= values.size
   claim every one in 0..values.size {
     every other in 0..values.size {
       (labels[one] == labels[other])
