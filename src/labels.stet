@@ -23,6 +23,9 @@ pub type WordLabels = [u32; word_bits]
 pub const unseen: u32 = 0xffff_ffff
 pub const mixed: u32 = 0xffff_fffe
 
+// A table is much faster than hashing. Up to this size, it takes less memory too.
+const max_slots_per_world = 8
+
 // Whether two worlds have the same label just if they give these terms the same values.
 pub spec fn Labels.are_for(self, terms: [Term], worlds: Worlds) -> Bool {
   opaque
@@ -43,10 +46,15 @@ pub fn Labels.of(view: View, worlds: Worlds) -> Labels {
 
   terms = view.terms()
   if worlds.layout is :in_rows(grid) { return Labels.by_steps(terms, grid, worlds) }
-  if Labels.by_digits(terms, worlds) is some(labels) { return labels }
 
   // A sweep has a table with room for every label, so few of them should go unused.
-  if Numbering.of(terms, worlds.space) is some(numbering) and numbering.limit <= worlds.count() {
+  count = worlds.codes().size
+  if Labels.by_digits(terms, worlds) is some(labels)
+      and labels.limit <= max_slots_per_world * count {
+    return labels
+  }
+
+  if Numbering.of(terms, worlds.space) is some(numbering) and numbering.limit <= count {
     labels = Labels {
       source: :listed(worlds.small_values(numbering.label)),
       limit: numbering.limit,
@@ -255,9 +263,8 @@ pub fn Listing.split(edit self, values: [Int]) {
   low = values.min() else return
   high = values.max() else return
 
-  // A table with a slot for each label and value is much faster than hashing. Up to this size, it
-  // takes less memory too.
-  if (i128(high) - low + 1) * @limit <= 8 * values.size {
+  // The table has a slot for each label and value.
+  if (i128(high) - low + 1) * @limit <= max_slots_per_world * values.size {
     span = high - low + 1
 
     @limit = relabel_by_table(edit @labels, values, low, span, span * @limit)
