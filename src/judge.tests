@@ -234,3 +234,21 @@ test "a value that fails in only some worlds is a mistake, whatever it's listed 
     }
   }
 }
+
+// Returns how many findings a judge has to hand on after the dialogue.
+fn findings_after(source: Str) -> Int {
+  model = Model.new(puzzle_file.parse(source))
+  var judge = Judge.new(model, model.all_worlds())
+  for round in model.puzzle.dialogue {
+    left = judge.after(round)
+    judge.advance(left)
+  }
+
+  judge.findings.size
+}
+
+const factors = "choose x, y from 2..45\nS sees x + y\nP sees x * y\nask x, y\n"
+
+test "a doubt that's admitted in every round is only kept once" {
+  expect findings_after(factors + "P: I don't know x\n".repeat(50)) == 1
+}
