@@ -252,3 +252,13 @@ const factors = "choose x, y from 2..45\nS sees x + y\nP sees x * y\nask x, y\n"
 test "a doubt that's admitted in every round is only kept once" {
   expect findings_after(factors + "P: I don't know x\n".repeat(50)) == 1
 }
+
+test "a doubt about some values is kept once, whoever mentions it and however it's written" {
+  lines = [
+    "P: I don't know the answer",
+    "P: now I know x,y",
+    "narrator: P doesn't know (x), (y)",
+    "narrator: not P knows x, y",
+  ]
+  expect findings_after("{factors}{each(lines)}\n{each("", "meanwhile ")}{each(lines)}") == 1
+}
