@@ -3,8 +3,9 @@
 // All knowledge comes down to doubt. Someone is in doubt about a fact or a value where it isn't the
 // same throughout their group. They know a fact where it's true and they're in no doubt about it,
 // so one sweep settles "knows that", "knows that not" and "knows whether".
-import ./puzzle { Fact, Formula, Round, Statement, Subject, View }
+import ./puzzle { Fact, Formula, Round, Statement, Subject }
 import ./scene { Scene }
+import ./term { Term }
 import ./world_set { WorldSet }
 
 part proofs/agenda
@@ -14,7 +15,7 @@ pub type Item =
   | condition(Formula, guard: List<Literal>)  // It's false, and not evaluated, outside the guard.
   | conjunction(List<Literal>)
   | doubts_whether(character: Size, item: Size)
-  | doubts_which(character: Size, View)
+  | doubts_which(character: Size, List<Term>)  // It has no text or line, so rounds can share it.
 
 // Says that an item is true, or that it's false. A list of these means all of them.
 pub data Literal { item: Size, is_true: Bool }
@@ -89,7 +90,7 @@ fn Agenda.add_knowledge(edit self, character: Size, subject: Subject) -> List<Li
       is_sure = @add(:doubts_whether(character, holds.item)).denied()
       if subject.topic is :that(_) { [holds, is_sure] } else { [is_sure] }
     }
-    :value_of(view) => [@add(:doubts_which(character, view)).denied()]
+    :value_of(view) => [@add(:doubts_which(character, view.terms())).denied()]
   }
 }
 

@@ -64,7 +64,7 @@ fn reasons_for_knowing(
 
   match subject.topic {
     :value_of(view) => {
-      values = model.subject(character, view)
+      values = model.subject(character, view.terms())
       if alike.first_where(other => not values.look_same(other, world)) is some(rival) {
         return ["{sight}, and couldn't rule out {describe(judge, rival)}."]
       }

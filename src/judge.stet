@@ -6,11 +6,12 @@ import ./extent { Extent, Subset }
 import ./groups { Groups }
 import ./model { Model }
 import ./probe
-import ./puzzle { Fact, Formula, Round, View }
+import ./puzzle { Fact, Formula, Round }
 import ./question { Question }
 import ./scene { Scene }
 import ./steps { Steps }
 import ./tally { Cut, Tally }
+import ./term { Term }
 import ./world_set { WorldSet }
 
 part proofs/judge
@@ -162,8 +163,8 @@ fn Judge.outdated(
 fn Judge.strides_for(self, item: Size) -> read Steps? {
   claim if result is not none { asks_for_world(item, @reading()) }
 
-  :doubts_which(character, view) = @agenda.items[item] else return none
-  if @model.subject(character, view) is not :separate { return none }
+  :doubts_which(character, terms) = @agenda.items[item] else return none
+  if @model.subject(character, terms) is not :separate { return none }
   @model.groups_of(character).strides()
 }
 
@@ -394,7 +395,7 @@ fn Judge.work_out(edit self, number: Size, item: Item) -> Extent {
       holds = @expand(inner) else return :nowhere
       return @doubts_whether(number, character, holds)
     }
-    :doubts_which(character, view) => return @doubts_which(number, character, view)
+    :doubts_which(character, terms) => return @doubts_which(number, character, terms)
   }
 
   Extent.of(worlds, @survivors)
@@ -425,15 +426,15 @@ fn Judge.doubts_whether(self, _item: Size, character: Size, holds: WorldSet) -> 
   groups.doubts_whether(@survivors, holds)
 }
 
-fn Judge.doubts_which(self, _item: Size, character: Size, view: View) -> Extent {
-  proved require @agenda.items.get(_item) == Item.doubts_which(character, view)
+fn Judge.doubts_which(self, _item: Size, character: Size, terms: List<Term>) -> Extent {
+  proved require @agenda.items.get(_item) == Item.doubts_which(character, terms)
   claim is_extent_of(result, _item, @reading())
 
   groups = @model.groups_of(character)
 
   // A sweep speaks of groups, and an item of what the character sees.
   proof groups_are_rivals(@scene(), groups, character)
-  groups.doubts_which(@survivors, @model.subject(character, view))
+  groups.doubts_which(@survivors, @model.subject(character, terms))
 }
 
 // Returns the survivors in which the item is true, unless that's all of them or none.
@@ -467,10 +468,11 @@ fn Judge.update(self, item: Size, within: WorldSet, lost: List<Int>?) -> Extent 
   proved require is_outdated_doubt(within, lost, item, @reading())
   claim is_extent_of(result, item, @reading())
 
-  :doubts_which(character, _view) = @agenda.items[item] else panic("only such a doubt is handed on")
+  :doubts_which(character, _terms) =
+    @agenda.items[item] else panic("only such a doubt is handed on")
   groups = @model.groups_of(character)
   proof {
-    doubt_is_a_rival(@reading(), item, character, _view)
+    doubt_is_a_rival(@reading(), item, character, _terms)
     rivals_are_within(within, @scene(), groups, character)
   }
 

@@ -142,10 +142,11 @@ fn min_worlds_for_rows(puzzle: Puzzle, views: [View]) -> Int? {
 
 pub fn Model.all_worlds(self) -> Frozen<WorldSet> { @worlds.all }
 
-fn Model.groups(self, view: View) -> read Groups {
-  claim result.are_for(view.shown(), @worlds)
+fn Model.groups(self, terms: List<Term>) -> read Groups {
+  from self
+  claim result.are_for(terms, @worlds)
 
-  @groups_by_view.get(view.terms()) else panic("the view isn't in this puzzle")
+  @groups_by_view.get(terms) else panic("the view isn't in this puzzle")
 }
 
 // What a character sees.
@@ -162,30 +163,31 @@ pub fn Model.groups_of(self, character: Size) -> read Groups {
   // Two worlds share a group just if they look the same to the character.
   claim result.are_for(@sight(character), @worlds)
 
-  @groups(@puzzle.characters[character].sees)
+  @groups(@puzzle.characters[character].sees.terms())
 }
 
 const separate = Groups.separate
 
-// Returns groups that match the view's, among any worlds that look the same to the character.
-pub fn Model.subject(self, character: Size, view: View) -> read Groups {
-  claim @is_subject(result, character, view)
+// Returns groups that match those of the terms, among any worlds that look the same to the
+// character.
+pub fn Model.subject(self, character: Size, terms: List<Term>) -> read Groups {
+  claim @is_subject(result, character, terms)
 
-  clues = @puzzle.characters[character].sees.terms() + view.terms()
-  if not @decisive.has(clues) { return @groups(view) }
+  clues = @puzzle.characters[character].sees.terms() + terms
+  if not @decisive.has(clues) { return @groups(terms) }
   proof clues_separate_worlds(clues, @worlds)
 
   separate
 }
 
-pub spec fn Model.is_subject(self, groups: Groups, character: Int, view: View) -> Bool {
+pub spec fn Model.is_subject(self, groups: Groups, character: Int, terms: [Term]) -> Bool {
   groups.aspect().suits(@worlds.all.value) and every one: Int {
     every other: Int {
       if @worlds.all.contains(one)
           and @worlds.all.contains(other)
           and @worlds.look_same(@sight(character), one, other) {
         (groups.aspect().of(one) == groups.aspect().of(other))
-          == @worlds.look_same(view.shown(), one, other)
+          == @worlds.look_same(terms, one, other)
       }
     }
   }
@@ -195,5 +197,5 @@ pub spec fn Model.is_subject(self, groups: Groups, character: Int, view: View) -
 pub fn Model.answers(self) -> read Groups {
   claim result.are_for(@puzzle.question.shown(), @worlds)
 
-  @groups(@puzzle.question)
+  @groups(@puzzle.question.terms())
 }

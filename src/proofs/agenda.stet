@@ -21,8 +21,8 @@ pub spec fn Reading.is_true(self, item: Int, world: Int) -> Bool {
     :doubts_whether(who, inner) => inner < item and any other: Int {
       @scene.is_rival(other, world, who) and @is_true(inner, other) != @is_true(inner, world)
     }
-    :doubts_which(who, view) => any other: Int {
-      @scene.is_rival(other, world, who) and not @scene.agree_on(view, world, other)
+    :doubts_which(who, terms) => any other: Int {
+      @scene.is_rival(other, world, who) and not @scene.model.worlds.look_same(terms, world, other)
     }
   }
 }

@@ -18,10 +18,10 @@ spec fn is_set_of(worlds: WorldSet, item: Int, reading: Reading) -> Bool {
   }
 }
 
-// Whether the character would know the whole world if they knew the view.
-spec fn is_decisive(model: Model, who: Int, view: View) -> Bool {
+// Whether the character would know the whole world if they knew the terms' values.
+spec fn is_decisive(model: Model, who: Int, terms: [Term]) -> Bool {
   opaque
-  model.is_subject(:separate, who, view)
+  model.is_subject(:separate, who, terms)
 }
 
 spec fn has_rival(scene: Scene, who: Int, world: Int) -> Bool {
@@ -55,8 +55,8 @@ spec fn explains_losses(lost: [Int], within: WorldSet, scene: Scene, who: Int) -
 spec fn is_outdated_doubt(within: WorldSet, lost: List<Int>?, item: Int, reading: Reading) -> Bool {
   opaque
   0 <= item < reading.items.size
-    and reading.items[item] is :doubts_which(who, view)
-    and is_decisive(reading.scene.model, who, view)
+    and reading.items[item] is :doubts_which(who, terms)
+    and is_decisive(reading.scene.model, who, terms)
     and has_all_doubts(within, reading.scene, who)
     and if lost is some(few) { explains_losses(few, within, reading.scene, who) } else { true }
 }
@@ -128,13 +128,13 @@ proof fn groups_are_rivals(scene: Scene, groups: Groups, who: Int) {
   }
 }
 
-proof fn doubt_is_a_rival(reading: Reading, item: Int, who: Int, view: View) {
+proof fn doubt_is_a_rival(reading: Reading, item: Int, who: Int, terms: [Term]) {
   spec scene = reading.scene
 
   require scene.survivors.is_subset_of(scene.model.worlds.all.value),
-    is_decisive(scene.model, who, view)
+    is_decisive(scene.model, who, terms)
   require 0 <= item < reading.items.size,
-    reading.items[item] is :doubts_which(character, asked) and character == who and asked == view
+    reading.items[item] is :doubts_which(character, asked) and character == who and asked == terms
 
   claim every world: Int {
     if scene.survivors.contains(world) {
@@ -145,8 +145,8 @@ proof fn doubt_is_a_rival(reading: Reading, item: Int, who: Int, view: View) {
 
 spec fn asks_for_world(item: Int, reading: Reading) -> Bool {
   0 <= item < reading.items.size
-    and reading.items[item] is :doubts_which(who, view)
-    and is_decisive(reading.scene.model, who, view)
+    and reading.items[item] is :doubts_which(who, terms)
+    and is_decisive(reading.scene.model, who, terms)
 }
 
 proof fn settled_has_lost_nothing(doubted: WorldSet, item: Int, reading: Reading) {
@@ -155,7 +155,9 @@ proof fn settled_has_lost_nothing(doubted: WorldSet, item: Int, reading: Reading
     is_set_of(doubted, item, reading)
   claim is_outdated_doubt(doubted, some(List<Int>()), item, reading)
 
-  if reading.items[item] is :doubts_which(who, view) { doubt_is_a_rival(reading, item, who, view) }
+  if reading.items[item] is :doubts_which(who, terms) {
+    doubt_is_a_rival(reading, item, who, terms)
+  }
 }
 
 proof fn losses_are_explained(
