@@ -262,3 +262,7 @@ test "a doubt about some values is kept once, whoever mentions it and however it
   ]
   expect findings_after("{factors}{each(lines)}\n{each("", "meanwhile ")}{each(lines)}") == 1
 }
+
+test "a character called max doesn't hide the function" {
+  expect survivors_of("choose a from 1..3\nmax sees a\nask a\nmax: max(a, 2) > 2") == [[3]]
+}
