@@ -173,10 +173,16 @@ fn Parser.clause(edit self) -> Piece {
     return @knowledge(@speaker else fail @line.mistake("only a character can say `I`"))
   }
 
+  if @is_at_call() { return @comparison() }  // A character may be called max.
   name = @line.peek_name()
   character = @puzzle.find_character(name) else return @comparison()
   @line.need_name(name)
   @knowledge(character)
+}
+
+fn Parser.is_at_call(self) -> Bool {
+  var ahead = copy @line
+  Function.all.any(function => ahead.eat_name(function.name)) and ahead.eat("(")
 }
 
 // Reads what follows a character's name. The words now, still, too and either are only decoration.
