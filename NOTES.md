@@ -8,6 +8,8 @@
   may survive if they agree on that.
 - Is `100,200` one number or two? Here anything that reads as a number with thousands separators is a
   mistake, so the author has to write `100200` or `100, 200`. It could be taken as one number instead.
+- In `Ann knows that x = 1 too and y = 1`, does she know y? Here she needn't, since `too` ends what she
+  knows, as in English. If it were pure decoration, she would.
 
 ## Rules that must always hold
 1. A character knows a fact exactly when it holds in every surviving world that looks the same to

@@ -60,8 +60,8 @@ Define a name before you use it. A line that ends with a comma goes on to the ne
 - **Words,** such as `red`, have only `=` and `!=`. In a deck like `2..10, J, Q`, every card is a word.
 - **Knowledge** is `I know …`, `I don't know …`, `Bob knows …` or `Bob doesn't know …`, followed by
   values (`a, b`), by `that` and a statement, or by `whether` and a statement. Those two reach to the
-  end of the line, a closing parenthesis or `but`, which is a looser `and`. The words `now`, `still`,
-  `too` and `either` are decoration.
+  end of the line, a closing parenthesis or `but`, which is a looser `and`. A `too` or an `either` closes
+  the innermost `knows` that's still open. Otherwise those words, `now` and `still` are decoration.
 
 ## How it works
 

@@ -185,7 +185,7 @@ fn Parser.is_at_call(self) -> Bool {
   Function.all.any(function => ahead.eat_name(function.name)) and ahead.eat("(")
 }
 
-// Reads what follows a character's name. The words now, still, too and either are only decoration.
+// Reads what follows a character's name. The words now, still, too and either add no fact.
 fn Parser.knowledge(edit self, character: Size) -> Piece {
   _ = @line.eat_name("still") or @line.eat_name("now")
   is_denied = @line.eat_name("don't") or @line.eat_name("doesn't")

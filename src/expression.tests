@@ -83,6 +83,12 @@ test "`that` and `whether` reach as far as `but` or a closing parenthesis" {
     == "(value0[x, card] & !value1[x])"
 }
 
+test "`too` and `either` close the `knows` that they follow" {
+  word = each("too", "either")
+  expect shape(parse("I know that x > 1 {word} and x < 9")) == "(that0[x > 1] & x < 9)"
+  expect shape(parse("I know that Bob knows x {word} and x < 9")) == "that0[(value1[x] & x < 9)]"
+}
+
 test "a mistake says what was wrong" {
   expect mistake_in("x + 1") == "expected a condition, but `x + 1` is a number"
   expect mistake_in("card < J") == "expected a number, but `card` is a word"
