@@ -10,6 +10,14 @@
   mistake, so the author has to write `100200` or `100, 200`. It could be taken as one number instead.
 - In `Ann knows that x = 1 too and y = 1`, does she know y? Here she needn't, since `too` ends what she
   knows, as in English. If it were pure decoration, she would.
+- Should a puzzle that needs many gigabytes be refused, and above what size? The spec speaks of
+  millions of worlds. Here any size is attempted, with no warning, so a billion worlds without rows can
+  use up the machine's memory. README.md has the cases.
+- Do large deals from decks with repeated cards matter? Here ten cards from `1, 1..10` are refused as
+  too many to number, though they make only 20 million worlds, and ten from `1, 1..9` take 15 s. They'd
+  need a numbering of their own.
+- Should a line have a limit on its length? Here only nesting has one. A chain of 5,000 `or`s about
+  knowledge takes 3 s, the time grows with its square, and one of 200,000 panics when the stack runs out.
 
 ## Rules that must always hold
 1. A character knows a fact exactly when it holds in every surviving world that looks the same to
@@ -31,7 +39,7 @@
 - A formula only has to make sense where it's needed. Earlier givens, earlier rounds and the left side
   of an `and` or `or` can protect it. But what follows `that` or `whether` is evaluated in every
   surviving world, and values that are seen, known or asked for in every possible one.
-- An expression nested more than 128 deep is a mistake.
+- An expression nested more than 128 deep, counting its outermost level, is a mistake.
 - A checked dialogue may have a round that rules nothing out. In a generated one, the reader can't
   reach the answer if any one of the added rounds is dropped.
 - A search prefers long and varied dialogues that end with a discovery. It writes "now" and "still"

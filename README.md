@@ -103,9 +103,16 @@ These are the times on four cores. The scripts in test/ have the puzzles.
 | Check three foreheads | 1.5 million of a billion | 15 ms | 21 MB |
 
 Without rows, allow about ten times as long, and up to 70 bytes for each world, or more with more
-characters. So Sum and Product from 2..65536, which has one row too many, would need tens of
-gigabytes. Even in rows, it takes 4 bytes for each value in a strided view's range to ask whether its
-character knows a value that wouldn't tell them the whole world. There can be up to 4,294,967,294 codes before the givens are applied.
+characters. Nothing checks that there's enough memory, and these cases need the most:
+- Sum and Product from 1..65535 or 2..65536 has one row too many, and needs tens of gigabytes. Choosing
+  the smaller number from just the lower half of that range brings it back to 600 MB.
+- Even in rows, it takes 4 bytes for each value in a strided view's range to ask whether its character
+  knows a value that wouldn't plainly tell them the whole world. Up to 65535, `Pat knows x + y` takes
+  17 GB.
+- A range that shares its deck, as in `0, 5..50000000`, is written out, at about 40 bytes for each card.
+
+There can be up to 4,294,967,294 codes before the givens are applied. A deal from a deck with repeated
+cards takes as many codes as a `choose` would.
 
 ## What's proved, and what isn't
 
@@ -130,6 +137,8 @@ numbered as in NOTES.md.
 - **No return (5).** A world that has been ruled out never comes back. Compacting a set keeps the same
   worlds. An intersection or a difference has just the worlds that it should, and only goes word by
   word if each slot is the same world in both sets.
+- **Table sizes.** Without rows, a view has at most 8 labels for each world, however many the givens
+  have ruled out. The times and the memory above are only measured.
 
 **Checked on every run:** a generated puzzle is read back from its text and solved afresh. It's proved
 that one is only returned if that text's dialogue leaves exactly one answer. If the search proposed
