@@ -1,21 +1,9 @@
 # Notes
 
 ## Open questions
-- When a character states a plain fact, such as "x > 5", do the others also learn that the
-  character *knew* it? The spec doesn't say. Here they do: characters say only what they know. A
-  fact that's merely true is given to the narrator.
-- Is "one answer" one world? Here it's one value of whatever the puzzle asks for, so several worlds
-  may survive if they agree on that.
-- Is `100,200` one number or two? Here anything that reads as a number with thousands separators is a
-  mistake, so the author has to write `100200` or `100, 200`. It could be taken as one number instead.
-- In `Ann knows that x = 1 too and y = 1`, does she know y? Here she needn't, since `too` ends what she
-  knows, as in English. If it were pure decoration, she would.
 - Should a puzzle that needs many gigabytes be refused, and above what size? The spec speaks of
   millions of worlds. Here any size is attempted, with no warning, so a billion worlds without rows can
   use up the machine's memory. README.md has the cases.
-- Do large deals from decks with repeated cards matter? Here ten cards from `1, 1..10` are refused as
-  too many to number, though they make only 20 million worlds, and ten from `1, 1..9` take 15 s. They'd
-  need a numbering of their own.
 - Should a line have a limit on its length? Here only nesting has one. A chain of 5,000 `or`s about
   knowledge takes 3 s, the time grows with its square, and one of 200,000 panics when the stack runs out.
 
@@ -30,6 +18,13 @@
 6. A mistake in a puzzle is reported, with its line if it has one, and never turns into a wrong answer.
 
 ## Other rules
+- Characters say only what they know, and the others learn that they knew it. A fact that's merely
+  true is given to the narrator.
+- One answer is one value of what's asked, however many worlds survive.
+- Anything that reads as a number with thousands separators, such as `100,200`, is a mistake.
+- `too` and `either` close a `knows`, so in `Ann knows that x = 1 too and y = 1`, she needn't know y.
+- A deal from a deck with repeated cards is numbered as a `choose` would be. So ten cards from
+  `1, 1..10` are too many to number, though they make only 20 million worlds.
 - Swapping two equal cards doesn't make another world, and an option that `choose` or `pick` repeats
   counts once.
 - Any kind of space is a plain space. Two names that differ only in invisible characters, or in how an
