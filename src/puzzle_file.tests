@@ -138,3 +138,10 @@ test "a list that can't be one number needs no spaces" {
 test "a deck with as many words as a dictionary is read quickly" {
   expect world_count("choose card from 1..200000, joker\ngiven card != 200000\nask card") == 200_000
 }
+
+const too_long = "this line is too long, with more than 5,000 characters apart from spaces"
+
+test "a line with 20,000 `or`s is a mistake, and not a crash" {
+  line = "narrator: Ann knows y too{" or x = 1".repeat(20_000)}"
+  expect mistake_in("choose x, y from 1..2\nAnn sees x\nask x\n{line}") == "4: {too_long}"
+}
