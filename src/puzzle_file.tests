@@ -145,3 +145,37 @@ test "a line with 20,000 `or`s is a mistake, and not a crash" {
   line = "narrator: Ann knows y too{" or x = 1".repeat(20_000)}"
   expect mistake_in("choose x, y from 1..2\nAnn sees x\nask x\n{line}") == "4: {too_long}"
 }
+
+// Each has an N where a number can go. The limit counts é as one character, though it has two
+// bytes.
+const limited_lines: List<Text> = [
+  "given é > N",
+  "B sees é,\n  # A comment\n\n  N",
+  "A wonders\té\u{a0}+ N",
+  "ask N,\n  é",
+  "A: I know é + N",
+  "narrator: max(é,\n  N) = 1",
+  "meanwhile A: é = N",
+  "picky sees N",
+]
+
+// Pads the line's number with zeros, until it has this many characters apart from spaces and
+// comments.
+fn padded(line: Str, length: Int) -> Text {
+  own = line.replace("# A comment", "").char_list().count(c => not c.is_space())
+  line.replace("N", "{"0".repeat(length - own)}1")
+}
+
+test "any line with a formula can have 5,000 characters, and no more" {
+  line = each(limited_lines)
+  above = if line.starts_with("meanwhile") { "A: é = 1" } else { "" }
+  below = if line.starts_with("ask") { "" } else { "ask é" }
+  source = "choose é from 1..2\nA sees é\n{above}\nLINE  # Not counted\n{below}"
+  expect mistake_in(source.replace("LINE", padded(line, 5000))) == "none"
+  expect mistake_in(source.replace("LINE", padded(line, 5001))) == "4: {too_long}"
+}
+
+test "prose and draws can have any length" {
+  line = each("title N", "story N", "choose x from 2,\n N", "deal x from N", "pick x from N")
+  expect mistake_in("{padded(line, 20_000)}\nask 1") == "none"
+}

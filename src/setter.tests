@@ -97,3 +97,13 @@ test "it says why there's no puzzle" {
   // Nothing that anyone sees tells x from y, so the answers always come in pairs.
   expect generate(digits.replace("<=", "!="), Settings {}) fails :none_found(_)
 }
+
+test "however near the limit a subject is, what's drafted can be read back" {
+  subject = "x + {"0".repeat(each(4950..=4988))}"
+  setup = "{digits}Sam wonders {each(subject[..], "x")}\nPat wonders {subject}\n"
+  generated = generate(setup, Settings { tries: 300, depth: each(1, 2) }) catch :none_found(_) {
+    return
+  }
+
+  expect report.solve(Model.new(puzzle_file.parse(generated.source))).has_one_answer
+}
