@@ -4,8 +4,6 @@
 - Should a puzzle that needs many gigabytes be refused, and above what size? The spec speaks of
   millions of worlds. Here any size is attempted, with no warning, so a billion worlds without rows can
   use up the machine's memory. README.md has the cases.
-- Should a line have a limit on its length? Here only nesting has one. A chain of 5,000 `or`s about
-  knowledge takes 3 s, the time grows with its square, and one of 200,000 panics when the stack runs out.
 
 ## Rules that must always hold
 1. A character knows a fact exactly when it holds in every surviving world that looks the same to
@@ -38,6 +36,8 @@
 - A checked dialogue may have a round that rules nothing out. In a generated one, the reader can't
   reach the answer if any one of the added rounds is dropped.
 - A search prefers long and varied dialogues that end with a discovery. It writes "now" and "still"
-  only after that speaker has said that they don't know.
+  only after that speaker has said that they don't know, and only if the line has room for them.
+- A line that has more than 5,000 characters is a mistake, unless it's prose or a draw. A character is
+  a Unicode code point. A search passes over a round if any one of its lines would be too long.
 - The same file and options always give the same puzzle.
 - A step lists its surviving worlds if there are at most 12.

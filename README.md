@@ -53,7 +53,10 @@ The exit code is 0 if there's exactly one answer, 1 if there isn't or a search f
 | `narrator: …` | A new round, in which everyone is told something true. |
 | `meanwhile Bob: …` | Said at the same time as the statement above. |
 
-Define a name before you use it. A line that ends with a comma goes on to the next.
+Define a name before you use it. A line that ends with a comma goes on to the next. A line may
+have at most 5,000 characters, apart from its spaces and its comment, and lines that go on count as one.
+`title`, `story`, `choose`, `deal` and `pick` have no such limit. A search passes over any statement that
+would be too long.
 
 - **Numbers** have `+ - * / %`, `abs`, `min`, `max`, `gcd`, and `count`, as in `count(a = 1, b > 2)`.
 - **Conditions** have `= != < <= > >=`, which chain, `prime(x)`, `not`, `and` and `or`.

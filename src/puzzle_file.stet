@@ -10,10 +10,19 @@ const reserved: List<Text> = [
   "title", "story", "choose", "deal", "pick", "given", "ask", "meanwhile",
 ]
 
+// A chain of operators makes a tree that's as deep as the chain is long, which would use up the
+// stack.
+const max_line_length = 5000
+
 pub fn parse(source: Str) -> Puzzle {
   var puzzle = Puzzle {}
   for (number, text) in numbered_lines(source) {
     var line = Line.new(text, number)
+    if is_too_long(text) {
+      most = max_line_length.with_commas()
+      fail line.mistake("this line is too long, with more than {most} characters apart from spaces")
+    }
+
     read_line(edit puzzle, edit line) catch failure {
       match failure {
         Mistake(mistake) => fail mistake
@@ -28,6 +37,12 @@ pub fn parse(source: Str) -> Puzzle {
   }
 
   puzzle
+}
+
+// The text is a whole line, with no comment. Prose and draws have no formulas, and so no limit.
+pub fn is_too_long(text: Str) -> Bool {
+  text.char_count() - text.count(" ") > max_line_length
+    and Line.new(text, 0).peek_name() is not "title" | "story" | "choose" | "deal" | "pick"
 }
 
 fn describe(error: SetupError) -> Text {

@@ -59,7 +59,8 @@ test "a mistake is reported with its line" {
 
 test "very deep nesting is a mistake, and not a crash" {
   opening = each("(", "-", "not ", "abs(", "I know whether ")
-  expect mistake_in("A sees 1\nA: {opening.repeat(1000)}") == "2: this is nested too deeply"
+  expect mistake_in("A sees 1\nA: {opening.repeat(400)}") == "2: this is nested too deeply"
+  expect mistake_in("A sees 1\nA: {opening.repeat(5000)}") == "2: {too_long}"
   expect mistake_in("A sees 1\nask 1\nA: {"I know that (".repeat(40)}1 = 1{")".repeat(40)}")
     == "none"
 }

@@ -1,5 +1,6 @@
 // Lists the rounds that a search can use, and writes a dialogue of them in the puzzle language.
 import ./puzzle { Fact, Puzzle, Round, Statement, Subject }
+import ./puzzle_file { is_too_long }
 
 // How many times "know" can appear in one statement. Few readers can follow more than three.
 pub type Depth = Int where 1 <= it <= 3
@@ -26,7 +27,15 @@ pub fn moves(puzzle: Puzzle, max_depth: Depth) -> List<Move> {
     }
   }
 
-  found + choruses(puzzle)
+  (found + choruses(puzzle)).into_filtered(move => can_write(puzzle, move.round))
+}
+
+fn can_write(puzzle: Puzzle, round: Round) -> Bool {
+  for turn, statement in round.statements {
+    if is_too_long(opening(puzzle, turn, statement) + statement.text) { return false }
+  }
+
+  true
 }
 
 // Returns what a character might know: at depth 1 what they wonder about, and at any other depth
@@ -90,12 +99,13 @@ fn say(speaker: Size, knows: Bool, subject: Subject) -> Statement {
 }
 
 // "Now" and "still" suggest that the speaker didn't know earlier. So they're only added after the
-// speaker has said so, where they can't give the reader a clue that the solution lacks.
+// speaker has said so, where they can't give the reader a clue that the solution lacks. They're
+// left out of a line that has no room for them.
 pub fn script(puzzle: Puzzle, rounds: [Round]) -> Text {
   var text = "", admitted = Set<(Size, Text)>()
   for round in rounds {
     for turn, statement in round.statements {
-      speaker = statement.speaker else panic("a search doesn't use the narrator")
+      speaker = speaker_of(statement)
       var words = copy statement.text
       if statement.text.strip_prefix("I don't know ") is some(subject) {
         if not admitted.add((speaker, copy subject)) { words = "I still don't know {subject}" }
@@ -103,10 +113,20 @@ pub fn script(puzzle: Puzzle, rounds: [Round]) -> Text {
         words = "now {statement.text}"
       }
 
-      if turn > 0 { text.add("meanwhile ") }
-      text.add("{puzzle.characters[speaker].name}: {words}\n")
+      start = opening(puzzle, turn, statement)
+      if is_too_long(start + words) { words = statement.text }
+      text.add("{start}{words}\n")
     }
   }
 
   text
+}
+
+// Returns what comes before a statement's words on its line. `turn` is its position in its round.
+fn opening(puzzle: Puzzle, turn: Int, statement: Statement) -> Text {
+  "{if turn > 0 { "meanwhile " } else { "" }}{puzzle.characters[speaker_of(statement)].name}: "
+}
+
+fn speaker_of(statement: Statement) -> Size {
+  statement.speaker else panic("a search doesn't use the narrator")
 }

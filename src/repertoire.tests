@@ -49,3 +49,21 @@ test "`now` and `still` only follow the speaker's own admission" {
 
     """
 }
+
+// Returns the moves of a puzzle in which Bob wonders about a subject of this length.
+fn moves_with_subject_of(length: Int) -> List<Move> {
+  moves(puzzle_file.parse("{pair}Bob wonders a+{"0".repeat(length - 2)}"), 1)
+}
+
+test "a move is passed over just if one of its lines would be too long" {
+  (words, fitting, left) =
+    each(("meanwhileBob:Idon'tknow", 8, 6), ("meanwhileBob:Iknow", 6, 4), ("Bob:Idon'tknow", 4, 3))
+  expect moves_with_subject_of(5000 - words.size).size == fitting
+  expect moves_with_subject_of(5001 - words.size).size == left
+}
+
+test "`still` is left out of a line that has no room for it" {
+  subject = "b+{"0".repeat(4984)}"
+  puzzle = puzzle_file.parse(pair + "Ann: I don't know {subject}\n".repeat(2))
+  expect script(puzzle, puzzle.dialogue) == "Ann: I don't know {subject}\n".repeat(2)
+}
