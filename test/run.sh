@@ -76,3 +76,14 @@ expect_exit 0 draft setup
 mv out puzzle
 expect_exit 0 check puzzle
 expect_line out 'The setup allows 4,495,501 worlds.'
+
+# No line is too long, but together they have a million conditions.
+chain=$(printf '=y%.0s' $(seq 2000))
+{
+  echo "choose x, y from 1..9"
+  for _ in $(seq 500); do echo "given y$chain"; done
+  echo "given x = 2 * y + 7"
+  echo "ask x, y"
+} > puzzle
+expect_exit 0 check puzzle
+expect_line out 'Answer: x = 9, y = 1.'
