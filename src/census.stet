@@ -24,6 +24,9 @@ const max_window_words = 1 << 16
 const min_worlds_per_word = 4
 const min_worlds_per_row = 2
 
+// Each condition that's solved makes the rule a level deeper, so any more than this are tried.
+const max_solved_conditions = 10_000
+
 // Some worlds, as their codes in order, or as their numbers in a grid.
 pub type Found = codes(List<u32>) | bits(Grid, WorldSet)
 
@@ -199,7 +202,8 @@ fn Survey.new(space: Space, grid: Grid, givens: [Formula]) -> Survey {
       }
     }
 
-    if Linear.of(condition.term, true, space, grid.axis.variable) is some(solvable) {
+    if done < max_solved_conditions
+        and Linear.of(condition.term, true, space, grid.axis.variable) is some(solvable) {
       rule = if take rule is some(earlier) { Linear.both(earlier, solvable) } else { solvable }
     } else {
       others.push(condition)
@@ -227,7 +231,8 @@ fn add_conjuncts(edit conditions: List<Formula>, given: Formula, term: Term) {
     add_conjuncts(edit conditions, given, left)
     add_conjuncts(edit conditions, given, right)
   } else {
-    conditions.push(Formula { ..given, term })
+    // It can't fail, so it needs no copy of the whole line's text.
+    conditions.push(Formula { term, kind: :condition, text: "", line: given.line })
   }
 }
 
