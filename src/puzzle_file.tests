@@ -1,3 +1,4 @@
+import tasks
 import ./worlds { Worlds }
 
 const everything = """
@@ -179,4 +180,15 @@ test "any line with a formula can have 5,000 characters, and no more" {
 test "prose and draws can have any length" {
   line = each("title N", "story N", "choose x from 2,\n N", "deal x from N", "pick x from N")
   expect mistake_in("{padded(line, 20_000)}\nask 1") == "none"
+}
+
+const too_many = "there are more than 4,294,967,294 worlds to number"
+
+// The test fails if reading the file takes more than 20 MB.
+fn cheap_mistake_in(source: Str) -> Text {
+  tasks.isolated(limits: tasks.Limits { memory: 20_000_000 }, () => mistake_in(source))
+}
+
+test "a huge range that shares its deck is refused before it's written out" {
+  expect cheap_mistake_in("choose x, y from 1..1000000000, 0\nAnn sees x\nask x") == "1: {too_many}"
 }
