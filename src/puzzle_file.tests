@@ -1,4 +1,5 @@
 import tasks
+import ./space
 import ./worlds { Worlds }
 
 const everything = """
@@ -191,4 +192,45 @@ fn cheap_mistake_in(source: Str) -> Text {
 
 test "a huge range that shares its deck is refused before it's written out" {
   expect cheap_mistake_in("choose x, y from 1..1000000000, 0\nAnn sees x\nask x") == "1: {too_many}"
+}
+
+test "too many worlds are refused cheaply, whatever else the deck has" {
+  draw =
+    each("choose x, y", "deal x, y", "choose z from 1..5\nchoose x", "deal z from 1..5\ndeal x")
+  deck = each("R, 0", "0, R", "R, 1", "R, R", "joker, R", "R, joker, joker")
+  expect cheap_mistake_in("{draw} from {deck.replace("R", "1..1000000000")}")
+    == "{draw.lines().size}: {too_many}"
+}
+
+type Pip = Int where -3 <= it <= 3
+type HandSize = Int where 1 <= it <= 4
+
+// A pair that's out of order stands for a word, whose card is a number that no range has.
+test "a shared deck is refused just if its cards, once written out, can't be drawn or numbered" (
+  pairs: [(Pip, Pip); 3],
+  count: HandSize,
+  is_dealt: Bool,
+) {
+  deck = pairs.map(((low, high)) => if low <= high { "{low}..{high}" } else { "w{low + 9}" })
+  cards = pairs.flat_map(((low, high)) => {
+    if low <= high {
+      List.filled_by(high - low + 1, at => low + at)
+    } else {
+      List.filled(1, low + 9)
+    }
+  })
+
+  names = List.filled_by(count, at => "x{at}").join(", ")
+  draw = "{if is_dealt { "deal" } else { "choose" }} {names} from {deck.join(", ")}\nask 1"
+  if is_dealt and count > cards.size {
+    expect mistake_in("choose z from 1..{max_codes}\n{draw}")
+      == "2: there aren't enough cards to deal"
+    return
+  }
+
+  var alone = space.Space.new()
+  if is_dealt { alone.deal(count, :listed(cards)) } else { alone.choose(count, :listed(cards)) }
+  most = max_codes / alone.code_count
+  expect mistake_in("choose z from 1..{most}\n{draw}") == "none"
+  expect mistake_in("choose z from 1..{most + 1}\n{draw}").ends_with(too_many)
 }
