@@ -3,7 +3,7 @@ import unicode
 import ./expression
 import ./line { Line }
 import ./puzzle { Character, Draw, Formula, Kind, Method, Mistake, Puzzle, Round, Statement, View }
-import ./space { Deck, SetupError, max_codes }
+import ./space { Deck, Range, SetupError, Space, max_codes }
 
 const reserved: List<Text> = [
   "I", "and", "or", "not", "but", "that", "whether", "the", "now", "from", "nothing", "narrator",
@@ -171,7 +171,7 @@ fn read_draw(edit puzzle: Puzzle, edit line: Line, method: Method) {
   if method is :pick {
     read_rows(edit puzzle, edit line, names)
   } else {
-    (deck, kind) = read_deck(edit puzzle, edit line)
+    (deck, kind) = read_deck(edit puzzle, edit line, method, names.size)
     if method is :deal {
       puzzle.space.deal(names.size, deck)
     } else {
@@ -194,25 +194,79 @@ fn read_card(edit line: Line) -> Card {
   }
 }
 
-fn read_deck(edit puzzle: Puzzle, edit line: Line) -> (Deck, Kind) {
-  var cards = List<Card>()
-  loop {
-    card = read_card(edit line)
-    if card is :number(low) and line.eat("..") {
-      high = line.eat_number() else fail line.expected("a number")
-      if high < low { fail line.mistake("{low}..{high} is empty") }
-      if i128(high) - low >= max_codes { fail SetupError.too_many_worlds }
-      if cards.is_empty() and line.is_at_end() { return (:run(low, high - low + 1), :number) }
-      for number in low..=high { cards.push(:number(number)) }
-    } else {
-      cards.push(card)
-    }
+// A part of a deck, as it's written. A lone number is a range of one.
+type Entry = range(Range) | word(Text)
 
-    if not line.eat(",") { break }
+fn Entry.card_count(self) -> Int {
+  if self is :range(range) { range.high - range.low + 1 } else { 1 }
+}
+
+// Reads the deck from which `count` cards are drawn.
+fn read_deck(edit puzzle: Puzzle, edit line: Line, method: Method, count: Size) -> (Deck, Kind) {
+  var entries = List<Entry>()
+  while entries.is_empty() or line.eat(",") {
+    match read_card(edit line) {
+      :word(word) => entries.push(:word(word))
+      :number(low) => if line.eat("..") {
+        high = line.eat_number() else fail line.expected("a number")
+        if high < low { fail line.mistake("{low}..{high} is empty") }
+        if i128(high) - low >= max_codes { fail SetupError.too_many_worlds }
+        if entries.is_empty() and line.is_at_end() { return (:run(low, high - low + 1), :number) }
+        entries.push(:range(Range { low, high }))
+      } else {
+        entries.push(:range(Range { low, high: low }))
+      }
+    }
   }
 
-  (values, kind) = values_of(edit puzzle, line, cards)
+  rehearse_draw(puzzle.space, method, count, entries)
+  (values, kind) = values_of(edit puzzle, line, written_out(entries))
   (:listed(values), kind)
+}
+
+// Fails as the draw would, but with a run in place of its cards, so that none is written out.
+fn rehearse_draw(space: Space, method: Method, count: Size, entries: [Entry]) {
+  var stand_in = Space.new()
+  stand_in.choose(1, :run(0, space.code_count))
+  (total, distinct) = (entries.sum(entry => entry.card_count()), distinct_count(entries))
+  if method is :deal and count > total { fail SetupError.too_few_cards }
+  if method is :deal and distinct == total {
+    stand_in.deal(count, :run(0, distinct))
+  } else {
+    stand_in.choose(count, :run(0, distinct))
+  }
+}
+
+fn distinct_count(entries: [Entry]) -> Int {
+  var words = Set<Text>(), ranges = List<Range>()
+  for entry in entries {
+    match entry {
+      :word(word) => words.add(word)
+      :range(range) => ranges.push(range)
+    }
+  }
+
+  var count = words.size, highest: Int? = none
+  for range in ranges.sorted_by(range => range.low) {
+    if highest is some(counted) and counted >= range.high { continue }
+    low = if highest is some(counted) { max(range.low, counted + 1) } else { range.low }
+    count += range.high - low + 1
+    highest = range.high
+  }
+
+  count
+}
+
+fn written_out(entries: [Entry]) -> List<Card> {
+  var cards = List<Card>()
+  for entry in entries {
+    match entry {
+      :word(word) => cards.push(:word(word))
+      :range(range) => for number in range.low..=range.high { cards.push(:number(number)) }
+    }
+  }
+
+  cards
 }
 
 fn read_rows(edit puzzle: Puzzle, edit line: Line, names: [Text]) {
