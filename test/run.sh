@@ -45,6 +45,20 @@ expect_exit 1 check puzzle
 expect_line out 'The setup allows 1,073,610,756 worlds.'
 expect_line out '  4   13'
 
+# Takes the program's arguments.
+expect_too_large() {
+  expect_exit 2 "$@"
+  grep -qF 'narrow the puzzle or raise --memory' err && [ ! -s out ] || { cat out err; exit 1; }
+}
+
+# These would take from 17 GB up. The first two have no rows, and the last needs a huge table.
+sum_and_product 65536 > puzzle
+expect_too_large check puzzle
+sum_and_product 60000 | sed 's/from 2/from 0/; s/ and x + y.*//' > puzzle
+expect_too_large check puzzle
+{ sum_and_product 65535 | head -n 5; echo "Pat: I don't know x + y"; } > puzzle
+expect_too_large check puzzle
+
 # If 21 muddy children all stay unsure for 20 rounds, they must all be muddy.
 faces=$(seq -s ', ' -f 'face%g' 21)
 {
