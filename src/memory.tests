@@ -1,0 +1,67 @@
+// However much memory a run is allowed, it keeps within that, whether it's refused or not.
+import tasks
+import ./model { Model }
+import ./puzzle { Mistake }
+import ./puzzle_file
+import ./report
+import ./search { Settings }
+import ./setter
+
+// The estimate leaves out the scratch space that doesn't grow with a puzzle.
+const scratch_megabytes = 4
+
+// A run with no settings is a check.
+data Run { source: Text, settings: Settings? = none }
+
+fn Run.output(self, _memory: Int) -> Text {
+  settings = @settings else return report.solve(Model.new(puzzle_file.parse(@source))).text
+  setter.generate(@source, settings).source
+}
+
+// Returns none if the run is refused for its size. The test fails if it takes more than it may.
+fn Run.output_within(self, memory: Int) -> Text? {
+  limits = tasks.Limits { memory: (memory + scratch_megabytes) * 1_000_000 }
+  tasks.isolated(limits, () => @output(memory)) catch Mistake(mistake) {
+    expect mistake.message.ends_with("narrow the puzzle or raise --memory")
+    return none
+  }
+}
+
+// Raises the memory a little at a time, until the run goes ahead.
+fn Run.try_each_memory(self) {
+  var memory = 1
+  while @output_within(memory) is none {
+    memory += memory / 4 + 1
+    expect memory <= 4000
+  }
+}
+
+const pair = "given x < y\nSam sees x + y\nPat sees x * y\n"
+
+test "a check keeps within its memory, whatever it is that's large" {
+  set_time_limit(120s)
+  conditions = List.filled_by(40, at => "x != {at + 2}").join(" and ")
+  source = each(
+    "deal x from 1, 1..270000\ngiven x < 3\nask x",
+    "deal x from joker, joker, 1..70000\ngiven x = 3\nask x",
+    "choose x from 1..300000\ngiven 5 / (2 * x - 3) < 9\nA sees x * x\nask x\nA: I know x",
+    "choose x, y from 0..800\n{pair}ask x, y\nPat: I don't know x + y",
+    "choose x, y from 2..2000\n{pair}ask x, y\nPat: I don't know x + y",
+    "choose x, y from 2..3500\n{pair}ask x * y\nnarrator: x = 2",
+    "choose x, y from 2..3000\n{pair}ask x, y\nnarrator: Sam doesn't know x and {conditions}",
+    "choose x, y from 1..500\nchoose z from 1..8\nA sees x, z\nB sees y, z\nask x\nA: I don't know y",
+  )
+  Run { source }.try_each_memory()
+}
+
+test "a search keeps within its memory, whatever it is that's large" {
+  set_time_limit(120s)
+  crowd = List.filled_by(10, at => "P{at} sees x % {at + 2}\n").join("")
+  (source, settings) = each(
+    ("choose x, y from 0..400\n{pair}ask x, y", Settings { tries: 300 }),
+    ("choose x, y from 2..1500\n{pair}Dee sees y - x\nask x, y", Settings {}),
+    ("choose x, y from 2..40\n{pair}Dee sees y - x\nask x, y", Settings { tries: 300_000 }),
+    ("choose x from 1..20\n{crowd}ask x", Settings { depth: 3 }),
+  )
+  Run { source, settings }.try_each_memory()
+}
