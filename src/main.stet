@@ -2,6 +2,7 @@
 import cli
 import io
 import system
+import ./memory { Budget, Megabytes, default_megabytes }
 import ./model { Model }
 import ./puzzle { Mistake }
 import ./puzzle_file
@@ -16,12 +17,18 @@ const exit_lost_output = 3
 
 // Sets and checks puzzles about what people know. A FILE of - is standard input.
 type Command =
-  | check(file: cli.FileOrDash)  // solve a puzzle step by step, and see if it has one answer
+  // solve a puzzle step by step, and see if it has one answer
+  | check(file: cli.FileOrDash, CheckSettings)
   // find a dialogue, and print the puzzle and its solution
   | search(file: cli.FileOrDash, Settings)
   | draft(file: cli.FileOrDash, Settings)  // find the same dialogue, and print FILE with it added
 
+data CheckSettings {
+  memory: Megabytes = default_megabytes,  // refuse a run that may need more than N megabytes
+}
+
 Command is cli.Cli
+CheckSettings is cli.Cli
 
 fn main() -> u8 {
   command = cli.read<Command>("know") catch e { return cli.report(e) }
@@ -37,14 +44,14 @@ fn main() -> u8 {
 
 fn run(command: Command) -> u8 {
   match command {
-    :check(file) => check(read_source(file))
+    :check(file, settings) => check(read_source(file), Budget.new(settings.memory))
     :search(file, settings) => print(generate(file, settings).solution.text, 0)
     :draft(file, settings) => print(generate(file, settings).source, 0)
   }
 }
 
-fn check(source: Str) -> u8 {
-  solution = report.solve(Model.new(puzzle_file.parse(source)))
+fn check(source: Str, budget: Budget) -> u8 {
+  solution = report.solve(Model.new(puzzle_file.parse(source, budget)))
   print(solution.text, if solution.has_one_answer { 0 } else { exit_unsolved })
 }
 

@@ -103,3 +103,38 @@ test "a step has its count, an example and the worlds that are left" with scenar
     expect run_command("check -", input: birthday).stdout.contains("\n\n{step}\n\n")
   })
 }
+
+fn too_large(megabytes: Int) -> CommandResult {
+  advice = "so narrow the puzzle or raise --memory"
+  refusal("this is estimated to need more than {megabytes} MB of memory, {advice}")
+}
+
+test "every command takes --memory, which is at least 1 and changes no output" with scenarios {
+  with_tool(() => {
+    for command in ["check", "search", "draft"] {
+      none_at_all = run_command("{command} neighbors --memory 0")
+      expect none_at_all.exit_code == 2 and none_at_all.stdout.is_empty()
+      expect none_at_all.stderr.contains("at least 1")
+
+      input = "{neighbors}given a < 5\n"
+      usual = run_command("{command} -", input: input)
+      expect not usual.stdout.is_empty()
+      for megabytes in [1, Int.max_value()] {
+        expect run_command("{command} - --memory {megabytes}", input: input) == usual
+      }
+    }
+  })
+}
+
+test "decks that can be numbered but won't fit are refused" with scenarios {
+  with_tool(() => {
+    for command in ["check", "search", "draft"] {
+      expect run_command("{command} -", input: "choose x from 1..1000000000, 0\nask x")
+        == too_large(4000)
+    }
+
+    // Either of these would fit by itself.
+    two = "choose x from 1..4000, 0\nchoose y from 1..4000, 0\ngiven x + y = 0\nask x"
+    expect run_command("check - --memory 1", input: two) == too_large(1)
+  })
+}

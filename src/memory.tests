@@ -1,7 +1,6 @@
 // However much memory a run is allowed, it keeps within that, whether it's refused or not.
 import tasks
 import ./model { Model }
-import ./puzzle { Mistake }
 import ./puzzle_file
 import ./report
 import ./search { Settings }
@@ -13,9 +12,13 @@ const scratch_megabytes = 4
 // A run with no settings is a check.
 data Run { source: Text, settings: Settings? = none }
 
-fn Run.output(self, _memory: Int) -> Text {
-  settings = @settings else return report.solve(Model.new(puzzle_file.parse(@source))).text
-  setter.generate(@source, settings).source
+fn Run.output(self, memory: Int) -> Text {
+  if @settings is some(settings) {
+    return setter.generate(@source, Settings { ..settings, memory }).source
+  }
+
+  budget = Budget.new(memory)
+  report.solve(Model.new(puzzle_file.parse(@source, budget))).text
 }
 
 // Returns none if the run is refused for its size. The test fails if it takes more than it may.

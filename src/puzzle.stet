@@ -1,5 +1,6 @@
 // A puzzle as its author wrote it.
 import ./batch { Batch }
+import ./memory { Amount }
 import ./space { Space }
 import ./term { Term }
 
@@ -48,6 +49,7 @@ pub data Puzzle {
   story: List<Text> = [],
   draws: List<Draw> = [],
   space: Space = Space.new(),
+  deck_bytes: Amount = 0,  // The estimate for the decks that were written out.
   hidden: View = View {},  // This has each of the space's variables, under its name.
   words: Set<Text> = Set(),
   names_by_look: Map<Text, Text> = Map(),  // This has each variable, word and character.

@@ -1,7 +1,9 @@
 // Reads a puzzle's file, a line at a time. README.md describes the language.
 import unicode
+import ./estimate
 import ./expression
 import ./line { Line }
+import ./memory { Budget }
 import ./puzzle { Character, Draw, Formula, Kind, Method, Mistake, Puzzle, Round, Statement, View }
 import ./space { Deck, Range, SetupError, Space, max_codes }
 
@@ -14,7 +16,7 @@ const reserved: List<Text> = [
 // stack.
 const max_line_length = 5000
 
-pub fn parse(source: Str) -> Puzzle {
+pub fn parse(source: Str, budget: Budget = Budget.new()) -> Puzzle {
   var puzzle = Puzzle {}
   for (number, text) in numbered_lines(source) {
     var line = Line.new(text, number)
@@ -23,7 +25,7 @@ pub fn parse(source: Str) -> Puzzle {
       fail line.mistake("this line is too long, with more than {most} characters apart from spaces")
     }
 
-    read_line(edit puzzle, edit line) catch failure {
+    read_line(edit puzzle, edit line, budget) catch failure {
       match failure {
         Mistake(mistake) => fail mistake
         SetupError(error) => fail line.mistake(describe(error))
@@ -94,7 +96,7 @@ fn check_commas(text: Str, line: Int) {
   }
 }
 
-fn read_line(edit puzzle: Puzzle, edit line: Line) {
+fn read_line(edit puzzle: Puzzle, edit line: Line, budget: Budget) {
   first = line.name("a keyword or a character's name")
   match first {
     "title" => {
@@ -121,7 +123,7 @@ fn read_line(edit puzzle: Puzzle, edit line: Line) {
       statement = read_statement(puzzle, edit line, first)
       puzzle.dialogue.push(Round { statements: [statement] })
     } else {
-      read_setup(edit puzzle, edit line, first)
+      read_setup(edit puzzle, edit line, first, budget)
     }
   }
 
@@ -140,9 +142,9 @@ fn character_named(puzzle: Puzzle, line: Line, name: Str) -> Size {
 }
 
 // Reads something that everyone knows before anyone speaks.
-fn read_setup(edit puzzle: Puzzle, edit line: Line, first: Str) {
+fn read_setup(edit puzzle: Puzzle, edit line: Line, first: Str, budget: Budget) {
   if Method.from_name(first) is some(method) {
-    read_draw(edit puzzle, edit line, method)
+    read_draw(edit puzzle, edit line, method, budget)
   } else if first == "given" {
     given = expression.condition(edit line, puzzle)
     puzzle.givens.push(given)
@@ -162,7 +164,7 @@ fn read_setup(edit puzzle: Puzzle, edit line: Line, first: Str) {
   if not puzzle.dialogue.is_empty() { fail line.mistake("this has to come before the dialogue") }
 }
 
-fn read_draw(edit puzzle: Puzzle, edit line: Line, method: Method) {
+fn read_draw(edit puzzle: Puzzle, edit line: Line, method: Method, budget: Budget) {
   var names: List<Text> = [line.name("a name")]
   while line.eat(",") { names.push(line.name("a name")) }
   line.need_name("from")
@@ -171,7 +173,7 @@ fn read_draw(edit puzzle: Puzzle, edit line: Line, method: Method) {
   if method is :pick {
     read_rows(edit puzzle, edit line, names)
   } else {
-    (deck, kind) = read_deck(edit puzzle, edit line, method, names.size)
+    (deck, kind) = read_deck(edit puzzle, edit line, method, names.size, budget)
     if method is :deal {
       puzzle.space.deal(names.size, deck)
     } else {
@@ -202,7 +204,13 @@ fn Entry.card_count(self) -> Int {
 }
 
 // Reads the deck from which `count` cards are drawn.
-fn read_deck(edit puzzle: Puzzle, edit line: Line, method: Method, count: Size) -> (Deck, Kind) {
+fn read_deck(
+  edit puzzle: Puzzle,
+  edit line: Line,
+  method: Method,
+  count: Size,
+  budget: Budget,
+) -> (Deck, Kind) {
   var entries = List<Entry>()
   while entries.is_empty() or line.eat(",") {
     match read_card(edit line) {
@@ -220,6 +228,10 @@ fn read_deck(edit puzzle: Puzzle, edit line: Line, method: Method, count: Size) 
   }
 
   rehearse_draw(puzzle.space, method, count, entries)
+  has_words = entries.any(entry => entry is :word(_))
+  puzzle.deck_bytes += estimate.deck(entries.sum(entry => entry.card_count()), has_words)
+  budget.need(puzzle.deck_bytes)
+
   (values, kind) = values_of(edit puzzle, line, written_out(entries))
   (:listed(values), kind)
 }

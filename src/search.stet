@@ -7,6 +7,7 @@ import cli
 import random
 import ./agenda { Literal }
 import ./judge { Judge }
+import ./memory { Megabytes, default_megabytes }
 import ./model { Model }
 import ./puzzle { Round, Statement }
 import ./repertoire { Depth, Move }
@@ -30,10 +31,11 @@ const horizon = 8
 pub type Positive = Int where it >= 1
 
 pub data Settings {
-  tries: Positive = 5000,  // try at most N dialogues
-  rounds: Positive = 6,    // add at most N rounds
-  depth: Depth = 2,        // nest "know" at most N deep
-  seed: Int = 1,           // another seed explores other dialogues
+  tries: Positive = 5000,                 // try at most N dialogues
+  rounds: Positive = 6,                   // add at most N rounds
+  depth: Depth = 2,                       // nest "know" at most N deep
+  seed: Int = 1,                          // another seed explores other dialogues
+  memory: Megabytes = default_megabytes,  // refuse a run that may need more than N megabytes
 }
 
 pub Settings is cli.Cli

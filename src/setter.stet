@@ -1,5 +1,6 @@
 // Turns a setup into a finished puzzle.
 import ./judge { play }
+import ./memory { Budget }
 import ./model { Model }
 import ./puzzle_file
 import ./repertoire
@@ -19,7 +20,7 @@ pub fn generate(setup: Str, settings: Settings) -> Generated {
 
   // Playing the dialogue that the text has leaves exactly one answer.
   claim if succeeds {
-    identical(result.model.puzzle, puzzle_file.parse(result.source))
+    identical(result.model.puzzle, puzzle_file.parse(result.source, Budget.new(settings.memory)))
   }
 
   claim if succeeds {
@@ -29,10 +30,11 @@ pub fn generate(setup: Str, settings: Settings) -> Generated {
     }
   }
 
-  (source, outcome) = draft(setup, settings)
+  budget = Budget.new(settings.memory)
+  (source, outcome) = draft(setup, settings, budget)
 
   // The reader only gets the text, so solve that afresh, with nothing kept from the search.
-  model = Model.new(puzzle_file.parse(source))
+  model = Model.new(puzzle_file.parse(source, budget))
   solution = report.solve(model)
   if not solution.has_one_answer {
     panic("the generated puzzle doesn't have exactly one answer")
@@ -41,8 +43,8 @@ pub fn generate(setup: Str, settings: Settings) -> Generated {
   Generated { source, model, solution, tried: outcome.tried, solved: outcome.solved }
 }
 
-fn draft(setup: Str, settings: Settings) -> (Text, search.Outcome) {
-  model = Model.new(puzzle_file.parse(setup))
+fn draft(setup: Str, settings: Settings, budget: Budget) -> (Text, search.Outcome) {
+  model = Model.new(puzzle_file.parse(setup, budget))
   start = play(model, model.all_worlds(), model.puzzle.dialogue)
   if start.is_empty() { fail NoPuzzle.already_impossible }
   if model.answers().is_one_left(start) { fail NoPuzzle.already_solved }
