@@ -1,10 +1,15 @@
 // Finds the worlds that meet the givens, on all cores.
+//
+// Nobody can tell how many there are without looking. So they're found a wave at a time, and the
+// run is refused as soon as there are too many.
 import parallel
 import ./algebra
 import ./band { Band }
 import ./batch { Batch, batch_size }
+import ./estimate
 import ./grid { Grid, code_has_world, rows_are_in_order, world_has_code, worlds_rise_with_codes }
 import ./linear { Linear }
+import ./memory { Budget }
 import ./puzzle { Formula }
 import ./space { Hand, Space, hand_has_cards }
 import ./stretch { Stretch }
@@ -14,11 +19,12 @@ import ./worlds { Layout }
 
 part proofs/census
 
-// Codes are tried in at most this many parts.
-const max_parts = 64
+// A wave has this many parts, or more if they're small. A core takes one at a time.
+const parts_per_wave = 64
 
-// A core takes a batch of rows at a time, or this many of their words if that's less.
-const max_window_words = 1 << 16
+// A part lists at most this many codes, or else covers at most this many words of a grid.
+const max_part_codes = 1 << 17
+const max_part_words = 1 << 16
 
 // Rows are only quicker and smaller than a list of codes if they're at least this full.
 const min_worlds_per_word = 4
@@ -56,24 +62,41 @@ pub spec fn Found.is_right(self, space: Space, givens: [Formula]) -> Bool {
 }
 
 // The result is only `bits` if there are at least `min_for_bits` worlds.
-pub fn possible(space: Space, givens: [Formula], min_for_bits: Int?) -> Found {
+pub fn possible(space: Space, givens: [Formula], min_for_bits: Int?, budget: Budget) -> Found {
   claim if succeeds { result.is_right(space, givens) }
 
   can_fail = givens.any(given => algebra.can_fail(given.term, space))
   if not can_fail and Grid.of(space) is some(grid) {
-    Survey.new(space, grid, givens).possible(min_for_bits)
+    Survey.new(space, grid, givens).possible(min_for_bits, budget)
   } else {
-    :codes(try_every_code(space, givens))
+    :codes(try_every_code(space, givens, budget))
   }
 }
 
-fn try_every_code(space: Space, givens: [Formula]) -> List<u32> {
+fn try_every_code(space: Space, givens: [Formula], budget: Budget) -> List<u32> {
   claim if succeeds {
     are_allowed_codes(result, 0, space.code_count, space, givens)
   }
 
-  size = space.code_count.ceil_div(max_parts).round_up(batch_size)
-  bounds = bounds_of(space.code_count, size)
+  var found = List<u32>(), first: Size = 0
+  while first < space.code_count {
+    invariant first <= space.code_count and are_allowed_codes(found, 0, first, space, givens)
+
+    end = min(first + parts_per_wave * max_part_codes, space.code_count)
+    add_wave(edit found, first, end, space, givens)
+    budget.need(estimate.worlds(found.size))
+    first = end
+  }
+
+  found
+}
+
+fn add_wave(edit found: List<u32>, first: Size, end: Size, space: Space, givens: [Formula]) {
+  require first < end
+  proved require are_allowed_codes(found, 0, first, space, givens)
+  claim if succeeds { are_allowed_codes(found, 0, end, space, givens) }
+
+  bounds = bounds_of(first, end, (end - first).ceil_div(parts_per_wave).round_up(batch_size))
   parts = parallel.filled_by(
     bounds.size - 1,
     part => try_codes(bounds[part], bounds[part + 1], space, givens),
@@ -83,7 +106,6 @@ fn try_every_code(space: Space, givens: [Formula]) -> List<u32> {
   }
 
   spec all_parts = parts
-  var found = List<u32>()
   for number, part in take parts {
     proof allowed_codes_join(
       found,
@@ -96,25 +118,24 @@ fn try_every_code(space: Space, givens: [Formula]) -> List<u32> {
     )
     found.append(part)
   }
-
-  found
 }
 
-// Splits 0..count into parts of this size. Returns where each starts, and then where the last ends.
-fn bounds_of(count: Size, size: Size) -> List<Size> {
-  require size > 0
-  claim result.size > 0 and result[0] == 0 and result[result.size - 1] == count
-  claim every at in 1..result.size { result[at - 1] < result[at] <= count }
+// Splits first..end into parts of this size. Returns where each starts, and then where the last
+// ends.
+fn bounds_of(first: Size, end: Size, size: Size) -> List<Size> {
+  require first <= end, size > 0
+  claim result.size > 0 and result[0] == first and result[result.size - 1] == end
+  claim every at in 1..result.size { result[at - 1] < result[at] <= end }
 
-  var bounds: List<Size> = [0], last: Size = 0
-  while last < count {
+  var bounds: List<Size> = [first], last = first
+  while last < end {
     invariant bounds.size > 0
-      and bounds[0] == 0
+      and bounds[0] == first
       and bounds[bounds.size - 1] == last
-      and last <= count
-    invariant every at in 1..bounds.size { bounds[at - 1] < bounds[at] <= count }
+      and last <= end
+    invariant every at in 1..bounds.size { bounds[at - 1] < bounds[at] <= end }
 
-    last = min(last + size, count)
+    last = min(last + size, end)
     bounds.push(last)
   }
 
@@ -246,21 +267,63 @@ type Piece {
   bits: WorldSet = WorldSet.full(0),
 }
 
-fn Survey.possible(self, min_for_bits: Int?) -> Found {
+fn Survey.possible(self, min_for_bits: Int?, budget: Budget) -> Found {
   claim if succeeds { result.is_right(@space, @givens) }
 
   // Each piece guesses the form of the whole from its own worlds, and is made again if it's wrong.
-  bounds = bounds_of(@grid.place_count(), min(batch_size << @grid.shift, max_window_words))
-  guesses = parallel.filled_by(bounds.size - 1, at => {
-    @piece(bounds[at], bounds[at + 1], if min_for_bits is none { false } else { none })
-  })
+  form: Bool? = if min_for_bits is none { false } else { none }
+  most_words = if form == false { max_part_codes / word_bits } else { max_part_words }
+  window_words = min(batch_size << @grid.shift, most_words)
+  bounds = bounds_of(0, @grid.place_count(), window_words)
+  guesses = @pieces(bounds, form, parts_per_wave * most_words / window_words, budget)
 
-  prove every at in 0..guesses.size { @is_piece(guesses[at], bounds[at], bounds[at + 1]) }
   as_bits = @suits_bits(guesses, min_for_bits)
+  if not as_bits {
+    budget.need(estimate.worlds(guesses.sum(piece => piece.count)))
+  }
+
   remade = @remake_each(guesses, bounds, as_bits)
   pieces = with_replacements(guesses, remade)
   prove @are_pieces(pieces, bounds, as_bits)
   if as_bits { @joined_bits(pieces, bounds) } else { @joined_codes(pieces, bounds) }
+}
+
+fn Survey.pieces(
+  self,
+  bounds: [Size],
+  as_bits: Bool?,
+  wave_size: Int,
+  budget: Budget,
+) -> List<Piece> {
+  require bounds.size > 0, wave_size > 0
+  claim if succeeds { @fill_windows(result, bounds) }
+
+  var pieces = List<Piece>(), count = 0
+  while pieces.size < bounds.size - 1 {
+    invariant pieces.size < bounds.size
+      and every at in 0..pieces.size { @is_piece(pieces[at], bounds[at], bounds[at + 1]) }
+
+    wave = @wave(bounds[pieces.size..min(pieces.size + wave_size + 1, bounds.size)], as_bits)
+
+    // Until the form is settled, assume the cheaper one.
+    count += wave.sum(piece => if as_bits == false {
+      piece.count
+    } else {
+      min(piece.count, piece.word_count)
+    })
+
+    budget.need(estimate.worlds(count))
+    pieces.append(wave)
+  }
+
+  pieces
+}
+
+fn Survey.wave(self, bounds: [Size], as_bits: Bool?) -> List<Piece> {
+  require bounds.size > 0
+  claim if succeeds { @fill_windows(result, bounds) }
+
+  parallel.filled_by(bounds.size - 1, at => @piece(bounds[at], bounds[at + 1], as_bits))
 }
 
 fn Survey.suits_bits(self, pieces: [Piece], min_for_bits: Int?) -> Bool {

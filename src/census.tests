@@ -4,9 +4,12 @@ import ./samples
 
 fn compare_with_every_code(setup: Str) {
   parsed = puzzle_file.parse("{setup}\nask 1")
-  expected: List<u32>? = try_every_code(parsed.space, parsed.givens) catch _ { none }
+  expected: List<u32>? = try_every_code(parsed.space, parsed.givens, Budget.new()) catch _ { none }
   for min_for_bits in [none, some(0)] {
-    found: Found? = possible(parsed.space, parsed.givens, min_for_bits) catch _ { none }
+    found: Found? = possible(parsed.space, parsed.givens, min_for_bits, Budget.new()) catch _ {
+      none
+    }
+
     expect found.map(worlds => columns_of(worlds, parsed.space))
       == expected.map(codes => columns_of(:codes(copy codes), parsed.space))
   }

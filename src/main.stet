@@ -51,7 +51,7 @@ fn run(command: Command) -> u8 {
 }
 
 fn check(source: Str, budget: Budget) -> u8 {
-  solution = report.solve(Model.new(puzzle_file.parse(source, budget)))
+  solution = report.solve(Model.new(puzzle_file.parse(source, budget), budget))
   print(solution.text, if solution.has_one_answer { 0 } else { exit_unsolved })
 }
 

@@ -138,3 +138,12 @@ test "decks that can be numbered but won't fit are refused" with scenarios {
     expect run_command("check - --memory 1", input: two) == too_large(1)
   })
 }
+
+test "a puzzle with too many worlds for its memory is refused" with scenarios {
+  with_tool(() => {
+    input = "choose x, y from 0..6000\ngiven x < y\nSam sees x + y\nPat sees x * y\nask x, y\n"
+    for command in ["check", "search", "draft"] {
+      expect run_command("{command} - --memory 100", input: input) == too_large(100)
+    }
+  })
+}

@@ -18,7 +18,7 @@ fn Run.output(self, memory: Int) -> Text {
   }
 
   budget = Budget.new(memory)
-  report.solve(Model.new(puzzle_file.parse(@source, budget))).text
+  report.solve(Model.new(puzzle_file.parse(@source, budget), budget)).text
 }
 
 // Returns none if the run is refused for its size. The test fails if it takes more than it may.

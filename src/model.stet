@@ -1,9 +1,11 @@
 // All that's worked out before anyone speaks: the possible worlds, and how each view groups them.
 import parallel
 import ./algebra { tell_hands_apart }
+import ./estimate
 import ./grid { Grid }
 import ./groups { Groups }
 import ./labels { Labels }
+import ./memory { Budget }
 import ./puzzle { Mistake, Puzzle, View }
 import ./space { Space }
 import ./steps { Plan }
@@ -32,7 +34,8 @@ spec fn are_decisive(clues: [Term], space: Space) -> Bool {
   tell_hands_apart(clues, space)
 }
 
-pub fn Model.new(take puzzle: Puzzle) -> Frozen<Model> {
+// Refuses a puzzle unless there's room for the model, and to play the dialogue.
+pub fn Model.new(take puzzle: Puzzle, budget: Budget = Budget.new()) -> Frozen<Model> {
   claim if succeeds { identical(result.puzzle, puzzle) }
 
   var decisive = Set<List<Term>>()
@@ -50,13 +53,18 @@ pub fn Model.new(take puzzle: Puzzle) -> Frozen<Model> {
 
   views = puzzle.views().filter(view => needed.has(view.text()) or can_fail(view, puzzle.space))
   to_label = views.filter(view => needs_labels(view, puzzle.space))
-  worlds = Worlds.new(puzzle.space, puzzle.givens, min_worlds_for_rows(puzzle, to_label))
+  var spare = copy budget
+  spare.spend(puzzle.deck_bytes)
+  worlds = Worlds.new(puzzle.space, puzzle.givens, min_worlds_for_rows(puzzle, to_label), spare)
   if worlds.all.is_empty() {
     fail Mistake { line: none, message: "no world meets all the givens" }
   }
 
+  spare.spend(estimate.setup(worlds, to_label))
   groups_by_view = groups_by_terms(views, worlds)
-  Frozen.of(Model { puzzle, worlds, groups_by_view, decisive })
+  model = Frozen.of(Model { puzzle, worlds, groups_by_view, decisive })
+  spare.need(estimate.dialogue(model))
+  model
 }
 
 fn can_fail(view: View, space: Space) -> Bool {

@@ -34,7 +34,7 @@ pub fn generate(setup: Str, settings: Settings) -> Generated {
   (source, outcome) = draft(setup, settings, budget)
 
   // The reader only gets the text, so solve that afresh, with nothing kept from the search.
-  model = Model.new(puzzle_file.parse(source, budget))
+  model = Model.new(puzzle_file.parse(source, budget), budget)
   solution = report.solve(model)
   if not solution.has_one_answer {
     panic("the generated puzzle doesn't have exactly one answer")
@@ -44,7 +44,7 @@ pub fn generate(setup: Str, settings: Settings) -> Generated {
 }
 
 fn draft(setup: Str, settings: Settings, budget: Budget) -> (Text, search.Outcome) {
-  model = Model.new(puzzle_file.parse(setup, budget))
+  model = Model.new(puzzle_file.parse(setup, budget), budget)
   start = play(model, model.all_worlds(), model.puzzle.dialogue)
   if start.is_empty() { fail NoPuzzle.already_impossible }
   if model.answers().is_one_left(start) { fail NoPuzzle.already_solved }

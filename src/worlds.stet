@@ -5,6 +5,7 @@ import ./algebra
 import ./batch { Batch, batch_size }
 import ./census { is_allowed }
 import ./grid { Grid, code_has_world, world_has_code }
+import ./memory { Budget }
 import ./puzzle { Formula }
 import ./space { Hand, Space, hand_shows_code }
 import ./term { Term }
@@ -93,12 +94,17 @@ pub spec fn Worlds.are_those_allowed_by(self, givens: [Formula]) -> Bool {
 
 // A world is possible if it meets every given. The worlds may only be laid out in rows if there are
 // at least `min_for_rows` of them, and never if that's none.
-pub fn Worlds.new(space: Space, givens: [Formula], min_for_rows: Int? = none) -> Worlds {
+pub fn Worlds.new(
+  space: Space,
+  givens: [Formula],
+  min_for_rows: Int? = none,
+  budget: Budget = Budget.new(),
+) -> Worlds {
   claim if succeeds {
     identical(result.space, space) and result.are_those_allowed_by(givens)
   }
 
-  match take census.possible(space, givens, min_for_rows) {
+  match take census.possible(space, givens, min_for_rows, budget) {
     :bits(grid, all) => {
       worlds = Worlds { space, layout: :in_rows(grid), all: Frozen.of(all) }
       proof rows_are_allowed(worlds, grid, givens)

@@ -115,6 +115,12 @@ spec fn Survey.is_piece(self, piece: Piece, first: Int, end: Int) -> Bool {
     })
 }
 
+// Whether there's a piece for each window between the bounds.
+spec fn Survey.fill_windows(self, pieces: [Piece], bounds: [Size]) -> Bool {
+  bounds.size == pieces.size + 1
+    and every at in 0..pieces.size { @is_piece(pieces[at], bounds[at], bounds[at + 1]) }
+}
+
 spec fn Survey.is_remade(
   self,
   better: Piece?,
