@@ -5,7 +5,7 @@ import ./agenda { Agenda, Item }
 import ./algebra { Numbering }
 import ./memory { Amount }
 import ./model { Model }
-import ./puzzle { Round, View }
+import ./puzzle { Puzzle, Round, View }
 import ./sweep
 import ./worlds { Worlds }
 
@@ -19,6 +19,17 @@ const bytes_per_world = 40
 // Without rows, a view labels each world. It takes far more if its values have to be looked up.
 const bytes_per_label = 4
 const bytes_per_listed_label = 80
+
+// A search keeps a few copies of each statement that it could make.
+const bytes_per_statement = 1000
+const bytes_per_character = 200
+
+// A dialogue that has been tried also takes 8 bytes for each of its rounds.
+const bytes_per_dialogue = 500
+const bytes_per_finding = 100
+
+// A search judges one dialogue on each core, and is taken to have this many.
+const assumed_cores = 4
 
 pub fn deck(card_count: Int, has_words: Bool) -> Amount {
   i128(card_count) * if has_words { bytes_per_word_card } else { bytes_per_number_card }
@@ -42,28 +53,74 @@ pub fn setup(found: Worlds, views: [View]) -> Amount {
 }
 
 // For the costliest step in solving the puzzle, which is a round or else counting the answers.
-pub fn dialogue(model: Model) -> Amount {
+pub fn solution(model: Model) -> Amount {
   var most: Amount = if model.answers() is :labeled(labels) { labels.limit } else { 0 }
-  for round in model.puzzle.dialogue { most = max(most, Workload.of(model, [round]).bytes(model)) }
+  for round in model.puzzle.dialogue { most = max(most, judging(model, items_of([round]))) }
 
   most + handed_on_sets(model) * set_bytes(model)
 }
 
-// What it takes to judge some rounds at one moment. Only one sweep has its table at a time.
-type Workload { item_count: Int, table_bytes: Int }
+// For the moves that `repertoire.moves` would list.
+pub fn moves(puzzle: Puzzle, depth: Int) -> Amount {
+  subjects = puzzle.characters.flat_map(who => if who.wonders.is_empty() {
+    List.filled(1, 0)
+  } else {
+    who.wonders.map(subject => subject.text.size)
+  })
 
-fn Workload.of(model: Model, rounds: [Round]) -> Workload {
-  var agenda = Agenda.new()
-  for round in rounds { _ = agenda.add_round(round) }
+  // Any subject may mention the answer.
+  answer = puzzle.question.text().size
+  one_of_each = subjects.sum(size => bytes_per_statement + bytes_per_character * (size + answer))
+  speakers = puzzle.characters.size
+  i128(one_of_each) * ((3 * speakers).pow(depth - 1) + 2 * speakers + 4)
+}
 
-  Workload {
-    item_count: agenda.items.size,
-    table_bytes: agenda.items.map(item => table_bytes(model, item)).max() else 0,
+// For the records of some dialogues, which have at most this many rounds.
+pub fn dialogues(count: Int, rounds: Int) -> Amount {
+  i128(count) * (bytes_per_dialogue + 8 * rounds)
+}
+
+// The judges of a search. `at_work` is for those that the cores are busy with.
+pub type Judges {
+  pub readonly at_work: Amount,
+  item_count: Int,
+  set_count: Int,
+  set_bytes: Amount,
+  table_bytes: Amount,
+}
+
+// `rounds` are all those that the search may try.
+pub fn Judges.new(model: Model, rounds: [Round]) -> Judges {
+  items = items_of(rounds)
+  Judges {
+    at_work: assumed_cores * (worlds(model.worlds.all.words.size) + judging(model, items)),
+    item_count: items.size,
+    set_count: 2 + handed_on_sets(model),
+    set_bytes: set_bytes(model),
+    table_bytes: largest_table(model, items),
   }
 }
 
-fn Workload.bytes(self, model: Model) -> Amount {
-  2 * @item_count * set_bytes(model) + @table_bytes
+// For one that waits its turn with this many survivors. For each item it may keep a selection of
+// groups, which is smaller than both a set and a table.
+pub fn Judges.waiting(self, survivor_count: Int) -> Amount {
+  set = min(@set_bytes, 8 * survivor_count)
+  @set_count * set + @item_count * (min(set, @table_bytes) + bytes_per_finding)
+}
+
+fn items_of(rounds: [Round]) -> List<Item> {
+  var agenda = Agenda.new()
+  for round in rounds { _ = agenda.add_round(round) }
+  agenda.items
+}
+
+// For judging these items at one moment. Only one sweep has its table at a time.
+fn judging(model: Model, items: [Item]) -> Amount {
+  2 * items.size * set_bytes(model) + largest_table(model, items)
+}
+
+fn largest_table(model: Model, items: [Item]) -> Amount {
+  items.map(item => table_bytes(model, item)).max() else 0
 }
 
 fn table_bytes(model: Model, item: Item) -> Int {

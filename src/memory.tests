@@ -30,12 +30,19 @@ fn Run.output_within(self, memory: Int) -> Text? {
   }
 }
 
-// Raises the memory a little at a time, until the run goes ahead.
+// Raises the memory a little at a time, until the run goes ahead. More then changes nothing, and a
+// draft can be checked with no more.
 fn Run.try_each_memory(self) {
   var memory = 1
   while @output_within(memory) is none {
     memory += memory / 4 + 1
-    expect memory <= 4000
+    expect memory <= default_megabytes
+  }
+
+  output = @output(memory)
+  expect @output(memory + 1) == output and @output(Int.max_value()) == output
+  if @settings is not none {
+    expect Run { source: output }.output(memory).contains("\nAnswer: ")
   }
 }
 
@@ -59,7 +66,7 @@ test "a check keeps within its memory, whatever it is that's large" {
 
 test "a search keeps within its memory, whatever it is that's large" {
   set_time_limit(120s)
-  crowd = List.filled_by(10, at => "P{at} sees x % {at + 2}\n").join("")
+  crowd = List.filled_by(10, at => "P{at} sees x / {at + 2}\n").join("")
   (source, settings) = each(
     ("choose x, y from 0..400\n{pair}ask x, y", Settings { tries: 300 }),
     ("choose x, y from 2..1500\n{pair}Dee sees y - x\nask x, y", Settings {}),

@@ -17,6 +17,7 @@ import ./worlds { Worlds, world_is_its_code, worlds_differ }
 pub type Model {
   pub readonly puzzle: Puzzle,
   pub readonly worlds: Worlds,
+  pub readonly spare: Budget,  // The memory that's left once the model has its own.
   groups_by_view: Map<List<Term>, Groups>,
   decisive: Set<List<Term>>,  // A character's view and another, if they say which world is real.
 }
@@ -62,8 +63,8 @@ pub fn Model.new(take puzzle: Puzzle, budget: Budget = Budget.new()) -> Frozen<M
 
   spare.spend(estimate.setup(worlds, to_label))
   groups_by_view = groups_by_terms(views, worlds)
-  model = Frozen.of(Model { puzzle, worlds, groups_by_view, decisive })
-  spare.need(estimate.dialogue(model))
+  model = Frozen.of(Model { puzzle, worlds, spare, groups_by_view, decisive })
+  spare.need(estimate.solution(model))
   model
 }
 

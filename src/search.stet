@@ -6,6 +6,7 @@
 import cli
 import random
 import ./agenda { Literal }
+import ./estimate { Judges }
 import ./judge { Judge }
 import ./memory { Megabytes, default_megabytes }
 import ./model { Model }
@@ -71,8 +72,13 @@ type Trial {
 pub fn find(model: Frozen<Model>, start: Frozen<WorldSet>, settings: Settings) -> Outcome {
   proved require start.is_subset_of(model.worlds.all.value)
 
-  var root = Judge.new(model, start)
+  var spare = copy model.spare
+  spare.spend(estimate.moves(model.puzzle, settings.depth))
   moves = repertoire.moves(model.puzzle, settings.depth)
+  judges = Judges.new(model, moves.map(move => move.round))
+  spare.spend(judges.at_work)
+
+  var root = Judge.new(model, start)
   literals = moves.map(move => root.prepare(move.round))
   var numbers = Map<Statement, Int>()
   discoveries = moves.map(move => {
@@ -95,9 +101,18 @@ pub fn find(model: Frozen<Model>, start: Frozen<WorldSet>, settings: Settings) -
     if rounds_left == 0 or trials.is_empty() { break }
     width = (settings.tries - tried).ceil_div(min(rounds_left, horizon)).ceil_div(search.moves.size)
     chosen = search.choose(trials.into_filtered(trial => trial.solution is none), width, edit rng)
+
+    // A beam that won't fit is never narrowed, since that would change what's found.
+    counts = beam.map(node => node.judge.count) + chosen.map(trial => trial.count)
+    records = estimate.dialogues(
+      counts.size * search.moves.size + solved.size,
+      settings.rounds - rounds_left + 1,
+    )
+    spare.need(records + counts.sum(count => judges.waiting(count)))
     beam = search.extend(beam, chosen)
   }
 
+  spare.need(min(solved.size, finalist_count) * drops_at_once * judges.waiting(search.root.count))
   rng.shuffle(edit solved)  // This lets the seed break ties.
   Outcome { best: search.best_of(solved), tried, solved: solved.size }
 }
