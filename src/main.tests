@@ -147,3 +147,25 @@ test "a puzzle with too many worlds for its memory is refused" with scenarios {
     }
   })
 }
+
+test "the longest chains that a line can have are solved" with scenarios {
+  with_tool(() => {
+    setup = "choose x, y from 1..2\ngiven x <= y\nAnn sees x\nask x\n"
+    wonders = "Ann wonders whether y{"+y".repeat(2490)} > 9  # Just 5,000 characters count.\n"
+    expect run_command("check - --memory 1000", input: "{setup}{wonders}Ann: I know y")
+      == run_command("check -", input: "{setup}Ann: I know y")
+
+    for line in [
+      "given 0 < y{"+y".repeat(2496)}",
+      "Bob sees y{"*1".repeat(2496)}",
+      "narrator: Ann knows y too{" or x = 2".repeat(995)}",
+    ] {
+      input = "{setup.replace("1..2", "-9..2")}{line}\nAnn: I know y"
+      expect ends(run_command("check -", input: input), 0, "\nAnswer: x = 2.\n")
+    }
+
+    continued = "narrator: max(x{"+x".repeat(1300)},\n  y{"+y".repeat(1300)}) > 9"
+    expect run_command("check -", input: setup + continued)
+      == refusal("line 5: this line is too long, with more than 5,000 characters apart from spaces")
+  })
+}
