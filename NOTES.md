@@ -1,9 +1,7 @@
 # Notes
 
 ## Open questions
-- Should a puzzle that needs many gigabytes be refused, and above what size? The spec speaks of
-  millions of worlds. Here any size is attempted, with no warning, so a billion worlds without rows can
-  use up the machine's memory. README.md has the cases.
+None.
 
 ## Rules that must always hold
 1. A character knows a fact exactly when it holds in every surviving world that looks the same to
@@ -14,6 +12,11 @@
 4. Every world that the author's setup allows is counted once, and no other is.
 5. A world that has been ruled out never comes back.
 6. A mistake in a puzzle is reported, with its line if it has one, and never turns into a wrong answer.
+7. A puzzle that's too large gets a plain message and exit 2, and no part of a solution.
+8. Any two values of `--memory` that let a run go ahead give the same output, and raising it never
+   causes a refusal.
+9. Every puzzle that `draft` prints can be read back by `check`, with the same `--memory`, and has
+   exactly one answer.
 
 ## Other rules
 - Characters say only what they know, and the others learn that they knew it. A fact that's merely
@@ -39,5 +42,8 @@
   only after that speaker has said that they don't know, and only if the line has room for them.
 - A line that has more than 5,000 characters is a mistake, unless it's prose or a draw. A character is
   a Unicode code point. A search passes over a round if any one of its lines would be too long.
-- The same file and options always give the same puzzle.
+- The same file and options always give the same puzzle, or the same refusal, on any machine.
+- A run that's estimated to need more than `--memory` is refused, even if it would really have fit. A
+  search never narrows its beam to fit.
+- A draw with too many worlds to number is reported as that, whether or not its deck would fit.
 - A step lists its surviving worlds if there are at most 12.

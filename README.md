@@ -21,8 +21,12 @@ A step of a solution looks like this:
 `search` and `draft` go on from any dialogue that the file has. They take `--tries` (5000 by
 default), `--rounds` (6), `--depth`, which is how far "know" may nest (2), and `--seed` (1).
 
+All three commands take `--memory`, in megabytes, which is at least 1 and is 4000 by default. A run
+that's [estimated](#memory) to need more is refused. The option never changes an answer, or which
+dialogue is found.
+
 The exit code is 0 if there's exactly one answer, 1 if there isn't or a search finds nothing to add,
-2 for a mistake in the input, and 3 if output was lost.
+2 for a mistake in the input or a puzzle that's too large, and 3 if output was lost.
 
 ## Writing a puzzle
 
@@ -105,17 +109,50 @@ These are the times on four cores. The scripts in test/ have the puzzles.
 | The same, up to 65535 | 1.1 billion | 1.7 s | 600 MB |
 | Check three foreheads | 1.5 million of a billion | 15 ms | 21 MB |
 
-Without rows, allow about ten times as long, and up to 70 bytes for each world, or more with more
-characters. Nothing checks that there's enough memory, and these cases need the most:
-- Sum and Product from 1..65535 or 2..65536 has one row too many, and needs tens of gigabytes. Choosing
-  the smaller number from just the lower half of that range brings it back to 600 MB.
-- Even in rows, it takes 4 bytes for each value in a strided view's range to ask whether its character
-  knows a value that wouldn't plainly tell them the whole world. Up to 65535, `Pat knows x + y` takes
-  17 GB.
-- A range that shares its deck, as in `0, 5..50000000`, is written out, at about 40 bytes for each card.
+Without rows, allow about ten times as long.
 
 There can be up to 4,294,967,294 codes before the givens are applied. A deal from a deck with repeated
 cards takes as many codes as a `choose` would.
+
+## Memory
+
+The estimate (src/estimate.stet) depends only on the file and the options. Each part is added as soon as
+its size is known, and before it's made, so a run may do some work before it's refused. A megabyte is a
+million bytes. A *word* holds up to 32 neighboring worlds, and a *set* is 4 bytes for each word.
+
+| Part | Bytes |
+|-|-|
+| A deck that isn't just one range | 150 for each card, or 400 if the deck has words such as `red` |
+| The worlds that meet the givens | 40 for each, or in rows 40 for each word |
+| Each view that doesn't plainly tell the whole world | 4 for each world, or 80 if its range has more values than there are worlds or it might fail. In rows, 8 for each row. |
+| The costliest round | 2 sets for each condition, `knows` and combination of them, and its largest table |
+| A table for a character who's asked about | 4 for each group that their view could have, or none if it takes strides. It's 6 to 18, even with strides, to ask if they know a value that wouldn't plainly tell them the whole world. |
+| Counting the answers, if that costs more than a round | 1 for each answer that there could be |
+| A view that takes strides | 2 sets for each value that its character may be asked about |
+
+A search adds these, and the puzzle that it finds has to fit too.
+
+| Part | Bytes |
+|-|-|
+| Each statement that it could make | 1,000, and 200 for each byte of its subject and of what's asked |
+| Judging them | Four times as much as the worlds and a round of all those statements |
+| Each dialogue that it goes on with, in two rounds running, and up to 96 while it trims | 2 sets, those for strides, and the smaller of a set and a table for each part of a statement. These sets shrink to 8 bytes for each survivor. |
+| Each dialogue that it tries in those rounds, or has solved | 500, and 8 for each of its rounds |
+
+It's mostly 2 to 8 times what a check really takes, and can be 30 times for a search. So a puzzle that's
+only just refused will probably fit if you raise `--memory`. By default:
+- Sum and Product up to 65535 goes ahead. From 1..65535 or 2..65536 it has one row too many, and is
+  refused. Choosing the smaller number from just the lower half of that range brings the rows back.
+- Up to 65535, `Pat knows x + y` is refused, since its table would take 17 GB.
+
+It can fall short in these ways:
+- It leaves out the program itself and each core's scratch space, which take a few megabytes. And worlds
+  are counted in waves, so a run can go about 60 MB over before it's refused.
+- It leaves out the file, its formulas and the text that's printed. Those only matter for a file of
+  megabytes, or one that has a very long `ask` line and says `the answer` thousands of times.
+- It leaves out the bookkeeping for rows that the givens leave empty, which can reach 150 MB.
+- A search on more than four cores judges more dialogues at once, and so takes more.
+- It's of memory that's used. A cap on addresses, such as `ulimit -v`, may have to be twice as high.
 
 ## What's proved, and what isn't
 
@@ -145,7 +182,8 @@ numbered as in NOTES.md.
 
 **Checked on every run:** a generated puzzle is read back from its text and solved afresh. It's proved
 that one is only returned if that text's dialogue leaves exactly one answer. If the search proposed
-any other, the program would panic and print no puzzle.
+any other, the program would panic and print no puzzle. It's read back under the same limits on memory
+and on lines as `check` has (9).
 
 **Only tested,** which is where the proofs stop:
 - That the parser reads a file as its author meant it.
@@ -153,6 +191,8 @@ any other, the program would panic and print no puzzle.
 - `prime` and `gcd`, whose answers the proofs take as given.
 - That a mistake is reported (6), such as a division by zero, and that a sound puzzle isn't refused.
   Nor is it proved that the program never panics, or that it finishes.
+- That a run keeps within `--memory` or is refused (7), and that the option changes nothing else (8).
+  Tests hold checks and searches of each costly kind to a hard limit, which rises until they go ahead.
 - The search and its tallies, which are compared with a plain search and with the sets themselves.
 - All that's printed, including the counts and the answer, and the exit code. On generated puzzles, a
   plain solver confirms each step's counts, that its example is ruled out by that round, and that each
