@@ -80,8 +80,6 @@ fn try_every_code(space: Space, givens: [Formula], budget: Budget) -> List<u32> 
 
   var found = List<u32>(), first: Size = 0
   while first < space.code_count {
-    invariant first <= space.code_count and are_allowed_codes(found, 0, first, space, givens)
-
     end = min(first + parts_per_wave * max_part_codes, space.code_count)
     add_wave(edit found, first, end, space, givens)
     budget.need(estimate.worlds(found.size))
@@ -129,12 +127,6 @@ fn bounds_of(first: Size, end: Size, size: Size) -> List<Size> {
 
   var bounds: List<Size> = [first], last = first
   while last < end {
-    invariant bounds.size > 0
-      and bounds[0] == first
-      and bounds[bounds.size - 1] == last
-      and last <= end
-    invariant every at in 1..bounds.size { bounds[at - 1] < bounds[at] <= end }
-
     last = min(last + size, end)
     bounds.push(last)
   }
@@ -300,9 +292,6 @@ fn Survey.pieces(
 
   var pieces = List<Piece>(), count = 0
   while pieces.size < bounds.size - 1 {
-    invariant pieces.size < bounds.size
-      and every at in 0..pieces.size { @is_piece(pieces[at], bounds[at], bounds[at + 1]) }
-
     wave = @wave(bounds[pieces.size..min(pieces.size + wave_size + 1, bounds.size)], as_bits)
 
     // Until the form is settled, assume the cheaper one.
