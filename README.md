@@ -134,7 +134,7 @@ A search adds these, and the puzzle that it finds has to fit too.
 
 | Part | Bytes |
 |-|-|
-| Each statement that it could make | 1,000, and 200 for each byte of its subject and of what's asked |
+| Each statement that it could make | 2,000, and 200 for each byte of its subject and of what's asked |
 | Judging them | Four times as much as the worlds and a round of all those statements |
 | Each dialogue that it goes on with, in two rounds running, and up to 96 while it trims | 2 sets, those for strides, and the smaller of a set and a table for each part of a statement. These sets shrink to 8 bytes for each survivor. |
 | Each dialogue that it tries in those rounds, or has solved | 500, and 8 for each of its rounds |

@@ -21,7 +21,7 @@ const bytes_per_label = 4
 const bytes_per_listed_label = 80
 
 // A search keeps a few copies of each statement that it could make.
-const bytes_per_statement = 1000
+const bytes_per_statement = 2000
 const bytes_per_character = 200
 
 // A dialogue that has been tried also takes 8 bytes for each of its rounds.
