@@ -17,6 +17,8 @@ None.
    causes a refusal.
 9. Every puzzle that `draft` prints can be read back by `check`, with the same `--memory`, and has
    exactly one answer.
+10. The order of a hand's cards never matters. Each different deal is exactly one world, and nobody can
+    see, know or be asked for that order. Rules 1, 3 and 9 hold for hands as for any other value.
 
 ## Other rules
 - Characters say only what they know, and the others learn that they knew it. A fact that's merely
@@ -24,14 +26,21 @@ None.
 - One answer is one value of what's asked, however many worlds survive.
 - Anything that reads as a number with thousands separators, such as `100,200`, is a mistake.
 - `too` and `either` close a `knows`, so in `Ann knows that x = 1 too and y = 1`, she needn't know y.
-- A deal from a deck with repeated cards is numbered as a `choose` would be. So ten cards from
-  `1, 1..10` are too many to number, though they make only 20 million worlds.
+- In a deal from a deck with repeated cards, each name counts toward the limit on worlds to number for
+  every value that it could take from the whole deck. So ten single cards from `1, 1..10` are too many
+  to number, though they make only 20 million worlds.
+- A hand of one card is still a hand, so `a = 3` and `a + 1` are mistakes for `a[1]`.
+- Cards in braces needn't be a hand that the deck can make, and then the two just aren't equal. But a
+  word has to be one that some deck above has, and a name such as `c` isn't a plain card.
+- Comparisons of hands chain, as in `a = b != {1, 2}`. Each link needs a hand that isn't in braces.
 - Swapping two equal cards doesn't make another world, and an option that `choose` or `pick` repeats
   counts once.
 - Any kind of space is a plain space. Two names that differ only in invisible characters, or in how an
   accent is encoded, are a mistake.
 - The setup comes before the dialogue, and can't depend on what anyone knows, apart from `wonders`.
 - Arithmetic is in 64 bits. `/` rounds down, and `%` has the sign of the divisor.
+- A hand's own sum or product is exact, so it only overflows if the result does, whatever the order of
+  the deck. The arguments of `sum` and `product` are then combined from the left, as by `+` and `*`.
 - A formula only has to make sense where it's needed. Earlier givens, earlier rounds and the left side
   of an `and` or `or` can protect it. But what follows `that` or `whether` is evaluated in every
   surviving world, and values that are seen, known or asked for in every possible one.
