@@ -7,6 +7,7 @@
 // No hand is stored. Those that come after a hand are, for each of its cards, the ones that match
 // it that far and go on with only later kinds. So a small table of counts leads from a hand to its
 // number and back.
+import ./space { Range }
 
 // The limit comes from the language.
 pub const max_hand_size = 20
@@ -36,6 +37,40 @@ spec fn hands_with(copies: [Size], first: Int, spare: Int, size: Int) -> Int {
 spec fn hands_from(copies: [Size], first: Int, size: Int) -> Int {
   hands_with(copies, first, copies.get(first) else 0, size)
 }
+
+// How many hands of this size come after one that has these kinds.
+spec fn count_after(copies: [Size], kinds: [Int]) -> Int {
+  first = kinds.first() else return 0
+  hands_from(copies, first + 1, kinds.size) + count_after(copies, kinds[1..])
+}
+
+// The hand of this size that has `after` others after it.
+spec fn hand_before(copies: [Size], size: Int, after: Int) -> [Int] {
+  decreases size
+
+  if size <= 0 { return [] }
+  kind = first_kind(copies, 0, size, after)
+  [kind] + hand_before(copies, size - 1, after - hands_from(copies, kind + 1, size))
+}
+
+// Its first card, looking from this kind on.
+spec fn first_kind(copies: [Size], kind: Int, size: Int, after: Int) -> Int {
+  decreases copies.size - kind
+
+  if kind + 1 >= copies.size or hands_from(copies, kind + 1, size) <= after { return kind }
+  first_kind(copies, kind + 1, size, after)
+}
+
+// These are what `count`, `fill_kinds` and `number_of` find.
+pub spec fn Hands.total(self) -> Int { hands_from(@copies, 0, @size) }
+
+pub spec fn Hands.kinds(self, number: Int) -> [Int] {
+  hand_before(@copies, @size, @total() - 1 - number)
+}
+
+pub spec fn Hands.number(self, kinds: [Int]) -> Int { @total() - 1 - count_after(@copies, kinds) }
+
+pub spec fn Hands.face(self, kind: Int) -> Int { @faces.get(kind) else 0 }
 
 // Returns how many hands a deck with these copies can make, or none if that's more than `most`.
 pub fn count_up_to(most: u32, copies: [Size], size: HandSize) -> Int? {
@@ -74,8 +109,13 @@ pub fn Hands.count(self) -> Int { @count_from(0) }
 // Returns how many hands have no kind before this one. They're the last ones.
 pub fn Hands.count_from(self, first: Size) -> Int { @counts[@size][first] }
 
+pub fn Hands.face_range(self) -> Range {
+  (some(low), some(high)) = (@faces.min(), @faces.max()) else panic("a deck has a card")
+  Range { low, high }
+}
+
 // Fills in the kinds of the hand that has this number.
-pub inline fn Hands.read(self, number: Int, edit kinds: [Int]) {
+pub inline fn Hands.fill_kinds(self, number: Int, edit kinds: [Int]) {
   require 0 <= number < @count(), kinds.size == @size
 
   var after = @count() - 1 - number
@@ -99,7 +139,7 @@ pub inline fn Hands.number_of(self, kinds: [Int]) -> Int {
 // Returns a hand's cards, in the order in which the deck first lists them.
 pub fn Hands.cards(self, number: Int) -> List<Int> {
   var kinds = List.filled(@size, 0)
-  @read(number, edit kinds)
+  @fill_kinds(number, edit kinds)
   kinds.map(kind => @faces[kind])
 }
 

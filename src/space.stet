@@ -2,6 +2,7 @@
 //
 // A code is a mixed-radix number with a digit for each choice, the first being the most
 // significant. The values are never stored, since any of them can be read back from the code.
+import ./deal { Deal }
 import ./world_set { is_rising }
 
 part proofs/space
@@ -9,8 +10,9 @@ part proofs/space
 // A code fits in a u32, with room for the two marks that a sweep uses.
 pub const max_codes = 0xffff_fffe
 
-// The values that a variable can take. A run needs no memory, however long it is.
-pub type Deck = run(low: Int, count: Size) | listed(List<Int>)
+// The values that a variable can take. A run needs no memory, however long it is. Nor does
+// the list of what one name gets in each way to make a deal.
+pub type Deck = run(low: Int, count: Size) | listed(List<Int>) | dealt(Frozen<Deal>, name: Size)
 
 // It includes both ends.
 pub data Range { low: Int, high: Int }
@@ -72,17 +74,21 @@ spec fn digit_of(code: Int, stride: Int, radix: Int) -> Int {
 // Says that the variables in first..end can't use a card more often than the deck has it.
 type Stock { first: Size, end: Size, copies: List<Int> }
 
+// A deal of hands that can run short of cards, and one of its variables.
+type ShortDeal { deal: Frozen<Deal>, variable: Size }
+
 pub type Space {
   pub readonly code_count: Size = 1,
   variables: List<Variable> = [],
   stocks: List<Stock> = [],
+  short_deals: List<ShortDeal> = [],
 }
   claim 1 <= @code_count <= max_codes
   claim every index in 0..@variables.size { is_dealt_right(@variables, index) }
   claim every index in 0..=@variables.size { has_stride(@variables, index, @code_count) }
   claim every index in 0..@variables.size { shows_digit(@variables, index) }
 
-// A value for each variable.
+// A value for each variable. A hand of cards, which src/hands.stet numbers, is just one of those.
 pub spec data Hand { values: List<Int> }
 
 pub spec fn Hand.value(self, variable: Int) -> Int {
@@ -149,6 +155,7 @@ spec fn Deck.card(self, position: Int) -> Int {
   match self {
     :run(low, _) => low + position
     :listed(cards) => if 0 <= position < cards.size { cards[position] } else { 0 }
+    :dealt(deal, name) => deal.value(name, position)
   }
 }
 
@@ -165,6 +172,7 @@ pub fn Axis.first_dealt(self) -> Size { @variable - (@width - @radix) }
 
 pub spec fn Space.has_axis(self, axis: Axis) -> Bool {
   @stocks.size == 0
+    and @short_deals.size == 0
     and axis.variable == @variables.size - 1
     and @variables[axis.variable].radix == axis.radix
     and @variables[axis.variable].deck is :run(low, width)
@@ -172,13 +180,13 @@ pub spec fn Space.has_axis(self, axis: Axis) -> Bool {
     and width == axis.width
 }
 
-// Returns none if the last deck is listed, or if some codes can't be supplied.
+// Returns none if the last deck isn't a run, or if some codes can't be supplied.
 pub fn Space.axis(self) -> Axis? {
   claim if result is some(axis) { @has_axis(axis) }
 
   last = try @variables.last()
   :run(low, width) = last.deck else return none
-  if not @stocks.is_empty() { return none }
+  if not (@stocks.is_empty() and @short_deals.is_empty()) { return none }
   Axis { variable: @variables.size - 1, low, width, radix: last.radix }
 }
 
@@ -186,6 +194,7 @@ pub spec fn Space.is_card(self, variable: Int, value: Int) -> Bool {
   0 <= variable < @variables.size and match @variables[variable].deck {
     :run(low, count) => low <= value < low + count
     :listed(cards) => cards.has(value)
+    :dealt(deal, name) => deal.can_take(name, value)
   }
 }
 
@@ -207,6 +216,7 @@ pub fn Space.range_of(self, variable: Size) -> Range {
       (some(low), some(high)) = (cards.min(), cards.max()) else panic("a deck has a card")
       Range { low, high }
     }
+    :dealt(deal, name) => deal.range_of(name)
   }
 }
 
@@ -298,6 +308,13 @@ pub fn Space.deal(edit self, count: Size, deck: Deck) {
   for dealt_before in 0..count { @add_digit([copy deck], dealt_before) }
 }
 
+// Adds a variable for each of the deal's names. They share one digit, which is the deal's number.
+pub fn Space.deal_hands(edit self, deal: Frozen<Deal>) {
+  variable = @variables.size
+  @add_digit(List.filled_by(deal.name_count(), name => Deck.dealt(deal, name)), 0)
+  if deal.can_run_short { @short_deals.push(ShortDeal { deal, variable }) }
+}
+
 // Adds a variable for each column. They share one digit, which picks the row.
 pub fn Space.pick(edit self, rows: [List<Int>]) {
   require rows.size > 0, rows[0].size > 0, rows.all(row => row.size == rows[0].size)
@@ -346,6 +363,11 @@ fn Space.add_digit(edit self, decks: [Deck], dealt_before: Size) {
 
 // Whether no deck has to give more copies of a card than it has.
 pub spec fn Space.can_supply(self, code: Int) -> Bool {
+  @has_stock(code)
+    and every short in @short_deals { short.deal.can_supply(@digit(short.variable, code)) }
+}
+
+spec fn Space.has_stock(self, code: Int) -> Bool {
   every stock in @stocks {
     stock.has_enough(range_list(stock.first, stock.end).map(index => @digit(index, code)))
   }
@@ -364,6 +386,31 @@ pub fn Space.codes_in(self, start: Size, end: Size) -> List<u32> {
     result.has(code) == (start <= code < end and @can_supply(code))
   }
 
+  var codes = @codes_in_stock(start, end)
+  for short in @short_deals {
+    codes = kept(codes, short.deal.supplied(@variables[short.variable].digits_of(codes)))
+  }
+
+  codes
+}
+
+fn kept(codes: [u32], is_kept: [Bool]) -> List<u32> {
+  require is_kept.size == codes.size
+
+  var found = List<u32>()
+  for at, code in codes {
+    if is_kept[at] { found.push(code) }
+  }
+
+  found
+}
+
+fn Space.codes_in_stock(self, start: Size, end: Size) -> List<u32> {
+  require start <= end <= @code_count
+  claim is_rising(result) and every code: u32 {
+    result.has(code) == (start <= code < end and @has_stock(code))
+  }
+
   all = List.filled_by(end - start, at => u32(start + at))
   prove every code in start..end { all[code - start] == code }
   if @stocks.is_empty() { return all }
@@ -372,7 +419,7 @@ pub fn Space.codes_in(self, start: Size, end: Size) -> List<u32> {
   var codes = List<u32>(), cards = List<Int>()
   for at, code in all {
     invariant every other: u32 {
-      codes.has(other) == (start <= other < start + at and @can_supply(other))
+      codes.has(other) == (start <= other < start + at and @has_stock(other))
     }
 
     if @is_in_stock(code, digits, edit cards) { codes.push(code) }
@@ -388,7 +435,7 @@ inline fn Space.is_in_stock(self, code: u32, digits: [Digit], edit cards: List<I
     digits[index].reads(@variables[index].stride, @variables[index].radix)
   }
 
-  claim result == @can_supply(code)
+  claim result == @has_stock(code)
 
   for stock in @stocks {
     cards.clear()
@@ -484,6 +531,7 @@ simd fn Space.decode(self, index: Size, codes: [u32]) -> List<Int> {
   match variable.deck {
     :run(low, _) => positions.map(position => low + position)
     :listed(cards) => positions.map(position => cards[position])
+    :dealt(deal, name) => deal.values(name, positions)
   }
 }
 
@@ -507,5 +555,6 @@ fn Deck.size(self) -> Size {
   match self {
     :run(_, count) => count
     :listed(cards) => cards.size
+    :dealt(deal, _) => deal.count
   }
 }
