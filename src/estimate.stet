@@ -35,6 +35,9 @@ pub fn deck(card_count: Int, has_words: Bool) -> Amount {
   i128(card_count) * if has_words { bytes_per_word_card } else { bytes_per_number_card }
 }
 
+// For the table that numbers a deck's hands of one size, and its own list of the different cards.
+pub fn hands(distinct_cards: Int, size: Int) -> Amount { 8 * i128(distinct_cards + 1) * (size + 3) }
+
 // In rows, `count` is that of the words.
 pub fn worlds(count: Int) -> Amount { bytes_per_world * count }
 

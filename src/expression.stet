@@ -3,7 +3,7 @@
 // From the loosest to the tightest, the levels are: but, or, and, not and knows, comparisons, sums,
 // products and signs.
 import ./line { Line }
-import ./puzzle { Fact, Formula, Kind, Mistake, Puzzle, Subject, Topic, View }
+import ./puzzle { Fact, Formula, Kind, Mistake, Puzzle, Subject, Topic, View, noun_for }
 import ./term { Binary, Term }
 
 // Far deeper input would use up the stack, or the memory for a judge's cache.
@@ -348,7 +348,7 @@ fn Piece.into_formula(take self) -> Formula {
 fn Piece.into_kind(take self, kind: Kind) -> Formula {
   formula = @into_formula()
   if formula.kind != kind {
-    message = "expected {kind.noun}, but `{formula.text}` is {formula.kind.noun}"
+    message = "expected {noun_for(kind)}, but `{formula.text}` is {noun_for(formula.kind)}"
     fail Mistake { line: formula.line, message }
   }
 

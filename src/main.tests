@@ -4,6 +4,7 @@ import server/scenarios { CommandResult, run_command }
 const birthday: [u8] = embed "../puzzles/birthday.know"
 const hats: [u8] = embed "../puzzles/hats.know"
 const muddy: [u8] = embed "../puzzles/muddy.know"
+const stamps: [u8] = embed "../puzzles/stamps.know"
 const sum_and_product: [u8] = embed "../puzzles/sum_and_product.know"
 
 const neighbors = """
@@ -36,6 +37,7 @@ test "classic puzzles have their published answers" with scenarios {
       0,
       "\nAnswer: a = muddy, b = muddy, c = clean.\n",
     )
+    expect ends(run_command("check -", input: stamps), 0, "\nAnswer: b = \{red, green}.\n")
     expect ends(run_command("check -", input: sum_and_product), 0, "\nAnswer: x = 4, y = 13.\n")
   })
 }
@@ -167,5 +169,107 @@ test "the longest chains that a line can have are solved" with scenarios {
     continued = "narrator: max(x{"+x".repeat(1300)},\n  y{"+y".repeat(1300)}) > 9"
     expect run_command("check -", input: setup + continued)
       == refusal("line 5: this line is too long, with more than 5,000 characters apart from spaces")
+  })
+}
+
+test "a hand of stamps has no order, so Bob can know his" with scenarios {
+  input = """
+    title Stamps
+    deal a[2], b[2], c[2] from red, red, red, red, green, green, green, green
+    Ann sees b, c
+    Bob sees a, c
+    Cy sees a, b
+    ask b
+    Ann: I don't know a
+    Bob: I don't know b
+    Cy: I don't know c
+    Ann: I still don't know a
+    Bob: now I know b
+
+    """
+  stdout = """
+    Stamps
+    ======
+    a (2 cards), b (2 cards) and c (2 cards) are dealt from red, red, red, red, green, green, green, green.
+    Ann sees b and c.
+    Bob sees a and c.
+    Cy sees a and b.
+    All of this is common knowledge, and everyone is truthful and reasons perfectly.
+
+    1. Ann: "I don't know a."
+    2. Bob: "I don't know b."
+    3. Cy: "I don't know c."
+    4. Ann: "I still don't know a."
+    5. Bob: "Now I know b."
+
+    Find b.
+
+    Solution
+    --------
+    The setup allows 19 worlds.
+
+    1. Ann: "I don't know a."
+       That rules out 2 worlds, and leaves 17.
+       For example, it can't be that a = \{red, red}, b = \{green, green}, c = \{green, green}:
+         Ann would see b = \{green, green}, c = \{green, green}, which fits only that world, and would know that a = \{red, red}.
+
+    2. Bob: "I don't know b."
+       That rules out 2 worlds, and leaves 15.
+       For example, it can't be that a = \{red, red}, b = \{green, green}, c = \{red, red}:
+         Bob would see a = \{red, red}, c = \{red, red}, which fits only that world, and would know that b = \{green, green}.
+
+    3. Cy: "I don't know c."
+       That rules out 4 worlds, and leaves 11.
+       For example, it can't be that a = \{red, red}, b = \{red, red}, c = \{green, green}:
+         Cy would see a = \{red, red}, b = \{red, red}, which fits only that world, and would know that c = \{green, green}.
+       Still possible:
+         a               b               c
+         \{red, red}      \{red, green}    \{red, green}
+         \{red, red}      \{red, green}    \{green, green}
+         \{red, green}    \{red, red}      \{red, green}
+         \{red, green}    \{red, red}      \{green, green}
+         \{red, green}    \{red, green}    \{red, red}
+         \{red, green}    \{red, green}    \{red, green}
+         \{red, green}    \{red, green}    \{green, green}
+         \{red, green}    \{green, green}  \{red, red}
+         \{red, green}    \{green, green}  \{red, green}
+         \{green, green}  \{red, green}    \{red, red}
+         \{green, green}  \{red, green}    \{red, green}
+
+    4. Ann: "I still don't know a."
+       That rules out 4 worlds, and leaves 7.
+       For example, it can't be that a = \{red, green}, b = \{red, red}, c = \{red, green}:
+         Ann would see b = \{red, red}, c = \{red, green}, which fits only that world, and would know that a = \{red, green}.
+       Still possible:
+         a               b             c
+         \{red, red}      \{red, green}  \{red, green}
+         \{red, red}      \{red, green}  \{green, green}
+         \{red, green}    \{red, green}  \{red, red}
+         \{red, green}    \{red, green}  \{red, green}
+         \{red, green}    \{red, green}  \{green, green}
+         \{green, green}  \{red, green}  \{red, red}
+         \{green, green}  \{red, green}  \{red, green}
+
+    5. Bob: "Now I know b."
+       That rules nothing out.
+
+    Answer: b = \{red, green}.
+
+    """
+  with_tool(() => {
+    expect run_command("check -", input: input) == CommandResult { stdout }
+  })
+}
+
+test "a lone hand is dealt, and a hand of one is printed as a hand" with scenarios {
+  with_tool(() => {
+    solved =
+      run_command("check -", input: "deal a[3] from 2, 0, 1\ndeal b[1], c from 7, 7\nask a, b, c")
+    expect solved.stdout.starts_with(
+      "a (3 cards) is dealt from 2, 0, 1.\nb (1 card) and c are dealt from 7, 7.\n"
+    )
+    expect ends(solved, 0, "\nAnswer: a = \{2, 0, 1}, b = \{7}, c = 7.\n")
+    expect run_command("check -", input: "title Bridge\ndeal a[13] from 1..52\nask a\n")
+      == refusal("line 2: there are more than 4,294,967,294 worlds to number")
   })
 }

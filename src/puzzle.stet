@@ -1,5 +1,7 @@
 // A puzzle as its author wrote it.
 import ./batch { Batch }
+import ./hands { HandSize }
+import ./holding { Holding }
 import ./memory { Amount }
 import ./space { Space }
 import ./term { Term }
@@ -7,10 +9,13 @@ import ./term { Term }
 // Something that the author has to mend. It has no line if it's about the whole puzzle.
 pub data Mistake { line: Int?, message: Text }
 
-pub table Kind | noun: Str {
-  number       | "a number"
-  word         | "a word"
-  condition    | "a condition"
+pub type Kind = number | word | condition | hand(Holding)
+
+pub table noun_for(kind: Kind) -> Str {
+  :number    => "a number"
+  :word      => "a word"
+  :condition => "a condition"
+  :hand(_)   => "a hand"
 }
 
 // An expression that says nothing about knowledge, so it can be evaluated in one world by itself.
@@ -35,7 +40,8 @@ pub type Topic = that(Fact) | whether(Fact) | value_of(View)
 pub data Character { name: Text, sees: View, wonders: List<Subject> = [] }
 
 // A choose, deal or pick line, as it's told to the reader.
-pub data Draw { method: Method, names: List<Text>, options: Text }
+pub data Draw { method: Method, names: List<Name>, options: Text }
+pub data Name { text: Text, hand_size: HandSize? }
 pub type Method = choose | deal | pick
 
 // A statement with no speaker is the narrator's.

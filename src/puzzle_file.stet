@@ -1,10 +1,15 @@
 // Reads a puzzle's file, a line at a time. README.md describes the language.
 import unicode
+import ./deal { Deal }
 import ./estimate
 import ./expression
+import ./hands { HandSize, max_hand_size }
+import ./holding { Holding }
 import ./line { Line }
 import ./memory { Budget }
-import ./puzzle { Character, Draw, Formula, Kind, Method, Mistake, Puzzle, Round, Statement, View }
+import ./puzzle {
+  Character, Draw, Formula, Kind, Method, Mistake, Name, Puzzle, Round, Statement, View,
+}
 import ./space { Deck, Range, SetupError, Space, max_codes }
 
 const reserved: List<Text> = [
@@ -15,6 +20,9 @@ const reserved: List<Text> = [
 // A chain of operators makes a tree that's as deep as the chain is long, which would use up the
 // stack.
 const max_line_length = 5000
+
+// One more different card would make more pairs than can be numbered, and more of any larger hand.
+const max_cards_for_hands = 92_682
 
 pub fn parse(source: Str, budget: Budget = Budget.new()) -> Puzzle {
   var puzzle = Puzzle {}
@@ -165,13 +173,15 @@ fn read_setup(edit puzzle: Puzzle, edit line: Line, first: Str, budget: Budget) 
 }
 
 fn read_draw(edit puzzle: Puzzle, edit line: Line, method: Method, budget: Budget) {
-  var names: List<Text> = [line.name("a name")]
-  while line.eat(",") { names.push(line.name("a name")) }
+  var names = List<Name>()
+  while names.is_empty() or line.eat(",") { names.push(read_name(edit line, method)) }
   line.need_name("from")
 
   start = line.mark()
   if method is :pick {
-    read_rows(edit puzzle, edit line, names)
+    read_rows(edit puzzle, edit line, names.map(name => name.text))
+  } else if names.any(name => (name.hand_size else 1) > 1) {
+    read_hands(edit puzzle, edit line, names, budget)
   } else {
     (deck, kind) = read_deck(edit puzzle, edit line, method, names.size, budget)
     if method is :deal {
@@ -180,10 +190,53 @@ fn read_draw(edit puzzle: Puzzle, edit line: Line, method: Method, budget: Budge
       puzzle.space.choose(names.size, deck)
     }
 
-    for name in names { add_variable(edit puzzle, line, name, kind) }
+    hand = Kind.hand(Holding.of_one(kind is :word))
+    for name in names {
+      add_variable(edit puzzle, line, name.text, if name.hand_size is none { kind } else { hand })
+    }
   }
 
   puzzle.draws.push(Draw { method, names, options: line.text_since(start) })
+}
+
+fn read_name(edit line: Line, method: Method) -> Name {
+  text = line.name("a name")
+  if not line.eat("[") { return Name { text, hand_size: none } }
+  if method is not :deal { fail line.mistake("only `deal` can give a name a hand") }
+
+  number = line.eat_number() else fail line.expected("the number of cards")
+  size = HandSize.of(number) else fail line.mistake("a hand has from 1 to {max_hand_size} cards")
+  line.need("]")
+  Name { text, hand_size: size }
+}
+
+// Reads the deck of a deal in which some name takes more than one card.
+fn read_hands(edit puzzle: Puzzle, edit line: Line, names: [Name], budget: Budget) {
+  entries = read_entries(edit line)
+  sizes: List<HandSize> = names.map(name => name.hand_size else 1)
+
+  // Fail as the deal would, before anything is written out.
+  distinct = distinct_count(entries)
+  if sizes.sum(size => Int(size)) > entries.sum(entry => entry.card_count()) {
+    fail SetupError.too_few_cards
+  }
+
+  if distinct > max_cards_for_hands
+      or deal.count_of(copies_in(entries), sizes) > max_codes / puzzle.space.code_count {
+    fail SetupError.too_many_worlds
+  }
+
+  for size in Set.of(sizes) { puzzle.deck_bytes += estimate.hands(distinct, size) }
+  (values, kind) = write_out(edit puzzle, line, entries, budget)
+  var deck = Map<Int, Int>()
+  for value in values { deck.increment(value) }
+
+  dealt = Frozen.of(Deal.new(deck, sizes))
+  puzzle.space.deal_hands(dealt)
+  for at, name in names {
+    hand = Kind.hand(Holding.of(dealt.hands_of(at), kind is :word))
+    add_variable(edit puzzle, line, name.text, if name.hand_size is none { kind } else { hand })
+  }
 }
 
 type Card = number(Int) | word(Text)
@@ -211,6 +264,17 @@ fn read_deck(
   count: Size,
   budget: Budget,
 ) -> (Deck, Kind) {
+  entries = read_entries(edit line)
+  if entries is [:range(range)] {
+    return (:run(range.low, range.high - range.low + 1), :number)
+  }
+
+  rehearse_draw(puzzle.space, method, count, entries)
+  (values, kind) = write_out(edit puzzle, line, entries, budget)
+  (:listed(values), kind)
+}
+
+fn read_entries(edit line: Line) -> List<Entry> {
   var entries = List<Entry>()
   while entries.is_empty() or line.eat(",") {
     match read_card(edit line) {
@@ -219,7 +283,6 @@ fn read_deck(
         high = line.eat_number() else fail line.expected("a number")
         if high < low { fail line.mistake("{low}..{high} is empty") }
         if i128(high) - low >= max_codes { fail SetupError.too_many_worlds }
-        if entries.is_empty() and line.is_at_end() { return (:run(low, high - low + 1), :number) }
         entries.push(:range(Range { low, high }))
       } else {
         entries.push(:range(Range { low, high: low }))
@@ -227,13 +290,21 @@ fn read_deck(
     }
   }
 
-  rehearse_draw(puzzle.space, method, count, entries)
+  entries
+}
+
+// Returns each card's value, if there's room for them.
+fn write_out(
+  edit puzzle: Puzzle,
+  line: Line,
+  entries: [Entry],
+  budget: Budget,
+) -> (List<Int>, Kind) {
   has_words = entries.any(entry => entry is :word(_))
   puzzle.deck_bytes += estimate.deck(entries.sum(entry => entry.card_count()), has_words)
   budget.need(puzzle.deck_bytes)
 
-  (values, kind) = values_of(edit puzzle, line, written_out(entries))
-  (:listed(values), kind)
+  values_of(edit puzzle, line, cards_in(entries))
 }
 
 // Fails as the draw would, but with a run in place of its cards, so that none is written out.
@@ -250,26 +321,53 @@ fn rehearse_draw(space: Space, method: Method, count: Size, entries: [Entry]) {
 }
 
 fn distinct_count(entries: [Entry]) -> Int {
-  var words = Set<Text>(), ranges = List<Range>()
+  (words, ranges) = words_and_ranges(entries)
+  words.size + without_overlaps(ranges).sum(range => range.high - range.low + 1)
+}
+
+// Returns how many copies there are of each different card, in no particular order.
+fn copies_in(entries: [Entry]) -> List<Size> {
+  (words, ranges) = words_and_ranges(entries)
+  (lows, highs) =
+    (ranges.map(range => range.low).sorted(), ranges.map(range => range.high).sorted())
+  var copies = words.values().map(count => Size(count))
+  for range in without_overlaps(ranges) {
+    for card in range.low..=range.high {
+      copies.push(
+        lows.partition_point(low => low <= card) - highs.partition_point(high => high < card)
+      )
+    }
+  }
+
+  copies
+}
+
+// Each word comes with how often it's there.
+fn words_and_ranges(entries: [Entry]) -> (Map<Text, Int>, List<Range>) {
+  var words = Map<Text, Int>(), ranges = List<Range>()
   for entry in entries {
     match entry {
-      :word(word) => words.add(word)
+      :word(word) => words.increment(word)
       :range(range) => ranges.push(range)
     }
   }
 
-  var count = words.size, highest: Int? = none
-  for range in ranges.sorted_by(range => range.low) {
-    if highest is some(counted) and counted >= range.high { continue }
-    low = if highest is some(counted) { max(range.low, counted + 1) } else { range.low }
-    count += range.high - low + 1
-    highest = range.high
-  }
-
-  count
+  (words, ranges)
 }
 
-fn written_out(entries: [Entry]) -> List<Card> {
+fn without_overlaps(ranges: [Range]) -> List<Range> {
+  var parts = List<Range>()
+  for range in ranges.sorted_by(range => range.low) {
+    highest = parts.last()?.high
+    if highest is some(counted) and counted >= range.high { continue }
+    low = if highest is some(counted) { max(range.low, counted + 1) } else { range.low }
+    parts.push(Range { low, high: range.high })
+  }
+
+  parts
+}
+
+fn cards_in(entries: [Entry]) -> List<Card> {
   var cards = List<Card>()
   for entry in entries {
     match entry {

@@ -203,12 +203,12 @@ test "too many worlds are refused cheaply, whatever else the deck has" {
 }
 
 type Pip = Int where -3 <= it <= 3
-type HandSize = Int where 1 <= it <= 4
+type FewCards = Int where 1 <= it <= 4
 
 // A pair that's out of order stands for a word, whose card is a number that no range has.
 test "a shared deck is refused just if its cards, once written out, can't be drawn or numbered" (
   pairs: [(Pip, Pip); 3],
-  count: HandSize,
+  count: FewCards,
   is_dealt: Bool,
 ) {
   deck = pairs.map(((low, high)) => if low <= high { "{low}..{high}" } else { "w{low + 9}" })
@@ -233,4 +233,44 @@ test "a shared deck is refused just if its cards, once written out, can't be dra
   most = max_codes / alone.code_count
   expect mistake_in("choose z from 1..{most}\n{draw}") == "none"
   expect mistake_in("choose z from 1..{most + 1}\n{draw}").ends_with(too_many)
+}
+
+test "a hand needs a deal, a size from 1 to 20 and enough cards" {
+  expect mistake_in("deal a[{each(0, 21, -1)}] from 1..30") == "1: a hand has from 1 to 20 cards"
+  expect mistake_in("{each("choose", "pick")} a[1] from 1, 2")
+    == "1: only `deal` can give a name a hand"
+  expect mistake_in("deal a[n] from 1..3")
+    == "1: expected the number of cards, but found `n] from 1..3`"
+  expect mistake_in("deal a[1+1] from 1..3") == "1: expected `]`, but found `+1] from 1..3`"
+  expect mistake_in("deal a[2], b from x, x") == "1: there aren't enough cards to deal"
+  expect mistake_in("deal a[2], b from a, x, x") == "1: `a` is already the name of something else"
+  expect mistake_in("deal a[20], b[1] from 1..21\nask a") == "none"
+}
+
+test "hands that can't be numbered are refused cheaply, and those that can aren't refused" {
+  deck = each("R", "R, 0", "R, R", "joker, R, joker").replace("R", "1..1000000000")
+  expect cheap_mistake_in("deal a[{each(2, 20)}] from {deck}") == "1: {too_many}"
+  expect cheap_mistake_in("deal a[2] from {"1..92682, ".repeat(1000)}1") == "1: {too_many}"
+  expect cheap_mistake_in("deal a[1] from 1..{max_codes}\nask a") == "none"
+}
+
+test "a pair can be dealt from as many cards as have pairs that can be numbered" {
+  expect mistake_in("deal a[2] from 1..{max_cards_for_hands}\nask a") == "none"
+  expect (max_cards_for_hands + 1) * max_cards_for_hands / 2 > max_codes
+}
+
+test "hands are refused just if their cards, once written out, can't be numbered" (
+  pairs: [(Pip, Pip); 3],
+  first: FewCards,
+  second: FewCards,
+) {
+  deck = pairs.map(((low, high)) => if low <= high { "{low}..{high}" } else { "w{low + 9}" })
+  draw = "deal a[{first + 1}], b[{second}] from {deck.join(", ")}, 7..11, 12..15\nask 1"
+  most = max_codes / parse(draw).space.code_count
+  expect mistake_in("choose z from 1..{most}\n{draw}") == "none"
+
+  // This is reported before the deck is found not to fit.
+  var no_room = Budget.new(1)
+  no_room.spend(1_000_000)
+  expect parse("choose z from 1..{most + 1}\n{draw}", no_room) fails Mistake { line: some(2), .. }
 }

@@ -78,13 +78,20 @@ fn pose(puzzle: Puzzle) -> Text {
 
 fn describe(draw: Draw) -> Text {
   verb = match (draw.method, draw.names.size) {
+    (:deal, 1) if draw.names[0].hand_size is not none => "is dealt from"
     (_, 1) => "is one of"
     (:choose, _) => "are each one of"
     (:deal, _) => "are dealt from"
     (:pick, _) => "together are one of"
   }
 
-  "{and_list(draw.names)} {verb} {draw.options}."
+  names = draw.names.map(name => if name.hand_size is some(size) {
+    "{name.text} ({counted(size, "card")})"
+  } else {
+    name.text
+  })
+
+  "{and_list(names)} {verb} {draw.options}."
 }
 
 fn spoken(puzzle: Puzzle, round: Round) -> List<Text> {

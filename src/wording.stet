@@ -24,10 +24,17 @@ pub fn names_of(view: View) -> Text {
 pub fn value_of(model: Model, formula: Formula, world: Int) -> Text {
   value = model.worlds.value_in(world, formula)
   match formula.kind {
-    :number => "{value}"
-    :word => model.puzzle.words.key_at(value)
+    :number | :word => card_text(model.puzzle, value, formula.kind is :word)
     :condition => "{value == 1}"
+    :hand(holding) => {
+      cards = holding.cards(value).map(card => card_text(model.puzzle, card, holding.has_words))
+      "\{{cards.join(", ")}}"
+    }
   }
+}
+
+fn card_text(puzzle: Puzzle, card: Int, is_word: Bool) -> Text {
+  if is_word { puzzle.words.key_at(card) } else { "{card}" }
 }
 
 // Returns, for example, "x = 4, y = 13".

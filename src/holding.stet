@@ -1,0 +1,21 @@
+// What a hand's name stands for in a formula.
+import ./hands { HandSize, Hands }
+
+// The value of a hand of one is its card, so its deck can be as long a run as any other. A larger
+// hand's value is its number among `hands`, which leaves no trace of any order.
+pub type Holding { pub readonly has_words: Bool, hands: Frozen<Hands>? }
+
+pub fn Holding.of_one(has_words: Bool) -> Holding { Holding { has_words, hands: none } }
+
+pub fn Holding.of(take hands: Frozen<Hands>, has_words: Bool) -> Holding {
+  if hands.size == 1 { Holding.of_one(has_words) } else { Holding { has_words, hands } }
+}
+
+pub fn Holding.size(self) -> HandSize {
+  if @hands is some(hands) { hands.size } else { 1 }
+}
+
+// Returns the cards that a value stands for, in the order in which the deck first lists them.
+pub fn Holding.cards(self, value: Int) -> List<Int> {
+  if @hands is some(hands) { hands.cards(value) } else { [value] }
+}
