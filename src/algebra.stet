@@ -87,6 +87,7 @@ fn combine(operator: Binary, a: Range, b: Range) -> Range {
     :greatest => Range { low: max(a.low, b.low), high: max(a.high, b.high) }
     :gcd => Range { low: 0, high: max(magnitudes(a).high, magnitudes(b).high) }
     :equal | :unequal | :less | :at_most | :greater | :at_least => truth_values
+    :copies(hands) => Range { low: 0, high: hands.size }
   }
 }
 

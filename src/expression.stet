@@ -1,7 +1,8 @@
 // Parses formulas and statements about knowledge, and checks their kinds as it goes.
 //
-// From the loosest to the tightest, the levels are: but, or, and, not and knows, comparisons, sums,
-// products and signs.
+// From the loosest to the tightest, the levels are: but, or, and, not and knows, comparisons and
+// has, sums, products and signs.
+import ./holding { Holding }
 import ./line { Line }
 import ./puzzle { Fact, Formula, Kind, Mistake, Puzzle, Subject, Topic, View, noun_for }
 import ./term { Binary, Term }
@@ -22,7 +23,7 @@ const comparisons: List<(Text, Binary)> = [
 const sums: List<(Text, Binary)> = [("+", :add), ("-", :subtract)]
 const products: List<(Text, Binary)> = [("*", :multiply), ("/", :divide), ("%", :remainder)]
 
-type Function = abs | prime | min | max | gcd | count
+type Function = abs | prime | min | max | gcd | count | copies
 
 // A piece of an expression, before it's known what kind of thing is needed there.
 type Piece = formula(Formula) | knowledge(Fact, line: Int)
@@ -202,6 +203,12 @@ fn Parser.knowledge(edit self, character: Size) -> Piece {
 fn Parser.comparison(edit self) -> Piece {
   start = @line.mark()
   var left = @sum(), chain: Term? = none
+  if @line.eat_name("has") {
+    card = @sum()
+    copies = @copies(left, card)
+    return @piece(:binary(:greater, copies, :constant(0)), :condition, start)
+  }
+
   while @eat_operator(comparisons) is some(operator) {
     right = @sum().into_formula()
     link = @compare(operator, left.into_formula(), right)
@@ -229,6 +236,17 @@ fn Parser.compared_as(self, kind: Kind, formula: Formula) -> Term {
   if kind is :word and @puzzle.words.position(formula.text) is some(word) { return :constant(word) }
 
   Piece.formula(formula).into_kind(kind).term
+}
+
+// Returns how many times a hand has a card.
+fn Parser.copies(self, take hand: Piece, take card: Piece) -> Term {
+  formula = hand.into_formula()
+  :hand(holding) = formula.kind else fail unexpected(formula, "a hand")
+  holding.copies(formula.term, @compared_as(card_kind(holding), card.into_formula()))
+}
+
+fn card_kind(holding: Holding) -> Kind {
+  if holding.has_words { :word } else { :number }
 }
 
 fn Parser.sum(edit self) -> Piece {
@@ -315,6 +333,12 @@ fn Parser.call(edit self, function: Function) -> Term {
     :max => @fold_arguments(:greatest, :number)
     :gcd => :unary(:absolute, @fold_arguments(:gcd, :number))  // gcd(-4) is 4.
     :count => @fold_arguments(:add, :condition)
+    :copies => {
+      hand = @sentence()
+      @line.need(",")
+      card = @sentence()
+      @copies(hand, card)
+    }
   }
 }
 
@@ -347,10 +371,11 @@ fn Piece.into_formula(take self) -> Formula {
 
 fn Piece.into_kind(take self, kind: Kind) -> Formula {
   formula = @into_formula()
-  if formula.kind != kind {
-    message = "expected {noun_for(kind)}, but `{formula.text}` is {noun_for(formula.kind)}"
-    fail Mistake { line: formula.line, message }
-  }
-
+  if formula.kind != kind { fail unexpected(formula, noun_for(kind)) }
   formula
+}
+
+fn unexpected(formula: Formula, wanted: Str) -> Mistake {
+  message = "expected {wanted}, but `{formula.text}` is {noun_for(formula.kind)}"
+  Mistake { line: formula.line, message }
 }

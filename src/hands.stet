@@ -136,11 +136,21 @@ pub inline fn Hands.number_of(self, kinds: [Int]) -> Int {
   @count() - 1 - after
 }
 
-// Returns a hand's cards, in the order in which the deck first lists them.
+// A hand's cards, in the order in which the deck first lists them.
+pub spec fn Hands.cards_in(self, number: Int) -> [Int] {
+  opaque
+  @kinds(number).map(kind => @face(kind))
+}
+
+pub inline fn Hands.fill_cards(self, number: Int, edit cards: [Int]) {
+  @fill_kinds(number, edit cards)
+  for edit card in cards { card = @faces[card] }
+}
+
 pub fn Hands.cards(self, number: Int) -> List<Int> {
-  var kinds = List.filled(@size, 0)
-  @fill_kinds(number, edit kinds)
-  kinds.map(kind => @faces[kind])
+  var cards = List.filled(@size, 0)
+  @fill_cards(number, edit cards)
+  cards
 }
 
 // Returns the number of the hand that has these cards in any order, if the deck can make it.

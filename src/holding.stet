@@ -1,5 +1,6 @@
 // What a hand's name stands for in a formula.
 import ./hands { HandSize, Hands }
+import ./term { Term }
 
 // The value of a hand of one is its card, so its deck can be as long a run as any other. A larger
 // hand's value is its number among `hands`, which leaves no trace of any order.
@@ -18,4 +19,9 @@ pub fn Holding.size(self) -> HandSize {
 // Returns the cards that a value stands for, in the order in which the deck first lists them.
 pub fn Holding.cards(self, value: Int) -> List<Int> {
   if @hands is some(hands) { hands.cards(value) } else { [value] }
+}
+
+// Returns how many times the hand has the card.
+pub fn Holding.copies(self, take hand: Term, take card: Term) -> Term {
+  :binary(if @hands is some(hands) { :copies(hands) } else { :equal }, hand, card)
 }

@@ -35,6 +35,7 @@ fn apply(operator: Binary, a: Int, b: Int) -> Int {
     :at_most => Int(a <= b)
     :greater => Int(a > b)
     :at_least => Int(a >= b)
+    :copies(hands) => hands.cards(a).count(card => card == b)
   }
 }
 

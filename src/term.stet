@@ -2,6 +2,7 @@
 // cost of walking the tree is shared, and each operator is one tight loop.
 import ./arithmetic
 import ./batch { Batch }
+import ./hands { Hands }
 import ./space { Hand }
 
 // A condition's value is 1 or 0, and a word's value is its number in the puzzle's list of words.
@@ -30,6 +31,7 @@ pub type Binary =
   | at_most
   | greater
   | at_least
+  | copies(Frozen<Hands>)  // How often the hand that has the first number has the second as a card.
 
 // This is what a term means. Its arithmetic is exact.
 pub spec fn Term.value(self, hand: Hand) -> Int {
@@ -68,6 +70,7 @@ pub spec fn Binary.of(self, a: Int, b: Int) -> Int {
     :at_most => Int(a <= b)
     :greater => Int(a > b)
     :at_least => Int(a >= b)
+    :copies(hands) => hands.cards_in(a).count_of(b)
   }
 }
 
@@ -189,6 +192,7 @@ pub simd fn Binary.apply(self, take left: List<Int>, right: [Int]) -> List<Int> 
     :at_most => merge(edit left, right, (a, b) => Int(a <= b))
     :greater => merge(edit left, right, (a, b) => Int(a > b))
     :at_least => merge(edit left, right, (a, b) => Int(a >= b))
+    :copies(hands) => count_copies(hands, edit left, right)
   }
 
   left
@@ -198,4 +202,14 @@ inline fn merge<E>(edit left: [Int], right: [Int], operation: fn(Int, Int) -> In
   require left.size == right.size
 
   for at in 0..left.size { left[at] = operation(left[at], right[at]) }
+}
+
+fn count_copies(hands: Hands, edit numbers: [Int], wanted: [Int]) {
+  require numbers.size == wanted.size
+
+  var cards = List.filled(hands.size, 0)
+  for at, edit number in numbers {
+    hands.fill_cards(number, edit cards)
+    number = cards.count(card => card == wanted[at])
+  }
 }

@@ -1,0 +1,75 @@
+import ./model { Model }
+import ./puzzle { Mistake }
+import ./puzzle_file
+import ./report
+
+// This leaves one world, in which the hands are {3, 3, -2}, {5}, {K, 10} and {K}.
+const setup = """
+  deal a[3] from 3, -2, 3
+  deal one[1] from 5
+  deal w[2] from K, 10
+  deal k[1] from K
+  choose c from 3
+  choose joker from J
+  Ann sees nothing
+  ask a
+
+  """
+
+fn is_true(text: Str) -> Bool {
+  report.solve(Model.new(puzzle_file.parse("{setup}narrator: {text}"))).has_one_answer
+}
+
+fn holds(text: Str) -> Bool { is_true(text) and not is_true("not ({text})") }
+
+// Every mistake has to be on the statement's line.
+fn mistake_in(text: Str) -> Text {
+  _ = is_true(text) catch Mistake { line: some(9), message } { return message }
+  "none"
+}
+
+test "a hand has its cards, as many times as it was dealt them" {
+  expect holds(
+    each(
+      "a has 3",
+      "a has -2",
+      "a has c",
+      "a has c - 5 and not a has c + 1",
+      "(a has 3) = (w has K)",
+      "w has 10 and not w has joker",
+      "one has 5 and not one has 3",
+      "k has K and not k has 10",
+      "copies(a, c) = 2 and copies(a, -2) = 1 and copies(a, 9) = 0",
+      "copies(w, 10) + copies(k, K) + copies(one, 5) = 3",
+      "Ann knows that a has 3",
+    )
+  )
+}
+
+test "a card is only worked out once, however deeply it's nested" {
+  expect holds("{"copies(a, ".repeat(100)}3{")".repeat(100)} = 0")
+}
+
+test "only a hand has cards, and only of its deck's kind" {
+  expect mistake_in(each("c has 3", "copies(c, 3) = 1")) == "expected a hand, but `c` is a number"
+  expect mistake_in("a has K") == "expected a number, but `K` is a word"
+  expect mistake_in("w has 3") == "expected a word, but `3` is a number"
+  expect mistake_in("a has one") == "expected a number, but `one` is a hand"
+  expect mistake_in("copies(a, c > 1) = 1") == "expected a number, but `c > 1` is a condition"
+  expect mistake_in("copies(a) = 1") == "expected `,`, but found `) = 1`"
+  expect mistake_in("a has 1 / (c - 3)") == "`a has 1 / (c - 3)` divides by zero in some world"
+}
+
+test "`has` doesn't chain" {
+  expect mistake_in("a has 3 = c") == "expected the end of the line, but found `= c`"
+  expect mistake_in(each("c = 3 has 3", "a has 3 has 3"))
+    == "expected the end of the line, but found `has 3`"
+}
+
+test "a hand isn't a number or a condition, even if it has one card" {
+  (name, text) =
+    (each("a", "one"), each("H + 1 > 0", "-H > 0", "H < H", "abs(H) > 0", "gcd(H) > 0", "prime(H)"))
+  expect mistake_in(text.replace("H", name)) == "expected a number, but `{name}` is a hand"
+  expect mistake_in(each("H", "count(H) = 1").replace("H", name))
+    == "expected a condition, but `{name}` is a hand"
+}
