@@ -56,7 +56,11 @@ fn bound(term: Term, space: Space) -> Range {
     :variable(index) => space.range_of(index)
     :unary(operator, operand) => {
       range = bound(operand, space)
-      if operator is :absolute { magnitudes(range) } else { truth_values }
+      match operator {
+        :absolute => magnitudes(range)
+        :is_prime | :is_zero => truth_values
+        :measure(measure, hands) => measure.bound(hands.face_range(), hands.size)
+      }
     }
     :binary(operator, left, right) => combine(operator, bound(left, space), bound(right, space))
     :both(left, right) | :either(left, right) => {

@@ -4,6 +4,7 @@
 // has, sums, products and signs.
 import ./holding { Holding }
 import ./line { Line }
+import ./measure { Measure }
 import ./puzzle { Fact, Formula, Kind, Mistake, Puzzle, Subject, Topic, View, noun_for }
 import ./term { Binary, Term }
 
@@ -23,7 +24,7 @@ const comparisons: List<(Text, Binary)> = [
 const sums: List<(Text, Binary)> = [("+", :add), ("-", :subtract)]
 const products: List<(Text, Binary)> = [("*", :multiply), ("/", :divide), ("%", :remainder)]
 
-type Function = abs | prime | min | max | gcd | count | copies
+type Function = abs | prime | sum | product | min | max | gcd | count | copies
 
 // A piece of an expression, before it's known what kind of thing is needed there.
 type Piece = formula(Formula) | knowledge(Fact, line: Int)
@@ -329,8 +330,10 @@ fn Parser.call(edit self, function: Function) -> Term {
   match function {
     :abs => :unary(:absolute, @sentence().into_kind(:number).term)
     :prime => :unary(:is_prime, @sentence().into_kind(:number).term)
-    :min => @fold_arguments(:least, :number)
-    :max => @fold_arguments(:greatest, :number)
+    :sum => @fold_arguments(:add, :number, :sum)
+    :product => @fold_arguments(:multiply, :number, :product)
+    :min => @fold_arguments(:least, :number, :least)
+    :max => @fold_arguments(:greatest, :number, :greatest)
     :gcd => :unary(:absolute, @fold_arguments(:gcd, :number))  // gcd(-4) is 4.
     :count => @fold_arguments(:add, :condition)
     :copies => {
@@ -342,13 +345,26 @@ fn Parser.call(edit self, function: Function) -> Term {
   }
 }
 
-fn Parser.fold_arguments(edit self, operator: Binary, kind: Kind) -> Term {
-  var term = @sentence().into_kind(kind).term
-  while @line.eat(",") {
-    term = :binary(operator, term, @sentence().into_kind(kind).term)
-  }
+// If there's a measure, an argument may also be a hand of numbers, and then stands for that.
+fn Parser.fold_arguments(
+  edit self,
+  operator: Binary,
+  kind: Kind,
+  measure: Measure? = none,
+) -> Term {
+  var term = @argument(kind, measure)
+  while @line.eat(",") { term = :binary(operator, term, @argument(kind, measure)) }
 
   term
+}
+
+fn Parser.argument(edit self, kind: Kind, measure: Measure?) -> Term {
+  formula = @sentence().into_formula()
+  if formula.kind is :hand(holding) and not holding.has_words and measure is some(wanted) {
+    return holding.measure(wanted, formula.term)
+  }
+
+  Piece.formula(formula).into_kind(kind).term
 }
 
 fn Parser.piece(self, take term: Term, kind: Kind, start: Size) -> Piece {

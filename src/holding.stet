@@ -1,5 +1,6 @@
 // What a hand's name stands for in a formula.
 import ./hands { HandSize, Hands }
+import ./measure { Measure }
 import ./term { Term }
 
 // The value of a hand of one is its card, so its deck can be as long a run as any other. A larger
@@ -24,4 +25,8 @@ pub fn Holding.cards(self, value: Int) -> List<Int> {
 // Returns how many times the hand has the card.
 pub fn Holding.copies(self, take hand: Term, take card: Term) -> Term {
   :binary(if @hands is some(hands) { :copies(hands) } else { :equal }, hand, card)
+}
+
+pub fn Holding.measure(self, measure: Measure, take hand: Term) -> Term {
+  if @hands is some(hands) { :unary(:measure(measure, hands), hand) } else { hand }
 }

@@ -73,3 +73,43 @@ test "a hand isn't a number or a condition, even if it has one card" {
   expect mistake_in(each("H", "count(H) = 1").replace("H", name))
     == "expected a condition, but `{name}` is a hand"
 }
+
+test "sum, product, min and max take numbers and hands in any mix" {
+  expect holds(
+    each(
+      "sum(a) = 4 and sum(a, one, c + 1, a) = 17 and sum(7) = 7",
+      "product(a) = -18 and product(2, a, one) = -180 and product(c) = 3",
+      "min(a) = -2 and min(one, 9) = 5 and min(a, -7) = -7",
+      "max(a) = 3 and max(a, one) = 5 and max(0, a) = 3",
+    )
+  )
+}
+
+test "words can't be added up or put in order" {
+  function = each("sum", "product", "min", "max")
+  name = each("w", "k")
+  expect mistake_in("{function}(a, {name}) > 0")
+    == "expected a number, but `{name}` is a hand of words"
+  expect mistake_in("{function}(K) > 0") == "expected a number, but `K` is a word"
+  expect mistake_in("{function}() > 0") == "expected a value, but found `) > 0`"
+}
+
+test "whether a hand overflows doesn't depend on the order of its deck" {
+  (most, half) = (Int.max_value(), 1 << 62)
+  (function, cards, expected) = each<(Str, [Int; 3], Int?)>(
+    ("sum", [most, 1, -5], some(most - 4)),
+    ("sum", [most, 2, -1], none),
+    ("product", [most, 2, 0], some(0)),
+    ("product", [half, 2, -1], some(Int.min_value())),
+    ("product", [half, -2, -1], none),
+    ("product", [most, most, most], none),
+  )
+  first = each(0..3)
+  deck = (cards[first..] + cards[..first]).map(card => "{card}").join(", ")
+  source = "deal a[3] from {deck}\nask {function}(a)"
+  if expected is some(value) {
+    expect report.solve(Model.new(puzzle_file.parse(source))).text.ends_with("(a) = {value}.\n")
+  } else {
+    expect Model.new(puzzle_file.parse(source)) fails Mistake { line: some(2), .. }
+  }
+}

@@ -279,7 +279,7 @@ test "any word of the language that isn't reserved can name anything" {
     narrator: min(VALUE, 9) > 0 and max(VALUE, 0) > 0 and gcd(VALUE, 3) = 3
     """
   name = each(
-    "abs prime min max gcd count has copies still too either know knows sees wonders answer".words()
+    "abs prime min max gcd count has copies sum product still too either know knows sees wonders answer".words()
       .list()
   )
   expect survivors_of(source.replace(each("VALUE", "CARD", "WHO"), name)) == [[3, 0]]

@@ -1,6 +1,7 @@
 // The plain version of the solver, which the fast one is compared with. A world is a list of
 // values, and a set of worlds is a list of those. There are no bits, labels, batches or caches.
 import ./arithmetic
+import ./measure { Measure }
 import ./puzzle { Fact, Puzzle, Round, Topic, View }
 import ./term { Binary, Term }
 
@@ -13,10 +14,27 @@ pub fn value(term: Term, world: World) -> Int {
     :unary(:absolute, operand) => arithmetic.absolute(value(operand, world))
     :unary(:is_prime, operand) => Int(arithmetic.is_prime(value(operand, world)))
     :unary(:is_zero, operand) => Int(value(operand, world) == 0)
+    :unary(:measure(measure, hands), operand) =>
+      measured(measure, hands.cards(value(operand, world)))
     :binary(operator, left, right) => apply(operator, value(left, world), value(right, world))
     :both(left, right) => Int(value(left, world) == 1 and value(right, world) == 1)
     :either(left, right) => Int(value(left, world) == 1 or value(right, world) == 1)
   }
+}
+
+// This goes a card at a time, so it's only for cards that are far from overflowing.
+fn measured(measure: Measure, cards: [Int]) -> Int {
+  var found = cards[0]
+  for card in cards[1..] {
+    found = match measure {
+      :sum => found + card
+      :product => found * card
+      :least => min(found, card)
+      :greatest => max(found, card)
+    }
+  }
+
+  found
 }
 
 fn apply(operator: Binary, a: Int, b: Int) -> Int {

@@ -11,11 +11,13 @@ pub data Mistake { line: Int?, message: Text }
 
 pub type Kind = number | word | condition | hand(Holding)
 
-pub table noun_for(kind: Kind) -> Str {
-  :number    => "a number"
-  :word      => "a word"
-  :condition => "a condition"
-  :hand(_)   => "a hand"
+pub fn noun_for(kind: Kind) -> Str {
+  match kind {
+    :number => "a number"
+    :word => "a word"
+    :condition => "a condition"
+    :hand(holding) => if holding.has_words { "a hand of words" } else { "a hand" }
+  }
 }
 
 // An expression that says nothing about knowledge, so it can be evaluated in one world by itself.

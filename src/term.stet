@@ -3,6 +3,7 @@
 import ./arithmetic
 import ./batch { Batch }
 import ./hands { Hands }
+import ./measure { Measure }
 import ./space { Hand }
 
 // A condition's value is 1 or 0, and a word's value is its number in the puzzle's list of words.
@@ -14,7 +15,7 @@ pub type Term =
   | both(Term, Term)
   | either(Term, Term)
 
-pub type Unary = absolute | is_prime | is_zero
+pub type Unary = absolute | is_prime | is_zero | measure(Measure, Frozen<Hands>)
 
 pub type Binary =
   | add
@@ -50,6 +51,7 @@ pub spec fn Unary.of(self, a: Int) -> Int {
     :absolute => max(a, -a)
     :is_prime => Int(fits(a) and arithmetic.known_primality(a) == true)
     :is_zero => Int(a == 0)
+    :measure(measure, hands) => measure.of(hands.cards_in(a))
   }
 }
 
@@ -166,6 +168,7 @@ fn Unary.apply(self, take values: List<Int>) -> List<Int> {
     :absolute => for edit value in values { value = arithmetic.absolute(value) }
     :is_prime => for edit value in values { value = Int(arithmetic.known_primality(value) == true) }
     :is_zero => for edit value in values { value = Int(value == 0) }
+    :measure(measure, hands) => measure_each(measure, hands, edit values)
   }
 
   values
@@ -202,6 +205,14 @@ inline fn merge<E>(edit left: [Int], right: [Int], operation: fn(Int, Int) -> In
   require left.size == right.size
 
   for at in 0..left.size { left[at] = operation(left[at], right[at]) }
+}
+
+fn measure_each(measure: Measure, hands: Hands, edit numbers: [Int]) {
+  var cards = List.filled(hands.size, 0)
+  for edit number in numbers {
+    hands.fill_cards(number, edit cards)
+    number = measure.apply(cards)
+  }
 }
 
 fn count_copies(hands: Hands, edit numbers: [Int], wanted: [Int]) {
