@@ -90,7 +90,7 @@ fn combine(operator: Binary, a: Range, b: Range) -> Range {
     :least => Range { low: min(a.low, b.low), high: min(a.high, b.high) }
     :greatest => Range { low: max(a.low, b.low), high: max(a.high, b.high) }
     :gcd => Range { low: 0, high: max(magnitudes(a).high, magnitudes(b).high) }
-    :equal | :unequal | :less | :at_most | :greater | :at_least => truth_values
+    :equal | :unequal | :less | :at_most | :greater | :at_least | :same_cards(_, _) => truth_values
     :copies(hands) => Range { low: 0, high: hands.size }
   }
 }

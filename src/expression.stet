@@ -29,6 +29,9 @@ type Function = abs | prime | sum | product | min | max | gcd | count | copies
 // A piece of an expression, before it's known what kind of thing is needed there.
 type Piece = formula(Formula) | knowledge(Fact, line: Int)
 
+// One side of a comparison, which is the only place for cards in braces.
+type Side = piece(Piece) | braces(cards: List<Formula>, line: Int)
+
 type Parser { line: Line, puzzle: read Puzzle, speaker: Size? }
 
 // `speaker` is who "I" means.
@@ -203,21 +206,76 @@ fn Parser.knowledge(edit self, character: Size) -> Piece {
 // Comparisons chain, so a < b < c means a < b and b < c.
 fn Parser.comparison(edit self) -> Piece {
   start = @line.mark()
-  var left = @sum(), chain: Term? = none
+  var left = @side(), chain: Term? = none
   if @line.eat_name("has") {
     card = @sum()
-    copies = @copies(left, card)
+    copies = @copies(left.into_piece(), card)
     return @piece(:binary(:greater, copies, :constant(0)), :condition, start)
   }
 
   while @eat_operator(comparisons) is some(operator) {
-    right = @sum().into_formula()
-    link = @compare(operator, left.into_formula(), right)
+    right = @side()
+    link = @link(operator, left, right)
     chain = if chain is some(earlier) { Term.both(earlier, link) } else { link }
-    left = :formula(right)
+    left = right
   }
 
-  if chain is some(term) { @piece(term, :condition, start) } else { left }
+  if chain is some(term) { @piece(term, :condition, start) } else { left.into_piece() }
+}
+
+fn Parser.side(edit self) -> Side {
+  if not @line.eat("\{") { return :piece(@sum()) }
+
+  var cards = List<Formula>()
+  while cards.is_empty() or @line.eat(",") { cards.push(@plain_card().into_formula()) }
+  @line.need("}")
+  :braces(cards, @line.number)
+}
+
+fn Parser.plain_card(edit self) -> Piece {
+  start = @line.mark()
+  if @line.eat_number() is some(number) { return @piece(:constant(number), :number, start) }
+
+  name = @line.name("a number or a word")
+  word =
+    @puzzle.words.position(name) else fail @line.mistake("`{name}` isn't a card of any deck above")
+  @piece(:constant(word), :word, start)
+}
+
+fn Parser.link(self, operator: Binary, take left: Side, take right: Side) -> Term {
+  if operator is :equal | :unequal and (left.is_hand() or right.is_hand()) {
+    is_same = if left.is_hand() { @same_cards(left, right) } else { @same_cards(right, left) }
+    return if operator is :equal { is_same } else { :unary(:is_zero, is_same) }
+  }
+
+  @compare(operator, left.into_piece().into_formula(), right.into_piece().into_formula())
+}
+
+fn Parser.same_cards(self, take hand: Side, take other: Side) -> Term {
+  (formula, holding) = hand.into_piece().into_hand()
+  if other is :braces(cards, _) {
+    @need_size(formula, holding, cards.size)
+    return holding.equals_cards(formula.term, cards.map(card => {
+      :constant(value) =
+        @compared_as(card_kind(holding), card) else panic("a plain card is a constant")
+      value
+    }))
+  }
+
+  (other_formula, other_holding) = other.into_piece().into_hand()
+  @need_size(formula, holding, other_holding.size())
+  if other_holding.has_words != holding.has_words {
+    fail @line.mistake("a hand of words can't be compared with a hand of numbers")
+  }
+
+  holding.equals(formula.term, other_holding, other_formula.term)
+}
+
+fn Parser.need_size(self, hand: Formula, holding: Holding, size: Int) {
+  if size != holding.size() {
+    own = holding.size().with_noun("card", "cards")
+    fail @line.mistake("`{hand.text}` has {own}, but is compared with a hand of {size}")
+  }
 }
 
 fn Parser.compare(self, operator: Binary, left: Formula, right: Formula) -> Term {
@@ -241,8 +299,7 @@ fn Parser.compared_as(self, kind: Kind, formula: Formula) -> Term {
 
 // Returns how many times a hand has a card.
 fn Parser.copies(self, take hand: Piece, take card: Piece) -> Term {
-  formula = hand.into_formula()
-  :hand(holding) = formula.kind else fail unexpected(formula, "a hand")
+  (formula, holding) = hand.into_hand()
   holding.copies(formula.term, @compared_as(card_kind(holding), card.into_formula()))
 }
 
@@ -371,6 +428,22 @@ fn Parser.piece(self, take term: Term, kind: Kind, start: Size) -> Piece {
   :formula(Formula { term, kind, text: @line.text_since(start), line: @line.number })
 }
 
+fn Side.is_hand(self) -> Bool {
+  self is :piece(:formula(formula)) and formula.kind is :hand(_)
+}
+
+fn Side.into_piece(take self) -> Piece {
+  match take self {
+    :piece(piece) => piece
+    :braces(_, line) => {
+      fail Mistake {
+        line,
+        message: "cards in braces can only be compared with a hand, by `=` or `!=`",
+      }
+    }
+  }
+}
+
 fn Piece.into_fact(take self) -> Fact {
   match take self {
     :knowledge(fact, _) => fact
@@ -389,6 +462,12 @@ fn Piece.into_kind(take self, kind: Kind) -> Formula {
   formula = @into_formula()
   if formula.kind != kind { fail unexpected(formula, noun_for(kind)) }
   formula
+}
+
+fn Piece.into_hand(take self) -> (Formula, Holding) {
+  formula = @into_formula()
+  :hand(holding) = formula.kind else fail unexpected(formula, "a hand")
+  (formula, holding)
 }
 
 fn unexpected(formula: Formula, wanted: Str) -> Mistake {

@@ -30,3 +30,22 @@ pub fn Holding.copies(self, take hand: Term, take card: Term) -> Term {
 pub fn Holding.measure(self, measure: Measure, take hand: Term) -> Term {
   if @hands is some(hands) { :unary(:measure(measure, hands), hand) } else { hand }
 }
+
+// Returns whether two hands of one size have the same cards.
+pub fn Holding.equals(self, take hand: Term, other: Holding, take other_hand: Term) -> Term {
+  require @size() == other.size()
+
+  if (@hands, other.hands) is (some(own), some(others)) and own != others {
+    return :binary(:same_cards(own, others), hand, other_hand)
+  }
+
+  :binary(:equal, hand, other_hand)
+}
+
+// Returns whether the hand has just these cards, in any order.
+pub fn Holding.equals_cards(self, take hand: Term, cards: [Int]) -> Term {
+  require cards.size == @size()
+
+  value = if @hands is some(hands) { hands.find(cards) } else { some(cards[0]) }
+  if value is some(known) { :binary(:equal, hand, :constant(known)) } else { :constant(0) }
+}

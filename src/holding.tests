@@ -3,9 +3,11 @@ import ./puzzle { Mistake }
 import ./puzzle_file
 import ./report
 
-// This leaves one world, in which the hands are {3, 3, -2}, {5}, {K, 10} and {K}.
+// This leaves one world, since each hand takes its whole deck.
 const setup = """
   deal a[3] from 3, -2, 3
+  deal b[3] from -2, 3, 3
+  deal d[3] from 3, -2, -2
   deal one[1] from 5
   deal w[2] from K, 10
   deal k[1] from K
@@ -24,7 +26,7 @@ fn holds(text: Str) -> Bool { is_true(text) and not is_true("not ({text})") }
 
 // Every mistake has to be on the statement's line.
 fn mistake_in(text: Str) -> Text {
-  _ = is_true(text) catch Mistake { line: some(9), message } { return message }
+  _ = is_true(text) catch Mistake { line: some(11), message } { return message }
   "none"
 }
 
@@ -112,4 +114,49 @@ test "whether a hand overflows doesn't depend on the order of its deck" {
   } else {
     expect Model.new(puzzle_file.parse(source)) fails Mistake { line: some(2), .. }
   }
+}
+
+test "hands are equal if they have the same cards as many times, in any order" {
+  expect holds(
+    each(
+      "a = a and a = b and b = a",
+      "a != d and not d = b",
+      `a = {3, 3, -2} and a = {3, -2, 3} and {-2, 3, 3} = (a)`,
+      `a != {3, -2, -2} and a != {3, 3, 3} and a != {3, 3, 9}`,
+      `a = b != d = {-2,3,-2}`,
+      `a = {3, 3, -2} = b`,
+      `one = {5} and one != {3} and one = one`,
+      `w = {10, K} and w != {K, J} and k = {K} and k != {10}`,
+    )
+  )
+}
+
+test "a hand is only compared with one of the same size and kind" {
+  expect mistake_in(each("a = 3", "3 != a", "one = 3", "a = a = 3"))
+    == "expected a hand, but `3` is a number"
+  expect mistake_in("k = K") == "expected a hand, but `K` is a word"
+  expect mistake_in(each("one = a", `{1, 2, 3} = one`))
+    == "`one` has 1 card, but is compared with a hand of 3"
+  expect mistake_in(each("one = k", "k != one"))
+    == "a hand of words can't be compared with a hand of numbers"
+  expect mistake_in(`one = {K}`) == "expected a number, but `K` is a word"
+  expect mistake_in(`w = {K, 3}`) == "expected a word, but `3` is a number"
+}
+
+test "braces only have plain cards, and only stand beside a hand" {
+  misplaced = each(
+    `{3} = {3}`,
+    `c = {3}`,
+    `c < {3}`,
+    `{3} has 3`,
+    `sum({3}) = 3`,
+    `({5}) = one`,
+    `one = {5} = {5}`,
+    `Ann knows {3}`,
+  )
+  expect mistake_in(misplaced) == "cards in braces can only be compared with a hand, by `=` or `!=`"
+  expect mistake_in(`a has {3}`) == "expected a value, but found `\{3}`"
+  expect mistake_in(`one = {c}`) == "`c` isn't a card of any deck above"
+  expect mistake_in(`one = {}`) == "expected a number or a word, but found `}`"
+  expect mistake_in(`one = {2 + 3}`) == "expected `}`, but found `+ 3}`"
 }

@@ -339,3 +339,142 @@ test "three hands of four are dealt from thirteen cards, and added up" with scen
     expect run_command("check -", input: input) == CommandResult { stdout }
   })
 }
+
+test "hands can be announced, and asked what they have" with scenarios {
+  input = """
+    title Russian Cards
+    deal a[3], b[3], c from 0..6
+    Ann sees a
+    Bob sees b
+    Cy sees c
+    ask a, b
+    Ann: a = \{2, 0, 1} or a = \{0, 3, 4} or a = \{0, 5, 6} or a = \{1, 3, 5} or a = \{6, 4, 2}
+    Bob: I know a, but Cy doesn't know whether a has 2
+    Bob: c = 6
+    narrator: not b has c - 4 and b has 3
+
+    """
+  stdout = """
+    Russian Cards
+    =============
+    a (3 cards), b (3 cards) and c are dealt from 0..6.
+    Ann sees a.
+    Bob sees b.
+    Cy sees c.
+    All of this is common knowledge, and everyone is truthful and reasons perfectly.
+
+    1. Ann: "a = \{2, 0, 1} or a = \{0, 3, 4} or a = \{0, 5, 6} or a = \{1, 3, 5} or a = \{6, 4, 2}."
+    2. Bob: "I know a, but Cy doesn't know whether a has 2."
+    3. Bob: "c = 6."
+    4. The narrator: "Not b has c - 4 and b has 3."
+
+    Find a and b.
+
+    Solution
+    --------
+    The setup allows 140 worlds.
+
+    1. Ann: "a = \{2, 0, 1} or a = \{0, 3, 4} or a = \{0, 5, 6} or a = \{1, 3, 5} or a = \{6, 4, 2}."
+       That rules out 120 worlds, and leaves 20.
+       For example, it can't be that a = \{0, 1, 3}, b = \{2, 4, 5}, c = 6:
+         "a = \{2, 0, 1} or a = \{0, 3, 4} or a = \{0, 5, 6} or a = \{1, 3, 5} or a = \{6, 4, 2}" would be false.
+
+    2. Bob: "I know a, but Cy doesn't know whether a has 2."
+       That rules out 3 worlds, and leaves 17.
+       For example, it can't be that a = \{0, 3, 4}, b = \{1, 5, 6}, c = 2:
+         Cy would see c = 2, which fits 3 worlds, and would know that "a has 2" is false.
+
+    3. Bob: "c = 6."
+       That rules out 14 worlds, and leaves 3.
+       For example, it can't be that a = \{0, 1, 2}, b = \{3, 4, 6}, c = 5:
+         "c = 6" would be false.
+       Still possible:
+         a          b          c
+         \{0, 1, 2}  \{3, 4, 5}  6
+         \{0, 3, 4}  \{1, 2, 5}  6
+         \{1, 3, 5}  \{0, 2, 4}  6
+
+    4. The narrator: "Not b has c - 4 and b has 3."
+       That rules out 2 worlds, and leaves 1.
+       For example, it can't be that a = \{0, 3, 4}, b = \{1, 2, 5}, c = 6:
+         "not b has c - 4 and b has 3" would be false.
+       Still possible:
+         a          b          c
+         \{0, 1, 2}  \{3, 4, 5}  6
+
+    Answer: a = \{0, 1, 2}, b = \{3, 4, 5}.
+
+    """
+  with_tool(() => {
+    expect run_command("check -", input: input) == CommandResult { stdout }
+  })
+}
+
+test "hands from different decks are compared, and keep their own deck's order" with scenarios {
+  input = """
+    deal a[2], has from K, 10, 10, 2
+    deal b[2] from 2, 10, K
+    deal d[1] from 3, 1
+    choose sum from 1..2
+    given a = b and d has 2 * sum - 1 and sum(d, sum) > 2
+    Ann sees copies(a, 10), a has has
+    ask a, b, d
+    Ann: I don't know a
+
+    """
+  stdout = """
+    a (2 cards) and has are dealt from K, 10, 10, 2.
+    b (2 cards) is dealt from 2, 10, K.
+    d (1 card) is dealt from 3, 1.
+    sum is one of 1..2.
+    It's given that a = b and d has 2 * sum - 1 and sum(d, sum) > 2.
+    Ann sees copies(a, 10) and whether a has has.
+    All of this is common knowledge, and everyone is truthful and reasons perfectly.
+
+    1. Ann: "I don't know a."
+
+    Find a, b and d.
+
+    Solution
+    --------
+    The setup allows 5 worlds.
+
+    1. Ann: "I don't know a."
+       That rules out 1 world, and leaves 4.
+       For example, it can't be that a = \{K, 2}, has = 10, b = \{2, K}, d = \{3}, sum = 2:
+         Ann would see copies(a, 10) = 0, a has has is false, which fits only that world, and would know that a = \{K, 2}.
+       Still possible:
+         a        has  b        d    sum
+         \{K, 10}  10   \{10, K}  \{3}  2
+         \{K, 10}  2    \{10, K}  \{3}  2
+         \{10, 2}  K    \{2, 10}  \{3}  2
+         \{10, 2}  10   \{2, 10}  \{3}  2
+
+    The reader can't tell, since 2 answers are left.
+      a        b        d
+      \{K, 10}  \{10, K}  \{3}
+      \{10, 2}  \{2, 10}  \{3}
+
+    """
+  with_tool(() => {
+    expect run_command("check -", input: input) == CommandResult { exit_code: 1, stdout }
+  })
+}
+
+test "a hand that's misused is reported with its line" with scenarios {
+  with_tool(() => {
+    setup = "deal a[2], b[2] from 1..6\nAnn sees a\n"
+    expect run_command("check -", input: "{setup}ask b\nAnn: I know that a < b\n")
+      == refusal("line 4: expected a number, but `a` is a hand")
+    expect run_command("check -", input: "{setup}given a != \{1, 2, 3}\nask b\n")
+      == refusal("line 3: `a` has 2 cards, but is compared with a hand of 3")
+  })
+}
+
+test "a dialogue is drafted for hands" with scenarios {
+  with_tool(() => {
+    input = "deal a[2], b[2] from 1..6\ngiven product(a) = sum(b)\nAnn sees sum(a)\nask a, b\n"
+    drafted = run_command("draft - --rounds 1 --depth 1", input: input)
+    expect drafted.exit_code == 0 and drafted.stdout == "{input}\nAnn: I know the answer\n"
+  })
+}

@@ -54,6 +54,7 @@ fn apply(operator: Binary, a: Int, b: Int) -> Int {
     :greater => Int(a > b)
     :at_least => Int(a >= b)
     :copies(hands) => hands.cards(a).count(card => card == b)
+    :same_cards(one, other) => Int(one.cards(a).sorted() == other.cards(b).sorted())
   }
 }
 

@@ -33,6 +33,7 @@ pub type Binary =
   | greater
   | at_least
   | copies(Frozen<Hands>)  // How often the hand that has the first number has the second as a card.
+  | same_cards(Frozen<Hands>, Frozen<Hands>)  // For hands that their decks number differently.
 
 // This is what a term means. Its arithmetic is exact.
 pub spec fn Term.value(self, hand: Hand) -> Int {
@@ -73,6 +74,7 @@ pub spec fn Binary.of(self, a: Int, b: Int) -> Int {
     :greater => Int(a > b)
     :at_least => Int(a >= b)
     :copies(hands) => hands.cards_in(a).count_of(b)
+    :same_cards(one, other) => Int(is_permutation(one.cards_in(a), other.cards_in(b)))
   }
 }
 
@@ -196,6 +198,7 @@ pub simd fn Binary.apply(self, take left: List<Int>, right: [Int]) -> List<Int> 
     :greater => merge(edit left, right, (a, b) => Int(a > b))
     :at_least => merge(edit left, right, (a, b) => Int(a >= b))
     :copies(hands) => count_copies(hands, edit left, right)
+    :same_cards(one, other) => compare_cards(one, other, edit left, right)
   }
 
   left
@@ -223,4 +226,24 @@ fn count_copies(hands: Hands, edit numbers: [Int], wanted: [Int]) {
     hands.fill_cards(number, edit cards)
     number = cards.count(card => card == wanted[at])
   }
+}
+
+fn compare_cards(one: Hands, other: Hands, edit numbers: [Int], other_numbers: [Int]) {
+  require numbers.size == other_numbers.size
+
+  var cards = List.filled(one.size, 0), other_cards = List.filled(other.size, 0)
+  for at, edit number in numbers {
+    one.fill_cards(number, edit cards)
+    other.fill_cards(other_numbers[at], edit other_cards)
+    number = Int(are_same_cards(cards, other_cards))
+  }
+}
+
+inline fn are_same_cards(one: [Int], other: [Int]) -> Bool {
+  one.all(card => is_as_often_in(card, one, other))
+    and other.all(card => is_as_often_in(card, one, other))
+}
+
+inline fn is_as_often_in(card: Int, one: [Int], other: [Int]) -> Bool {
+  one.count(each => each == card) == other.count(each => each == card)
 }
