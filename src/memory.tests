@@ -75,3 +75,37 @@ test "a search keeps within its memory, whatever it is that's large" {
   )
   Run { source, settings }.try_each_memory()
 }
+
+test "a run with hands keeps within its memory" {
+  set_time_limit(120s)
+  colors = "r, g, b, y, ".repeat(6)
+  (source, settings) = each<(Text, Settings?)>(
+    (
+      "deal a[4] from 1..45\nA sees sum(a)\nB sees product(a)\nask a\nA: I don't know product(a)",
+      none,
+    ),
+    ("deal a[3], b[3], c[3] from 1..11\nA sees b, c\nB sees a\nask b\nA: I don't know a", none),
+    ("deal u[6], v[6], w[6] from {colors}r\nA sees v, w\nask u\nA: I don't know u", none),
+    ("deal a[20] from {"1..5, ".repeat(16_000)}3\nask a", none),
+    (
+      "deal a[2] from 1..400\nSam sees sum(a)\nPat sees product(a)\nask a",
+      some(Settings { tries: 300 }),
+    ),
+  )
+  Run { source, settings }.try_each_memory()
+}
+
+test "the tables for a deck's hands are only made if they fit" {
+  source = "deal a[2] from 1..92682\nask a"
+  for memory in 1..=19 {
+    limits = tasks.Limits { memory: (memory + scratch_megabytes) * 1_000_000 }
+    fits = tasks.isolated(
+      limits,
+      () => puzzle_file.parse(source, Budget.new(memory)).deck_bytes > 0,
+    ) catch Mistake(_) {
+      false
+    }
+
+    expect fits == (memory >= 18)
+  }
+}

@@ -101,3 +101,27 @@ chain=$(printf '=y%.0s' $(seq 2000))
 } > puzzle
 expect_exit 0 check puzzle
 expect_line out 'Answer: x = 9, y = 1.'
+
+# There are 2.6 million poker hands, and a sum only tells the two lowest and the two highest.
+cat > setup <<END
+deal a[5] from 1..52
+Ann sees sum(a)
+Bob sees product(a)
+ask a
+END
+cat setup - > puzzle <<END
+narrator: a has 52 or copies(a, 2) = 1
+Ann: I know a
+Bob: I know that min(a) > 2
+Ann: I know that not a has 47
+END
+expect_exit 0 check puzzle
+expect_line out 'The setup allows 2,598,960 worlds.'
+expect_line out 'Answer: a = {48, 49, 50, 51, 52}.'
+expect_exit 0 draft setup
+mv out puzzle
+expect_exit 0 check puzzle
+
+# These 399 million deals can be numbered, but not kept.
+printf 'deal a[7], b[7], c[7] from 1..21\nask a\n' > puzzle
+expect_too_large check puzzle --memory 1000
