@@ -7,6 +7,8 @@
 import ./hands { HandSize, Hands }
 import ./space { Range, SetupError, max_codes }
 
+part proofs/deal
+
 // One name's part in a deal. Its digit is number / stride % radix, and skips `dealt_before` cards.
 type Share {
   hands: Frozen<Hands>,
@@ -16,6 +18,8 @@ type Share {
 }
 
 pub type Deal { pub readonly count: Size, pub readonly can_run_short: Bool, shares: List<Share> }
+  claim @shares.size > 0 and every name in 0..@shares.size { skips_right(@shares, name) }
+  claim every name in 0..=@shares.size { has_stride(@shares, name, @count) }
 
 // Returns how many numbers a deal of these sizes would take, without making its tables.
 pub fn count_of(copies: [Size], sizes: [HandSize]) -> Size {
@@ -39,15 +43,40 @@ pub fn Deal.new(deck: Map<Int, Int>, sizes: [HandSize]) -> Deal {
   require sizes.size > 0
 
   (faces, copies) = (deck.keys(), deck.values().map(each => Size(each)))
-  count = count_of(copies, sizes)
+  _ = count_of(copies, sizes)
   has_repeats = copies.any(each => each > 1)
-  var tables = Map<Int, Frozen<Hands>>(), shares = List<Share>(), stride = count, dealt: Size = 0
-  for size in sizes {
-    own = tables.get_or_insert_by(size, () => Frozen.of(Hands.new(faces, copies, size)))
-    radix = own.count_from(dealt)
-    stride /= radix
-    shares.push(Share { hands: own, dealt_before: dealt, radix: u32(radix), stride: u32(stride) })
+  var tables = Map<Int, Frozen<Hands>>(), shares = List<Share>(), dealt: Size = 0
+  for name, size in sizes {
+    invariant every known, made in tables { made.size == known and made.copies == copies }
+    invariant shares.size == name and every earlier in 0..name { skips_right(shares, earlier) }
+    invariant if has_repeats or name == 0 {
+      dealt == 0
+    } else {
+      dealt == shares[name - 1].dealt_before + shares[name - 1].hands.size
+        and (name == 1 or shares[name - 1].dealt_before > 0)
+    }
+
+    if not tables.has(size) { tables[size] = Frozen.of(Hands.new(faces, copies, size)) }
+    own = tables[size]
+    shares.push(Share {
+      hands: own,
+      dealt_before: dealt,
+      radix: u32(own.count_from(dealt)),
+      stride: 1,
+    })
+
     if not has_repeats { dealt += size }
+  }
+
+  var count: u32 = 1
+  for name in reverse 0..sizes.size {
+    invariant shares.size == sizes.size
+      and every each in 0..shares.size { skips_right(shares, each) }
+    invariant count == if name < shares.size { shares[name].stride * shares[name].radix } else { 1 }
+    invariant every later in name + 1..=shares.size { has_stride(shares, later, 0) }
+
+    shares[name].stride = count
+    count *= shares[name].radix
   }
 
   Deal { count, can_run_short: has_repeats and sizes.size > 1, shares }
@@ -59,7 +88,7 @@ pub fn Deal.name_count(self) -> Size { @shares.size }
 pub fn Deal.hands_of(self, name: Size) -> Frozen<Hands> { @shares[name].hands }
 
 // A name's value is its card if it has just one, and otherwise its hand's number.
-pub spec fn Deal.value(self, name: Int, number: Int) -> Int {
+pub spec fn Deal.value_for(self, name: Int, number: Int) -> Int {
   opaque
   if not (0 <= name < @shares.size) { return 0 }
   own = @shares[name].hands
@@ -98,6 +127,8 @@ spec fn in_whole_deck(positions: [Int], taken: [Int]) -> [Int] {
 
 // Turns a position among the cards that are left into one in the whole deck.
 spec fn with_cards_back(position: Int, taken: [Int]) -> Int {
+  claim position <= result <= position + taken.size
+
   card = taken.last() else return position
   before = with_cards_back(position, taken[..taken.size - 1])
   before + Int(before >= card)
@@ -115,21 +146,26 @@ spec fn has_enough(copies: [Size], kinds: [Int]) -> Bool {
 }
 
 pub spec fn Deal.can_take(self, name: Int, value: Int) -> Bool {
-  0 <= name < @shares.size
-    and if @shares[name].hands.size == 1 {
-      @shares[name].hands.faces.has(value)
-    } else {
-      0 <= value < @shares[name].hands.total()
-    }
+  opaque
+  if not (0 <= name < @shares.size) { return value == 0 }
+  own = @shares[name].hands
+  if own.size == 1 { own.faces.has(value) } else { 0 <= value < own.total() }
 }
 
 pub fn Deal.range_of(self, name: Size) -> Range {
+  claim every value: Int {
+    if @can_take(name, value) { result.low <= value <= result.high }
+  }
+
   own = @shares[name].hands
   if own.size == 1 { own.face_range() } else { Range { low: 0, high: own.count() - 1 } }
 }
 
 // Returns a name's value in each of the deals.
 pub fn Deal.values(self, name: Size, numbers: [u32]) -> List<Int> {
+  claim result.size == numbers.size
+    and every at in 0..numbers.size { result[at] == @value_for(name, numbers[at]) }
+
   own = @shares[name].hands
   held = @hand_numbers(name, numbers)
   if own.size == 1 { held.map(kind => own.faces[kind]) } else { held }
@@ -137,6 +173,11 @@ pub fn Deal.values(self, name: Size, numbers: [u32]) -> List<Int> {
 
 // Neighboring deals mostly share their prefixes, so those are only read when they change.
 fn Deal.hand_numbers(self, name: Size, numbers: [u32]) -> List<Int> {
+  require name < @shares.size
+  claim result.size == numbers.size and every at in 0..numbers.size {
+    result[at] == @hand_number(name, numbers[at] / @shares[name].stride)
+  }
+
   share = @shares[name]
   if share.dealt_before == 0 {
     return numbers.map(number => Int(number / share.stride % share.radix))
@@ -144,13 +185,19 @@ fn Deal.hand_numbers(self, name: Size, numbers: [u32]) -> List<Int> {
 
   var found = List<Int>(), kinds = List.filled(share.hands.size, 0), taken = List<Int>()
   var last_prefix: u32? = none, last_earlier: u32? = none, hand = 0
-  for number in numbers {
+  for at, number in numbers {
+    invariant if last_prefix is some(known) { hand == @hand_number(name, known) }
+    invariant if last_earlier is some(known) { taken == @taken(name, known) }
+    invariant found.size == at and every done in 0..at {
+      found[done] == @hand_number(name, numbers[done] / share.stride)
+    }
+
     prefix = number / share.stride
     if last_prefix != prefix {
       earlier = prefix / share.radix
       if last_earlier != earlier { @read_taken(name, earlier, edit taken) }
       share.read(prefix % share.radix, edit kinds)
-      for edit kind in kinds { kind = put_back(kind, taken) }
+      put_back(edit kinds, taken)
       (last_prefix, last_earlier, hand) = (prefix, earlier, share.hands.number_of(kinds))
     }
 
@@ -161,13 +208,20 @@ fn Deal.hand_numbers(self, name: Size, numbers: [u32]) -> List<Int> {
 }
 
 inline fn Share.read(self, digit: u32, edit kinds: [Int]) {
+  claim kinds == @picks(digit)
+
   @hands.fill_kinds(@hands.count() - @radix + digit, edit kinds)
   for edit kind in kinds { kind -= @dealt_before }
 }
 
 fn Deal.read_taken(self, end: Size, take prefix: u32, edit taken: List<Int>) {
+  require end <= @shares.size
+  claim taken == @taken(end, prefix)
+
   taken.clear()
   for name in reverse 0..end {
+    invariant taken + @taken(name, prefix) == @taken(end, old prefix)
+
     share = @shares[name]
     start = taken.size
     taken.grow_by(share.hands.size, 0)
@@ -176,8 +230,20 @@ fn Deal.read_taken(self, end: Size, take prefix: u32, edit taken: List<Int>) {
   }
 }
 
-inline fn put_back(take position: Int, taken: [Int]) -> Int {
-  for card in taken { position += Int(position >= card) }
+inline fn put_back(edit positions: [Int], taken: [Int]) {
+  claim positions == in_whole_deck(old positions, taken)
+
+  for edit position in positions { position = one_put_back(position, taken) }
+}
+
+inline fn one_put_back(take position: Int, taken: [Int]) -> Int {
+  claim result == with_cards_back(position, taken)
+
+  for at, card in taken {
+    invariant position == with_cards_back(old position, taken[..at])
+
+    position += Int(position >= card)
+  }
 
   position
 }
@@ -185,20 +251,34 @@ inline fn put_back(take position: Int, taken: [Int]) -> Int {
 // Returns whether the deck has enough copies of every card, for each of the deals.
 pub fn Deal.supplied(self, numbers: [u32]) -> List<Bool> {
   require @can_run_short
+  claim result.size == numbers.size
+    and every at in 0..numbers.size { result[at] == @can_supply(numbers[at]) }
 
   last = @shares[@shares.size - 1]
   var found = List<Bool>(), kinds = List.filled(last.hands.size, 0), taken = List<Int>()
   var last_earlier: u32? = none, left: List<Int>? = none
-  for number in numbers {
+  for at, number in numbers {
+    invariant if last_earlier is some(known) {
+      is_left(left, @taken(@shares.size - 1, known), last.hands.copies)
+    }
+
+    invariant found.size == at and every done in 0..at { found[done] == @can_supply(numbers[done]) }
+
     earlier = number / last.radix
     if last_earlier != earlier {
       @read_taken(@shares.size - 1, earlier, edit taken)
       (last_earlier, left) = (earlier, left_after(taken, last.hands.copies))
     }
 
+    spec (own, before) = (last.picks(number % last.radix), @taken(@shares.size - 1, earlier))
+    prove @taken(@shares.size, number) == own + before
+    prove every kind: Int {
+      (own + before).count_of(kind) == own.count_of(kind) + before.count_of(kind)
+    }
+
     if left is some(copies) {
       last.read(number % last.radix, edit kinds)
-      found.push(kinds.all(kind => kinds.count(other => other == kind) <= copies[kind]))
+      found.push(can_give(copies, kinds))
     } else {
       found.push(false)
     }
@@ -207,10 +287,27 @@ pub fn Deal.supplied(self, numbers: [u32]) -> List<Bool> {
   found
 }
 
+inline fn can_give(left: [Int], kinds: [Int]) -> Bool {
+  proved require every count in left { count >= 0 }
+  claim result == every kind in 0..left.size { kinds.count_of(kind) <= left[kind] }
+
+  for kind in kinds {
+    if kinds.count(other => other == kind) > left[kind] { return false }
+  }
+
+  true
+}
+
 // Returns how many copies of each kind are left, or none if there weren't enough.
 fn left_after(taken: [Int], copies: [Size]) -> List<Int>? {
+  claim is_left(result, taken, copies)
+
   var left = copies.map(count => Int(count))
-  for kind in taken {
+  for at, kind in taken {
+    invariant left.size == copies.size and every each in 0..left.size {
+      0 <= left[each] == copies[each] - taken[..at].count_of(each)
+    }
+
     if left[kind] == 0 { return none }
     left[kind] -= 1
   }

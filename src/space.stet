@@ -2,7 +2,7 @@
 //
 // A code is a mixed-radix number with a digit for each choice, the first being the most
 // significant. The values are never stored, since any of them can be read back from the code.
-import ./deal { Deal }
+import ./deal { Deal, numbers_give_different_deals, value_can_be_taken }
 import ./world_set { is_rising }
 
 part proofs/space
@@ -155,7 +155,7 @@ spec fn Deck.card(self, position: Int) -> Int {
   match self {
     :run(low, _) => low + position
     :listed(cards) => if 0 <= position < cards.size { cards[position] } else { 0 }
-    :dealt(deal, name) => deal.value(name, position)
+    :dealt(deal, name) => deal.value_for(name, position)
   }
 }
 
@@ -286,12 +286,16 @@ fn add_field(edit fields: List<Field>, field: Field, follows: Bool) {
 
 // Adds variables that each take any value of the deck, whatever the others take.
 pub fn Space.choose(edit self, count: Size, deck: Deck) {
+  require deck is not :dealt(_, _)
+
   distinct = if deck is :listed(cards) { Deck.listed(Set.of(cards).keys()) } else { deck }
   for _ in 0..count { @add_digit([copy distinct], 0) }
 }
 
 // Adds variables that each take a card out of the deck.
 pub fn Space.deal(edit self, count: Size, deck: Deck) {
+  require deck is not :dealt(_, _)
+
   if count > deck.size() { fail SetupError.too_few_cards }
 
   // Swapping two equal cards doesn't make another world. So a deck with repeats is chosen from by
@@ -311,7 +315,20 @@ pub fn Space.deal(edit self, count: Size, deck: Deck) {
 // Adds a variable for each of the deal's names. They share one digit, which is the deal's number.
 pub fn Space.deal_hands(edit self, deal: Frozen<Deal>) {
   variable = @variables.size
-  @add_digit(List.filled_by(deal.name_count(), name => Deck.dealt(deal, name)), 0)
+  decks = List.filled_by(deal.name_count(), name => Deck.dealt(deal, name))
+  prove every later in 0..deal.count {
+    every position in 0..later {
+      any column in 0..decks.size { decks[column].card(position) != decks[column].card(later) }
+    }
+  } by {
+    numbers_give_different_deals(deal.value, position, later)
+    prove every column in 0..decks.size {
+      decks[column].card(position) == deal.value_for(column, position)
+        and decks[column].card(later) == deal.value_for(column, later)
+    }
+  }
+
+  @add_digit(decks, 0)
   if deal.can_run_short { @short_deals.push(ShortDeal { deal, variable }) }
 }
 
@@ -363,8 +380,14 @@ fn Space.add_digit(edit self, decks: [Deck], dealt_before: Size) {
 
 // Whether no deck has to give more copies of a card than it has.
 pub spec fn Space.can_supply(self, code: Int) -> Bool {
-  @has_stock(code)
-    and every short in @short_deals { short.deal.can_supply(@digit(short.variable, code)) }
+  @has_stock(code) and @supplies_deals(code, @short_deals.size)
+}
+
+// Whether the first `count` of the deals that can run short don't.
+spec fn Space.supplies_deals(self, code: Int, count: Int) -> Bool {
+  every at in 0..min(count, @short_deals.size) {
+    @short_deals[at].deal.can_supply(@digit(@short_deals[at].variable, code))
+  }
 }
 
 spec fn Space.has_stock(self, code: Int) -> Bool {
@@ -387,22 +410,35 @@ pub fn Space.codes_in(self, start: Size, end: Size) -> List<u32> {
   }
 
   var codes = @codes_in_stock(start, end)
-  for short in @short_deals {
-    codes = kept(codes, short.deal.supplied(@variables[short.variable].digits_of(codes)))
+  for done, short in @short_deals {
+    invariant is_rising(codes) and every code: u32 {
+      codes.has(code) == (start <= code < end and @has_stock(code) and @supplies_deals(code, done))
+    }
+
+    codes = @supplied(short, codes)
   }
 
   codes
 }
 
-fn kept(codes: [u32], is_kept: [Bool]) -> List<u32> {
-  require is_kept.size == codes.size
-
-  var found = List<u32>()
-  for at, code in codes {
-    if is_kept[at] { found.push(code) }
+fn Space.supplied(self, short: ShortDeal, codes: [u32]) -> List<u32> {
+  proved require is_rising(codes)
+  claim is_rising(result) and every code: u32 {
+    result.has(code) == (codes.has(code) and short.deal.can_supply(@digit(short.variable, code)))
   }
 
-  found
+  var kept = List<u32>()
+  for at, is_supplied in short.deal.supplied(@variables[short.variable].digits_of(codes)) {
+    invariant is_rising(kept) and every code: u32 {
+      kept.has(code)
+        == (codes[..at].has(code) and short.deal.can_supply(@digit(short.variable, code)))
+    }
+
+    prove every code in kept { code < codes[at] } by { prove kept.has(code) }
+    if is_supplied { kept.push(codes[at]) }
+  }
+
+  kept
 }
 
 fn Space.codes_in_stock(self, start: Size, end: Size) -> List<u32> {

@@ -211,6 +211,10 @@ inline fn merge<E>(edit left: [Int], right: [Int], operation: fn(Int, Int) -> In
 }
 
 fn measure_each(measure: Measure, hands: Hands, edit numbers: [Int]) {
+  claim if succeeds {
+    every at in 0..numbers.size { numbers[at] == measure.of(hands.cards_in((old numbers)[at])) }
+  }
+
   var cards = List.filled(hands.size, 0)
   for edit number in numbers {
     hands.fill_cards(number, edit cards)
@@ -220,6 +224,9 @@ fn measure_each(measure: Measure, hands: Hands, edit numbers: [Int]) {
 
 fn count_copies(hands: Hands, edit numbers: [Int], wanted: [Int]) {
   require numbers.size == wanted.size
+  claim every at in 0..numbers.size {
+    numbers[at] == hands.cards_in((old numbers)[at]).count_of(wanted[at])
+  }
 
   var cards = List.filled(hands.size, 0)
   for at, edit number in numbers {
@@ -230,6 +237,10 @@ fn count_copies(hands: Hands, edit numbers: [Int], wanted: [Int]) {
 
 fn compare_cards(one: Hands, other: Hands, edit numbers: [Int], other_numbers: [Int]) {
   require numbers.size == other_numbers.size
+  claim every at in 0..numbers.size {
+    numbers[at]
+      == Int(is_permutation(one.cards_in((old numbers)[at]), other.cards_in(other_numbers[at])))
+  }
 
   var cards = List.filled(one.size, 0), other_cards = List.filled(other.size, 0)
   for at, edit number in numbers {
@@ -240,6 +251,8 @@ fn compare_cards(one: Hands, other: Hands, edit numbers: [Int], other_numbers: [
 }
 
 inline fn are_same_cards(one: [Int], other: [Int]) -> Bool {
+  claim result == is_permutation(one, other)
+
   one.all(card => is_as_often_in(card, one, other))
     and other.all(card => is_as_often_in(card, one, other))
 }

@@ -7,7 +7,7 @@ import ./census { is_allowed }
 import ./grid { Grid, code_has_world, world_has_code }
 import ./memory { Budget }
 import ./puzzle { Formula }
-import ./space { Hand, Space, hand_shows_code }
+import ./space { Hand, Space, hand_has_cards, hand_shows_code }
 import ./term { Term }
 import ./world_set { Batching, WorldSet, chunk_words, is_rising }
 
@@ -65,6 +65,7 @@ pub proof fn world_is_its_code(worlds: Worlds, world: Int) {
   claim worlds.space.has_cards(worlds.hand(world))
 
   if worlds.layout is :in_rows(grid) { world_has_code(grid, worlds.space, world) }
+  hand_has_cards(worlds.space, worlds.code(world))
 }
 
 // No way that the values can fall is counted twice.

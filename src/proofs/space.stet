@@ -1,7 +1,7 @@
 // Lemmas about the digits of a code.
 part of space
 
-proof fn digit_by_remainder(code: Int, stride: Int, radix: Int) {
+pub proof fn digit_by_remainder(code: Int, stride: Int, radix: Int) {
   require code >= 0, stride > 0, radix > 0
   claim code / stride / radix == code / (stride * radix)
   claim code % (stride * radix) == code / stride % radix * stride + code % stride
@@ -163,7 +163,7 @@ spec fn shows_digit(variables: [Variable], index: Int) -> Bool {
   opaque
   if not (0 <= index < variables.size) { return false }
   own = variables[index]
-  (own.deck is :listed(_) or not own.is_picked) and every later in 0..own.deck.size() {
+  (own.deck is not :run(_, _) or not own.is_picked) and every later in 0..own.deck.size() {
     every position in 0..later {
       if own.is_picked {
         any fellow in 0..variables.size { variables[fellow].tells_apart(own, position, later) }
@@ -178,7 +178,7 @@ spec fn shows_digit(variables: [Variable], index: Int) -> Bool {
 spec fn can_follow(variables: [Variable], decks: [Deck], dealt_before: Int) -> Bool {
   decks.size > 0
     and (every deck in decks {
-      deck.size() == decks[0].size() and (decks.size == 1 or deck is :listed(_))
+      deck.size() == decks[0].size() and (decks.size == 1 or deck is not :run(_, _))
     })
     and (dealt_before == 0
       or (decks.size == 1
@@ -231,7 +231,17 @@ proof fn digit_keeps_order(variables: [Variable], before: Space, decks: [Deck], 
   }
 }
 
-pub proof fn hand_has_cards(space: Space, code: Int) { claim space.has_cards(space.hand(code)) }
+pub proof fn hand_has_cards(space: Space, code: Int) {
+  claim space.has_cards(space.hand(code))
+
+  prove every index in 0..space.variables.size {
+    space.is_card(index, space.value(index, code))
+  } by {
+    if space.variables[index].deck is :dealt(deal, name) {
+      value_can_be_taken(deal.value, name, space.position(index, code))
+    }
+  }
+}
 
 // With the same cards taken out, positions keep their order when those are put back.
 proof fn putting_back_keeps_order(
