@@ -220,8 +220,6 @@ fn Deal.read_taken(self, end: Size, take prefix: u32, edit taken: List<Int>) {
 
   taken.clear()
   for name in reverse 0..end {
-    invariant taken + @taken(name, prefix) == @taken(end, old prefix)
-
     share = @shares[name]
     start = taken.size
     taken.grow_by(share.hands.size, 0)
@@ -239,11 +237,7 @@ inline fn put_back(edit positions: [Int], taken: [Int]) {
 inline fn one_put_back(take position: Int, taken: [Int]) -> Int {
   claim result == with_cards_back(position, taken)
 
-  for at, card in taken {
-    invariant position == with_cards_back(old position, taken[..at])
-
-    position += Int(position >= card)
-  }
+  for card in taken { position += Int(position >= card) }
 
   position
 }

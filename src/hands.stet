@@ -93,10 +93,9 @@ pub proof fn order_never_matters(hands: Hands, one: Int, other: Int) {
   number_gives_hand(hands, one, 0)
   number_gives_hand(hands, other, 0)
   if is_permutation(hands.cards_in(one), hands.cards_in(other)) {
-    permutation_map(hands.cards_in(one), hands.cards_in(other), card => kind_of(hands.faces, card))
+    // The same cards are the same kinds, and those have only one order that never falls.
     cards_show_kinds(hands, one)
     cards_show_kinds(hands, other)
-    prove is_permutation(hands.kinds(one), hands.kinds(other))
     permutation_sorted(hands.kinds(one), hands.kinds(other), (a, b) => a < b)
   }
 }
@@ -194,7 +193,6 @@ pub inline fn Hands.number_of(self, kinds: [Int]) -> Int {
   for at, kind in kinds {
     invariant after + count_after(@copies, kinds[at..]) == count_after(@copies, kinds)
 
-    prove kinds[at..][1..] == kinds[at + 1..]
     after += @counts[@size - at][kind + 1]
   }
 

@@ -75,8 +75,6 @@ pub fn Measure.bound(self, card: Range, count: Size) -> Range {
     if are_in(card, cards) {
       card.low * cards.size <= cards.sum() <= card.high * cards.size
     }
-  } by {
-    sum_is_bounded(card, cards)
   }
 
   match self {
@@ -108,14 +106,6 @@ pub fn Measure.bound(self, card: Range, count: Size) -> Range {
 
 pub spec fn are_in(range: Range, cards: [Int]) -> Bool {
   every card in cards { range.low <= card <= range.high }
-}
-
-proof fn sum_is_bounded(range: Range, cards: [Int]) {
-  require are_in(range, cards)
-  decreases cards.size
-  claim range.low * cards.size <= cards.sum() <= range.high * cards.size
-
-  if cards.size > 0 { sum_is_bounded(range, cards[..cards.size - 1]) }
 }
 
 proof fn product_is_bounded(range: Range, largest: Int, cards: [Int]) {

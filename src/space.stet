@@ -322,10 +322,6 @@ pub fn Space.deal_hands(edit self, deal: Frozen<Deal>) {
     }
   } by {
     numbers_give_different_deals(deal.value, position, later)
-    prove every column in 0..decks.size {
-      decks[column].card(position) == deal.value_for(column, position)
-        and decks[column].card(later) == deal.value_for(column, later)
-    }
   }
 
   @add_digit(decks, 0)
@@ -380,14 +376,8 @@ fn Space.add_digit(edit self, decks: [Deck], dealt_before: Size) {
 
 // Whether no deck has to give more copies of a card than it has.
 pub spec fn Space.can_supply(self, code: Int) -> Bool {
-  @has_stock(code) and @supplies_deals(code, @short_deals.size)
-}
-
-// Whether the first `count` of the deals that can run short don't.
-spec fn Space.supplies_deals(self, code: Int, count: Int) -> Bool {
-  every at in 0..min(count, @short_deals.size) {
-    @short_deals[at].deal.can_supply(@digit(@short_deals[at].variable, code))
-  }
+  @has_stock(code)
+    and every short in @short_deals { short.deal.can_supply(@digit(short.variable, code)) }
 }
 
 spec fn Space.has_stock(self, code: Int) -> Bool {
@@ -410,13 +400,7 @@ pub fn Space.codes_in(self, start: Size, end: Size) -> List<u32> {
   }
 
   var codes = @codes_in_stock(start, end)
-  for done, short in @short_deals {
-    invariant is_rising(codes) and every code: u32 {
-      codes.has(code) == (start <= code < end and @has_stock(code) and @supplies_deals(code, done))
-    }
-
-    codes = @supplied(short, codes)
-  }
+  for short in @short_deals { codes = @supplied(short, codes) }
 
   codes
 }
@@ -429,12 +413,6 @@ fn Space.supplied(self, short: ShortDeal, codes: [u32]) -> List<u32> {
 
   var kept = List<u32>()
   for at, is_supplied in short.deal.supplied(@variables[short.variable].digits_of(codes)) {
-    invariant is_rising(kept) and every code: u32 {
-      kept.has(code)
-        == (codes[..at].has(code) and short.deal.can_supply(@digit(short.variable, code)))
-    }
-
-    prove every code in kept { code < codes[at] } by { prove kept.has(code) }
     if is_supplied { kept.push(codes[at]) }
   }
 

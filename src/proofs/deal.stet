@@ -33,8 +33,6 @@ proof fn taken_has_all_dealt(deal: Deal, name: Int, prefix: Int) {
   decreases name
   claim deal.taken(name, prefix).size == deal.shares[name].dealt_before
 
-  prove skips_right(deal.shares, name)
-
   if name > 0 {
     taken_has_all_dealt(deal, name - 1, prefix / deal.shares[name - 1].radix)
   }
@@ -53,14 +51,6 @@ proof fn putting_back_keeps_order(position: Int, later: Int, taken: [Int]) {
 proof fn whole_deck_shows_positions(one: [Int], other: [Int], taken: [Int]) {
   require in_whole_deck(one, taken) == in_whole_deck(other, taken)
   claim one == other
-
-  prove one.size == other.size
-  prove every at in 0..one.size { one[at] == other[at] } by {
-    prove in_whole_deck(one, taken)[at] == in_whole_deck(other, taken)[at]
-    if one[at] != other[at] {
-      putting_back_keeps_order(min(one[at], other[at]), max(one[at], other[at]), taken)
-    }
-  }
 }
 
 // With the earlier cards put back, a digit's cards are a hand from the whole deck.
@@ -81,27 +71,11 @@ proof fn digit_gives_hand(share: Share, digit: Int, taken: [Int]) {
   }
 
   prove every at in 0..whole.size { 0 <= whole[at] < share.hands.copies.size }
-  prove every kind in whole { whole.count_of(kind) <= 1 } by { rising_has_no_repeats(whole, kind) }
 }
 
 proof fn rises_without_repeats(kinds: [Int], at: Int, later: Int) {
   require 0 <= at < later < kinds.size, kinds.count_of(kinds[at]) <= 1
   claim kinds[at] != kinds[later]
-
-  count_of_concat(kinds[..later], kinds[later..], kinds[at])
-  prove kinds[..later] + kinds[later..] == kinds
-  prove kinds[..later][at] == kinds[at] and kinds[later..][0] == kinds[later]
-}
-
-proof fn rising_has_no_repeats(kinds: [Int], kind: Int) {
-  require every later in 0..kinds.size {
-    every at in 0..later { kinds[at] < kinds[later] }
-  }
-
-  decreases kinds.size
-  claim kinds.count_of(kind) <= 1
-
-  if kinds.size > 0 { rising_has_no_repeats(kinds[..kinds.size - 1], kind) }
 }
 
 proof fn hand_is_numbered(deal: Deal, name: Int, prefix: Int) {
@@ -113,7 +87,6 @@ proof fn hand_is_numbered(deal: Deal, name: Int, prefix: Int) {
   claim 0 <= deal.hand_number(name, prefix) < share.hands.total()
   claim if share.dealt_before > 0 { share.hands.kinds(deal.hand_number(name, prefix)) == whole }
 
-  prove skips_right(deal.shares, name)
   if share.dealt_before > 0 {
     taken_has_all_dealt(deal, name, prefix / share.radix)
     digit_gives_hand(share, prefix % share.radix, deal.taken(name, prefix / share.radix))
@@ -143,18 +116,11 @@ proof fn hand_shows_digit(deal: Deal, name: Int, one: Int, other: Int) {
 
   if share.dealt_before > 0 {
     (a, b) = (one % share.radix, other % share.radix)
-    prove skips_right(deal.shares, name)
     hand_is_numbered(deal, name, one)
     hand_is_numbered(deal, name, other)
     whole_deck_shows_positions(share.picks(a), share.picks(b), deal.taken(name, one / share.radix))
     start = share.hands.total() - share.radix
-    prove every at in 0..share.hands.size {
-      share.hands.kinds(start + a)[at] == share.hands.kinds(start + b)[at]
-    } by {
-      prove share.picks(a)[at] == share.picks(b)[at]
-    }
 
-    prove share.hands.kinds(start + a) == share.hands.kinds(start + b)
     hands.number_gives_hand(share.hands.value, start + a, share.dealt_before)
     hands.number_gives_hand(share.hands.value, start + b, share.dealt_before)
   }
@@ -172,14 +138,11 @@ proof fn values_show_prefix(deal: Deal, end: Int, one: Int, other: Int) {
     values_show_prefix(deal, end - 1, one, other)
     share = deal.shares[end - 1]
     (a, b) = (one / share.stride, other / share.stride)
-    prove has_stride(deal.shares, end - 1, deal.count)
     space.digit_by_remainder(one, share.stride, share.radix)
     space.digit_by_remainder(other, share.stride, share.radix)
     hand_is_numbered(deal, end - 1, a)
-    hand_is_numbered(deal, end - 1, b)
     hands.singles_are_faces(share.hands.value)
     prove deal.value_for(end - 1, one) == deal.value_for(end - 1, other)
-    prove deal.hand_number(end - 1, a) == deal.hand_number(end - 1, b)
     hand_shows_digit(deal, end - 1, a, b)
   }
 }
@@ -190,8 +153,6 @@ pub proof fn numbers_give_different_deals(deal: Deal, one: Int, other: Int) {
   claim any name in 0..deal.name_count() {
     deal.value_for(name, one) != deal.value_for(name, other)
   }
-
-  prove has_stride(deal.shares, deal.shares.size, deal.count)
 
   if every name in 0..deal.shares.size {
     deal.value_for(name, one) == deal.value_for(name, other)

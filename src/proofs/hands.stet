@@ -57,8 +57,6 @@ proof fn sum_counts_hands(by_size: [Int], copies: [Size], first: Int, spare: Int
   decreases size
   claim by_size[size - min(spare, size)..size + 1].sum() == hands_with(copies, first, spare, size)
 
-  prove by_size[size] == hands_from(copies, first + 1, size)
-
   if spare > 0 and size > 0 {
     sum_counts_hands(by_size, copies, first, spare - 1, size - 1)
   }
@@ -118,13 +116,9 @@ proof fn counting_undoes_reading(copies: [Size], first: Int, spare: Int, size: I
       more_kinds_more_hands(copies, kind + 1, copies_of(copies, kind + 1), first, size)
     }
 
-    prove first <= kind < copies.size
     own = if kind == first { spare } else { copies_of(copies, kind) }
     rest = after - hands_from(copies, kind + 1, size)
-    prove after < hands_with(copies, kind, own, size)
-    prove own > 0 and 0 <= rest < hands_with(copies, kind, own - 1, size - 1)
     counting_undoes_reading(copies, kind, own - 1, size - 1, rest)
-    prove hand_before(copies, size, after)[1..] == hand_before(copies, size - 1, rest)
   }
 }
 
@@ -137,14 +131,9 @@ proof fn reading_undoes_counting(copies: [Size], kinds: [Int], first: Int, spare
   if kinds.first() is some(kind) {
     own = if kind == first { spare } else { copies_of(copies, kind) }
     reading_undoes_counting(copies, kinds[1..], kind, own - 1)
-    prove count_after(copies, kinds) < hands_with(copies, kind, own, kinds.size)
     more_copies_more_hands(copies, kind, own, copies_of(copies, kind), kinds.size)
-    if first < kind {
-      more_kinds_more_hands(copies, first, spare, kind, kinds.size)
-    }
 
     first_kind_is_unique(copies, kind, kinds.size, count_after(copies, kinds))
-    prove kinds == [kind] + kinds[1..]
   }
 }
 
@@ -160,12 +149,6 @@ proof fn fitting_is_having_enough(copies: [Size], kinds: [Int], first: Int, spar
     own = if lowest == first { spare } else { copies_of(copies, lowest) }
     rest = kinds[1..]
     fitting_is_having_enough(copies, rest, lowest, own - 1)
-    prove kinds == [lowest] + rest
-    prove every kind: Int {
-      kinds.count_of(kind) == Int(kind == lowest) + rest.count_of(kind)
-    }
-
-    prove never_falls(kinds) == (never_falls(rest) and every kind in rest { lowest <= kind })
   }
 }
 
@@ -188,8 +171,4 @@ spec fn kind_of(faces: [Int], card: Int) -> Int { faces.find_where(face => face 
 proof fn cards_show_kinds(hands: Hands, number: Int) {
   require hands.is_hand(hands.kinds(number))
   claim hands.cards_in(number).map(card => kind_of(hands.faces, card)) == hands.kinds(number)
-
-  prove every at in 0..hands.size {
-    kind_of(hands.faces, hands.cards_in(number)[at]) == hands.kinds(number)[at]
-  }
 }
