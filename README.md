@@ -48,6 +48,7 @@ The exit code is 0 if there's exactly one answer, 1 if there isn't or a search f
 |-|-|
 | `choose a, b from 1..9` | Each takes any of the values. |
 | `deal a, b from red, red, white` | Each takes a card out of the deck. |
+| `deal a[3], b[3], c from 0..6` | The same, but `a` and `b` each take a [hand](#hands) of three cards. |
 | `pick month, day from May 15, June 17` | Together they take one of the rows. |
 | `given a < b` | Only the worlds that meet this are possible. |
 | `Ann sees a + b, a > b` | Introduces a character, who may also see `nothing`. |
@@ -62,13 +63,44 @@ have at most 5,000 characters, apart from its spaces and its comment, and lines 
 `title`, `story`, `choose`, `deal` and `pick` have no such limit. A search passes over any statement that
 would be too long.
 
-- **Numbers** have `+ - * / %`, `abs`, `min`, `max`, `gcd`, and `count`, as in `count(a = 1, b > 2)`.
+- **Numbers** have `+ - * / %`, `abs`, `sum`, `product`, `min`, `max`, `gcd`, and `count`, as in
+  `count(a = 1, b > 2)`.
 - **Conditions** have `= != < <= > >=`, which chain, `prime(x)`, `not`, `and` and `or`.
 - **Words,** such as `red`, have only `=` and `!=`. In a deck like `2..10, J, Q`, every card is a word.
 - **Knowledge** is `I know …`, `I don't know …`, `Bob knows …` or `Bob doesn't know …`, followed by
   values (`a, b`), by `that` and a statement, or by `whether` and a statement. Those two reach to the
   end of the line, a closing parenthesis or `but`, which is a looser `and`. A `too` or an `either` closes
   the innermost `knows` that's still open. Otherwise those words, `now` and `still` are decoration.
+
+### Hands
+
+In a `deal`, a name with a size from 1 to 20 takes a hand, whose cards have no order. Two deals are one
+world if each name gets the same cards, as many times each. This is puzzles/stamps.know:
+
+    deal a[2], b[2], c[2] from red, red, red, red, green, green, green, green
+    Ann sees b, c
+    Bob sees a, c
+    Cy sees a, b
+    ask b
+
+    Ann: I don't know a
+    Bob: I don't know b
+    Cy: I don't know c
+    Ann: I still don't know a
+    Bob: now I know b
+
+Its answer is printed as `b = {red, green}`, with the cards in the order in which the deck first lists
+them. A hand can be seen, known, wondered about and asked for, and used in these ways:
+
+| Formula | Meaning |
+|-|-|
+| `a has 3`, `a has c + 1` | The hand has that card at least once. It binds as `=` does, but doesn't chain. |
+| `copies(a, red)` | How many times it has that card. |
+| `sum(a, b, 1)` | The total of all those cards and numbers. `product`, `min` and `max` take any such mix too. |
+| `a = b`, `a != {2, 0, 1}` | Compares the cards of two hands of one size, even from different decks. One side may be plain cards in braces. |
+
+Any other use is a mistake, even of a hand of one card. `has`, `copies`, `sum` and `product` can still
+be names.
 
 ## How it works
 
@@ -77,6 +109,10 @@ are found (src/census.stet) and numbered (src/worlds.stet), and the survivors ar
 (src/world_set.stet). Each character's view labels the worlds by group (src/labels.stet), and one
 "knows" is a sweep of those groups (src/groups.stet). src/judge.stet nests the sweeps, and
 src/search.stet is a beam search, which can miss a dialogue that exists.
+
+A hand's value is its number among those that its deck can make (src/hands.stet), and a whole deal of
+hands is one digit of the code (src/deal.stet). Cards are worked out from those numbers when they're
+needed, so no list of hands is kept.
 
 Most of the speed comes from *rows*, in which only the last variable changes (src/grid.stet).
 
@@ -87,7 +123,8 @@ Most of the speed comes from *rows*, in which only the last variable changes (sr
 | A view takes longer strides | `x * y` | It's swept like a sieve (src/sieve.stet), or just the groups that can have changed are looked up (src/probe.stet). |
 
 Rows need all of these:
-- The last draw is from one range of at least 8 numbers, and no dealt deck has repeated cards.
+- The last draw is from one range of at least 8 numbers, and has no hand of more than one card.
+- No dealt deck has repeated cards, unless it's all for one such hand.
 - No formula might overflow or divide by zero.
 - Every view changes by equal steps, which `gcd(x, y)` doesn't, and has fewer than 2^32 values in its
   range. A stride can't be 0 in any row, as it is for `x * y` if x can be 0.
@@ -109,10 +146,12 @@ These are the times on four cores. The scripts in test/ have the puzzles.
 | The same, up to 65535 | 1.1 billion | 1.7 s | 600 MB |
 | Check three foreheads | 1.5 million of a billion | 15 ms | 21 MB |
 
-Without rows, allow about ten times as long.
+Without rows, allow about ten times as long. A few rounds on the 2.6 million hands of
+`deal a[5] from 1..52` take about 0.3 s, and a search about a second.
 
-There can be up to 4,294,967,294 codes before the givens are applied. A deal from a deck with repeated
-cards takes as many codes as a `choose` would.
+There can be up to 4,294,967,294 codes before the givens are applied. With no repeated cards, a deal
+takes one for each different deal, so `deal a[4], b[4], c[4] from 1..13` takes 450,450. With repeats,
+each name counts for every value that it could take from the whole deck, and those are multiplied.
 
 ## Memory
 
@@ -122,7 +161,8 @@ million bytes. A *word* holds up to 32 neighboring worlds, and a *set* is 4 byte
 
 | Part | Bytes |
 |-|-|
-| A deck that isn't just one range | 150 for each card, or 400 if the deck has words such as `red` |
+| A deck that isn't just one range, or deals a hand of more than one card | 150 for each card, or 400 if the deck has words such as `red` |
+| Each size that's dealt along with such a hand, including its own and 1 for a single card | 8 × (size + 3) for each different card, and for one more |
 | The worlds that meet the givens | 40 for each, or in rows 40 for each word |
 | Each view that doesn't plainly tell the whole world | 4 for each world, or 80 if its range has more values than there are worlds or it might fail. In rows, 8 for each row. |
 | The costliest round | 2 sets for each condition, `knows` and combination of them, and its largest table |
@@ -174,6 +214,10 @@ numbered as in NOTES.md.
   world, and all that it leaves agree on what's asked.
 - **Worlds (4).** There's one world for each code that the decks can supply and that meets the givens,
   whether those are solved or tried. There's no other world, and no two have the same values.
+- **Hands (10).** Each hand that a deck can make has exactly one number, and two numbers have the same
+  cards, in whatever order, only if they're equal. That number is all that's seen, known or asked for,
+  and no two codes give every name the same values. The sum, product, least and greatest of a hand, its
+  copies of a card and the comparison of two decks' hands are worked out rightly from their numbers.
 - **No return (5).** A world that has been ruled out never comes back. Compacting a set keeps the same
   worlds. An intersection or a difference has just the worlds that it should, and only goes word by
   word if each slot is the same world in both sets.
@@ -186,8 +230,11 @@ any other, the program would panic and print no puzzle. It's read back under the
 and on lines as `check` has (9).
 
 **Only tested,** which is where the proofs stop:
-- That the parser reads a file as its author meant it.
-- That the codes are just the ways in which the draws can fall. Deals are compared with a plain dealer.
+- That the parser reads a file as its author meant it, which includes finding the hand that's written
+  in braces.
+- That the codes are just the ways in which the draws can fall, so that no deal is missing and no card is
+  dealt twice, and that they're in the decks' order. Deals are compared with a plain dealer, and so are
+  whole dialogues about hands, both checked and generated (src/dealer.tests).
 - `prime` and `gcd`, whose answers the proofs take as given.
 - That a mistake is reported (6), such as a division by zero, and that a sound puzzle isn't refused.
   Nor is it proved that the program never panics, or that it finishes.
