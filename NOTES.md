@@ -1,7 +1,9 @@
 # Notes
 
 ## Open questions
-None.
+- Should a dialogue that reaches a `--goal`, but leaves several answers, be printed? The ticket for goals
+  would have it so, with exit 0, but rules 3 and 9 forbid it, and they're kept. So the search goes on from
+  such a dialogue, even if it's the file's own, and exits 1 if it can't get down to one answer.
 
 ## Rules that must always hold
 1. A character knows a fact exactly when it holds in every surviving world that looks the same to
@@ -19,6 +21,9 @@ None.
    exactly one answer.
 10. The order of a hand's cards never matters. Each different deal is exactly one world, and nobody can
     see, know or be asked for that order. Rules 1, 3 and 9 hold for hands as for any other value.
+11. A puzzle that's printed for a goal reaches it when it's solved afresh from its text: its dialogue
+    leaves some world, and the condition is true in every world that it leaves.
+12. The characters don't know the goal, and no puzzle, solution or draft shows it.
 
 ## Other rules
 - Characters say only what they know, and the others learn that they knew it. A fact that's merely
@@ -46,7 +51,13 @@ None.
   surviving world, and values that are seen, known or asked for in every possible one.
 - An expression nested more than 128 deep, counting its outermost level, is a mistake.
 - A checked dialogue may have a round that rules nothing out. In a generated one, the reader can't
-  reach the answer if any one of the added rounds is dropped.
+  reach the answer if any one of the added rounds is dropped. With a goal, a round also stays if the goal
+  wouldn't be reached without it.
+- A goal may be about more than what's asked. So a search goes on from a dialogue that has one answer,
+  even the file's own, if only some of its worlds meet the goal.
+- A goal is read as the line `given CONDITION` would be, with the same comments, spaces and limits. Every
+  given protects it from a division by zero or an overflow, but no round does.
+- With a goal, a file whose dialogue can't happen at all gets "the goal can't be reached" too.
 - A search prefers long and varied dialogues that end with a discovery. It writes "now" and "still"
   only after that speaker has said that they don't know, and only if the line has room for them.
 - A line that has more than 5,000 characters is a mistake, unless it's prose or a draw. A character is
