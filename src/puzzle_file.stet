@@ -24,20 +24,17 @@ const max_line_length = 5000
 // One more different card would make more pairs than can be numbered, and more of any larger hand.
 const max_cards_for_hands = 92_682
 
+const too_deep = "this is nested too deeply"
+
 pub fn parse(source: Str, budget: Budget = Budget.new()) -> Puzzle {
   var puzzle = Puzzle {}
   for (number, text) in numbered_lines(source) {
-    var line = Line.new(text, number)
-    if is_too_long(text) {
-      most = max_line_length.with_commas()
-      fail line.mistake("this line is too long, with more than {most} characters apart from spaces")
-    }
-
+    var line = start_line(text, number)
     read_line(edit puzzle, edit line, budget) catch failure {
       match failure {
         Mistake(mistake) => fail mistake
         SetupError(error) => fail line.mistake(describe(error))
-        TooDeep(_) => fail line.mistake("this is nested too deeply")
+        TooDeep(_) => fail line.mistake(too_deep)
       }
     }
   }
@@ -47,6 +44,32 @@ pub fn parse(source: Str, budget: Budget = Budget.new()) -> Puzzle {
   }
 
   puzzle
+}
+
+// Reads a condition that isn't in the file, just as it would be read after `given`.
+pub fn parse_condition(source: Str, puzzle: Puzzle) -> Formula {
+  lines = numbered_lines("given {source}")
+  (number, text) = lines[0]
+  var line = start_line(text, number)
+  if lines.size > 1 { fail line.mistake("the condition has to be on one line") }
+
+  line.need_name("given")
+  condition = expression.condition(edit line, puzzle) catch TooDeep(_) {
+    fail line.mistake(too_deep)
+  }
+
+  line.need_end()
+  condition
+}
+
+fn start_line(text: Str, number: Int) -> Line {
+  line = Line.new(text, number)
+  if is_too_long(text) {
+    most = max_line_length.with_commas()
+    fail line.mistake("this line is too long, with more than {most} characters apart from spaces")
+  }
+
+  line
 }
 
 // The text is a whole line, with no comment. Prose and draws have no formulas, and so no limit.

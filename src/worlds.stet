@@ -228,7 +228,10 @@ pub fn Worlds.meeting(self, condition: Formula, among: WorldSet) -> WorldSet {
     }
   }
 
-  if @layout is :in_rows(grid) and algebra.ignores(condition.term, grid.axis.variable) {
+  // A row is judged by its start, which needn't be one of these worlds.
+  if @layout is :in_rows(grid)
+      and algebra.ignores(condition.term, grid.axis.variable)
+      and not algebra.can_fail(condition.term, @space) {
     var words = List.filled(among.words.size, u32(0))
     words.parallel_chunks(
       chunk_words,

@@ -1,0 +1,41 @@
+// Where the author wants a dialogue to end. It's no part of the puzzle, so no character can know it
+// and no report can show it.
+import ./algebra
+import ./model { Model }
+import ./puzzle { Formula }
+import ./puzzle_file
+import ./world_set { WorldSet }
+
+// The condition makes sense in every world that the setup allows.
+pub type Goal { pub readonly condition: Formula }
+
+pub data GoalMistake { message: Text }
+
+// Whether a goal is met by none of the survivors, by only some of them, or by all.
+pub type Standing = lost | open | reached
+
+pub fn Goal.new(text: Str, model: Model) -> Goal {
+  condition = read_condition(text, model) catch mistake {
+    fail GoalMistake { message: mistake.message }
+  }
+
+  Goal { condition }
+}
+
+fn read_condition(text: Str, model: Model) -> Formula {
+  condition = puzzle_file.parse_condition(text, model.puzzle)
+  if algebra.can_fail(condition.term, model.puzzle.space) {
+    _ = model.worlds.meeting(condition, model.all_worlds())
+  }
+
+  condition
+}
+
+pub fn Goal.standing(self, model: Model, survivors: WorldSet) -> Standing {
+  met = model.worlds.meeting(@condition, survivors) catch _ {
+    panic("a goal makes sense in every world")
+  }
+
+  if met.is_empty() { return :lost }
+  if survivors.first_outside(met) is none { :reached } else { :open }
+}
