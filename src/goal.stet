@@ -2,7 +2,7 @@
 // and no report can show it.
 import ./algebra
 import ./model { Model }
-import ./puzzle { Formula }
+import ./puzzle { Formula, Round, Statement }
 import ./puzzle_file
 import ./world_set { WorldSet }
 
@@ -29,6 +29,14 @@ fn read_condition(text: Str, model: Model) -> Formula {
   }
 
   condition
+}
+
+// Returns a round that would leave just the worlds that meet the goal. It's for counting them, and
+// is never played.
+pub fn Goal.as_round(self) -> Round {
+  Round {
+    statements: [Statement { speaker: none, fact: :plain(copy @condition), text: @condition.text }],
+  }
 }
 
 pub fn Goal.standing(self, model: Model, survivors: WorldSet) -> Standing {

@@ -3,10 +3,14 @@
 // It's a beam search. It tries every move after each dialogue in the beam, sets aside those that
 // leave one answer, and takes some of the others as the next beam. The most appealing of the
 // finished dialogues then lose any round that they don't need, and the best of those wins.
+//
+// If there's a goal, a dialogue is only finished once it reaches that too, and one that has lost it
+// is dropped.
 import cli
 import random
 import ./agenda { Literal }
 import ./estimate { Judges }
+import ./goal { Goal, Standing }
 import ./judge { Judge }
 import ./memory { Megabytes, default_megabytes }
 import ./model { Model }
@@ -47,12 +51,14 @@ pub data Outcome { best: List<Round>?, tried: Int, solved: Int }
 type Plot = List<Int>
 
 // `literals` has what each of the moves says, as `root` prepared it. `discoveries` has a number for
-// each of a move's discoveries, which is the same in any move that makes it.
+// each of a move's discoveries, which is the same in any move that makes it. `goal` was prepared as
+// a move is.
 type Search {
   root: Judge,
   moves: List<Move>,
   literals: List<List<Literal>>,
   discoveries: List<List<Int>>,
+  goal: List<Literal>?,
 }
 
 type Node { plot: Plot, judge: Judge, trials: List<Trial> = [] }
@@ -65,27 +71,35 @@ type Trial {
   appeal: Int,
   count: Int,
   fingerprint: Fingerprint,
-  solution: Int?,  // A world that it leaves, if it leaves one answer.
+  solution: Int?,  // A world that it leaves, if it's finished.
 }
 
-// Looks for rounds that take the worlds of `start` down to one answer.
-pub fn find(model: Frozen<Model>, start: Frozen<WorldSet>, settings: Settings) -> Outcome {
+// Looks for rounds that take the worlds of `start` down to one answer, and reach any goal.
+pub fn find(
+  model: Frozen<Model>,
+  start: Frozen<WorldSet>,
+  settings: Settings,
+  goal: Goal?,
+) -> Outcome {
   proved require start.is_subset_of(model.worlds.all.value)
 
   var spare = copy model.spare
   spare.spend(estimate.moves(model.puzzle, settings.depth))
   moves = repertoire.moves(model.puzzle, settings.depth)
-  judges = Judges.new(model, moves.map(move => move.round))
+  var judged = moves.map(move => move.round)
+  if goal is some(wanted) { judged.push(wanted.as_round()) }
+  judges = Judges.new(model, judged)
   spare.spend(judges.at_work)
 
   var root = Judge.new(model, start)
   literals = moves.map(move => root.prepare(move.round))
+  goal_literals = goal.map(wanted => root.prepare(wanted.as_round()))
   var numbers = Map<Statement, Int>()
   discoveries = moves.map(move => {
     move.discoveries().map(discovery => copy numbers.get_or_insert(discovery, numbers.size))
   })
 
-  var search = Search { root, moves, literals, discoveries }
+  var search = Search { root, moves, literals, discoveries, goal: goal_literals }
 
   var rng = random.new(settings.seed), tried = 0, solved = List<Finalist>()
   var beam: List<Node> = [Node { plot: [], judge: search.root }]
@@ -118,7 +132,8 @@ pub fn find(model: Frozen<Model>, start: Frozen<WorldSet>, settings: Settings) -
 }
 
 // Tries the first `budget` pairs of a node and a move, and returns those that rule out some worlds
-// but not all. A node's moves share one judge, and so share most of their sweeps.
+// but not all, and don't lose the goal. A node's moves share one judge, and so share most of their
+// sweeps.
 fn Search.try_moves(self, edit beam: [Node], budget: Int) -> List<Trial> {
   beam.parallel_each((parent, edit node) => {
     share = (budget - parent * @moves.size).clamp(0, @moves.size)
@@ -134,9 +149,11 @@ fn Search.try_moves(self, edit beam: [Node], budget: Int) -> List<Trial> {
 fn Search.trials_after(self, edit node: Node, parent: Int, move_count: Size) -> List<Trial> {
   answers = @root.model.answers()
   var trials = List<Trial>()
-  for move, found in node.judge.tally_each(@literals[..move_count]) {
+  for move, (found, standing) in @size_up(edit node.judge, @literals[..move_count]) {
     some(Tally { count, fingerprint, ends: some((first, last)) }) = found else continue
-    is_solved = answers.look_same(first, last)
+    if standing is :lost { continue }
+    is_solved = standing is :reached
+      and answers.look_same(first, last)
       and (count <= 2 or answers.is_one_left(node.judge.where_all(@literals[move])))
     solution = if is_solved { some(first) } else { none }
     plot = node.plot + [move]
@@ -144,6 +161,25 @@ fn Search.trials_after(self, edit node: Node, parent: Int, move_count: Size) -> 
   }
 
   trials
+}
+
+// Returns each move's tally, and where it would leave the goal. Any move that has a tally reaches
+// the goal if there's none.
+fn Search.size_up(self, edit judge: Judge, moves: [List<Literal>]) -> List<(Tally?, Standing)> {
+  goal = @goal else return judge.tally_each(moves).map(left => (left, Standing.reached))
+  tallies = judge.tally_each(moves + moves.map(literals => goal + literals))
+  List.filled_by(moves.size, move => {
+    (left, met) = (tallies[move], tallies[moves.size + move])
+    standing: Standing = if met is none {
+      :lost
+    } else if met?.count == left?.count {
+      :reached
+    } else {
+      :open
+    }
+
+    (left, standing)
+  })
 }
 
 // Half of the beam is the trials with the fewest worlds, which are nearest to an answer. The rest
@@ -239,7 +275,8 @@ fn Finalist.shortenings(self) -> List<Plot> {
 }
 
 // Takes a step in trimming each of the chosen finalists, and drops its first round without which
-// the reader would reach the same answer. They have much in common, so they're played together.
+// the reader would reach the same answer, and any goal. They have much in common, so they're played
+// together.
 fn Search.trim(self, edit finalists: [Finalist], chosen: [Int]) {
   plots = Set.of(chosen.flat_map(at => finalists[at].shortenings())).keys()
   endings = Map.of_pairs(@play_out(@root, plots, 0))
@@ -259,7 +296,7 @@ fn Search.trim(self, edit finalists: [Finalist], chosen: [Int]) {
 // Some plots that start with the same moves, the judge that those lead to, and then their endings.
 type Fork { judge: Judge?, plots: List<Plot>, endings: List<(Plot, Int?)> = [] }
 
-// Returns each plot with a world that it leaves, if it leaves one answer. The plots all start with
+// Returns each plot with a world that it leaves, if it's finished. The plots all start with
 // the same `played` moves, which led to this judge.
 fn Search.play_out(
   self,
@@ -277,7 +314,7 @@ fn Search.play_out(
   for plot in take plots {
     if plot.size > played and judge.count > 0 {
       longer.get_or_insert(plot[played], []).push(plot)
-    } else if judge.model.answers().is_one_left(judge.survivors) {
+    } else if @is_finished(edit judge) {
       endings.push((plot, judge.survivors.first()))
     } else {
       endings.push((plot, none))
@@ -297,6 +334,12 @@ fn Search.play_out(
   })
 
   endings + forks.flat_map(fork => fork.endings)
+}
+
+fn Search.is_finished(self, edit judge: Judge) -> Bool {
+  if not judge.model.answers().is_one_left(judge.survivors) { return false }
+  goal = @goal else return true
+  judge.where_all(goal).count() == judge.count
 }
 
 // These two are a matter of taste. In the best puzzles, people take turns at saying that they don't

@@ -1,10 +1,13 @@
+import sim
+import ./goal { GoalMistake }
 import ./plain { World }
 import ./puzzle { Puzzle }
 import ./puzzle_file
 import ./samples
+import ./term { Term }
 
 // The plain version of the search keeps each dialogue's worlds in a list, and shares no work.
-type PlainSearch { puzzle: Puzzle, start: List<World>, moves: List<Move> }
+type PlainSearch { puzzle: Puzzle, start: List<World>, moves: List<Move>, goal: Term? }
 type PlainNode { plot: Plot, alive: List<World> }
 
 fn PlainSearch.find(self, settings: Settings) -> Outcome {
@@ -17,8 +20,9 @@ fn PlainSearch.find(self, settings: Settings) -> Outcome {
         tried += 1
         alive = plain.play(@puzzle, node.alive, [@moves[move].round])
         if alive.is_empty() or alive.size == node.alive.size { continue }
+        if not alive.any(world => @is_wanted(world)) { continue }
         plot = node.plot + [move]
-        if plain.answers(@puzzle, alive).size == 1 {
+        if plain.answers(@puzzle, alive).size == 1 and @reaches_goal(alive) {
           solved.push(plot)
         } else {
           open.push(PlainNode { plot, alive })
@@ -49,15 +53,24 @@ fn PlainSearch.find(self, settings: Settings) -> Outcome {
 
 fn PlainSearch.rounds(self, plot: [Int]) -> List<Round> { plot.map(move => @moves[move].round) }
 
-fn PlainSearch.answers(self, plot: [Int]) -> List<List<Int>> {
-  plain.answers(@puzzle, plain.play(@puzzle, @start, @rounds(plot)))
+fn PlainSearch.is_wanted(self, world: World) -> Bool {
+  if @goal is some(condition) { plain.value(condition, world) == 1 } else { true }
+}
+
+fn PlainSearch.reaches_goal(self, alive: [World]) -> Bool {
+  not alive.is_empty() and alive.all(world => @is_wanted(world))
+}
+
+fn PlainSearch.left_by(self, plot: [Int]) -> List<World> {
+  plain.play(@puzzle, @start, @rounds(plot))
 }
 
 fn PlainSearch.trim(self, plot: Plot) -> Plot {
-  answers = @answers(plot)
+  answers = plain.answers(@puzzle, @left_by(plot))
   for at in 0..plot.size {
     shorter = plot[..at] + plot[at + 1..]
-    if @answers(shorter) == answers { return @trim(shorter) }
+    alive = @left_by(shorter)
+    if plain.answers(@puzzle, alive) == answers and @reaches_goal(alive) { return @trim(shorter) }
   }
 
   plot
@@ -86,16 +99,18 @@ fn PlainSearch.finished_appeal(self, plot: [Int]) -> Int {
   @appeal(plot) + if @moves[plot[plot.size - 1]].discoveries().is_empty() { 0 } else { 10 }
 }
 
-fn compare_searches(source: Str, settings: Settings) {
+fn compare_searches(source: Str, settings: Settings, condition: Text? = none) {
   puzzle = puzzle_file.parse(source)
   moves = repertoire.moves(puzzle, settings.depth)
 
   // judge.tests compares the setups that have a mistake.
   model = Model.new(puzzle) catch _ { return }
   start = plain.worlds_of(puzzle)
-  if plain.answers(puzzle, start).size == 1 { return }
-  expected: Outcome? = PlainSearch { puzzle, start, moves }.find(settings) catch _ { none }
-  found: Outcome? = find(model, model.all_worlds(), settings) catch _ { none }
+  goal = condition.map(text => Goal.new(text, model))
+  slow = PlainSearch { puzzle, start, moves, goal: goal?.condition.term }
+  if plain.answers(puzzle, start).size == 1 and slow.reaches_goal(start) { return }
+  expected: Outcome? = slow.find(settings) catch _ { none }
+  found: Outcome? = find(model, model.all_worlds(), settings, goal) catch _ { none }
   expect found == expected
 }
 
@@ -124,4 +139,35 @@ test "generated setups get the plain search's dialogue" (seed: u8, depth: Depth)
   source = samples.any_setup()
   trace(source)
   compare_searches(source, Settings { tries: 250, rounds: 4, depth, seed })
+}
+
+test "real setups get the plain search's dialogue for a goal" {
+  goal = each("x = 3 and y = 4", "x = 2", "x != 2", "x > y")
+  compare_searches(two_numbers.utf8_lossy(), Settings { tries: 600 }, goal)
+}
+
+test "generated setups get the plain search's dialogue for a goal" (seed: u8, depth: Depth) {
+  set_time_limit(120s)
+  var source = samples.any_setup()
+
+  // With a small question, a dialogue often has one answer before it reaches the goal.
+  source = source.replace("ask x, y, z", sim.one_of(["ask x, y, z", "C wonders z\nask x"]))
+  goal = samples.any_condition(Sim.below(2))
+  trace((source, goal))
+
+  // goal.tests compares the goals that have a mistake.
+  compare_searches(
+    source,
+    Settings { tries: 250, rounds: 4, depth, seed },
+    goal,
+  ) catch GoalMistake(_) {}
+}
+
+test "no tries are spent after a dialogue that has lost the goal" {
+  model = Model.new(puzzle_file.parse("choose x from 1..4\nAnn sees x / 2\nask x"))
+  goal = Goal.new("x = 1", model)
+
+  // Ann has two statements. One leaves 1 and 4, and the other 2 and 3.
+  expect find(model, model.all_worlds(), Settings {}, none).tried == 6
+  expect find(model, model.all_worlds(), Settings {}, goal).tried == 4
 }

@@ -49,7 +49,7 @@ fn draft(setup: Str, settings: Settings, budget: Budget) -> (Text, search.Outcom
   if start.is_empty() { fail NoPuzzle.already_impossible }
   if model.answers().is_one_left(start) { fail NoPuzzle.already_solved }
 
-  outcome = search.find(model, start, settings)
+  outcome = search.find(model, start, settings, none)
   rounds = outcome.best else fail NoPuzzle.none_found(outcome.tried)
   ("{setup.trim_end()}\n\n{repertoire.script(model.puzzle, rounds)}", outcome)
 }
