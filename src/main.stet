@@ -2,6 +2,7 @@
 import cli
 import io
 import system
+import ./goal { GoalMistake }
 import ./memory { Budget, Megabytes, default_megabytes }
 import ./model { Model }
 import ./puzzle { Mistake }
@@ -37,6 +38,7 @@ fn main() -> u8 {
       io.Error(e) => complain(exit_bad_input, "{e}")
       Mistake { line: some(line), message } => complain(exit_bad_input, "line {line}: {message}")
       Mistake { line: none, message } => complain(exit_bad_input, message)
+      GoalMistake { message } => complain(exit_bad_input, "--goal: {message}")
       NoPuzzle(reason) => complain(exit_unsolved, describe(reason))
     }
   }
@@ -57,8 +59,12 @@ fn check(source: Str, budget: Budget) -> u8 {
 
 fn generate(file: cli.FileOrDash, settings: Settings) -> Generated {
   generated = setter.generate(read_source(file), settings)
-  tried = counted(generated.tried, "dialogue")
-  io.print_error("Tried {tried}, of which {generated.solved.with_commas()} left one answer.")
+  if generated.tried > 0 {
+    tried = counted(generated.tried, "dialogue")
+    feat = if settings.goal is none { "left" } else { "reached the goal with" }
+    io.print_error("Tried {tried}, of which {generated.solved.with_commas()} {feat} one answer.")
+  }
+
   generated
 }
 
@@ -67,6 +73,9 @@ fn describe(reason: NoPuzzle) -> Text {
     :already_impossible => "the dialogue so far can't happen in any world"
     :already_solved => "the puzzle already has one answer, so there's nothing to add"
     :none_found(tried) => "tried {counted(tried, "dialogue")}, and none left exactly one answer"
+    :goal_lost => "the goal can't be reached"
+    :goal_missed(tried) =>
+      "tried {counted(tried, "dialogue")}, and none reached the goal with exactly one answer"
   }
 }
 

@@ -478,3 +478,131 @@ test "a dialogue is drafted for hands" with scenarios {
     expect drafted.exit_code == 0 and drafted.stdout == "{input}\nAnn: I know the answer\n"
   })
 }
+
+const ladder =
+  "deal a, b from 1..6\ngiven abs(a - b) = 1 and a != 6\nAnn sees a\nBob sees b\nask a, b\n"
+
+const dates = """
+  pick month, day from May 15, May 16, May 19, June 17, June 18, July 14, July 16, August 14, August 15, August 17
+  Albert sees month
+  Bernard sees day
+  ask month, day
+
+  Albert: I know that Bernard doesn't know the answer
+
+  """
+
+test "a draft leads to its goal, and doesn't show it" with scenarios {
+  rounds = """
+    Ann: I don't know the answer
+    meanwhile Bob: I don't know the answer
+    Ann: I still don't know the answer
+    meanwhile Bob: I still don't know the answer
+
+    """
+  with_tool(() => {
+    drafted = run_command("draft - --goal 'a = 3 and b = 4' --rounds 2 --depth 1", input: ladder)
+    expect drafted.exit_code == 0 and drafted.stdout == "{ladder}\n{rounds}"
+    expect drafted.stderr == "Tried 32 dialogues, of which 1 reached the goal with one answer.\n"
+
+    input = "deal a[2] from 1..4\nSam sees sum(a)\nSam wonders a\nask sum(a)\n"
+    dealt = run_command("draft - --goal 'a = \{4, 1} or a = \{2, 3}' --rounds 1", input: input)
+    expect dealt.exit_code == 0 and dealt.stdout == "{input}\nSam: I don't know a\n"
+  })
+}
+
+test "a search leads to its goal, and doesn't show it" with scenarios {
+  stdout = """
+    a and b are dealt from 1..6.
+    It's given that abs(a - b) = 1 and a != 6.
+    Ann sees a.
+    Bob sees b.
+    All of this is common knowledge, and everyone is truthful and reasons perfectly.
+
+    1. At the same time:
+         Ann: "I don't know the answer."
+         Bob: "I don't know the answer."
+    2. At the same time:
+         Ann: "I still don't know the answer."
+         Bob: "I still don't know the answer."
+
+    Find a and b.
+
+    Solution
+    --------
+    The setup allows 9 worlds.
+
+    1. At the same time:
+         Ann: "I don't know the answer."
+         Bob: "I don't know the answer."
+       That rules out 4 worlds, and leaves 5.
+       For example, it can't be that a = 1, b = 2:
+         Ann would see a = 1, which fits only that world, and would know that a = 1, b = 2.
+       Still possible:
+         a  b
+         2  3
+         3  2
+         3  4
+         4  3
+         5  4
+
+    2. At the same time:
+         Ann: "I still don't know the answer."
+         Bob: "I still don't know the answer."
+       That rules out 4 worlds, and leaves 1.
+       For example, it can't be that a = 2, b = 3:
+         Ann would see a = 2, which fits only that world, and would know that a = 2, b = 3.
+       Still possible:
+         a  b
+         3  4
+
+    Answer: a = 3, b = 4.
+
+    """
+  with_tool(() => {
+    searched =
+      run_command("search - --goal 'a * b = 12 and a < b' --rounds 2 --depth 1", input: ladder)
+    expect searched.exit_code == 0 and searched.stdout == stdout
+  })
+}
+
+test "nothing is added to a puzzle that already reaches its goal" with scenarios {
+  with_tool(() => {
+    whole =
+      "{dates}Bernard: now I know the answer\nAlbert: now I know the answer too  # The last word.\n"
+    goal = "--goal 'month = July and day = 16'"
+    for input in [whole, whole.trim_end(), "\u{feff}{whole.replace("\n", "\r\n")} \n\n"] {
+      expect run_command("draft - {goal}", input: input) == CommandResult { stdout: input }
+      expect run_command("search - {goal}", input: input) == run_command("check -", input: input)
+    }
+  })
+}
+
+test "a goal that's lost, or isn't found, exits with 1" with scenarios {
+  with_tool(() => {
+    expect run_command("search - --goal 'month = June and day = 17'", input: dates)
+      == CommandResult { exit_code: 1, stderr: "know: the goal can't be reached\n" }
+    expect run_command("draft - --goal 'a = 3 and b = 4' --rounds 1 --depth 1", input: ladder)
+      == CommandResult {
+        exit_code: 1,
+        stderr: "know: tried 8 dialogues, and none reached the goal with exactly one answer\n",
+      }
+  })
+}
+
+test "a mistake in a goal has --goal in place of a line, and check takes no goal" with scenarios {
+  with_tool(() => {
+    expect run_command("draft - --goal 'Ann knows b'", input: ladder)
+      == refusal("--goal: what someone knows can't be used here")
+    for rounds in ["", "narrator: a = 3 and b = 4", "narrator: a = b"] {
+      expect run_command("search - --goal 'b / (a - 1) = 2'", input: ladder + rounds)
+        == refusal("--goal: `b / (a - 1) = 2` divides by zero in some world")
+    }
+
+    expect run_command("draft - --goal 'a = 3'", input: "{ladder}narrator: b / (a - 1) = 2")
+      == refusal("line 6: `b / (a - 1) = 2` divides by zero in some world")
+
+    checked = run_command("check - --goal 'a = 3'", input: ladder)
+    expect checked.exit_code == 2 and checked.stdout.is_empty()
+  })
+}

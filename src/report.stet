@@ -10,7 +10,8 @@ import ./world_set { WorldSet }
 
 const max_table_rows = 12
 
-pub data Report { text: Text, has_one_answer: Bool }
+// `ending` has the worlds that the whole dialogue leaves.
+pub data Report { text: Text, has_one_answer: Bool, ending: Frozen<WorldSet> }
 
 pub fn solve(model: Frozen<Model>) -> Report {
   // The flag says whether playing the whole dialogue leaves exactly one answer.
@@ -31,13 +32,13 @@ pub fn solve(model: Frozen<Model>) -> Report {
     if judge.survivors.is_empty() {
       proof nothing_leads_to_nothing(start, judge.survivors.value, rounds, index + 1, rounds.size)
       text.add("\nThere's no answer, since step {index + 1} can't happen in any world.\n")
-      return Report { text, has_one_answer: false }
+      return Report { text, has_one_answer: false, ending: judge.survivors }
     }
   }
 
   survivors = judge.survivors
   text.add("\n{conclusion(model, survivors)}\n")
-  Report { text, has_one_answer: has_one_answer(model, survivors) }
+  Report { text, has_one_answer: has_one_answer(model, survivors), ending: survivors }
 }
 
 fn has_one_answer(model: Model, survivors: WorldSet) -> Bool {

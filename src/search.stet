@@ -40,10 +40,11 @@ pub data Settings {
   rounds: Positive = 6,                   // add at most N rounds
   depth: Depth = 2,                       // nest "know" at most N deep
   seed: Int = 1,                          // another seed explores other dialogues
+  goal: Text? = none,                     // end where this is true, as in "x = 3 and y = 4"
   memory: Megabytes = default_megabytes,  // refuse a run that may need more than N megabytes
 }
 
-pub Settings is cli.Cli
+pub Settings is cli.Cli { goal as "--goal CONDITION" }
 
 pub data Outcome { best: List<Round>?, tried: Int, solved: Int }
 

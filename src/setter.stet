@@ -1,4 +1,5 @@
 // Turns a setup into a finished puzzle.
+import ./goal { Goal }
 import ./judge { play }
 import ./memory { Budget }
 import ./model { Model }
@@ -9,11 +10,16 @@ import ./scene { Scene, is_ending }
 import ./search { Settings }
 import ./world_set { WorldSet }
 
-// `source` is the author's file with the new rounds added, and `model` was read back from it and
+// `source` is the author's file with any new rounds added, and `model` was read back from it and
 // solved.
 pub data Generated { source: Text, model: Frozen<Model>, solution: Report, tried: Int, solved: Int }
 
-pub type NoPuzzle = already_impossible | already_solved | none_found(tried: Int)
+pub type NoPuzzle =
+  | already_impossible
+  | already_solved
+  | none_found(tried: Int)
+  | goal_lost
+  | goal_missed(tried: Int)
 
 pub fn generate(setup: Str, settings: Settings) -> Generated {
   claim if succeeds { result.solution.has_one_answer }
@@ -40,16 +46,37 @@ pub fn generate(setup: Str, settings: Settings) -> Generated {
     panic("the generated puzzle doesn't have exactly one answer")
   }
 
+  if settings.goal is some(text)
+      and Goal.new(text, model).standing(model, solution.ending) is not :reached {
+    panic("the generated puzzle doesn't reach its goal")
+  }
+
   Generated { source, model, solution, tried: outcome.tried, solved: outcome.solved }
 }
 
 fn draft(setup: Str, settings: Settings, budget: Budget) -> (Text, search.Outcome) {
   model = Model.new(puzzle_file.parse(setup, budget), budget)
+  goal = settings.goal.map(text => Goal.new(text, model))
   start = play(model, model.all_worlds(), model.puzzle.dialogue)
-  if start.is_empty() { fail NoPuzzle.already_impossible }
-  if model.answers().is_one_left(start) { fail NoPuzzle.already_solved }
+  has_one_answer = model.answers().is_one_left(start)
+  if goal is some(wanted) {
+    standing = wanted.standing(model, start)
+    if standing is :lost { fail NoPuzzle.goal_lost }
 
-  outcome = search.find(model, start, settings, none)
-  rounds = outcome.best else fail NoPuzzle.none_found(outcome.tried)
+    // A dialogue that reaches the goal still isn't a puzzle while it leaves several answers.
+    if standing is :reached and has_one_answer {
+      return (setup, search.Outcome { best: none, tried: 0, solved: 0 })
+    }
+  } else {
+    if start.is_empty() { fail NoPuzzle.already_impossible }
+    if has_one_answer { fail NoPuzzle.already_solved }
+  }
+
+  outcome = search.find(model, start, settings, goal)
+  rounds = outcome.best else {
+    if goal is none { fail NoPuzzle.none_found(outcome.tried) }
+    fail NoPuzzle.goal_missed(outcome.tried)
+  }
+
   ("{setup.trim_end()}\n\n{repertoire.script(model.puzzle, rounds)}", outcome)
 }

@@ -24,6 +24,10 @@ fn is_true(words: [Str], speaker: Str, real: Cell, alive: [Cell]) -> Bool {
 fn answers_in(cells: [Cell]) -> List<Int> { Set.of(cells.map(cell => Int(cell.0 + cell.1))).keys() }
 
 fn answers_after(rounds: [Text], cells: [Cell]) -> List<Int> {
+  answers_in(cells_after(rounds, cells))
+}
+
+fn cells_after(rounds: [Text], cells: [Cell]) -> List<Cell> {
   var alive = copy cells
   for round in rounds {
     alive = alive.filter(cell => round.split(';').all(line => {
@@ -32,7 +36,23 @@ fn answers_after(rounds: [Text], cells: [Cell]) -> List<Int> {
     }))
   }
 
-  answers_in(alive)
+  alive
+}
+
+fn cells_for(mask: u32) -> List<Cell> {
+  var cells: List<Cell> = [(0, 0), (0, 1)]
+  for at in 2..25 {
+    if ((mask *% 0x9e37_79b9) >> at) & 1 == 1 { cells.push((at / 5, at % 5)) }
+  }
+
+  cells
+}
+
+fn rounds_in(source: Str) -> List<Text> {
+  source.replace("\nmeanwhile ", ";")
+    .lines()
+    .filter(line => line.contains(":"))
+    .map(line => copy line)
 }
 
 test "the reader gets one answer, and needs every round" (
@@ -41,11 +61,7 @@ test "the reader gets one answer, and needs every round" (
   most: Rounds,
   depth: repertoire.Depth,
 ) {
-  var cells: List<Cell> = [(0, 0), (0, 1)]
-  for at in 2..25 {
-    if ((mask *% 0x9e37_79b9) >> at) & 1 == 1 { cells.push((at / 5, at % 5)) }
-  }
-
+  cells = cells_for(mask)
   generated = generate(setup_for(cells), Settings {
     tries: 300,
     rounds: most,
@@ -55,10 +71,7 @@ test "the reader gets one answer, and needs every round" (
     return
   }
 
-  rounds = generated.source.replace("\nmeanwhile ", ";")
-    .lines()
-    .filter(line => line.contains(":"))
-    .map(line => copy line)
+  rounds = rounds_in(generated.source)
   expect 1 <= rounds.size <= most and generated.tried <= 300
 
   answers = answers_after(rounds, cells)
@@ -106,4 +119,70 @@ test "however near the limit a subject is, what's drafted can be read back" {
   }
 
   expect report.solve(Model.new(puzzle_file.parse(generated.source))).has_one_answer
+}
+
+test "the reader gets one answer within the goal, and each round is needed for one of those" (
+  mask: u32,
+  goal_mask: u32,
+  seed: u8,
+  depth: repertoire.Depth,
+) {
+  (cells, wanted) = (cells_for(mask), cells_for(goal_mask))
+  goal = wanted.map(cell => "row = {cell.0} and column = {cell.1}").join(" or ")
+  settings = Settings { tries: 300, depth, seed, goal }
+  source = generate(setup_for(cells), settings).source catch :goal_missed(_) { return }
+
+  rounds = rounds_in(source)
+  left = cells_after(rounds, cells)
+  expect answers_in(left).size == 1 and left.all(cell => wanted.has(cell))
+  for at in 0..rounds.size {
+    others = cells_after(rounds[..at] + rounds[at + 1..], cells)
+    expect answers_in(others) != answers_in(left) or others.any(cell => not wanted.has(cell))
+  }
+
+  expect generate(source, settings).source == source
+}
+
+test "each of the nine pairs that can be reached is found, whatever the seed" {
+  seed = each(1..=10)
+  var found = List<(Int, Int)>()
+  for x in 1..=9 {
+    for y in x..=9 {
+      settings = Settings { seed, goal: "x = {x} and y = {y}" }
+      generated = generate(digits, settings) catch :goal_missed(_) { continue }
+      expect generated.solution.text.ends_with("\nAnswer: x = {x}, y = {y}.\n")
+      found.push((x, y))
+    }
+  }
+
+  expect found.size == 9
+}
+
+test "a dialogue that reaches the goal with several answers isn't a puzzle yet" {
+  expect generate(digits, Settings { goal: "x <= y" }).source
+    == generate(digits, Settings {}).source
+  expect generate(digits, Settings { goal: "x <= y", rounds: 2 }) fails :goal_missed(_)
+}
+
+test "a round is added and kept for the goal, though the answer doesn't need it" {
+  setup = """
+    pick x, y, z from 1 1 1, 1 2 2, 1 2 3, 2 1 4
+    Ann sees x
+    Bob sees y
+    Ann wonders z
+    Bob wonders z
+    ask x
+
+    """
+  (first, second) = ("Ann: I don't know z\n", "Bob: I know z\n")
+  expect generate(setup + first, Settings {}) fails :already_solved
+
+  settings = Settings { depth: 1, goal: "z = 1" }
+  expect generate(setup + first, settings).source == "{setup}{first}\n{second}"
+  expect generate(setup, settings).source == "{setup}\n{first}{second}"
+}
+
+test "a goal is lost if the file leaves no world, or only others" {
+  round = each("x > y", "x = 9", "x > 3")
+  expect generate("{digits}narrator: {round}", Settings { goal: "x = 3" }) fails :goal_lost
 }
