@@ -31,7 +31,7 @@ fn Run.output_within(self, memory: Int) -> Text? {
 }
 
 // Raises the memory a little at a time, until the run goes ahead. More then changes nothing, and a
-// draft can be checked with no more.
+// draft can be checked with no more, or run again with its goal.
 fn Run.try_each_memory(self) {
   var memory = 1
   while @output_within(memory) is none {
@@ -43,6 +43,10 @@ fn Run.try_each_memory(self) {
   expect @output(memory + 1) == output and @output(Int.max_value()) == output
   if @settings is not none {
     expect Run { source: output }.output(memory).contains("\nAnswer: ")
+  }
+
+  if @settings is some(settings) and settings.goal is not none {
+    expect Run { source: output, settings }.output(memory) == output
   }
 }
 
@@ -74,6 +78,17 @@ test "a search keeps within its memory, whatever it is that's large" {
     ("choose x from 1..20\n{crowd}ask x", Settings { depth: 3 }),
   )
   Run { source, settings }.try_each_memory()
+}
+
+test "a run with a goal keeps within its memory, whether it searches or not" {
+  set_time_limit(120s)
+  (source, goal, tries) = each(
+    ("choose x, y from 0..400\n{pair}ask x, y", "y > 9", 1500),
+    ("choose x, y from 2..1500\n{pair}Dee sees y - x\nask x, y", "x % (y - x) != 1", 5000),
+    ("choose x, y from 2..800\n{pair}ask x < y", "9 / (y - x) < 10", 1),
+    ("choose x, y from 2..3000\n{pair}ask x, y\nnarrator: y = 3", "9 / (y - x) < 10", 1),
+  )
+  Run { source, settings: Settings { tries, goal } }.try_each_memory()
 }
 
 test "a run with hands keeps within its memory" {

@@ -45,6 +45,11 @@ expect_exit 1 check puzzle
 expect_line out 'The setup allows 1,073,610,756 worlds.'
 expect_line out '  4   13'
 
+# This goal might divide by zero, so it's tried in every one of those worlds.
+echo 'narrator: y < 20' >> puzzle
+expect_exit 0 search puzzle --goal '9 / (y - x) = 1'
+expect_line out 'Answer: x = 4, y = 13.'
+
 # Takes the program's arguments.
 expect_too_large() {
   expect_exit 2 "$@"
@@ -90,6 +95,15 @@ expect_exit 0 draft setup
 mv out puzzle
 expect_exit 0 check puzzle
 expect_line out 'The setup allows 4,495,501 worlds.'
+
+# A goal leads somewhere else, and its draft can be run again.
+goal='x = 2925 and y = 2944'
+expect_exit 0 draft setup --goal "$goal"
+mv out puzzle
+expect_exit 0 check puzzle
+expect_line out 'Answer: x = 2925, y = 2944.'
+expect_exit 0 draft puzzle --goal "$goal"
+cmp out puzzle
 
 # No line is too long, but together they have a million conditions.
 chain=$(printf '=y%.0s' $(seq 2000))
