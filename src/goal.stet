@@ -4,6 +4,7 @@ import ./algebra
 import ./model { Model }
 import ./puzzle { Formula, Round, Statement }
 import ./puzzle_file
+import ./scene { Scene }
 import ./world_set { WorldSet }
 
 // The condition makes sense in every world that the setup allows.
@@ -15,6 +16,10 @@ pub data GoalMistake { message: Text }
 pub type Standing = lost | open | reached
 
 pub fn Goal.new(text: Str, model: Model) -> Goal {
+  claim if succeeds {
+    identical(result.condition, puzzle_file.parse_condition(text, model.puzzle))
+  }
+
   condition = read_condition(text, model) catch mistake {
     fail GoalMistake { message: mistake.message }
   }
@@ -40,6 +45,11 @@ pub fn Goal.as_round(self) -> Round {
 }
 
 pub fn Goal.standing(self, model: Model, survivors: WorldSet) -> Standing {
+  claim (result is :reached) == Scene { model, survivors }.reaches(@condition)
+
+  // The author is never told to give up on a world that's still possible.
+  claim (result is :lost) == (not Scene { model, survivors }.allows(@condition))
+
   met = model.worlds.meeting(@condition, survivors) catch _ {
     panic("a goal makes sense in every world")
   }

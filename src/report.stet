@@ -22,6 +22,8 @@ pub fn solve(model: Frozen<Model>) -> Report {
     }
   }
 
+  claim if succeeds { is_ending(result.ending.value, model.value) }
+
   var text = pose(model.puzzle), judge = Judge.new(model, model.all_worlds())
   spec (start, rounds) = (judge.scene(), model.puzzle.dialogue)
   text.add("\nSolution\n--------\nThe setup allows {counted(judge.count, "world")}.\n")

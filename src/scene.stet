@@ -1,6 +1,6 @@
 // Says what a dialogue means, in the words of the rules. Only claims use this.
 import ./model { Model }
-import ./puzzle { Fact, Round, Statement, View }
+import ./puzzle { Fact, Formula, Round, Statement, View }
 import ./world_set { WorldSet }
 
 part proofs/scene
@@ -76,6 +76,20 @@ pub spec fn Scene.has_one_answer(self) -> Bool {
     @survivors.contains(one) and every other: Int {
       if @survivors.contains(other) { @agree_on(@model.puzzle.question, one, other) }
     }
+  }
+}
+
+// Whether some survivor meets the condition.
+pub spec fn Scene.allows(self, condition: Formula) -> Bool {
+  any world: Int {
+    @survivors.contains(world) and condition.term.value(@model.worlds.hand(world)) == 1
+  }
+}
+
+// Whether some world has survived, and the condition is true in all that have.
+pub spec fn Scene.reaches(self, condition: Formula) -> Bool {
+  (any world: Int { @survivors.contains(world) }) and every world: Int {
+    if @survivors.contains(world) { condition.term.value(@model.worlds.hand(world)) == 1 }
   }
 }
 

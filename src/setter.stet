@@ -36,6 +36,14 @@ pub fn generate(setup: Str, settings: Settings) -> Generated {
     }
   }
 
+  // It also reaches any goal.
+  claim if succeeds and settings.goal is some(text) {
+    is_ending(result.solution.ending.value, result.model.value)
+      and Scene { model: result.model.value, survivors: result.solution.ending.value }.reaches(
+        puzzle_file.parse_condition(text, result.model.puzzle)
+      )
+  }
+
   budget = Budget.new(settings.memory)
   (source, outcome) = draft(setup, settings, budget)
 
