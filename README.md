@@ -19,14 +19,34 @@ A step of a solution looks like this:
          Bernard would see day = 14, and couldn't rule out month = August, day = 14.
 
 `search` and `draft` go on from any dialogue that the file has. They take `--tries` (5000 by
-default), `--rounds` (6), `--depth`, which is how far "know" may nest (2), and `--seed` (1).
+default), `--rounds` (6), `--depth`, which is how far "know" may nest (2), `--seed` (1) and
+[`--goal`](#choosing-the-ending).
 
 All three commands take `--memory`, in megabytes, which is at least 1 and is 4000 by default. A run
 that's [estimated](#memory) to need more is refused. The option never changes an answer, or which
 dialogue is found.
 
-The exit code is 0 if there's exactly one answer, 1 if there isn't or a search finds nothing to add,
+The exit code is 0 if there's exactly one answer, 1 if there isn't or a search has no puzzle to print,
 2 for a mistake in the input or a puzzle that's too large, and 3 if output was lost.
+
+## Choosing the ending
+
+    tmp/know search puzzles/two_numbers.know --goal "x = 3 and y = 4"
+
+Left alone, that search ends at 2 and 8. With `--goal`, `search` and `draft` look for a dialogue that
+*reaches* the goal: it leaves some world, and the condition is true in every world that it leaves. It
+still has to leave exactly one answer. The characters don't know the goal, and no puzzle, solution or
+draft shows it.
+
+Write the condition as in a `given`, with any of the file's names. It has to make sense in every world
+that the setup allows, and a mistake in it exits with 2. If it starts with a minus sign, join it to the
+option, as in `--goal="-x < -2"`.
+
+| If the file's own dialogue | Then |
+|-|-|
+| Reaches the goal, with one answer | Nothing is added, and the exit code is 0. `draft` prints the file unchanged, and `search` prints what `check` does. So a draft can be run again with its goal. |
+| Leaves no world that meets the condition | It says "the goal can't be reached", and exits with 1. |
+| Does anything else, even if it reaches the goal with several answers | The search goes on from there. If it finds nothing, it says so and exits with 1. More `--tries` or `--rounds`, or another `--seed`, may help. |
 
 ## Writing a puzzle
 
@@ -175,7 +195,7 @@ A search adds these, and the puzzle that it finds has to fit too.
 | Part | Bytes |
 |-|-|
 | Each statement that it could make | 2,000, and 200 for each byte of its subject and of what's asked |
-| Judging them | Four times as much as the worlds and a round of all those statements |
+| Judging them | Four times as much as the worlds and a round of all those statements, in which a goal is one more condition |
 | Each dialogue that it goes on with, in two rounds running, and up to 96 while it trims | 2 sets, those for strides, and the smaller of a set and a table for each part of a statement. These sets shrink to 8 bytes for each survivor. |
 | Each dialogue that it tries in those rounds, or has solved | 500, and 8 for each of its rounds |
 
@@ -212,6 +232,9 @@ numbered as in NOTES.md.
   in which one of them was false.
 - **One answer (3).** A puzzle is reported to have one answer just if its whole dialogue leaves some
   world, and all that it leaves agree on what's asked.
+- **Goals (11).** Some survivors are judged to reach a goal just if there are any and all of them meet it,
+  and to have lost it just if none does. That's the test of the file's own dialogue and of the finished
+  puzzle. The search has its own count, which is only tested.
 - **Worlds (4).** There's one world for each code that the decks can supply and that meets the givens,
   whether those are solved or tried. There's no other world, and no two have the same values.
 - **Hands (10).** Each hand that a deck can make has exactly one number, and two numbers have the same
@@ -225,13 +248,13 @@ numbered as in NOTES.md.
   have ruled out. The times and the memory above are only measured.
 
 **Checked on every run:** a generated puzzle is read back from its text and solved afresh. It's proved
-that one is only returned if that text's dialogue leaves exactly one answer. If the search proposed
-any other, the program would panic and print no puzzle. It's read back under the same limits on memory
-and on lines as `check` has (9).
+that one is only returned if that text's dialogue leaves exactly one answer, and reaches any goal (11).
+If the search proposed any other, the program would panic and print no puzzle. It's read back under the
+same limits on memory and on lines as `check` has (9).
 
 **Only tested,** which is where the proofs stop:
-- That the parser reads a file as its author meant it, which includes finding the hand that's written
-  in braces.
+- That the parser reads a file or a goal as its author meant it, which includes finding the hand that's
+  written in braces.
 - That the codes are just the ways in which the draws can fall, so that no deal is missing and no card is
   dealt twice, and that they're in the decks' order. Deals are compared with a plain dealer, and so are
   whole dialogues about hands, both checked and generated (src/dealer.tests).
@@ -241,6 +264,7 @@ and on lines as `check` has (9).
 - That a run keeps within `--memory` or is refused (7), and that the option changes nothing else (8).
   Tests hold checks and searches of each costly kind to a hard limit, which rises until they go ahead.
 - The search and its tallies, which are compared with a plain search and with the sets themselves.
+  That includes finding a dialogue for a goal, and keeping the goal secret (12).
 - All that's printed, including the counts and the answer, and the exit code. On generated puzzles, a
   plain solver confirms each step's counts, that its example is ruled out by that round, and that each
   rival had survived and looks the same.
