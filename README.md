@@ -221,42 +221,39 @@ are on the code that the program runs, and the longer lemmas are in src/proofs/.
 numbered as in NOTES.md.
 
 **Proved,** of a puzzle once it has been parsed, whenever the program gets as far as an answer:
-- **Knowledge (1).** A character knows a fact, or a value, in exactly those survivors where it holds,
-  or is the same, in every survivor that looks the same to them. That's so at any depth of nesting,
-  for every kind of sweep, however it's split among cores, and for a finding that's handed on from an
-  earlier round.
-- **Groups (1).** Two worlds share a group just if all that the character sees has the same values in
-  both.
+- **Knowledge (1).** A character knows a fact exactly when it holds in every surviving world that looks
+  the same to them, and a value when it's the same in all of those. Two worlds look the same if all that
+  the character sees is equal in both. That's so however deeply a statement is nested, with or without
+  rows, and on any number of cores.
 - **Rounds (2).** A round leaves exactly the survivors in which all of its statements could be made.
   Each is judged against the same earlier worlds, so their order makes no difference. No world is left
   in which one of them was false.
-- **One answer (3).** A puzzle is reported to have one answer just if its whole dialogue leaves some
-  world, and all that it leaves agree on what's asked.
-- **Goals (11).** Some survivors are judged to reach a goal just if there are any and all of them meet it,
-  and to have lost it just if none does. That's the test of the file's own dialogue and of the finished
-  puzzle. The search has its own count, which is only tested.
-- **Worlds (4).** There's one world for each code that the decks can supply and that meets the givens,
-  whether those are solved or tried. There's no other world, and no two have the same values.
-- **Hands (10).** Each hand that a deck can make has exactly one number, and two numbers have the same
-  cards, in whatever order, only if they're equal. That number is all that's seen, known or asked for,
-  and no two codes give every name the same values. The sum, product, least and greatest of a hand, its
-  copies of a card and the comparison of two decks' hands are worked out rightly from their numbers.
-- **No return (5).** A world that has been ruled out never comes back. Compacting a set keeps the same
-  worlds. An intersection or a difference has just the worlds that it should, and only goes word by
-  word if each slot is the same world in both sets.
-- **Table sizes.** Without rows, a view has at most 8 labels for each world, however many the givens
-  have ruled out. The times and the memory above are only measured.
+- **One answer (3).** A puzzle is judged to have one answer exactly when its dialogue leaves some world,
+  and all that it leaves agree on what's asked. The `Answer:` line that you read is worked out separately,
+  and is only tested.
+- **Worlds (4).** Every world that the setup allows is counted once, and no other is. It's proved that
+  none is counted twice, and that the givens keep exactly those that meet them. Listing the ways that
+  the cards can fall, before any givens, is only tested.
+- **No return (5).** A world that has been ruled out never comes back.
+- **Hands (10).** The order of a hand's cards never matters: each hand that a deck can make is just one
+  value, so no two worlds differ only in that order. A hand's `sum`, `product`, `min`, `max` and `copies`
+  are worked out rightly from its cards, and so is whether two hands have the same cards.
+- **Goals (11).** The surviving worlds are judged to reach a goal exactly when there's at least one, and
+  all of them meet it. The goal is judged out of reach exactly when none of them does. What `search` and
+  `draft` then do with the file's [own dialogue](#choosing-the-ending) is only tested.
+- **Table sizes.** Without rows, the table for what a character sees has at most 8 entries for each world
+  that meets the givens. The times and the memory above are only measured.
 
 **Checked on every run:** a generated puzzle is read back from its text and solved afresh. It's proved
-that one is only returned if that text's dialogue leaves exactly one answer, and reaches any goal (11).
+that one is only returned if that text's dialogue leaves exactly one answer (3), and reaches any goal (11).
 If the search proposed any other, the program would panic and print no puzzle. It's read back under the
 same limits on memory and on lines as `check` has (9).
 
 **Only tested,** which is where the proofs stop:
-- That the parser reads a file or a goal as its author meant it, which includes finding the hand that's
-  written in braces.
-- That the codes are just the ways in which the draws can fall, so that no deal is missing and no card is
-  dealt twice, and that they're in the decks' order. Deals are compared with a plain dealer, and so are
+- That a file or a goal is read as its author meant it. That includes what `has` and cards in braces
+  stand for, and refusing any other use of a hand than those above, such as `a < b`.
+- That `choose`, `deal` and `pick` give just the ways that the cards can fall, in the decks' order, so
+  that no deal is missing and no card is dealt twice. Deals are compared with a plain dealer, and so are
   whole dialogues about hands, both checked and generated (src/dealer.tests).
 - `prime` and `gcd`, whose answers the proofs take as given.
 - That a mistake is reported (6), such as a division by zero, and that a sound puzzle isn't refused.
