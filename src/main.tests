@@ -606,3 +606,18 @@ test "a mistake in a goal has --goal in place of a line, and check takes no goal
     expect checked.exit_code == 2 and checked.stdout.is_empty()
   })
 }
+
+test "a hyphen in a row isn't taken for a minus sign" with scenarios {
+  input = """
+    pick home, away from 3-0, 2-1
+    Ann sees home + away
+    ask home, away
+    Ann: I know that home = 3
+
+    """
+  advice = "write `3-0` as `3 0`, or as `3 -0` if that's a minus sign"
+  with_tool(() => {
+    expect run_command("check -", input: input)
+      == refusal("line 1: a row's values need a space between them, so {advice}")
+  })
+}
