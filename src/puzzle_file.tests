@@ -1,5 +1,7 @@
 import tasks
+import ./model { Model }
 import ./space
+import ./wording
 import ./worlds { Worlds }
 
 const everything = """
@@ -106,6 +108,45 @@ test "a file that looks the same has the same worlds, or is refused" {
   for source in copies {
     count = world_count(source) catch Mistake { line: some(_), .. } { continue }
     expect count == 12
+  }
+}
+
+// Returns every text that's made of this many of the pieces.
+fn spellings(pieces: [Str], count: Int) -> List<Text> {
+  if count == 0 { return [""] }
+  spellings(pieces, count - 1).flat_map(start => pieces.map(piece => start + piece))
+}
+
+// Returns the values in each world, as a solution would print them.
+fn worlds_in(source: Str) -> Set<List<Text>> {
+  model = Model.new(parse(source))
+  Set.of(model.all_worlds().list().map(world => {
+    model.puzzle.hidden.parts.map(part => wording.value_of(model, part, world))
+  }))
+}
+
+// A reader splits a row at its spaces. Returns none unless each piece is a number or a word.
+fn plain_row(row: Str) -> List<Text>? {
+  var values = List<Text>()
+  for piece in row.words() {
+    if piece.to_int() is none and (piece[0].is_digit() or piece.has('-')) { return none }
+    values.push(piece)
+  }
+
+  values
+}
+
+test "a row has just the values that its spaces set apart, or else is refused" {
+  count = each(1..=3)
+  (names, other) = (["x", "y", "z"][..count].join(", "), List.filled_by(count, at => "{at}"))
+  rows = each("ROW,OTHER", "OTHER, ROW", "OTHER,\nROW").replace("OTHER", other.join(" "))
+  for row in spellings(["7", "-", "a", "♠", " "], 5) {
+    source = "ask 1\npick {names} from {rows.replace("ROW", row)}"
+    if plain_row(row) is some(values) and values.size == count {
+      expect worlds_in(source) == Set.of([values, other])
+    } else {
+      expect parse(source) fails Mistake { line: some(2), .. }
+    }
   }
 }
 
