@@ -92,6 +92,13 @@ would be too long.
   end of the line, a closing parenthesis or `but`, which is a looser `and`. A `too` or an `either` closes
   the innermost `knows` that's still open. Otherwise those words, `now` and `still` are decoration.
 
+### What would be misread
+
+These are mistakes in a file or a goal, but not in a title, a story or a comment.
+
+- **Values that touch in a row,** as in `2-1`, `May-15` or `10♠`. They need a space between them, and
+  `3 -1` is 3 and -1.
+
 ### Hands
 
 In a `deal`, a name with a size from 1 to 20 takes a hand, whose cards have no order. Two deals are one

@@ -49,6 +49,8 @@ pub fn Line.eat_number(edit self) -> Int? {
 
 pub fn Line.eat_rest(edit self) -> Text { @input.eat_until('\n').trim() }
 
+pub fn Line.is_at_space(self) -> Bool { @input.rest.starts_with(" ") }
+
 pub fn Line.is_at_end(self) -> Bool { @input.rest.is_blank() }
 
 pub fn Line.need_end(self) {

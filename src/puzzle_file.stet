@@ -404,7 +404,7 @@ fn cards_in(entries: [Entry]) -> List<Card> {
 
 fn read_rows(edit puzzle: Puzzle, edit line: Line, names: [Text]) {
   var written = List<List<Card>>()
-  while written.is_empty() or line.eat(",") { written.push(names.map(_ => read_card(edit line))) }
+  while written.is_empty() or line.eat(",") { written.push(read_row(edit line, names.size)) }
 
   var rows = written.map(_ => List<Int>())
   for column, name in names {
@@ -414,6 +414,32 @@ fn read_rows(edit puzzle: Puzzle, edit line: Line, names: [Text]) {
   }
 
   puzzle.space.pick(rows)
+}
+
+// Values that touch are a mistake, or else the score 2-1 would be read as 2 and -1.
+fn read_row(edit line: Line, count: Size) -> List<Card> {
+  start = line.mark()
+  List.filled_by(count, column => {
+    is_apart = column == 0 or line.is_at_space()
+    own_start = line.mark()
+    card = read_card(edit line)
+    if not is_apart {
+      fail line.mistake(advice_on_touching(line.text_since(start), line.text_since(own_start)))
+    }
+
+    card
+  })
+}
+
+// The row so far ends with `value`, which touches the one before it.
+fn advice_on_touching(row: Str, value: Str) -> Text {
+  (before, unsigned) = (row.trim_suffix(value), value.trim_prefix("-"))
+  advice = "a row's values need a space between them, so write `{row}` as `{before} {unsigned}`"
+  if value == unsigned {
+    advice
+  } else {
+    "{advice}, or as `{before} {value}` if that's a minus sign"
+  }
 }
 
 // If any of the cards is a word, they all count as words.

@@ -150,6 +150,13 @@ test "a row has just the values that its spaces set apart, or else is refused" {
   }
 }
 
+test "values that touch are shown with a space between them" {
+  start = "1: a row's values need a space between them, so write"
+  expect mistake_in("pick y, m, d from 1990 May 1, 1990 May-15")
+    == "{start} `1990 May-15` as `1990 May 15`, or as `1990 May -15` if that's a minus sign"
+  expect mistake_in("pick rank, suit from 10♠") == "{start} `10♠` as `10 ♠`"
+}
+
 test "1..1,000 isn't read as the cards 1 and 0" {
   expect mistake_in("choose x from 1..1,000\nask x")
     == "1: write `1,000` as `1000` if it's one number, or else as `1, 000`"
