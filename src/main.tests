@@ -621,3 +621,60 @@ test "a hyphen in a row isn't taken for a minus sign" with scenarios {
       == refusal("line 1: a row's values need a space between them, so {advice}")
   })
 }
+
+fn is_mistake_on(line: Int, result: CommandResult) -> Bool {
+  result.exit_code == 2
+    and result.stdout.is_empty()
+    and result.stderr.starts_with("know: line {line}: ")
+}
+
+test "punctuation isn't taken for a card" with scenarios {
+  with_tool(() => {
+    dots = "deal a, b, c, d from A, 2, …, K\nAnn sees a, b, c\nask d\nAnn: I know that d = K\n"
+    expect is_mistake_on(1, run_command("check -", input: dots))
+
+    commas = "title Red，green，blue\nchoose a from red，green，blue\nask a\n"
+    expect is_mistake_on(2, run_command("check -", input: commas))
+  })
+}
+
+test "a story and a comment can have any punctuation, and a row a minus sign" with scenarios {
+  input = """
+    story Two cards – and then…
+    pick suit, n from ♠ -1, ♠ 2, ♥ -1  # 红、绿…
+    Ann sees suit
+    ask suit, n
+    Ann: I know that n < 0
+
+    """
+  stdout = """
+    Two cards – and then…
+
+    suit and n together are one of ♠ -1, ♠ 2, ♥ -1.
+    Ann sees suit.
+    All of this is common knowledge, and everyone is truthful and reasons perfectly.
+
+    1. Ann: "I know that n < 0."
+
+    Find suit and n.
+
+    Solution
+    --------
+    The setup allows 3 worlds.
+
+    1. Ann: "I know that n < 0."
+       That rules out 2 worlds, and leaves 1.
+       For example, it can't be that suit = ♠, n = -1:
+         Ann would see suit = ♠, and couldn't rule out suit = ♠, n = 2, where:
+           "n < 0" would be false.
+       Still possible:
+         suit  n
+         ♥     -1
+
+    Answer: suit = ♥, n = -1.
+
+    """
+  with_tool(() => {
+    expect run_command("check -", input: input) == CommandResult { stdout }
+  })
+}
