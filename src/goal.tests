@@ -46,6 +46,7 @@ test "what a given can't have is a mistake in a goal" {
     ("x = 1, y = 2", "expected the end of the line, but found `, y = 2`"),
     ("x = 1\ngiven y = 2", "the condition has to be on one line"),
     ("x = 1\u{1b}", "this line has a control character"),
+    ("x < max(2，y)", "in place of `，` (U+FF0C), write `,`"),
     ("x < max(2,500)", "write `2,500` as `2500` if it's one number, or else as `2, 500`"),
   ] {
     expect mistake_in(pairs, goal) == message

@@ -157,6 +157,44 @@ test "values that touch are shown with a space between them" {
   expect mistake_in("pick rank, suit from 10♠") == "{start} `10♠` as `10 ♠`"
 }
 
+// These are the ellipses, the dashes and the minus sign, and the commas and the semicolon.
+const punctuation = "\u{2025}\u{2026}\u{22ef}"
+  + "\u{2010}\u{2011}\u{2012}\u{2013}\u{2014}\u{2015}\u{2212}"
+  + "\u{60c}\u{3001}\u{ff0c}\u{ff1b}"
+
+test "punctuation is a mistake on its own line, anywhere but in prose or a comment" {
+  (mark, lines) = (each(punctuation.char_list()), everything.lines())
+  for index, line in lines {
+    for at in 0..=line.size {
+      before = line.first_bytes(at)
+      mistake = mistake_in(everything.replace(line, "{before}{mark}{line[before.size..]}"))
+      if before.starts_with("title ") or before.starts_with("story ") or before.has('#') {
+        expect mistake == "none"
+      } else {
+        expect mistake.starts_with("{index + 1}: in place of `{mark}` ")
+      }
+    }
+  }
+}
+
+test "any other character that's outside ASCII and can be printed can be in a word" {
+  for code in 0x80..=0xffff {
+    c = Char.of(u32(code)) else continue
+    if c.is_space() or c.is_unsafe_to_print() { continue }
+    expect (mistake_in("choose x from O{c}Neil\nask x") != "none") == punctuation.contains("{c}")
+  }
+}
+
+test "the author is told what to write in place of each kind of punctuation" {
+  for (deck, advice) in [
+    ("A, 2, …, K", "`…` (U+2026), write out every value, or a range such as `2..10`"),
+    ("A–Z", "`–` (U+2013), write `-` for minus, `..` for a range of numbers, or `_` within a word"),
+    ("red，green", "`，` (U+FF0C), write `,`"),
+  ] {
+    expect mistake_in("choose x from {deck}") == "1: in place of {advice}"
+  }
+}
+
 test "1..1,000 isn't read as the cards 1 and 0" {
   expect mistake_in("choose x from 1..1,000\nask x")
     == "1: write `1,000` as `1000` if it's one number, or else as `1, 000`"
