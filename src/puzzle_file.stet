@@ -100,7 +100,11 @@ fn numbered_lines(source: Str) -> List<(Int, Text)> {
     is_prose = not is_continued and Line.new(spaced, index + 1).peek_name() is "title" | "story"
     text = (if is_prose { spaced[..] } else { spaced.cut('#').0 }).trim()
     if text.is_empty() { continue }
-    if not is_prose { check_commas(text, index + 1) }
+    if not is_prose {
+      check_punctuation(text, index + 1)
+      check_commas(text, index + 1)
+    }
+
     if is_continued {
       lines[lines.size - 1].1.add(" {text}")
     } else {
@@ -111,6 +115,21 @@ fn numbered_lines(source: Str) -> List<(Int, Text)> {
   }
 
   lines
+}
+
+// Any character outside ASCII would be read as part of a word, so an ellipsis would be a card.
+fn check_punctuation(text: Str, line: Int) {
+  for c in text.chars {
+    advice = match c {
+      '\u{2025}' | '\u{2026}' | '\u{22ef}' => "write out every value, or a range such as `2..10`"
+      '\u{2010}'..='\u{2015}' | '\u{2212}' =>
+        "write `-` for minus, `..` for a range of numbers, or `_` within a word"
+      '\u{60c}' | '\u{3001}' | '\u{ff0c}' | '\u{ff1b}' => "write `,`"
+      else => continue
+    }
+
+    fail Mistake { line, message: "in place of `{c}` (U+{Int(c).hex(4).upper_ascii()}), {advice}" }
+  }
 }
 
 // A comma separates values, so 2,500 would be read as 2 and 500, whichever the author meant.
