@@ -678,3 +678,42 @@ test "a story and a comment can have any punctuation, and a row a minus sign" wi
     expect run_command("check -", input: input) == CommandResult { stdout }
   })
 }
+
+test "a thousands separator is found in a list" with scenarios {
+  with_tool(() => {
+    input = "choose x from 500,1,000\nask x\nnarrator: x > 100\n"
+    expect is_mistake_on(1, run_command("check -", input: input))
+  })
+}
+
+test "a name's digits aren't the start of a number with a separator" with scenarios {
+  stdout = """
+    x1 is one of 99..102.
+    All of this is common knowledge, and everyone is truthful and reasons perfectly.
+
+    1. The narrator: "x1 > 99."
+
+    Find min(x1,100).
+
+    Solution
+    --------
+    The setup allows 4 worlds.
+
+    1. The narrator: "x1 > 99."
+       That rules out 1 world, and leaves 3.
+       For example, it can't be that x1 = 99:
+         "x1 > 99" would be false.
+       Still possible:
+         x1
+         100
+         101
+         102
+
+    Answer: min(x1,100) = 100.
+
+    """
+  with_tool(() => {
+    input = "choose x1 from 99..102\nask min(x1,100)\nnarrator: x1 > 99\n"
+    expect run_command("check -", input: input) == CommandResult { stdout }
+  })
+}
