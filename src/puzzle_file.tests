@@ -112,7 +112,7 @@ test "a file that looks the same has the same worlds, or is refused" {
 }
 
 // Returns every text that's made of this many of the pieces.
-fn spellings(pieces: [Str], count: Int) -> List<Text> {
+fn spellings(pieces: [Text], count: Int) -> List<Text> {
   if count == 0 { return [""] }
   spellings(pieces, count - 1).flat_map(start => pieces.map(piece => start + piece))
 }
@@ -217,8 +217,48 @@ test "a number with commas is refused wherever it is" (number: Thousands) {
     .starts_with("4: write `{number.with_commas()}` as `{number}` ")
 }
 
+const listed_values: List<Text> = [
+  "5", "00", "000", "250", "1000", "-7", "-250", "x", "x1", "x100", "é1", "_1", "x'1",
+]
+
+test "a list is refused just if a bare comma joins a number to one of three digits" {
+  place = each("choose y from LIST", "pick y from LIST", "given x < max(LIST)", "A: I know LIST")
+  (first_joint, second_joint) = (each(",", ", "), each(",", " ,", ",\n", ",# 1,000\n"))
+
+  // A deck makes words of the names, and a formula needs them to be numbers.
+  names = listed_values.filter(value => value.to_int() is none).join(", ")
+  setup = "choose {if place.contains(" from ") { "z" } else { names[..] }} from 1\nA sees 1\nask 1"
+  for spelling in spellings(listed_values.map(value => "{value} "), 3) {
+    [a, b, c] = spelling.words().list() else panic("there are three values")
+    is_misread = [(a, first_joint, b), (b, second_joint, c)].any(((left, joint, right)) => {
+      left.to_int() is not none and joint == "," and right is "000" | "250"
+    })
+
+    source = "{setup}\n{place.replace("LIST", "{a}{first_joint}{b}{second_joint}{c}")}"
+    if is_misread {
+      expect parse(source) fails Mistake { line: some(4), .. }
+    } else {
+      expect mistake_in(source) == "none"
+    }
+  }
+}
+
+test "a separator is refused even if the digits around it aren't in threes" {
+  (list, pair) = each(
+    ("500,1,000", "1,000"),
+    ("1..1,00,000", "00,000"),
+    ("10,20,50,100", "50,100"),
+    ("1,2,50,100,200", "50,100"),
+    ("1000,200", "1000,200"),
+    ("000,001,010", "000,001"),
+  )
+  advice = "write each number without commas, and put a space after each comma between numbers"
+  expect mistake_in("choose x from {list}")
+    == "1: `{pair}` may have a thousands separator, so {advice}"
+}
+
 test "a list that can't be one number needs no spaces" {
-  list = each("1,2,3", "10,20", "1,2,50,100,200", "1000,200", "500,1000", "000,001,010")
+  list = each("1,2,3", "10,20", "500,1000")
   expect world_count("story For $1,000.\nchoose x from {list}  # Not 1,000\nask x")
     == list.count(",") + 1
 }
