@@ -29,7 +29,7 @@
 - Characters say only what they know, and the others learn that they knew it. A fact that's merely
   true is given to the narrator.
 - One answer is one value of what's asked, however many worlds survive.
-- Anything that reads as a number with thousands separators, such as `100,200`, is a mistake.
+- A comma that's followed by a minus sign is never a thousands separator, so `1,-100` is sound.
 - `too` and `either` close a `knows`, so in `Ann knows that x = 1 too and y = 1`, she needn't know y.
 - In a deal from a deck with repeated cards, each name counts toward the limit on worlds to number for
   every value that it could take from the whole deck. So ten single cards from `1, 1..10` are too many

@@ -105,6 +105,10 @@ These are mistakes in a file or a goal, but not in a title, a story or a comment
 
   That list is the limit. Any other character outside ASCII that can be printed is read as part of a word,
   as in `♠`, `café`, `红` and `O’Neil`, even if it's punctuation.
+- **A thousands separator,** which is a number, a comma and a number of exactly three digits, with no space
+  or line break between. So `1,000`, `1..1,00,000` and `10,20,50,100` are mistakes, and `1,2,3` and `50, 100`
+  are sound. The digits of a name or a word aren't a number. So `min(x1,100)` is sound, and `£1,000` is the
+  two cards `£1` and 0.
 
 ### Hands
 

@@ -3,6 +3,7 @@ import scan
 import ./puzzle { Mistake }
 
 const digits = ascii_set("0123456789")
+const digits_and_commas = ascii_set("0123456789,")
 
 pub type Line { input: scan.Scanner, pub readonly number: Int }
 
@@ -12,7 +13,11 @@ pub fn Line.new(text: Str, number: Int) -> Line { Line { input: scan.new(text), 
 pub fn Line.peek_name(self) -> Text {
   var ahead = copy @input
   if ahead.skip_to_token() is some(first) and first.is_digit() { return "" }
-  ahead.eat_chars_while(c => c is 'a'..='z' | 'A'..='Z' | '0'..='9' | '_' | '\'' or Int(c) > 127)
+  ahead.eat_chars_while(can_be_in_name)
+}
+
+fn can_be_in_name(c: Char) -> Bool {
+  c is 'a'..='z' | 'A'..='Z' | '0'..='9' | '_' | '\'' or Int(c) > 127
 }
 
 // Consumes the next name, which has to be there. `what` describes it, in case it isn't.
@@ -45,6 +50,17 @@ pub fn Line.eat_number(edit self) -> Int? {
   text = @text_since(start)
   number = text.to_int() else fail @mistake("{text} doesn't fit in 64 bits")
   number
+}
+
+// Skips to the next number, and consumes all of the digits and commas from there. A name's digits
+// aren't a number.
+pub fn Line.next_numerals(edit self) -> Str? {
+  while @input.peek() is some(c) {
+    if c.is_digit() { return @input.eat_while(digits_and_commas) }
+    if @input.eat_chars_while(can_be_in_name).is_empty() { _ = @input.next() }
+  }
+
+  none
 }
 
 pub fn Line.eat_rest(edit self) -> Text { @input.eat_until('\n').trim() }

@@ -133,17 +133,29 @@ fn check_punctuation(text: Str, line: Int) {
 }
 
 // A comma separates values, so 2,500 would be read as 2 and 500, whichever the author meant.
-fn check_commas(text: Str, line: Int) {
-  for run in unicode.split_where(text, c => c is not '0'..='9' | ',') {
-    number = run.trim_chars(",")
-    if number.has(',')
-        and number.replace(",", "").to_int() is some(one)
-        and one.with_commas() == number {
-      list = number.replace(",", ", ")
-      message = "write `{number}` as `{one}` if it's one number, or else as `{list}`"
-      fail Mistake { line, message }
+fn check_commas(text: Str, number: Int) {
+  var line = Line.new(text, number)
+  while line.next_numerals() is some(numerals) {
+    var before = numerals[..0]
+    for digits in numerals.split(',') {
+      if not before.is_empty() and digits.size == 3 {
+        fail line.mistake(advice_on_commas(numerals.trim_chars(","), "{before},{digits}"))
+      }
+
+      before = digits
     }
   }
+}
+
+// `pair` is the part of the numerals that's at fault.
+fn advice_on_commas(numerals: Str, pair: Str) -> Text {
+  if numerals.replace(",", "").to_int() is some(one) and one.with_commas() == numerals {
+    list = numerals.replace(",", ", ")
+    return "write `{numerals}` as `{one}` if it's one number, or else as `{list}`"
+  }
+
+  advice = "write each number without commas, and put a space after each comma between numbers"
+  "`{pair}` may have a thousands separator, so {advice}"
 }
 
 fn read_line(edit puzzle: Puzzle, edit line: Line, budget: Budget) {
