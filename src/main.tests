@@ -717,3 +717,18 @@ test "a name's digits aren't the start of a number with a separator" with scenar
     expect run_command("check -", input: input) == CommandResult { stdout }
   })
 }
+
+test "a search passes over a statement that would be nested too deeply" with scenarios {
+  with_tool(() => {
+    setup =
+      "deal a[2] from 1..4\nSam sees sum(a)\nSam wonders whether {"not ".repeat(127)}a has 1\n"
+    expect run_command("draft - --rounds 1", input: "{setup}ask sum(a)\n") == CommandResult {
+      exit_code: 1,
+      stderr: "know: tried 0 dialogues, and none left exactly one answer\n",
+    }
+
+    input = "{setup}Sam wonders a\nask sum(a)\n"
+    drafted = run_command("draft - --rounds 1", input: input)
+    expect drafted.exit_code == 0 and drafted.stdout == "{input}\nSam: I don't know a\n"
+  })
+}
