@@ -62,6 +62,32 @@ test "a move is passed over just if one of its lines would be too long" {
   expect moves_with_subject_of(5001 - words.size).size == left
 }
 
+// Each is a subject with an N where it nests, what goes on either side for a level, and the core.
+const nestings: List<(Text, Text, Text, Text)> = [
+  ("whether N", "not ", "", "a = 1"),
+  ("whether b = 1 or N", "(", ")", "a = 1"),
+  ("N, b", "(", ")", "a"),
+  ("N", "abs(", ")", "a"),
+  ("N", "-", "", "a"),
+  ("N", "whether Ann knows ", "", "a + b"),
+]
+
+fn scripts_for(setup: Str) -> List<Text> {
+  puzzle = puzzle_file.parse(setup)
+  moves(puzzle, 3).map(move => script(puzzle, [move.round]))
+}
+
+test "however a subject nests, the moves are just those that can be read back" {
+  (frame, left, right, core) = each(nestings)
+  setup = pair + each("Bob wonders S\nBob wonders a\n", "Bob wonders a\nBob wonders S\n")
+  (shallow, levels) = ("a * b", each(123..=126))
+  deep = frame.replace("N", "{left.repeat(levels)}({core}){right.repeat(levels)}")
+  readable = scripts_for(setup.replace("S", shallow))
+    .map(lines => lines.replace(shallow, deep))
+    .filter(lines => (puzzle_file.parse(pair + lines).dialogue.size == 1) catch _ { false })
+  expect scripts_for(setup.replace("S", deep)) == readable
+}
+
 test "`still` is left out of a line that has no room for it" {
   subject = "b+{"0".repeat(4984)}"
   puzzle = puzzle_file.parse(pair + "Ann: I don't know {subject}\n".repeat(2))

@@ -121,6 +121,15 @@ test "however near the limit a subject is, what's drafted can be read back" {
   expect report.solve(Model.new(puzzle_file.parse(generated.source))).has_one_answer
 }
 
+test "however deeply a subject nests, what's drafted can be read back" {
+  levels = each(123..=127)
+  subject =
+    each("whether {"not ".repeat(levels)}x = 2", "{"(".repeat(levels)}x{")".repeat(levels)}, y")
+  settings = Settings { tries: 300, depth: each(1, 2, 3) }
+  generated = generate("{digits}Pat wonders {subject}\n", settings) catch :none_found(_) { return }
+  expect report.solve(Model.new(puzzle_file.parse(generated.source))).has_one_answer
+}
+
 test "the reader gets one answer within the goal, and each round is needed for one of those" (
   mask: u32,
   goal_mask: u32,
