@@ -61,7 +61,8 @@
 - A search prefers long and varied dialogues that end with a discovery. It writes "now" and "still"
   only after that speaker has said that they don't know, and only if the line has room for them.
 - A line that has more than 5,000 characters is a mistake, unless it's prose or a draw. A character is
-  a Unicode code point. A search passes over a round if any one of its lines would be too long.
+  a Unicode code point.
+- A search passes over a round if any one of its lines would be too long, or nested too deeply.
 - The same file and options always give the same puzzle, or the same refusal, on any machine.
 - A run that's estimated to need more than `--memory` is refused, even if it would really have fit. A
   search never narrows its beam to fit.

@@ -81,7 +81,7 @@ option, as in `--goal="-x < -2"`.
 Define a name before you use it. A line that ends with a comma goes on to the next. A line may
 have at most 5,000 characters, apart from its spaces and its comment, and lines that go on count as one.
 `title`, `story`, `choose`, `deal` and `pick` have no such limit. A search passes over any statement that
-would be too long.
+would be too long, or nested too deeply.
 
 - **Numbers** have `+ - * / %`, `abs`, `sum`, `product`, `min`, `max`, `gcd`, and `count`, as in
   `count(a = 1, b > 2)`.

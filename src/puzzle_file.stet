@@ -78,6 +78,13 @@ pub fn is_too_long(text: Str) -> Bool {
     and Line.new(text, 0).peek_name() is not "title" | "story" | "choose" | "deal" | "pick"
 }
 
+// The words are what a character would say, without the name and the colon.
+pub fn is_too_deep(words: Str, puzzle: Puzzle, speaker: Size) -> Bool {
+  var line = Line.new(words, 0)
+  _ = expression.fact(edit line, puzzle, speaker) catch failure { return failure is TooDeep(_) }
+  false
+}
+
 fn describe(error: SetupError) -> Text {
   match error {
     :too_many_worlds => "there are more than {max_codes.with_commas()} worlds to number"

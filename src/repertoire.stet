@@ -1,6 +1,6 @@
 // Lists the rounds that a search can use, and writes a dialogue of them in the puzzle language.
 import ./puzzle { Fact, Puzzle, Round, Statement, Subject }
-import ./puzzle_file { is_too_long }
+import ./puzzle_file { is_too_deep, is_too_long }
 
 // How many times "know" can appear in one statement. Few readers can follow more than three.
 pub type Depth = Int where 1 <= it <= 3
@@ -15,8 +15,13 @@ pub fn Move.discoveries(self) -> List<Statement> {
 pub fn moves(puzzle: Puzzle, max_depth: Depth) -> List<Move> {
   var found = List<Move>()
   for depth in 1..=max_depth {
+    innermost = List.filled_by(puzzle.characters.size, character => {
+      wonders(puzzle, character)
+        .into_filtered(subject => can_nest(puzzle, character, subject, depth))
+    })
+
     for speaker in 0..puzzle.characters.size {
-      for subject in subjects(puzzle, speaker, depth) {
+      for subject in subjects(puzzle, innermost, speaker, depth) {
         for knows in [false, true] {
           // Of other minds, people say "I know that" and "I don't know whether".
           if depth > 1 and knows != (subject.topic is :that(_)) { continue }
@@ -38,20 +43,33 @@ fn can_write(puzzle: Puzzle, round: Round) -> Bool {
   true
 }
 
-// Returns what a character might know: at depth 1 what they wonder about, and at any other depth
-// what someone else knows.
-fn subjects(puzzle: Puzzle, character: Size, depth: Int) -> List<Subject> {
-  if depth == 1 {
-    wonders = puzzle.characters[character].wonders
-    if not wonders.is_empty() { return wonders }
-    return [Subject { topic: :value_of(copy puzzle.question), text: "the answer" }]
-  }
+fn wonders(puzzle: Puzzle, character: Size) -> List<Subject> {
+  own = puzzle.characters[character].wonders
+  if not own.is_empty() { return own }
+  [Subject { topic: :value_of(copy puzzle.question), text: "the answer" }]
+}
+
+// Whether the subject can still be read inside this many `knows`. Each is one level, however it's
+// worded, so one statement can stand for them all.
+fn can_nest(puzzle: Puzzle, character: Size, subject: Subject, depth: Int) -> Bool {
+  not is_too_deep("{"I know that ".repeat(depth - 1)}I know {subject.text}", puzzle, character)
+}
+
+// Returns what a character might know: at depth 1 their own `innermost` subjects, and at any other
+// depth what someone else knows.
+fn subjects(
+  puzzle: Puzzle,
+  innermost: [List<Subject>],
+  character: Size,
+  depth: Int,
+) -> List<Subject> {
+  if depth == 1 { return innermost[character] }
 
   var found = List<Subject>()
   for other in 0..puzzle.characters.size {
     if other == character { continue }
     name = puzzle.characters[other].name
-    for inner in subjects(puzzle, other, depth - 1) {
+    for inner in subjects(puzzle, innermost, other, depth - 1) {
       knows = Fact.knows(other, inner)
       found.push(Subject { topic: :that(knows), text: "that {name} knows {inner.text}" })
       found.push(Subject {
@@ -72,6 +90,11 @@ fn choruses(puzzle: Puzzle) -> List<Move> {
   count = puzzle.characters.size
   if count < 2 { return [] }
 
+  firsts = List.filled_by(count, speaker => wonders(puzzle, speaker)[0])
+  for speaker, subject in firsts {
+    if not can_nest(puzzle, speaker, subject, 1) { return [] }
+  }
+
   var patterns = Set<List<Bool>>()
   for most_know in [false, true] {
     patterns.add(List.filled(count, most_know))
@@ -81,10 +104,7 @@ fn choruses(puzzle: Puzzle) -> List<Move> {
   }
 
   patterns.keys().map(pattern => {
-    statements = List.filled_by(
-      count,
-      speaker => say(speaker, pattern[speaker], subjects(puzzle, speaker, 1)[0]),
-    )
+    statements = List.filled_by(count, speaker => say(speaker, pattern[speaker], firsts[speaker]))
     Move { round: Round { statements }, depth: 1 }
   })
 }
