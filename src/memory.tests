@@ -68,6 +68,21 @@ test "a check keeps within its memory, whatever it is that's large" {
   Run { source }.try_each_memory()
 }
 
+test "a check of rows that only have their ends keeps within 10 MB, or is refused" {
+  run = Run {
+    source: """
+      choose x, y from 1..60000
+      given y <= 5 or y > 59995
+      Ann sees x + 2 * y
+      ask x, y
+      Ann: I know the answer
+      """,
+  }
+
+  _ = run.output_within(10)
+  expect run.output(default_megabytes).contains("since 8 answers are left")
+}
+
 test "a search keeps within its memory, whatever it is that's large" {
   set_time_limit(120s)
   crowd = List.filled_by(10, at => "P{at} sees x / {at + 2}\n").join("")

@@ -64,6 +64,17 @@ expect_too_large check puzzle
 { sum_and_product 65535 | head -n 5; echo "Pat: I don't know x + y"; } > puzzle
 expect_too_large check puzzle
 
+# Each row has a few worlds, with long gaps between them.
+cat > puzzle <<END
+choose x, y from 1..60000
+given y % 5000 < 5
+Ann sees x + 2 * y
+ask x, y
+Ann: I know the answer
+END
+expect_exit 1 check puzzle
+expect_line out "The reader can't tell, since 9,994 answers are left."
+
 # If 21 muddy children all stay unsure for 20 rounds, they must all be muddy.
 faces=$(seq -s ', ' -f 'face%g' 21)
 {
