@@ -83,6 +83,27 @@ test "a check of rows that only have their ends keeps within 10 MB, or is refuse
   expect run.output(default_megabytes).contains("since 8 answers are left")
 }
 
+test "a run keeps within its memory, wherever the worlds lie in their rows" {
+  set_time_limit(120s)
+  given = each(
+    "y <= 5 or y > 59995",
+    "y <= 40 or 30000 < y <= 30040 or y > 59960",
+    "y <= 8 or 29 * x < y <= 29 * x + 8",
+    "x <= 3 or y <= 8 or y > 59992",
+  )
+  view = each("x + y", "x + 2 * y", "x + 31 * y", "x - 3 * y", "x + (x % 4 + 1) * y")
+  (round, settings) = each(ways_to_sweep)
+  setup = "choose x from 1..2000\nchoose y from 1..60000\ngiven {given}\nA sees {view}\nask x"
+  Run { source: "{setup}\n{round}", settings }.try_each_memory()
+}
+
+const ways_to_sweep: List<(Text, Settings?)> = [
+  ("A: I know x, y", none),
+  ("A: I know whether y % 2 = 0", none),
+  ("A: I know x % 3", none),
+  ("A wonders whether y % 2 = 0\nA wonders x, y\nB sees min(x, 2)", some(Settings { tries: 100 })),
+]
+
 test "a search keeps within its memory, whatever it is that's large" {
   set_time_limit(120s)
   crowd = List.filled_by(10, at => "P{at} sees x / {at + 2}\n").join("")
