@@ -11,7 +11,7 @@ import ./steps { Steps }
 import ./sweep { both_sides, no_sides, with_side }
 import ./track { Track, are_tracks, label_in, labels_along, tracks_of, words_before }
 import ./world_set {
-  WorldSet, bits_between, bits_of, next_bit, places_spread, with_bit_if, word_bits,
+  WorldSet, bits_between, bits_of, next_bit, places_spread, seek, with_bit_if, word_bits,
 }
 
 part proofs/sieve
@@ -51,12 +51,20 @@ inline fn Crossing.start(self) -> Size { @first / word_bits }
 
 inline fn Crossing.end(self) -> Size { Int(@last / word_bits) + 1 }
 
+inline fn Crossing.word_count(self) -> u32 { @last / word_bits + 1 - @first / word_bits }
+
+// Returns where one of its words is in a Sifted.
+inline fn Crossing.index_of(self, at: Int) -> Int { @offset + (at - @start()) }
+
+// Whether the survivors leave out a word at any of its places.
+inline fn Crossing.has_gaps(self) -> Bool { @span != @end() - @start() }
+
 // Returns how many places after the crossing's first word this one is.
 inline fn Crossing.distance_to(self, at: Int, survivors: WorldSet) -> u32 {
   proved require @is_placed_in(survivors) and @has_word(at)
   claim result == survivors.places[at] - @place and result < @span
 
-  if @span == @end() - @start() { u32(at - @start()) } else { survivors.places[at] - @place }
+  if @has_gaps() { survivors.places[at] - @place } else { u32(at - @start()) }
 }
 
 // Returns the bits of one of its words that are in the crossing.
@@ -78,7 +86,7 @@ inline fn Crossing.is_solid(self, survivors: WorldSet) -> Bool {
       and every slot in @first..@last + 1 { survivors.has_slot(slot) }
   }
 
-  if @span != @end() - @start() { return false }
+  if @has_gaps() { return false }
   for at in @start()..@end() {
     if ~survivors.words[at] & @mask(at) != 0 { return false }
   }
@@ -97,9 +105,8 @@ type Segment {
   claim are_crossings(@crossings, @steps, @survivors, @low, @low + @size, @survivors.words.size)
   claim @low + @size <= 1 << 32
 
-// Some of a segment's worlds. There's a word for each place that a crossing spans, with its
-// position among the survivors' words. One that they've left out is empty, and has the next one's
-// position.
+// Some of a segment's worlds. There's a word for each of the crossings' words, with its position
+// among the survivors'. Their gaps take no room, since those can be far longer than the words.
 type Sifted { positions: List<u32>, words: List<u32> }
   claim @words.size == @positions.size and never_falls(@positions, @positions.size)
 
@@ -282,7 +289,7 @@ simd fn crossings_of(
     found = Crossing.of(track, steps, survivors, low, high, offset)
     some(crossing) = found else continue
     crossings.push(crossing)
-    offset += crossing.span
+    offset += crossing.word_count()
   }
 
   crossings
@@ -472,53 +479,36 @@ simd fn Segment.positions(self) -> List<u32> {
   claim result.size == offset_of(@crossings, @crossings.size)
     and @has_positions(result, @crossings.size)
 
-  size = @crossings.last().map(last => last.offset + last.span) else 0
+  size = @crossings.last().map(last => last.offset + last.word_count()) else 0
   var positions = List.filled(Int(size) + 8, u32(0))
   for number, crossing in @crossings {
     invariant positions.size == size + 8 and @has_positions(positions, number)
 
-    crossing.fill_positions(edit positions, @survivors)
+    crossing.fill_positions(edit positions)
   }
 
   positions.truncate(size)
   positions
 }
 
-inline fn Crossing.fill_positions(self, edit positions: [u32], survivors: WorldSet) {
-  proved require @is_placed_in(survivors)
-  claim @offset + @span <= positions.size
+inline fn Crossing.fill_positions(self, edit positions: [u32]) {
+  proved require @first <= @last
+  claim @index_of(@end()) <= positions.size
     and every index in 0..@offset { positions[index] == (old positions)[index] }
-  claim every index in @offset..@offset + @span { @is_position(positions[index], index, survivors) }
+  claim every index in @offset..@index_of(@end()) { @index_of(positions[index]) == index }
 
   (offset, start) = (Int(@offset), u32(@start()))
   var next = offset
-  if @span == @end() - @start() {
-    // Writing a fixed number at a time saves a mispredicted branch, and the next crossing mends any
-    // extra.
-    while next < offset + @span {
-      invariant offset <= next and (next == offset or next <= positions.size)
 
-      invariant every index in offset..next { positions[index] == start + (index - offset) }
+  // Writing a fixed number at a time saves a mispredicted branch, and the next crossing mends any
+  // extra.
+  while next < offset + @word_count() {
+    invariant offset <= next and (next == offset or next <= positions.size)
 
-      count_up(edit positions[next..next + 8], start + u32(next - offset))
-      next += 8
-    }
+    invariant every index in offset..next { positions[index] == start + (index - offset) }
 
-    return
-  }
-
-  for at in @start()..@end() {
-    invariant if at == start {
-      next == offset
-    } else {
-      offset < next <= positions.size and next == offset + survivors.places[at - 1] - @place + 1
-    }
-
-    invariant every index in offset..next { @is_position(positions[index], index, survivors) }
-
-    end = offset + (survivors.places[at] - @place) + 1
-    positions[next..end].fill(u32(at))
-    next = end
+    count_up(edit positions[next..next + 8], start + u32(next - offset))
+    next += 8
   }
 }
 
@@ -543,7 +533,7 @@ simd fn Segment.undivided(self, holds: WorldSet) -> Sifted {
 
     proof sure_skip_to(self, positions, words, question, number)
     for at in crossing.start()..crossing.end() {
-      index = Int(crossing.offset) + crossing.distance_to(at, @survivors)
+      index = crossing.index_of(at)
       sure = @undivided_in_word(crossing, at, sides, proof_only(question))
       proof word_is_sifted(self, positions, words, question, number, at, sure)
       words[index] |= sure
@@ -622,11 +612,12 @@ simd fn Segment.alone(self) -> Sifted {
   if word_bits * positions.size > u32.max_value() { panic("`can_sweep` limits a grid's bits") }
 
   owners = @crossings.map(crossing => Owner.new(crossing))
-  var words = List.filled(positions.size, u32(0))
+  var words = List.filled(positions.size, u32(0)), bookmarks = @bookmarks()
   for number in 0..notes.size / 64 {
     invariant words.size == positions.size and @has_sure_below(positions, words, 64 * number)
+    invariant @has_bookmarks(bookmarks)
 
-    @sift_block(notes, 64 * number, owners, edit words, positions)
+    @sift_block(notes, 64 * number, owners, edit bookmarks, edit words, positions)
   }
 
   Sifted { positions, words }
@@ -638,18 +629,20 @@ inline fn Segment.sift_block(
   notes: [u16],
   first: Size,
   owners: [Owner],
+  edit bookmarks: [Bookmark],
   edit words: [u32],
   _positions: [u32],
 ) {
   proved require @can_find_owners(notes, owners, _positions) and words.size == _positions.size
-  proved require @has_sure_below(_positions, words, first)
-  claim @has_sure_below(_positions, words, first + 64)
+  proved require @has_sure_below(_positions, words, first) and @has_bookmarks(bookmarks)
+  claim @has_sure_below(_positions, words, first + 64) and @has_bookmarks(bookmarks)
 
   block = notes[first..first + 64]
   var once = masks.bitmask_x64(at => (block[at] != unmet) & (block[at] != crowded))
   spec var done = 0
   while once != 0 {
     invariant 0 <= done <= 64 and @has_sure_below(_positions, words, first + done)
+    invariant @has_bookmarks(bookmarks)
     invariant every label in first..first + 64 {
       has_bit(once, label - first) == (label >= first + done and is_owned(notes[label]))
     }
@@ -657,7 +650,7 @@ inline fn Segment.sift_block(
     at = masks.first_set_bit(once)
     proof owner_is_sifted(self, notes, owners, _positions, words, first + at)
     once = masks.clear_first_set_bit(once)
-    bit = owners[Int(block[at]) - 1].bit_of(u32.wrap(first + at))
+    bit = @bit_of(first + at, Int(block[at]) - 1, owners, edit bookmarks)
     words[bit / word_bits] |= u32(1) <<% (bit % word_bits)
     spec done = at + 1
   }
@@ -665,8 +658,60 @@ inline fn Segment.sift_block(
   proof skips_labels(self, notes, owners, _positions, words, first + done, first + 64)
 }
 
-// Turns a label of a crossing into its world's bit in a Sifted. The reciprocal has 32 bits after
-// the point and is rounded up, which is exact for any multiple of the step below 2^32.
+// Returns the bit in a Sifted of the one world with this label, which is in crossing `number`.
+inline fn Segment.bit_of(
+  self,
+  label: Int,
+  number: Int,
+  owners: [Owner],
+  edit bookmarks: [Bookmark],
+) -> u32 {
+  proved require @is_owner_of(label, number, owners) and @has_bookmarks(bookmarks)
+  claim result == @crossings[number].bit_for(@lone_slot(label)) and @has_bookmarks(bookmarks)
+
+  owner = owners[number]
+  steps = owner.steps_to(u32.wrap(label))
+  if number >= bookmarks.size or not bookmarks[number].has_gaps { return owner.first_bit +% steps }
+
+  bookmarks[number].move_to(steps / word_bits, @crossings[number], @survivors)
+  word_bits * bookmarks[number].index + steps % word_bits
+}
+
+// The last word that was found in a crossing: how many places along it is, and where in a Sifted.
+// A crossing's labels come in order, so the next word that's wanted is seldom far off.
+data Bookmark { has_gaps: Bool, distance: u32, index: u32 }
+
+// Returns one for each crossing, unless none of them has gaps.
+inline fn Segment.bookmarks(self) -> List<Bookmark> {
+  claim @has_bookmarks(result)
+
+  if not @crossings.any(crossing => crossing.has_gaps()) { return [] }
+  prove every number in 0..@crossings.size { @crossings[number].is_placed_in(@survivors) } by {
+    crossing_in_order(self, number)
+  }
+
+  @crossings.map(crossing => {
+    Bookmark { has_gaps: crossing.has_gaps(), distance: 0, index: crossing.offset }
+  })
+}
+
+inline fn Bookmark.move_to(edit self, distance: u32, crossing: Crossing, survivors: WorldSet) {
+  proved require @is_for(crossing, survivors)
+  proved require any at in crossing.start()..crossing.end() {
+    crossing.has_word_at(at, distance, survivors)
+  }
+
+  claim @is_for(crossing, survivors) and @distance == distance
+
+  if @distance == distance { return }
+  from = crossing.start() + if @distance < distance { @index - crossing.offset + 1 } else { 0 }
+  place = Int(crossing.place) + distance
+  at = if survivors.places[from] == place { from } else { seek(survivors.places, from, place) }
+  (@distance, @index) = (distance, u32(crossing.index_of(at)))
+}
+
+// Finds how far along a crossing a label is. The reciprocal has 32 bits after the point and is
+// rounded up, which is exact for any multiple of the step below 2^32.
 data Owner { reciprocal: u64, origin: u32, first_bit: u32 }
 
 inline fn Owner.new(crossing: Crossing) -> Owner {
@@ -679,8 +724,8 @@ inline fn Owner.new(crossing: Crossing) -> Owner {
   }
 }
 
-inline fn Owner.bit_of(self, label: u32) -> u32 {
-  @first_bit +% u32.wrap((u64(label -% @origin) *% @reciprocal) >> 32)
+inline fn Owner.steps_to(self, label: u32) -> u32 {
+  u32.wrap((u64(label -% @origin) *% @reciprocal) >> 32)
 }
 
 simd fn Segment.note_owners(self) -> List<u16> {

@@ -160,7 +160,7 @@ spec fn is_crossing_of(
 // and in their slots.
 spec fn offset_of(crossings: [Crossing], number: Int) -> Int {
   if 0 < number <= crossings.size {
-    crossings[number - 1].offset + crossings[number - 1].span
+    crossings[number - 1].index_of(crossings[number - 1].end())
   } else {
     0
   }
@@ -421,20 +421,10 @@ spec fn never_falls(positions: [u32], count: Int) -> Bool {
   }
 }
 
-// Whether `at` is the crossing's first word from the place that has this index in a Sifted.
-spec fn Crossing.is_position(self, at: Int, index: Int, survivors: WorldSet) -> Bool {
-  place = @place + (index - @offset)
-  @has_word(at)
-    and at < survivors.places.size
-    and place <= survivors.places[at]
-    and (at == @first / 32 or survivors.places[at - 1] < place)
-}
-
 // Whether each of the crossing's words has its position, among the first `size`.
-spec fn Crossing.has_positions(self, positions: [u32], size: Int, survivors: WorldSet) -> Bool {
-  every at in @first / 32..min(@last / 32 + 1, survivors.places.size) {
-    index = @offset + survivors.places[at] - @place
-    0 <= index < size <= positions.size and positions[index] == at
+spec fn Crossing.has_positions(self, positions: [u32], size: Int) -> Bool {
+  every at in @start()..@end() {
+    0 <= @index_of(at) < size <= positions.size and positions[@index_of(at)] == at
   }
 }
 
@@ -444,7 +434,7 @@ spec fn Segment.has_positions(self, positions: [u32], count: Int) -> Bool {
   never_falls(positions, filled)
     and (every index in 0..filled { positions[index] < end_of(@crossings, count) })
     and every number in 0..min(count, @crossings.size) {
-      @crossings[number].has_positions(positions, filled, @survivors)
+      @crossings[number].has_positions(positions, filled)
     }
 }
 
@@ -517,7 +507,7 @@ proof fn word_is_sifted(
     has_bit(sure, bit) == is_sure(question, 32 * at + bit, segment.low, segment.low + segment.size)
   }
 
-  spec index = crossing.offset + segment.survivors.places[at] - crossing.place
+  spec index = crossing.index_of(at)
   claim 0 <= index < words.size
     and segment.has_sure_before(
       positions,
@@ -641,12 +631,56 @@ proof fn reciprocal_divides(step: Int, count: Int, reciprocal: Int) {
   claim count * (1 << 32) <= count * step * reciprocal < (count + 1) * (1 << 32) and count < 1 << 32
 }
 
-proof fn owner_finds_bit(owner: Owner, crossing: Crossing, label: u32, count: Int) {
+proof fn owner_counts_steps(owner: Owner, crossing: Crossing, label: u32, count: Int) {
   require owner.is_for(crossing), count >= 0, label == crossing.origin + count * crossing.step
-  require label - crossing.origin < 1 << 32, 32 * crossing.offset + count < 1 << 32
-  claim owner.bit_of(label) == 32 * crossing.offset + count
+  require label - crossing.origin < 1 << 32
+  claim owner.steps_to(label) == count
 
   reciprocal_divides(crossing.step, count, owner.reciprocal)
+}
+
+// Whether its word at `at` is this many places after its first.
+spec fn Crossing.has_word_at(self, at: Int, distance: Int, survivors: WorldSet) -> Bool {
+  @is_placed_in(survivors) and @has_word(at) and survivors.places[at] == @place + distance
+}
+
+// The bit in a Sifted of one of its slots.
+spec fn Crossing.bit_for(self, slot: Int) -> Int { slot + 32 * (@offset - @first / 32) }
+
+spec fn Bookmark.is_for(self, crossing: Crossing, survivors: WorldSet) -> Bool {
+  @has_gaps == crossing.has_gaps()
+    and crossing.has_word_at(crossing.start() + @index - crossing.offset, @distance, survivors)
+}
+
+spec fn Segment.has_bookmarks(self, bookmarks: [Bookmark]) -> Bool {
+  every number in 0..@crossings.size {
+    if number < bookmarks.size {
+      bookmarks[number].is_for(@crossings[number], @survivors)
+    } else {
+      not @crossings[number].has_gaps()
+    }
+  }
+}
+
+// The slot of the only survivor with this label, if there's just one.
+spec fn Segment.lone_slot(self, label: Int) -> Int {
+  if question_for(@steps, @survivors, none).verdict(@low + label) is :agreed(only) {
+    only
+  } else {
+    -1
+  }
+}
+
+// Whether this crossing has the label's lone survivor, and its owner counts the steps to that.
+spec fn Segment.is_owner_of(self, label: Int, number: Int, owners: [Owner]) -> Bool {
+  if not (0 <= number < min(owners.size, @crossings.size)) { return false }
+  (crossing, slot) = (@crossings[number], @lone_slot(label))
+  steps = owners[number].steps_to(u32.wrap(label))
+  crossing.has_word_at(slot / 32, steps / 32, @survivors)
+    and slot >= 0
+    and steps % 32 == slot % 32
+    and crossing.bit_for(slot) < 1 << 32
+    and (crossing.has_gaps() or crossing.bit_for(slot) == owners[number].first_bit + steps)
 }
 
 // A label that has an owner has one survivor, whose bit the owner finds.
@@ -662,9 +696,9 @@ proof fn owner_has_slot(
     is_owned(notes[label])
 
   spec question = question_for(segment.steps, segment.survivors, none)
-  spec bit = owners[notes[label] - 1].bit_of(u32.wrap(label))
+  spec bit = segment.crossings[notes[label] - 1].bit_for(segment.lone_slot(label))
   claim label < segment.size
-    and notes[label] <= owners.size
+    and segment.is_owner_of(label, notes[label] - 1, owners)
     and bit / 32 < positions.size
     and every slot: Int {
       is_sure(question, slot, segment.low + label, segment.low + label + 1)
@@ -685,13 +719,15 @@ proof fn owner_has_slot(
 
     prove segment.survivors.has_slot(only) and segment.label(only) == label
     label_in_crossing(segment, crossing, only)
-    index = crossing.offset + segment.survivors.places[only / 32] - crossing.place
+    index = crossing.index_of(only / 32)
     prove crossing.offset <= index < positions.size and positions[index] == only / 32
-    owner_finds_bit(
+    places_spread(segment.survivors.places, crossing.first / 32, only / 32)
+    places_spread(segment.survivors.places, only / 32, crossing.last / 32)
+    owner_counts_steps(
       owners[notes[label] - 1],
       crossing,
       u32.wrap(label),
-      32 * (index - crossing.offset) + only % 32,
+      32 * (segment.survivors.places[only / 32] - crossing.place) + only % 32,
     )
   }
 }
@@ -709,8 +745,8 @@ proof fn owner_is_sifted(
     is_owned(notes[label])
   require words.size == positions.size, segment.has_sure_below(positions, words, label)
 
-  spec bit = owners[notes[label] - 1].bit_of(u32.wrap(label))
-  claim notes[label] <= owners.size
+  spec bit = segment.crossings[notes[label] - 1].bit_for(segment.lone_slot(label))
+  claim segment.is_owner_of(label, notes[label] - 1, owners)
     and bit / 32 < words.size
     and segment.has_sure_below(
       positions,
