@@ -97,6 +97,13 @@ test "a run keeps within its memory, wherever the worlds lie in their rows" {
   Run { source: "{setup}\n{round}", settings }.try_each_memory()
 }
 
+test "a check of many short rows with long strides keeps within 6 MB, or is refused" {
+  draws = "choose x from 1..65000\nchoose y from 1..32"
+  _ = Run {
+    source: "{draws}\nA sees x + 262144 * y\nask x, y\nA: I know the answer",
+  }.output_within(6)
+}
+
 const ways_to_sweep: List<(Text, Settings?)> = [
   ("A: I know x, y", none),
   ("A: I know whether y % 2 = 0", none),
