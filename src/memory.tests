@@ -104,6 +104,15 @@ test "a check of many short rows with long strides keeps within 6 MB, or is refu
   }.output_within(6)
 }
 
+test "a run keeps within its memory, however many rows it has and however long its strides" {
+  set_time_limit(120s)
+  (rows, width) = each((65_534, 8), (20_000, 32), (8000, 100))
+  view = each("x + 2 * y", "x * y", "x + 200000 * y")
+  (round, settings) = each(ways_to_sweep)
+  setup = "choose x from 1..{rows}\nchoose y from 1..{width}\nA sees {view}\nask x"
+  Run { source: "{setup}\n{round}", settings }.try_each_memory()
+}
+
 const ways_to_sweep: List<(Text, Settings?)> = [
   ("A: I know x, y", none),
   ("A: I know whether y % 2 = 0", none),
