@@ -203,8 +203,9 @@ million bytes. A *word* holds up to 32 neighboring worlds, and a *set* is 4 byte
 | Each size that's dealt along with such a hand, including its own and 1 for a single card | 8 × (size + 3) for each different card, and for one more |
 | The worlds that meet the givens | 40 for each, or in rows 40 for each word |
 | Each view that doesn't plainly tell the whole world | 4 for each world, or 80 if its range has more values than there are worlds or it might fail. In rows, 8 for each row. |
-| The costliest round | 2 sets for each condition, `knows` and combination of them, and its largest table |
+| The costliest round | 2 sets for each condition, `knows` and combination of them, and its largest table or sieve |
 | A table for a character who's asked about | 4 for each group that their view could have, or none if it takes strides. It's 6 to 18, even with strides, to ask if they know a value that wouldn't plainly tell them the whole world. |
+| A sieve, which a view that takes strides has in place of a table | 116 to 544 for each row, as the view's range rises to 8 million values, less 16 for each word. So it's nothing if the rows are long. |
 | Counting the answers, if that costs more than a round | 1 for each answer that there could be |
 | A view that takes strides | 2 sets for each value that its character may be asked about |
 

@@ -6,6 +6,7 @@ import ./algebra { Numbering }
 import ./memory { Amount }
 import ./model { Model }
 import ./puzzle { Puzzle, Round, View }
+import ./sieve
 import ./sweep
 import ./worlds { Worlds }
 
@@ -20,6 +21,15 @@ const bytes_per_world = 40
 const bytes_per_label = 4
 const bytes_per_listed_label = 80
 
+// For each row, a sieve has a track, a crossing on each core, and a result in each segment of a
+// wave.
+const bytes_per_track = 48
+const bytes_per_crossing = 60
+const bytes_per_sifted_word = 8
+
+// Of `bytes_per_world`, this much is free while a sieve runs.
+const spare_bytes_per_word = 16
+
 // A search keeps a few copies of each statement that it could make.
 const bytes_per_statement = 2000
 const bytes_per_character = 200
@@ -28,7 +38,8 @@ const bytes_per_character = 200
 const bytes_per_dialogue = 500
 const bytes_per_finding = 100
 
-// A search judges one dialogue on each core, and is taken to have this many.
+// A search judges one dialogue on each core, and a sieve one segment. Both are taken to have this
+// many.
 const assumed_cores = 4
 
 pub fn deck(card_count: Int, has_words: Bool) -> Amount {
@@ -119,7 +130,24 @@ fn items_of(rounds: [Round]) -> List<Item> {
 
 // For judging these items at one moment. Only one sweep has its table at a time.
 fn judging(model: Model, items: [Item]) -> Amount {
-  2 * items.size * set_bytes(model) + largest_table(model, items)
+  largest_sieve = items.map(item => sieve_bytes(model, item)).max() else 0
+  2 * items.size * set_bytes(model) + max(largest_table(model, items), largest_sieve)
+}
+
+// For the part of a sieve's lists that the worlds' price doesn't cover, as it does with long rows.
+fn sieve_bytes(model: Model, item: Item) -> Amount {
+  character = match item {
+    :doubts_whether(who, _) => who
+    :doubts_which(who, terms) if model.subject(who, terms) is :separate => who
+    else => return 0
+  }
+
+  steps = model.groups_of(character).strides() else return 0
+  (segments, words) = (steps.limit.ceil_div(sieve.segment_size), model.worlds.all.words.size)
+  per_row = bytes_per_track
+    + bytes_per_crossing * min(segments, assumed_cores)
+    + bytes_per_sifted_word * min(segments, sieve.wave_size)
+  max(per_row * min(steps.grid.row_count, words) - spare_bytes_per_word * words, 0)
 }
 
 fn largest_table(model: Model, items: [Item]) -> Amount {

@@ -20,7 +20,7 @@ part proofs/sieve
 pub const segment_size = 1 << 18
 
 // The results of this many segments are held at once.
-const wave_size = 32
+pub const wave_size = 32
 
 // A note can name any one of this many rows, or else be one of two marks.
 const max_rows = 0xfffe
