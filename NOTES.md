@@ -1,9 +1,8 @@
 # Notes
 
 ## Open questions
-- Should a dialogue that reaches a `--goal`, but leaves several answers, be printed? The ticket for goals
-  would have it so, with exit 0, but rules 3 and 9 forbid it, and they're kept. So the search goes on from
-  such a dialogue, even if it's the file's own, and exits 1 if it can't get down to one answer.
+- Should `£1,000` in a deck be a mistake? `£1` is a word, whose digits aren't a number, so the rule for
+  thousands separators lets it through as the two cards `£1` and 0.
 
 ## Rules that must always hold
 1. A character knows a fact exactly when it holds in every surviving world that looks the same to
@@ -14,7 +13,8 @@
 4. Every world that the author's setup allows is counted once, and no other is.
 5. A world that has been ruled out never comes back.
 6. A mistake in a puzzle is reported, with its line if it has one, and never turns into a wrong answer.
-7. A puzzle that's too large gets a plain message and exit 2, and no part of a solution.
+7. A run keeps within `--memory`, apart from the shortfalls in README.md, or is refused. A puzzle that's
+   too large gets a plain message and exit 2, and no part of a solution.
 8. Any two values of `--memory` that let a run go ahead give the same output, and raising it never
    causes a refusal.
 9. Every puzzle that `draft` prints can be read back by `check`, with the same `--memory`, and has
@@ -24,6 +24,8 @@
 11. A puzzle that's printed for a goal reaches it when it's solved afresh from its text: its dialogue
     leaves some world, and the condition is true in every world that it leaves.
 12. The characters don't know the goal, and no puzzle, solution or draft shows it.
+13. A deck or a row that has values which touch, listed punctuation or a thousands separator is refused,
+    and never solved as another puzzle. README.md defines all three.
 
 ## Other rules
 - Characters say only what they know, and the others learn that they knew it. A fact that's merely
@@ -40,6 +42,9 @@
 - Comparisons of hands chain, as in `a = b != {1, 2}`. Each link needs a hand that isn't in braces.
 - Swapping two equal cards doesn't make another world, and an option that `choose` or `pick` repeats
   counts once.
+- A `#` starts a comment even within a card, so an author writes `F♯`.
+- Leading zeros don't matter, so `01` is 1.
+- A right-to-left mark is refused, even in a story.
 - Any kind of space is a plain space. Two names that differ only in invisible characters, or in how an
   accent is encoded, are a mistake.
 - The setup comes before the dialogue, and can't depend on what anyone knows, apart from `wonders`.
@@ -53,6 +58,8 @@
 - A checked dialogue may have a round that rules nothing out. In a generated one, the reader can't
   reach the answer if any one of the added rounds is dropped. With a goal, a round also stays if the goal
   wouldn't be reached without it.
+- A dialogue that reaches a goal with several answers is never printed as a generated puzzle.
+- A second `--goal` replaces the first.
 - A goal may be about more than what's asked. So a search goes on from a dialogue that has one answer,
   even the file's own, if only some of its worlds meet the goal.
 - A goal is read as the line `given CONDITION` would be, with the same comments, spaces and limits. Every

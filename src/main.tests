@@ -590,6 +590,14 @@ test "a goal that's lost, or isn't found, exits with 1" with scenarios {
   })
 }
 
+test "a second goal replaces the first" with scenarios {
+  with_tool(() => {
+    alone = run_command("draft - --goal a=3", input: ladder)
+    expect alone.exit_code == 0
+    expect run_command("draft - --goal a=2 --goal a=3", input: ladder) == alone
+  })
+}
+
 test "a mistake in a goal has --goal in place of a line, and check takes no goal" with scenarios {
   with_tool(() => {
     expect run_command("draft - --goal 'Ann knows b'", input: ladder)

@@ -81,6 +81,18 @@ fn world_count(source: Str) -> Int {
   Worlds.new(puzzle.space, puzzle.givens).count()
 }
 
+test "a # starts a comment even within a card" {
+  expect parse("choose n from C, F♯, G#, A\nask n").words.keys() == ["C", "F♯", "G"]
+}
+
+test "leading zeros don't make another card" {
+  expect world_count("choose code from 001, 010, 100, 01, 10\nask code") == 3
+}
+
+test "a right-to-left mark is refused, even in a story" {
+  expect mistake_in("story Once\u{200f}") == "1: this line has a control character"
+}
+
 test "a no-break space doesn't make another card" {
   expect world_count("deal a, b, c from red, red, red, white,\u{a0}white\nask a") == 7
 }
