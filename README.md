@@ -46,7 +46,10 @@ option, as in `--goal="-x < -2"`.
 |-|-|
 | Reaches the goal, with one answer | Nothing is added, and the exit code is 0. `draft` prints the file unchanged, and `search` prints what `check` does. So a draft can be run again with its goal. |
 | Leaves no world that meets the condition | It says "the goal can't be reached", and exits with 1. |
-| Does anything else, even if it reaches the goal with several answers | The search goes on from there. If it finds nothing, it says so and exits with 1. More `--tries` or `--rounds`, or another `--seed`, may help. |
+| Does anything else, even if it reaches the goal with several answers | The search goes on from there. If it finds nothing, it says so and exits with 1. |
+
+A search can miss a goal that could be reached: on puzzles/foreheads.know, the defaults find 99 of the 123
+endings that more tries do. More `--tries`, another `--seed`, or either more or fewer `--rounds` may help.
 
 ## Writing a puzzle
 
@@ -184,12 +187,19 @@ These are the times on four cores. The scripts in test/ have the puzzles.
 | The same, up to 65535 | 1.1 billion | 1.7 s | 600 MB |
 | Check three foreheads | 1.5 million of a billion | 15 ms | 21 MB |
 
-Without rows, allow about ten times as long. A few rounds on the 2.6 million hands of
+Without rows, allow about ten times as long for the sweeps. A few rounds on the 2.6 million hands of
 `deal a[5] from 1..52` take about 0.3 s, and a search about a second.
 
 There can be up to 4,294,967,294 codes before the givens are applied. With no repeated cards, a deal
 takes one for each different deal, so `deal a[4], b[4], c[4] from 1..13` takes 450,450. With repeats,
 each name counts for every value that it could take from the whole deck, and those are multiplied.
+
+Finding the worlds can take time for every code, however few worlds there are:
+- A given about hands is tried on every deal, so `deal a[5], b[2] from 1..52` with
+  `given max(a) - min(a) = 4` takes over a minute to check, as does `deal a[2] from 1..92682` with
+  `given sum(a) = 10`.
+- A deck with many repeats is slow, so dealing 20 names from 17 villagers, two wolves and a seer takes
+  30 s to check and 70 s to draft, though it makes only 3,420 worlds.
 
 ## Memory
 
@@ -218,8 +228,9 @@ A search adds these, and the puzzle that it finds has to fit too.
 | Each dialogue that it goes on with, in two rounds running, and up to 96 while it trims | 2 sets, those for strides, and the smaller of a set and a table for each part of a statement. These sets shrink to 8 bytes for each survivor. |
 | Each dialogue that it tries in those rounds, or has solved | 500, and 8 for each of its rounds |
 
-It's mostly 2 to 8 times what a check really takes, and can be 30 times for a search. So a puzzle that's
-only just refused will probably fit if you raise `--memory`. By default:
+It's mostly 2 to 8 times what a check really takes, and can be over 60 times for a search. So a puzzle
+that's only just refused will probably fit if you raise `--memory`. By default:
+- A search at `--depth 3` on 16 muddy children is refused, though it would take only 66 MB.
 - Sum and Product up to 65535 goes ahead. From 1..65535 or 2..65536 it has one row too many, and is
   refused. Choosing the smaller number from just the lower half of that range brings the rows back.
 - Up to 65535, `Pat knows x + y` is refused, since its table would take 17 GB.
@@ -227,8 +238,10 @@ only just refused will probably fit if you raise `--memory`. By default:
 It can fall short in these ways:
 - It leaves out the program itself and each core's scratch space, which take a few megabytes. And worlds
   are counted in waves, so a run can go about 60 MB over before it's refused.
-- It leaves out the file, its formulas and the text that's printed. Those only matter for a file of
+- It leaves out the file, its formulas and the text that's printed. Those matter for a file of
   megabytes, or one that has a very long `ask` line and says `the answer` thousands of times.
+- A formula doubles in size each time that it's nested in the middle of a chain, as in `0 < count(…) < 2`,
+  so a file of 288 bytes with 23 such levels takes 4.9 GB, whatever `--memory` says.
 - It leaves out the bookkeeping for rows that the givens leave empty, which can reach 150 MB.
 - A search on more than four cores judges more dialogues at once, and so takes more.
 - It's of memory that's used. A cap on addresses, such as `ulimit -v`, may have to be twice as high.
@@ -270,7 +283,9 @@ same limits on memory and on lines as `check` has (9).
 
 **Only tested,** which is where the proofs stop:
 - That a file or a goal is read as its author meant it. That includes what `has` and cards in braces
-  stand for, and refusing any other use of a hand than those above, such as `a < b`.
+  stand for, and refusing any other use of a hand than those above, such as `a < b`. It also includes
+  refusing [what would be misread](#what-would-be-misread) (13), which is tried on every short row and
+  list from a few pieces, and with each mark of punctuation at every position of a file.
 - That `choose`, `deal` and `pick` give just the ways that the cards can fall, in the decks' order, so
   that no deal is missing and no card is dealt twice. Deals are compared with a plain dealer, and so are
   whole dialogues about hands, both checked and generated (src/dealer.tests).
@@ -280,7 +295,8 @@ same limits on memory and on lines as `check` has (9).
 - That a run keeps within `--memory` or is refused (7), and that the option changes nothing else (8).
   Tests hold checks and searches of each costly kind to a hard limit, which rises until they go ahead.
 - The search and its tallies, which are compared with a plain search and with the sets themselves.
-  That includes finding a dialogue for a goal, and keeping the goal secret (12).
+  That includes finding a dialogue for a goal, keeping the goal secret (12), and passing over just the
+  statements that would be too long or too deep.
 - All that's printed, including the counts and the answer, and the exit code. On generated puzzles, a
   plain solver confirms each step's counts, that its example is ruled out by that round, and that each
   rival had survived and looks the same.
