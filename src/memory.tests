@@ -113,6 +113,13 @@ test "a run keeps within its memory, however many rows it has and however long i
   Run { source: "{setup}\n{round}", settings }.try_each_memory()
 }
 
+test "finding a few worlds keeps within its memory, however long their rows are" {
+  (rows, width) = each((1, 4_000_000_000), (127, 33_554_433), (32_000, 131_073))
+  (given, view) = (each("y < 5", "y = x or y = {width}"), each("x", "gcd(x, y)"))
+  draws = "choose x from 1..{rows}\nchoose y from 1..{width}"
+  Run { source: "{draws}\ngiven {given}\nA sees {view}\nask x, y" }.try_each_memory()
+}
+
 const ways_to_sweep: List<(Text, Settings?)> = [
   ("A: I know x, y", none),
   ("A: I know whether y % 2 = 0", none),
