@@ -212,6 +212,7 @@ million bytes. A *word* holds up to 32 neighboring worlds, and a *set* is 4 byte
 | A deck that isn't just one range, or deals a hand of more than one card | 150 for each card, or 400 if the deck has words such as `red` |
 | Each size that's dealt along with such a hand, including its own and 1 for a single card | 8 × (size + 3) for each different card, and for one more |
 | The worlds that meet the givens | 40 for each, or in rows 40 for each word |
+| Finding them, if that costs more | For each row that has any, up to 600 for every 131,072 values of the last name |
 | Each view that doesn't plainly tell the whole world | 4 for each world, or 80 if its range has more values than there are worlds or it might fail. In rows, 8 for each row. |
 | The costliest round | 2 sets for each condition, `knows` and combination of them, and its largest table or sieve |
 | A table for a character who's asked about | 4 for each group that their view could have, or none if it takes strides. It's 6 to 18, even with strides, to ask if they know a value that wouldn't plainly tell them the whole world. |

@@ -290,7 +290,7 @@ fn Survey.pieces(
   require bounds.size > 0, wave_size > 0
   claim if succeeds { @fill_windows(result, bounds) }
 
-  var pieces = List<Piece>(), count = 0
+  var pieces = List<Piece>(), count = 0, used_rows = 0
   while pieces.size < bounds.size - 1 {
     wave = @wave(bounds[pieces.size..min(pieces.size + wave_size + 1, bounds.size)], as_bits)
 
@@ -301,6 +301,9 @@ fn Survey.pieces(
       min(piece.count, piece.word_count)
     })
 
+    // A long row has many pieces, even if only one of them has a world.
+    used_rows = min(used_rows + wave.count(piece => piece.count > 0), @grid.row_count)
+    budget.need(estimate.pieces(used_rows * ((bounds.size - 1) / @grid.row_count)))
     budget.need(estimate.worlds(count))
     pieces.append(wave)
   }

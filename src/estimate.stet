@@ -17,6 +17,9 @@ const bytes_per_word_card = 400
 // In rows, this is for each word of worlds. It covers the ten or so sets that any round may need.
 const bytes_per_world = 40
 
+// The census keeps a record of each piece of a row, even if it finds no world there.
+const bytes_per_piece = 300
+
 // Without rows, a view labels each world. It takes far more if its values have to be looked up.
 const bytes_per_label = 4
 const bytes_per_listed_label = 80
@@ -51,6 +54,8 @@ pub fn hands(distinct_cards: Int, size: Int) -> Amount { 8 * i128(distinct_cards
 
 // In rows, `count` is that of the words.
 pub fn worlds(count: Int) -> Amount { bytes_per_world * count }
+
+pub fn pieces(count: Int) -> Amount { bytes_per_piece * count }
 
 // For the worlds, and the labels of these views.
 pub fn setup(found: Worlds, views: [View]) -> Amount {
