@@ -458,14 +458,11 @@ fn read_rows(edit puzzle: Puzzle, edit line: Line, names: [Text]) {
 fn read_row(edit line: Line, count: Size) -> List<Card> {
   start = line.mark()
   List.filled_by(count, column => {
-    is_apart = column == 0 or line.is_at_space()
-    own_start = line.mark()
-    card = read_card(edit line)
-    if not is_apart {
-      fail line.mistake(advice_on_touching(line.text_since(start), line.text_since(own_start)))
-    }
+    if column == 0 or line.is_at_space() { return read_card(edit line) }
 
-    card
+    own_start = line.mark()
+    _ = read_card(edit line)
+    fail line.mistake(advice_on_touching(line.text_since(start), line.text_since(own_start)))
   })
 }
 
