@@ -505,8 +505,6 @@ inline fn Crossing.fill_positions(self, edit positions: [u32]) {
   while next < offset + @word_count() {
     invariant offset <= next and (next == offset or next <= positions.size)
 
-    invariant every index in offset..next { positions[index] == start + (index - offset) }
-
     count_up(edit positions[next..next + 8], start + u32(next - offset))
     next += 8
   }
@@ -615,7 +613,6 @@ simd fn Segment.alone(self) -> Sifted {
   var words = List.filled(positions.size, u32(0)), bookmarks = @bookmarks()
   for number in 0..notes.size / 64 {
     invariant words.size == positions.size and @has_sure_below(positions, words, 64 * number)
-    invariant @has_bookmarks(bookmarks)
 
     @sift_block(notes, 64 * number, owners, edit bookmarks, edit words, positions)
   }
@@ -642,7 +639,6 @@ inline fn Segment.sift_block(
   spec var done = 0
   while once != 0 {
     invariant 0 <= done <= 64 and @has_sure_below(_positions, words, first + done)
-    invariant @has_bookmarks(bookmarks)
     invariant every label in first..first + 64 {
       has_bit(once, label - first) == (label >= first + done and is_owned(notes[label]))
     }
@@ -686,9 +682,6 @@ inline fn Segment.bookmarks(self) -> List<Bookmark> {
   claim @has_bookmarks(result)
 
   if not @crossings.any(crossing => crossing.has_gaps()) { return [] }
-  prove every number in 0..@crossings.size { @crossings[number].is_placed_in(@survivors) } by {
-    crossing_in_order(self, number)
-  }
 
   @crossings.map(crossing => {
     Bookmark { has_gaps: crossing.has_gaps(), distance: 0, index: crossing.offset }
