@@ -99,8 +99,8 @@ would be too long, or nested too deeply.
 
 These are mistakes in a file or a goal, but not in a title, a story or a comment.
 
-- **Values that touch in a row,** as in `2-1`, `May-15` or `10♠`. They need a space between them, and
-  `3 -1` is 3 and -1.
+- **Values that touch in a row of a `pick`,** as in `2-1`, `May-15` or `10♠`. They need a space between
+  them, and `3 -1` is 3 and -1.
 - **This punctuation,** alone or within a word or a name, as in `A, 2, …, K` or `A–Z`:
   - the ellipses U+2025, U+2026 and U+22EF
   - the dashes U+2010 to U+2015, and the minus sign U+2212
