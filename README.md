@@ -45,8 +45,8 @@ option, as in `--goal="-x < -2"`.
 | If the file's own dialogue | Then |
 |-|-|
 | Reaches the goal, with one answer | Nothing is added, and the exit code is 0. `draft` prints the file unchanged, and `search` prints what `check` does. So a draft can be run again with its goal. |
-| Leaves no world that meets the condition | It says "the goal can't be reached", and exits with 1. |
-| Does anything else, even if it reaches the goal with several answers | The search goes on from there. If it finds nothing, it says so and exits with 1. |
+| Leaves no world that meets the condition, or none at all | It says "the goal can't be reached", and exits with 1. |
+| Does anything else, such as reaching the goal with several answers, or leaving one answer and only some worlds that meet the goal | The search goes on from there. If it finds nothing, it says so and exits with 1. |
 
 A search can miss a goal that could be reached: on puzzles/foreheads.know, the defaults find 99 of the 123
 endings that more tries do. More `--tries`, another `--seed`, or either more or fewer `--rounds` may help.
@@ -83,8 +83,8 @@ endings that more tries do. More `--tries`, another `--seed`, or either more or 
 
 Define a name before you use it. A line that ends with a comma goes on to the next. A line may
 have at most 5,000 characters, apart from its spaces and its comment, and lines that go on count as one.
-`title`, `story`, `choose`, `deal` and `pick` have no such limit. A search passes over any statement that
-would be too long, or nested too deeply.
+`title`, `story`, `choose`, `deal` and `pick` have no such limit. A search passes over any round in
+which a statement would be too long, or nested too deeply.
 
 - **Numbers** have `+ - * / %`, `abs`, `sum`, `product`, `min`, `max`, `gcd`, and `count`, as in
   `count(a = 1, b > 2)`.
@@ -111,7 +111,7 @@ These are mistakes in a file or a goal, but not in a title, a story or a comment
 - **A thousands separator,** which is a number, a comma and a number of exactly three digits, with no space
   or line break between. So `1,000`, `1..1,00,000` and `10,20,50,100` are mistakes, and `1,2,3` and `50, 100`
   are sound. The digits of a name or a word aren't a number. So `min(x1,100)` is sound, and `£1,000` is the
-  two cards `£1` and 0.
+  two cards `£1` and 0. That's a limit of this check, so write `£1000`.
 
 ### Hands
 
@@ -268,24 +268,24 @@ numbered as in NOTES.md.
   none is counted twice, and that the givens keep exactly those that meet them. Listing the ways that
   the cards can fall, before any givens, is only tested.
 - **No return (5).** A world that has been ruled out never comes back.
-- **Hands (10).** The order of a hand's cards never matters: each hand that a deck can make is just one
+- **Hands (8).** The order of a hand's cards never matters: each hand that a deck can make is just one
   value, so no two worlds differ only in that order. A hand's `sum`, `product`, `min`, `max` and `copies`
   are worked out rightly from its cards, and so is whether two hands have the same cards.
-- **Goals (11).** The surviving worlds are judged to reach a goal exactly when there's at least one, and
+- **Goals (9).** The surviving worlds are judged to reach a goal exactly when there's at least one, and
   all of them meet it. The goal is judged out of reach exactly when none of them does. What `search` and
   `draft` then do with the file's [own dialogue](#choosing-the-ending) is only tested.
 - **Table sizes.** Without rows, the table for what a character sees has at most 8 entries for each world
   that meets the givens. The times and the memory above are only measured.
 
 **Checked on every run:** a generated puzzle is read back from its text and solved afresh. It's proved
-that one is only returned if that text's dialogue leaves exactly one answer (3), and reaches any goal (11).
+that one is only returned if that text's dialogue leaves exactly one answer (3), and reaches any goal (9).
 If the search proposed any other, the program would panic and print no puzzle. It's read back under the
-same limits on memory and on lines as `check` has (9).
+same limits on memory and on lines as `check` has (3).
 
 **Only tested,** which is where the proofs stop:
 - That a file or a goal is read as its author meant it. That includes what `has` and cards in braces
   stand for, and refusing any other use of a hand than those above, such as `a < b`. It also includes
-  refusing [what would be misread](#what-would-be-misread) (13), which is tried on every short row and
+  refusing [what would be misread](#what-would-be-misread) (6), which is tried on every short row and
   list from a few pieces, and with each mark of punctuation at every position of a file.
 - That `choose`, `deal` and `pick` give just the ways that the cards can fall, in the decks' order, so
   that no deal is missing and no card is dealt twice. Deals are compared with a plain dealer, and so are
@@ -293,10 +293,10 @@ same limits on memory and on lines as `check` has (9).
 - `prime` and `gcd`, whose answers the proofs take as given.
 - That a mistake is reported (6), such as a division by zero, and that a sound puzzle isn't refused.
   Nor is it proved that the program never panics, or that it finishes.
-- That a run keeps within `--memory` or is refused (7), and that the option changes nothing else (8).
+- That a run keeps within `--memory` or is refused, and that the option changes nothing else (7).
   Tests hold checks and searches of each costly kind to a hard limit, which rises until they go ahead.
 - The search and its tallies, which are compared with a plain search and with the sets themselves.
-  That includes finding a dialogue for a goal, keeping the goal secret (12), and passing over just the
+  That includes finding a dialogue for a goal, keeping the goal secret (9), and passing over just the
   statements that would be too long or too deep.
 - All that's printed, including the counts and the answer, and the exit code. On generated puzzles, a
   plain solver confirms each step's counts, that its example is ruled out by that round, and that each
