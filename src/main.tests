@@ -28,6 +28,22 @@ fn refusal(message: Str) -> CommandResult {
   CommandResult { exit_code: 2, stderr: "know: {message}\n" }
 }
 
+// Each NAME.txt is all that's printed for a puzzle, which is usually the NAME.know beside it.
+const solved_files = embed "../test/solved/"
+
+fn solved_file(name: Str) -> Text {
+  (_, bytes) = solved_files.first_where(file => file.0 == name) else panic("there's no such file")
+  bytes.utf8_lossy()
+}
+
+fn check_case(name: Str) -> CommandResult {
+  run_command("check -", input: solved_file("{name}.know"))
+}
+
+fn solution(name: Str, exit_code: Int = 0) -> CommandResult {
+  CommandResult { exit_code, stdout: solved_file("{name}.txt") }
+}
+
 test "classic puzzles have their published answers" with scenarios {
   with_tool(() => {
     expect ends(run_command("check -", input: birthday), 0, "\nAnswer: month = July, day = 16.\n")
@@ -173,91 +189,8 @@ test "the longest chains that a line can have are solved" with scenarios {
 }
 
 test "a hand of stamps has no order, so Bob can know his" with scenarios {
-  input = """
-    title Stamps
-    deal a[2], b[2], c[2] from red, red, red, red, green, green, green, green
-    Ann sees b, c
-    Bob sees a, c
-    Cy sees a, b
-    ask b
-    Ann: I don't know a
-    Bob: I don't know b
-    Cy: I don't know c
-    Ann: I still don't know a
-    Bob: now I know b
-
-    """
-  stdout = """
-    Stamps
-    ======
-    a (2 cards), b (2 cards) and c (2 cards) are dealt from red, red, red, red, green, green, green, green.
-    Ann sees b and c.
-    Bob sees a and c.
-    Cy sees a and b.
-    All of this is common knowledge, and everyone is truthful and reasons perfectly.
-
-    1. Ann: "I don't know a."
-    2. Bob: "I don't know b."
-    3. Cy: "I don't know c."
-    4. Ann: "I still don't know a."
-    5. Bob: "Now I know b."
-
-    Find b.
-
-    Solution
-    --------
-    The setup allows 19 worlds.
-
-    1. Ann: "I don't know a."
-       That rules out 2 worlds, and leaves 17.
-       For example, it can't be that a = \{red, red}, b = \{green, green}, c = \{green, green}:
-         Ann would see b = \{green, green}, c = \{green, green}, which fits only that world, and would know that a = \{red, red}.
-
-    2. Bob: "I don't know b."
-       That rules out 2 worlds, and leaves 15.
-       For example, it can't be that a = \{red, red}, b = \{green, green}, c = \{red, red}:
-         Bob would see a = \{red, red}, c = \{red, red}, which fits only that world, and would know that b = \{green, green}.
-
-    3. Cy: "I don't know c."
-       That rules out 4 worlds, and leaves 11.
-       For example, it can't be that a = \{red, red}, b = \{red, red}, c = \{green, green}:
-         Cy would see a = \{red, red}, b = \{red, red}, which fits only that world, and would know that c = \{green, green}.
-       Still possible:
-         a               b               c
-         \{red, red}      \{red, green}    \{red, green}
-         \{red, red}      \{red, green}    \{green, green}
-         \{red, green}    \{red, red}      \{red, green}
-         \{red, green}    \{red, red}      \{green, green}
-         \{red, green}    \{red, green}    \{red, red}
-         \{red, green}    \{red, green}    \{red, green}
-         \{red, green}    \{red, green}    \{green, green}
-         \{red, green}    \{green, green}  \{red, red}
-         \{red, green}    \{green, green}  \{red, green}
-         \{green, green}  \{red, green}    \{red, red}
-         \{green, green}  \{red, green}    \{red, green}
-
-    4. Ann: "I still don't know a."
-       That rules out 4 worlds, and leaves 7.
-       For example, it can't be that a = \{red, green}, b = \{red, red}, c = \{red, green}:
-         Ann would see b = \{red, red}, c = \{red, green}, which fits only that world, and would know that a = \{red, green}.
-       Still possible:
-         a               b             c
-         \{red, red}      \{red, green}  \{red, green}
-         \{red, red}      \{red, green}  \{green, green}
-         \{red, green}    \{red, green}  \{red, red}
-         \{red, green}    \{red, green}  \{red, green}
-         \{red, green}    \{red, green}  \{green, green}
-         \{green, green}  \{red, green}  \{red, red}
-         \{green, green}  \{red, green}  \{red, green}
-
-    5. Bob: "Now I know b."
-       That rules nothing out.
-
-    Answer: b = \{red, green}.
-
-    """
   with_tool(() => {
-    expect run_command("check -", input: input) == CommandResult { stdout }
+    expect run_command("check -", input: stamps) == solution("stamps")
   })
 }
 
@@ -275,189 +208,20 @@ test "a lone hand is dealt, and a hand of one is printed as a hand" with scenari
 }
 
 test "three hands of four are dealt from thirteen cards, and added up" with scenarios {
-  input = """
-    deal a[4], b[4], c[4] from 1..13
-    Ann sees a
-    Bob sees b
-    Cy sees sum(c), max(a, b)
-    ask product(a), min(b, 20)
-    Ann: I know that sum(a) > sum(b)
-    Bob: I don't know whether c has 1
-    Cy: I know whether a has 13
-    narrator: sum(a, b, 1) = 51
-
-    """
-  stdout = """
-    a (4 cards), b (4 cards) and c (4 cards) are dealt from 1..13.
-    Ann sees a.
-    Bob sees b.
-    Cy sees sum(c) and max(a, b).
-    All of this is common knowledge, and everyone is truthful and reasons perfectly.
-
-    1. Ann: "I know that sum(a) > sum(b)."
-    2. Bob: "I don't know whether c has 1."
-    3. Cy: "I know whether a has 13."
-    4. The narrator: "sum(a, b, 1) = 51."
-
-    Find product(a) and min(b, 20).
-
-    Solution
-    --------
-    The setup allows 450,450 worlds.
-
-    1. Ann: "I know that sum(a) > sum(b)."
-       That rules out 418,950 worlds, and leaves 31,500.
-       For example, it can't be that a = \{1, 2, 3, 4}, b = \{5, 6, 7, 8}, c = \{9, 10, 11, 12}:
-         "sum(a) > sum(b)" would be false.
-
-    2. Bob: "I don't know whether c has 1."
-       That rules out 13,440 worlds, and leaves 18,060.
-       For example, it can't be that a = \{2, 10, 12, 13}, b = \{1, 3, 4, 5}, c = \{6, 7, 8, 9}:
-         Bob would see b = \{1, 3, 4, 5}, which fits 165 worlds, and would know that "c has 1" is false.
-
-    3. Cy: "I know whether a has 13."
-       That rules out 16,202 worlds, and leaves 1,858.
-       For example, it can't be that a = \{1, 10, 12, 13}, b = \{2, 3, 4, 5}, c = \{6, 7, 8, 9}:
-         Cy would see sum(c) = 30, max(a, b) = 13, and couldn't rule out a = \{5, 10, 11, 12}, b = \{2, 3, 4, 13}, c = \{6, 7, 8, 9}, where:
-           "a has 13" would be false.
-
-    4. The narrator: "sum(a, b, 1) = 51."
-       That rules out 1,854 worlds, and leaves 4.
-       For example, it can't be that a = \{1, 10, 12, 13}, b = \{2, 3, 4, 6}, c = \{5, 7, 8, 11}:
-         "sum(a, b, 1) = 51" would be false.
-       Still possible:
-         a                b             c
-         \{1, 10, 12, 13}  \{2, 3, 4, 5}  \{6, 7, 8, 11}
-         \{1, 10, 12, 13}  \{2, 3, 4, 5}  \{6, 7, 9, 11}
-         \{1, 10, 12, 13}  \{2, 3, 4, 5}  \{6, 8, 9, 11}
-         \{1, 10, 12, 13}  \{2, 3, 4, 5}  \{7, 8, 9, 11}
-
-    Answer: product(a) = 1560, min(b, 20) = 2.
-
-    """
   with_tool(() => {
-    expect run_command("check -", input: input) == CommandResult { stdout }
+    expect check_case("thirteen_cards") == solution("thirteen_cards")
   })
 }
 
 test "hands can be announced, and asked what they have" with scenarios {
-  input = """
-    title Russian Cards
-    deal a[3], b[3], c from 0..6
-    Ann sees a
-    Bob sees b
-    Cy sees c
-    ask a, b
-    Ann: a = \{2, 0, 1} or a = \{0, 3, 4} or a = \{0, 5, 6} or a = \{1, 3, 5} or a = \{6, 4, 2}
-    Bob: I know a, but Cy doesn't know whether a has 2
-    Bob: c = 6
-    narrator: not b has c - 4 and b has 3
-
-    """
-  stdout = """
-    Russian Cards
-    =============
-    a (3 cards), b (3 cards) and c are dealt from 0..6.
-    Ann sees a.
-    Bob sees b.
-    Cy sees c.
-    All of this is common knowledge, and everyone is truthful and reasons perfectly.
-
-    1. Ann: "a = \{2, 0, 1} or a = \{0, 3, 4} or a = \{0, 5, 6} or a = \{1, 3, 5} or a = \{6, 4, 2}."
-    2. Bob: "I know a, but Cy doesn't know whether a has 2."
-    3. Bob: "c = 6."
-    4. The narrator: "Not b has c - 4 and b has 3."
-
-    Find a and b.
-
-    Solution
-    --------
-    The setup allows 140 worlds.
-
-    1. Ann: "a = \{2, 0, 1} or a = \{0, 3, 4} or a = \{0, 5, 6} or a = \{1, 3, 5} or a = \{6, 4, 2}."
-       That rules out 120 worlds, and leaves 20.
-       For example, it can't be that a = \{0, 1, 3}, b = \{2, 4, 5}, c = 6:
-         "a = \{2, 0, 1} or a = \{0, 3, 4} or a = \{0, 5, 6} or a = \{1, 3, 5} or a = \{6, 4, 2}" would be false.
-
-    2. Bob: "I know a, but Cy doesn't know whether a has 2."
-       That rules out 3 worlds, and leaves 17.
-       For example, it can't be that a = \{0, 3, 4}, b = \{1, 5, 6}, c = 2:
-         Cy would see c = 2, which fits 3 worlds, and would know that "a has 2" is false.
-
-    3. Bob: "c = 6."
-       That rules out 14 worlds, and leaves 3.
-       For example, it can't be that a = \{0, 1, 2}, b = \{3, 4, 6}, c = 5:
-         "c = 6" would be false.
-       Still possible:
-         a          b          c
-         \{0, 1, 2}  \{3, 4, 5}  6
-         \{0, 3, 4}  \{1, 2, 5}  6
-         \{1, 3, 5}  \{0, 2, 4}  6
-
-    4. The narrator: "Not b has c - 4 and b has 3."
-       That rules out 2 worlds, and leaves 1.
-       For example, it can't be that a = \{0, 3, 4}, b = \{1, 2, 5}, c = 6:
-         "not b has c - 4 and b has 3" would be false.
-       Still possible:
-         a          b          c
-         \{0, 1, 2}  \{3, 4, 5}  6
-
-    Answer: a = \{0, 1, 2}, b = \{3, 4, 5}.
-
-    """
   with_tool(() => {
-    expect run_command("check -", input: input) == CommandResult { stdout }
+    expect check_case("russian_cards") == solution("russian_cards")
   })
 }
 
 test "hands from different decks are compared, and keep their own deck's order" with scenarios {
-  input = """
-    deal a[2], has from K, 10, 10, 2
-    deal b[2] from 2, 10, K
-    deal d[1] from 3, 1
-    choose sum from 1..2
-    given a = b and d has 2 * sum - 1 and sum(d, sum) > 2
-    Ann sees copies(a, 10), a has has
-    ask a, b, d
-    Ann: I don't know a
-
-    """
-  stdout = """
-    a (2 cards) and has are dealt from K, 10, 10, 2.
-    b (2 cards) is dealt from 2, 10, K.
-    d (1 card) is dealt from 3, 1.
-    sum is one of 1..2.
-    It's given that a = b and d has 2 * sum - 1 and sum(d, sum) > 2.
-    Ann sees copies(a, 10) and whether a has has.
-    All of this is common knowledge, and everyone is truthful and reasons perfectly.
-
-    1. Ann: "I don't know a."
-
-    Find a, b and d.
-
-    Solution
-    --------
-    The setup allows 5 worlds.
-
-    1. Ann: "I don't know a."
-       That rules out 1 world, and leaves 4.
-       For example, it can't be that a = \{K, 2}, has = 10, b = \{2, K}, d = \{3}, sum = 2:
-         Ann would see copies(a, 10) = 0, a has has is false, which fits only that world, and would know that a = \{K, 2}.
-       Still possible:
-         a        has  b        d    sum
-         \{K, 10}  10   \{10, K}  \{3}  2
-         \{K, 10}  2    \{10, K}  \{3}  2
-         \{10, 2}  K    \{2, 10}  \{3}  2
-         \{10, 2}  10   \{2, 10}  \{3}  2
-
-    The reader can't tell, since 2 answers are left.
-      a        b        d
-      \{K, 10}  \{10, K}  \{3}
-      \{10, 2}  \{2, 10}  \{3}
-
-    """
   with_tool(() => {
-    expect run_command("check -", input: input) == CommandResult { exit_code: 1, stdout }
+    expect check_case("several_decks") == solution("several_decks", exit_code: 1)
   })
 }
 
@@ -512,57 +276,10 @@ test "a draft leads to its goal, and doesn't show it" with scenarios {
 }
 
 test "a search leads to its goal, and doesn't show it" with scenarios {
-  stdout = """
-    a and b are dealt from 1..6.
-    It's given that abs(a - b) = 1 and a != 6.
-    Ann sees a.
-    Bob sees b.
-    All of this is common knowledge, and everyone is truthful and reasons perfectly.
-
-    1. At the same time:
-         Ann: "I don't know the answer."
-         Bob: "I don't know the answer."
-    2. At the same time:
-         Ann: "I still don't know the answer."
-         Bob: "I still don't know the answer."
-
-    Find a and b.
-
-    Solution
-    --------
-    The setup allows 9 worlds.
-
-    1. At the same time:
-         Ann: "I don't know the answer."
-         Bob: "I don't know the answer."
-       That rules out 4 worlds, and leaves 5.
-       For example, it can't be that a = 1, b = 2:
-         Ann would see a = 1, which fits only that world, and would know that a = 1, b = 2.
-       Still possible:
-         a  b
-         2  3
-         3  2
-         3  4
-         4  3
-         5  4
-
-    2. At the same time:
-         Ann: "I still don't know the answer."
-         Bob: "I still don't know the answer."
-       That rules out 4 worlds, and leaves 1.
-       For example, it can't be that a = 2, b = 3:
-         Ann would see a = 2, which fits only that world, and would know that a = 2, b = 3.
-       Still possible:
-         a  b
-         3  4
-
-    Answer: a = 3, b = 4.
-
-    """
   with_tool(() => {
     searched =
       run_command("search - --goal 'a * b = 12 and a < b' --rounds 2 --depth 1", input: ladder)
-    expect searched.exit_code == 0 and searched.stdout == stdout
+    expect searched.exit_code == 0 and searched.stdout == solution("ladder_with_goal").stdout
   })
 }
 
@@ -647,43 +364,8 @@ test "punctuation isn't taken for a card" with scenarios {
 }
 
 test "a story and a comment can have any punctuation, and a row a minus sign" with scenarios {
-  input = """
-    story Two cards – and then…
-    pick suit, n from ♠ -1, ♠ 2, ♥ -1  # 红、绿…
-    Ann sees suit
-    ask suit, n
-    Ann: I know that n < 0
-
-    """
-  stdout = """
-    Two cards – and then…
-
-    suit and n together are one of ♠ -1, ♠ 2, ♥ -1.
-    Ann sees suit.
-    All of this is common knowledge, and everyone is truthful and reasons perfectly.
-
-    1. Ann: "I know that n < 0."
-
-    Find suit and n.
-
-    Solution
-    --------
-    The setup allows 3 worlds.
-
-    1. Ann: "I know that n < 0."
-       That rules out 2 worlds, and leaves 1.
-       For example, it can't be that suit = ♠, n = -1:
-         Ann would see suit = ♠, and couldn't rule out suit = ♠, n = 2, where:
-           "n < 0" would be false.
-       Still possible:
-         suit  n
-         ♥     -1
-
-    Answer: suit = ♥, n = -1.
-
-    """
   with_tool(() => {
-    expect run_command("check -", input: input) == CommandResult { stdout }
+    expect check_case("punctuation_in_prose") == solution("punctuation_in_prose")
   })
 }
 
@@ -695,34 +377,8 @@ test "a thousands separator is found in a list" with scenarios {
 }
 
 test "a name's digits aren't the start of a number with a separator" with scenarios {
-  stdout = """
-    x1 is one of 99..102.
-    All of this is common knowledge, and everyone is truthful and reasons perfectly.
-
-    1. The narrator: "x1 > 99."
-
-    Find min(x1,100).
-
-    Solution
-    --------
-    The setup allows 4 worlds.
-
-    1. The narrator: "x1 > 99."
-       That rules out 1 world, and leaves 3.
-       For example, it can't be that x1 = 99:
-         "x1 > 99" would be false.
-       Still possible:
-         x1
-         100
-         101
-         102
-
-    Answer: min(x1,100) = 100.
-
-    """
   with_tool(() => {
-    input = "choose x1 from 99..102\nask min(x1,100)\nnarrator: x1 > 99\n"
-    expect run_command("check -", input: input) == CommandResult { stdout }
+    expect check_case("digits_in_a_name") == solution("digits_in_a_name")
   })
 }
 
