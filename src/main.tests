@@ -7,12 +7,28 @@ const muddy: [u8] = embed "../puzzles/muddy.know"
 const stamps: [u8] = embed "../puzzles/stamps.know"
 const sum_and_product: [u8] = embed "../puzzles/sum_and_product.know"
 
+// Each NAME.txt is all that's printed for a puzzle, which is usually the NAME.know beside it.
+const solved_files = embed "../test/solved/"
+
 const neighbors = """
   choose a, b from 1..5
   given abs(a - b) = 1
   Ann sees a
   Bob sees b
   ask a, b
+
+  """
+
+const ladder =
+  "deal a, b from 1..6\ngiven abs(a - b) = 1 and a != 6\nAnn sees a\nBob sees b\nask a, b\n"
+
+const dates = """
+  pick month, day from May 15, May 16, May 19, June 17, June 18, July 14, July 16, August 14, August 15, August 17
+  Albert sees month
+  Bernard sees day
+  ask month, day
+
+  Albert: I know that Bernard doesn't know the answer
 
   """
 
@@ -28,8 +44,16 @@ fn refusal(message: Str) -> CommandResult {
   CommandResult { exit_code: 2, stderr: "know: {message}\n" }
 }
 
-// Each NAME.txt is all that's printed for a puzzle, which is usually the NAME.know beside it.
-const solved_files = embed "../test/solved/"
+fn too_large(megabytes: Int) -> CommandResult {
+  advice = "so narrow the puzzle or raise --memory"
+  refusal("this is estimated to need more than {megabytes} MB of memory, {advice}")
+}
+
+fn is_mistake_on(line: Int, result: CommandResult) -> Bool {
+  result.exit_code == 2
+    and result.stdout.is_empty()
+    and result.stderr.starts_with("know: line {line}: ")
+}
 
 fn solved_file(name: Str) -> Text {
   (_, bytes) = solved_files.first_where(file => file.0 == name) else panic("there's no such file")
@@ -44,6 +68,8 @@ fn solution(name: Str, exit_code: Int = 0) -> CommandResult {
   CommandResult { exit_code, stdout: solved_file("{name}.txt") }
 }
 
+// Checking a dialogue.
+
 test "classic puzzles have their published answers" with scenarios {
   with_tool(() => {
     expect ends(run_command("check -", input: birthday), 0, "\nAnswer: month = July, day = 16.\n")
@@ -55,53 +81,6 @@ test "classic puzzles have their published answers" with scenarios {
     )
     expect ends(run_command("check -", input: stamps), 0, "\nAnswer: b = \{red, green}.\n")
     expect ends(run_command("check -", input: sum_and_product), 0, "\nAnswer: x = 4, y = 13.\n")
-  })
-}
-
-test "a dialogue that leaves no answer, or several, exits with 1" with scenarios {
-  with_tool(() => {
-    impossible =
-      run_command("check -", input: "{neighbors}Ann: I know b\nAnn: I don't know b\nBob: I know a")
-    expect ends(impossible, 1, "\nThere's no answer, since step 2 can't happen in any world.\n")
-
-    ambiguous = run_command("check -", input: "{neighbors}Ann: I know b")
-    expect ends(ambiguous, 1, "since 2 answers are left.\n  a  b\n  1  2\n  5  4\n")
-    expect ends(
-      run_command("check -", input: "choose x from 1..20\nask x"),
-      1,
-      "  12\n  and 8 more\n",
-    )
-    expect ends(run_command("check neighbors"), 1, "  5  4\n")
-  })
-}
-
-test "bad input exits with 2" with scenarios {
-  with_tool(() => {
-    expect run_command("check x") == refusal("\"x\": no such file or folder")
-    expect run_command("check -", input: [0xff]) == refusal("the puzzle isn't UTF-8")
-    expect run_command("check -", input: "{neighbors}given a = b")
-      == refusal("no world meets all the givens")
-    expect run_command("check -", input: "{neighbors}Ann: I know c")
-      == refusal("line 6: `c` isn't a value that's defined above")
-    expect run_command("check -", input: "{neighbors}Cy sees a * 9223372036854775807")
-      == refusal("line 6: `a * 9223372036854775807` doesn't fit in 64 bits in some world")
-  })
-}
-
-test "search prints what check prints for the draft" with scenarios {
-  with_tool(() => {
-    setup = "{neighbors}given a < 5\n"
-    searched = run_command("search - --seed 7", input: setup)
-    drafted = run_command("draft - --seed 7", input: setup)
-    expect searched.exit_code == 0 and searched.stderr.starts_with("Tried ")
-    expect run_command("check -", input: drafted.stdout)
-      == CommandResult { stdout: searched.stdout }
-    expect run_command("search neighbors --tries 3") == CommandResult {
-      exit_code: 1,
-      stderr: "know: tried 3 dialogues, and none left exactly one answer\n",
-    }
-
-    expect run_command("search neighbors --depth 4").exit_code == 2
   })
 }
 
@@ -122,71 +101,24 @@ test "a step has its count, an example and the worlds that are left" with scenar
   })
 }
 
-fn too_large(megabytes: Int) -> CommandResult {
-  advice = "so narrow the puzzle or raise --memory"
-  refusal("this is estimated to need more than {megabytes} MB of memory, {advice}")
-}
-
-test "every command takes --memory, which is at least 1 and changes no output" with scenarios {
+test "a dialogue that leaves no answer, or several, exits with 1" with scenarios {
   with_tool(() => {
-    for command in ["check", "search", "draft"] {
-      none_at_all = run_command("{command} neighbors --memory 0")
-      expect none_at_all.exit_code == 2 and none_at_all.stdout.is_empty()
-      expect none_at_all.stderr.contains("at least 1")
+    impossible =
+      run_command("check -", input: "{neighbors}Ann: I know b\nAnn: I don't know b\nBob: I know a")
+    expect ends(impossible, 1, "\nThere's no answer, since step 2 can't happen in any world.\n")
 
-      input = "{neighbors}given a < 5\n"
-      usual = run_command("{command} -", input: input)
-      expect not usual.stdout.is_empty()
-      for megabytes in [1, Int.max_value()] {
-        expect run_command("{command} - --memory {megabytes}", input: input) == usual
-      }
-    }
+    ambiguous = run_command("check -", input: "{neighbors}Ann: I know b")
+    expect ends(ambiguous, 1, "since 2 answers are left.\n  a  b\n  1  2\n  5  4\n")
+    expect ends(
+      run_command("check -", input: "choose x from 1..20\nask x"),
+      1,
+      "  12\n  and 8 more\n",
+    )
+    expect ends(run_command("check neighbors"), 1, "  5  4\n")
   })
 }
 
-test "decks that can be numbered but won't fit are refused" with scenarios {
-  with_tool(() => {
-    for command in ["check", "search", "draft"] {
-      expect run_command("{command} -", input: "choose x from 1..1000000000, 0\nask x")
-        == too_large(4000)
-    }
-
-    // Either of these would fit by itself.
-    two = "choose x from 1..4000, 0\nchoose y from 1..4000, 0\ngiven x + y = 0\nask x"
-    expect run_command("check - --memory 1", input: two) == too_large(1)
-  })
-}
-
-test "a puzzle with too many worlds for its memory is refused" with scenarios {
-  with_tool(() => {
-    input = "choose x, y from 0..6000\ngiven x < y\nSam sees x + y\nPat sees x * y\nask x, y\n"
-    for command in ["check", "search", "draft"] {
-      expect run_command("{command} - --memory 100", input: input) == too_large(100)
-    }
-  })
-}
-
-test "the longest chains that a line can have are solved" with scenarios {
-  with_tool(() => {
-    setup = "choose x, y from 1..2\ngiven x <= y\nAnn sees x\nask x\n"
-    wonders = "Ann wonders whether y{"+y".repeat(2490)} > 9  # Just 5,000 characters count.\n"
-    expect run_command("check - --memory 1000", input: "{setup}{wonders}Ann: I know y")
-      == run_command("check -", input: "{setup}Ann: I know y")
-
-    for line in [
-      "given 0 < y{"+y".repeat(2496)}",
-      "Bob sees y{"*1".repeat(2496)}",
-      "narrator: Ann knows y too{" or x = 2".repeat(995)}",
-    ] {
-      input = "{setup.replace("1..2", "-9..2")}{line}\nAnn: I know y"
-      expect ends(run_command("check -", input: input), 0, "\nAnswer: x = 2.\n")
-    }
-
-    continued = "narrator: max(x{"+x".repeat(1300)},\n  y{"+y".repeat(1300)}) > 9"
-    expect run_command("check -", input: setup + continued)
-      == refusal("line 5: this line is too long, with more than 5,000 characters apart from spaces")
-  })
-}
+// Checking a dialogue about hands.
 
 test "a hand of stamps has no order, so Bob can know his" with scenarios {
   with_tool(() => {
@@ -225,6 +157,21 @@ test "hands from different decks are compared, and keep their own deck's order" 
   })
 }
 
+// Reading a file, and reporting its mistakes.
+
+test "bad input exits with 2" with scenarios {
+  with_tool(() => {
+    expect run_command("check x") == refusal("\"x\": no such file or folder")
+    expect run_command("check -", input: [0xff]) == refusal("the puzzle isn't UTF-8")
+    expect run_command("check -", input: "{neighbors}given a = b")
+      == refusal("no world meets all the givens")
+    expect run_command("check -", input: "{neighbors}Ann: I know c")
+      == refusal("line 6: `c` isn't a value that's defined above")
+    expect run_command("check -", input: "{neighbors}Cy sees a * 9223372036854775807")
+      == refusal("line 6: `a * 9223372036854775807` doesn't fit in 64 bits in some world")
+  })
+}
+
 test "a hand that's misused is reported with its line" with scenarios {
   with_tool(() => {
     setup = "deal a[2], b[2] from 1..6\nAnn sees a\n"
@@ -232,6 +179,91 @@ test "a hand that's misused is reported with its line" with scenarios {
       == refusal("line 4: expected a number, but `a` is a hand")
     expect run_command("check -", input: "{setup}given a != \{1, 2, 3}\nask b\n")
       == refusal("line 3: `a` has 2 cards, but is compared with a hand of 3")
+  })
+}
+
+test "the longest chains that a line can have are solved" with scenarios {
+  with_tool(() => {
+    setup = "choose x, y from 1..2\ngiven x <= y\nAnn sees x\nask x\n"
+    wonders = "Ann wonders whether y{"+y".repeat(2490)} > 9  # Just 5,000 characters count.\n"
+    expect run_command("check - --memory 1000", input: "{setup}{wonders}Ann: I know y")
+      == run_command("check -", input: "{setup}Ann: I know y")
+
+    for line in [
+      "given 0 < y{"+y".repeat(2496)}",
+      "Bob sees y{"*1".repeat(2496)}",
+      "narrator: Ann knows y too{" or x = 2".repeat(995)}",
+    ] {
+      input = "{setup.replace("1..2", "-9..2")}{line}\nAnn: I know y"
+      expect ends(run_command("check -", input: input), 0, "\nAnswer: x = 2.\n")
+    }
+
+    continued = "narrator: max(x{"+x".repeat(1300)},\n  y{"+y".repeat(1300)}) > 9"
+    expect run_command("check -", input: setup + continued)
+      == refusal("line 5: this line is too long, with more than 5,000 characters apart from spaces")
+  })
+}
+
+test "a hyphen in a row isn't taken for a minus sign" with scenarios {
+  input = """
+    pick home, away from 3-0, 2-1
+    Ann sees home + away
+    ask home, away
+    Ann: I know that home = 3
+
+    """
+  advice = "write `3-0` as `3 0`, or as `3 -0` if that's a minus sign"
+  with_tool(() => {
+    expect run_command("check -", input: input)
+      == refusal("line 1: a row's values need a space between them, so {advice}")
+  })
+}
+
+test "punctuation isn't taken for a card" with scenarios {
+  with_tool(() => {
+    dots = "deal a, b, c, d from A, 2, …, K\nAnn sees a, b, c\nask d\nAnn: I know that d = K\n"
+    expect is_mistake_on(1, run_command("check -", input: dots))
+
+    commas = "title Red，green，blue\nchoose a from red，green，blue\nask a\n"
+    expect is_mistake_on(2, run_command("check -", input: commas))
+  })
+}
+
+test "a story and a comment can have any punctuation, and a row a minus sign" with scenarios {
+  with_tool(() => {
+    expect check_case("punctuation_in_prose") == solution("punctuation_in_prose")
+  })
+}
+
+test "a thousands separator is found in a list" with scenarios {
+  with_tool(() => {
+    input = "choose x from 500,1,000\nask x\nnarrator: x > 100\n"
+    expect is_mistake_on(1, run_command("check -", input: input))
+  })
+}
+
+test "a name's digits aren't the start of a number with a separator" with scenarios {
+  with_tool(() => {
+    expect check_case("digits_in_a_name") == solution("digits_in_a_name")
+  })
+}
+
+// Searching for a dialogue.
+
+test "search prints what check prints for the draft" with scenarios {
+  with_tool(() => {
+    setup = "{neighbors}given a < 5\n"
+    searched = run_command("search - --seed 7", input: setup)
+    drafted = run_command("draft - --seed 7", input: setup)
+    expect searched.exit_code == 0 and searched.stderr.starts_with("Tried ")
+    expect run_command("check -", input: drafted.stdout)
+      == CommandResult { stdout: searched.stdout }
+    expect run_command("search neighbors --tries 3") == CommandResult {
+      exit_code: 1,
+      stderr: "know: tried 3 dialogues, and none left exactly one answer\n",
+    }
+
+    expect run_command("search neighbors --depth 4").exit_code == 2
   })
 }
 
@@ -243,18 +275,22 @@ test "a dialogue is drafted for hands" with scenarios {
   })
 }
 
-const ladder =
-  "deal a, b from 1..6\ngiven abs(a - b) = 1 and a != 6\nAnn sees a\nBob sees b\nask a, b\n"
+test "a search passes over a statement that would be nested too deeply" with scenarios {
+  with_tool(() => {
+    setup =
+      "deal a[2] from 1..4\nSam sees sum(a)\nSam wonders whether {"not ".repeat(127)}a has 1\n"
+    expect run_command("draft - --rounds 1", input: "{setup}ask sum(a)\n") == CommandResult {
+      exit_code: 1,
+      stderr: "know: tried 0 dialogues, and none left exactly one answer\n",
+    }
 
-const dates = """
-  pick month, day from May 15, May 16, May 19, June 17, June 18, July 14, July 16, August 14, August 15, August 17
-  Albert sees month
-  Bernard sees day
-  ask month, day
+    input = "{setup}Sam wonders a\nask sum(a)\n"
+    drafted = run_command("draft - --rounds 1", input: input)
+    expect drafted.exit_code == 0 and drafted.stdout == "{input}\nSam: I don't know a\n"
+  })
+}
 
-  Albert: I know that Bernard doesn't know the answer
-
-  """
+// Searching with a goal.
 
 test "a draft leads to its goal, and doesn't show it" with scenarios {
   rounds = """
@@ -332,67 +368,43 @@ test "a mistake in a goal has --goal in place of a line, and check takes no goal
   })
 }
 
-test "a hyphen in a row isn't taken for a minus sign" with scenarios {
-  input = """
-    pick home, away from 3-0, 2-1
-    Ann sees home + away
-    ask home, away
-    Ann: I know that home = 3
+// Keeping within --memory.
 
-    """
-  advice = "write `3-0` as `3 0`, or as `3 -0` if that's a minus sign"
+test "every command takes --memory, which is at least 1 and changes no output" with scenarios {
   with_tool(() => {
-    expect run_command("check -", input: input)
-      == refusal("line 1: a row's values need a space between them, so {advice}")
+    for command in ["check", "search", "draft"] {
+      none_at_all = run_command("{command} neighbors --memory 0")
+      expect none_at_all.exit_code == 2 and none_at_all.stdout.is_empty()
+      expect none_at_all.stderr.contains("at least 1")
+
+      input = "{neighbors}given a < 5\n"
+      usual = run_command("{command} -", input: input)
+      expect not usual.stdout.is_empty()
+      for megabytes in [1, Int.max_value()] {
+        expect run_command("{command} - --memory {megabytes}", input: input) == usual
+      }
+    }
   })
 }
 
-fn is_mistake_on(line: Int, result: CommandResult) -> Bool {
-  result.exit_code == 2
-    and result.stdout.is_empty()
-    and result.stderr.starts_with("know: line {line}: ")
-}
-
-test "punctuation isn't taken for a card" with scenarios {
+test "decks that can be numbered but won't fit are refused" with scenarios {
   with_tool(() => {
-    dots = "deal a, b, c, d from A, 2, …, K\nAnn sees a, b, c\nask d\nAnn: I know that d = K\n"
-    expect is_mistake_on(1, run_command("check -", input: dots))
-
-    commas = "title Red，green，blue\nchoose a from red，green，blue\nask a\n"
-    expect is_mistake_on(2, run_command("check -", input: commas))
-  })
-}
-
-test "a story and a comment can have any punctuation, and a row a minus sign" with scenarios {
-  with_tool(() => {
-    expect check_case("punctuation_in_prose") == solution("punctuation_in_prose")
-  })
-}
-
-test "a thousands separator is found in a list" with scenarios {
-  with_tool(() => {
-    input = "choose x from 500,1,000\nask x\nnarrator: x > 100\n"
-    expect is_mistake_on(1, run_command("check -", input: input))
-  })
-}
-
-test "a name's digits aren't the start of a number with a separator" with scenarios {
-  with_tool(() => {
-    expect check_case("digits_in_a_name") == solution("digits_in_a_name")
-  })
-}
-
-test "a search passes over a statement that would be nested too deeply" with scenarios {
-  with_tool(() => {
-    setup =
-      "deal a[2] from 1..4\nSam sees sum(a)\nSam wonders whether {"not ".repeat(127)}a has 1\n"
-    expect run_command("draft - --rounds 1", input: "{setup}ask sum(a)\n") == CommandResult {
-      exit_code: 1,
-      stderr: "know: tried 0 dialogues, and none left exactly one answer\n",
+    for command in ["check", "search", "draft"] {
+      expect run_command("{command} -", input: "choose x from 1..1000000000, 0\nask x")
+        == too_large(4000)
     }
 
-    input = "{setup}Sam wonders a\nask sum(a)\n"
-    drafted = run_command("draft - --rounds 1", input: input)
-    expect drafted.exit_code == 0 and drafted.stdout == "{input}\nSam: I don't know a\n"
+    // Either of these would fit by itself.
+    two = "choose x from 1..4000, 0\nchoose y from 1..4000, 0\ngiven x + y = 0\nask x"
+    expect run_command("check - --memory 1", input: two) == too_large(1)
+  })
+}
+
+test "a puzzle with too many worlds for its memory is refused" with scenarios {
+  with_tool(() => {
+    input = "choose x, y from 0..6000\ngiven x < y\nSam sees x + y\nPat sees x * y\nask x, y\n"
+    for command in ["check", "search", "draft"] {
+      expect run_command("{command} - --memory 100", input: input) == too_large(100)
+    }
   })
 }
