@@ -118,6 +118,24 @@ test "a dialogue that leaves no answer, or several, exits with 1" with scenarios
   })
 }
 
+test "a solution stops at the step that can't happen" with scenarios {
+  with_tool(() => {
+    expect check_case("speaking_in_turn") == solution("speaking_in_turn", exit_code: 1)
+  })
+}
+
+test "division rounds down, and an earlier round keeps it from zero" with scenarios {
+  with_tool(() => {
+    expect check_case("negative_division") == solution("negative_division", exit_code: 1)
+  })
+}
+
+test "`too` closes a `knows`" with scenarios {
+  with_tool(() => {
+    expect check_case("closed_by_too") == solution("closed_by_too")
+  })
+}
+
 // Checking a dialogue about hands.
 
 test "a hand of stamps has no order, so Bob can know his" with scenarios {
@@ -165,10 +183,19 @@ test "bad input exits with 2" with scenarios {
     expect run_command("check -", input: [0xff]) == refusal("the puzzle isn't UTF-8")
     expect run_command("check -", input: "{neighbors}given a = b")
       == refusal("no world meets all the givens")
+    expect run_command("check -", input: "deal a, b from 1..3\ngiven a = b\nask a\n")
+      == refusal("no world meets all the givens")
     expect run_command("check -", input: "{neighbors}Ann: I know c")
       == refusal("line 6: `c` isn't a value that's defined above")
     expect run_command("check -", input: "{neighbors}Cy sees a * 9223372036854775807")
       == refusal("line 6: `a * 9223372036854775807` doesn't fit in 64 bits in some world")
+  })
+}
+
+test "the left side of an `and` doesn't protect what someone knows" with scenarios {
+  with_tool(() => {
+    input = "choose x from 0..2\nAnn sees x\nask x\nnarrator: x != 0 and Ann knows that 2 / x = 1\n"
+    expect is_mistake_on(4, run_command("check -", input: input))
   })
 }
 
@@ -248,6 +275,12 @@ test "a name's digits aren't the start of a number with a separator" with scenar
   })
 }
 
+test "01 is 1, 1,-100 is two cards, and G# is G and a comment" with scenarios {
+  with_tool(() => {
+    expect check_case("odd_cards") == solution("odd_cards", exit_code: 1)
+  })
+}
+
 // Searching for a dialogue.
 
 test "search prints what check prints for the draft" with scenarios {
@@ -264,6 +297,16 @@ test "search prints what check prints for the draft" with scenarios {
     }
 
     expect run_command("search neighbors --depth 4").exit_code == 2
+  })
+}
+
+test "a puzzle that's already solved isn't drafted" with scenarios {
+  with_tool(() => {
+    expect run_command("draft -", input: "choose x from 1..3\nAnn sees x\nask x\nAnn: x > 2\n")
+      == CommandResult {
+        exit_code: 1,
+        stderr: "know: the puzzle already has one answer, so there's nothing to add\n",
+      }
   })
 }
 
@@ -348,6 +391,10 @@ test "a second goal replaces the first" with scenarios {
     alone = run_command("draft - --goal a=3", input: ladder)
     expect alone.exit_code == 0
     expect run_command("draft - --goal a=2 --goal a=3", input: ladder) == alone
+
+    input = "choose x from 1..3\nAnn sees x / 2\nask x\n"
+    drafted = run_command("draft - --goal 'x = 2' --goal 'x = 1' --rounds 1", input: input)
+    expect drafted.exit_code == 0 and drafted.stdout == "{input}\nAnn: I know the answer\n"
   })
 }
 

@@ -275,6 +275,11 @@ test "a list that can't be one number needs no spaces" {
     == list.count(",") + 1
 }
 
+test "a word's digits aren't a number, so £1,000 is two cards" {
+  expect parse("choose prize from £1,000\nask prize").words.keys() == ["£1", "0"]
+  expect parse("choose prize from £1000\nask prize").words.keys() == ["£1000"]
+}
+
 // The test's limit on steps stops a reader that compares each word with all of the others.
 test "a deck with as many words as a dictionary is read quickly" {
   expect world_count("choose card from 1..200000, joker\ngiven card != 200000\nask card") == 200_000
