@@ -1,9 +1,7 @@
 // Generates puzzles with hands, and solves them from README.md's words alone. A hand is a list of
 // cards, and a formula is its text and its value in each world. No hand is ever numbered.
 import sim
-import ./judge { play }
-import ./model { Model }
-import ./puzzle_file
+import ./helpers { describe_survivors }
 import ./search { Settings }
 import ./setter
 import ./wording { values_of }
@@ -203,12 +201,6 @@ fn printed(world: World) -> Text {
     .join(", ")
 }
 
-fn survivors_of(source: Str) -> List<Text> {
-  model = Model.new(puzzle_file.parse(source))
-  left = play(model, model.all_worlds(), model.puzzle.dialogue)
-  left.list().map(world => values_of(model, model.puzzle.hidden, world))
-}
-
 test "a dialogue about hands leaves the plain dealer's worlds, in their order" (_run: u64) {
   set_time_limit(120s)
   var game = Table.new()
@@ -224,7 +216,11 @@ test "a dialogue about hands leaves the plain dealer's worlds, in their order" (
   for _ in 0..4 {
     (statement, left) = game.any_statement(alive)
     trace(game.source + statement)
-    expect survivors_of(game.source + statement) == left.map(at => printed(game.worlds[at]))
+    found = describe_survivors(game.source + statement, (model, world) => {
+      values_of(model, model.puzzle.hidden, world)
+    })
+
+    expect found == left.map(at => printed(game.worlds[at]))
     if not left.is_empty() {
       game.source.add(statement)
       alive = left

@@ -1,3 +1,4 @@
+import ./helpers { model_of }
 import ./model { Model }
 import ./plain { World }
 import ./puzzle { Puzzle }
@@ -10,7 +11,7 @@ const neighbors = "choose a, b from 1..4\ngiven abs(a - b) = 1\nAnn sees a\nBob 
 
 // Leaves out the heading.
 fn why(dialogue: Str, world: Int) -> Text {
-  model = Model.new(puzzle_file.parse(neighbors + dialogue))
+  model = model_of(neighbors + dialogue)
   survivors = model.all_worlds()
   var judge = Judge.new(model, survivors)
   why_ruled_out(edit judge, model.puzzle.dialogue[0], world)[1..].map(line => line[2..]).join("\n")

@@ -1,10 +1,11 @@
 import sim
+import ./helpers { model_of }
 import ./judge { play }
 import ./plain
 import ./samples
 
 fn standing_after(source: Str, goal: Str) -> Standing {
-  model = Model.new(puzzle_file.parse(source))
+  model = model_of(source)
   Goal.new(goal, model).standing(model, play(model, model.all_worlds(), model.puzzle.dialogue))
 }
 
@@ -60,7 +61,7 @@ test "a given protects a goal and a round doesn't, in rows or not" {
   (last, has_rows) = each((4, false), (64, true))
   setup = "choose x from 1..4\nchoose y from 1..{last}\nAnn sees x\nask x, y\n"
   protected = "{setup}given x + y != y + 2"
-  expect (Model.new(puzzle_file.parse(protected)).worlds.layout is :in_rows(_)) == has_rows
+  expect (model_of(protected).worlds.layout is :in_rows(_)) == has_rows
 
   goal = each("2 / (x - 2) = 1", "y / (x - 2) = 1")
   expect standing_after(protected, goal) == :open
@@ -74,7 +75,7 @@ test "generated goals stand as they do for the plain solver, or have its mistake
   trace((source, goal))
 
   // judge.tests compares the setups that have a mistake.
-  model = Model.new(puzzle_file.parse(source)) catch _ { return }
+  model = model_of(source) catch _ { return }
   term = puzzle_file.parse("{source}given {goal}").givens[model.puzzle.givens.size].term
   worlds = plain.worlds_of(model.puzzle)
   met = worlds.filter(world => plain.value(term, world) == 1) catch _ {

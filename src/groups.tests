@@ -1,8 +1,7 @@
 import random
 import sim
+import ./helpers { filtered, model_of }
 import ./model { Model }
-import ./puzzle_file
-import ./samples { filtered }
 
 type Small = Int where 0 <= it <= 2
 data Sample { is_alive: Bool, seen: Small, secret: Small }
@@ -97,7 +96,7 @@ test "sweeps along rows agree with gathering each group" (seed: u64) {
   views = "A sees {sim.one_of(stepped_views)}\nB sees {sim.one_of(stepped_views)}"
   source = "{sim.one_of(draws_in_rows)}\n{views}\nask x, y, z"
   trace(source)
-  model = Model.new(puzzle_file.parse(source))
+  model = model_of(source)
   expect model.worlds.layout is :in_rows(_)
 
   var rng = random.new(seed)
@@ -138,8 +137,7 @@ test "a few survivors with many labels are swept by hashing" {
 }
 
 test "the sieve steps over the words that a row has lost" {
-  model =
-    Model.new(puzzle_file.parse("choose x from 1..6\nchoose z from 1..600\nA sees x * z\nask x, z"))
+  model = model_of("choose x from 1..6\nchoose z from 1..600\nA sees x * z\nask x, z")
   survivors = filtered(
     model.all_worlds(),
     world => world / 32 % 5 < 2 and world % 1024 < 600 - world / 12,
@@ -183,7 +181,7 @@ test "a sweep that's split into parts agrees with gathering each group" (seed: u
   views = "A sees {sim.one_of(stepped_views)}\nB sees {sim.one_of(stepped_views)}"
   source = "{sim.one_of(large_draws)}\n{views}\nask x, y, z"
   trace(source)
-  model = Model.new(puzzle_file.parse(source))
+  model = model_of(source)
 
   var rng = random.new(seed)
   survivors = scattered(model.all_worlds(), edit rng)
@@ -205,6 +203,6 @@ fn Groups.label_limit(self) -> Int {
 
 test "a view of plain variables has no label for each pair that the givens rule out" {
   source = "choose a, b from 1..300\nchoose c from 0..1\ngiven abs(a - b) = 1\nA sees a, b\nask c"
-  model = Model.new(puzzle_file.parse(source))
+  model = model_of(source)
   expect model.groups_of(0).label_limit() <= 8 * model.worlds.count()
 }

@@ -1,6 +1,5 @@
-import ./model { Model }
+import ./helpers { model_of }
 import ./puzzle { Mistake }
-import ./puzzle_file
 import ./report
 
 // This leaves one world, since each hand takes its whole deck.
@@ -19,7 +18,7 @@ const setup = """
   """
 
 fn is_true(text: Str) -> Bool {
-  report.solve(Model.new(puzzle_file.parse("{setup}narrator: {text}"))).has_one_answer
+  report.solve(model_of("{setup}narrator: {text}")).has_one_answer
 }
 
 fn holds(text: Str) -> Bool { is_true(text) and not is_true("not ({text})") }
@@ -110,9 +109,9 @@ test "whether a hand overflows doesn't depend on the order of its deck" {
   deck = (cards[first..] + cards[..first]).map(card => "{card}").join(", ")
   source = "deal a[3] from {deck}\nask {function}(a)"
   if expected is some(value) {
-    expect report.solve(Model.new(puzzle_file.parse(source))).text.ends_with("(a) = {value}.\n")
+    expect report.solve(model_of(source)).text.ends_with("(a) = {value}.\n")
   } else {
-    expect Model.new(puzzle_file.parse(source)) fails Mistake { line: some(2), .. }
+    expect model_of(source) fails Mistake { line: some(2), .. }
   }
 }
 

@@ -1,16 +1,10 @@
 import random
 import sim
+import ./helpers { model_of, survivors_of }
 import ./plain
 import ./puzzle_file
 import ./repertoire
 import ./samples
-
-fn survivors_of(source: Str) -> List<List<Int>> {
-  model = Model.new(puzzle_file.parse(source))
-  play(model, model.all_worlds(), model.puzzle.dialogue).list().map(world => {
-    model.puzzle.hidden.parts.map(variable => model.worlds.value_in(world, variable))
-  })
-}
 
 const muddy = "choose a, b from 0..1\ngiven a + b > 0\nAnn sees b\nBob sees a\nask a, b\n"
 
@@ -203,7 +197,7 @@ test "over a million worlds, a round's tally describes the worlds that it leaves
     ask x, y
     """
   trace(source)
-  model = Model.new(puzzle_file.parse(source))
+  model = model_of(source)
   var judge = Judge.new(model, model.all_worlds())
   rounds = repertoire.moves(model.puzzle, 2).map(move => judge.prepare(move.round))
   for at, found in judge.tally_each(rounds) {
@@ -237,7 +231,7 @@ test "a value that fails in only some worlds is a mistake, whatever it's listed 
 
 // Returns how many findings a judge has to hand on after the dialogue.
 fn findings_after(source: Str) -> Int {
-  model = Model.new(puzzle_file.parse(source))
+  model = model_of(source)
   var judge = Judge.new(model, model.all_worlds())
   for round in model.puzzle.dialogue {
     left = judge.after(round)

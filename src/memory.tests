@@ -1,6 +1,6 @@
 // However much memory a run is allowed, it keeps within that, whether it's refused or not.
 import tasks
-import ./model { Model }
+import ./helpers { model_of }
 import ./puzzle_file
 import ./report
 import ./search { Settings }
@@ -17,8 +17,7 @@ fn Run.output(self, memory: Int) -> Text {
     return setter.generate(@source, Settings { ..settings, memory }).source
   }
 
-  budget = Budget.new(memory)
-  report.solve(Model.new(puzzle_file.parse(@source, budget), budget)).text
+  report.solve(model_of(@source, Budget.new(memory))).text
 }
 
 // Returns none if the run is refused for its size. The test fails if it takes more than it may.

@@ -1,5 +1,5 @@
 import tasks
-import ./model { Model }
+import ./helpers { describe_survivors }
 import ./space
 import ./wording
 import ./worlds { Worlds }
@@ -131,8 +131,7 @@ fn spellings(pieces: [Text], count: Int) -> List<Text> {
 
 // Returns the values in each world, as a solution would print them.
 fn worlds_in(source: Str) -> Set<List<Text>> {
-  model = Model.new(parse(source))
-  Set.of(model.all_worlds().list().map(world => {
+  Set.of(describe_survivors(source, (model, world) => {
     model.puzzle.hidden.parts.map(part => wording.value_of(model, part, world))
   }))
 }

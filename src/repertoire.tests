@@ -1,5 +1,5 @@
+import ./helpers { model_of }
 import ./judge
-import ./model { Model }
 import ./puzzle_file
 
 const pair = "choose a, b from 1..3\nAnn sees a\nBob sees b\nAnn wonders b\nask a, b\n"
@@ -22,7 +22,7 @@ test "each level of depth adds three remarks about each other mind" {
 }
 
 test "every move means the same once it's written and read back" {
-  model = Model.new(puzzle_file.parse(trio))
+  model = model_of(trio)
   for move in moves(model.puzzle, 3) {
     reread = puzzle_file.parse(trio + script(model.puzzle, [move.round]))
     expect judge.play(model, model.all_worlds(), reread.dialogue)

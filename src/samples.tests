@@ -1,7 +1,6 @@
 // Generates puzzles about three numbers x, y and z. They favor the shapes that have a fast path,
 // and those that only just miss one.
 import sim
-import ./world_set { WorldSet, filter_word, world_at }
 
 const draws: List<Text> = [
   "choose x, y from 1..3\nchoose z from 1..40",
@@ -86,11 +85,4 @@ pub fn any_round() -> Text {
   })
 
   statements.join("meanwhile ")
-}
-
-// Returns the worlds that pass the test, with every word kept.
-pub fn filtered(worlds: WorldSet, passes: pure fn(Int) -> Bool) -> WorldSet {
-  worlds.with_words(List.filled_by(worlds.words.size, at => {
-    filter_word(worlds.words[at], world_at(worlds.places[at], 0), passes)
-  }))
 }

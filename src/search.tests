@@ -1,5 +1,6 @@
 import sim
 import ./goal { GoalMistake }
+import ./helpers { model_of }
 import ./plain { World }
 import ./puzzle { Puzzle }
 import ./puzzle_file
@@ -164,7 +165,7 @@ test "generated setups get the plain search's dialogue for a goal" (seed: u8, de
 }
 
 test "no tries are spent after a dialogue that has lost the goal" {
-  model = Model.new(puzzle_file.parse("choose x from 1..4\nAnn sees x / 2\nask x"))
+  model = model_of("choose x from 1..4\nAnn sees x / 2\nask x")
   goal = Goal.new("x = 1", model)
 
   // Ann has two statements. One leaves 1 and 4, and the other 2 and 3.

@@ -1,3 +1,5 @@
+import ./helpers { model_of }
+
 type Digit = Int where 0 <= it <= 4
 type Cell = (Digit, Digit)
 type Rounds = Int where 1 <= it <= 5
@@ -118,7 +120,7 @@ test "however near the limit a subject is, what's drafted can be read back" {
     return
   }
 
-  expect report.solve(Model.new(puzzle_file.parse(generated.source))).has_one_answer
+  expect report.solve(model_of(generated.source)).has_one_answer
 }
 
 test "however deeply a subject nests, what's drafted can be read back" {
@@ -127,7 +129,7 @@ test "however deeply a subject nests, what's drafted can be read back" {
     each("whether {"not ".repeat(levels)}x = 2", "{"(".repeat(levels)}x{")".repeat(levels)}, y")
   settings = Settings { tries: 300, depth: each(1, 2, 3) }
   generated = generate("{digits}Pat wonders {subject}\n", settings) catch :none_found(_) { return }
-  expect report.solve(Model.new(puzzle_file.parse(generated.source))).has_one_answer
+  expect report.solve(model_of(generated.source)).has_one_answer
 }
 
 test "the reader gets one answer within the goal, and each round is needed for one of those" (

@@ -1,6 +1,6 @@
 import random
 import sim
-import ./samples { filtered }
+import ./helpers { filtered }
 
 // It has several blocks.
 fn multiples_of(factor: Int) -> WorldSet {

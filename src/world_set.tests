@@ -1,4 +1,4 @@
-import ./samples { filtered }
+import ./helpers { filtered }
 
 test "a full set has just the worlds below its count" {
   count = each(0, 1, 63, 64, 65, 128, 200)

@@ -1,5 +1,5 @@
+import ./helpers { filtered }
 import ./puzzle { Mistake }
-import ./samples { filtered }
 
 fn formula(term: Term) -> Formula { Formula { term, kind: :number, text: "f", line: 7 } }
 
