@@ -7,9 +7,11 @@ import ./hands { HandSize, max_hand_size }
 import ./holding { Holding }
 import ./line { Line }
 import ./memory { Budget }
+import ./misreading
 import ./puzzle {
   Character, Draw, Formula, Kind, Method, Mistake, Name, Puzzle, Round, Statement, View,
 }
+import ./source_lines { checked_lines }
 import ./space { Deck, Range, SetupError, Space, max_codes }
 
 const reserved: List<Text> = [
@@ -28,7 +30,7 @@ const too_deep = "this is nested too deeply"
 
 pub fn parse(source: Str, budget: Budget = Budget.new()) -> Puzzle {
   var puzzle = Puzzle {}
-  for (number, text) in numbered_lines(source) {
+  for (number, text) in checked_lines(source) {
     var line = start_line(text, number)
     read_line(edit puzzle, edit line, budget) catch failure {
       match failure {
@@ -48,7 +50,7 @@ pub fn parse(source: Str, budget: Budget = Budget.new()) -> Puzzle {
 
 // Reads a condition that isn't in the file, just as it would be read after `given`.
 pub fn parse_condition(source: Str, puzzle: Puzzle) -> Formula {
-  lines = numbered_lines("given {source}")
+  lines = checked_lines("given {source}")
   (number, text) = lines[0]
   var line = start_line(text, number)
   if lines.size > 1 { fail line.mistake("the condition has to be on one line") }
@@ -90,79 +92,6 @@ fn describe(error: SetupError) -> Text {
     :too_many_worlds => "there are more than {max_codes.with_commas()} worlds to number"
     :too_few_cards => "there aren't enough cards to deal"
   }
-}
-
-// Leaves out blank lines and comments, and makes every kind of space a plain one. Outside the title
-// and the story, a line that ends with a comma is joined to the next.
-fn numbered_lines(source: Str) -> List<(Int, Text)> {
-  var lines = List<(Int, Text)>(), is_continued = false
-  for index, raw in source.trim_prefix("\u{feff}").lines() {
-    for c in raw.chars {
-      if c != '\t' and c.is_unsafe_to_print() {
-        fail Mistake { line: index + 1, message: "this line has a control character" }
-      }
-    }
-
-    spaced = unicode.split_where(raw, c => c.is_space()).join(" ")
-    is_prose = not is_continued and Line.new(spaced, index + 1).peek_name() is "title" | "story"
-    text = (if is_prose { spaced[..] } else { spaced.cut('#').0 }).trim()
-    if text.is_empty() { continue }
-    if not is_prose {
-      check_punctuation(text, index + 1)
-      check_commas(text, index + 1)
-    }
-
-    if is_continued {
-      lines[lines.size - 1].1.add(" {text}")
-    } else {
-      lines.push((index + 1, text))
-    }
-
-    is_continued = not is_prose and text.ends_with(",")
-  }
-
-  lines
-}
-
-// Any character outside ASCII would be read as part of a word, so an ellipsis would be a card.
-fn check_punctuation(text: Str, line: Int) {
-  for c in text.chars {
-    advice = match c {
-      '\u{2025}' | '\u{2026}' | '\u{22ef}' => "write out every value, or a range such as `2..10`"
-      '\u{2010}'..='\u{2015}' | '\u{2212}' =>
-        "write `-` for minus, `..` for a range of numbers, or `_` within a word"
-      '\u{60c}' | '\u{3001}' | '\u{ff0c}' | '\u{ff1b}' => "write `,`"
-      else => continue
-    }
-
-    fail Mistake { line, message: "in place of `{c}` (U+{Int(c).hex(4).upper_ascii()}), {advice}" }
-  }
-}
-
-// A comma separates values, so 2,500 would be read as 2 and 500, whichever the author meant.
-fn check_commas(text: Str, number: Int) {
-  var line = Line.new(text, number)
-  while line.next_numerals() is some(numerals) {
-    var before = numerals[..0]
-    for digits in numerals.split(',') {
-      if not before.is_empty() and digits.size == 3 {
-        fail line.mistake(advice_on_commas(numerals.trim_chars(","), "{before},{digits}"))
-      }
-
-      before = digits
-    }
-  }
-}
-
-// `pair` is the part of the numerals that's at fault.
-fn advice_on_commas(numerals: Str, pair: Str) -> Text {
-  if numerals.replace(",", "").to_int() is some(one) and one.with_commas() == numerals {
-    list = numerals.replace(",", ", ")
-    return "write `{numerals}` as `{one}` if it's one number, or else as `{list}`"
-  }
-
-  advice = "write each number without commas, and put a space after each comma between numbers"
-  "`{pair}` may have a thousands separator, so {advice}"
 }
 
 fn read_line(edit puzzle: Puzzle, edit line: Line, budget: Budget) {
@@ -462,19 +391,10 @@ fn read_row(edit line: Line, count: Size) -> List<Card> {
 
     own_start = line.mark()
     _ = read_card(edit line)
-    fail line.mistake(advice_on_touching(line.text_since(start), line.text_since(own_start)))
+    fail line.mistake(
+      misreading.advice_on_touching(line.text_since(start), line.text_since(own_start))
+    )
   })
-}
-
-// The row so far ends with `value`, which touches the one before it.
-fn advice_on_touching(row: Str, value: Str) -> Text {
-  (before, unsigned) = (row.trim_suffix(value), value.trim_prefix("-"))
-  advice = "a row's values need a space between them, so write `{row}` as `{before} {unsigned}`"
-  if value == unsigned {
-    advice
-  } else {
-    "{advice}, or as `{before} {value}` if that's a minus sign"
-  }
 }
 
 // If any of the cards is a word, they all count as words.
