@@ -1,5 +1,4 @@
 // Reads a puzzle's file, a line at a time. README.md describes the language.
-import unicode
 import ./deal { Deal }
 import ./estimate
 import ./expression
@@ -8,16 +7,12 @@ import ./holding { Holding }
 import ./line { Line }
 import ./memory { Budget }
 import ./misreading
+import ./naming { add_name, add_variable, word_number }
 import ./puzzle {
   Character, Draw, Formula, Kind, Method, Mistake, Name, Puzzle, Round, Statement, View,
 }
 import ./source_lines { checked_lines }
 import ./space { Deck, Range, SetupError, Space, max_codes }
-
-const reserved: List<Text> = [
-  "I", "and", "or", "not", "but", "that", "whether", "the", "now", "from", "nothing", "narrator",
-  "title", "story", "choose", "deal", "pick", "given", "ask", "meanwhile",
-]
 
 // A chain of operators makes a tree that's as deep as the chain is long, which would use up the
 // stack.
@@ -407,37 +402,4 @@ fn values_of(edit puzzle: Puzzle, line: Line, cards: [Card]) -> (List<Int>, Kind
   })
 
   (values, kind)
-}
-
-fn word_number(edit puzzle: Puzzle, line: Line, word: Str) -> Int {
-  if puzzle.words.position(word) is some(number) { return number }
-  add_name(edit puzzle, line, word)
-  puzzle.words.add(word)
-  puzzle.words.size - 1
-}
-
-fn add_variable(edit puzzle: Puzzle, line: Line, name: Str, kind: Kind) {
-  add_name(edit puzzle, line, name)
-  index = puzzle.hidden.parts.size
-  puzzle.hidden.parts.push(Formula { term: :variable(index), kind, text: name, line: line.number })
-}
-
-fn add_name(edit puzzle: Puzzle, line: Line, name: Str) {
-  look = look_of(name)
-  if look.is_empty() { fail line.mistake("this line has an invisible character") }
-  if reserved.has(look) {
-    fail line.mistake("`{name}` is a keyword, so it can't be a name")
-  }
-
-  earlier = puzzle.names_by_look.put(look, name) else return
-  if earlier == name {
-    fail line.mistake("`{name}` is already the name of something else")
-  }
-
-  fail line.mistake("`{name}` looks like an earlier name, but differs in a way that can't be seen")
-}
-
-// Leaves out invisible characters, and spells each accent in one way.
-fn look_of(name: Str) -> Text {
-  unicode.nfc(unicode.split_where(name, unicode.is_default_ignorable).join(""))
 }
