@@ -12,7 +12,8 @@ import ./puzzle {
   Character, Draw, Formula, Kind, Method, Mistake, Name, Puzzle, Round, Statement, View,
 }
 import ./source_lines { checked_lines }
-import ./space { Deck, Range, SetupError, Space, max_codes }
+import ./space { Deck, SetupError, Space, max_codes }
+import ./written_deck { Card, WrittenDeck, read_card }
 
 // A chain of operators makes a tree that's as deep as the chain is long, which would use up the
 // stack.
@@ -197,22 +198,20 @@ fn read_name(edit line: Line, method: Method) -> Name {
 
 // Reads the deck of a deal in which some name takes more than one card.
 fn read_hands(edit puzzle: Puzzle, edit line: Line, names: [Name], budget: Budget) {
-  entries = read_entries(edit line)
+  written = WrittenDeck.read(edit line)
   sizes: List<HandSize> = names.map(name => name.hand_size else 1)
 
   // Fail as the deal would, before anything is written out.
-  distinct = distinct_count(entries)
-  if sizes.sum(size => Int(size)) > entries.sum(entry => entry.card_count()) {
-    fail SetupError.too_few_cards
-  }
+  distinct = written.distinct_count
+  if sizes.sum(size => Int(size)) > written.card_count { fail SetupError.too_few_cards }
 
   if distinct > max_cards_for_hands
-      or deal.count_of(copies_in(entries), sizes) > max_codes / puzzle.space.code_count {
+      or deal.count_of(written.copies(), sizes) > max_codes / puzzle.space.code_count {
     fail SetupError.too_many_worlds
   }
 
   for size in Set.of(sizes) { puzzle.deck_bytes += estimate.hands(distinct, size) }
-  (values, kind) = write_out(edit puzzle, line, entries, budget)
+  (values, kind) = write_out(edit puzzle, line, written, budget)
   var deck = Map<Int, Int>()
   for value in values { deck.increment(value) }
 
@@ -224,23 +223,6 @@ fn read_hands(edit puzzle: Puzzle, edit line: Line, names: [Name], budget: Budge
   }
 }
 
-type Card = number(Int) | word(Text)
-
-fn read_card(edit line: Line) -> Card {
-  if line.eat_number() is some(number) {
-    :number(number)
-  } else {
-    :word(line.name("a number or a word"))
-  }
-}
-
-// A part of a deck, as it's written. A lone number is a range of one.
-type Entry = range(Range) | word(Text)
-
-fn Entry.card_count(self) -> Int {
-  if self is :range(range) { range.high - range.low + 1 } else { 1 }
-}
-
 // Reads the deck from which `count` cards are drawn.
 fn read_deck(
   edit puzzle: Puzzle,
@@ -249,119 +231,38 @@ fn read_deck(
   count: Size,
   budget: Budget,
 ) -> (Deck, Kind) {
-  entries = read_entries(edit line)
-  if entries is [:range(range)] {
-    return (:run(range.low, range.high - range.low + 1), :number)
-  }
+  written = WrittenDeck.read(edit line)
+  if written.as_run() is some(run) { return (run, :number) }
 
-  rehearse_draw(puzzle.space, method, count, entries)
-  (values, kind) = write_out(edit puzzle, line, entries, budget)
+  rehearse_draw(puzzle.space, method, count, written)
+  (values, kind) = write_out(edit puzzle, line, written, budget)
   (:listed(values), kind)
-}
-
-fn read_entries(edit line: Line) -> List<Entry> {
-  var entries = List<Entry>()
-  while entries.is_empty() or line.eat(",") {
-    match read_card(edit line) {
-      :word(word) => entries.push(:word(word))
-      :number(low) => if line.eat("..") {
-        high = line.eat_number() else fail line.expected("a number")
-        if high < low { fail line.mistake("{low}..{high} is empty") }
-        if i128(high) - low >= max_codes { fail SetupError.too_many_worlds }
-        entries.push(:range(Range { low, high }))
-      } else {
-        entries.push(:range(Range { low, high: low }))
-      }
-    }
-  }
-
-  entries
 }
 
 // Returns each card's value, if there's room for them.
 fn write_out(
   edit puzzle: Puzzle,
   line: Line,
-  entries: [Entry],
+  written: WrittenDeck,
   budget: Budget,
 ) -> (List<Int>, Kind) {
-  has_words = entries.any(entry => entry is :word(_))
-  puzzle.deck_bytes += estimate.deck(entries.sum(entry => entry.card_count()), has_words)
+  puzzle.deck_bytes += estimate.deck(written.card_count, written.has_words())
   budget.need(puzzle.deck_bytes)
 
-  values_of(edit puzzle, line, cards_in(entries))
+  values_of(edit puzzle, line, written.cards())
 }
 
 // Fails as the draw would, but with a run in place of its cards, so that none is written out.
-fn rehearse_draw(space: Space, method: Method, count: Size, entries: [Entry]) {
+fn rehearse_draw(space: Space, method: Method, count: Size, written: WrittenDeck) {
   var stand_in = Space.new()
   stand_in.choose(1, :run(0, space.code_count))
-  (total, distinct) = (entries.sum(entry => entry.card_count()), distinct_count(entries))
+  (total, distinct) = (written.card_count, written.distinct_count)
   if method is :deal and count > total { fail SetupError.too_few_cards }
   if method is :deal and distinct == total {
     stand_in.deal(count, :run(0, distinct))
   } else {
     stand_in.choose(count, :run(0, distinct))
   }
-}
-
-fn distinct_count(entries: [Entry]) -> Int {
-  (words, ranges) = words_and_ranges(entries)
-  words.size + without_overlaps(ranges).sum(range => range.high - range.low + 1)
-}
-
-// Returns how many copies there are of each different card, in no particular order.
-fn copies_in(entries: [Entry]) -> List<Size> {
-  (words, ranges) = words_and_ranges(entries)
-  (lows, highs) =
-    (ranges.map(range => range.low).sorted(), ranges.map(range => range.high).sorted())
-  var copies = words.values().map(count => Size(count))
-  for range in without_overlaps(ranges) {
-    for card in range.low..=range.high {
-      copies.push(
-        lows.partition_point(low => low <= card) - highs.partition_point(high => high < card)
-      )
-    }
-  }
-
-  copies
-}
-
-// Each word comes with how often it's there.
-fn words_and_ranges(entries: [Entry]) -> (Map<Text, Int>, List<Range>) {
-  var words = Map<Text, Int>(), ranges = List<Range>()
-  for entry in entries {
-    match entry {
-      :word(word) => words.increment(word)
-      :range(range) => ranges.push(range)
-    }
-  }
-
-  (words, ranges)
-}
-
-fn without_overlaps(ranges: [Range]) -> List<Range> {
-  var parts = List<Range>()
-  for range in ranges.sorted_by(range => range.low) {
-    highest = parts.last()?.high
-    if highest is some(counted) and counted >= range.high { continue }
-    low = if highest is some(counted) { max(range.low, counted + 1) } else { range.low }
-    parts.push(Range { low, high: range.high })
-  }
-
-  parts
-}
-
-fn cards_in(entries: [Entry]) -> List<Card> {
-  var cards = List<Card>()
-  for entry in entries {
-    match entry {
-      :word(word) => cards.push(:word(word))
-      :range(range) => for number in range.low..=range.high { cards.push(:number(number)) }
-    }
-  }
-
-  cards
 }
 
 fn read_rows(edit puzzle: Puzzle, edit line: Line, names: [Text]) {
