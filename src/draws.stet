@@ -4,7 +4,7 @@ import ./estimate
 import ./hands { HandSize, max_hand_size }
 import ./holding { Holding }
 import ./line { Line }
-import ./memory { Budget }
+import ./memory { Amount, Budget }
 import ./misreading
 import ./naming { add_variable, word_number }
 import ./puzzle { Draw, Kind, Method, Name, Puzzle }
@@ -23,19 +23,12 @@ pub fn read_draw(edit puzzle: Puzzle, edit line: Line, method: Method, budget: B
   start = line.mark()
   if method is :pick {
     read_rows(edit puzzle, edit line, names.map(name => name.text))
-  } else if names.any(name => (name.hand_size else 1) > 1) {
-    read_hands(edit puzzle, edit line, names, budget)
   } else {
-    (deck, kind) = read_deck(edit puzzle, edit line, method, names.size, budget)
-    if method is :deal {
-      puzzle.space.deal(names.size, deck)
-    } else {
-      puzzle.space.choose(names.size, deck)
-    }
-
-    hand = Kind.hand(Holding.of_one(kind is :word))
-    for name in names {
-      add_variable(edit puzzle, line, name.text, if name.hand_size is none { kind } else { hand })
+    deck = WrittenDeck.read(edit line)
+    request = Request { method, sizes: names.map(name => name.hand_size else 1) }
+    drawn = draw_from(edit puzzle, line, request, deck, budget)
+    for at, name in names {
+      add_variable(edit puzzle, line, name.text, drawn.kind_of(name, at))
     }
   }
 
@@ -53,73 +46,91 @@ fn read_name(edit line: Line, method: Method) -> Name {
   Name { text, hand_size: size }
 }
 
-// Reads the deck of a deal in which some name takes more than one card.
-fn read_hands(edit puzzle: Puzzle, edit line: Line, names: [Name], budget: Budget) {
-  written = WrittenDeck.read(edit line)
-  sizes: List<HandSize> = names.map(name => name.hand_size else 1)
+// What a `choose` or a `deal` takes from its deck. `sizes` has how many cards each name gets.
+type Request { method: Method, sizes: List<HandSize> }
 
-  // Fail as the deal would, before anything is written out.
-  distinct = written.distinct_count
-  if sizes.sum(size => Int(size)) > written.card_count { fail SetupError.too_few_cards }
+// A hand of one card is drawn as any single card is.
+fn Request.needs_deal(self) -> Bool { @sizes.any(size => size > 1) }
 
-  if distinct > max_cards_for_hands
-      or deal.count_of(written.copies(), sizes) > max_codes / puzzle.space.code_count {
-    fail SetupError.too_many_worlds
-  }
+// What was drawn. It only has a deal if the request needed one.
+type Drawn { card_kind: Kind, deal: Frozen<Deal>? = none }
 
-  for size in Set.of(sizes) { puzzle.deck_bytes += estimate.hands(distinct, size) }
-  (values, kind) = write_out(edit puzzle, line, written, budget)
-  var deck = Map<Int, Int>()
-  for value in values { deck.increment(value) }
-
-  dealt = Frozen.of(Deal.new(deck, sizes))
-  puzzle.space.deal_hands(dealt)
-  for at, name in names {
-    hand = Kind.hand(Holding.of(dealt.hands_of(at), kind is :word))
-    add_variable(edit puzzle, line, name.text, if name.hand_size is none { kind } else { hand })
-  }
+// `at` is the name's position in its draw.
+fn Drawn.kind_of(self, name: Name, at: Size) -> Kind {
+  if name.hand_size is none { return @card_kind }
+  has_words = @card_kind is :word
+  dealt = @deal else return :hand(Holding.of_one(has_words))
+  :hand(Holding.of(dealt.hands_of(at), has_words))
 }
 
-// Reads the deck from which `count` cards are drawn.
-fn read_deck(
-  edit puzzle: Puzzle,
-  edit line: Line,
-  method: Method,
-  count: Size,
-  budget: Budget,
-) -> (Deck, Kind) {
-  written = WrittenDeck.read(edit line)
-  if written.as_run() is some(run) { return (run, :number) }
-
-  rehearse_draw(puzzle.space, method, count, written)
-  (values, kind) = write_out(edit puzzle, line, written, budget)
-  (:listed(values), kind)
-}
-
-// Returns each card's value, if there's room for them.
-fn write_out(
+// Adds the draw to the puzzle's space. Single cards from one range need no list. Any other deck is
+// written out, but only once it's known that the draw can be made, and that there's room.
+fn draw_from(
   edit puzzle: Puzzle,
   line: Line,
-  written: WrittenDeck,
+  request: Request,
+  deck: WrittenDeck,
   budget: Budget,
-) -> (List<Int>, Kind) {
-  puzzle.deck_bytes += estimate.deck(written.card_count, written.has_words())
+) -> Drawn {
+  if not request.needs_deal() and deck.as_run() is some(run) {
+    draw_singles(edit puzzle.space, request.method, request.sizes.size, run)
+    return Drawn { card_kind: :number }
+  }
+
+  request.check_counts(deck, puzzle.space)
+  puzzle.deck_bytes += request.bytes_for(deck)
   budget.need(puzzle.deck_bytes)
 
-  values_of(edit puzzle, line, written.cards())
+  (values, card_kind) = values_of(edit puzzle, line, deck.cards())
+  if request.needs_deal() {
+    return Drawn { card_kind, deal: deal_hands(edit puzzle.space, request.sizes, values) }
+  }
+
+  draw_singles(edit puzzle.space, request.method, request.sizes.size, :listed(values))
+  Drawn { card_kind }
 }
 
-// Fails as the draw would, but with a run in place of its cards, so that none is written out.
-fn rehearse_draw(space: Space, method: Method, count: Size, written: WrittenDeck) {
-  var stand_in = Space.new()
-  stand_in.choose(1, :run(0, space.code_count))
-  (total, distinct) = (written.card_count, written.distinct_count)
-  if method is :deal and count > total { fail SetupError.too_few_cards }
-  if method is :deal and distinct == total {
-    stand_in.deal(count, :run(0, distinct))
-  } else {
-    stand_in.choose(count, :run(0, distinct))
+fn draw_singles(edit space: Space, method: Method, count: Size, deck: Deck) {
+  if method is :deal { space.deal(count, deck) } else { space.choose(count, deck) }
+}
+
+fn deal_hands(edit space: Space, sizes: [HandSize], cards: [Int]) -> Frozen<Deal> {
+  var copies = Map<Int, Int>()
+  for card in cards { copies.increment(card) }
+
+  dealt = Frozen.of(Deal.new(copies, sizes))
+  space.deal_hands(dealt)
+  dealt
+}
+
+// Fails as adding the draw to this space would, but without writing out any card.
+fn Request.check_counts(self, deck: WrittenDeck, space: Space) {
+  if @method is :deal and @sizes.sum(size => Int(size)) > deck.card_count {
+    fail SetupError.too_few_cards
   }
+
+  if @code_count(deck) > max_codes / space.code_count { fail SetupError.too_many_worlds }
+}
+
+// Returns how many codes the draw would take by itself, or fails if even that's too many.
+fn Request.code_count(self, deck: WrittenDeck) -> Size {
+  if @needs_deal() {
+    if deck.distinct_count > max_cards_for_hands { fail SetupError.too_many_worlds }
+    return deal.count_of(deck.copies(), @sizes)
+  }
+
+  // A run can stand in for the different cards. A deck with repeats is numbered as for `choose`.
+  method = if deck.distinct_count < deck.card_count { Method.choose } else { @method }
+  var alone = Space.new()
+  draw_singles(edit alone, method, @sizes.size, :run(0, deck.distinct_count))
+  alone.code_count
+}
+
+// The estimate for writing out the deck, and for any deal's tables.
+fn Request.bytes_for(self, deck: WrittenDeck) -> Amount {
+  cards = estimate.deck(deck.card_count, deck.has_words())
+  if not @needs_deal() { return cards }
+  cards + Set.of(@sizes).keys().sum(size => estimate.hands(deck.distinct_count, size))
 }
 
 fn read_rows(edit puzzle: Puzzle, edit line: Line, names: [Text]) {
