@@ -137,14 +137,14 @@ fn read_rows(edit puzzle: Puzzle, edit line: Line, names: [Text]) {
   var written = List<List<Card>>()
   while written.is_empty() or line.eat(",") { written.push(read_row(edit line, names.size)) }
 
-  var rows = written.map(_ => List<Int>())
+  var columns = List<List<Int>>()
   for column, name in names {
     (values, kind) = values_of(edit puzzle, line, written.map(row => row[column]))
-    for row, value in values { rows[row].push(value) }
+    columns.push(values)
     add_variable(edit puzzle, line, name, kind)
   }
 
-  puzzle.space.pick(rows)
+  puzzle.space.pick(List.filled_by(written.size, row => columns.map(values => values[row])))
 }
 
 // Values that touch are a mistake, or else the score 2-1 would be read as 2 and -1.

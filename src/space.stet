@@ -330,7 +330,8 @@ pub fn Space.deal_hands(edit self, deal: Frozen<Deal>) {
 
 // Adds a variable for each column. They share one digit, which picks the row.
 pub fn Space.pick(edit self, rows: [List<Int>]) {
-  require rows.size > 0, rows[0].size > 0, rows.all(row => row.size == rows[0].size)
+  require rows.size > 0, rows[0].size > 0
+  proved require every row in rows { row.size == rows[0].size }
 
   distinct = Set.of(rows).keys()
   decks = List.filled_by(rows[0].size, column => Deck.listed(distinct.map(row => row[column])))
