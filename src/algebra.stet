@@ -1,6 +1,6 @@
 // What can be told about a term without evaluating it.
 import ./arithmetic { ArithmeticError }
-import ./space { Hand, Range, Space, max_codes }
+import ./space { Assignment, Range, Space, max_codes }
 import ./term { Binary, Term, floor_quotient }
 
 part proofs/algebra
@@ -8,22 +8,22 @@ part proofs/algebra
 const truth_values = Range { low: 0, high: 1 }
 
 pub spec fn is_range_of(range: Range, term: Term, space: Space) -> Bool {
-  every hand: Hand {
-    if space.has_cards(hand) { range.low <= term.value(hand) <= range.high }
+  every assignment: Assignment {
+    if space.has_cards(assignment) { range.low <= term.value(assignment) <= range.high }
   }
 }
 
 pub spec fn is_ignored(variable: Int, term: Term) -> Bool {
-  every one: Hand {
-    every other: Hand {
+  every one: Assignment {
+    every other: Assignment {
       if one.differs_only_in(other, variable) { term.value(one) == term.value(other) }
     }
   }
 }
 
 pub spec fn is_slope_of(slope: Term, term: Term, variable: Int) -> Bool {
-  every one: Hand {
-    every other: Hand {
+  every one: Assignment {
+    every other: Assignment {
       if one.differs_only_in(other, variable) {
         slope.value(one) == slope.value(other)
           and term.value(other)
@@ -33,8 +33,8 @@ pub spec fn is_slope_of(slope: Term, term: Term, variable: Int) -> Bool {
   }
 }
 
-// Whether someone who sees these terms can't tell the hands apart.
-pub spec fn look_same(terms: [Term], one: Hand, other: Hand) -> Bool {
+// Whether someone who sees these terms can't tell the assignments apart.
+pub spec fn look_same(terms: [Term], one: Assignment, other: Assignment) -> Bool {
   every term in terms { term.value(one) == term.value(other) }
 }
 
@@ -144,9 +144,9 @@ pub fn ignores(term: Term, variable: Size) -> Bool {
 
 // Returns the term with a number in place of the variable.
 pub fn substituted(term: Term, variable: Size, value: Int) -> Term {
-  claim every hand: Hand {
-    if variable < hand.values.size {
-      result.value(hand) == term.value(hand.with_value(variable, value))
+  claim every assignment: Assignment {
+    if variable < assignment.values.size {
+      result.value(assignment) == term.value(assignment.with_value(variable, value))
     }
   }
 
@@ -166,8 +166,8 @@ pub fn substituted(term: Term, variable: Size, value: Int) -> Term {
 
 // Joins two terms, and does the arithmetic now if it can.
 pub fn folded(operator: Binary, take left: Term, take right: Term) -> Term {
-  claim every hand: Hand {
-    result.value(hand) == operator.of(left.value(hand), right.value(hand))
+  claim every assignment: Assignment {
+    result.value(assignment) == operator.of(left.value(assignment), right.value(assignment))
   }
 
   value = match (operator, left, right) {
@@ -185,7 +185,7 @@ pub fn folded(operator: Binary, take left: Term, take right: Term) -> Term {
 // Returns true only if the terms' values leave one possible value for each variable. It finds that
 // x * y and x fix y, if x can't be 0, but it doesn't solve equations together.
 pub fn fix_every_variable(terms: [Term], space: Space) -> Bool {
-  claim if result { tell_hands_apart(terms, space) }
+  claim if result { tell_assignments_apart(terms, space) }
 
   var is_open =
     List.filled_by(space.variable_count(), variable => is_hidden(variable, terms, space))
@@ -198,9 +198,9 @@ pub fn fix_every_variable(terms: [Term], space: Space) -> Bool {
   not is_open.has(true)
 }
 
-pub spec fn tell_hands_apart(terms: [Term], space: Space) -> Bool {
-  every one: Hand {
-    every other: Hand {
+pub spec fn tell_assignments_apart(terms: [Term], space: Space) -> Bool {
+  every one: Assignment {
+    every other: Assignment {
       if space.has_cards(one) and space.has_cards(other) and look_same(terms, one, other) {
         one == other
       }
@@ -261,10 +261,10 @@ fn only_open_in(term: Term, is_open: [Bool]) -> Size? {
 // A formula for a label, which has each of some terms as one of its digits.
 pub data Numbering { label: Term, limit: Size }
 
-// Whether two hands get the same label just if they look the same.
+// Whether two assignments get the same label just if they look the same.
 pub spec fn is_label_for(label: Term, terms: [Term], space: Space) -> Bool {
-  every one: Hand {
-    every other: Hand {
+  every one: Assignment {
+    every other: Assignment {
       if space.has_cards(one) and space.has_cards(other) {
         (label.value(one) == label.value(other)) == look_same(terms, one, other)
       }

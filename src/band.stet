@@ -14,7 +14,7 @@ pub type Band {
 }
   claim @starts.size() == @end_row - @first_row
   claim every at in 0..@starts.size() {
-    @starts.hand(at) == @grid.hand_at(@space, @first_row + at, 0)
+    @starts.assignment(at) == @grid.assignment_at(@space, @first_row + at, 0)
   }
   claim every method { @has_rows_of(old self) }
 
@@ -37,7 +37,7 @@ pub fn Band.new(grid: Grid, space: Space, first_row: Size, end_row: Size) -> Ban
 pub fn Band.firsts(edit self, term: Term) -> List<Int> {
   claim result.size == @end_row - @first_row
   claim every at in 0..result.size {
-    result[at] == term.value(@grid.hand_at(@space, @first_row + at, 0))
+    result[at] == term.value(@grid.assignment_at(@space, @first_row + at, 0))
   }
 
   term.safe_values(edit @starts)

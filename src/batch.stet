@@ -1,6 +1,6 @@
 // Some worlds whose formulas are evaluated together. A variable is read out of their codes the
 // first time that it's needed.
-import ./space { Hand, Space }
+import ./space { Assignment, Space }
 
 // A few lists of this many values fit in a core's nearest cache.
 pub const batch_size = 1024
@@ -10,13 +10,13 @@ pub type Batch { space: read Space, codes: List<u32>, columns: List<List<Int>> }
   claim every column in @columns { column.size == 0 or column.size == @codes.size }
 
 // The values in one of the worlds.
-pub spec fn Batch.hand(self, at: Int) -> Hand {
+pub spec fn Batch.assignment(self, at: Int) -> Assignment {
   opaque
 
   claim result.values.size == @columns.size
     and every variable in 0..@columns.size { result.values[variable] == @value(variable, at) }
 
-  Hand { values: range_list(0, @columns.size).map(variable => @value(variable, at)) }
+  Assignment { values: range_list(0, @columns.size).map(variable => @value(variable, at)) }
 }
 
 spec fn Batch.value(self, variable: Int, at: Int) -> Int {
@@ -29,12 +29,13 @@ spec fn Batch.value(self, variable: Int, at: Int) -> Int {
 }
 
 pub spec fn Batch.has_worlds_of(self, other: Batch) -> Bool {
-  @codes.size == other.codes.size and every at in 0..@codes.size { @hand(at) == other.hand(at) }
+  @codes.size == other.codes.size
+    and every at in 0..@codes.size { @assignment(at) == other.assignment(at) }
 }
 
 pub fn Batch.new(space: Space, take codes: List<u32>) -> Batch {
   claim result.size() == codes.size
-    and every at in 0..codes.size { result.hand(at) == space.hand(codes[at]) }
+    and every at in 0..codes.size { result.assignment(at) == space.assignment(codes[at]) }
 
   Batch { space, codes, columns: List.filled(space.variable_count(), List<Int>()) }
 }
@@ -44,7 +45,7 @@ pub fn Batch.with_column(take self, variable: Size, take values: List<Int>) -> B
   require values.size == @codes.size, variable < @columns.size
   claim result.size() == @size()
   claim every at in 0..values.size {
-    result.hand(at) == @hand(at).with_value(variable, values[at])
+    result.assignment(at) == @assignment(at).with_value(variable, values[at])
   }
 
   @columns[variable] = values
@@ -64,7 +65,7 @@ pub fn Batch.load(edit self, variable: Size) {
 pub fn Batch.column(self, variable: Size) -> [Int] {
   require variable < @columns.size, @columns[variable].size == @codes.size
   claim result.size == @size()
-    and every at in 0..result.size { @hand(at).value(variable) == result[at] }
+    and every at in 0..result.size { @assignment(at).value(variable) == result[at] }
 
   @columns[variable]
 }
@@ -72,7 +73,7 @@ pub fn Batch.column(self, variable: Size) -> [Int] {
 // Returns a batch of the worlds at these positions.
 pub fn Batch.select(self, positions: [Int]) -> Batch {
   claim result.size() == positions.size
-    and every at in 0..positions.size { result.hand(at) == @hand(positions[at]) }
+    and every at in 0..positions.size { result.assignment(at) == @assignment(positions[at]) }
 
   Batch {
     space: @space,

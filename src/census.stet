@@ -11,7 +11,7 @@ import ./grid { Grid, code_has_world, rows_are_in_order, world_has_code, worlds_
 import ./linear { Linear }
 import ./memory { Budget }
 import ./puzzle { Formula }
-import ./space { Hand, Space, hand_has_cards }
+import ./space { Assignment, Space, assignment_has_cards }
 import ./stretch { Stretch }
 import ./term { Term }
 import ./world_set { WorldSet, is_rising, word_bits }
@@ -36,19 +36,21 @@ const max_solved_conditions = 10_000
 // Some worlds, as their codes in order, or as their numbers in a grid.
 pub type Found = codes(List<u32>) | bits(Grid, WorldSet)
 
-pub spec fn meets_all(givens: [Formula], hand: Hand) -> Bool {
-  every given in givens { given.term.value(hand) == 1 }
+pub spec fn meets_all(givens: [Formula], assignment: Assignment) -> Bool {
+  every given in givens { given.term.value(assignment) == 1 }
 }
 
 // Whether the author's setup allows the values that a code stands for.
 pub spec fn is_allowed(code: Int, space: Space, givens: [Formula]) -> Bool {
-  0 <= code < space.code_count and space.can_supply(code) and meets_all(givens, space.hand(code))
+  0 <= code < space.code_count
+    and space.can_supply(code)
+    and meets_all(givens, space.assignment(code))
 }
 
 // The same, for a number in a grid.
 pub spec fn is_possible(world: Int, grid: Grid, space: Space, givens: [Formula]) -> Bool {
   opaque
-  grid.is_world(space, world) and meets_all(givens, grid.hand(space, world))
+  grid.is_world(space, world) and meets_all(givens, grid.assignment(space, world))
 }
 
 pub spec fn Found.is_right(self, space: Space, givens: [Formula]) -> Bool {
@@ -165,7 +167,7 @@ fn meeting(given: Formula, codes: [u32], space: Space) -> List<u32> {
   proved require is_rising(codes)
   claim if succeeds {
     is_rising(result) and every code: u32 {
-      result.has(code) == (codes.has(code) and given.term.value(space.hand(code)) == 1)
+      result.has(code) == (codes.has(code) and given.term.value(space.assignment(code)) == 1)
     }
   }
 
@@ -173,7 +175,8 @@ fn meeting(given: Formula, codes: [u32], space: Space) -> List<u32> {
   var kept = List.filled(codes.size, u32(0)), count = 0
   for at, truth in truths {
     invariant every code: u32 {
-      kept[..count].has(code) == (codes[..at].has(code) and given.term.value(space.hand(code)) == 1)
+      kept[..count].has(code)
+        == (codes[..at].has(code) and given.term.value(space.assignment(code)) == 1)
     }
 
     spec before = kept[..count]
@@ -196,9 +199,9 @@ type Survey {
   others: List<Formula>,
 }
   claim @grid.is_for(@space) and @rule.has_slopes_along(@grid.axis.variable)
-  claim every hand: Hand {
-    if @space.has_cards(hand) {
-      meets_all(@givens, hand) == (@rule.holds(hand) and meets_all(@others, hand))
+  claim every assignment: Assignment {
+    if @space.has_cards(assignment) {
+      meets_all(@givens, assignment) == (@rule.holds(assignment) and meets_all(@others, assignment))
     }
   }
 
@@ -209,9 +212,10 @@ fn Survey.new(space: Space, grid: Grid, givens: [Formula]) -> Survey {
   conditions = split_at_and(givens)
   var rule: Linear? = none, others = List<Formula>()
   for done, condition in conditions {
-    invariant every hand: Hand {
-      if space.has_cards(hand) {
-        meets_all(conditions[..done], hand) == (follows(rule, hand) and meets_all(others, hand))
+    invariant every assignment: Assignment {
+      if space.has_cards(assignment) {
+        meets_all(conditions[..done], assignment)
+          == (follows(rule, assignment) and meets_all(others, assignment))
       }
     }
 
@@ -227,7 +231,9 @@ fn Survey.new(space: Space, grid: Grid, givens: [Formula]) -> Survey {
 }
 
 fn split_at_and(givens: [Formula]) -> List<Formula> {
-  claim every hand: Hand { meets_all(result, hand) == meets_all(givens, hand) }
+  claim every assignment: Assignment {
+    meets_all(result, assignment) == meets_all(givens, assignment)
+  }
 
   var conditions = List<Formula>()
   for given in givens { add_conjuncts(edit conditions, given, given.term) }
@@ -236,8 +242,9 @@ fn split_at_and(givens: [Formula]) -> List<Formula> {
 }
 
 fn add_conjuncts(edit conditions: List<Formula>, given: Formula, term: Term) {
-  claim every hand: Hand {
-    meets_all(conditions, hand) == (meets_all(old conditions, hand) and term.value(hand) == 1)
+  claim every assignment: Assignment {
+    meets_all(conditions, assignment)
+      == (meets_all(old conditions, assignment) and term.value(assignment) == 1)
   }
 
   if term is :both(left, right) {

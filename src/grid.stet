@@ -4,7 +4,9 @@
 // Every row gets 2^shift words, and has a bit for each card of the last deck, even one that the row
 // has already dealt. So this numbering has gaps, but it's in the same order as the codes.
 import ./batch { Batch }
-import ./space { Axis, Hand, Space, axis_is_last, columns_rise, digits_are_columns, hand_in_row }
+import ./space {
+  Assignment, Axis, Space, assignment_in_row, axis_is_last, columns_rise, digits_are_columns,
+}
 import ./world_set { WorldSet, word_bits }
 
 part proofs/grid
@@ -89,12 +91,12 @@ pub inline fn Grid.start_of(self, row: Int) -> Int {
 }
 
 // The values that are some way along a row.
-pub spec fn Grid.hand_at(self, space: Space, row: Int, column: Int) -> Hand {
-  space.hand(row * @axis.radix).with_value(@axis.variable, @axis.low + column)
+pub spec fn Grid.assignment_at(self, space: Space, row: Int, column: Int) -> Assignment {
+  space.assignment(row * @axis.radix).with_value(@axis.variable, @axis.low + column)
 }
 
-pub spec fn Grid.hand(self, space: Space, world: Int) -> Hand {
-  @hand_at(space, @row_at(world / 32), @column_of(world))
+pub spec fn Grid.assignment(self, space: Space, world: Int) -> Assignment {
+  @assignment_at(space, @row_at(world / 32), @column_of(world))
 }
 
 // Whether a number stands for a way that the values can fall, and isn't one of the gaps.
@@ -109,7 +111,7 @@ pub spec fn Grid.is_world(self, space: Space, world: Int) -> Bool {
 // Returns the worlds at the starts of some rows, whether or not they're possible.
 pub fn Grid.row_starts(self, space: Space, rows: [u32]) -> Batch {
   claim result.size() == rows.size
-    and every at in 0..rows.size { result.hand(at) == @hand_at(space, rows[at], 0) }
+    and every at in 0..rows.size { result.assignment(at) == @assignment_at(space, rows[at], 0) }
 
   radix = u32(@axis.radix)
   Batch.new(space, rows.map(row => row * radix))
@@ -119,7 +121,7 @@ pub fn Grid.row_starts(self, space: Space, rows: [u32]) -> Batch {
 pub fn Grid.batch(self, space: Space, worlds: [Int]) -> Batch {
   claim result.size() == worlds.size
   claim every at in 0..worlds.size {
-    if worlds[at] >= 0 { result.hand(at) == @hand(space, worlds[at]) }
+    if worlds[at] >= 0 { result.assignment(at) == @assignment(space, worlds[at]) }
   }
 
   radix = u32(@axis.radix)

@@ -71,14 +71,14 @@ proof fn formula_gives_labels(labels: Labels, label: Term, terms: [Term], worlds
   require algebra.is_label_for(label, terms, worlds.space)
   require every world: Int {
     if worlds.all.contains(world) {
-      labels.covers(world) and labels.label(world) == label.value(worlds.hand(world))
+      labels.covers(world) and labels.label(world) == label.value(worlds.assignment(world))
     }
   }
 
   claim labels.are_for(terms, worlds)
 
   prove every world: Int {
-    if worlds.all.contains(world) { worlds.space.has_cards(worlds.hand(world)) }
+    if worlds.all.contains(world) { worlds.space.has_cards(worlds.assignment(world)) }
   } by {
     world_is_its_code(worlds, world)
   }
@@ -127,7 +127,8 @@ fn Labels.by_digits(terms: [Term], worlds: Worlds) -> Labels? {
       low.value_in(b),
     )
     variables_look_same(terms, variables, worlds.space, a, b)
-    prove worlds.hand(one) == worlds.space.hand(a) and worlds.hand(other) == worlds.space.hand(b)
+    prove worlds.assignment(one) == worlds.space.assignment(a)
+      and worlds.assignment(other) == worlds.space.assignment(b)
   }
 
   Labels { source: :digits(codes, high, low), limit: Size(high.radix * low.radix) }
@@ -137,7 +138,7 @@ proof fn variables_look_same(terms: [Term], variables: [Size], space: Space, one
   require variables.size == terms.size,
     every at in 0..terms.size { terms[at] == :variable(variables[at]) }
   claim space.agree_on(variables, one, other)
-    == algebra.look_same(terms, space.hand(one), space.hand(other))
+    == algebra.look_same(terms, space.assignment(one), space.assignment(other))
 }
 
 fn Labels.by_listing(view: View, worlds: Worlds) -> Labels {
@@ -150,8 +151,8 @@ fn Labels.by_listing(view: View, worlds: Worlds) -> Labels {
     invariant listing.labels.size == count and every one in 0..count {
       every other in 0..count {
         (listing.labels[one] == listing.labels[other]) == every at in 0..done {
-          view.parts[at].term.value(worlds.hand(one))
-            == view.parts[at].term.value(worlds.hand(other))
+          view.parts[at].term.value(worlds.assignment(one))
+            == view.parts[at].term.value(worlds.assignment(other))
         }
       }
     }

@@ -5,7 +5,7 @@
 import ./algebra { is_slope_of }
 import ./band { Band }
 import ./grid { Grid, row_is_wide_enough, rows_are_in_order }
-import ./space { Hand, Space }
+import ./space { Assignment, Space }
 import ./stretch { Stretch, add_stretch, are_in_order, intersection, is_covered, no_end, union }
 import ./term { Binary, Term }
 
@@ -21,11 +21,11 @@ spec fn Signs.allow(self, value: Int) -> Bool {
   if value < 0 { @negative } else if value == 0 { @zero } else { @positive }
 }
 
-pub spec fn Linear.holds(self, hand: Hand) -> Bool {
+pub spec fn Linear.holds(self, assignment: Assignment) -> Bool {
   match self {
-    :sign(difference, _, signs) => signs.allow(difference.value(hand))
-    :both(left, right) => left.holds(hand) and right.holds(hand)
-    :either(left, right) => left.holds(hand) or right.holds(hand)
+    :sign(difference, _, signs) => signs.allow(difference.value(assignment))
+    :both(left, right) => left.holds(assignment) and right.holds(assignment)
+    :either(left, right) => left.holds(assignment) or right.holds(assignment)
   }
 }
 
@@ -47,8 +47,10 @@ pub fn Linear.of(
 ) -> Linear? {
   claim if result is some(rule) { rule.has_slopes_along(axis) }
   claim if result is some(rule) {
-    every hand: Hand {
-      if space.has_cards(hand) { condition.value(hand) == Int(rule.holds(hand) == is_true) }
+    every assignment: Assignment {
+      if space.has_cards(assignment) {
+        condition.value(assignment) == Int(rule.holds(assignment) == is_true)
+      }
     }
   }
 
@@ -87,11 +89,11 @@ pub fn Linear.of(
 // A term with an abs, a min or a max that changes along a row is one of two terms without it.
 data Bend { test: Term, if_true: Term, if_false: Term }
 
-spec fn Bend.gives(self, value: Int, hand: Hand) -> Bool {
-  if @test.value(hand) == 1 {
-    @if_true.value(hand) == value
+spec fn Bend.gives(self, value: Int, assignment: Assignment) -> Bool {
+  if @test.value(assignment) == 1 {
+    @if_true.value(assignment) == value
   } else {
-    @test.value(hand) == 0 and @if_false.value(hand) == value
+    @test.value(assignment) == 0 and @if_false.value(assignment) == value
   }
 }
 
@@ -101,7 +103,7 @@ const max_bends = 3
 // Finds an innermost one.
 fn Bend.find(term: Term, axis: Size) -> Bend? {
   claim if result is some(bend) {
-    every hand: Hand { bend.gives(term.value(hand), hand) }
+    every assignment: Assignment { bend.gives(term.value(assignment), assignment) }
   }
 
   match term {
@@ -136,7 +138,7 @@ fn Bend.within(self, surround: fn(Term) -> Term) -> Bend {
 }
 
 pub fn Linear.always() -> Linear {
-  claim (every hand: Hand { result.holds(hand) })
+  claim (every assignment: Assignment { result.holds(assignment) })
     and every axis: Int { result.has_slopes_along(axis) }
 
   :sign(:constant(0), :constant(0), Signs { zero: true })
@@ -170,7 +172,7 @@ pub fn Linear.solve(self, edit band: Band) -> List<Stretch> {
   claim every world: Int {
     is_covered(world, result)
       == (is_in_rows(world, band.grid, band.first_row, band.end_row)
-        and @holds(band.grid.hand(band.space, world)))
+        and @holds(band.grid.assignment(band.space, world)))
   }
 
   match self {
@@ -187,8 +189,8 @@ pub fn Linear.solve(self, edit band: Band) -> List<Stretch> {
 pub proof fn values_along_rows(grid: Grid, space: Space, term: Term, slope: Term) {
   require grid.is_for(space), is_slope_of(slope, term, grid.axis.variable)
   claim every world: Int {
-    start = grid.hand_at(space, grid.row_at(world / 32), 0)
-    term.value(grid.hand(space, world))
+    start = grid.assignment_at(space, grid.row_at(world / 32), 0)
+    term.value(grid.assignment(space, world))
       == term.value(start) + slope.value(start) * grid.column_of(world)
   }
 }

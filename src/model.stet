@@ -1,6 +1,6 @@
 // All that's worked out before anyone speaks: the possible worlds, and how each view groups them.
 import parallel
-import ./algebra { tell_hands_apart }
+import ./algebra { tell_assignments_apart }
 import ./estimate
 import ./grid { Grid }
 import ./groups { Groups }
@@ -32,7 +32,7 @@ spec fn are_groups_for(groups: Groups, terms: [Term], worlds: Worlds) -> Bool {
 
 spec fn are_decisive(clues: [Term], space: Space) -> Bool {
   opaque
-  tell_hands_apart(clues, space)
+  tell_assignments_apart(clues, space)
 }
 
 // Refuses a puzzle unless there's room for the model, and to play the dialogue.

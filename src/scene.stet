@@ -19,7 +19,7 @@ pub spec fn Scene.agree_on(self, view: View, one: Int, other: Int) -> Bool {
 
 pub spec fn Scene.is_true(self, fact: Fact, world: Int) -> Bool {
   match fact {
-    :plain(condition) => condition.term.value(@model.worlds.hand(world)) == 1
+    :plain(condition) => condition.term.value(@model.worlds.assignment(world)) == 1
     :negation(inner) => not @is_true(inner, world)
     :both(left, right) => @is_true(left, world) and @is_true(right, world)
     :either(left, right) => @is_true(left, world) or @is_true(right, world)
@@ -82,14 +82,14 @@ pub spec fn Scene.has_one_answer(self) -> Bool {
 // Whether some survivor meets the condition.
 pub spec fn Scene.allows(self, condition: Formula) -> Bool {
   any world: Int {
-    @survivors.contains(world) and condition.term.value(@model.worlds.hand(world)) == 1
+    @survivors.contains(world) and condition.term.value(@model.worlds.assignment(world)) == 1
   }
 }
 
 // Whether some world has survived, and the condition is true in all that have.
 pub spec fn Scene.reaches(self, condition: Formula) -> Bool {
   (any world: Int { @survivors.contains(world) }) and every world: Int {
-    if @survivors.contains(world) { condition.term.value(@model.worlds.hand(world)) == 1 }
+    if @survivors.contains(world) { condition.term.value(@model.worlds.assignment(world)) == 1 }
   }
 }
 

@@ -88,22 +88,22 @@ pub type Space {
   claim every index in 0..=@variables.size { has_stride(@variables, index, @code_count) }
   claim every index in 0..@variables.size { shows_digit(@variables, index) }
 
-// A value for each variable. A hand of cards, which src/hands.stet numbers, is just one of those.
-pub spec data Hand { values: List<Int> }
+// A value for each variable. A whole hand of cards is one variable's value.
+pub spec data Assignment { values: List<Int> }
 
-pub spec fn Hand.value(self, variable: Int) -> Int {
+pub spec fn Assignment.value(self, variable: Int) -> Int {
   if 0 <= variable < @values.size { @values[variable] } else { 0 }
 }
 
-pub spec fn Hand.with_value(self, variable: Int, value: Int) -> Hand {
+pub spec fn Assignment.with_value(self, variable: Int, value: Int) -> Assignment {
   if 0 <= variable < @values.size {
-    Hand { values: @values.with_item_at(variable, value) }
+    Assignment { values: @values.with_item_at(variable, value) }
   } else {
     self
   }
 }
 
-pub spec fn Hand.differs_only_in(self, other: Hand, variable: Int) -> Bool {
+pub spec fn Assignment.differs_only_in(self, other: Assignment, variable: Int) -> Bool {
   opaque
   @values.size == other.values.size and every index in 0..@values.size {
     index == variable or @values[index] == other.values[index]
@@ -111,13 +111,13 @@ pub spec fn Hand.differs_only_in(self, other: Hand, variable: Int) -> Bool {
 }
 
 // This is what a code means.
-pub spec fn Space.hand(self, code: Int) -> Hand {
+pub spec fn Space.assignment(self, code: Int) -> Assignment {
   opaque
 
   claim result.values.size == @variables.size
     and every index in 0..@variables.size { result.values[index] == @value(index, code) }
 
-  Hand { values: range_list(0, @variables.size).map(index => @value(index, code)) }
+  Assignment { values: range_list(0, @variables.size).map(index => @value(index, code)) }
 }
 
 pub spec fn Space.value(self, index: Int, code: Int) -> Int {
@@ -199,15 +199,15 @@ pub spec fn Space.is_card(self, variable: Int, value: Int) -> Bool {
 }
 
 // Whether each value is a card of its variable's deck, even if two have taken the same one.
-pub spec fn Space.has_cards(self, hand: Hand) -> Bool {
+pub spec fn Space.has_cards(self, assignment: Assignment) -> Bool {
   opaque
-  hand.values.size == @variables.size
-    and every variable in 0..@variables.size { @is_card(variable, hand.values[variable]) }
+  assignment.values.size == @variables.size
+    and every variable in 0..@variables.size { @is_card(variable, assignment.values[variable]) }
 }
 
 pub fn Space.range_of(self, variable: Size) -> Range {
-  claim every hand: Hand {
-    if @has_cards(hand) { result.low <= hand.value(variable) <= result.high }
+  claim every assignment: Assignment {
+    if @has_cards(assignment) { result.low <= assignment.value(variable) <= result.high }
   }
 
   match @variables[variable].deck {

@@ -5,7 +5,7 @@ import ./batch { batch_size }
 import ./grid { Grid }
 import ./linear { values_along_rows }
 import ./sieve { segment_size }
-import ./space { Hand, Space }
+import ./space { Assignment, Space }
 import ./term { Term }
 import ./world_set { WorldSet, seek, word_bits }
 
@@ -59,8 +59,8 @@ fn arranged(terms: [Term], grid: Grid, space: Space) -> List<Term>? {
 
   var level = List<Term>(), rising = List<Term>()
   for done, term in terms {
-    invariant every one: Hand {
-      every other: Hand {
+    invariant every one: Assignment {
+      every other: Assignment {
         look_same(terms[..done], one, other)
           == (look_same(level, one, other) and look_same(rising, one, other))
       }
@@ -80,8 +80,8 @@ fn arranged(terms: [Term], grid: Grid, space: Space) -> List<Term>? {
 }
 
 spec fn show_the_same(terms: [Term], others: [Term], space: Space) -> Bool {
-  every one: Hand {
-    every other: Hand {
+  every one: Assignment {
+    every other: Assignment {
       if space.has_cards(one) and space.has_cards(other) {
         look_same(terms, one, other) == look_same(others, one, other)
       }
@@ -98,8 +98,8 @@ fn with_steps_canceled(rising: [Term], grid: Grid, space: Space) -> List<Term> {
   unit = rising[unit_at]
   var others = List<Term>()
   for at, term in rising {
-    invariant every one: Hand {
-      every other: Hand {
+    invariant every one: Assignment {
+      every other: Assignment {
         if space.has_cards(one)
             and space.has_cards(other)
             and unit.value(one) == unit.value(other) {
@@ -128,8 +128,8 @@ fn find_unit(terms: [Term], axis: Size) -> Size? {
 
 fn canceled(term: Term, unit: Term, grid: Grid, _space: Space) -> Term {
   proved require grid.is_for(_space) and is_slope_of(:constant(1), unit, grid.axis.variable)
-  claim every one: Hand {
-    every other: Hand {
+  claim every one: Assignment {
+    every other: Assignment {
       if _space.has_cards(one)
           and _space.has_cards(other)
           and unit.value(one) == unit.value(other) {
@@ -142,14 +142,16 @@ fn canceled(term: Term, unit: Term, grid: Grid, _space: Space) -> Term {
   some(:constant(slope)) = algebra.slope_of(term, axis.variable) else return term
   rest = folded(:subtract, copy term, folded(:multiply, copy unit, :constant(slope)))
   level = algebra.substituted(rest, axis.variable, axis.low)  // This narrows its range.
-  prove every hand: Hand {
-    if _space.has_cards(hand) {
-      level.value(hand) == term.value(hand) - unit.value(hand) * slope
+  prove every assignment: Assignment {
+    if _space.has_cards(assignment) {
+      level.value(assignment) == term.value(assignment) - unit.value(assignment) * slope
     }
   } by {
-    moved = hand.with_value(axis.variable, axis.low)
-    prove hand.differs_only_in(moved, axis.variable) and axis.variable < hand.values.size
-    prove term.value(moved) - term.value(hand) == slope * (unit.value(moved) - unit.value(hand))
+    moved = assignment.with_value(axis.variable, axis.low)
+    prove assignment.differs_only_in(moved, axis.variable)
+      and axis.variable < assignment.values.size
+    prove term.value(moved) - term.value(assignment)
+      == slope * (unit.value(moved) - unit.value(assignment))
   }
 
   level
@@ -159,7 +161,9 @@ pub fn Plan.carry_out(self, grid: Grid, space: Space) -> Steps {
   proved require grid.is_for(space) and is_slope_of(@step, @label, grid.axis.variable)
   claim identical(result.grid, grid)
   claim every world: Int {
-    if grid.is_world(space, world) { result.label(world) == @label.value(grid.hand(space, world)) }
+    if grid.is_world(space, world) {
+      result.label(world) == @label.value(grid.assignment(space, world))
+    }
   }
 
   proof values_along_rows(grid, space, @label, @step)
@@ -174,7 +178,7 @@ pub fn Plan.carry_out(self, grid: Grid, space: Space) -> Steps {
 
 fn at_row_starts(term: Term, grid: Grid, space: Space) -> List<u32> {
   claim result.size == grid.row_count
-    and every row in 0..result.size { result[row] == term.value(grid.hand_at(space, row, 0)) }
+    and every row in 0..result.size { result[row] == term.value(grid.assignment_at(space, row, 0)) }
 
   var values = List.filled(grid.row_count, u32(0))
   values.parallel_chunks(
@@ -186,7 +190,7 @@ fn at_row_starts(term: Term, grid: Grid, space: Space) -> List<u32> {
 
 fn fill_rows(edit values: [u32], start: Size, term: Term, grid: Grid, space: Space) {
   claim every row in start..start + values.size {
-    values[row - start] == term.value(grid.hand_at(space, row, 0))
+    values[row - start] == term.value(grid.assignment_at(space, row, 0))
   }
 
   var batch = grid.row_starts(space, List.filled_by(values.size, at => u32(start + at)))

@@ -4,7 +4,7 @@ import ./arithmetic
 import ./batch { Batch }
 import ./hands { Hands }
 import ./measure { Measure }
-import ./space { Hand }
+import ./space { Assignment }
 
 // A condition's value is 1 or 0, and a word's value is its number in the puzzle's list of words.
 pub type Term =
@@ -36,14 +36,22 @@ pub type Binary =
   | same_cards(Frozen<Hands>, Frozen<Hands>)  // For hands that their decks number differently.
 
 // This is what a term means. Its arithmetic is exact.
-pub spec fn Term.value(self, hand: Hand) -> Int {
+pub spec fn Term.value(self, assignment: Assignment) -> Int {
   match self {
     :constant(value) => value
-    :variable(index) => hand.value(index)
-    :unary(operator, operand) => operator.of(operand.value(hand))
-    :binary(operator, left, right) => operator.of(left.value(hand), right.value(hand))
-    :both(left, right) => if left.value(hand) == 1 { right.value(hand) } else { left.value(hand) }
-    :either(left, right) => if left.value(hand) == 0 { right.value(hand) } else { left.value(hand) }
+    :variable(index) => assignment.value(index)
+    :unary(operator, operand) => operator.of(operand.value(assignment))
+    :binary(operator, left, right) => operator.of(left.value(assignment), right.value(assignment))
+    :both(left, right) => if left.value(assignment) == 1 {
+      right.value(assignment)
+    } else {
+      left.value(assignment)
+    }
+    :either(left, right) => if left.value(assignment) == 0 {
+      right.value(assignment)
+    } else {
+      left.value(assignment)
+    }
   }
 }
 
@@ -86,7 +94,7 @@ spec fn fits(a: Int) -> Bool { Int.min_value() <= a <= Int.max_value() }
 
 pub spec fn Term.has_values(self, values: [Int], batch: Batch) -> Bool {
   values.size == batch.size()
-    and every at in 0..values.size { values[at] == @value(batch.hand(at)) }
+    and every at in 0..values.size { values[at] == @value(batch.assignment(at)) }
 }
 
 // Returns the term's value in each of the batch's worlds.
@@ -128,7 +136,8 @@ fn Term.settle(self, take values: List<Int>, undecided: Int, edit batch: Batch) 
   claim batch.has_worlds_of(old batch)
   claim if succeeds {
     result.size == values.size and every at in 0..values.size {
-      result[at] == if values[at] == undecided { @value((old batch).hand(at)) } else { values[at] }
+      result[at]
+        == if values[at] == undecided { @value((old batch).assignment(at)) } else { values[at] }
     }
   }
 
@@ -139,7 +148,8 @@ fn Term.settle(self, take values: List<Int>, undecided: Int, edit batch: Batch) 
   var rest = batch.select(open)
   for number, value in @values(edit rest) {
     invariant values.size == batch.size() and every at in 0..values.size {
-      values[at] == if open[..number].has(at) { @value(batch.hand(at)) } else { (old values)[at] }
+      values[at]
+        == if open[..number].has(at) { @value(batch.assignment(at)) } else { (old values)[at] }
     }
 
     values[open[number]] = value

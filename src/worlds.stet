@@ -7,7 +7,7 @@ import ./census { is_allowed }
 import ./grid { Grid, code_has_world, world_has_code }
 import ./memory { Budget }
 import ./puzzle { Formula }
-import ./space { Hand, Space, hand_has_cards, hand_shows_code }
+import ./space { Assignment, Space, assignment_has_cards, assignment_shows_code }
 import ./term { Term }
 import ./world_set { Batching, WorldSet, chunk_words, is_rising }
 
@@ -37,7 +37,7 @@ pub spec fn Layout.numbers(self, all: WorldSet, space: Space) -> Bool {
 // Whether someone who sees these terms can't tell the worlds apart.
 pub spec fn Worlds.look_same(self, terms: [Term], one: Int, other: Int) -> Bool {
   opaque
-  algebra.look_same(terms, @hand(one), @hand(other))
+  algebra.look_same(terms, @assignment(one), @assignment(other))
 }
 
 pub spec fn Worlds.code(self, world: Int) -> Int {
@@ -48,35 +48,35 @@ pub spec fn Worlds.code(self, world: Int) -> Int {
 }
 
 // The values in a world.
-pub spec fn Layout.hand(self, space: Space, world: Int) -> Hand {
+pub spec fn Layout.assignment(self, space: Space, world: Int) -> Assignment {
   opaque
   match self {
-    :packed(codes) => space.hand(if 0 <= world < codes.size { Int(codes[world]) } else { 0 })
-    :in_rows(grid) => grid.hand(space, world)
+    :packed(codes) => space.assignment(if 0 <= world < codes.size { Int(codes[world]) } else { 0 })
+    :in_rows(grid) => grid.assignment(space, world)
   }
 }
 
-pub spec fn Worlds.hand(self, world: Int) -> Hand { @layout.hand(@space, world) }
+pub spec fn Worlds.assignment(self, world: Int) -> Assignment { @layout.assignment(@space, world) }
 
 pub proof fn world_is_its_code(worlds: Worlds, world: Int) {
   require worlds.all.contains(world)
   claim 0 <= worlds.code(world) < worlds.space.code_count
-    and worlds.hand(world) == worlds.space.hand(worlds.code(world))
-  claim worlds.space.has_cards(worlds.hand(world))
+    and worlds.assignment(world) == worlds.space.assignment(worlds.code(world))
+  claim worlds.space.has_cards(worlds.assignment(world))
 
   if worlds.layout is :in_rows(grid) { world_has_code(grid, worlds.space, world) }
-  hand_has_cards(worlds.space, worlds.code(world))
+  assignment_has_cards(worlds.space, worlds.code(world))
 }
 
 // No way that the values can fall is counted twice.
 pub proof fn worlds_differ(worlds: Worlds, one: Int, other: Int) {
   require worlds.all.contains(one), worlds.all.contains(other), one != other
-  claim worlds.hand(one) != worlds.hand(other)
+  claim worlds.assignment(one) != worlds.assignment(other)
 
   if worlds.layout is :in_rows(grid) { world_has_code(grid, worlds.space, one) }
 
-  if worlds.hand(one) == worlds.hand(other) {
-    hand_shows_code(worlds.space, worlds.code(one), worlds.code(other))
+  if worlds.assignment(one) == worlds.assignment(other) {
+    assignment_shows_code(worlds.space, worlds.code(one), worlds.code(other))
   }
 }
 
@@ -146,7 +146,7 @@ proof fn rows_are_allowed(worlds: Worlds, grid: Grid, givens: [Formula]) {
 pub fn Worlds.count(self) -> Size { @all.count() }
 
 pub fn Worlds.value_in(self, world: Int, formula: Formula) -> Int {
-  claim if succeeds and world >= 0 { result == formula.term.value(@hand(world)) }
+  claim if succeeds and world >= 0 { result == formula.term.value(@assignment(world)) }
 
   formula.values(@layout.batch(@space, [world]))[0]
 }
@@ -184,7 +184,7 @@ pub spec fn Worlds.has_values(self, values: [Int], term: Term) -> Bool {
 
 pub spec fn Worlds.is_value(self, value: Int, term: Term, world: Int) -> Bool {
   opaque
-  value == term.value(@hand(world))
+  value == term.value(@assignment(world))
 }
 
 fn Worlds.fill_values(self, edit values: [Int], start: Size, term: Term) {
@@ -214,7 +214,8 @@ fn Worlds.fill_small_values(self, edit values: [u32], start: Size, term: Term) {
 }
 
 fn Worlds.packed_batch(self, start: Size, count: Size) -> Batch {
-  claim result.size() == count and every at in 0..count { result.hand(at) == @hand(start + at) }
+  claim result.size() == count
+    and every at in 0..count { result.assignment(at) == @assignment(start + at) }
 
   :packed(codes) = @layout else panic("only packed worlds have a list of codes")
   Batch.new(@space, copy codes[start..start + count])
@@ -224,7 +225,8 @@ fn Worlds.packed_batch(self, start: Size, count: Size) -> Batch {
 pub fn Worlds.meeting(self, condition: Formula, among: WorldSet) -> WorldSet {
   claim if succeeds {
     result.lines_up_with(among) and every world: Int {
-      result.contains(world) == (among.contains(world) and condition.term.value(@hand(world)) == 1)
+      result.contains(world)
+        == (among.contains(world) and condition.term.value(@assignment(world)) == 1)
     }
   }
 
@@ -242,8 +244,8 @@ pub fn Worlds.meeting(self, condition: Formula, among: WorldSet) -> WorldSet {
     }
 
     prove every world: Int {
-      condition.term.value(@hand(world))
-        == condition.term.value(grid.hand_at(@space, grid.row_at(world / 32), 0))
+      condition.term.value(@assignment(world))
+        == condition.term.value(grid.assignment_at(@space, grid.row_at(world / 32), 0))
     }
 
     return among.with_words(words)
@@ -286,7 +288,7 @@ spec fn is_kept_by_row(
   opaque
   0 <= at < among.words.size
     and kept
-      == if condition.value(grid.hand_at(space, grid.row_at(among.places[at]), 0)) == 1 {
+      == if condition.value(grid.assignment_at(space, grid.row_at(among.places[at]), 0)) == 1 {
         among.words[at]
       } else {
         0
@@ -304,7 +306,7 @@ pub fn Layout.try_each(
   claim if succeeds {
     result.lines_up_with(among) and every world: Int {
       result.contains(world)
-        == (among.contains(world) and condition.term.value(@hand(space, world)) == 1)
+        == (among.contains(world) and condition.term.value(@assignment(space, world)) == 1)
     }
   }
 
@@ -358,14 +360,14 @@ spec fn Layout.is_kept(
   0 <= at < among.words.size and every bit in 0..32 {
     has_bit(kept, bit)
       == (has_bit(among.words[at], bit)
-        and condition.value(@hand(space, 32 * among.places[at] + bit)) == 1)
+        and condition.value(@assignment(space, 32 * among.places[at] + bit)) == 1)
   }
 }
 
 fn Layout.batch(self, space: Space, members: [Int]) -> Batch {
   claim result.size() == members.size
   claim every at in 0..members.size {
-    if members[at] >= 0 { result.hand(at) == @hand(space, members[at]) }
+    if members[at] >= 0 { result.assignment(at) == @assignment(space, members[at]) }
   }
 
   match self {

@@ -11,7 +11,7 @@ pub spec fn Reading.is_true(self, item: Int, world: Int) -> Bool {
 
   if not (0 <= item < @items.size) { return false }
   match @items[item] {
-    :condition(formula, guard) => formula.term.value(@scene.model.worlds.hand(world)) == 1
+    :condition(formula, guard) => formula.term.value(@scene.model.worlds.assignment(world)) == 1
       and every literal in guard {
         literal.item < item and @is_true(literal.item, world) == literal.is_true
       }

@@ -69,15 +69,15 @@ proof fn bounded_by_corners(operator: Binary, a: Range, b: Range) {
   }
 }
 
-spec fn are_confused(terms: [Term], one: Hand, other: Hand, space: Space) -> Bool {
+spec fn are_confused(terms: [Term], one: Assignment, other: Assignment, space: Space) -> Bool {
   opaque
   space.has_cards(one) and space.has_cards(other) and look_same(terms, one, other)
 }
 
 spec fn is_fixed(variable: Int, terms: [Term], space: Space) -> Bool {
   opaque
-  every one: Hand {
-    every other: Hand {
+  every one: Assignment {
+    every other: Assignment {
       if are_confused(terms, one, other, space) { one.value(variable) == other.value(variable) }
     }
   }
@@ -94,8 +94,8 @@ spec fn ignores_other_open(term: Term, only: Int, is_open: [Bool], count: Int) -
   }
 }
 
-// Gives a hand the other's first `count` values, apart from one.
-spec fn blended(one: Hand, other: Hand, kept: Int, count: Int) -> Hand {
+// Gives an assignment the other's first `count` values, apart from one.
+spec fn blended(one: Assignment, other: Assignment, kept: Int, count: Int) -> Assignment {
   decreases count
   claim result.values.size == one.values.size
   claim every at in 0..one.values.size {
@@ -107,7 +107,13 @@ spec fn blended(one: Hand, other: Hand, kept: Int, count: Int) -> Hand {
   if count - 1 == kept { earlier } else { earlier.with_value(count - 1, other.value(count - 1)) }
 }
 
-proof fn blending_is_ignored(term: Term, one: Hand, other: Hand, kept: Int, count: Int) {
+proof fn blending_is_ignored(
+  term: Term,
+  one: Assignment,
+  other: Assignment,
+  kept: Int,
+  count: Int,
+) {
   require count <= one.values.size,
     every at in 0..count {
       at == kept or one.value(at) == other.value(at) or is_ignored(at, term)
@@ -126,8 +132,8 @@ proof fn slope_tells_apart(
   slope: Term,
   is_open: [Bool],
   space: Space,
-  one: Hand,
-  other: Hand,
+  one: Assignment,
+  other: Assignment,
 ) {
   require terms.has(term),
     fix_all_but(terms, is_open, space),
@@ -155,8 +161,8 @@ proof fn slope_fixes(
   require is_slope_of(slope, term, only), is_range_of(slopes, slope, space), not slopes.has(0)
   claim is_fixed(only, terms, space)
 
-  prove every one: Hand {
-    every other: Hand {
+  prove every one: Assignment {
+    every other: Assignment {
       if are_confused(terms, one, other, space) { one.value(only) == other.value(only) }
     }
   } by {
@@ -177,8 +183,9 @@ proof fn digit_is_added(
   require 0 <= done < terms.size,
     is_label_for(before, terms[..done], space),
     is_range_of(range, terms[done], space)
-  require every hand: Hand {
-    label.value(hand) == before.value(hand) * span + (terms[done].value(hand) - range.low)
+  require every assignment: Assignment {
+    label.value(assignment)
+      == before.value(assignment) * span + (terms[done].value(assignment) - range.low)
   }
 
   claim is_label_for(label, terms[..done + 1], space)

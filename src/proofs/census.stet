@@ -29,16 +29,16 @@ proof fn allowed_codes_join(
   claim are_allowed_codes(codes + later, start, end, space, givens)
 }
 
-spec fn follows(rule: Linear?, hand: Hand) -> Bool {
-  if rule is some(solved) { solved.holds(hand) } else { true }
+spec fn follows(rule: Linear?, assignment: Assignment) -> Bool {
+  if rule is some(solved) { solved.holds(assignment) } else { true }
 }
 
 // Whether the world follows the rule, and meets the first `count` of the other givens.
 spec fn Survey.passes(self, world: Int, count: Int) -> Bool {
-  hand = @grid.hand(@space, world)
+  assignment = @grid.assignment(@space, world)
   @grid.is_world(@space, world)
-    and @rule.holds(hand)
-    and every at in 0..min(count, @others.size) { @others[at].term.value(hand) == 1 }
+    and @rule.holds(assignment)
+    and every at in 0..min(count, @others.size) { @others[at].term.value(assignment) == 1 }
 }
 
 // Whether the world is possible, and its word's place is in first..end.
@@ -61,7 +61,7 @@ proof fn window_is_in_band(survey: Survey, first: Int, end: Int) {
       == is_possible(world, grid, survey.space, survey.givens)
   } by {
     if grid.is_world(survey.space, world) {
-      hand_has_cards(survey.space, grid.code_for(survey.space, world))
+      assignment_has_cards(survey.space, grid.code_for(survey.space, world))
     }
   }
 }

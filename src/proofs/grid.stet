@@ -29,7 +29,7 @@ pub proof fn code_has_world(grid: Grid, space: Space, code: Int) {
   spec world = grid.world_for(space, code)
   claim world < 1 << 37
   claim grid.is_world(space, world)
-    and grid.hand(space, world) == space.hand(code)
+    and grid.assignment(space, world) == space.assignment(code)
     and grid.code_for(space, world) == code
 
   (row, digit) = (code / grid.axis.radix, code % grid.axis.radix)
@@ -38,7 +38,7 @@ pub proof fn code_has_world(grid: Grid, space: Space, code: Int) {
   digits_are_columns(space, grid.axis, row, digit, column)
   row_is_wide_enough(grid, row)
   prove world == 32 * grid.first_place(row) + column
-  hand_in_row(space, grid.axis, row, digit)
+  assignment_in_row(space, grid.axis, row, digit)
 }
 
 pub proof fn world_has_code(grid: Grid, space: Space, world: Int) {
@@ -47,12 +47,12 @@ pub proof fn world_has_code(grid: Grid, space: Space, world: Int) {
   spec code = grid.code_for(space, world)
   claim 0 <= code < space.code_count
     and grid.world_for(space, code) == world
-    and grid.hand(space, world) == space.hand(code)
+    and grid.assignment(space, world) == space.assignment(code)
 
   (row, column) = (grid.row_at(world / 32), grid.column_of(world))
   digit = space.left_before(grid.axis, row, column, grid.axis.variable)
   digits_are_columns(space, grid.axis, row, digit, column)
-  hand_in_row(space, grid.axis, row, digit)
+  assignment_in_row(space, grid.axis, row, digit)
 }
 
 pub proof fn worlds_rise_with_codes(grid: Grid, space: Space, code: Int, later: Int) {

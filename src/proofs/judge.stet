@@ -86,7 +86,7 @@ spec fn is_truth_of(worlds: WorldSet, item: Int, reading: Reading) -> Bool {
     and scene.survivors.is_stored_within(worlds)
     and every world: Int {
       if scene.survivors.contains(world) {
-        worlds.contains(world) == (formula.term.value(scene.model.worlds.hand(world)) == 1)
+        worlds.contains(world) == (formula.term.value(scene.model.worlds.assignment(world)) == 1)
       }
     }
 }

@@ -231,8 +231,8 @@ proof fn digit_keeps_order(variables: [Variable], before: Space, decks: [Deck], 
   }
 }
 
-pub proof fn hand_has_cards(space: Space, code: Int) {
-  claim space.has_cards(space.hand(code))
+pub proof fn assignment_has_cards(space: Space, code: Int) {
+  claim space.has_cards(space.assignment(code))
 
   prove every index in 0..space.variables.size {
     space.is_card(index, space.value(index, code))
@@ -294,13 +294,13 @@ proof fn value_shows_digit(space: Space, index: Int, one: Int, other: Int) {
   )
 }
 
-proof fn hand_shows_digits(space: Space, count: Int, one: Int, other: Int) {
-  require 0 <= count <= space.variables.size, space.hand(one) == space.hand(other)
+proof fn assignment_shows_digits(space: Space, count: Int, one: Int, other: Int) {
+  require 0 <= count <= space.variables.size, space.assignment(one) == space.assignment(other)
   decreases count
   claim every index in 0..count { space.digit(index, one) == space.digit(index, other) }
 
   if count > 0 {
-    hand_shows_digits(space, count - 1, one, other)
+    assignment_shows_digits(space, count - 1, one, other)
     own = space.variables[count - 1]
     (a, b) = (space.digit(count - 1, one), space.digit(count - 1, other))
     if own.is_picked {
@@ -314,13 +314,13 @@ proof fn hand_shows_digits(space: Space, count: Int, one: Int, other: Int) {
 }
 
 // Different codes give different values.
-pub proof fn hand_shows_code(space: Space, one: Int, other: Int) {
+pub proof fn assignment_shows_code(space: Space, one: Int, other: Int) {
   require 0 <= one < space.code_count,
     0 <= other < space.code_count,
-    space.hand(one) == space.hand(other)
+    space.assignment(one) == space.assignment(other)
   claim one == other
 
-  hand_shows_digits(space, space.variables.size, one, other)
+  assignment_shows_digits(space, space.variables.size, one, other)
   digits_show_run(space, space.variables.size, one, other)
 }
 
@@ -492,12 +492,12 @@ pub proof fn columns_rise(space: Space, axis: Axis, row: Int, digit: Int, later:
   )
 }
 
-pub proof fn hand_in_row(space: Space, axis: Axis, row: Int, digit: Int) {
+pub proof fn assignment_in_row(space: Space, axis: Axis, row: Int, digit: Int) {
   require space.has_axis(axis), row >= 0, 0 <= digit < axis.radix
 
   spec start = row * axis.radix
-  claim space.hand(start + digit)
-    == space.hand(start).with_value(axis.variable, axis.low + space.column_for(axis, row, digit))
+  claim space.assignment(start + digit) == space.assignment(start)
+    .with_value(axis.variable, axis.low + space.column_for(axis, row, digit))
 
   division_is_unique(start, axis.radix, row, 0)
   prove every index in 0..axis.variable {
