@@ -23,9 +23,10 @@ const lanes = 8
 type Notes { ones: List<u64>, others: List<u64> }
   claim @ones.size == @others.size
 
-// `sides` has the labels of worlds where a fact holds, and those where it doesn't. `counts` has the
-// labels that have been met at least once, and those met at least twice.
-type Kind = sides | counts
+// What a sweep's two sets of notes stand for. `sides` has the labels of worlds where a fact holds,
+// and those where it doesn't. `counts` has the labels that have been met at least once, and those
+// met at least twice.
+type Marking = sides | counts
 
 fn Notes.new(steps: Steps) -> Notes {
   claim every window: Int { result.pair(window) == (0, 0) }
@@ -35,12 +36,12 @@ fn Notes.new(steps: Steps) -> Notes {
 
 type Pair = (u64, u64)
 
-inline fn Kind.add(self, a: Pair, b: Pair) -> Pair {
+inline fn Marking.add(self, a: Pair, b: Pair) -> Pair {
   (a.0 | b.0, a.1 | b.1 | if self is :counts { a.0 & b.0 } else { 0 })
 }
 
 // Returns what one word of survivors adds to its window. Counts ignore `truths`.
-inline fn Kind.note(self, slide: Slide, word: u32, truths: u32) -> Pair {
+inline fn Marking.note(self, slide: Slide, word: u32, truths: u32) -> Pair {
   match self {
     :sides => (slide.to_labels(truths), slide.to_labels(word & ~truths))
     :counts =>
@@ -49,41 +50,43 @@ inline fn Kind.note(self, slide: Slide, word: u32, truths: u32) -> Pair {
 }
 
 // Adds some words whose windows follow on from the slide's.
-inline fn Notes.add_run(edit self, kind: Kind, slide: Slide, words: [u32], truths: [u32]) {
+inline fn Notes.add_run(edit self, marking: Marking, slide: Slide, words: [u32], truths: [u32]) {
   require truths.size == words.size
-  claim has_added_run(self, old self, kind, slide, words, truths)
+  claim has_added_run(self, old self, marking, slide, words, truths)
 
   first = slide.window()
   edit ones = @ones[first..first + words.size]
   edit others = @others[first..first + words.size]
   for at, word in words {
-    (ones[at], others[at]) = kind.add((ones[at], others[at]), kind.note(slide, word, truths[at]))
+    (ones[at], others[at]) =
+      marking.add((ones[at], others[at]), marking.note(slide, word, truths[at]))
   }
 }
 
-inline fn Notes.merge(edit self, later: Notes, kind: Kind) {
+inline fn Notes.merge(edit self, later: Notes, marking: Marking) {
   require later.ones.size == @ones.size
   claim every label: Int {
-    @marks(kind, label) == kind.sum((old self).marks(kind, label), later.marks(kind, label))
+    @marks(marking, label)
+      == marking.sum((old self).marks(marking, label), later.marks(marking, label))
   } by {
-    merging_sums_marks(self, old self, later, kind, label)
+    merging_sums_marks(self, old self, later, marking, label)
   }
 
   for at in 0..later.ones.size {
     (@ones[at], @others[at]) =
-      kind.add((@ones[at], @others[at]), (later.ones[at], later.others[at]))
+      marking.add((@ones[at], @others[at]), (later.ones[at], later.others[at]))
   }
 }
 
 // Returns the notes of the 32 labels from 32 * at, out of both windows that have them.
-inline fn Notes.overlaid(self, kind: Kind, at: Size) -> (u32, u32) {
+inline fn Notes.overlaid(self, marking: Marking, at: Size) -> (u32, u32) {
   claim every label in 32 * at..32 * at + 32 {
-    (has_bit(result.0, label % 32), has_bit(result.1, label % 32)) == @marks(kind, label)
+    (has_bit(result.0, label % 32), has_bit(result.1, label % 32)) == @marks(marking, label)
   }
 
   own: Pair = (@ones.get(at) else 0, @others.get(at) else 0)
   before: Pair = (@ones.get(at - 1) else 0, @others.get(at - 1) else 0)
-  both = kind.add(own, (before.0 >> word_bits, before.1 >> word_bits))
+  both = marking.add(own, (before.0 >> word_bits, before.1 >> word_bits))
   (u32.wrap(both.0), u32.wrap(both.1))
 }
 
@@ -111,7 +114,7 @@ simd fn note_sides(
   start: Size,
   end: Size,
 ) -> Notes {
-  spec question = Kind.sides.question(steps, survivors, holds)
+  spec question = Marking.sides.question(steps, survivors, holds)
   require start <= end <= survivors.words.size,
     holds.words.size == survivors.words.size,
     steps.can_slide()
@@ -125,30 +128,30 @@ simd fn note_sides(
 }
 
 inline fn note_runs(
-  kind: Kind,
+  marking: Marking,
   steps: Steps,
   survivors: WorldSet,
   holds: WorldSet,
   start: Size,
   end: Size,
 ) -> Notes {
-  spec question = kind.question(steps, survivors, holds)
+  spec question = marking.question(steps, survivors, holds)
   require start <= end <= survivors.words.size,
     holds.words.size == survivors.words.size,
     steps.can_slide()
-  claim if holds.is_cut_from(survivors) { result.are_for(question, kind, start, end) }
+  claim if holds.is_cut_from(survivors) { result.are_for(question, marking, start, end) }
 
   (words, truths) = (survivors.words[..], holds.words[..])
   var notes = Notes.new(steps)
   spec var done = start
   each_run(steps, survivors.places, start, end, (at, count, slide) => {
-    invariant if holds.is_cut_from(survivors) { notes.are_for(question, kind, start, done) }
+    invariant if holds.is_cut_from(survivors) { notes.are_for(question, marking, start, done) }
 
     prove at == done and slide.starts_run(steps, survivors.places, at, count)
     spec before = notes
-    notes.add_run(kind, slide, words[at..at + count], truths[at..at + count])
+    notes.add_run(marking, slide, words[at..at + count], truths[at..at + count])
     proof if holds.is_cut_from(survivors) {
-      run_is_noted(notes, before, kind, steps, survivors, holds, slide, start, at, count)
+      run_is_noted(notes, before, marking, steps, survivors, holds, slide, start, at, count)
     }
 
     spec done += count
@@ -171,7 +174,7 @@ simd fn gather_sides(
   start: Size,
   end: Size,
 ) -> List<u64> {
-  spec question = Kind.sides.question(steps, survivors, holds)
+  spec question = Marking.sides.question(steps, survivors, holds)
   require start <= end <= survivors.words.size, holds.words.size == survivors.words.size
   proved require steps.can_slide() and steps.grid.shift == 0
   claim if holds.is_cut_from(survivors) { is_gathered(result, steps, question, start, end) }
@@ -209,7 +212,7 @@ inline fn slide_gathered(steps: Steps, gathered: [u64]) -> Notes {
 
 inline fn Notes.add_sides(edit self, slide: Slide, sides: (u32, u32)) {
   claim every label: Int {
-    @marks(:sides, label) == Kind.sides.sum(
+    @marks(:sides, label) == Marking.sides.sum(
       (old self).marks(:sides, label),
       (slide.shows(sides.0, label), slide.shows(sides.1, label)),
     )
@@ -222,8 +225,10 @@ inline fn Notes.add_sides(edit self, slide: Slide, sides: (u32, u32)) {
   }
 
   at = slide.window()
-  (@ones[at], @others[at]) =
-    Kind.sides.add((@ones[at], @others[at]), (slide.to_labels(sides.0), slide.to_labels(sides.1)))
+  (@ones[at], @others[at]) = Marking.sides.add(
+    (@ones[at], @others[at]),
+    (slide.to_labels(sides.0), slide.to_labels(sides.1)),
+  )
 }
 
 pub fn doubts_world(steps: Frozen<Steps>, survivors: WorldSet) -> Extent {
@@ -244,7 +249,7 @@ pub fn doubts_world(steps: Frozen<Steps>, survivors: WorldSet) -> Extent {
 }
 
 simd fn note_counts(steps: Steps, survivors: WorldSet, start: Size, end: Size) -> Notes {
-  claim result.are_for(Kind.counts.question(steps, survivors, survivors), :counts, start, end)
+  claim result.are_for(Marking.counts.question(steps, survivors, survivors), :counts, start, end)
 
   note_runs(:counts, steps, survivors, survivors, start, end)
 }
@@ -393,17 +398,17 @@ fn select(
   steps: Frozen<Steps>,
   survivors: WorldSet,
   notes: Notes,
-  kind: Kind,
+  marking: Marking,
   question: ProofOnly<Question>,
 ) -> Extent {
   proved require steps.can_slide()
     and identical(question.survivors, survivors)
     and identical(question.seen, :steps(steps.value))
-  proved require notes.give_verdicts(question, kind)
+  proved require notes.give_verdicts(question, marking)
   claim question.is_settled_by(result)
 
-  (chosen, met) = notes.doubted_and_met(kind)
-  proof labels_settle(question, steps.value, notes, kind, chosen, met)
+  (chosen, met) = notes.doubted_and_met(marking)
+  proof labels_settle(question, steps.value, notes, marking, chosen, met)
   if chosen.all(word => word == 0) { return :nowhere }
   if chosen == met { return :everywhere }
 
@@ -418,14 +423,14 @@ fn select(
 }
 
 // Each result has a word for each 32 labels.
-fn Notes.doubted_and_met(self, kind: Kind) -> (List<u32>, List<u32>) {
-  claim every label: Int { @is_read_as(kind, result.0, result.1, label) }
+fn Notes.doubted_and_met(self, marking: Marking) -> (List<u32>, List<u32>) {
+  claim every label: Int { @is_read_as(marking, result.0, result.1, label) }
 
   var doubted = List.filled(@ones.size + 1, u32(0)), met = List.filled(@ones.size + 1, u32(0))
   for at in 0..@ones.size + 1 {
-    invariant every label in 0..32 * at { @is_read_as(kind, doubted, met, label) }
+    invariant every label in 0..32 * at { @is_read_as(marking, doubted, met, label) }
 
-    (ones, others) = @overlaid(kind, at)
+    (ones, others) = @overlaid(marking, at)
     (doubted[at], met[at]) = (ones & others, ones | others)
   }
 

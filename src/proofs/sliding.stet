@@ -52,13 +52,13 @@ type Marks = (Bool, Bool)
 
 spec fn marks_in(pair: Pair, bit: Int) -> Marks { (has_bit(pair.0, bit), has_bit(pair.1, bit)) }
 
-spec fn Kind.sum(self, a: Marks, b: Marks) -> Marks {
+spec fn Marking.sum(self, a: Marks, b: Marks) -> Marks {
   (a.0 or b.0, a.1 or b.1 or (self is :counts and a.0 and b.0))
 }
 
-proof fn adding_sums_bits(kind: Kind, a: Pair, b: Pair) {
+proof fn adding_sums_bits(marking: Marking, a: Pair, b: Pair) {
   claim every bit in 0..64 {
-    marks_in(kind.add(a, b), bit) == kind.sum(marks_in(a, bit), marks_in(b, bit))
+    marks_in(marking.add(a, b), bit) == marking.sum(marks_in(a, bit), marks_in(b, bit))
   }
 }
 
@@ -66,28 +66,35 @@ spec fn Notes.pair(self, window: Int) -> Pair {
   if 0 <= window < @ones.size { (@ones[window], @others[window]) } else { (0, 0) }
 }
 
-spec fn Notes.marks(self, kind: Kind, label: Int) -> Marks {
+spec fn Notes.marks(self, marking: Marking, label: Int) -> Marks {
   opaque
   if label < 0 { return (false, false) }
-  kind.sum(
+  marking.sum(
     marks_in(@pair(label / 32), label % 32),
     marks_in(@pair(label / 32 - 1), label % 32 + 32),
   )
 }
 
-proof fn merging_sums_marks(merged: Notes, ours: Notes, later: Notes, kind: Kind, label: Int) {
+proof fn merging_sums_marks(
+  merged: Notes,
+  ours: Notes,
+  later: Notes,
+  marking: Marking,
+  label: Int,
+) {
   require merged.ones.size == ours.ones.size, later.ones.size == ours.ones.size
   require every at in 0..ours.ones.size {
-    merged.pair(at) == kind.add(ours.pair(at), later.pair(at))
+    merged.pair(at) == marking.add(ours.pair(at), later.pair(at))
   }
 
-  claim merged.marks(kind, label) == kind.sum(ours.marks(kind, label), later.marks(kind, label))
+  claim merged.marks(marking, label)
+    == marking.sum(ours.marks(marking, label), later.marks(marking, label))
 
-  adding_sums_bits(kind, ours.pair(label / 32), later.pair(label / 32))
-  adding_sums_bits(kind, ours.pair(label / 32 - 1), later.pair(label / 32 - 1))
+  adding_sums_bits(marking, ours.pair(label / 32), later.pair(label / 32))
+  adding_sums_bits(marking, ours.pair(label / 32 - 1), later.pair(label / 32 - 1))
 }
 
-spec fn Kind.question(self, steps: Steps, survivors: WorldSet, holds: WorldSet) -> Question {
+spec fn Marking.question(self, steps: Steps, survivors: WorldSet, holds: WorldSet) -> Question {
   Question {
     survivors,
     seen: :steps(steps),
@@ -95,12 +102,12 @@ spec fn Kind.question(self, steps: Steps, survivors: WorldSet, holds: WorldSet) 
   }
 }
 
-spec fn Kind.suits(self, question: Question) -> Bool {
+spec fn Marking.suits(self, question: Question) -> Bool {
   if self is :sides { question.asked is :fact(_) } else { question.asked is :whole_world }
 }
 
 // The marks that the words from..to should give a label.
-spec fn Kind.due(self, question: Question, label: Int, from: Int, to: Int) -> Marks {
+spec fn Marking.due(self, question: Question, label: Int, from: Int, to: Int) -> Marks {
   match question.summary(label, 32 * from, 32 * to) {
     :unmet => (false, false)
     :agreed(answer) => if self is :counts or answer == 1 { (true, false) } else { (false, true) }
@@ -108,19 +115,22 @@ spec fn Kind.due(self, question: Question, label: Int, from: Int, to: Int) -> Ma
   }
 }
 
-proof fn marks_join(kind: Kind, question: Question, from: Int, middle: Int, to: Int) {
-  require kind.suits(question), from <= middle <= to
+proof fn marks_join(marking: Marking, question: Question, from: Int, middle: Int, to: Int) {
+  require marking.suits(question), from <= middle <= to
   claim every label: Int {
-    kind.due(question, label, from, to)
-      == kind.sum(kind.due(question, label, from, middle), kind.due(question, label, middle, to))
+    marking.due(question, label, from, to) == marking.sum(
+      marking.due(question, label, from, middle),
+      marking.due(question, label, middle, to),
+    )
   }
 
   summaries_join(question, 32 * from, 32 * middle, 32 * to)
 }
 
-spec fn Notes.are_for(self, question: Question, kind: Kind, from: Int, to: Int) -> Bool {
-  kind.suits(question)
-    and every label: Int { @marks(kind, label) == kind.due(question, label, from, to) }
+spec fn Notes.are_for(self, question: Question, marking: Marking, from: Int, to: Int) -> Bool {
+  marking.suits(question) and every label: Int {
+    @marks(marking, label) == marking.due(question, label, from, to)
+  }
 }
 
 // These two let `take_notes` be given a rule.
@@ -177,10 +187,10 @@ proof fn shown_by_member(question: Question, steps: Steps, at: Int, label: Int, 
 proof fn sides_of_word(steps: Steps, survivors: WorldSet, holds: WorldSet, at: Int, label: Int) {
   require steps.pace is :level | :unit, 0 <= at < survivors.words.size, holds.is_cut_from(survivors)
 
-  spec question = Kind.sides.question(steps, survivors, holds)
+  spec question = Marking.sides.question(steps, survivors, holds)
   spec (first, is_level) = (first_label(steps, survivors.places[at]), steps.pace is :level)
   spec (truths, others) = (holds.words[at], survivors.words[at] & ~holds.words[at])
-  claim Kind.sides.due(question, label, at, at + 1)
+  claim Marking.sides.due(question, label, at, at + 1)
     == (is_shown(first, is_level, truths, label), is_shown(first, is_level, others, label))
 
   world_set.bits_are_worlds(holds, at)
@@ -209,11 +219,11 @@ proof fn has_two_bits(word: u32) {
 proof fn counts_of_word(steps: Steps, survivors: WorldSet, at: Int, label: Int) {
   require steps.pace is :level | :unit, 0 <= at < survivors.words.size
 
-  spec question = Kind.counts.question(steps, survivors, survivors)
+  spec question = Marking.counts.question(steps, survivors, survivors)
   spec (first, is_level, word) =
     (first_label(steps, survivors.places[at]), steps.pace is :level, survivors.words[at])
   spec is_repeated = is_level and label == first and word & (word -% 1) != 0
-  claim Kind.counts.due(question, label, at, at + 1)
+  claim Marking.counts.due(question, label, at, at + 1)
     == (is_shown(first, is_level, word, label), is_repeated)
 
   members_in_word(question, steps, at, label)
@@ -229,7 +239,7 @@ proof fn counts_of_word(steps: Steps, survivors: WorldSet, at: Int, label: Int) 
 
 // What a word in a run adds to its window is what's due.
 proof fn lane_is_due(
-  kind: Kind,
+  marking: Marking,
   steps: Steps,
   survivors: WorldSet,
   holds: WorldSet,
@@ -243,10 +253,10 @@ proof fn lane_is_due(
     first_label(steps, survivors.places[at]) == slide.label + 32 * lane
 
   spec (word, truths) = (survivors.words[at], holds.words[at])
-  claim kind.due(kind.question(steps, survivors, holds), label, at, at + 1)
-    == marks_in(kind.note(slide, word, truths), label - 32 * lane - 32 * (slide.label / 32))
+  claim marking.due(marking.question(steps, survivors, holds), label, at, at + 1)
+    == marks_in(marking.note(slide, word, truths), label - 32 * lane - 32 * (slide.label / 32))
 
-  if kind is :sides {
+  if marking is :sides {
     sides_of_word(steps, survivors, holds, at, label)
   } else {
     counts_of_word(steps, survivors, at, label)
@@ -254,7 +264,7 @@ proof fn lane_is_due(
   }
 }
 
-spec fn Kind.due_from_word(
+spec fn Marking.due_from_word(
   self,
   question: Question,
   label: Int,
@@ -267,34 +277,34 @@ spec fn Kind.due_from_word(
 
 // In a run, only the word at `own` and the one before it can have the label.
 proof fn two_words_are_due(
-  kind: Kind,
+  marking: Marking,
   question: Question,
   label: Int,
   from: Int,
   to: Int,
   own: Int,
 ) {
-  require kind.suits(question), from <= to, Int.min_value() <= label <= Int.max_value()
+  require marking.suits(question), from <= to, Int.min_value() <= label <= Int.max_value()
   require every at in from..to {
-    at == own or at == own - 1 or kind.due(question, label, at, at + 1) == (false, false)
+    at == own or at == own - 1 or marking.due(question, label, at, at + 1) == (false, false)
   }
 
   decreases to - from
-  claim kind.due(question, label, from, to) == kind.sum(
-    kind.due_from_word(question, label, own, from, to),
-    kind.due_from_word(question, label, own - 1, from, to),
+  claim marking.due(question, label, from, to) == marking.sum(
+    marking.due_from_word(question, label, own, from, to),
+    marking.due_from_word(question, label, own - 1, from, to),
   )
 
   if from < to {
-    two_words_are_due(kind, question, label, from, to - 1, own)
-    marks_join(kind, question, from, to - 1, to)
+    two_words_are_due(marking, question, label, from, to - 1, own)
+    marks_join(marking, question, from, to - 1, to)
   }
 }
 
 spec fn has_added_run(
   notes: Notes,
   before: Notes,
-  kind: Kind,
+  marking: Marking,
   slide: Slide,
   words: [u32],
   truths: [u32],
@@ -303,7 +313,7 @@ spec fn has_added_run(
     lane = window - slide.label / 32
     notes.pair(window)
       == if 0 <= lane < words.size {
-        kind.add(before.pair(window), kind.note(slide, words[lane], truths[lane]))
+        marking.add(before.pair(window), marking.note(slide, words[lane], truths[lane]))
       } else {
         before.pair(window)
       }
@@ -313,7 +323,7 @@ spec fn has_added_run(
 proof fn run_marks_window(
   notes: Notes,
   before: Notes,
-  kind: Kind,
+  marking: Marking,
   steps: Steps,
   survivors: WorldSet,
   holds: WorldSet,
@@ -329,7 +339,7 @@ proof fn run_marks_window(
   require has_added_run(
     notes,
     before,
-    kind,
+    marking,
     slide,
     survivors.words[at..at + count],
     holds.words[at..at + count],
@@ -337,17 +347,23 @@ proof fn run_marks_window(
   require -1 <= window <= Int.max_value()
 
   spec (lane, bit) = (window - slide.label / 32, label - 32 * window)
-  claim marks_in(notes.pair(window), bit) == kind.sum(
+  claim marks_in(notes.pair(window), bit) == marking.sum(
     marks_in(before.pair(window), bit),
-    kind.due_from_word(kind.question(steps, survivors, holds), label, at + lane, at, at + count),
+    marking.due_from_word(
+      marking.question(steps, survivors, holds),
+      label,
+      at + lane,
+      at,
+      at + count,
+    ),
   )
 
   if 0 <= lane < count {
-    lane_is_due(kind, steps, survivors, holds, slide, at + lane, lane, label)
+    lane_is_due(marking, steps, survivors, holds, slide, at + lane, lane, label)
     adding_sums_bits(
-      kind,
+      marking,
       before.pair(window),
-      kind.note(slide, survivors.words[at + lane], holds.words[at + lane]),
+      marking.note(slide, survivors.words[at + lane], holds.words[at + lane]),
     )
   }
 }
@@ -355,7 +371,7 @@ proof fn run_marks_window(
 proof fn run_is_noted(
   notes: Notes,
   before: Notes,
-  kind: Kind,
+  marking: Marking,
   steps: Steps,
   survivors: WorldSet,
   holds: WorldSet,
@@ -364,7 +380,7 @@ proof fn run_is_noted(
   at: Int,
   count: Int,
 ) {
-  spec question = kind.question(steps, survivors, holds)
+  spec question = marking.question(steps, survivors, holds)
 
   require steps.pace is :level | :unit,
     holds.is_cut_from(survivors),
@@ -372,32 +388,34 @@ proof fn run_is_noted(
   require has_added_run(
     notes,
     before,
-    kind,
+    marking,
     slide,
     survivors.words[at..at + count],
     holds.words[at..at + count],
   )
-  require start <= at, before.are_for(question, kind, start, at)
+  require start <= at, before.are_for(question, marking, start, at)
 
-  claim notes.are_for(question, kind, start, at + count)
+  claim notes.are_for(question, marking, start, at + count)
 
   prove every label: Int {
-    notes.marks(kind, label)
-      == kind.sum(before.marks(kind, label), kind.due(question, label, at, at + count))
+    notes.marks(marking, label)
+      == marking.sum(before.marks(marking, label), marking.due(question, label, at, at + count))
   } by {
     own = if label < 0 { -1 } else { at + label / 32 - slide.label / 32 }
     prove every next in at..at + count {
-      next == own or next == own - 1 or kind.due(question, label, next, next + 1) == (false, false)
+      next == own
+        or next == own - 1
+        or marking.due(question, label, next, next + 1) == (false, false)
     } by {
-      lane_is_due(kind, steps, survivors, holds, slide, next, next - at, label)
+      lane_is_due(marking, steps, survivors, holds, slide, next, next - at, label)
     }
 
-    two_words_are_due(kind, question, label, at, at + count, own)
+    two_words_are_due(marking, question, label, at, at + count, own)
     if label >= 0 {
       run_marks_window(
         notes,
         before,
-        kind,
+        marking,
         steps,
         survivors,
         holds,
@@ -410,7 +428,7 @@ proof fn run_is_noted(
       run_marks_window(
         notes,
         before,
-        kind,
+        marking,
         steps,
         survivors,
         holds,
@@ -423,7 +441,7 @@ proof fn run_is_noted(
     }
   }
 
-  marks_join(kind, question, start, at, at + count)
+  marks_join(marking, question, start, at, at + count)
 }
 
 // The marks that a gathered word gives a label.
@@ -449,7 +467,7 @@ spec fn is_gathered(gathered: [u64], steps: Steps, question: Question, from: Int
   opaque
   every label: Int {
     gathered_marks(gathered, steps, gathered.size, label)
-      == Kind.sides.due(question, label, from, to)
+      == Marking.sides.due(question, label, from, to)
   }
 }
 
@@ -470,12 +488,12 @@ proof fn gathering_sums_marks(
     is_shown(first, steps.pace is :level, high, label),
   )
   claim gathered_marks(gathered, steps, before.size, label)
-    == Kind.sides.sum(gathered_marks(before, steps, before.size, label), added)
+    == Marking.sides.sum(gathered_marks(before, steps, before.size, label), added)
 
   prove halves(before[first] | side_by_side(low, high))
     == (halves(before[first]).0 | low, halves(before[first]).1 | high)
   prove shown_sides(gathered[first], steps, first, label)
-    == Kind.sides.sum(shown_sides(before[first], steps, first, label), added)
+    == Marking.sides.sum(shown_sides(before[first], steps, first, label), added)
 }
 
 proof fn word_is_gathered(
@@ -488,7 +506,7 @@ proof fn word_is_gathered(
   at: Int,
   first: Int,
 ) {
-  spec question = Kind.sides.question(steps, survivors, holds)
+  spec question = Marking.sides.question(steps, survivors, holds)
 
   require steps.pace is :level | :unit,
     0 <= start <= at < survivors.words.size,
@@ -503,9 +521,9 @@ proof fn word_is_gathered(
   claim is_gathered(gathered, steps, question, start, at + 1)
 
   prove every label: Int {
-    gathered_marks(gathered, steps, before.size, label) == Kind.sides.sum(
+    gathered_marks(gathered, steps, before.size, label) == Marking.sides.sum(
       gathered_marks(before, steps, before.size, label),
-      Kind.sides.due(question, label, at, at + 1),
+      Marking.sides.due(question, label, at, at + 1),
     )
   } by {
     gathering_sums_marks(gathered, before, steps, first, truths, others, label)
@@ -546,7 +564,7 @@ spec fn is_settled(windows: [Settled], note: u32, label: Int) -> Bool {
   at = label / 32
   (at >= windows.size or at < 0 or windows[at].is_true_of(label - 32 * at, note))
     and (at > windows.size or at < 1 or windows[at - 1].is_true_of(label - 32 * (at - 1), note))
-    and Kind.sides.sum(
+    and Marking.sides.sum(
       settled_marks_in(windows, at, label),
       settled_marks_in(windows, at - 1, label),
     ) == (note != unseen, note == mixed)
@@ -752,9 +770,9 @@ proof fn settled_marks(found: Notes, windows: [Settled], notes: [u32]) {
   }
 }
 
-spec fn Notes.give_verdicts(self, question: Question, kind: Kind) -> Bool {
+spec fn Notes.give_verdicts(self, question: Question, marking: Marking) -> Bool {
   every label: Int {
-    (one, other) = @marks(kind, label)
+    (one, other) = @marks(marking, label)
     (one or other) == (question.verdict(label) is not :unmet)
       and (one and other) == (question.verdict(label) is :divided)
   }
@@ -764,8 +782,8 @@ spec fn has_label(labels: [u32], label: Int) -> Bool {
   0 <= label < 32 * labels.size and has_bit(labels[label / 32], label % 32)
 }
 
-spec fn Notes.is_read_as(self, kind: Kind, doubted: [u32], met: [u32], label: Int) -> Bool {
-  (one, other) = @marks(kind, label)
+spec fn Notes.is_read_as(self, marking: Marking, doubted: [u32], met: [u32], label: Int) -> Bool {
+  (one, other) = @marks(marking, label)
   has_label(doubted, label) == (one and other) and has_label(met, label) == (one or other)
 }
 
@@ -773,14 +791,14 @@ proof fn labels_settle(
   question: Question,
   steps: Steps,
   notes: Notes,
-  kind: Kind,
+  marking: Marking,
   doubted: [u32],
   met: [u32],
 ) {
   require steps.pace is :level | :unit,
     identical(question.seen, :steps(steps)),
-    notes.give_verdicts(question, kind)
-  require every label: Int { notes.is_read_as(kind, doubted, met, label) }
+    notes.give_verdicts(question, marking)
+  require every label: Int { notes.is_read_as(marking, doubted, met, label) }
   claim every world: Int {
     if question.survivors.contains(world) {
       has_label(met, steps.label(world))
