@@ -12,9 +12,9 @@ import ./agenda { Literal }
 import ./estimate { Judges }
 import ./goal { Goal, Standing }
 import ./judge { Judge }
-import ./memory { Megabytes, default_megabytes }
+import ./memory { Budget, Megabytes, default_megabytes }
 import ./model { Model }
-import ./puzzle { Round, Statement }
+import ./puzzle { Puzzle, Round, Statement }
 import ./repertoire { Depth, Move }
 import ./tally { Fingerprint, Tally }
 import ./world_set { WorldSet }
@@ -85,12 +85,55 @@ pub fn find(
   proved require start.is_subset_of(model.worlds.all.value)
 
   var spare = copy model.spare
-  spare.spend(estimate.moves(model.puzzle, settings.depth))
-  moves = repertoire.moves(model.puzzle, settings.depth)
+  moves = list_moves(model.puzzle, settings.depth, edit spare)
+  room = Room.new(spare, model, moves, goal)
+
+  var search = Search.new(model, start, moves, goal), rng = random.new(settings.seed)
+  (solved, tried) = search.explore(settings, room, edit rng)
+  solved_count = solved.size
+  room.need_for_trimming(solved_count, search.root.count)
+  Outcome { best: search.best_of(solved, edit rng), tried, solved: solved_count }
+}
+
+// The moves are paid for before they're listed, since even the list may not fit.
+fn list_moves(puzzle: Puzzle, depth: Depth, edit spare: Budget) -> List<Move> {
+  spare.spend(estimate.moves(puzzle, depth))
+  repertoire.moves(puzzle, depth)
+}
+
+// The memory that's left for a search's dialogues. A search that won't fit is refused, and never
+// narrowed, since that would change what's found.
+type Room { spare: Budget, judges: Judges, move_count: Size }
+
+// Sets aside what it takes to judge the moves, and any goal.
+fn Room.new(take spare: Budget, model: Model, moves: [Move], goal: Goal?) -> Room {
   var judged = moves.map(move => move.round)
   if goal is some(wanted) { judged.push(wanted.as_round()) }
   judges = Judges.new(model, judged)
   spare.spend(judges.at_work)
+  Room { spare, judges, move_count: moves.size }
+}
+
+// For the beam and the trials that will replace it, every move after each of them, and the
+// dialogues that are solved. None has more than this many rounds.
+fn Room.need_for_beams(self, beam: [Node], chosen: [Trial], solved_count: Int, rounds: Int) {
+  counts = beam.map(node => node.judge.count) + chosen.map(trial => trial.count)
+  records = estimate.dialogues(counts.size * @move_count + solved_count, rounds)
+  @spare.need(records + counts.sum(count => @judges.waiting(count)))
+}
+
+// Each shortening of a finalist may leave as many worlds as the search started with.
+fn Room.need_for_trimming(self, solved_count: Int, world_count: Int) {
+  @spare.need(min(solved_count, finalist_count) * drops_at_once * @judges.waiting(world_count))
+}
+
+fn Search.new(
+  model: Frozen<Model>,
+  start: Frozen<WorldSet>,
+  take moves: List<Move>,
+  goal: Goal?,
+) -> Search {
+  proved require start.is_subset_of(model.worlds.all.value)
 
   var root = Judge.new(model, start)
   literals = moves.map(move => root.prepare(move.round))
@@ -100,44 +143,43 @@ pub fn find(
     move.discoveries().map(discovery => copy numbers.get_or_insert(discovery, numbers.size))
   })
 
-  var search = Search { root, moves, literals, discoveries, goal: goal_literals }
+  Search { root, moves, literals, discoveries, goal: goal_literals }
+}
 
-  var rng = random.new(settings.seed), tried = 0, solved = List<Finalist>()
-  var beam: List<Node> = [Node { plot: [], judge: search.root }]
+// Runs the beam. Returns the dialogues that are finished, and how many it tried in all.
+fn Search.explore(
+  edit self,
+  settings: Settings,
+  room: Room,
+  edit rng: random.Rng,
+) -> (List<Finalist>, Int) {
+  var tried = 0, solved = List<Finalist>()
+  var beam: List<Node> = [Node { plot: [], judge: @root }]
   for rounds_left in reverse 0..settings.rounds {
-    budget = min(beam.size * search.moves.size, settings.tries - tried)
-    trials = search.try_moves(edit beam, budget)
-    if tried == 0 { search.root = beam[0].judge }  // Trimming starts from its findings.
-    tried += budget
+    tries = min(beam.size * @moves.size, settings.tries - tried)
+    trials = @try_moves(edit beam, tries)
+    if tried == 0 { @root = beam[0].judge }  // Trimming starts from its findings.
+    tried += tries
     for trial in trials {
       if trial.solution is some(real) { solved.push(Finalist { plot: trial.plot, real }) }
     }
 
     if rounds_left == 0 or trials.is_empty() { break }
-    width = (settings.tries - tried).ceil_div(min(rounds_left, horizon)).ceil_div(search.moves.size)
-    chosen = search.choose(trials.into_filtered(trial => trial.solution is none), width, edit rng)
-
-    // A beam that won't fit is never narrowed, since that would change what's found.
-    counts = beam.map(node => node.judge.count) + chosen.map(trial => trial.count)
-    records = estimate.dialogues(
-      counts.size * search.moves.size + solved.size,
-      settings.rounds - rounds_left + 1,
-    )
-    spare.need(records + counts.sum(count => judges.waiting(count)))
-    beam = search.extend(beam, chosen)
+    width = (settings.tries - tried).ceil_div(min(rounds_left, horizon)).ceil_div(@moves.size)
+    chosen = @choose(trials.into_filtered(trial => trial.solution is none), width, edit rng)
+    room.need_for_beams(beam, chosen, solved.size, settings.rounds - rounds_left + 1)
+    beam = @extend(beam, chosen)
   }
 
-  spare.need(min(solved.size, finalist_count) * drops_at_once * judges.waiting(search.root.count))
-  rng.shuffle(edit solved)  // This lets the seed break ties.
-  Outcome { best: search.best_of(solved), tried, solved: solved.size }
+  (solved, tried)
 }
 
-// Tries the first `budget` pairs of a node and a move, and returns those that rule out some worlds
+// Tries the first `tries` pairs of a node and a move, and returns those that rule out some worlds
 // but not all, and don't lose the goal. A node's moves share one judge, and so share most of their
 // sweeps.
-fn Search.try_moves(self, edit beam: [Node], budget: Int) -> List<Trial> {
+fn Search.try_moves(self, edit beam: [Node], tries: Int) -> List<Trial> {
   beam.parallel_each((parent, edit node) => {
-    share = (budget - parent * @moves.size).clamp(0, @moves.size)
+    share = (tries - parent * @moves.size).clamp(0, @moves.size)
     node.trials = @trials_after(edit node, parent, share)
     node.judge.lighten()
   })
@@ -232,9 +274,10 @@ fn Search.branch(self, take judge: Judge, moves: [Int]) -> List<Judge> {
   })
 }
 
-// Returns the finalist that's most appealing once it's trimmed, or the first of those that tie.
+// Returns the finalist that's most appealing once it's trimmed, or one of those that tie.
 // Those that might still win are trimmed first, so most never have to be.
-fn Search.best_of(self, take finalists: List<Finalist>) -> List<Round>? {
+fn Search.best_of(self, take finalists: List<Finalist>, edit rng: random.Rng) -> List<Round>? {
+  rng.shuffle(edit finalists)  // This lets the seed break ties.
   finalists.sort_by_int(finalist => -@finished_appeal(finalist.plot))
   finalists.truncate(finalist_count)
 

@@ -2,7 +2,6 @@ import sim
 import ./goal { GoalMistake }
 import ./helpers { model_of }
 import ./plain { World }
-import ./puzzle { Puzzle }
 import ./puzzle_file
 import ./samples
 import ./term { Term }
