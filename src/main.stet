@@ -59,10 +59,10 @@ fn check(source: Str, budget: Budget) -> u8 {
 
 fn generate(file: cli.FileOrDash, settings: Settings) -> Generated {
   generated = setter.generate(read_source(file), settings)
-  if generated.tried > 0 {
-    tried = counted(generated.tried, "dialogue")
+  if generated.effort is some(effort) {
+    tried = counted(effort.tried, "dialogue")
     feat = if settings.goal is none { "left" } else { "reached the goal with" }
-    io.print_error("Tried {tried}, of which {generated.solved.with_commas()} {feat} one answer.")
+    io.print_error("Tried {tried}, of which {effort.solved.with_commas()} {feat} one answer.")
   }
 
   generated

@@ -46,7 +46,10 @@ pub data Settings {
 
 pub Settings is cli.Cli { goal as "--goal CONDITION" }
 
-pub data Outcome { best: List<Round>?, tried: Int, solved: Int }
+pub data Outcome { best: List<Round>?, effort: Effort }
+
+// How many dialogues a search tried, and how many of those were finished.
+pub data Effort { tried: Int, solved: Int }
 
 // A dialogue, as positions in the list of moves.
 type Plot = List<Int>
@@ -90,9 +93,9 @@ pub fn find(
 
   var search = Search.new(model, start, moves, goal), rng = random.new(settings.seed)
   (solved, tried) = search.explore(settings, room, edit rng)
-  solved_count = solved.size
-  room.need_for_trimming(solved_count, search.root.count)
-  Outcome { best: search.best_of(solved, edit rng), tried, solved: solved_count }
+  effort = Effort { tried, solved: solved.size }
+  room.need_for_trimming(solved.size, search.root.count)
+  Outcome { best: search.best_of(solved, edit rng), effort }
 }
 
 // The moves are paid for before they're listed, since even the list may not fit.

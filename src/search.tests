@@ -48,7 +48,7 @@ fn PlainSearch.find(self, settings: Settings) -> Outcome {
   solved.sort_by(plot => -@finished_appeal(plot))
   finalists = solved.first_items(16).map(plot => @trim(plot))
   best = finalists.max_by(plot => @finished_appeal(plot)).map(plot => @rounds(plot))
-  Outcome { best, tried, solved: solved.size }
+  Outcome { best, effort: Effort { tried, solved: solved.size } }
 }
 
 fn PlainSearch.rounds(self, plot: [Int]) -> List<Round> { plot.map(move => @moves[move].round) }
@@ -168,6 +168,6 @@ test "no tries are spent after a dialogue that has lost the goal" {
   goal = Goal.new("x = 1", model)
 
   // Ann has two statements. One leaves 1 and 4, and the other 2 and 3.
-  expect find(model, model.all_worlds(), Settings {}, none).tried == 6
-  expect find(model, model.all_worlds(), Settings {}, goal).tried == 4
+  expect find(model, model.all_worlds(), Settings {}, none).effort.tried == 6
+  expect find(model, model.all_worlds(), Settings {}, goal).effort.tried == 4
 }

@@ -3,16 +3,17 @@ import ./goal { Goal }
 import ./judge { play }
 import ./memory { Budget }
 import ./model { Model }
+import ./puzzle { Round }
 import ./puzzle_file
 import ./repertoire
 import ./report { Report }
 import ./scene { Scene, is_ending }
-import ./search { Settings }
+import ./search { Effort, Settings }
 import ./world_set { WorldSet }
 
 // `source` is the author's file with any new rounds added, and `model` was read back from it and
-// solved.
-pub data Generated { source: Text, model: Frozen<Model>, solution: Report, tried: Int, solved: Int }
+// solved. There's no effort if the file needed no search.
+pub data Generated { source: Text, model: Frozen<Model>, solution: Report, effort: Effort? }
 
 pub type NoPuzzle =
   | already_impossible
@@ -45,7 +46,7 @@ pub fn generate(setup: Str, settings: Settings) -> Generated {
   }
 
   budget = Budget.new(settings.memory)
-  (source, outcome) = draft(setup, settings, budget)
+  (source, effort) = draft(setup, settings, budget)
 
   // The reader only gets the text, so solve that afresh, with nothing kept from the search.
   model = Model.new(puzzle_file.parse(source, budget), budget)
@@ -59,32 +60,44 @@ pub fn generate(setup: Str, settings: Settings) -> Generated {
     panic("the generated puzzle doesn't reach its goal")
   }
 
-  Generated { source, model, solution, tried: outcome.tried, solved: outcome.solved }
+  Generated { source, model, solution, effort }
 }
 
-fn draft(setup: Str, settings: Settings, budget: Budget) -> (Text, search.Outcome) {
+// Returns the author's file with any rounds that it needs, and the effort of finding those.
+fn draft(setup: Str, settings: Settings, budget: Budget) -> (Text, Effort?) {
   model = Model.new(puzzle_file.parse(setup, budget), budget)
-  goal = settings.goal.map(text => Goal.new(text, model))
-  start = play(model, model.all_worlds(), model.puzzle.dialogue)
-  has_one_answer = model.answers().is_one_left(start)
-  if goal is some(wanted) {
-    standing = wanted.standing(model, start)
-    if standing is :lost { fail NoPuzzle.goal_lost }
+  text = settings.goal else return draft_any_ending(setup, model, settings)
+  draft_for_goal(setup, model, settings, Goal.new(text, model))
+}
 
-    // A dialogue that reaches the goal still isn't a puzzle while it leaves several answers.
-    if standing is :reached and has_one_answer {
-      return (setup, search.Outcome { best: none, tried: 0, solved: 0 })
-    }
-  } else {
-    if start.is_empty() { fail NoPuzzle.already_impossible }
-    if has_one_answer { fail NoPuzzle.already_solved }
-  }
+fn draft_any_ending(setup: Str, model: Frozen<Model>, settings: Settings) -> (Text, Effort?) {
+  start = play(model, model.all_worlds(), model.puzzle.dialogue)
+  if start.is_empty() { fail NoPuzzle.already_impossible }
+  if model.answers().is_one_left(start) { fail NoPuzzle.already_solved }
+
+  outcome = search.find(model, start, settings, none)
+  rounds = outcome.best else fail NoPuzzle.none_found(outcome.effort.tried)
+  (with_rounds(setup, model, rounds), outcome.effort)
+}
+
+fn draft_for_goal(
+  setup: Str,
+  model: Frozen<Model>,
+  settings: Settings,
+  goal: Goal,
+) -> (Text, Effort?) {
+  start = play(model, model.all_worlds(), model.puzzle.dialogue)
+  standing = goal.standing(model, start)
+  if standing is :lost { fail NoPuzzle.goal_lost }
+
+  // A dialogue that reaches the goal still isn't a puzzle while it leaves several answers.
+  if standing is :reached and model.answers().is_one_left(start) { return (setup, none) }
 
   outcome = search.find(model, start, settings, goal)
-  rounds = outcome.best else {
-    if goal is none { fail NoPuzzle.none_found(outcome.tried) }
-    fail NoPuzzle.goal_missed(outcome.tried)
-  }
+  rounds = outcome.best else fail NoPuzzle.goal_missed(outcome.effort.tried)
+  (with_rounds(setup, model, rounds), outcome.effort)
+}
 
-  ("{setup.trim_end()}\n\n{repertoire.script(model.puzzle, rounds)}", outcome)
+fn with_rounds(setup: Str, model: Model, rounds: [Round]) -> Text {
+  "{setup.trim_end()}\n\n{repertoire.script(model.puzzle, rounds)}"
 }

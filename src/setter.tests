@@ -74,7 +74,8 @@ test "the reader gets one answer, and needs every round" (
   }
 
   rounds = rounds_in(generated.source)
-  expect 1 <= rounds.size <= most and generated.tried <= 300
+  expect 1 <= rounds.size <= most
+  expect generated.effort is some(effort) and effort.tried <= 300
 
   answers = answers_after(rounds, cells)
   expect answers.size == 1
@@ -98,7 +99,8 @@ test "it goes on from the author's own rounds" {
 
 test "the largest settings end when the dialogues run out" {
   most = Int.max_value()
-  expect generate(digits, Settings { tries: most, rounds: each(most, 3), seed: -most }).solved > 0
+  generated = generate(digits, Settings { tries: most, rounds: each(most, 3), seed: -most })
+  expect generated.effort is some(effort) and effort.solved > 0
 }
 
 test "it says why there's no puzzle" {
