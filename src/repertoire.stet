@@ -1,11 +1,16 @@
 // Lists the rounds that a search can use, and writes a dialogue of them in the puzzle language.
-import ./puzzle { Fact, Puzzle, Round, Statement, Subject }
+import ./puzzle { Fact, Puzzle, Round, Statement, Subject, Topic }
 import ./puzzle_file { is_too_deep, is_too_long }
 
 // How many times "know" can appear in one statement. Few readers can follow more than three.
 pub type Depth = Int where 1 <= it <= 3
 
-pub data Move { round: Round, depth: Int }
+// `depth_limit` is the least of its themes'.
+pub type Move { pub readonly round: Round, depth: Int, depth_limit: Int }
+
+// Something to talk about. A move of more than `depth_limit` would nest its innermost subject too
+// deeply to be read.
+type Theme { subject: Subject, depth_limit: Int }
 
 // Returns the statements in which someone says that they know what they were wondering about.
 pub fn Move.discoveries(self) -> List<Statement> {
@@ -13,30 +18,19 @@ pub fn Move.discoveries(self) -> List<Statement> {
 }
 
 pub fn moves(puzzle: Puzzle, max_depth: Depth) -> List<Move> {
-  var found = List<Move>()
-  for depth in 1..=max_depth {
-    innermost = List.filled_by(puzzle.characters.size, character => {
-      wonders(puzzle, character)
-        .into_filtered(subject => can_nest(puzzle, character, subject, depth))
-    })
+  wondered = List.filled_by(puzzle.characters.size, character => {
+    wonders(puzzle, character).map(subject => Theme.new(subject, puzzle, character, max_depth))
+  })
 
-    for speaker in 0..puzzle.characters.size {
-      for subject in subjects(puzzle, innermost, speaker, depth) {
-        for knows in [false, true] {
-          // Of other minds, people say "I know that" and "I don't know whether".
-          if depth > 1 and knows != (subject.topic is :that(_)) { continue }
-          round = Round { statements: [say(speaker, knows, subject)] }
-          found.push(Move { round, depth })
-        }
-      }
-    }
-  }
-
-  (found + choruses(puzzle)).into_filtered(move => can_write(puzzle, move.round))
+  (solos(puzzle, wondered, max_depth) + choruses(wondered)).into_filtered(
+    move => move.is_readable(puzzle)
+  )
 }
 
-fn can_write(puzzle: Puzzle, round: Round) -> Bool {
-  for turn, statement in round.statements {
+// Whether each of the move's lines could be read back. A search passes over any other move.
+fn Move.is_readable(self, puzzle: Puzzle) -> Bool {
+  if @depth > @depth_limit { return false }
+  for turn, statement in @round.statements {
     if is_too_long(opening(puzzle, turn, statement) + statement.text) { return false }
   }
 
@@ -49,51 +43,66 @@ fn wonders(puzzle: Puzzle, character: Size) -> List<Subject> {
   [Subject { topic: :value_of(copy puzzle.question), text: "the answer" }]
 }
 
-// Whether the subject can still be read inside this many `knows`. Each is one level, however it's
-// worded, so one statement can stand for them all.
-fn can_nest(puzzle: Puzzle, character: Size, subject: Subject, depth: Int) -> Bool {
-  not is_too_deep("{"I know that ".repeat(depth - 1)}I know {subject.text}", puzzle, character)
+// Reading every move back would be slow. But each `knows` is one level, however it's worded, so one
+// statement can stand for all that have this subject at that depth.
+fn Theme.new(take subject: Subject, puzzle: Puzzle, character: Size, max_depth: Depth) -> Theme {
+  for depth in reverse 1..=max_depth {
+    words = "{"I know that ".repeat(depth - 1)}I know {subject.text}"
+    if not is_too_deep(words, puzzle, character) { return Theme { subject, depth_limit: depth } }
+  }
+
+  Theme { subject, depth_limit: 0 }
 }
 
-// Returns what a character might know: at depth 1 their own `innermost` subjects, and at any other
-// depth what someone else knows.
-fn subjects(
-  puzzle: Puzzle,
-  innermost: [List<Subject>],
-  character: Size,
-  depth: Int,
-) -> List<Subject> {
-  if depth == 1 { return innermost[character] }
-
-  var found = List<Subject>()
-  for other in 0..puzzle.characters.size {
-    if other == character { continue }
-    name = puzzle.characters[other].name
-    for inner in subjects(puzzle, innermost, other, depth - 1) {
-      knows = Fact.knows(other, inner)
-      found.push(Subject { topic: :that(knows), text: "that {name} knows {inner.text}" })
-      found.push(Subject {
-        topic: :that(:negation(knows)),
-        text: "that {name} doesn't know {inner.text}",
-      })
-
-      found.push(Subject { topic: :whether(knows), text: "whether {name} knows {inner.text}" })
+// Returns the moves in which just one character speaks. `wondered` has each one's own themes.
+fn solos(puzzle: Puzzle, wondered: [List<Theme>], max_depth: Depth) -> List<Move> {
+  var found = List<Move>()
+  for depth in 1..=max_depth {
+    for speaker in 0..puzzle.characters.size {
+      for theme in themes(puzzle, wondered, speaker, depth) {
+        for knows in [false, true] {
+          // Of other minds, people say "I know that" and "I don't know whether".
+          if depth > 1 and knows != (theme.subject.topic is :that(_)) { continue }
+          round = Round { statements: [say(speaker, knows, theme.subject)] }
+          found.push(Move { round, depth, depth_limit: theme.depth_limit })
+        }
+      }
     }
   }
 
   found
 }
 
+// Returns what a character might know: at depth 1 what they wonder about, and at any other depth
+// what someone else knows.
+fn themes(puzzle: Puzzle, wondered: [List<Theme>], character: Size, depth: Int) -> List<Theme> {
+  if depth == 1 { return wondered[character] }
+
+  var found = List<Theme>()
+  for other in 0..puzzle.characters.size {
+    if other == character { continue }
+    name = puzzle.characters[other].name
+    for inner in themes(puzzle, wondered, other, depth - 1) {
+      (knows, text) = (Fact.knows(other, inner.subject), inner.subject.text)
+      found.push(inner.within(:that(knows), "that {name} knows {text}"))
+      found.push(inner.within(:that(:negation(knows)), "that {name} doesn't know {text}"))
+      found.push(inner.within(:whether(knows), "whether {name} knows {text}"))
+    }
+  }
+
+  found
+}
+
+// Returns a theme that has this one inside it.
+fn Theme.within(self, take topic: Topic, take text: Text) -> Theme {
+  Theme { subject: Subject { topic, text }, depth_limit: @depth_limit }
+}
+
 // Everyone says at once whether they know the first thing that they wonder about. Of the 2^n ways,
 // these are those in which nobody knows, one does, all but one do, or all do.
-fn choruses(puzzle: Puzzle) -> List<Move> {
-  count = puzzle.characters.size
+fn choruses(wondered: [List<Theme>]) -> List<Move> {
+  count = wondered.size
   if count < 2 { return [] }
-
-  firsts = List.filled_by(count, speaker => wonders(puzzle, speaker)[0])
-  for speaker, subject in firsts {
-    if not can_nest(puzzle, speaker, subject, 1) { return [] }
-  }
 
   var patterns = Set<List<Bool>>()
   for most_know in [false, true] {
@@ -103,9 +112,11 @@ fn choruses(puzzle: Puzzle) -> List<Move> {
     }
   }
 
+  depth_limit = wondered.map(own => own[0].depth_limit).min() else panic("there are speakers")
   patterns.keys().map(pattern => {
-    statements = List.filled_by(count, speaker => say(speaker, pattern[speaker], firsts[speaker]))
-    Move { round: Round { statements }, depth: 1 }
+    statements =
+      List.filled_by(count, speaker => say(speaker, pattern[speaker], wondered[speaker][0].subject))
+    Move { round: Round { statements }, depth: 1, depth_limit }
   })
 }
 
