@@ -122,11 +122,17 @@ fn choruses(wondered: [List<Theme>]) -> List<Move> {
 
 fn say(speaker: Size, knows: Bool, subject: Subject) -> Statement {
   fact = Fact.knows(speaker, subject)
-  if knows {
-    return Statement { speaker, fact, text: "I know {subject.text}" }
-  }
+  text = "{lead_in(knows, has_admitted: false)} {subject.text}"
+  Statement { speaker, fact: if knows { fact } else { :negation(fact) }, text }
+}
 
-  Statement { speaker, fact: :negation(fact), text: "I don't know {subject.text}" }
+// The words before the subject. A speaker has admitted it once they've said that they don't know
+// it.
+table lead_in(knows: Bool, has_admitted: Bool) -> Str {
+  true  | false => "I know"
+  true  | true  => "now I know"
+  false | false => "I don't know"
+  false | true  => "I still don't know"
 }
 
 // "Now" and "still" suggest that the speaker didn't know earlier. So they're only added after the
@@ -136,17 +142,17 @@ pub fn script(puzzle: Puzzle, rounds: [Round]) -> Text {
   var text = "", admitted = Set<(Size, Text)>()
   for round in rounds {
     for turn, statement in round.statements {
-      speaker = speaker_of(statement)
-      var words = copy statement.text
-      if statement.text.strip_prefix("I don't know ") is some(subject) {
-        if not admitted.add((speaker, copy subject)) { words = "I still don't know {subject}" }
-      } else if admitted.has((speaker, copy statement.text.trim_prefix("I know "))) {
-        words = "now {statement.text}"
+      (knows, subject) = match statement.fact {
+        :knows(_, known) => (true, known.text[..])
+        :negation(:knows(_, unknown)) => (false, unknown.text[..])
+        else => panic("a search only has people say whether they know")
       }
 
+      admission = (speaker_of(statement), copy subject)
       start = opening(puzzle, turn, statement)
-      if is_too_long(start + words) { words = statement.text }
-      text.add("{start}{words}\n")
+      line = "{start}{lead_in(knows, admitted.has(admission))} {subject}"
+      text.add(if is_too_long(line) { "{start}{statement.text}\n" } else { "{line}\n" })
+      if not knows { admitted.add(admission) }
     }
   }
 
