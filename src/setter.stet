@@ -84,7 +84,7 @@ fn draft_for_goal(
   setup: Str,
   model: Frozen<Model>,
   settings: Settings,
-  goal: Goal,
+  take goal: Goal,
 ) -> (Text, Effort?) {
   start = play(model, model.all_worlds(), model.puzzle.dialogue)
   standing = goal.standing(model, start)
