@@ -33,8 +33,10 @@ const min_worlds_per_row = 2
 // Each condition that's solved makes the rule a level deeper, so any more than this are tried.
 const max_solved_conditions = 10_000
 
-// Some worlds, as their codes in order, or as their numbers in a grid.
-pub type Found = codes(List<u32>) | bits(Grid, WorldSet)
+// The two layouts of src/worlds.stet. Packed worlds are found as their codes in order, and those in
+// rows as their numbers in a grid.
+type Form = packed | in_rows
+pub type Found = packed(List<u32>) | in_rows(Grid, WorldSet)
 
 pub spec fn meets_all(givens: [Formula], assignment: Assignment) -> Bool {
   every given in givens { given.term.value(assignment) == 1 }
@@ -55,23 +57,24 @@ pub spec fn is_possible(world: Int, grid: Grid, space: Space, givens: [Formula])
 
 pub spec fn Found.is_right(self, space: Space, givens: [Formula]) -> Bool {
   match self {
-    :codes(codes) => is_rising(codes)
+    :packed(codes) => is_rising(codes)
       and every code: u32 { codes.has(code) == is_allowed(code, space, givens) }
-    :bits(grid, all) => grid.is_for(space) and every world: Int {
+    :in_rows(grid, all) => grid.is_for(space) and every world: Int {
       all.contains(world) == is_possible(world, grid, space, givens)
     }
   }
 }
 
-// The result is only `bits` if there are at least `min_for_bits` worlds.
-pub fn possible(space: Space, givens: [Formula], min_for_bits: Int?, budget: Budget) -> Found {
+// The worlds are only in rows if there are at least `min_for_rows` of them, and never if that's
+// none.
+pub fn possible(space: Space, givens: [Formula], min_for_rows: Int?, budget: Budget) -> Found {
   claim if succeeds { result.is_right(space, givens) }
 
   can_fail = givens.any(given => algebra.can_fail(given.term, space))
   if not can_fail and Grid.of(space) is some(grid) {
-    Survey.new(space, grid, givens).possible(min_for_bits, budget)
+    Survey.new(space, grid, givens).possible(min_for_rows, budget)
   } else {
-    :codes(try_every_code(space, givens, budget))
+    :packed(try_every_code(space, givens, budget))
   }
 }
 
@@ -256,41 +259,48 @@ fn add_conjuncts(edit conditions: List<Formula>, given: Formula, term: Term) {
   }
 }
 
-// The possible worlds in one window of the grid. It has either their codes or their bits, unless
-// there are none.
+// The possible worlds in one window of the grid. They're in `codes` if it's packed, and in `worlds`
+// if it's in rows.
 type Piece {
-  has_bits: Bool?,
+  form: Form,
   count: Size,
   word_count: Size,
   codes: List<u32> = [],
-  bits: WorldSet = WorldSet.full(0),
+  worlds: WorldSet = WorldSet.full(0),
 }
 
-fn Survey.possible(self, min_for_bits: Int?, budget: Budget) -> Found {
+// A piece with no worlds is the same in either form.
+fn Piece.suits(self, form: Form) -> Bool { @count == 0 or @form == form }
+
+fn Survey.possible(self, min_for_rows: Int?, budget: Budget) -> Found {
   claim if succeeds { result.is_right(@space, @givens) }
 
-  // Each piece guesses the form of the whole from its own worlds, and is made again if it's wrong.
-  form: Bool? = if min_for_bits is none { false } else { none }
-  most_words = if form == false { max_part_codes / word_bits } else { max_part_words }
+  // Unless the form of the whole is settled from the start, each piece guesses it from its own
+  // worlds, and is made again if it's wrong.
+  settled: Form? = if min_for_rows is none { :packed } else { none }
+  most_words = if settled == :packed { max_part_codes / word_bits } else { max_part_words }
   window_words = min(batch_size << @grid.shift, most_words)
   bounds = bounds_of(0, @grid.place_count(), window_words)
-  guesses = @pieces(bounds, form, parts_per_wave * most_words / window_words, budget)
+  guesses = @pieces(bounds, settled, parts_per_wave * most_words / window_words, budget)
 
-  as_bits = @suits_bits(guesses, min_for_bits)
-  if not as_bits {
+  form = @best_form(guesses, min_for_rows)
+  if form is :packed {
     budget.need(estimate.worlds(guesses.sum(piece => piece.count)))
   }
 
-  remade = @remake_each(guesses, bounds, as_bits)
+  remade = @remake_each(guesses, bounds, form)
   pieces = with_replacements(guesses, remade)
-  prove @are_pieces(pieces, bounds, as_bits)
-  if as_bits { @joined_bits(pieces, bounds) } else { @joined_codes(pieces, bounds) }
+  prove @are_pieces(pieces, bounds, form)
+  match form {
+    :packed => @joined_packed(pieces, bounds)
+    :in_rows => @joined_in_rows(pieces, bounds)
+  }
 }
 
 fn Survey.pieces(
   self,
   bounds: [Size],
-  as_bits: Bool?,
+  settled: Form?,
   wave_size: Int,
   budget: Budget,
 ) -> List<Piece> {
@@ -299,10 +309,10 @@ fn Survey.pieces(
 
   var pieces = List<Piece>(), count = 0, used_rows = 0
   while pieces.size < bounds.size - 1 {
-    wave = @wave(bounds[pieces.size..min(pieces.size + wave_size + 1, bounds.size)], as_bits)
+    wave = @wave(bounds[pieces.size..min(pieces.size + wave_size + 1, bounds.size)], settled)
 
     // Until the form is settled, assume the cheaper one.
-    count += wave.sum(piece => if as_bits == false {
+    count += wave.sum(piece => if settled == :packed {
       piece.count
     } else {
       min(piece.count, piece.word_count)
@@ -318,36 +328,40 @@ fn Survey.pieces(
   pieces
 }
 
-fn Survey.wave(self, bounds: [Size], as_bits: Bool?) -> List<Piece> {
+fn Survey.wave(self, bounds: [Size], settled: Form?) -> List<Piece> {
   require bounds.size > 0
   claim if succeeds { @fill_windows(result, bounds) }
 
-  parallel.filled_by(bounds.size - 1, at => @piece(bounds[at], bounds[at + 1], as_bits))
+  parallel.filled_by(bounds.size - 1, at => @piece(bounds[at], bounds[at + 1], settled))
 }
 
-fn Survey.suits_bits(self, pieces: [Piece], min_for_bits: Int?) -> Bool {
+fn Survey.best_form(self, pieces: [Piece], min_for_rows: Int?) -> Form {
+  least = min_for_rows else return :packed
   count = pieces.sum(piece => piece.count)
-  min_for_bits is some(least)
-    and count >= max(least, min_worlds_per_row * @grid.row_count)
-    and count >= min_worlds_per_word * pieces.sum(piece => piece.word_count)
+  if count < max(least, min_worlds_per_row * @grid.row_count) { return :packed }
+  form_by_density(count, pieces.sum(piece => piece.word_count))
 }
 
-fn Survey.remake_each(self, pieces: [Piece], bounds: [Size], as_bits: Bool) -> List<Piece?> {
+fn form_by_density(count: Int, word_count: Int) -> Form {
+  if count >= min_worlds_per_word * word_count { :in_rows } else { :packed }
+}
+
+fn Survey.remake_each(self, pieces: [Piece], bounds: [Size], form: Form) -> List<Piece?> {
   require bounds.size == pieces.size + 1
   claim if succeeds {
     result.size == pieces.size and every at in 0..pieces.size {
-      @is_remade(result[at], pieces[at], bounds[at], bounds[at + 1], as_bits)
+      @is_remade(result[at], pieces[at], bounds[at], bounds[at + 1], form)
     }
   }
 
-  parallel.filled_by(pieces.size, at => @remade(pieces[at], bounds[at], bounds[at + 1], as_bits))
+  parallel.filled_by(pieces.size, at => @remade(pieces[at], bounds[at], bounds[at + 1], form))
 }
 
 // Returns the piece in the other form, if it has the wrong one.
-fn Survey.remade(self, piece: Piece, first: Size, end: Size, as_bits: Bool) -> Piece? {
-  claim if succeeds { @is_remade(result, piece, first, end, as_bits) }
+fn Survey.remade(self, piece: Piece, first: Size, end: Size, form: Form) -> Piece? {
+  claim if succeeds { @is_remade(result, piece, first, end, form) }
 
-  if piece.has_bits == (not as_bits) { @piece(first, end, as_bits) } else { none }
+  if piece.suits(form) { none } else { @piece(first, end, form) }
 }
 
 fn with_replacements(take pieces: List<Piece>, take others: List<Piece?>) -> List<Piece> {
@@ -362,8 +376,8 @@ fn with_replacements(take pieces: List<Piece>, take others: List<Piece?>) -> Lis
   pieces
 }
 
-fn Survey.joined_codes(self, pieces: [Piece], _bounds: [Size]) -> Found {
-  proved require @are_pieces(pieces, _bounds, false)
+fn Survey.joined_packed(self, pieces: [Piece], _bounds: [Size]) -> Found {
+  proved require @are_pieces(pieces, _bounds, :packed)
   claim result.is_right(@space, @givens)
 
   lists = pieces.map(piece => piece.codes[..])
@@ -372,23 +386,23 @@ fn Survey.joined_codes(self, pieces: [Piece], _bounds: [Size]) -> Found {
     grid_has_all_codes(self, concatenated(lists, lists.size))
   }
 
-  :codes(joined(lists))
+  :packed(joined(lists))
 }
 
-fn Survey.joined_bits(self, pieces: [Piece], _bounds: [Size]) -> Found {
-  proved require @are_pieces(pieces, _bounds, true)
+fn Survey.joined_in_rows(self, pieces: [Piece], _bounds: [Size]) -> Found {
+  proved require @are_pieces(pieces, _bounds, :in_rows)
   claim result.is_right(@space, @givens)
 
   (places, words) =
-    (pieces.map(piece => piece.bits.places[..]), pieces.map(piece => piece.bits.words[..]))
-  proof bits_join(self, pieces, places, words, _bounds, pieces.size)
+    (pieces.map(piece => piece.worlds.places[..]), pieces.map(piece => piece.worlds.words[..]))
+  proof rows_join(self, pieces, places, words, _bounds, pieces.size)
   prove every world: Int {
     @is_in_window(world, 0, _bounds[pieces.size]) == is_possible(world, @grid, @space, @givens)
   } by {
     if world >= 0 { rows_are_in_order(@grid, world / 32, @grid.row_count) }
   }
 
-  :bits(@grid, WorldSet.new(joined(places), joined(words)))
+  :in_rows(@grid, WorldSet.new(joined(places), joined(words)))
 }
 
 fn joined(lists: [[u32]]) -> List<u32> {
@@ -413,24 +427,22 @@ fn joined(lists: [[u32]]) -> List<u32> {
 }
 
 // Finds the possible worlds in the words whose places are first..end.
-fn Survey.piece(self, first: Size, end: Size, as_bits: Bool?) -> Piece {
+fn Survey.piece(self, first: Size, end: Size, settled: Form?) -> Piece {
   require first < end
   claim if succeeds { @is_piece(result, first, end) }
-  claim if succeeds and as_bits is some(wanted) { result.has_bits != (not wanted) }
+  claim if succeeds and settled is some(form) { result.suits(form) }
 
   var band = Band.new(@grid, @space, @grid.row_of(u32(first)), Int(@grid.row_of(u32(end - 1))) + 1)
   worlds = @window(edit band, first, end)
   (count, word_count) = (worlds.count(), worlds.words.size)
-  if worlds.is_empty() { return Piece { has_bits: none, count, word_count } }
-
-  if as_bits else (count >= min_worlds_per_word * word_count) {
-    return Piece { has_bits: true, count, word_count, bits: worlds }
-  }
+  form = settled else form_by_density(count, word_count)
+  if count == 0 { return Piece { form, count, word_count } }
+  if form is :in_rows { return Piece { form, count, word_count, worlds } }
 
   members = worlds.list()
   codes = band.codes_of(members)
   proof worlds_give_codes(self, members, codes, first, end)
-  Piece { has_bits: false, count, word_count, codes }
+  Piece { form, count, word_count, codes }
 }
 
 fn Survey.window(self, edit band: Band, first: Size, end: Size) -> WorldSet {

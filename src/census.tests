@@ -5,20 +5,20 @@ import ./samples
 fn compare_with_every_code(setup: Str) {
   parsed = puzzle_file.parse("{setup}\nask 1")
   expected: List<u32>? = try_every_code(parsed.space, parsed.givens, Budget.new()) catch _ { none }
-  for min_for_bits in [none, some(0)] {
-    found: Found? = possible(parsed.space, parsed.givens, min_for_bits, Budget.new()) catch _ {
+  for min_for_rows in [none, some(0)] {
+    found: Found? = possible(parsed.space, parsed.givens, min_for_rows, Budget.new()) catch _ {
       none
     }
 
     expect found.map(worlds => columns_of(worlds, parsed.space))
-      == expected.map(codes => columns_of(:codes(copy codes), parsed.space))
+      == expected.map(codes => columns_of(:packed(copy codes), parsed.space))
   }
 }
 
 fn columns_of(found: Found, space: Space) -> List<List<Int>> {
   var batch = match found {
-    :codes(codes) => Batch.new(space, copy codes)
-    :bits(grid, worlds) => grid.batch(space, worlds.list())
+    :packed(codes) => Batch.new(space, copy codes)
+    :in_rows(grid, worlds) => grid.batch(space, worlds.list())
   }
 
   List.filled_by(

@@ -101,7 +101,14 @@ pub fn WorldSet.has(self, world: Int) -> Bool {
   @is_set(slot) and @world_in(slot) == world
 }
 
-pub simd fn WorldSet.count(self) -> Int { @words.sum(word => word.count_ones()) }
+pub simd fn WorldSet.count(self) -> Int {
+  claim if result == 0 {
+    every world: Int { not @contains(world) }
+  }
+
+  proof words_have_worlds(self)
+  @words.sum(word => word.count_ones())
+}
 
 pub simd fn WorldSet.is_empty(self) -> Bool {
   claim result == every world: Int { not @contains(world) }

@@ -106,12 +106,12 @@ pub fn Worlds.new(
   }
 
   match take census.possible(space, givens, min_for_rows, budget) {
-    :bits(grid, all) => {
+    :in_rows(grid, all) => {
       worlds = Worlds { space, layout: :in_rows(grid), all: Frozen.of(all) }
       proof rows_are_allowed(worlds, grid, givens)
       worlds
     }
-    :codes(codes) => {
+    :packed(codes) => {
       Worlds { space, all: Frozen.of(WorldSet.full(codes.size)), layout: :packed(Frozen.of(codes)) }
     }
   }

@@ -109,9 +109,9 @@ proof fn worlds_give_codes(survey: Survey, worlds: [Int], codes: [u32], first: I
 
 spec fn Survey.is_piece(self, piece: Piece, first: Int, end: Int) -> Bool {
   opaque
-  (piece.has_bits == true or @are_codes_of_window(piece.codes, first, end))
-    and (piece.has_bits == false or every world: Int {
-      piece.bits.contains(world) == @is_in_window(world, first, end)
+  (not piece.suits(:packed) or @are_codes_of_window(piece.codes, first, end))
+    and (not piece.suits(:in_rows) or every world: Int {
+      piece.worlds.contains(world) == @is_in_window(world, first, end)
     })
 }
 
@@ -127,21 +127,20 @@ spec fn Survey.is_remade(
   piece: Piece,
   first: Int,
   end: Int,
-  as_bits: Bool,
+  form: Form,
 ) -> Bool {
   opaque
-  (better else piece).has_bits != (not as_bits)
-    and (better is none or @is_piece(better else piece, first, end))
+  (better else piece).suits(form) and (better is none or @is_piece(better else piece, first, end))
 }
 
 // Whether the pieces cover the grid, and all have the right form.
-spec fn Survey.are_pieces(self, pieces: [Piece], bounds: [Size], as_bits: Bool) -> Bool {
+spec fn Survey.are_pieces(self, pieces: [Piece], bounds: [Size], form: Form) -> Bool {
   bounds.size == pieces.size + 1
     and bounds[0] == 0
     and bounds[pieces.size] == @grid.first_place(@grid.row_count)
     and every at in 0..pieces.size {
       bounds[at] < bounds[at + 1]
-        and pieces[at].has_bits != (not as_bits)
+        and pieces[at].suits(form)
         and @is_piece(pieces[at], bounds[at], bounds[at + 1])
     }
 }
@@ -203,7 +202,7 @@ proof fn grid_has_all_codes(survey: Survey, codes: [u32]) {
   }
 }
 
-proof fn bits_join(
+proof fn rows_join(
   survey: Survey,
   pieces: [Piece],
   places: [[u32]],
@@ -212,11 +211,11 @@ proof fn bits_join(
   count: Int,
 ) {
   require 0 <= count <= pieces.size,
-    survey.are_pieces(pieces, bounds, true),
+    survey.are_pieces(pieces, bounds, :in_rows),
     places.size == pieces.size,
     words.size == pieces.size
   require every at in 0..pieces.size {
-    places[at] == pieces[at].bits.places.value and words[at] == pieces[at].bits.words
+    places[at] == pieces[at].worlds.places.value and words[at] == pieces[at].worlds.words
   }
 
   decreases count
@@ -228,5 +227,5 @@ proof fn bits_join(
       == survey.is_in_window(world, 0, bounds[count])
   }
 
-  if count > 0 { bits_join(survey, pieces, places, words, bounds, count - 1) }
+  if count > 0 { rows_join(survey, pieces, places, words, bounds, count - 1) }
 }
