@@ -9,7 +9,7 @@ import ./batch { Batch, batch_size }
 import ./estimate
 import ./grid { Grid, code_has_world, rows_are_in_order, world_has_code, worlds_rise_with_codes }
 import ./linear { Linear }
-import ./memory { Budget }
+import ./memory { Amount, Budget }
 import ./puzzle { Formula }
 import ./space { Assignment, Space, assignment_has_cards }
 import ./stretch { Stretch }
@@ -307,25 +307,35 @@ fn Survey.pieces(
   require bounds.size > 0, wave_size > 0
   claim if succeeds { @fill_windows(result, bounds) }
 
-  var pieces = List<Piece>(), count = 0, used_rows = 0
+  var pieces = List<Piece>(), usage = Usage {}
   while pieces.size < bounds.size - 1 {
     wave = @wave(bounds[pieces.size..min(pieces.size + wave_size + 1, bounds.size)], settled)
-
-    // Until the form is settled, assume the cheaper one.
-    count += wave.sum(piece => if settled == :packed {
-      piece.count
-    } else {
-      min(piece.count, piece.word_count)
-    })
-
-    // A long row has many pieces, even if only one of them has a world.
-    used_rows = min(used_rows + wave.count(piece => piece.count > 0), @grid.row_count)
-    budget.need(estimate.pieces(used_rows * ((bounds.size - 1) / @grid.row_count)))
-    budget.need(estimate.worlds(count))
+    usage.add(wave, settled)
+    budget.need(usage.bytes(@grid.row_count, bounds.size - 1))
     pieces.append(wave)
   }
 
   pieces
+}
+
+// What the pieces so far are charged for. `stored` counts their worlds if they're packed, and their
+// words if they're in rows.
+type Usage { stored: Int = 0, pieces_with_worlds: Int = 0 }
+
+fn Usage.add(edit self, pieces: [Piece], settled: Form?) {
+  for piece in pieces {
+    // Until the form is settled, assume the cheaper one.
+    @stored += if settled == :packed { piece.count } else { min(piece.count, piece.word_count) }
+    if piece.count > 0 { @pieces_with_worlds += 1 }
+  }
+}
+
+// Returns the price of the worlds, or of the pieces themselves if that's more. The counts are those
+// of the whole grid.
+fn Usage.bytes(self, row_count: Size, piece_count: Size) -> Amount {
+  // A long row has many pieces, even if only one of them has a world.
+  used_rows = min(@pieces_with_worlds, row_count)
+  max(estimate.worlds(@stored), estimate.pieces(used_rows * (piece_count / row_count)))
 }
 
 fn Survey.wave(self, bounds: [Size], settled: Form?) -> List<Piece> {
