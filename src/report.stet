@@ -14,15 +14,12 @@ const max_table_rows = 12
 pub data Report { text: Text, has_one_answer: Bool, ending: Frozen<WorldSet> }
 
 pub fn solve(model: Frozen<Model>) -> Report {
-  // The flag says whether playing the whole dialogue leaves exactly one answer.
+  // The ending is what the whole dialogue leaves, and the flag says whether it has just one answer.
   claim if succeeds {
-    any end: WorldSet {
-      is_ending(end, model.value)
-        and result.has_one_answer == Scene { model: model.value, survivors: end }.has_one_answer()
-    }
+    is_ending(result.ending.value, model.value)
+      and result.has_one_answer
+        == Scene { model: model.value, survivors: result.ending.value }.has_one_answer()
   }
-
-  claim if succeeds { is_ending(result.ending.value, model.value) }
 
   var text = pose(model.puzzle), judge = Judge.new(model, model.all_worlds())
   spec (start, rounds) = (judge.scene(), model.puzzle.dialogue)

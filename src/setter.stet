@@ -9,11 +9,14 @@ import ./repertoire
 import ./report { Report }
 import ./scene { Scene, is_ending }
 import ./search { Effort, Settings }
-import ./world_set { WorldSet }
 
 // `source` is the author's file with any new rounds added, and `model` was read back from it and
 // solved. There's no effort if the file needed no search.
 pub data Generated { source: Text, model: Frozen<Model>, solution: Report, effort: Effort? }
+
+spec fn Generated.last_scene(self) -> Scene {
+  Scene { model: @model.value, survivors: @solution.ending.value }
+}
 
 pub type NoPuzzle =
   | already_impossible
@@ -23,26 +26,19 @@ pub type NoPuzzle =
   | goal_missed(tried: Int)
 
 pub fn generate(setup: Str, settings: Settings) -> Generated {
-  claim if succeeds { result.solution.has_one_answer }
-
-  // Playing the dialogue that the text has leaves exactly one answer.
+  // The model is that of the text, and the ending is what its dialogue leaves.
   claim if succeeds {
     identical(result.model.puzzle, puzzle_file.parse(result.source, Budget.new(settings.memory)))
+      and is_ending(result.solution.ending.value, result.model.value)
   }
 
+  // That ending has exactly one answer, and reaches any goal.
   claim if succeeds {
-    any end: WorldSet {
-      is_ending(end, result.model.value)
-        and Scene { model: result.model.value, survivors: end }.has_one_answer()
-    }
+    result.solution.has_one_answer and result.last_scene().has_one_answer()
   }
 
-  // It also reaches any goal.
   claim if succeeds and settings.goal is some(text) {
-    is_ending(result.solution.ending.value, result.model.value)
-      and Scene { model: result.model.value, survivors: result.solution.ending.value }.reaches(
-        puzzle_file.parse_condition(text, result.model.puzzle)
-      )
+    result.last_scene().reaches(puzzle_file.parse_condition(text, result.model.puzzle))
   }
 
   budget = Budget.new(settings.memory)
