@@ -8,7 +8,7 @@ import ./sliding
 import ./steps { Steps }
 import ./sweep
 import ./term { Term }
-import ./world_set { WorldSet, bits_of, each_bit, is_in_word, word_bits, world_at }
+import ./world_set { WorldSet, bits_of, is_in_word, word_bits, world_at }
 import ./worlds { Worlds }
 
 pub type Groups =
@@ -210,9 +210,9 @@ pub fn Groups.one_of_each(self, survivors: WorldSet) -> WorldSet {
   survivors.masked(List.filled_by(survivors.words.size, at => {
     labels.fill(survivors.places[at], edit own)
     var firsts = u32(0)
-    each_bit(survivors.words[at], bit => {
+    for bit in bits_of(survivors.words[at]) {
       firsts |= u32(not replace(edit is_met[own[bit]], true)) << bit
-    })
+    }
 
     firsts
   }))

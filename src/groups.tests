@@ -204,5 +204,5 @@ fn Groups.label_limit(self) -> Int {
 test "a view of plain variables has no label for each pair that the givens rule out" {
   source = "choose a, b from 1..300\nchoose c from 0..1\ngiven abs(a - b) = 1\nA sees a, b\nask c"
   model = model_of(source)
-  expect model.groups_of(0).label_limit() <= 8 * model.worlds.count()
+  expect model.groups_of(0).label_limit() <= 8 * model.worlds.all.count()
 }

@@ -32,7 +32,7 @@ test "every kind of line is read" {
   expect puzzle.characters.map(character => character.sees.text()) == ["a, x > 1", ""]
   expect puzzle.dialogue.map(round => round.statements.map(said => said.speaker else -1))
     == [[0, 1], [-1]]
-  expect Worlds.new(puzzle.space, puzzle.givens).count() == 3 * 6 * 2
+  expect Worlds.new(puzzle.space, puzzle.givens).all.count() == 3 * 6 * 2
 }
 
 test "a mistake is reported with its line" {
@@ -74,7 +74,7 @@ test "a damaged file is read or refused, without a panic" (position: u16, new_by
 
 pub fn world_count(source: Str) -> Int {
   puzzle = parse(source)
-  Worlds.new(puzzle.space, puzzle.givens).count()
+  Worlds.new(puzzle.space, puzzle.givens).all.count()
 }
 
 const too_long = "this line is too long, with more than 5,000 characters apart from spaces"

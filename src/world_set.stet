@@ -359,11 +359,6 @@ pub fn WorldSet.last(self) -> Int? {
   none
 }
 
-pub inline fn each_bit(word: u32, visit: fn(Int)) {
-  var rest = word
-  while rest != 0 { visit(take_lowest(edit rest)) }
-}
-
 // The bits of a word that a loop has yet to visit. They start at `upcoming`, which is 32 at the
 // end.
 pub type Bits {

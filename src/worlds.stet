@@ -143,8 +143,6 @@ proof fn rows_are_allowed(worlds: Worlds, grid: Grid, givens: [Formula]) {
   }
 }
 
-pub fn Worlds.count(self) -> Size { @all.count() }
-
 pub fn Worlds.value_in(self, world: Int, formula: Formula) -> Int {
   claim if succeeds and world >= 0 { result == formula.term.value(@assignment(world)) }
 

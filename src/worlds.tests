@@ -21,7 +21,7 @@ test "the possible worlds are numbered in order, across batches" {
   expect worlds.values(formula(:variable(1))) == expected.map(pair => pair.1)
   expect worlds.value_in(0, formula(:variable(1))) == 1
 
-  among = filtered(WorldSet.full(worlds.count()), world => expected[world].1 != 0)
+  among = filtered(WorldSet.full(worlds.all.count()), world => expected[world].1 != 0)
   expect worlds.meeting(formula(second_divides_first()), among)
     == filtered(among, world => expected[world].0 % expected[world].1 == 0)
 }
@@ -34,9 +34,10 @@ test "dividing by zero is a mistake, unless an earlier condition rules it out" {
 
   is_zero = Term.unary(:is_zero, :variable(1))
   is_safe = Term.unary(:is_zero, is_zero)
-  count = Worlds.new(square(), [formula(is_safe), formula(second_divides_first())]).count()
-  expect Worlds.new(square(), [formula(:both(is_safe, second_divides_first()))]).count() == count
-  expect Worlds.new(square(), [formula(:either(is_zero, second_divides_first()))]).count()
+  count = Worlds.new(square(), [formula(is_safe), formula(second_divides_first())]).all.count()
+  expect Worlds.new(square(), [formula(:both(is_safe, second_divides_first()))]).all.count()
+    == count
+  expect Worlds.new(square(), [formula(:either(is_zero, second_divides_first()))]).all.count()
     == count + 60
 }
 
