@@ -43,7 +43,11 @@ pub fn Deal.new(deck: Map<Int, Int>, sizes: [HandSize]) -> Deal {
   require sizes.size > 0
 
   (faces, copies) = (deck.keys(), deck.values().map(each => Size(each)))
+
+  // This is only called for its failures. They come before any table is made, and so each radix
+  // below is more than 0, and their product fits in a u32.
   _ = count_of(copies, sizes)
+
   has_repeats = copies.any(each => each > 1)
   var tables = Map<Int, Frozen<Hands>>(), shares = List<Share>(), dealt: Size = 0
   for name, size in sizes {

@@ -33,6 +33,18 @@ const bytes_per_sifted_word = 8
 // Of `bytes_per_world`, this much is free while a sieve runs.
 const spare_bytes_per_word = 16
 
+// A sweep's table has a note for each label, and each of up to four cores makes a table of its own.
+// A note of the sides that a group has shown takes one byte, and a note of its value is a u32.
+const bytes_per_side_notes = 4
+const bytes_per_value_note = 4
+
+// A sliding sweep that notes values also keeps 48 bytes of windows for each 32 labels.
+const window_bytes_per_label = 2
+
+// A character can say three things about what another knows: that they do, that they don't, or
+// that it's unclear whether they do.
+const remarks_per_mind = 3
+
 // A search keeps a few copies of each statement that it could make.
 const bytes_per_statement = 2000
 const bytes_per_character = 200
@@ -82,7 +94,7 @@ pub fn solution(model: Model) -> Amount {
 // For the moves that `repertoire.moves` would list.
 pub fn moves(puzzle: Puzzle, depth: Int) -> Amount {
   subjects = puzzle.characters.flat_map(who => if who.wonders.is_empty() {
-    List.filled(1, 0)
+    List.filled(1, 0)  // Their one subject is the answer, which is charged below.
   } else {
     who.wonders.map(subject => subject.text.size)
   })
@@ -90,8 +102,19 @@ pub fn moves(puzzle: Puzzle, depth: Int) -> Amount {
   // Any subject may mention the answer.
   answer = puzzle.question.text().size
   one_of_each = subjects.sum(size => bytes_per_statement + bytes_per_character * (size + answer))
-  speakers = puzzle.characters.size
-  i128(one_of_each) * ((3 * speakers).pow(depth - 1) + 2 * speakers + 4)
+  i128(one_of_each) * statements_per_subject(puzzle.characters.size, depth)
+}
+
+// Returns at least as many statements as the moves make about any one subject.
+fn statements_per_subject(speakers: Int, depth: Int) -> Int {
+  alone = 2  // Its character says that they know it, or that they don't.
+
+  // Most of a chorus know or most don't, and the odd one out is any speaker or nobody.
+  in_choruses = 2 * (speakers + 1)
+
+  // Nobody remarks on their own mind, so counting it leaves room for the shallower depths.
+  nested = (remarks_per_mind * speakers).pow(depth - 1)
+  alone + in_choruses + nested
 }
 
 // For the records of some dialogues, which have at most this many rounds.
@@ -169,9 +192,10 @@ fn table_bytes(model: Model, item: Item) -> Int {
   groups = model.groups_of(character)
   :labeled(labels) = groups else return 0
   if notes_values {
-    (2 + 4 * sweep.part_count(model.worlds.all, labels.limit)) * labels.limit
+    tables = sweep.part_count(model.worlds.all, labels.limit)
+    (bytes_per_value_note * tables + window_bytes_per_label) * labels.limit
   } else if groups.strides() is none {
-    4 * labels.limit
+    bytes_per_side_notes * labels.limit
   } else {
     0  // A sieve only has notes for a few segments at a time.
   }
