@@ -1,4 +1,4 @@
-// How many bytes each part of a run is taken to need. README.md gives the same rule in words.
+// How many bytes each part of a run is taken to need. DESIGN.md gives the same rule in words.
 //
 // The prices were measured, and rounded up. Nothing here may depend on the machine.
 import ./agenda { Agenda, Item }
