@@ -33,7 +33,8 @@ There are no open questions about the spec.
 - An expression nested more than 128 deep, counting its outermost level, is a mistake.
 
 ### Cards and formulas
-- An option that `choose` or `pick` repeats counts once. Leading zeros don't matter, so `01` is 1.
+- Swapping two equal cards doesn't make another world, and an option that `choose` or `pick` repeats
+  counts once. Leading zeros don't matter, so `01` is 1.
 - A draw with too many worlds to number is reported as that, whether or not its deck would fit in memory.
 - Cards in braces needn't be a hand that the deck can make, and then the two just aren't equal. But a
   word has to be one that some deck above has, and a name such as `c` isn't a plain card.

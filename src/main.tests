@@ -1,9 +1,11 @@
 // These tests run the real main on a simulated machine.
-import server/scenarios { CommandResult, run_command }
+import server/scenarios { CommandResult, read_file, run_command }
 
 const birthday: [u8] = embed "../puzzles/birthday.know"
 const hats: [u8] = embed "../puzzles/hats.know"
 const muddy: [u8] = embed "../puzzles/muddy.know"
+const first_puzzle: [u8] = embed "../puzzles/neighbors.know"
+const first_setup: [u8] = embed "../puzzles/neighbors_setup.know"
 const stamps: [u8] = embed "../puzzles/stamps.know"
 const sum_and_product: [u8] = embed "../puzzles/sum_and_product.know"
 
@@ -33,7 +35,12 @@ const dates = """
   """
 
 fn with_tool(scene: fn()) {
-  scenarios.run(main, autostart: false, files: [("neighbors", neighbors)], scene)
+  files: List<(Str, [u8])> = [
+    ("neighbors", neighbors),
+    ("puzzles/neighbors.know", first_puzzle),
+    ("puzzles/neighbors_setup.know", first_setup),
+  ]
+  scenarios.run(main, autostart: false, files: files, scene)
 }
 
 fn ends(result: CommandResult, exit_code: Int, ending: Str) -> Bool {
@@ -66,6 +73,26 @@ fn check_case(name: Str) -> CommandResult {
 
 fn solution(name: Str, exit_code: Int = 0) -> CommandResult {
   CommandResult { exit_code, stdout: solved_file("{name}.txt") }
+}
+
+// README.md's first puzzle.
+
+const readme: [u8] = embed "../README.md"
+
+test "each example in README.md runs exactly as it's shown" with scenarios {
+  examples = readme.utf8_lossy().split_text("```console\n$ ").map(rest => copy rest)[1..]
+  expect examples.size == 3
+  with_tool(() => {
+    for example in examples {
+      (command, some(shown)) = example.cut_text("```").0.cut('\n') else panic("it has no output")
+      if command.strip_prefix("cat ") is some(path) {
+        expect read_file(path) == shown
+      } else {
+        result = run_command(command.trim_prefix("tmp/know "))
+        expect result.exit_code == 0 and result.stderr + result.stdout == shown
+      }
+    }
+  })
 }
 
 // Checking a dialogue.
