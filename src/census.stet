@@ -342,7 +342,9 @@ fn Survey.wave(self, bounds: [Size], settled: Form?) -> List<Piece> {
   require bounds.size > 0
   claim if succeeds { @fill_windows(result, bounds) }
 
-  parallel.filled_by(bounds.size - 1, at => @piece(bounds[at], bounds[at + 1], settled))
+  pieces = parallel.filled_by(bounds.size - 1, at => @piece(bounds[at], bounds[at + 1], settled))
+  prove every at in 0..pieces.size { @is_piece(pieces[at], bounds[at], bounds[at + 1]) }
+  pieces
 }
 
 fn Survey.best_form(self, pieces: [Piece], min_for_rows: Int?) -> Form {
