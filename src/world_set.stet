@@ -106,7 +106,6 @@ pub simd fn WorldSet.count(self) -> Int {
     every world: Int { not @contains(world) }
   }
 
-  proof words_have_worlds(self)
   @words.sum(word => word.count_ones())
 }
 
